@@ -1,0 +1,101 @@
+// Parses the text of files in /proc. Each function returns none if the text isn't in the form that
+// proc(5) describes.
+
+// The fields that are used from a process's or a thread's `stat`.
+pub data Stat {
+  name: Text,
+  is_runnable: Bool,  // It's on a processor, or queueing for one.
+  has_exited: Bool,
+  parent: Size,
+  thread_count: Size,
+  started: Size,  // With the pid, this names one process even after the pid is reused.
+  resident_pages: Size,
+}
+
+pub fn parse_stat(text: [u8]) -> Stat? {
+  // A program can put anything in its name, including spaces and parentheses.
+  (head, some(tail)) = text.cut_last(')') else return none
+  (_, some(name)) = head.cut('(') else return none
+  fields = tail.words().list()
+  if fields.size < 22 { return none }
+  Stat {
+    name: name.utf8_lossy(),
+    is_runnable: fields[0] == "R".bytes,
+    has_exited: fields[0] == "Z".bytes or fields[0] == "X".bytes,
+    parent: try parse_size(fields[1]),
+    thread_count: try parse_size(fields[17]),
+    started: try parse_size(fields[19]),
+    resident_pages: try parse_size(fields[21]),
+  }
+}
+
+// The time that threads have spent on a processor, and ready to run but queueing for one.
+pub data Usage { ran: Duration = 0s, queued: Duration = 0s }
+
+pub fn Usage.plus(self, other: Usage) -> Usage {
+  Usage { ran: @ran + other.ran, queued: @queued + other.queued }
+}
+
+// The time for which the threads wanted a processor.
+pub fn Usage.demand(self) -> Duration { @ran + @queued }
+
+pub fn parse_schedstat(text: [u8]) -> Usage? {
+  [ran, queued, ..] = text.words().list() else return none
+  Usage { ran: try parse_nanoseconds(ran), queued: try parse_nanoseconds(queued) }
+}
+
+fn parse_nanoseconds(digits: [u8]) -> Duration? {
+  Duration.checked_from_micros(Int(try digits.to_u64() / 1000))
+}
+
+// The fields that are used from a thread's `status`.
+pub data Status { is_runnable: Bool, cpus: List<CpuRange> }
+pub data CpuRange { first: u16, last: u16 }
+
+pub fn parse_status(text: [u8]) -> Status? {
+  var cpus = List<CpuRange>()
+  for range in (try field(text, "Cpus_allowed_list:")).split(',') {
+    (low, high) = range.cut('-')
+    first = try u16.of(try parse_size(low))
+    last = try u16.of(try parse_size(high else low))
+    if last < first { return none }
+    cpus.push(CpuRange { first, last })
+  }
+
+  Status { is_runnable: (try field(text, "State:")).starts_with("R"), cpus }
+}
+
+// A process's memory, in bytes. It leaves out cached files, which the system can drop.
+pub data Footprint {
+  own: Size = 0,     // in RAM, and shared with no other process
+  shared: Size = 0,  // its part of what's in RAM and shared, such as a parent's data after a fork
+  swapped: Size = 0,
+}
+
+pub fn parse_smaps_rollup(text: [u8]) -> Footprint? {
+  // Linux only gives Pss_File from 5.3 on. Before that, cached files count too.
+  resident = try Size.of(try kilobytes(text, "Pss:") - (kilobytes(text, "Pss_File:") else 0))
+
+  // Private_Dirty includes mapped files that were written to.
+  own = min(try kilobytes(text, "Private_Dirty:"), resident)
+  Footprint { own, shared: resident - own, swapped: try kilobytes(text, "SwapPss:") }
+}
+
+pub fn parse_available_memory(meminfo: [u8]) -> Size? { kilobytes(meminfo, "MemAvailable:") }
+
+// Returns the rest of the line that starts with `label`.
+pub fn field(text: [u8], label: Str) -> [u8]? {
+  for line in text.split('\n') {
+    if line.strip_prefix(label) is some(value) { return value.trim() }
+  }
+
+  none
+}
+
+// Returns the bytes in a line such as "Pss:   12 kB".
+fn kilobytes(text: [u8], label: Str) -> Size? {
+  count = try parse_size(try (try field(text, label)).strip_suffix(" kB"))
+  Size.of(try count.checked_mul(1024))
+}
+
+pub fn parse_size(digits: [u8]) -> Size? { Size.of(try digits.parse_digits(10)) }

@@ -1,0 +1,52 @@
+const stat_tail = "2073 2073 1523 0 -1 4194304 100 0 0 0 0 0 0 0 20 0 3 0 5844 3133440 359 184 0\n"
+
+test "a stat line" {
+  expect parse_stat("2077 (cat) R {stat_tail}") == Stat {
+    name: "cat",
+    is_runnable: true,
+    has_exited: false,
+    parent: 2073,
+    thread_count: 3,
+    started: 5844,
+    resident_pages: 359,
+  }
+
+  expect parse_stat("2077 (cat) Z {stat_tail}")?.has_exited == true
+  expect parse_stat("2077 (cat) D {stat_tail}")?.is_runnable == false
+  expect parse_stat("2077 (cat) R 1 2") is none
+}
+
+test "a name can't pose as the state" {
+  stat = parse_stat("7 (a) R (1\n) S {stat_tail}") else panic("it's valid")
+  expect stat.name == "a) R (1\n" and not stat.is_runnable and stat.parent == 2073
+}
+
+test "schedstat is in nanoseconds" {
+  expect parse_schedstat("1500000000 2000000 149\n") == Usage { ran: 1.5s, queued: 2ms }
+  expect parse_schedstat("15\n") is none
+}
+
+test "a thread's state and processors" {
+  status = "Name:\tState: R\nState:\tS (sleeping)\nCpus_allowed:\tf\nCpus_allowed_list:\t0-3,8\n"
+  cpus: List<CpuRange> = [CpuRange { first: 0, last: 3 }, CpuRange { first: 8, last: 8 }]
+  expect parse_status(status) == Status { is_runnable: false, cpus }
+  expect parse_status("State:\tR (running)\nCpus_allowed_list:\t3-1\n") is none
+  expect parse_status("State:\tR (running)\nCpus_allowed_list:\t\n") is none
+}
+
+test "a footprint leaves out cached files" {
+  rollup = "Rss: 900 kB\nPss: 500 kB\nPss_File: 100 kB\nPrivate_Dirty: 300 kB\nSwapPss: 7 kB\n"
+  expect parse_smaps_rollup(rollup)
+    == Footprint { own: 300 << 10, shared: 100 << 10, swapped: 7168 }
+  expect parse_smaps_rollup(rollup.replace("Pss_File", "Other"))?.shared == 200 << 10
+  expect parse_smaps_rollup(rollup.replace("300", "450"))?.own == 400 << 10
+}
+
+test "available memory" {
+  expect parse_available_memory("MemTotal: 9 kB\nMemAvailable:   2 kB\n") == 2048
+  expect parse_available_memory("MemTotal: 9 kB\n") is none
+}
+
+test "no text makes a parser panic" (text: List<u8>) {
+  _ = (parse_stat(text), parse_schedstat(text), parse_status(text), parse_smaps_rollup(text))
+}
