@@ -1,0 +1,144 @@
+// Follows each thread from one sample to the next, and tells busy threads from sleeping helpers.
+import ./procfs { CpuRange, Usage }
+
+// What one sample saw of a thread. `usage` is its total since it started, and `cpus` is only read
+// if it's runnable.
+pub data Reading { id: Size, is_runnable: Bool, usage: Usage, cpus: List<CpuRange> = [] }
+
+type Activity =
+  | competing  // It's busy, and wants a processor right now.
+  | paused     // It's busy, but blocked right now, as at a barrier.
+  | asleep     // It has slept, apart from brief wake-ups.
+
+data Track {
+  is_runnable: Bool,
+  usage: Usage,
+  used: Usage,      // since the sample before
+  was_awake: Bool,  // for a fair part of the time since the sample before
+  has_slept: Bool,  // at any sample
+  share: F64,       // a moving average of the part of one processor that it got
+}
+
+fn Track.first(now: Reading, used: Usage, span: Span) -> Track {
+  Track {
+    is_runnable: now.is_runnable,
+    usage: now.usage,
+    used,
+    was_awake: now.is_runnable or is_fair_part(used, span),
+    has_slept: not now.is_runnable,
+    share: share_of(used, span),
+  }
+}
+
+fn Track.next(self, now: Reading, span: Span) -> Track {
+  // A thread that slept through the time between two samples isn't awake, even if it has just
+  // woken.
+  claim if not @is_runnable and now.usage == @usage { not result.was_awake }
+  claim result.is_runnable == now.is_runnable
+
+  used = Usage { ran: now.usage.ran - @usage.ran, queued: now.usage.queued - @usage.queued }
+
+  // A total that has gone down belongs to a new thread with an old one's id.
+  if used.ran < 0s or used.queued < 0s { return Track.first(now, now.usage, span) }
+  Track {
+    is_runnable: now.is_runnable,
+    usage: now.usage,
+    used,
+    // Linux adds up a wait when it ends, so a thread that's still in the queue shows no new usage.
+    was_awake: (@is_runnable and now.is_runnable) or is_fair_part(used, span),
+    has_slept: @has_slept or not now.is_runnable,
+    share: (3.0 * @share + share_of(used, span)) / 4.0,
+  }
+}
+
+// The time between two samples.
+pub type Span = Duration where it > 0s
+
+fn is_fair_part(used: Usage, span: Span) -> Bool { used.demand() * 10 >= span }
+fn share_of(used: Usage, span: Span) -> F64 { used.ran.float_seconds() / span.float_seconds() }
+
+fn Track.activity(self, typical_share: F64) -> Activity {
+  claim if not @was_awake { result is :asleep }
+  claim if not @is_runnable { result is not :competing }
+  claim if @is_runnable and @was_awake and not @has_slept { result is :competing }
+
+  // On a crowded machine, a helper that wakes for microseconds can queue for most of its life. What
+  // gives it away is that it runs far less than the threads beside it.
+  is_helper = @has_slept and @share * 10.0 < typical_share
+  if is_helper or not @was_awake { :asleep } else if @is_runnable { :competing } else { :paused }
+}
+
+// The threads of a job, as of the latest sample.
+pub type Tracker { tracks: Map<Size, Track> = Map(), typical_share: F64 = 0.0 }
+
+// Starts from threads that may have been running for a while. Their past usage isn't counted.
+pub fn Tracker.new(threads: [Reading]) -> Tracker {
+  Tracker { tracks: Map.of(threads, thread => (thread.id, Track.first(thread, Usage {}, 1s))) }
+}
+
+// Moves on to a new sample, which has all of the job's threads.
+pub fn Tracker.advance(edit self, threads: [Reading], span: Span) {
+  var tracks = Map<Size, Track>(), runnable = 0.0, total_share = 0.0
+  for thread in threads {
+    track = if @tracks.get(thread.id) is some(before) {
+      before.next(thread, span)
+    } else {
+      Track.first(thread, thread.usage, span)
+    }
+
+    if track.is_runnable {
+      runnable += 1.0
+      total_share += track.share
+    }
+
+    tracks[thread.id] = track
+  }
+
+  @tracks = tracks
+  @typical_share = if runnable > 0.0 { total_share / runnable } else { 0.0 }
+}
+
+// What some threads were doing at one sample, and what they've used since the one before.
+pub data Tally {
+  competing: Size = 0,
+  asleep: Size = 0,
+  used: Usage = Usage {},
+  used_by_competitors: Usage = Usage {},
+  cpus: List<CpuRange> = [],  // where the competitors may run
+}
+
+// Counts some of the threads that were last passed to `advance`.
+pub fn Tracker.tally(self, threads: [Reading]) -> Tally {
+  claim result.competing <= threads.count(thread => {
+    @tracks.get(thread.id) is some(track) and track.is_runnable and track.was_awake
+  })
+
+  var tally = Tally {}
+  for thread in threads {
+    track = @tracks.get(thread.id) else panic("the thread is in the latest sample")
+    tally.used = tally.used.plus(track.used)
+    match track.activity(@typical_share) {
+      :competing => {
+        tally.competing += 1
+        tally.used_by_competitors = tally.used_by_competitors.plus(track.used)
+        tally.cpus.extend(thread.cpus)
+      }
+      :asleep => tally.asleep += 1
+      :paused => {}
+    }
+  }
+
+  tally
+}
+
+// Counts the processors that are in any of the ranges.
+pub fn count_cpus(ranges: [CpuRange]) -> Int {
+  var count = 0, next_uncounted = 0
+  for range in ranges.sorted_by(range => range.first) {
+    end = Int(range.last) + 1
+    count += max(end - max(Int(range.first), next_uncounted), 0)
+    next_uncounted = max(next_uncounted, end)
+  }
+
+  count
+}
