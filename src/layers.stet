@@ -1,0 +1,127 @@
+// Finds the layers of launchers, workers and threads in one sample of a job.
+import ./division { Width, Widths }
+import ./procfs { Footprint }
+
+// A process, with the number of its threads that were competing. `parent` is a position in the
+// Tree.
+pub data Member {
+  parent: Size,
+  name: Text,
+  competing: Size = 0,
+  footprint: Footprint = Footprint {},
+}
+
+// The first member stands for the whole job. Each of the others comes after its parent.
+pub type Tree = List<Member> where it.size > 0 and every i in 1..it.size { it[i].parent < i }
+
+// A place where the job fans out. If the launcher is busy too, it counts as one of its own
+// branches.
+pub data Layer { launcher: Text, width: Width, launcher_is_busy: Bool = false }
+
+// Names a kind of process. The depth tells a pool's workers from the parent that they forked from.
+pub data Role { depth: Size, name: Text }
+
+// What was competing at one moment. Each width is that of the layer's widest member, so the widths
+// multiply to at least `competitors`.
+pub data Shape {
+  layers: List<Layer>,
+  threads: Width,
+  worker: Text,  // the program with the most competing threads in one process
+  busy_processes: Size,
+  competitors: Size,
+  roles: List<Role>,  // of the busy processes, sorted
+}
+
+pub fn Shape.widths(self) -> Widths {
+  Widths { processes: @layers.map(layer => layer.width), threads: @threads }
+}
+
+// Returns none if nothing was competing.
+pub fn shape_of(tree: Tree) -> Shape? {
+  // The threads that are shown for a worker were all competing in one process.
+  claim (result is none) == tree.all(member => member.competing == 0)
+  claim if result is some(shape) { tree.any(member => member.competing == shape.threads) }
+
+  widest = try tree.max_by(member => member.competing)
+  threads = try Width.of(widest.competing)
+  var busy_roles = Set<Role>()
+  for i, role in roles_of(tree) {
+    if tree[i].competing > 0 { busy_roles.add(role) }
+  }
+
+  Shape {
+    layers: layers_of(tree),
+    threads,
+    worker: widest.name,
+    busy_processes: tree.count(member => member.competing > 0),
+    competitors: tree.sum(member => member.competing),
+    roles: busy_roles.keys().sorted_by(role => (role.depth, role.name[..])),
+  }
+}
+
+// A process with a single busy branch, such as a shell or `timeout` around a worker, isn't a layer.
+fn layers_of(tree: Tree) -> List<Layer> {
+  children = busy_children(tree)
+  var layers = List<Layer>(), layers_through = List<Size>()
+  for i, member in tree {
+    above = if i == 0 { 0 } else { layers_through[member.parent] }
+    launcher_is_busy = member.competing > 0
+    width = children[i] + if launcher_is_busy { 1 } else { 0 }
+    layers_through.push(if width > 1 { above + 1 } else { above })
+    if width <= 1 { continue }
+
+    layer = Layer { launcher: member.name, width, launcher_is_busy }
+    if above == layers.size {
+      layers.push(layer)
+    } else if width > layers[above].width {
+      layers[above] = layer
+    }
+  }
+
+  layers
+}
+
+// For each member, how many of its children have a competing thread in them or below them.
+fn busy_children(tree: Tree) -> List<Size> {
+  var counts = List<Size>.filled(tree.size, 0)
+  for i in reverse 1..tree.size {
+    if tree[i].competing > 0 or counts[i] > 0 { counts[tree[i].parent] += 1 }
+  }
+
+  counts
+}
+
+fn roles_of(tree: Tree) -> List<Role> {
+  var roles = List<Role>()
+  for i, member in tree {
+    depth = if i == 0 { 0 } else { roles[member.parent].depth + 1 }
+    roles.push(Role { depth, name: member.name })
+  }
+
+  roles
+}
+
+// In bytes: what wouldn't go away with fewer workers, and what the largest worker holds by itself.
+pub data Holdings { fixed: Size, per_worker: Size }
+
+// A worker is a busy process with nothing busy below it, or an idle process in the same role.
+pub fn holdings_of(tree: Tree) -> Holdings {
+  roles = roles_of(tree)
+  var worker_roles = Set<Role>()
+  for i, children in busy_children(tree) {
+    if tree[i].competing > 0 and children == 0 { worker_roles.add(roles[i]) }
+  }
+
+  var holdings = Holdings { fixed: 0, per_worker: 0 }
+  for i, member in tree {
+    own = member.footprint.own + member.footprint.swapped
+    holdings.fixed += member.footprint.shared
+    if worker_roles.has(roles[i]) {
+      holdings.per_worker = max(holdings.per_worker, own)
+    } else {
+      holdings.fixed += own
+    }
+  }
+
+  holdings
+}
