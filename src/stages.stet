@@ -1,0 +1,176 @@
+// Sorts samples into stages. Times are added up, but widths never are: a stage is described by one
+// of its samples, so what it shows was really competing at one moment.
+import ./division { Memory, Width }
+import ./layers { Role, Shape }
+import ./procfs { Usage }
+
+pub table ProcessorLimit | description: Str {
+  affinity               | "CPU affinity"
+  quota                  | "the control group's CPU quota"
+  option                 | "--cores"
+}
+
+// How many processors the job may use, and what sets that number.
+pub data Processors { count: Width, limit: ProcessorLimit }
+
+// One moment at which something was competing.
+pub data Scene { shape: Shape, processors: Processors, asleep: Size }
+
+pub fn Scene.is_crowded(self) -> Bool { @shape.competitors > @processors.count }
+
+pub data Totals {
+  began: Duration,  // from when the watching began
+  lasted: Duration,
+  used: Usage,  // by its competitors
+  memory: Memory,
+}
+
+fn Totals.add(edit self, other: Totals) {
+  @began = min(@began, other.began)
+  @lasted += other.lasted
+  @used = @used.plus(other.used)
+
+  // Workers that peaked at different times this run may peak together in the next.
+  @memory = Memory {
+    budget: min(@memory.budget, other.memory.budget),
+    fixed: max(@memory.fixed, other.memory.fixed),
+    per_worker: max(@memory.per_worker, other.memory.per_worker),
+  }
+}
+
+pub data Stage { scene: Scene, totals: Totals }
+
+// Samples of the same kind are always in the same stage.
+data Kind {
+  roles: List<Role>,
+  launchers: List<Text>,
+  is_threaded: Bool,
+  is_crowded: Bool,
+  processors: Int,
+}
+
+fn kind_of(scene: Scene) -> Kind {
+  Kind {
+    roles: scene.shape.roles,
+    launchers: scene.shape.layers.map(layer => layer.launcher),
+    is_threaded: scene.shape.threads > 1,
+    is_crowded: scene.is_crowded(),
+    processors: scene.processors.count,
+  }
+}
+
+// The latest scene that had some number of competitors, and the demand of all that had as many.
+data Level { scene: Scene, demand: Duration }
+
+// `levels` has one entry for each number of competitors, so it doesn't grow as the job goes on.
+data Group { totals: Totals, levels: List<Level> }
+
+fn Group.add_scene(edit self, scene: Scene, demand: Duration) {
+  claim every level in @levels {
+    level.scene == scene or any before in old @levels { before.scene == level.scene }
+  }
+
+  match @levels.find_where(level => level.scene.shape.competitors == scene.shape.competitors) {
+    some(at) => @levels[at] = Level { scene, demand: @levels[at].demand + demand }
+    none => @levels.push(Level { scene, demand })
+  }
+}
+
+// The most crowded scene that was more than a blip: a quarter of the demand was at least as
+// crowded.
+fn Group.typical_scene(self) -> Scene {
+  claim any level in @levels { level.scene == result }
+
+  total = @levels.sum(level => level.demand.micros())
+  var so_far = 0
+  for level in @levels.sorted_by(level => -level.scene.shape.competitors) {
+    so_far += level.demand.micros()
+    if so_far * 4 >= total { return level.scene }
+  }
+
+  panic("a group has a scene")
+}
+
+pub type History {
+  groups: Map<Kind, Group> = Map(),
+  pub readonly recorded: ProofOnly<List<Scene>> = proof_only([]),
+}
+  claim every _, group in @groups {
+    every level in group.levels { @recorded.has(level.scene) }
+  }
+
+pub fn History.new() -> History { History {} }
+
+// Memory is costly to measure, so `record` only insists on it for a new kind of scene.
+pub fn History.needs_memory(self, scene: Scene) -> Bool { not @groups.has(kind_of(scene)) }
+
+// Adds a sample, which stands for the time `span` from `began`.
+pub fn History.record(
+  edit self,
+  scene: Scene,
+  began: Duration,
+  span: Duration,
+  used: Usage,
+  measured: Memory?,
+) {
+  require measured is not none or not @needs_memory(scene)
+  claim @recorded == old @recorded + [scene]
+
+  @recorded = proof_only(@recorded + [scene])
+  kind = kind_of(scene)
+  if edit @groups.get(kind) is some(group) {
+    memory = measured else group.totals.memory
+    group.totals.add(Totals { began, lasted: span, used, memory })
+    group.add_scene(scene, used.demand())
+  } else {
+    memory = measured else panic("a new kind of scene comes with its memory")
+    @groups[kind] = Group {
+      totals: Totals { began, lasted: span, used, memory },
+      levels: [Level { scene, demand: used.demand() }],
+    }
+  }
+}
+
+// Returns the stages in the order that they began.
+pub fn History.stages(self) -> List<Stage> {
+  claim every stage in result { @recorded.has(stage.scene) }
+
+  var candidates = List<Stage>()
+  for _, group in @groups {
+    invariant every stage in candidates { @recorded.has(stage.scene) }
+
+    candidates.push(Stage { scene: group.typical_scene(), totals: group.totals })
+  }
+
+  var stages = List<Stage>()
+  for candidate in candidates.sorted_by(stage => -stage.totals.used.demand().micros()) {
+    invariant every stage in stages { @recorded.has(stage.scene) }
+
+    match stages.find_where(stage => is_part_of(candidate, stage)) {
+      some(at) => stages[at].totals.add(candidate.totals)
+      none => stages.push(candidate)
+    }
+  }
+
+  stages.sorted_by(stage => stage.totals.began)
+}
+
+// Whether the lighter stage is only the heavier one starting up, tailing off or flickering.
+fn is_part_of(lighter: Stage, heavier: Stage) -> Bool {
+  small = lighter.scene
+  large = heavier.scene
+
+  // A crowded stage needs a proposal, and can't share one that was made for more processors.
+  if small.is_crowded()
+      and (not large.is_crowded() or small.processors.count < large.processors.count) {
+    return false
+  }
+
+  if lighter.totals.used.demand() * 10 < heavier.totals.used.demand() {
+    return small.shape.roles.any(role => large.shape.roles.has(role))
+  }
+
+  small.shape.busy_processes <= large.shape.busy_processes
+    and small.shape.threads <= large.shape.threads
+    and small.shape.roles.all(role => large.shape.roles.has(role))
+}
