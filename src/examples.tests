@@ -1,7 +1,8 @@
 // Values that the tests of several modules share.
 import ./division { Memory, Width }
 import ./layers { Layer, Role, Shape }
-import ./stages { Processors, Scene }
+import ./procfs { Usage }
+import ./stages { Processors, Scene, Stage, Totals }
 
 pub const plenty = Memory { budget: 8 << 30, fixed: 1 << 20, per_worker: 10 << 20 }
 
@@ -19,4 +20,11 @@ pub fn scene(program: Str, workers: Width, threads: Width, processors: Width = 4
     processors: Processors { count: processors, limit: :affinity },
     asleep: 1,
   }
+}
+
+// A stage of ten seconds, in which each competitor had an equal share of the processors.
+pub fn stage(seen: Scene, memory: Memory = plenty, began: Duration = 0s) -> Stage {
+  running = min(seen.shape.competitors, seen.processors.count)
+  used = Usage { ran: 10s * running, queued: 10s * (seen.shape.competitors - running) }
+  Stage { scene: seen, totals: Totals { began, lasted: 10s, used, memory } }
 }

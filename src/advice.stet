@@ -1,0 +1,54 @@
+// Decides what to do about each stage.
+import ./division { Widths, product }
+import ./procfs { Usage }
+import ./stages { Stage }
+
+pub type Advice =
+  | calm             // There was little queueing.
+  | already_fits     // It queued, but not because it's too wide.
+  | short_of_memory  // Not even one worker fits.
+  | narrow(Widths)
+
+// Queueing is little if it's under a tenth of the time for which the threads wanted a processor.
+pub fn has_little_queueing(used: Usage) -> Bool {
+  used.queued <= 0s or used.queued.micros() * 9 < used.ran.micros()
+}
+
+spec fn hardly_queued(used: Usage) -> Bool {
+  used.queued.micros() <= 0 or 10 * used.queued.micros() < used.queued.micros() + used.ran.micros()
+}
+
+// `job` is what all of the job's threads used, over all of its stages.
+pub fn advise(job: Usage, stage: Stage) -> Advice {
+  claim (result is :calm) == (hardly_queued(job) or hardly_queued(stage.totals.used))
+
+  // A stage that has a processor for each competitor is never slowed down.
+  claim if stage.scene.shape.competitors <= stage.scene.processors.count {
+    result is :calm | :already_fits
+  }
+
+  claim if result is :already_fits {
+    stage.scene.shape.competitors <= stage.scene.processors.count
+  }
+
+  claim if result is :short_of_memory {
+    stage.totals.memory.fixed + stage.totals.memory.per_worker > stage.totals.memory.budget
+  }
+
+  claim if result is :narrow(widths) {
+    product(widths.processes) * widths.threads <= stage.scene.processors.count
+  }
+
+  claim if result is :narrow(widths) {
+    stage.totals.memory.fixed + product(widths.processes) * stage.totals.memory.per_worker
+      <= stage.totals.memory.budget
+  }
+
+  if has_little_queueing(job) or has_little_queueing(stage.totals.used) { return :calm }
+  if not stage.scene.is_crowded() { return :already_fits }
+  observed = stage.scene.shape.widths()
+  match division.divide(observed, stage.scene.processors.count, stage.totals.memory) {
+    some(widths) => :narrow(widths)
+    none => :short_of_memory
+  }
+}
