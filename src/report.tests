@@ -1,0 +1,66 @@
+import ./examples { plenty, scene, stage }
+
+fn report_on(stages: List<Stage>) -> Text {
+  var used = Usage {}
+  for each_stage in stages { used = used.plus(each_stage.totals.used) }
+  render(Findings { watched: 10s * stages.size, samples: 100 * stages.size, used, stages })
+}
+
+test "a calm stage and then a crowded one" {
+  stages: List<Stage> = [
+    stage(scene("clean", 1, 1, 16)),
+    stage(scene("fare", 4, 16, 16), plenty, 10s),
+  ]
+  expect report_on(stages) == """
+    Watched for 20.0s, in 200 samples.
+    The job's threads ran for 170.0s and queued for 480.0s, which is 73% of the time that they wanted a processor.
+
+    Stage 1: clean, for 10.0s from 0.0s
+      1 busy thread at once on 16 processors (CPU affinity), queueing 0% of the time.
+      1 sleeping thread isn't counted.
+
+      Layer    Where     Seen
+      threads  in clean     1
+
+      Leave this stage as it is.
+
+    Stage 2: fare, for 10.0s from 10.0s
+      64 busy threads at once on 16 processors (CPU affinity), queueing 75% of the time.
+      1 sleeping thread isn't counted.
+
+      Layer    Where         Seen  Proposed
+      workers  under xargs      4         4
+      threads  in each fare    16         4
+      in all                   64        16
+
+      That needs about 41.0 MiB of the 8.0 GiB of memory that it may use, at 10.0 MiB for each worker.
+
+    """
+}
+
+test "a job with little queueing gets no proposal" {
+  text = report_on([stage(scene("fare", 2, 2))])
+  expect text.ends_with("\nThere's little queueing, so leave the job as it is.\n")
+  expect not text.contains("Proposed")
+}
+
+test "a job that was never busy" {
+  expect report_on([]).ends_with("No sample caught a busy thread, so there's nothing to propose.\n")
+}
+
+test "too little memory" {
+  text = report_on([stage(scene("fare", 4, 4), Memory { ..plenty, budget: 5 << 20 })])
+  expect text.contains("With one worker it needs 11.0 MiB of memory, and it may use 5.0 MiB.")
+  expect not text.contains("Proposed")
+}
+
+test "a tiny stage is only counted" {
+  text = report_on([stage(scene("date", 1, 1)), stage(scene("fare", 16, 16))])
+  expect text.contains("Stage 1: fare") and text.contains("Not shown: 1 stage with under 1%")
+}
+
+test "a program's name can't control the terminal or add a line" {
+  text = report_on([stage(scene("a\u{1b}[2J\nb", 4, 4))])
+  expect not text.contains("\u{1b}")
+  expect text.lines().size == report_on([stage(scene("a", 4, 4))]).lines().size
+}
