@@ -1,0 +1,103 @@
+// Finds the processes that belong to a job.
+import io
+import ./procfs { Stat }
+
+// `parent` is 0 at the top of the job, and otherwise the parent's position in the list, from 1.
+pub data Relative { pid: Size, parent: Size, stat: Stat }
+
+pub type Family {
+  watcher: Size,  // this program, which is never part of the job
+  has_watchers_children: Bool,
+  // When each member started. A member stays one even if its parent exits.
+  members: Map<Size, Size> = Map(),
+  // How many scans in a row have found each other process to be outside the job.
+  strangers: Map<Size, Size> = Map(),
+}
+
+// A process whose parent exits during a scan can look like a stranger, so once isn't enough.
+const scans_to_be_sure = 2
+
+// The job is all that this program starts.
+pub fn Family.below(watcher: Size) -> Family { Family { watcher, has_watchers_children: true } }
+
+// The job is one process and all that it starts.
+pub fn Family.of(pid: Size, watcher: Size) -> Family {
+  var family = Family { watcher, has_watchers_children: false }
+  if read_stat("/proc/{pid}") is some(stat) { family.members[pid] = stat.started }
+  family
+}
+
+// Returns the job's living processes, each after its parent.
+pub fn Family.scan(edit self) -> List<Relative> {
+  var stats = Map<Size, Stat>(), strangers = Map<Size, Size>()
+  for pid in list_ids("/proc") {
+    scans = @strangers.get(pid) else 0
+    if scans >= scans_to_be_sure {
+      strangers[pid] = scans
+    } else if pid != @watcher and read_stat("/proc/{pid}") is some(stat) {
+      // A process whose first thread has exited looks dead while its others run on.
+      if not stat.has_exited or stat.thread_count > 1 { stats[pid] = stat }
+    }
+  }
+
+  relatives = @relatives_among(stats)
+  @members = Map.of(relatives, relative => (relative.pid, relative.stat.started))
+  for pid, _ in stats {
+    if not @members.has(pid) { strangers[pid] = (@strangers.get(pid) else 0) + 1 }
+  }
+
+  @strangers = strangers
+  relatives
+}
+
+fn Family.relatives_among(self, stats: Map<Size, Stat>) -> List<Relative> {
+  var children = Map<Size, List<Size>>(), known = Set<Size>()
+  for pid, stat in stats {
+    children.get_or_insert(stat.parent, []).push(pid)
+    is_watchers_child = @has_watchers_children and stat.parent == @watcher
+    if is_watchers_child or @members.get(pid) == stat.started { known.add(pid) }
+  }
+
+  var relatives = List<Relative>(), visited = 0
+  for pid in known {
+    stat = stats[pid]
+    if not known.has(stat.parent) { relatives.push(Relative { pid, parent: 0, stat }) }
+  }
+
+  while visited < relatives.size {
+    pid = relatives[visited].pid
+    visited += 1
+    for child in children.swap_remove(pid) else [] {
+      if known.has(child) and not known.has(pid) { continue }  // It's at the top already.
+      relatives.push(Relative { pid: child, parent: visited, stat: stats[child] })
+    }
+  }
+
+  relatives
+}
+
+// Reads the stat in a process's or a thread's folder.
+pub fn read_stat(folder: Path) -> Stat? { procfs.parse_stat(try read_if_there("{folder}/stat")) }
+
+// Reads a file of a process's. Returns none if it has exited, or is hidden from this user.
+pub fn read_if_there(path: Path) -> List<u8>? {
+  io.read(path) catch e {
+    if is_out_of_reach(e) { return none }
+    fail e
+  }
+}
+
+// Returns the pids in /proc, or the thread ids in a process's task folder.
+pub fn list_ids(folder: Path) -> List<Size> {
+  names = io.list_names(folder) catch e {
+    if is_out_of_reach(e) { return [] }
+    fail e
+  }
+
+  names.filter_map(name => procfs.parse_size(name))
+}
+
+// `:other` is how ESRCH arrives, when a process exits between the open and the read.
+fn is_out_of_reach(error: io.Error) -> Bool {
+  error.reason is :missing | :other | :changed | :denied
+}

@@ -1,0 +1,78 @@
+import system { FakeDisk }
+import ./fake_proc { FakeTask, FakeThread }
+
+with Fs, Disk, FileInfo, FileControl = FakeDisk.new()
+
+const watcher = 50
+
+fn put(task: FakeTask) {
+  Fs.files["/proc/{task.pid}/stat"] = copy fake_proc.stat_line(task, task.threads[0]).bytes
+}
+
+fn start(pid: Int, parent: Int) { put(FakeTask { pid, parent }) }
+fn end(pid: Int) { _ = Fs.files.swap_remove("/proc/{pid}/stat") }
+
+// Each process's pid, and its parent's position.
+fn Family.found(edit self) -> List<(Int, Int)> {
+  @scan().map(relative => (Int(relative.pid), Int(relative.parent)))
+}
+
+test "a job is a process and its descendants, parents first" {
+  for (pid, parent) in [(1, 0), (100, 1), (7, 100), (6, 7), (200, 1), (201, 200)] {
+    start(pid, parent)
+  }
+
+  var family = Family.of(100, watcher)
+  for _ in 0..4 { expect family.found() == [(100, 0), (7, 1), (6, 2)] }
+  start(8, 100)
+  expect family.found() == [(100, 0), (7, 1), (8, 1), (6, 2)]
+}
+
+test "the watcher is never in the job, but all that it starts can be" {
+  for (pid, parent) in [(10, 1), (watcher, 10), (60, watcher), (61, watcher)] { start(pid, parent) }
+  var of_shell = Family.of(10, watcher), below = Family.below(watcher)
+  expect of_shell.found() == [(10, 0)]
+  expect below.found() == [(60, 0), (61, 0)]
+}
+
+test "an orphan stays in the job" {
+  start(100, 1)
+  start(101, 100)
+  var family = Family.of(100, watcher)
+  _ = family.scan()
+  end(100)
+  start(101, 1)
+  expect family.found() == [(101, 0)]
+}
+
+test "a stranger that reuses a member's pid isn't in the job" {
+  start(100, 1)
+  var family = Family.of(100, watcher)
+  put(FakeTask { pid: 100, parent: 1, started: 900 })
+  expect family.found().is_empty()
+}
+
+test "a process that's seen just before the watcher adopts it isn't lost" {
+  start(61, 60)
+  var family = Family.below(watcher)
+  expect family.found().is_empty()
+  start(61, watcher)
+  expect family.found() == [(61, 0)]
+}
+
+test "a zombie is gone, unless it still has threads" {
+  zombie = FakeThread { state: "Z" }
+  put(FakeTask { pid: 60, parent: watcher, threads: [zombie] })
+  put(FakeTask { pid: 70, parent: watcher, threads: [zombie, FakeThread {}] })
+  var family = Family.below(watcher)
+  expect family.found() == [(70, 0)]
+}
+
+test "a process may exit as it's read, but other failures are reported" {
+  start(60, watcher)
+  var family = Family.below(watcher)
+  Fs.read.answer_next(:failed(:other))
+  expect family.found().is_empty()
+  Fs.read.answer_next(:failed(:too_many))
+  expect family.scan() fails io.Error { reason: :too_many, .. }
+}
