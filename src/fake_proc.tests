@@ -8,10 +8,61 @@ pub data FakeTask {
   parent: Int,
   name: Text = "sh",
   started: Int = 1,
+  cpus: Text = "0-3",
+  cgroup: Text = "/",
+  mebibytes: Int = 10,
   threads: List<FakeThread> = [FakeThread {}],
 }
 
 pub fn stat_line(task: FakeTask, thread: FakeThread) -> Text {
   "{task.pid} ({task.name}) {thread.state} {task.parent} 1 1 0 -1 0 0 0 0 0 0 0 0 0 20 0"
     + " {task.threads.size} 0 {task.started} 0 256 0\n"
+}
+
+// Returns the path and the contents of each of a process's files.
+pub fn files_of(task: FakeTask) -> List<(Text, Text)> {
+  folder = "/proc/{task.pid}"
+  var files: List<(Text, Text)> = [
+    ("{folder}/stat", stat_line(task, task.threads[0])),
+    ("{folder}/cgroup", "0::{task.cgroup}\n"),
+    (
+      "{folder}/smaps_rollup",
+      "Pss: {task.mebibytes << 10} kB\nPrivate_Dirty: {task.mebibytes << 10} kB\nSwapPss: 0 kB\n",
+    ),
+  ]
+
+  for i, thread in task.threads {
+    below = "{folder}/task/{task.pid + i}"
+    files.push(("{below}/stat", stat_line(task, thread)))
+    files.push(("{below}/status", "State:\t{thread.state}\nCpus_allowed_list:\t{task.cpus}\n"))
+    files.push(("{below}/schedstat", "{thread.ran.micros()}000 {thread.queued.micros()}000 1\n"))
+  }
+
+  files
+}
+
+// A machine with version 2 control groups and 1,000 MiB available.
+pub fn machine_files() -> List<(Text, Text)> {
+  [
+    ("/proc/self/schedstat", "1 1 1\n"),
+    ("/proc/self/mountinfo", "30 23 0:26 / /sys/fs/cgroup rw - cgroup2 cgroup2 rw\n"),
+    ("/proc/meminfo", "MemAvailable: {1000 << 10} kB\n"),
+  ]
+}
+
+// xargs, as process 10, and four copies of a worker that have run for `age` on four processors.
+// Each has four busy threads and a sleeping one.
+pub fn nested_job(
+  worker: FakeTask,
+  age: Duration,
+  launchers_parent: Int = 1,
+) -> List<(Text, Text)> {
+  busy = FakeThread { state: "R", ran: age / 4, queued: age * 3 / 4 }
+  threads: List<FakeThread> = [busy, busy, busy, busy, FakeThread {}]
+  var files = files_of(FakeTask { pid: 10, parent: launchers_parent, name: "xargs" })
+  for n in 0..4 {
+    files.append(files_of(FakeTask { ..worker, pid: worker.pid + 10 * n, threads }))
+  }
+
+  files
 }

@@ -1,0 +1,80 @@
+// Reads what a job's processes are doing, without stopping or tracing them.
+import unix { Machine }
+import ./activity { Reading }
+import ./family { Relative, list_ids, read_if_there, read_stat }
+import ./procfs { Footprint }
+
+// Returns each process's threads.
+//
+// Reading them all takes time, in which one stage may end and the next begin. So a thread only
+// counts as runnable if it is in each of two passes, which puts it at the moment between the two.
+pub fn read_threads(processes: [Relative]) -> List<List<Reading>> {
+  first_pass = processes.map(process => {
+    list_ids("/proc/{process.pid}/task").map(id => {
+      (id, read_stat("/proc/{process.pid}/task/{id}")?.is_runnable == true)
+    })
+  })
+
+  List.filled_by(processes.size, i => {
+    first_pass[i].filter_map(
+      ((id, was_runnable)) => read_thread(processes[i].pid, id, was_runnable)
+    )
+  })
+}
+
+fn read_thread(pid: Size, id: Size, was_runnable: Bool) -> Reading? {
+  folder: Path = "/proc/{pid}/task/{id}"
+  usage = try procfs.parse_schedstat(try read_if_there("{folder}/schedstat"))
+  if not was_runnable { return Reading { id, is_runnable: false, usage } }
+  status = try procfs.parse_status(try read_if_there("{folder}/status"))
+  Reading { id, is_runnable: status.is_runnable, usage, cpus: status.cpus }
+}
+
+// Returns the name of a process's program, with its script if it's an interpreter. The program's
+// file is preferred to the name that the process gives itself, which often differs for each worker.
+pub fn read_name(process: Relative) -> Text {
+  program = if process.pid > 0 and Machine.process(process.pid) is :ok(info) {
+    info.name
+  } else {
+    process.stat.name
+  }
+
+  if not is_interpreter(program) { return program }
+  command_line = read_if_there("/proc/{process.pid}/cmdline") else return program
+  match script_in(command_line) {
+    some(script) => "{program} {script}"
+    none => program
+  }
+}
+
+const interpreters: List<Text> = [
+  "bash", "dash", "julia", "node", "perl", "python", "R", "ruby", "sh", "zsh",
+]
+
+fn is_interpreter(program: Str) -> Bool { interpreters.has(program.trim_chars(version_characters)) }
+
+const version_characters = ascii_set("0123456789.")
+
+// Only a name that's surely the script is returned. Code and data that follow an option would make
+// each worker look like a different program.
+fn script_in(command_line: [u8]) -> Text? {
+  words = command_line.split(0).list()
+  script = match words.find_where(word => word.starts_with("--file=")) {
+    some(at) if words[0].ends_with("/R") => words[at]["--file=".size..]  // as Rscript starts R
+    else => try words.get(1)
+  }
+
+  if script.is_empty() or script.starts_with("-") { return none }
+  (script.split('/').last() else script).utf8_lossy()
+}
+
+// This walks the process's page tables, so it takes some 10 ms for each GiB.
+pub fn read_footprint(process: Relative, page_size: Int) -> Footprint {
+  if read_if_there("/proc/{process.pid}/smaps_rollup") is some(text)
+      and procfs.parse_smaps_rollup(text) is some(footprint) {
+    return footprint
+  }
+
+  // Another user's process only shows its resident size, with no word on what's shared.
+  Footprint { own: process.stat.resident_pages * page_size }
+}

@@ -1,0 +1,58 @@
+import system { FakeDisk }
+import unix { FakeMachine, FakeProcess, Process, ProcessInfo }
+import ./fake_proc { FakeTask, FakeThread }
+import ./procfs { CpuRange, Usage }
+
+with Fs, Disk, FileInfo, FileControl = FakeDisk.new(),
+  Process = FakeProcess.new(),
+  Machine = FakeMachine.new()
+
+fn put(path: Str, text: Str) { Fs.files[path] = copy text.bytes }
+
+fn start(task: FakeTask) -> Relative {
+  for (path, text) in fake_proc.files_of(task) { put(path, text) }
+  Relative { pid: task.pid, parent: 0, stat: read_stat("/proc/{task.pid}") else panic("it exists") }
+}
+
+const busy = FakeThread { state: "R", ran: 1s, queued: 3s }
+
+test "each thread's state, usage and processors" {
+  process = start(FakeTask { pid: 10, parent: 1, cpus: "2-3", threads: [FakeThread {}, busy] })
+  cpus: List<CpuRange> = [CpuRange { first: 2, last: 3 }]
+  expect read_threads([process])[0] == [
+    Reading { id: 10, is_runnable: false, usage: Usage {} },
+    Reading { id: 11, is_runnable: true, usage: Usage { ran: 1s, queued: 3s }, cpus },
+  ]
+}
+
+test "a thread that stops or starts between the passes isn't runnable, and one that exits is gone" {
+  process = start(FakeTask { pid: 10, parent: 1, threads: [busy, FakeThread {}, busy] })
+  put("/proc/10/task/10/status", "State:\tS\nCpus_allowed_list:\t0\n")
+  put("/proc/10/task/11/status", "State:\tR\nCpus_allowed_list:\t0\n")
+  _ = Fs.files.swap_remove("/proc/10/task/12/schedstat")
+  expect read_threads([process])[0].map(thread => thread.is_runnable) == [false, false]
+}
+
+test "a name is the program's file, with an interpreter's script" {
+  process = start(FakeTask { pid: 10, parent: 1, name: "worker-7" })
+  put("/proc/10/cmdline", "python3\0jobs/fit.py\0--seed\0")
+  expect read_name(process) == "worker-7"
+  Process.live_pids.push(10)
+  Machine.processes[10] = ProcessInfo { name: "python3.11", parent: 1, memory: none }
+  expect read_name(process) == "python3.11 fit.py"
+}
+
+test "only a script is taken from a command line" {
+  expect script_in("sh\0-c\0fare 7\0") is none
+  expect script_in("python3\0") is none
+  expect script_in("") is none
+  expect script_in("/usr/lib/R/bin/exec/R\0--no-echo\0--file=fare.R\0") == "fare.R"
+  expect script_in("python3\0fit.py\0--file=7.csv\0") == "fit.py"
+}
+
+test "the resident size stands in for a footprint that's hidden" {
+  process = start(FakeTask { pid: 10, parent: 1, mebibytes: 3 })
+  expect read_footprint(process, 4096) == Footprint { own: 3 << 20 }
+  Fs.denied = ["/proc/10/smaps_rollup"]
+  expect read_footprint(process, 4096) == Footprint { own: 1 << 20 }
+}

@@ -1,0 +1,208 @@
+// Samples a job again and again, and keeps what the report needs.
+import error
+import io
+import system
+import unix { Machine, Process }
+import ./activity { Reading, Tally, Tracker }
+import ./cgroups { Controller, Mounts }
+import ./division { Memory, Width }
+import ./family { Family, Relative }
+import ./inspect
+import ./layers { Member, Tree }
+import ./procfs { CpuRange, Usage }
+import ./report { Findings }
+import ./stages { History, Processors, Scene }
+
+// What the user asked for. The two limits can only lower what the system allows.
+pub data Options { interval: Duration, processors: Width? = none, memory: Size? = none }
+
+pub type Survey {
+  options: Options,
+  family: Family,
+  mounts: Mounts,
+  tracker: Tracker,
+  history: History,
+  began: MonotonicTime,
+  last_sample: MonotonicTime,
+  next_memory_check: MonotonicTime,
+  samples: Size = 0,
+  used: Usage = Usage {},
+  pub readonly process_count: Size,
+  pub readonly last_busy: MonotonicTime,
+  pub readonly pause: Duration,  // how long to wait for the next sample
+}
+
+// For each part of the time that it spends sampling, the watcher rests for this many, so that it
+// doesn't cause the queueing that it measures.
+const rest_ratio = 20
+
+// Takes the first look, which later samples are compared with.
+pub fn Survey.begin(take job: Family, options: Options) -> Survey {
+  if family.read_if_there("/proc/self/schedstat") is none {
+    fail error.other("this kernel doesn't report queueing: there's no /proc/self/schedstat")
+  }
+
+  mounts = Mounts.parse(system.decode_file_name(io.read("/proc/self/mountinfo")))
+  processes = job.scan()
+  tracker = Tracker.new(flatten(inspect.read_threads(processes)))
+  now = Clock.monotonic()
+  Survey {
+    options,
+    family: job,
+    mounts,
+    tracker,
+    history: History.new(),
+    began: now,
+    last_sample: now,
+    next_memory_check: now,
+    process_count: processes.size,
+    last_busy: now,
+    pause: options.interval,
+  }
+}
+
+pub fn Survey.sample(edit self) {
+  work_began = own_cpu_time()
+  processes = @family.scan()
+  threads = inspect.read_threads(processes)
+  now = Clock.monotonic()
+  span = now - @last_sample
+  @tracker.advance(flatten(threads), activity.Span.of(span) else return)
+  tallies = threads.map(of_process => @tracker.tally(of_process))
+  total = add_up(tallies)
+  tree = tree_of(processes, tallies)
+  @pause = max(@options.interval, (own_cpu_time() - work_began) * rest_ratio)
+
+  if layers.shape_of(tree) is some(shape) {
+    busy = List.filled_by(processes.size, i => i).filter(i => tallies[i].competing > 0)
+    memberships = busy.filter_map(i => read_membership(processes[i].pid))
+
+    // If they've all exited since they were read, there's no telling what their limits were.
+    if not memberships.is_empty() {
+      scene = Scene {
+        shape,
+        processors: @processors(total.cpus, memberships),
+        asleep: total.asleep,
+      }
+
+      is_due = now >= @next_memory_check or @history.needs_memory(scene)
+      memory = if is_due { @measure_memory(processes, tree, memberships) } else { none }
+      @history.record(scene, @last_sample - @began, span, total.used_by_competitors, memory)
+    }
+
+    @last_busy = now
+  }
+
+  @used = @used.plus(total.used)
+  @samples += 1
+  @last_sample = now
+  @process_count = processes.size
+}
+
+pub fn Survey.findings(self) -> Findings {
+  Findings {
+    watched: @last_sample - @began,
+    samples: @samples,
+    used: @used,
+    stages: @history.stages(),
+  }
+}
+
+fn own_cpu_time() -> Duration { Process.read_clock(:thread) / 1000 * 1us }
+fn flatten(threads: [List<Reading>]) -> List<Reading> { threads.flat_map(of_process => of_process) }
+
+fn add_up(tallies: [Tally]) -> Tally {
+  var total = Tally {}
+  for tally in tallies {
+    total.competing += tally.competing
+    total.asleep += tally.asleep
+    total.used = total.used.plus(tally.used)
+    total.used_by_competitors = total.used_by_competitors.plus(tally.used_by_competitors)
+    total.cpus.extend(tally.cpus)
+  }
+
+  total
+}
+
+fn tree_of(processes: [Relative], tallies: [Tally]) -> Tree {
+  var members: List<Member> = [Member { parent: 0, name: "the job" }]
+  for i, process in processes {
+    members.push(Member {
+      parent: process.parent,
+      name: inspect.read_name(process),
+      competing: tallies[i].competing,
+    })
+  }
+
+  members
+}
+
+fn read_membership(pid: Size) -> Text? {
+  system.decode_file_name(try family.read_if_there("/proc/{pid}/cgroup"))
+}
+
+// The control groups that all of the busy processes are in.
+fn Survey.shared_groups(self, controller: Controller, memberships: [Text]) -> List<Text> {
+  var groups = @mounts.groups(controller, memberships[0])
+  for membership in memberships {
+    if membership == memberships[0] { continue }
+    others = @mounts.groups(controller, membership)
+    groups.retain(group => others.has(group))
+  }
+
+  groups
+}
+
+fn Survey.processors(self, cpus: [CpuRange], memberships: [Text]) -> Processors {
+  affinity = Width.of(activity.count_cpus(cpus)) else panic("a competitor may run somewhere")
+  quota = cgroups.processor_quota(@shared_groups(:cpu, memberships))
+  tightest(affinity, quota, @options.processors)
+}
+
+fn tightest(affinity: Width, quota: Width?, asked: Width?) -> Processors {
+  claim result.count <= affinity
+  claim if quota is some(count) { result.count <= count }
+  claim if asked is some(count) { result.count <= count }
+  claim result.count == affinity or quota == result.count or asked == result.count
+
+  var processors = Processors { count: affinity, limit: :affinity }
+  if quota is some(count) and count < processors.count {
+    processors = Processors { count, limit: :quota }
+  }
+
+  if asked is some(count) and count < processors.count {
+    processors = Processors { count, limit: :option }
+  }
+
+  processors
+}
+
+// The job may use what it holds now and what's still free. All of that is read together, since each
+// process's part of the shared memory changes whenever another forks or exits.
+fn Survey.measure_memory(
+  edit self,
+  processes: [Relative],
+  tree: Tree,
+  memberships: [Text],
+) -> Memory {
+  work_began = own_cpu_time()
+  :ok(machine) = Machine.memory() else fail error.other("the size of a page isn't known")
+  var members = copy tree[..], resident = 0
+  for i, process in processes {
+    footprint = inspect.read_footprint(process, machine.page)
+    members[i + 1].footprint = footprint
+    resident += footprint.own + footprint.shared
+  }
+
+  available = procfs.parse_available_memory(io.read("/proc/meminfo"))
+    else fail error.other("/proc/meminfo has no MemAvailable")
+  var budget = resident + available
+  if cgroups.memory_room(@shared_groups(:memory, memberships)) is some(room) {
+    budget = min(budget, max(resident + room, 0))
+  }
+
+  if @options.memory is some(asked) { budget = min(budget, asked) }
+  @next_memory_check = Clock.monotonic() + (own_cpu_time() - work_began) * rest_ratio
+  holdings = layers.holdings_of(members)
+  Memory { budget, fixed: holdings.fixed, per_worker: holdings.per_worker }
+}
