@@ -1,0 +1,77 @@
+// These tests run the real main on a simulated machine. The scripts in test/ use real jobs.
+// The simulated disk makes a sample take some 150 ms, so the times in a report aren't round.
+import server/scenarios { CommandResult, run_command, start_command, wait, write_file }
+import ./fake_proc { FakeTask }
+
+fn with_tool(scene: fn()) {
+  scenarios.run(main, autostart: false, () => {
+    for (path, text) in fake_proc.machine_files() { write_file(path, text) }
+    scene()
+  })
+}
+
+fn write_job(age: Duration) {
+  worker = FakeTask { pid: 100, parent: 10, name: "fare" }
+  for (path, text) in fake_proc.nested_job(worker, age) { write_file(path, text) }
+}
+
+fn without_times(text: Str) -> Text {
+  text.lines()[1..]
+    .map(line => if line.starts_with("Stage") { line.cut(',').0 } else { line })
+    .join("\n")
+}
+
+test "attach reports on a running job" with scenarios {
+  with_tool(() => {
+    write_job(1h)
+    watcher = start_command("attach 10 --for 2s --interval 1s --memory 30M")
+    wait(450ms)
+    write_job(1h + 2s)
+    expect watcher.wait_for_exit(1m) == 0
+    expect without_times(watcher.stdout()) == """
+      The job's threads ran for 8.0s and queued for 24.0s, which is 75% of the time that they wanted a processor.
+
+      Stage 1: fare
+        16 busy threads at once on 4 processors (CPU affinity), queueing 75% of the time.
+        5 sleeping threads aren't counted.
+
+        Layer    Where         Seen  Proposed
+        workers  under xargs      4         2
+        threads  in each fare     4         2
+        in all                   16         4
+
+        That needs about 30.0 MiB of the 30.0 MiB of memory that it may use, at 10.0 MiB for each worker.
+      """
+  })
+}
+
+test "Ctrl-C ends the watching early, with a report" with scenarios {
+  with_tool(() => {
+    write_job(0s)
+    watcher = start_command("attach 10 --for 1h --interval 1s")
+    wait(2.5s)
+    watcher.signal(:int)
+    expect watcher.wait_for_exit(1s) == 0
+    expect watcher.stdout().lines()[0].ends_with(", in 2 samples.")
+  })
+}
+
+test "a process that doesn't exist" with scenarios {
+  with_tool(() => {
+    expect run_command("attach 77")
+      == CommandResult { exit_code: 125, stderr: "threadfit: there's no process 77\n" }
+  })
+}
+
+test "a wrong command line" with scenarios {
+  arguments = each(
+    "",
+    "attach",
+    "attach 0",
+    "attach 1 --for 0s",
+    "attach 1 --cores 0",
+    "attach 1 --memory lots",
+    "attach 1 --interval 0s",
+  )
+  with_tool(() => { expect run_command(arguments).exit_code == 2 })
+}
