@@ -1,7 +1,12 @@
 import cli
+import exec
 import io
 import settings
+import sockets { Signals }
+import system
+import unix
 import ./attach
+import ./launch
 import ./report
 import ./survey
 
@@ -14,6 +19,7 @@ data Threadfit {
 }
 
 type Action =
+  | run(program: cli.Setting, arguments: cli.Rest)  // start a job, and watch it to its end
   | attach(pid: Pid, Attach)  // watch a running process and all that it starts
 
 data Attach {
@@ -52,9 +58,32 @@ fn main() -> u8 {
 
 fn perform(action: Action, options: survey.Options) -> u8 {
   match action {
+    :run(program, arguments) => run_job(program, arguments, options)
     :attach(pid, how) => {
       io.write_stdout(report.render(attach.watch(pid, how.time, options)))
       0
+    }
+  }
+}
+
+// The report goes to standard error, since standard output is the job's.
+fn run_job(program: cli.Setting, arguments: cli.Rest, options: survey.Options) -> u8 {
+  command = exec.any_program(program.setting(), arguments.texts())
+  outcome = launch.watch(command, options) catch launch.NotStarted(why) {
+    return match why {
+      :not_found => io.report(127, "threadfit: {program.text()}: there's no such program")
+      :not_runnable(cause) =>
+        io.report(126, "threadfit: {program.text()}: {system.unquoted_line(cause)}")
+    }
+  }
+
+  if outcome.findings is some(findings) { io.print_error("\n{report.render(findings).trim_end()}") }
+  match outcome.ending {
+    :exited(code) => code
+    :killed(number) => {
+      // A shell only stops its script at Ctrl-C if the command ended by that signal.
+      if number == unix.SignalKind.int.number { Signals.exit_with_signal(:int) }
+      u8(128 + number)
     }
   }
 }

@@ -1,5 +1,6 @@
 // These tests run the real main on a simulated machine. The scripts in test/ use real jobs.
 // The simulated disk makes a sample take some 150 ms, so the times in a report aren't round.
+import exec { Script }
 import server/scenarios { CommandResult, run_command, start_command, wait, write_file }
 import ./fake_proc { FakeTask }
 
@@ -74,4 +75,47 @@ test "a wrong command line" with scenarios {
     "attach 1 --interval 0s",
   )
   with_tool(() => { expect run_command(arguments).exit_code == 2 })
+}
+
+test "run passes on the job's arguments, output and exit code, and reports on standard error"
+    with scenarios {
+  with_tool(() => {
+    Exec.register("fare", Script { code: 7, steps: [:stdout("42\n"), :sleep(1s)] })
+    result = run_command("--cores 2 run fare --cores 9 -x")
+    expect Exec.calls == [["fare", "--cores", "9", "-x"]]
+    expect result.exit_code == 7 and result.stdout == "42\n"
+    expect result.stderr.starts_with("\nWatched for ")
+  })
+}
+
+test "a job that can't be started" with scenarios {
+  with_tool(() => {
+    Exec.only_scripts = true
+    Exec.register("notes", Script { runnable: false })
+    expect run_command("run fare")
+      == CommandResult { exit_code: 127, stderr: "threadfit: fare: there's no such program\n" }
+    expect run_command("run notes").exit_code == 126
+  })
+}
+
+test "SIGTERM is passed on to the job, and there's still a report" with scenarios {
+  with_tool(() => {
+    Exec.register("fare", Script { steps: [:sleep(1h)] })
+    watcher = start_command("run fare")
+    wait(1s)
+    watcher.signal(:term)
+    expect watcher.wait_for_exit(5s) == 143
+    expect Exec.signals == [:term] and watcher.stderr().contains("Watched for ")
+  })
+}
+
+test "the job runs to its end if the sampling fails" with scenarios {
+  with_tool(() => {
+    Exec.register("fare", Script { code: 3, steps: [:sleep(10s), :stdout("done")] })
+    watcher = start_command("run fare")
+    wait(1s)
+    write_file("/proc/5/stat/in_a_folder", "")
+    expect watcher.wait_for_exit(1m) == 3 and watcher.stdout() == "done"
+    expect watcher.stderr().starts_with("threadfit: stopped watching the job: ")
+  })
 }

@@ -1,0 +1,50 @@
+#!/bin/sh
+# Checks that a real job isn't changed by being watched.
+set -eu
+
+fail() { echo "$1"; cat err; exit 1; }
+
+# Runs a command, saves what it prints in the files out and err, and checks its exit code.
+expect_exit() {
+  expected=$1
+  shift
+  code=0
+  "$@" > out 2> err || code=$?
+  [ "$code" = "$expected" ] || fail "$*: expected exit code $expected, but got $code"
+}
+
+await_file() {
+  for _ in $(seq 300); do [ -e "$1" ] && return; sleep 0.1; done
+  fail "$1 never appeared"
+}
+
+echo fares > in
+expect_exit 7 env RATE=3 "$PROGRAM" run sh -c 'cat; echo "$RATE $1"; echo extra >&3; exit 7' sh '-x y' < in 3> fd3
+[ "$(cat out fd3)" = "$(printf 'fares\n3 -x y\nextra')" ] || fail "the job's streams were changed"
+grep -q '^Watched for' err || fail "there's no report"
+
+expect_exit 137 "$PROGRAM" run sh -c 'kill -KILL $$'
+expect_exit 127 "$PROGRAM" run ./missing
+expect_exit 126 "$PROGRAM" run ./in
+expect_exit 125 "$PROGRAM" attach 4194304
+
+# SIGTERM reaches the job, which chooses its own exit code.
+"$PROGRAM" run sh -c 'trap "exit 9" TERM; : > ready; for _ in $(seq 300); do sleep 0.1; done' 2> err &
+await_file ready
+kill -TERM $!
+code=0
+wait $! || code=$?
+[ "$code" = 9 ] || fail "after SIGTERM, expected exit code 9, but got $code"
+
+# The job outlives a watcher that's killed.
+"$PROGRAM" run sh -c ': > started; sleep 1; : > survived' 2> err &
+await_file started
+kill -KILL $!
+await_file survived
+
+# A sleeping process that the job leaves behind is neither waited for nor killed.
+expect_exit 0 "$PROGRAM" run sh -c 'sleep 60 & echo $! > leftover'
+kill "$(cat leftover)" || fail "the leftover process is gone"
+
+# Orphans that exit are reaped, and aren't mistaken for the job.
+expect_exit 5 "$PROGRAM" run sh -c 'for _ in $(seq 50); do (exit 1 &); done; sleep 0.3; exit 5'
