@@ -166,11 +166,15 @@ fn is_part_of(lighter: Stage, heavier: Stage) -> Bool {
     return false
   }
 
-  if lighter.totals.used.demand() * 10 < heavier.totals.used.demand() {
-    return small.shape.roles.any(role => large.shape.roles.has(role))
-  }
+  if not small.shape.roles.any(role => large.shape.roles.has(role)) { return false }
+  if lighter.totals.used.demand() * 10 < heavier.totals.used.demand() { return true }
 
-  small.shape.busy_processes <= large.shape.busy_processes
+  // When workers are short, samples also catch the launcher at work, and a few workers more or
+  // less.
+  has_same_programs = small.shape.worker == large.shape.worker
+    or small.shape.roles.all(role => large.shape.roles.has(role))
+  slack = 1 + large.shape.busy_processes / 4
+  has_same_programs
+    and small.shape.busy_processes <= large.shape.busy_processes + slack
     and small.shape.threads <= large.shape.threads
-    and small.shape.roles.all(role => large.shape.roles.has(role))
 }

@@ -40,6 +40,12 @@ test "a blip doesn't set a stage's widths" {
     == [scene("R", 4, 4)]
 }
 
+test "samples that catch the launcher starting a worker are in the same stage" {
+  var starting = scene("fare", 9, 4)
+  starting.shape.roles.insert(0, Role { depth: 1, name: "xargs" })
+  expect scenes_of([(scene("fare", 8, 4), 20), (starting, 13)]) == [scene("fare", 8, 4)]
+}
+
 test "a short crowded phase isn't hidden by a long calm one" {
   expect scenes_of([(scene("R", 2, 2), 99), (scene("R", 2, 8), 1)])
     == [scene("R", 2, 2), scene("R", 2, 8)]
