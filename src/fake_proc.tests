@@ -24,6 +24,7 @@ pub fn files_of(task: FakeTask) -> List<(Text, Text)> {
   folder = "/proc/{task.pid}"
   var files: List<(Text, Text)> = [
     ("{folder}/stat", stat_line(task, task.threads[0])),
+    ("{folder}/maps", "7f00-7f01 r-xp 0 fe:00 12 /usr/lib/libopenblas.so.0\n"),
     ("{folder}/cgroup", "0::{task.cgroup}\n"),
     (
       "{folder}/smaps_rollup",

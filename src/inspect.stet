@@ -2,6 +2,7 @@
 import unix { Machine }
 import ./activity { Reading }
 import ./family { Relative, list_ids, read_if_there, read_stat }
+import ./knobs { Library }
 import ./procfs { Footprint }
 
 // Returns each process's threads.
@@ -66,6 +67,10 @@ fn script_in(command_line: [u8]) -> Text? {
 
   if script.is_empty() or script.starts_with("-") { return none }
   (script.split('/').last() else script).utf8_lossy()
+}
+
+pub fn read_libraries(process: Relative) -> List<Library> {
+  knobs.libraries_in(read_if_there("/proc/{process.pid}/maps") else return [])
 }
 
 // This walks the process's page tables, so it takes some 10 ms for each GiB.

@@ -34,11 +34,11 @@ test "attach reports on a running job" with scenarios {
 
       Stage 1: fare
         16 busy threads at once on 4 processors (CPU affinity), queueing 75% of the time.
-        5 sleeping threads aren't counted.
+        Sleeping threads, which aren't counted: 5.
 
-        Layer    Where         Seen  Proposed
-        workers  under xargs      4         2
-        threads  in each fare     4         2
+        Layer    Where         Seen  Proposed  How
+        workers  under xargs      4         2  xargs -P 2
+        threads  in each fare     4         2  OPENBLAS_NUM_THREADS=2
         in all                   16         4
 
         That needs about 30.0 MiB of the 30.0 MiB of memory that it may use, at 10.0 MiB for each worker.

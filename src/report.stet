@@ -3,9 +3,10 @@ import printf
 import unicode
 import ./advice { Advice }
 import ./division { Memory, Widths }
+import ./knobs
 import ./layers { Layer, Shape }
 import ./procfs { Usage }
-import ./stages { Stage }
+import ./stages { Scene, Stage }
 
 pub data Findings { watched: Duration, samples: Size, used: Usage, stages: List<Stage> }
 
@@ -42,9 +43,9 @@ fn describe(number: Int, stage: Stage, given: Advice) -> Text {
   processors = scene.processors.count.with_noun("processor", "processors")
   lines: List<Text> = [
     "{competitors} at once on {processors} ({scene.processors.limit.description}), queueing {queued_percent(totals.used)}% of the time.",
-    "{scene.asleep.with_noun("sleeping thread isn't", "sleeping threads aren't")} counted.",
+    "Sleeping threads, which aren't counted: {scene.asleep}.",
     "",
-    layer_table(scene.shape, if given is :narrow(widths) { widths } else { none }),
+    layer_table(scene, if given is :narrow(widths) { widths } else { none }),
     conclusion(given, totals.memory),
   ]
 
@@ -68,7 +69,8 @@ fn conclusion(given: Advice, memory: Memory) -> Text {
   }
 }
 
-fn layer_table(shape: Shape, proposed: Widths?) -> Text {
+fn layer_table(scene: Scene, proposed: Widths?) -> Text {
+  shape = scene.shape
   var rows: List<List<Text>> = [["Layer", "Where", "Seen"]]
   for i, layer in shape.layers {
     rows.push([
@@ -84,8 +86,13 @@ fn layer_table(shape: Shape, proposed: Widths?) -> Text {
     "{shape.threads}",
   ])
   if proposed is some(widths) {
-    rows[0].push("Proposed")
-    for i, width in widths.processes + [widths.threads] { rows[i + 1].push("{width}") }
+    rows[0].append(["Proposed", "How"])
+    for i, width in widths.processes {
+      rows[i + 1].append(["{width}", knobs.for_launcher(shape.layers[i].launcher, width)])
+    }
+
+    threads_knob = knobs.for_threads(scene.libraries, widths.threads)
+    rows[shape.layers.size + 1].append(["{widths.threads}", threads_knob])
     rows.push(["in all", "", "{shape.competitors}", "{workers_of(widths) * widths.threads}"])
   }
 

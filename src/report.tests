@@ -17,7 +17,7 @@ test "a calm stage and then a crowded one" {
 
     Stage 1: clean, for 10.0s from 0.0s
       1 busy thread at once on 16 processors (CPU affinity), queueing 0% of the time.
-      1 sleeping thread isn't counted.
+      Sleeping threads, which aren't counted: 1.
 
       Layer    Where     Seen
       threads  in clean     1
@@ -26,10 +26,10 @@ test "a calm stage and then a crowded one" {
 
     Stage 2: fare, for 10.0s from 10.0s
       64 busy threads at once on 16 processors (CPU affinity), queueing 75% of the time.
-      1 sleeping thread isn't counted.
+      Sleeping threads, which aren't counted: 1.
 
-      Layer    Where         Seen  Proposed
-      workers  under xargs      4         4
+      Layer    Where         Seen  Proposed  How
+      workers  under xargs      4         4  xargs -P 4
       threads  in each fare    16         4
       in all                   64        16
 

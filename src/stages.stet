@@ -1,6 +1,7 @@
 // Sorts samples into stages. Times are added up, but widths never are: a stage is described by one
 // of its samples, so what it shows was really competing at one moment.
 import ./division { Memory, Width }
+import ./knobs { Library }
 import ./layers { Role, Shape }
 import ./procfs { Usage }
 
@@ -13,8 +14,8 @@ pub table ProcessorLimit | description: Str {
 // How many processors the job may use, and what sets that number.
 pub data Processors { count: Width, limit: ProcessorLimit }
 
-// One moment at which something was competing.
-pub data Scene { shape: Shape, processors: Processors, asleep: Size }
+// One moment at which something was competing. `libraries` are those of the shape's worker.
+pub data Scene { shape: Shape, processors: Processors, asleep: Size, libraries: List<Library> = [] }
 
 pub fn Scene.is_crowded(self) -> Bool { @shape.competitors > @processors.count }
 

@@ -8,6 +8,7 @@ import ./cgroups { Controller, Mounts }
 import ./division { Memory, Width }
 import ./family { Family, Relative }
 import ./inspect
+import ./knobs
 import ./layers { Member, Tree }
 import ./procfs { CpuRange, Usage }
 import ./report { Findings }
@@ -71,28 +72,17 @@ pub fn Survey.sample(edit self) {
   tallies = threads.map(of_process => @tracker.tally(of_process))
   total = add_up(tallies)
   tree = tree_of(processes, tallies)
+  memberships = read_memberships(processes, tallies)
+  scene = @scene_of(processes, tree, total, memberships)
   @pause = max(@options.interval, (own_cpu_time() - work_began) * rest_ratio)
 
-  if layers.shape_of(tree) is some(shape) {
-    busy = List.filled_by(processes.size, i => i).filter(i => tallies[i].competing > 0)
-    memberships = busy.filter_map(i => read_membership(processes[i].pid))
-
-    // If they've all exited since they were read, there's no telling what their limits were.
-    if not memberships.is_empty() {
-      scene = Scene {
-        shape,
-        processors: @processors(total.cpus, memberships),
-        asleep: total.asleep,
-      }
-
-      is_due = now >= @next_memory_check or @history.needs_memory(scene)
-      memory = if is_due { @measure_memory(processes, tree, memberships) } else { none }
-      @history.record(scene, @last_sample - @began, span, total.used_by_competitors, memory)
-    }
-
-    @last_busy = now
+  if scene is some(seen) {
+    is_due = now >= @next_memory_check or @history.needs_memory(seen)
+    memory = if is_due { @measure_memory(processes, tree, memberships) } else { none }
+    @history.record(seen, @last_sample - @began, span, total.used_by_competitors, memory)
   }
 
+  if total.competing > 0 { @last_busy = now }
   @used = @used.plus(total.used)
   @samples += 1
   @last_sample = now
@@ -137,8 +127,37 @@ fn tree_of(processes: [Relative], tallies: [Tally]) -> Tree {
   members
 }
 
-fn read_membership(pid: Size) -> Text? {
-  system.decode_file_name(try family.read_if_there("/proc/{pid}/cgroup"))
+// Returns the /proc/PID/cgroup of each busy process that's still there.
+fn read_memberships(processes: [Relative], tallies: [Tally]) -> List<Text> {
+  var memberships = List<Text>()
+  for i, process in processes {
+    if tallies[i].competing == 0 { continue }
+    text = family.read_if_there("/proc/{process.pid}/cgroup") else continue
+    memberships.push(system.decode_file_name(text))
+  }
+
+  memberships
+}
+
+// Returns none if nothing was competing, or if it has all exited and its limits can't be read.
+fn Survey.scene_of(
+  self,
+  processes: [Relative],
+  tree: Tree,
+  total: Tally,
+  memberships: [Text],
+) -> Scene? {
+  shape = try layers.shape_of(tree)
+  if memberships.is_empty() { return none }
+  worker = tree.find_where(member => member.competing == shape.threads)
+    else panic("the shape has its worker")
+  libraries: List<knobs.Library> = if shape.threads > 1 {
+    inspect.read_libraries(processes[worker - 1])
+  } else {
+    []
+  }
+
+  Scene { shape, processors: @processors(total.cpus, memberships), asleep: total.asleep, libraries }
 }
 
 // The control groups that all of the busy processes are in.
