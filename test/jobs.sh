@@ -1,0 +1,63 @@
+#!/bin/sh
+# Watches real jobs on two processors. They're in one script so that they run one at a time.
+# Other tests may add to the queueing, so nothing here depends on a quiet machine.
+set -eu
+
+cpus=$(python3 -c 'import os; print(",".join(map(str, sorted(os.sched_getaffinity(0))[:2])))')
+case $cpus in *,*) ;; *) echo "it needs two processors" > "$SKIP_FILE"; exit 0 ;; esac
+cc -O2 -pthread "$(dirname "$0")/job.c" -o fare
+cp fare clean
+
+# watch SHELL_LINE [OPTIONS]
+watch() {
+  line=$1
+  shift
+  "$PROGRAM" run "$@" taskset -c "$cpus" sh -c "$line" 2> report
+}
+
+fail() { echo "$1"; cat report; exit 1; }
+has() { grep -qE -- "$1" report || fail "expected '$1' in:"; }
+lacks() { ! grep -qE -- "$1" report || fail "didn't expect '$1' in:"; }
+
+# Each worker has 4 busy threads, 3 that sleep and 2 that poll.
+watch 'seq 4 | xargs -P 4 -I{} ./fare 3 4 3 2'
+has '16 busy threads at once on 2 processors \(CPU affinity\)'
+has "aren't counted: 22\."
+has 'workers +under xargs +4 +2 +xargs -P 2'
+has 'threads +in each fare +4 +1'
+has 'in all +16 +2'
+
+# With those widths there's nothing more to propose, however many helpers there are.
+watch 'seq 2 | xargs -P 2 -I{} ./fare 2 1 16'
+has '2 busy threads at once'
+has 'Leave this stage as it is'
+lacks Proposed
+
+# Six workers and then eight threads are two stages.
+watch 'seq 6 | xargs -P 6 -I{} ./clean 2 1; ./fare 2 8'
+has 'Stage 1: clean'
+has 'in all +6 +2'
+has 'Stage 2: fare'
+has 'in all +8 +2'
+lacks '(14|48) busy'
+
+# Launchers inside a launcher.
+printf 'all: a b\na b:\n\t@seq 3 | xargs -P 3 -I{} ./fare 2 2\n' > Makefile
+watch 'make -j 2'
+has 'launchers +under make +2 +2 +make -j 2'
+has 'workers +under xargs +3 +1'
+has 'in all +12 +2'
+
+# There's memory for one worker, which gets both processors. The shell exits without waiting.
+watch 'for _ in 1 2 3; do ./fare 2 4 0 0 100 & done' --memory 150M
+has 'workers +under the job +3 +1'
+has 'threads +in each fare +4 +2'
+has 'at 10[0-4]\.. MiB for each worker'
+
+# A job that's already running, and has thousands of threads.
+taskset -c "$cpus" sh -c 'seq 8 | xargs -P 8 -I{} ./fare 8 8 500' &
+sleep 1
+"$PROGRAM" attach $! --for 5s > report
+wait
+has 'in all +64 +2'
+has "aren't counted: 400[12]\."
