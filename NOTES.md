@@ -12,3 +12,22 @@
 4. Stages that never overlapped aren't added together.
 5. If my job hardly queued, I'm told to leave it as it is.
 6. Being watched doesn't change my job: it keeps its input, its output and its exit code, and it isn't killed if the watcher fails.
+
+## Other rules
+- A thread competes if it's running or queueing at a sample, and is busy. It's busy if it's new, was runnable at the sample before too, or wanted a processor for a tenth of the time between them.
+- A thread that has been seen asleep, and runs under a tenth as much as the average runnable one, is a sleeping helper however long it queues.
+- A busy thread that's blocked at a sample, as at a barrier, is counted neither as competing nor as sleeping.
+- A layer is a process with several busy branches, and a launcher that computes is one of its own. In an uneven tree, each layer is as wide as its widest member. The programs of a pipeline count as a layer too.
+- A stage is the samples in which the same programs were busy in much the same shape, even if they weren't in a row. It's shown by its most crowded sample that wasn't a blip.
+- Stages with under 1% of the largest one's work are only counted, and get no proposal.
+- Outer layers are filled first, as long as three quarters of the processors stay busy. So 9 workers on 16 processors become 8 of 2 threads each.
+- A stage's processors are those that any of its competitors may run on. A CPU quota is rounded down, but not below one.
+- Only the control groups that all of the busy processes share count, and only if they're mounted under /sys/fs/cgroup.
+- A job may use the memory that it holds and what's still free. Cached files count as free, and shared pages count once, except in another user's processes. Each worker is taken to need as much as the largest, and launchers to need what they held.
+- `--cores` and `--memory` never raise a limit, and don't bring a proposal for a job with little queueing.
+- Samples are spaced out so that the watcher takes at most about a tenth of one processor.
+- `run` passes SIGTERM and SIGHUP on to the command, and leaves Ctrl-C to the terminal. It reports when the command ends. A command that's killed gives 128 plus the signal's number.
+- If the command leaves processes behind, `run` watches them until they've been quiet for a second, or a signal comes. It never kills them.
+- If sampling fails, `run` says so, waits for the job, and exits with the job's code and no report.
+- The job gets the watcher's environment, apart from variables that begin with STET_, which the runtime holds back.
+- `attach` reports early if the job ends, or at Ctrl-C or SIGTERM.

@@ -1,2 +1,51 @@
 # threadfit
-Finds nested parallelism in a Linux job, where every worker starts its own full set of threads, and proposes a division that fits. It's being built: see SPEC.md and NOTES.md.
+Finds nested parallelism in a Linux job, where every worker starts its own full set of threads, and proposes a width for each layer that fits the processors and the memory. It only reads /proc and /sys/fs/cgroup, and doesn't need root.
+
+    stet build -o threadfit
+
+    ./threadfit run PROGRAM [ARGUMENTS...]   # starts a job, and reports on standard error when it ends
+    ./threadfit attach PID [--for 10s]       # watches a running job, and reports on standard output
+
+`--cores N` and `--memory SIZE` make it plan for less than the system allows, and `--interval` sets the least time between samples, which is 100ms. They go before PROGRAM.
+
+To try it, run four pretend simulations of four threads each:
+
+    cc -O2 -pthread test/job.c -o /tmp/fare
+    ./threadfit run sh -c 'seq 4 | xargs -P 4 -I{} /tmp/fare 3 4'
+
+On four processors, that prints something like this:
+
+    Watched for 3.0s, in 29 samples.
+    The job's threads ran for 11.5s and queued for 34.7s, which is 75% of the time that they wanted a processor.
+
+    Stage 1: fare, for 2.9s from 0.0s
+      16 busy threads at once on 4 processors (CPU affinity), queueing 75% of the time.
+      Sleeping threads, which aren't counted: 2.
+
+      Layer    Where         Seen  Proposed  How
+      workers  under xargs      4         4  xargs -P 4
+      threads  in each fare     4         1
+      in all                   16         4
+
+      That needs about 800.0 KiB of the 22.8 GiB of memory that it may use, at 140.0 KiB for each worker.
+
+If a worker has loaded OpenMP, OpenBLAS, MKL, BLIS or Julia, "How" also gives the variable to set, such as `OPENBLAS_NUM_THREADS=1`.
+
+`run` exits with the job's own code, or with 126 or 127 if it can't start it. A wrong command line is 2, and any other failure is 125.
+
+## What's proved
+- The proposed widths never multiply to more than the stage's processors, which are the fewest that its CPU affinity, its quota and `--cores` allow. Reading the affinity and the quota is only tested.
+- The proposed workers, at the largest size that was measured, fit in the stage's memory. It says that no division fits only if one worker doesn't. Measuring the memory is only tested.
+- No layer is widened, and threads are only taken away when one more in each worker wouldn't fit.
+- A thread isn't counted if it's asleep at a sample, or if it was asleep at the sample before and has neither run nor queued since. Matching threads from one sample to the next is only tested, and so is spotting a helper that wakes briefly.
+- Each stage's widths are those of a single sample, so stages that never overlapped aren't added together. Finding the layers in a sample, and sorting samples into stages, are only tested.
+- Nothing is proposed if the job or the stage queued for under 10% of the time, or if the stage has a processor for each competitor. Any other stage gets widths, unless no division fits. Adding up the times is only tested.
+- `attach` never signals a process or starts one.
+
+The printed report is only tested, and so is the rest of what touches the system. test/ runs real jobs, with up to 4,000 threads. Control group limits are only tested on a simulated disk.
+
+## What it can't see
+- A thread's time after its last sample. So the times are too low for workers that live under a few tenths of a second, though the widths are still found.
+- Layers inside one process, such as a thread pool whose threads each call OpenMP. They show as one layer of threads.
+- Work that the job hands to a daemon or to another machine.
+- All of a job with hundreds of busy threads for each processor. The watcher queues too, so it takes few samples and may see fewer workers than there are.
