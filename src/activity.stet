@@ -109,6 +109,11 @@ pub data Tally {
 
 // Counts some of the threads that were last passed to `advance`.
 pub fn Tracker.tally(self, threads: [Reading]) -> Tally {
+  claim result.competing == threads.count(thread => {
+    @tracks.get(thread.id) is some(track) and track.activity(@typical_share) is :competing
+  })
+
+  // No sleeping thread is among them.
   claim result.competing <= threads.count(thread => {
     @tracks.get(thread.id) is some(track) and track.is_runnable and track.was_awake
   })

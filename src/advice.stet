@@ -44,6 +44,18 @@ pub fn advise(job: Usage, stage: Stage) -> Advice {
       <= stage.totals.memory.budget
   }
 
+  // No layer is widened, and threads are only taken away when one more in each wouldn't fit.
+  claim if result is :narrow(widths) {
+    widths.threads <= stage.scene.shape.threads
+      and widths.processes.size == stage.scene.shape.layers.size
+      and every i, width in widths.processes { width <= stage.scene.shape.layers[i].width }
+  }
+
+  claim if result is :narrow(widths) {
+    widths.threads == stage.scene.shape.threads
+      or product(widths.processes) * (widths.threads + 1) > stage.scene.processors.count
+  }
+
   if has_little_queueing(job) or has_little_queueing(stage.totals.used) { return :calm }
   if not stage.scene.is_crowded() { return :already_fits }
   observed = stage.scene.shape.widths()
