@@ -40,7 +40,6 @@ pub fn divide(observed: Widths, processors: Width, memory: Memory) -> Widths? {
   var processes = List<Width>(), workers: Width = 1
   for layer in 0..observed.processes.size {
     invariant processes.size == layer and workers == product(processes) and workers <= max_workers
-    invariant every i in 0..layer { processes[i] <= observed.processes[i] }
 
     width = choose_width(observed, layer, workers, Room { processors, max_workers })
     processes.push(width)

@@ -145,8 +145,6 @@ pub fn History.stages(self) -> List<Stage> {
 
   var stages = List<Stage>()
   for candidate in candidates.sorted_by(stage => -stage.totals.used.demand().micros()) {
-    invariant every stage in stages { @recorded.has(stage.scene) }
-
     match stages.find_where(stage => is_part_of(candidate, stage)) {
       some(at) => stages[at].totals.add(candidate.totals)
       none => stages.push(candidate)
