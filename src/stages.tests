@@ -1,3 +1,4 @@
+import ./advice
 import ./examples { plenty, scene }
 
 // Records each scene for its number of samples, a second apart.
@@ -74,4 +75,94 @@ test "every sample is in exactly one stage" (runs: List<(Bool, Few, Few, Few)>) 
   }))
 
   expect stages.sum(stage => stage.totals.lasted.seconds()) == runs.sum(run => Int(run.3))
+}
+
+// Some samples in a row that look alike, 100 ms apart. `mebibytes` is what each worker holds.
+data Phase { workers: Width, threads: Width, samples: Int, mebibytes: Size = 1 }
+
+fn phase(workers: Width, threads: Width, time: Duration, mebibytes: Size = 1) -> Phase {
+  Phase { workers, threads, samples: time.ms() / 100, mebibytes }
+}
+
+// Workers that fill their memory with one thread, and then start the others.
+fn step(workers: Width, threads: Width, time: Duration, mebibytes: Size = 1) -> List<Phase> {
+  [phase(workers, 1, 100ms, mebibytes), phase(workers, threads, time - 100ms, mebibytes)]
+}
+
+fn usage_of(part: Phase) -> Usage {
+  competitors = part.workers * part.threads
+  running = min(competitors, 4)
+  Usage { ran: 100ms * running, queued: 100ms * (competitors - running) }
+}
+
+// A job is a list of steps on four processors, and each step starts its own workers.
+fn watch(job: [List<Phase>]) -> List<Stage> {
+  var history = History.new(), now = 0s
+  for phases in job {
+    for part in phases {
+      memory = Memory { budget: 700 << 20, fixed: 0, per_worker: part.mebibytes << 20 }
+      for _ in 0..part.samples {
+        history.record(
+          scene("fare", part.workers, part.threads),
+          now,
+          100ms,
+          usage_of(part),
+          memory,
+        )
+        now += 100ms
+      }
+    }
+  }
+
+  history.stages()
+}
+
+fn summary(stage: Stage) -> Text {
+  shape = stage.scene.shape
+  totals = stage.totals
+  proposal = match advice.advise(totals.used, stage) {
+    :narrow(widths) => "{widths.processes.first() else 1} x {widths.threads}"
+    else => "it is"
+  }
+
+  "{totals.lasted.ms()} ms from {totals.began.ms()}: {shape.busy_processes} x {shape.threads}"
+    + " as {proposal}, at {totals.memory.per_worker >> 20} MiB"
+}
+
+fn shown(job: [List<Phase>]) -> List<Text> { watch(job).map(summary) }
+
+test "many small workers and then a few large ones" {
+  expect shown([step(12, 2, 3s), step(2, 6, 3s, 300)]) == [
+    "3000 ms from 0: 12 x 2 as 4 x 1, at 1 MiB",
+    "3000 ms from 3000: 2 x 6 as 2 x 2, at 300 MiB",
+  ]
+}
+
+test "two steps with the same number of busy threads" {
+  expect shown([step(8, 2, 3s), step(2, 8, 3s)])
+    == ["3000 ms from 0: 8 x 2 as 4 x 1, at 1 MiB", "3000 ms from 3000: 2 x 8 as 2 x 2, at 1 MiB"]
+}
+
+test "a step that comes back is the same stage" {
+  expect shown([step(2, 8, 2s), step(8, 2, 2s), step(2, 8, 2s)])
+    == ["4000 ms from 0: 2 x 8 as 2 x 2, at 1 MiB", "2000 ms from 2000: 8 x 2 as 4 x 1, at 1 MiB"]
+}
+
+test "a step that's a small part of the work" {
+  expect shown([step(16, 2, 6s), step(2, 4, 2s)])
+    == ["6000 ms from 0: 16 x 2 as 4 x 1, at 1 MiB", "2000 ms from 6000: 2 x 4 as 2 x 2, at 1 MiB"]
+}
+
+test "two workers that outlast the others are a tail" {
+  expect shown([step(8, 4, 2s) + [phase(2, 4, 2s)]]) == ["4000 ms from 0: 8 x 4 as 4 x 1, at 1 MiB"]
+}
+
+test "a stream of short workers is one stage" {
+  waves = List.filled_by(25, i => copy [phase([4, 3, 4, 2, 4][i % 5], [4, 4, 1][i % 3], 100ms)][..])
+  expect shown(waves) == ["2500 ms from 0: 4 x 4 as 4 x 1, at 1 MiB"]
+}
+
+test "threads that sleep at a barrier are one stage" {
+  flicker = List.filled_by(40, i => phase([8, 4, 7, 8, 3][i % 5], [2, 4, 4][i % 3], 100ms))
+  expect shown([flicker]) == ["4000 ms from 0: 8 x 4 as 4 x 1, at 1 MiB"]
 }

@@ -41,6 +41,14 @@ has 'Stage 2: fare'
 has 'in all +8 +2'
 lacks '(14|48) busy'
 
+# Two steps of one program each have their own widths and memory.
+watch 'seq 6 | xargs -P 6 -I{} ./fare 3 2 0 0 1; seq 2 | xargs -P 2 -I{} ./fare 3 6 0 0 100' --memory 150M
+has 'workers +under xargs +6 +2'
+has 'at [0-4]\.. MiB for each worker'
+has 'workers +under xargs +2 +1'
+has 'threads +in each fare +6 +2'
+has 'at 10[0-4]\.. MiB for each worker'
+
 # Launchers inside a launcher.
 printf 'all: a b\na b:\n\t@seq 3 | xargs -P 3 -I{} ./fare 2 2\n' > Makefile
 watch 'make -j 2'
