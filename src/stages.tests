@@ -166,3 +166,53 @@ test "threads that sleep at a barrier are one stage" {
   flicker = List.filled_by(40, i => phase([8, 4, 7, 8, 3][i % 5], [2, 4, 4][i % 3], 100ms))
   expect shown([flicker]) == ["4000 ms from 0: 8 x 4 as 4 x 1, at 1 MiB"]
 }
+
+// Of any two of these, one has at least twice the workers and the other twice the threads.
+table Task | workers: Width | threads: Width | mebibytes: Size {
+  sweep    | 16             | 2              | 1
+  estimate | 8              | 4              | 100
+  simulate | 4              | 8              | 20
+  solve    | 2              | 16             | 300
+}
+
+// One run of a task, with the lengths of its parts in samples.
+data Visit { task: Task, start: Edge, body: Body, tail: Edge, flickers: Bool }
+
+type Edge = Int where 0 <= it <= 15
+type Body = Int where 10 <= it <= 25
+
+fn phases_of(visit: Visit) -> List<Phase> {
+  task = visit.task
+  full = phase(task.workers, task.threads, 100ms, task.mebibytes)
+  dip = Phase { ..full, workers: task.workers / 2, threads: task.threads / 2 }
+  var phases: List<Phase> = [Phase { ..full, threads: 1, samples: visit.start }]
+  for i in 0..visit.body {
+    phases.push(if visit.flickers and i % 5 == 2 { dip } else { full })
+  }
+
+  phases.push(Phase { ..full, workers: task.workers / 2, samples: visit.tail })
+  phases
+}
+
+test "each step is one stage, with only its own widths, times and memory" (visits: List<Visit>) {
+  var expected = Map<Task, Stage>(), now = 0s
+  for visit in visits {
+    task = visit.task
+    memory = Memory { budget: 700 << 20, fixed: 0, per_worker: task.mebibytes << 20 }
+    first = Stage {
+      scene: scene("fare", task.workers, task.threads),
+      totals: Totals { began: now, lasted: 0s, used: Usage {}, memory },
+    }
+
+    edit stage = expected.get_or_insert(task, first)
+    for part in phases_of(visit) {
+      for _ in 0..part.samples {
+        stage.totals.lasted += 100ms
+        stage.totals.used = stage.totals.used.plus(usage_of(part))
+        now += 100ms
+      }
+    }
+  }
+
+  expect watch(visits.map(phases_of)) == expected.values()
+}
