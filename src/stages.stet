@@ -41,8 +41,8 @@ fn Totals.add(edit self, other: Totals) {
 
 pub data Stage { scene: Scene, totals: Totals }
 
-// Samples of the same kind are always in the same stage.
-data Kind {
+// In one pile, samples of the same kind are always in the same stage.
+pub data Kind {
   roles: List<Role>,
   launchers: List<Text>,
   is_threaded: Bool,
@@ -50,7 +50,7 @@ data Kind {
   processors: Int,
 }
 
-fn kind_of(scene: Scene) -> Kind {
+pub fn kind_of(scene: Scene) -> Kind {
   Kind {
     roles: scene.shape.roles,
     launchers: scene.shape.layers.map(layer => layer.launcher),
@@ -92,53 +92,38 @@ fn Group.typical_scene(self) -> Scene {
   panic("a group has a scene")
 }
 
-pub type History {
+// Samples that may be sorted into stages together.
+pub type Pile {
   groups: Map<Kind, Group> = Map(),
-  pub readonly recorded: ProofOnly<List<Scene>> = proof_only([]),
+  pub readonly scenes: ProofOnly<List<Scene>> = proof_only([]),
 }
   claim every _, group in @groups {
-    every level in group.levels { @recorded.has(level.scene) }
+    every level in group.levels { @scenes.has(level.scene) }
   }
 
-pub fn History.new() -> History { History {} }
+pub fn Pile.new() -> Pile { Pile {} }
 
-// Memory is costly to measure, so `record` only insists on it for a new kind of scene.
-pub fn History.needs_memory(self, scene: Scene) -> Bool { not @groups.has(kind_of(scene)) }
+pub fn Pile.add(edit self, scene: Scene, totals: Totals) {
+  claim @scenes == old @scenes + [scene]
 
-// Adds a sample, which stands for the time `span` from `began`.
-pub fn History.record(
-  edit self,
-  scene: Scene,
-  began: Duration,
-  span: Duration,
-  used: Usage,
-  measured: Memory?,
-) {
-  require measured is not none or not @needs_memory(scene)
-  claim @recorded == old @recorded + [scene]
-
-  @recorded = proof_only(@recorded + [scene])
+  @scenes = proof_only(@scenes + [scene])
   kind = kind_of(scene)
+  demand = totals.used.demand()
   if edit @groups.get(kind) is some(group) {
-    memory = measured else group.totals.memory
-    group.totals.add(Totals { began, lasted: span, used, memory })
-    group.add_scene(scene, used.demand())
+    group.totals.add(totals)
+    group.add_scene(scene, demand)
   } else {
-    memory = measured else panic("a new kind of scene comes with its memory")
-    @groups[kind] = Group {
-      totals: Totals { began, lasted: span, used, memory },
-      levels: [Level { scene, demand: used.demand() }],
-    }
+    @groups[kind] = Group { totals, levels: [Level { scene, demand }] }
   }
 }
 
 // Returns the stages in the order that they began.
-pub fn History.stages(self) -> List<Stage> {
-  claim every stage in result { @recorded.has(stage.scene) }
+pub fn Pile.stages(self) -> List<Stage> {
+  claim every stage in result { @scenes.has(stage.scene) }
 
   var candidates = List<Stage>()
   for _, group in @groups {
-    invariant every stage in candidates { @recorded.has(stage.scene) }
+    invariant every stage in candidates { @scenes.has(stage.scene) }
 
     candidates.push(Stage { scene: group.typical_scene(), totals: group.totals })
   }

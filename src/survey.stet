@@ -7,12 +7,13 @@ import ./activity { Reading, Tally, Tracker }
 import ./cgroups { Controller, Mounts }
 import ./division { Memory, Width }
 import ./family { Family, Relative }
+import ./history { History }
 import ./inspect
 import ./knobs
 import ./layers { Member, Tree }
 import ./procfs { CpuRange, Usage }
 import ./report { Findings }
-import ./stages { History, Processors, Scene }
+import ./stages { Processors, Scene }
 
 // What the user asked for. The two limits can only lower what the system allows.
 pub data Options { interval: Duration, processors: Width? = none, memory: Size? = none }

@@ -1,5 +1,7 @@
 import ./advice
+import ./division { Width }
 import ./examples { plenty, scene }
+import ./layers { Role }
 
 // Records each scene for its number of samples, a second apart.
 fn stages_of(runs: [(Scene, Int)]) -> List<Stage> {
