@@ -77,6 +77,25 @@ fn Group.add_scene(edit self, scene: Scene, demand: Duration) {
   }
 }
 
+// Where both have a level, the scene that stands for more demand is kept.
+fn Group.absorb(edit self, other: Group) {
+  claim every level in @levels {
+    (any before in old @levels { before.scene == level.scene })
+      or any added in other.levels { added.scene == level.scene }
+  }
+
+  @totals.add(other.totals)
+  for level in other.levels {
+    competitors = level.scene.shape.competitors
+    if edit @levels.first_where(own => own.scene.shape.competitors == competitors) is some(own) {
+      if level.demand > own.demand { own.scene = level.scene }
+      own.demand += level.demand
+    } else {
+      @levels.push(level)
+    }
+  }
+}
+
 // The most crowded scene that was more than a blip: a quarter of the demand was at least as
 // crowded.
 fn Group.typical_scene(self) -> Scene {
@@ -114,6 +133,15 @@ pub fn Pile.add(edit self, scene: Scene, totals: Totals) {
     group.add_scene(scene, demand)
   } else {
     @groups[kind] = Group { totals, levels: [Level { scene, demand }] }
+  }
+}
+
+pub fn Pile.absorb(edit self, other: Pile) {
+  claim @scenes == old @scenes + other.scenes
+
+  @scenes = proof_only(@scenes + other.scenes)
+  for kind, group in other.groups {
+    if edit @groups.get(kind) is some(own) { own.absorb(group) } else { @groups[kind] = group }
   }
 }
 
