@@ -1,14 +1,23 @@
-// Keeps a job's samples until its stages are asked for.
+// Cuts a job's samples into passages, each of which is all of one step. A sample waits until the
+// second after it has been seen, which shows whether it began a new step or was only flicker.
 import ./division { Memory }
+import ./forms { Form }
 import ./procfs { Usage }
 import ./stages { Kind, Pile, Scene, Stage, Totals, kind_of }
+import ./steps { Steps }
+
+// A form has to be kept for this long to be a step of its own.
+const least_step_time = 1s
+
+data Sample { scene: Scene, totals: Totals }
 
 pub type History {
-  pile: Pile = Pile.new(),
+  waiting: List<Sample> = [],
+  passage: Passage = Passage {},
+  steps: Steps = Steps.new(),
   last_measured: Map<Kind, Memory> = Map(),
   pub readonly recorded: ProofOnly<List<Scene>> = proof_only([]),
 }
-  claim every scene in @pile.scenes { @recorded.has(scene) }
 
 pub fn History.new() -> History { History {} }
 
@@ -30,12 +39,88 @@ pub fn History.record(
   @recorded = proof_only(@recorded + [scene])
   kind = kind_of(scene)
   if measured is some(memory) { @last_measured[kind] = memory }
-  @pile.add(scene, Totals { began, lasted: span, used, memory: @last_measured[kind] })
+  totals = Totals { began, lasted: span, used, memory: @last_measured[kind] }
+  @waiting.push(Sample { scene, totals })
+  while is_long_enough(@waiting) {
+    @place_oldest(forms.kept_through(@waiting.map(sample => Form.of(sample.scene.shape))))
+  }
+}
+
+// A step goes on until some time before the next sample, so the last span counts twice.
+fn is_long_enough(samples: [Sample]) -> Bool {
+  [_, .., last] = samples else return false
+  samples.sum(sample => sample.totals.lasted.micros()) + last.totals.lasted.micros()
+    >= least_step_time.micros()
+}
+
+// `kept` is the form that the waiting samples kept, if they're long enough.
+fn History.place_oldest(edit self, kept: Form?) {
+  sample = @waiting.remove(0)
+  @passage.expect_next(sample)
+  if kept is some(form) and @passage.is_ended_by(form) { @end_passage() }
+  @passage.add(sample, kept)
+}
+
+// The next passage begins with this one's lead-in.
+fn History.end_passage(edit self) {
+  ended = replace(edit @passage, Passage { body: @passage.lead_in })
+  form = ended.form() else return
+  if ended.kept is none {
+    @steps.add_brief(form, ended.body)
+  } else {
+    @steps.add_kept(form, ended.body)
+  }
 }
 
 // Returns the stages in the order that they began.
 pub fn History.stages(self) -> List<Stage> {
   claim every stage in result { @recorded.has(stage.scene) }
 
-  @pile.stages()
+  var finished = copy self
+  while not finished.waiting.is_empty() { finished.place_oldest(none) }
+  finished.passage.keep_lead_in()
+  finished.end_passage()
+  finished.steps.stages()
 }
+
+type Passage {
+  body: Pile = Pile.new(),
+  lead_in: Pile = Pile.new(),  // the latest samples, if they may be the next step starting up
+  kept: Form? = none,          // the largest form that it has kept
+  last_workers: Size = 0,
+}
+
+// Its middle may flicker, or be brief. That still counts, or a long start and a long tail would
+// look like opposite steps.
+fn Passage.form(self) -> Form? {
+  var candidates = @body.main_scenes().map(scene => Form.of(scene.shape))
+  if @kept is some(form) { candidates.insert(0, form) }
+  candidates.max_by(form => form.size())
+}
+
+fn Passage.is_ended_by(self, next: Form) -> Bool {
+  @form() is some(own) and (own.is_opposite(next) or not own.shares_a_program(next))
+}
+
+// While workers are still leaving, it's this step's tail.
+fn Passage.expect_next(edit self, sample: Sample) {
+  if sample.scene.shape.busy_processes < @last_workers { @keep_lead_in() }
+}
+
+fn Passage.add(edit self, sample: Sample, kept: Form?) {
+  shape = sample.scene.shape
+  @last_workers = shape.busy_processes
+  if kept is some(form) and form.size() > (@kept?.size() else 0) { @kept = form }
+
+  // A step's own start has its workers, and its own tail has its threads.
+  if @kept is some(own)
+      and not forms.are_near(shape.busy_processes, own.workers)
+      and shape.threads != own.threads {
+    @lead_in.add(sample.scene, sample.totals)
+  } else {
+    @keep_lead_in()
+    @body.add(sample.scene, sample.totals)
+  }
+}
+
+fn Passage.keep_lead_in(edit self) { @body.absorb(replace(edit @lead_in, Pile.new())) }

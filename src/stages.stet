@@ -145,6 +145,14 @@ pub fn Pile.absorb(edit self, other: Pile) {
   }
 }
 
+// The typical scene of each kind that has at least a quarter of the heaviest one's demand.
+pub fn Pile.main_scenes(self) -> List<Scene> {
+  heaviest = @groups.map((_, group) => group.totals.used.demand()).max() else return []
+  @groups.filter_map((_, group) => {
+    if group.totals.used.demand() * 4 >= heaviest { group.typical_scene() } else { none }
+  })
+}
+
 // Returns the stages in the order that they began.
 pub fn Pile.stages(self) -> List<Stage> {
   claim every stage in result { @scenes.has(stage.scene) }
