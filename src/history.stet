@@ -9,7 +9,9 @@ import ./steps { Steps }
 // A form has to be kept for this long to be a step of its own.
 const least_step_time = 1s
 
-data Sample { scene: Scene, totals: Totals }
+data Sample { scene: Scene, totals: Totals, has_new_workers: Bool }
+
+fn Sample.form(self) -> Form { Form.of(@scene.shape) }
 
 pub type History {
   waiting: List<Sample> = [],
@@ -24,7 +26,8 @@ pub fn History.new() -> History { History {} }
 // Memory is costly to measure, so `record` only insists on it for a new kind of scene.
 pub fn History.needs_memory(self, scene: Scene) -> Bool { not @last_measured.has(kind_of(scene)) }
 
-// Adds a sample, which stands for the time `span` from `began`.
+// Adds a sample, which stands for the time `span` from `began`. It has new workers if all of them
+// started after those of every earlier sample.
 pub fn History.record(
   edit self,
   scene: Scene,
@@ -32,6 +35,7 @@ pub fn History.record(
   span: Duration,
   used: Usage,
   measured: Memory?,
+  has_new_workers: Bool = false,
 ) {
   require measured is not none or not @needs_memory(scene)
   claim @recorded == old @recorded + [scene]
@@ -40,9 +44,9 @@ pub fn History.record(
   kind = kind_of(scene)
   if measured is some(memory) { @last_measured[kind] = memory }
   totals = Totals { began, lasted: span, used, memory: @last_measured[kind] }
-  @waiting.push(Sample { scene, totals })
+  @waiting.push(Sample { scene, totals, has_new_workers })
   while is_long_enough(@waiting) {
-    @place_oldest(forms.kept_through(@waiting.map(sample => Form.of(sample.scene.shape))))
+    @place_oldest(forms.kept_through(@waiting.map(sample => sample.form())))
   }
 }
 
@@ -57,8 +61,22 @@ fn is_long_enough(samples: [Sample]) -> Bool {
 fn History.place_oldest(edit self, kept: Form?) {
   sample = @waiting.remove(0)
   @passage.expect_next(sample)
-  if kept is some(form) and @passage.is_ended_by(form) { @end_passage() }
+  if @begins_passage(sample, kept) { @end_passage() }
   @passage.add(sample, kept)
+}
+
+fn History.begins_passage(self, sample: Sample, kept: Form?) -> Bool {
+  if not sample.has_new_workers { return kept is some(form) and @passage.is_ended_by(form) }
+
+  // Workers that last have their own passage, so their start stays with them however it looks. A
+  // stream of short ones is a single passage, unless its form changes.
+  replaced_at = @waiting.find_where(later => later.has_new_workers) else return true
+  var largest = sample.form()
+  for later in @waiting[..replaced_at] {
+    if later.form().size() > largest.size() { largest = later.form() }
+  }
+
+  @passage.is_ended_by(kept else largest)
 }
 
 // The next passage begins with this one's lead-in.
@@ -102,9 +120,9 @@ fn Passage.is_ended_by(self, next: Form) -> Bool {
   @form() is some(own) and (own.is_opposite(next) or not own.shares_a_program(next))
 }
 
-// While workers are still leaving, it's this step's tail.
+// Samples that are followed by other workers, or by fewer, were this step's tail after all.
 fn Passage.expect_next(edit self, sample: Sample) {
-  if sample.scene.shape.busy_processes < @last_workers { @keep_lead_in() }
+  if sample.has_new_workers or sample.scene.shape.busy_processes < @last_workers { @keep_lead_in() }
 }
 
 fn Passage.add(edit self, sample: Sample, kept: Form?) {

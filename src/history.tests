@@ -101,6 +101,7 @@ fn usage_of(part: Phase) -> Usage {
 fn watch(job: [List<Phase>]) -> List<Stage> {
   var history = History.new(), now = 0s
   for phases in job {
+    began = now
     for part in phases {
       memory = Memory { budget: 700 << 20, fixed: 0, per_worker: part.mebibytes << 20 }
       for _ in 0..part.samples {
@@ -110,6 +111,7 @@ fn watch(job: [List<Phase>]) -> List<Stage> {
           100ms,
           usage_of(part),
           memory,
+          has_new_workers: now == began,
         )
         now += 100ms
       }
@@ -167,6 +169,55 @@ test "a stream of short workers is one stage" {
 test "threads that sleep at a barrier are one stage" {
   flicker = List.filled_by(40, i => phase([8, 4, 7, 8, 3][i % 5], [2, 4, 4][i % 3], 100ms))
   expect shown([flicker]) == ["4000 ms from 0: 8 x 4 as 4 x 1, at 1 MiB"]
+}
+
+test "a slow start belongs to its own workers, even if it looks like the tail before it" {
+  expect shown([[phase(12, 1, 3s), phase(2, 1, 2s)], [phase(2, 1, 2s, 300), phase(2, 6, 3s, 300)]])
+    == [
+      "5000 ms from 0: 12 x 1 as 4 x 1, at 1 MiB",
+      "5000 ms from 5000: 2 x 6 as 2 x 2, at 300 MiB",
+    ]
+}
+
+test "a last, smaller wave of workers is a tail" {
+  expect shown([step(8, 2, 2s, 100), step(2, 2, each(500ms, 2s), 100), step(2, 8, 2s)])
+      .map(line => line.cut(':').1 else "")
+    == [" 8 x 2 as 4 x 1, at 100 MiB", " 2 x 8 as 2 x 2, at 1 MiB"]
+}
+
+test "workers that go on from one step to the next" {
+  first = [phase(12, 2, 3s), phase(6, 1, 500ms)]
+  second = [phase(2, 1, 1500ms, 300), phase(2, 6, 3s, 300)]
+  expect shown([first[..] + second[..]]) == [
+    "3500 ms from 0: 12 x 2 as 4 x 1, at 1 MiB",
+    "4500 ms from 3500: 2 x 6 as 2 x 2, at 300 MiB",
+  ]
+}
+
+test "a long start and a long tail aren't opposite steps, however brief the middle" {
+  expect watch([[phase(8, 1, 2s), phase(8, 4, each(400ms, 3s)), phase(2, 4, 2s)]]).size == 1
+}
+
+test "streams of short workers are steps too" {
+  many = List.filled_by(20, i => step(if i % 4 == 2 { 7 } else { 8 }, 2, 100ms * 4))
+  few = List.filled_by(20, _ => step(2, 8, 400ms, 300))
+  expect shown(many + few)
+    == ["8000 ms from 0: 8 x 2 as 4 x 1, at 1 MiB", "8000 ms from 8000: 2 x 8 as 2 x 2, at 300 MiB"]
+}
+
+test "a step of a second is a stage, and a shorter one doesn't take over its neighbor" {
+  expect watch([step(8, 2, 1s), step(2, 8, 1s)]).size == 2
+  expect shown([step(8, 2, 3s), step(2, 8, 700ms)]) == ["3700 ms from 0: 8 x 2 as 4 x 1, at 1 MiB"]
+}
+
+test "a step that comes back briefly is the same stage" {
+  expect shown([step(2, 8, 2s, 300), step(8, 2, 2s), step(2, 8, 500ms, 300), step(8, 2, 2s)])
+    == ["2500 ms from 0: 2 x 8 as 2 x 2, at 300 MiB", "4000 ms from 2000: 8 x 2 as 4 x 1, at 1 MiB"]
+}
+
+test "steps that fit the processors are told apart too" {
+  expect shown([step(2, 1, 2s), step(1, 2, 2s, 300)])
+    == ["2000 ms from 0: 2 x 1 as it is, at 1 MiB", "2000 ms from 2000: 1 x 2 as it is, at 300 MiB"]
 }
 
 // Of any two of these, one has at least twice the workers and the other twice the threads.

@@ -101,17 +101,23 @@ fn roles_of(tree: Tree) -> List<Role> {
   roles
 }
 
+// Returns the positions of the busy processes that have nothing busy below them.
+pub fn busy_workers(tree: Tree) -> List<Size> {
+  var workers = List<Size>()
+  for i, children in busy_children(tree) {
+    if tree[i].competing > 0 and children == 0 { workers.push(i) }
+  }
+
+  workers
+}
+
 // In bytes: what wouldn't go away with fewer workers, and what the largest worker holds by itself.
 pub data Holdings { fixed: Size, per_worker: Size }
 
-// A worker is a busy process with nothing busy below it, or an idle process in the same role.
+// An idle process in the same role as a busy worker is a worker too.
 pub fn holdings_of(tree: Tree) -> Holdings {
   roles = roles_of(tree)
-  var worker_roles = Set<Role>()
-  for i, children in busy_children(tree) {
-    if tree[i].competing > 0 and children == 0 { worker_roles.add(roles[i]) }
-  }
-
+  worker_roles = Set.of(busy_workers(tree).map(i => roles[i]))
   var holdings = Holdings { fixed: 0, per_worker: 0 }
   for i, member in tree {
     own = member.footprint.own + member.footprint.swapped

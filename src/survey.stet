@@ -27,6 +27,7 @@ pub type Survey {
   began: MonotonicTime,
   last_sample: MonotonicTime,
   next_memory_check: MonotonicTime,
+  youngest_worker: (Size, Size) = (0, 0),  // its start and its pid, of all that have competed
   samples: Size = 0,
   used: Usage = Usage {},
   pub readonly process_count: Size,
@@ -80,7 +81,9 @@ pub fn Survey.sample(edit self) {
   if scene is some(seen) {
     is_due = now >= @next_memory_check or @history.needs_memory(seen)
     memory = if is_due { @measure_memory(processes, tree, memberships) } else { none }
-    @history.record(seen, @last_sample - @began, span, total.used_by_competitors, memory)
+    has_new_workers = @meet_workers(processes, tree)
+    began = @last_sample - @began
+    @history.record(seen, began, span, total.used_by_competitors, memory, has_new_workers)
   }
 
   if total.competing > 0 { @last_busy = now }
@@ -97,6 +100,18 @@ pub fn Survey.findings(self) -> Findings {
     used: @used,
     stages: @history.stages(),
   }
+}
+
+// Returns whether all of the busy workers started after those of every earlier sample. Linux gives
+// a start in hundredths of a second, so the pid breaks ties.
+fn Survey.meet_workers(edit self, processes: [Relative], tree: Tree) -> Bool {
+  births = layers.busy_workers(tree).map(i => (processes[i - 1].stat.started, processes[i - 1].pid))
+  are_new = births.all(birth => birth > @youngest_worker)
+  for birth in births {
+    if birth > @youngest_worker { @youngest_worker = birth }
+  }
+
+  are_new
 }
 
 fn own_cpu_time() -> Duration { Process.read_clock(:thread) / 1000 * 1us }

@@ -1,3 +1,4 @@
+import sim
 import system { FakeDisk }
 import tasks
 import unix { FakeMachine, FakeProcess }
@@ -39,6 +40,43 @@ test "the layers, the queueing and the memory of a nested job" {
   expect stage.scene.asleep == 5
   expect stage.scene.processors == Processors { count: 4, limit: :affinity }
   expect stage.totals.memory == Memory { budget: 1050 << 20, fixed: 10 << 20, per_worker: 10 << 20 }
+}
+
+// Replaces the workers, whose pids are from 200 to 299, and watches them for two seconds.
+fn watch_pool(
+  edit survey: Survey,
+  worker: FakeTask,
+  workers: Int,
+  threads: Int,
+  age: Duration = 0s,
+) {
+  Fs.files.retain((path, _) => not path.starts_with("/proc/2"))
+  for n in 1..=20 {
+    _ = tasks.sleep(survey.pause)
+    time = (age + 100ms * n) / 2
+    busy = List.filled(threads, FakeThread { state: "R", ran: time, queued: time })
+    for i in 0..workers {
+      task = FakeTask { ..worker, pid: worker.pid + 10 * i, threads: busy }
+      for (path, text) in fake_proc.files_of(task) { put(path, text) }
+    }
+
+    survey.sample()
+  }
+}
+
+// The second pool begins with two workers of one thread, just as the first one's tail might.
+test "the memory of a pool that's starting up isn't charged to the one before it" {
+  sim.set_max_delay(0ms)  // Otherwise each read of the fake disk adds to the times.
+  for (path, text) in fake_proc.machine_files() { put(path, text) }
+  for (path, text) in fake_proc.files_of(FakeTask { pid: 10, parent: 1 }) { put(path, text) }
+  var survey = Survey.begin(Family.of(10, 5), Options { interval: 100ms })
+  large = FakeTask { ..fare, pid: 260, started: 2, mebibytes: 300 }
+  watch_pool(edit survey, FakeTask { ..fare, pid: 200, mebibytes: 1 }, 6, 1)
+  watch_pool(edit survey, large, 2, 1)
+  watch_pool(edit survey, large, 2, 6, age: 2s)
+  expect survey.findings().stages.map(stage => {
+    (stage.scene.shape.competitors, stage.totals.lasted, stage.totals.memory.per_worker >> 20)
+  }) == [(6, 2s, 1), (12, 4s, 300)]
 }
 
 test "the workers' affinity counts, and not their launcher's" {
