@@ -13,18 +13,30 @@ data Sample { scene: Scene, totals: Totals, has_new_workers: Bool }
 
 fn Sample.form(self) -> Form { Form.of(@scene.shape) }
 
+// Counts are grouped by powers of two, so opposite forms are never in the same class, and flicker
+// only reaches a few.
+data MemoryClass { kind: Kind, workers: Int, threads: Int }
+
+fn class_of(scene: Scene) -> MemoryClass {
+  MemoryClass {
+    kind: kind_of(scene),
+    workers: scene.shape.busy_processes.bit_width(),
+    threads: scene.shape.threads.bit_width(),
+  }
+}
+
 pub type History {
   waiting: List<Sample> = [],
   passage: Passage = Passage {},
   steps: Steps = Steps.new(),
-  last_measured: Map<Kind, Memory> = Map(),
+  last_measured: Map<MemoryClass, Memory> = Map(),
   pub readonly recorded: ProofOnly<List<Scene>> = proof_only([]),
 }
 
 pub fn History.new() -> History { History {} }
 
-// Memory is costly to measure, so `record` only insists on it for a new kind of scene.
-pub fn History.needs_memory(self, scene: Scene) -> Bool { not @last_measured.has(kind_of(scene)) }
+// Memory is costly to measure, so `record` only insists on it for a new class of scene.
+pub fn History.needs_memory(self, scene: Scene) -> Bool { not @last_measured.has(class_of(scene)) }
 
 // Adds a sample, which stands for the time `span` from `began`. It has new workers if all of them
 // started after those of every earlier sample.
@@ -41,9 +53,10 @@ pub fn History.record(
   claim @recorded == old @recorded + [scene]
 
   @recorded = proof_only(@recorded + [scene])
-  kind = kind_of(scene)
-  if measured is some(memory) { @last_measured[kind] = memory }
-  totals = Totals { began, lasted: span, used, memory: @last_measured[kind] }
+  class = class_of(scene)
+  if measured is some(memory) { @last_measured[class] = memory }
+  memory = @last_measured[class]
+  totals = Totals { began, lasted: span, used, memory, memory_is_borrowed: measured is none }
   @waiting.push(Sample { scene, totals, has_new_workers })
   while is_long_enough(@waiting) {
     @place_oldest(forms.kept_through(@waiting.map(sample => sample.form())))

@@ -97,22 +97,18 @@ fn usage_of(part: Phase) -> Usage {
   Usage { ran: 100ms * running, queued: 100ms * (competitors - running) }
 }
 
-// A job is a list of steps on four processors, and each step starts its own workers.
-fn watch(job: [List<Phase>]) -> List<Stage> {
+// A job is a list of steps on four processors, and each step starts its own workers. If memory is
+// costly, it's only measured when the history insists.
+fn watch(job: [List<Phase>], memory_is_costly: Bool = false) -> List<Stage> {
   var history = History.new(), now = 0s
   for phases in job {
     began = now
     for part in phases {
       memory = Memory { budget: 700 << 20, fixed: 0, per_worker: part.mebibytes << 20 }
       for _ in 0..part.samples {
-        history.record(
-          scene("fare", part.workers, part.threads),
-          now,
-          100ms,
-          usage_of(part),
-          memory,
-          has_new_workers: now == began,
-        )
+        seen = scene("fare", part.workers, part.threads)
+        measured = if memory_is_costly and not history.needs_memory(seen) { none } else { memory }
+        history.record(seen, now, 100ms, usage_of(part), measured, has_new_workers: now == began)
         now += 100ms
       }
     }
@@ -220,6 +216,14 @@ test "steps that fit the processors are told apart too" {
     == ["2000 ms from 0: 2 x 1 as it is, at 1 MiB", "2000 ms from 2000: 1 x 2 as it is, at 300 MiB"]
 }
 
+test "each step's memory is measured, and isn't taken from a tail that looked like its start" {
+  job: List<List<Phase>> = [step(12, 2, 3s, 300) + [phase(2, 1, 1s, 300)], step(2, 6, 3s)]
+  expect watch(job, memory_is_costly: true).map(summary) == [
+    "4000 ms from 0: 12 x 2 as 2 x 2, at 300 MiB",
+    "3000 ms from 4000: 2 x 6 as 2 x 2, at 1 MiB",
+  ]
+}
+
 // Of any two of these, one has at least twice the workers and the other twice the threads.
 table Task | workers: Width | threads: Width | mebibytes: Size {
   sweep    | 16             | 2              | 1
@@ -267,5 +271,5 @@ test "each step is one stage, with only its own widths, times and memory" (visit
     }
   }
 
-  expect watch(visits.map(phases_of)) == expected.values()
+  expect watch(visits.map(phases_of), memory_is_costly: each(false, true)) == expected.values()
 }

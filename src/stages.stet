@@ -24,12 +24,19 @@ pub data Totals {
   lasted: Duration,
   used: Usage,  // by its competitors
   memory: Memory,
+  memory_is_borrowed: Bool = false,  // from a similar sample, which may have been another step's
 }
 
 fn Totals.add(edit self, other: Totals) {
   @began = min(@began, other.began)
   @lasted += other.lasted
   @used = @used.plus(other.used)
+
+  if other.memory_is_borrowed and not @memory_is_borrowed { return }
+  if @memory_is_borrowed and not other.memory_is_borrowed {
+    @memory = other.memory
+    @memory_is_borrowed = false
+  }
 
   // Workers that peaked at different times this run may peak together in the next.
   @memory = Memory {
