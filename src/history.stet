@@ -73,12 +73,13 @@ fn is_long_enough(samples: [Sample]) -> Bool {
 // `kept` is the form that the waiting samples kept, if they're long enough.
 fn History.place_oldest(edit self, kept: Form?) {
   sample = @waiting.remove(0)
-  @passage.expect_next(sample)
+  if not @passage.may_lead_into(sample) { @passage.keep_lead_in() }
   if @begins_passage(sample, kept) { @end_passage() }
   @passage.add(sample, kept)
 }
 
 fn History.begins_passage(self, sample: Sample, kept: Form?) -> Bool {
+  if @passage.last is some(last) and not last.shares_a_program(sample.form()) { return true }
   if not sample.has_new_workers { return kept is some(form) and @passage.is_ended_by(form) }
 
   // Workers that last have their own passage, so their start stays with them however it looks. A
@@ -118,7 +119,7 @@ type Passage {
   body: Pile = Pile.new(),
   lead_in: Pile = Pile.new(),  // the latest samples, if they may be the next step starting up
   kept: Form? = none,          // the largest form that it has kept
-  last_workers: Size = 0,
+  last: Form? = none,          // of the latest sample
 }
 
 // Its middle may flicker, or be brief. That still counts, or a long start and a long tail would
@@ -134,19 +135,23 @@ fn Passage.is_ended_by(self, next: Form) -> Bool {
 }
 
 // Samples that are followed by other workers, or by fewer, were this step's tail after all.
-fn Passage.expect_next(edit self, sample: Sample) {
-  if sample.has_new_workers or sample.scene.shape.busy_processes < @last_workers { @keep_lead_in() }
+fn Passage.may_lead_into(self, sample: Sample) -> Bool {
+  next = sample.form()
+  not sample.has_new_workers
+    and @last is some(last)
+    and last.shares_a_program(next)
+    and last.workers <= next.workers
 }
 
 fn Passage.add(edit self, sample: Sample, kept: Form?) {
-  shape = sample.scene.shape
-  @last_workers = shape.busy_processes
+  seen = sample.form()
+  @last = seen
   if kept is some(form) and form.size() > (@kept?.size() else 0) { @kept = form }
 
   // A step's own start has its workers, and its own tail has its threads.
   if @kept is some(own)
-      and not forms.are_near(shape.busy_processes, own.workers)
-      and shape.threads != own.threads {
+      and not forms.are_near(seen.workers, own.workers)
+      and seen.threads != own.threads {
     @lead_in.add(sample.scene, sample.totals)
   } else {
     @keep_lead_in()

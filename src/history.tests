@@ -80,7 +80,13 @@ test "every sample is in exactly one stage" (runs: List<(Bool, Few, Few, Few)>) 
 }
 
 // Some samples in a row that look alike, 100 ms apart. `mebibytes` is what each worker holds.
-data Phase { workers: Width, threads: Width, samples: Int, mebibytes: Size = 1 }
+data Phase {
+  workers: Width,
+  threads: Width,
+  samples: Int,
+  mebibytes: Size = 1,
+  program: Text = "fare",
+}
 
 fn phase(workers: Width, threads: Width, time: Duration, mebibytes: Size = 1) -> Phase {
   Phase { workers, threads, samples: time.ms() / 100, mebibytes }
@@ -106,7 +112,7 @@ fn watch(job: [List<Phase>], memory_is_costly: Bool = false) -> List<Stage> {
     for part in phases {
       memory = Memory { budget: 700 << 20, fixed: 0, per_worker: part.mebibytes << 20 }
       for _ in 0..part.samples {
-        seen = scene("fare", part.workers, part.threads)
+        seen = scene(part.program, part.workers, part.threads)
         measured = if memory_is_costly and not history.needs_memory(seen) { none } else { memory }
         history.record(seen, now, 100ms, usage_of(part), measured, has_new_workers: now == began)
         now += 100ms
@@ -222,6 +228,54 @@ test "each step's memory is measured, and isn't taken from a tail that looked li
     "4000 ms from 0: 12 x 2 as 2 x 2, at 300 MiB",
     "3000 ms from 4000: 2 x 6 as 2 x 2, at 1 MiB",
   ]
+}
+
+test "a script that works briefly after each of its pools is one stage" {
+  script = Phase { ..phase(1, 1, 500ms), program: "script" }
+  expect shown([step(8, 2, 2s) + [script], step(2, 8, 2s) + [script]]) == [
+    "2000 ms from 0: 8 x 2 as 4 x 1, at 1 MiB",
+    "1000 ms from 2000: 1 x 1 as it is, at 1 MiB",
+    "2000 ms from 2500: 2 x 8 as 2 x 2, at 1 MiB",
+  ]
+}
+
+test "a start stays with its step when the workers ran another program first" {
+  wrapper = Phase { ..phase(2, 1, 2s), program: "wrapper" }
+  expect shown([step(8, 2, 2s), [wrapper] + step(2, 8, 2s, 300)]) == [
+    "2000 ms from 0: 8 x 2 as 4 x 1, at 1 MiB",
+    "2000 ms from 2000: 2 x 1 as it is, at 1 MiB",
+    "2000 ms from 4000: 2 x 8 as 2 x 2, at 300 MiB",
+  ]
+}
+
+// No worker here has twice another's threads.
+test "a job with no opposite steps has the stages of a single pile" (
+  runs: List<(Bool, Few, Bool, Edge)>,
+) {
+  var job = List<List<Phase>>(), pile = Pile.new(), now = 0s
+  for (is_r, workers, is_wide, samples) in runs {
+    part = Phase {
+      workers,
+      threads: if is_wide { 7 } else { 4 },
+      samples,
+      program: if is_r { "R" } else { "stata" },
+    }
+
+    job.push([part])
+    memory = Memory { budget: 700 << 20, fixed: 0, per_worker: 1 << 20 }
+    for _ in 0..samples {
+      totals = Totals { began: now, lasted: 100ms, used: usage_of(part), memory }
+      pile.add(scene(part.program, workers, part.threads), totals)
+      now += 100ms
+    }
+  }
+
+  expect watch(job) == pile.stages()
+}
+
+test "of two parts with equal work, the earlier stands for the stage" {
+  job: List<List<Phase>> = [[phase(2, 4, 400ms)], [phase(2, 7, 200ms)], [phase(1, 4, 1500ms)]]
+  expect shown(job) == ["2100 ms from 0: 2 x 7 as 2 x 2, at 1 MiB"]
 }
 
 // Of any two of these, one has at least twice the workers and the other twice the threads.

@@ -172,7 +172,9 @@ pub fn Pile.stages(self) -> List<Stage> {
   }
 
   var stages = List<Stage>()
-  for candidate in candidates.sorted_by(stage => -stage.totals.used.demand().micros()) {
+  for candidate in candidates.sorted_by(
+    stage => (-stage.totals.used.demand().micros(), stage.totals.began)
+  ) {
     match stages.find_where(stage => is_part_of(candidate, stage)) {
       some(at) => stages[at].totals.add(candidate.totals)
       none => stages.push(candidate)
