@@ -1,7 +1,8 @@
 // Tells the steps of a job apart, by how many workers they have and how many threads are in each.
+import ./division { Width }
 import ./layers { Role, Shape }
 
-pub data Form { roles: List<Role>, workers: Size, threads: Size }
+pub data Form { roles: List<Role>, workers: Width, threads: Width }
 
 pub fn Form.of(shape: Shape) -> Form {
   Form { roles: shape.roles, workers: shape.busy_processes, threads: shape.threads }
@@ -26,8 +27,8 @@ pub fn Form.is_near(self, other: Form) -> Bool {
     and are_near(@threads, other.threads)
 }
 
-pub fn are_near(a: Size, b: Size) -> Bool { not is_double(a, b) and not is_double(b, a) }
-fn is_double(more: Size, fewer: Size) -> Bool { more >= 2 * fewer }
+pub fn are_near(a: Width, b: Width) -> Bool { not is_double(a, b) and not is_double(b, a) }
+fn is_double(more: Width, fewer: Width) -> Bool { more / 2 >= fewer }
 
 // Returns the form that some samples in a row kept, allowing for flicker. That's their median, if
 // the first, the last and two thirds in all are near it.
@@ -47,4 +48,4 @@ pub fn kept_through(samples: [Form]) -> Form? {
   }
 }
 
-fn median(counts: [Size]) -> Size { counts.sorted()[counts.size / 2] }
+fn median(counts: [Width]) -> Width { counts.sorted()[counts.size / 2] }

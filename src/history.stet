@@ -32,6 +32,10 @@ pub type History {
   last_measured: Map<MemoryClass, Memory> = Map(),
   pub readonly recorded: ProofOnly<List<Scene>> = proof_only([]),
 }
+  claim every sample in @waiting { @recorded.has(sample.scene) }
+  claim every scene in @passage.body.scenes { @recorded.has(scene) }
+  claim every scene in @passage.lead_in.scenes { @recorded.has(scene) }
+  claim every scene in @steps.scenes { @recorded.has(scene) }
 
 pub fn History.new() -> History { History {} }
 
