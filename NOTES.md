@@ -1,6 +1,7 @@
 # Notes
 
 ## Open questions about the spec
+- **Are a long start and a long tail two steps?** 8 workers of 1 thread and then 2 of 4 meet the rule for two steps. If the same workers were 8 of 4 in between, they're taken for one step, by rule 8.
 - **How little is "little queueing"?** Taken as under 10% of the time that the job's threads wanted a processor. One thread too many on 16 processors is 6%, and on 4 it's 20%.
 - **Should a job with little queueing be narrowed if it's short of memory?** No: the spec says that it's left as it is.
 - **Should a layer ever be widened?** No. Samples can't show that there's work for more workers, or that a library would use more threads.
@@ -12,6 +13,8 @@
 4. Stages that never overlapped aren't added together.
 5. If my job hardly queued, I'm told to leave it as it is.
 6. Being watched doesn't change my job: it keeps its input, its output and its exit code, and it isn't killed if the watcher fails.
+7. A stage's widths, times and memory come from that stage alone. README.md says which steps share a stage.
+8. One step that starts up, flickers or tails off is still one stage.
 
 ## Other rules
 - A thread competes if it's running or queueing at a sample, and is busy. It's busy if it's new, was runnable at the sample before too, or wanted a processor for a tenth of the time between them.
@@ -19,6 +22,9 @@
 - A busy thread that's blocked at a sample, as at a barrier, is counted neither as competing nor as sleeping.
 - A layer is a process with several busy branches, and a launcher that computes is one of its own. In an uneven tree, each layer is as wide as its widest member. The programs of a pipeline count as a layer too.
 - A stage is the samples in which the same programs were busy in much the same shape, even if they weren't in a row. It's shown by its most crowded sample that wasn't a blip.
+- A step keeps its shape if the first, the last and two thirds of a second's samples are less than a factor of two from their median, in both workers and threads. A step that's up to two samples short of a second may count. Its workers are all of its busy processes, in however many layers.
+- What lies between two steps goes with the step whose workers they were. If the same workers run both, it's the first one's tail while it has that step's threads or about its number of workers, or workers are still leaving. After that it's the second one's start.
+- Memory is measured less often the more there is, but always when a new size of step is first seen. A stage that still has no measurement takes the latest from a sample of about its shape.
 - Stages with under 1% of the largest one's work are only counted, and get no proposal.
 - Outer layers are filled first, as long as three quarters of the processors stay busy. So 9 workers on 16 processors become 8 of 2 threads each.
 - A stage's processors are those that any of its competitors may run on. A CPU quota is rounded down, but not below one.

@@ -33,16 +33,26 @@ If a worker has loaded OpenMP, OpenBLAS, MKL, BLIS or Julia, "How" also gives th
 
 `run` exits with the job's own code, or with 126 or 127 if it can't start it. A wrong command line is 2, and any other failure is 125.
 
+## Steps of one program
+Two steps are separate stages when one has at least twice as many workers, the other has at least twice as many threads in each worker, and each keeps its shape for a second or more. Each then has its own times, queueing, memory and proposal. A step that comes back later is the same stage, and a stage's start, tail and flicker belong to it.
+
+These steps can't be told apart:
+- Steps that differ by less than that, such as 8 workers of 4 threads and then 2 of 4, which looks like a tail.
+- A step that doesn't keep its shape for a second, or that fewer than two samples caught.
+- Steps on either side of one that's as wide as both, if the same workers run all three, or each worker lives for under a second. 8 x 1, 8 x 4 and 2 x 4 then look like a start, a middle and a tail. So do two steps that overlap for long.
+
+Such steps are usually shown as one stage, with their times and queueing added up, the widths of the most crowded one that wasn't a blip, and the memory of the largest worker in any of them. So the proposal may cut one step's workers for memory that only another holds. To see each by itself, run it alone. A step that can't be told from either of two stages joins the one with nearly its shape, or else the one before it.
+
 ## What's proved
 - The proposed widths never multiply to more than the stage's processors, which are the fewest that its CPU affinity, its quota and `--cores` allow. Reading the affinity and the quota is only tested.
 - The proposed workers, at the largest size that was measured, fit in the stage's memory. It says that no division fits only if one worker doesn't. Measuring the memory is only tested.
 - No layer is widened, and threads are only taken away when one more in each worker wouldn't fit.
 - A thread isn't counted if it's asleep at a sample, or if it was asleep at the sample before and has neither run nor queued since. Matching threads from one sample to the next is only tested, and so is spotting a helper that wakes briefly.
-- Each stage's widths are those of a single sample, so stages that never overlapped aren't added together. Finding the layers in a sample, and sorting samples into stages, are only tested.
+- Each stage's widths are those of a single sample, so stages that never overlapped aren't added together. Finding the layers in a sample is only tested. So is sorting samples into steps and stages, which is what gives a stage only its own times and memory.
 - Nothing is proposed if the job or the stage queued for under 10% of the time, or if the stage has a processor for each competitor. Any other stage gets widths, unless no division fits. Adding up the times is only tested.
 - `attach` never signals a process or starts one.
 
-The printed report is only tested, and so is the rest of what touches the system. test/ runs real jobs, with up to 4,000 threads. Control group limits are only tested on a simulated disk.
+The printed report is only tested, and so is the rest of what touches the system. test/ runs real jobs, with up to 4,000 threads. slow/steps.sh runs jobs of several steps, by hand, on four quiet processors. Control group limits are only tested on a simulated disk.
 
 ## What it can't see
 - A thread's time after its last sample. So the times are too low for workers that live under a few tenths of a second, though the widths are still found.
