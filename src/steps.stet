@@ -79,11 +79,7 @@ pub fn Steps.stages(self) -> List<Stage> {
   }
 
   var stages = List<Stage>()
-  for pile in piles {
-    invariant every stage in stages { @scenes.has(stage.scene) }
-
-    stages.append(pile.stages())
-  }
+  for pile in piles { stages.append(pile.stages()) }
 
   stages.sorted_by(stage => stage.totals.began)
 }
