@@ -9,8 +9,14 @@ pub type Advice =
   | short_of_memory  // Not even one worker fits.
   | narrow(Widths)
 
+pub fn Advice.proposal(self) -> Widths? {
+  if self is :narrow(widths) { widths } else { none }
+}
+
 // Queueing is little if it's under a tenth of the time for which the threads wanted a processor.
 pub fn has_little_queueing(used: Usage) -> Bool {
+  claim result == hardly_queued(used)
+
   used.queued <= 0s or used.queued.micros() * 9 < used.ran.micros()
 }
 

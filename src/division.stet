@@ -14,6 +14,27 @@ pub spec fn product(widths: [Int]) -> Int {
   product(widths[..widths.size - 1]) * last
 }
 
+// How many of the innermost processes run at once.
+pub fn Widths.workers(self) -> Width {
+  claim result == product(@processes)
+
+  var workers: Width = 1
+  for layer, width in @processes {
+    invariant workers == product(@processes[..layer])
+
+    workers *= width
+  }
+
+  workers
+}
+
+// The bytes that the job would hold with some number of workers.
+pub fn Memory.needed_by(self, workers: Width) -> Int {
+  claim result == @fixed + workers * @per_worker
+
+  @fixed + workers * @per_worker
+}
+
 // Returns widths that fit, or none if there isn't enough memory for even one worker.
 pub fn divide(observed: Widths, processors: Width, memory: Memory) -> Widths? {
   claim (result is none) == (memory.fixed + memory.per_worker > memory.budget)

@@ -29,6 +29,8 @@ pub fn for_threads(libraries: [Library], threads: Int) -> Text {
 
 // Returns the option that holds a launcher to a number of workers, or "" if it isn't known.
 pub fn for_launcher(launcher: Str, workers: Int) -> Text {
+  claim result.is_empty() or result.ends_with(" {workers}")
+
   match launcher {
     "xargs" => "xargs -P {workers}"
     "make" | "ninja" => "{launcher} -j {workers}"

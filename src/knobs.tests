@@ -15,5 +15,6 @@ test "each variable is given once, and only for a library that's loaded" {
 test "a launcher's option" {
   expect for_launcher("make", 3) == "make -j 3"
   expect for_launcher("perl parallel", 3) == "parallel -j 3"
+  expect for_launcher("mpirun", 3) == "mpiexec -n 3"
   expect for_launcher("python3.11 fit.py", 3) == ""
 }

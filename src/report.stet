@@ -2,7 +2,7 @@
 import printf
 import unicode
 import ./advice { Advice }
-import ./division { Memory, Widths }
+import ./division { Memory, Widths, product }
 import ./knobs
 import ./layers { Layer, Shape }
 import ./procfs { Usage }
@@ -11,6 +11,11 @@ import ./stages { Scene, Stage }
 pub data Findings { watched: Duration, samples: Size, used: Usage, stages: List<Stage> }
 
 pub fn render(findings: Findings) -> Text {
+  claim before describe(_, job, stage) { job == findings.used and findings.stages.has(stage) }
+  claim if not findings.stages.is_empty() and advice.has_little_queueing(findings.used) {
+    result.ends_with("leave the job as it is.\n")
+  }
+
   used = findings.used
   var text = "Watched for {seconds(findings.watched)}, in {findings.samples.with_noun("sample", "samples")}.\n"
   text.add("The job's threads ran for {seconds(used.ran)} and queued for {seconds(used.queued)},")
@@ -20,9 +25,7 @@ pub fn render(findings: Findings) -> Text {
     else return text + "\nNo sample caught a busy thread, so there's nothing to propose.\n"
 
   shown = findings.stages.filter(stage => stage.totals.used.demand() * 100 >= heaviest)
-  for i, stage in shown {
-    text.add("\n{describe(i + 1, stage, advice.advise(used, stage))}")
-  }
+  for i, stage in shown { text.add("\n{describe(i + 1, used, stage)}") }
 
   if shown.size < findings.stages.size {
     left_out = (findings.stages.size - shown.size).with_noun("stage", "stages")
@@ -36,7 +39,18 @@ pub fn render(findings: Findings) -> Text {
   text
 }
 
-fn describe(number: Int, stage: Stage, given: Advice) -> Text {
+// `job` is what all of the job's threads used.
+fn describe(number: Int, job: Usage, stage: Stage) -> Text {
+  // The table and the conclusion give this stage's advice, and nothing else.
+  claim before unicode.format_table(rows, _) {
+    shows(rows, stage.scene, advice.advise(job, stage).proposal())
+  }
+
+  claim before conclusion(given, memory) {
+    given == advice.advise(job, stage) and memory == stage.totals.memory
+  }
+
+  given = advice.advise(job, stage)
   scene = stage.scene
   totals = stage.totals
   competitors = scene.shape.competitors.with_noun("busy thread", "busy threads")
@@ -45,7 +59,7 @@ fn describe(number: Int, stage: Stage, given: Advice) -> Text {
     "{competitors} at once on {processors} ({scene.processors.limit.description}), queueing {queued_percent(totals.used)}% of the time.",
     "Sleeping threads, which aren't counted: {scene.asleep}.",
     "",
-    layer_table(scene, if given is :narrow(widths) { widths } else { none }),
+    layer_table(scene, given.proposal()),
     conclusion(given, totals.memory),
   ]
 
@@ -54,15 +68,25 @@ fn describe(number: Int, stage: Stage, given: Advice) -> Text {
 }
 
 fn conclusion(given: Advice, memory: Memory) -> Text {
+  claim if given is :narrow(widths) {
+    result.starts_with(
+      "That needs about {size(memory.needed_by(widths.workers()))} of the {size(memory.budget)} "
+    )
+  }
+
+  claim if given is :short_of_memory { result.starts_with("No division fits.") }
+  claim if given is :calm | :already_fits { result.starts_with("Leave this stage as it is") }
+
   match given {
     :calm => "Leave this stage as it is."
     :already_fits =>
       "Leave this stage as it is: it fits. It queued behind other programs, or because of a\n"
         + "quota, or because some of its threads are pinned to the same processor."
-    :short_of_memory => "No division fits. With one worker it needs {size(memory.fixed + memory.per_worker)} of memory,"
-      + " and it may use {size(memory.budget)}."
+    :short_of_memory =>
+      "No division fits. With one worker it needs {size(memory.needed_by(1))} of memory,"
+        + " and it may use {size(memory.budget)}."
     :narrow(widths) => {
-      needed = memory.fixed + workers_of(widths) * memory.per_worker
+      needed = memory.needed_by(widths.workers())
       "That needs about {size(needed)} of the {size(memory.budget)} of memory that it may use,"
         + " at {size(memory.per_worker)} for each worker."
     }
@@ -72,32 +96,85 @@ fn conclusion(given: Advice, memory: Memory) -> Text {
 fn layer_table(scene: Scene, proposed: Widths?) -> Text {
   shape = scene.shape
   var rows: List<List<Text>> = [["Layer", "Where", "Seen"]]
-  for i, layer in shape.layers {
-    rows.push([
-      if i + 1 == shape.layers.size { "workers" } else { "launchers" },
-      origin(layer),
-      "{layer.width}",
-    ])
+  if proposed is not none { rows[0].append(["Proposed", "How"]) }
+  for i in 0..shape.layers.size {
+    invariant rows.size == i + 1
+    invariant every k in 0..i { shows_layer(rows[k + 1], shape.layers, k, proposed) }
+
+    rows.push(layer_row(shape.layers, i, proposed))
   }
 
-  rows.push([
-    "threads",
-    "in {if shape.layers.is_empty() { "" } else { "each " }}{shape.worker}",
-    "{shape.threads}",
-  ])
+  rows.push(threads_row(scene, proposed))
   if proposed is some(widths) {
-    rows[0].append(["Proposed", "How"])
-    for i, width in widths.processes {
-      rows[i + 1].append(["{width}", knobs.for_launcher(shape.layers[i].launcher, width)])
-    }
-
-    threads_knob = knobs.for_threads(scene.libraries, widths.threads)
-    rows[shape.layers.size + 1].append(["{widths.threads}", threads_knob])
-    rows.push(["in all", "", "{shape.competitors}", "{workers_of(widths) * widths.threads}"])
+    rows.push(["in all", "", "{shape.competitors}", "{widths.workers() * widths.threads}"])
   }
 
   unicode.format_table(rows, [:left, :left, :right, :right])
 }
+
+fn layer_row(layers: [Layer], at: Size, proposed: Widths?) -> List<Text> {
+  claim shows_layer(result, layers, at, proposed)
+
+  layer = layers[at]
+  title = if at + 1 == layers.size { "workers" } else { "launchers" }
+  var row: List<Text> = [title, origin(layer), "{layer.width}"]
+  if proposed is some(widths) {
+    width = widths.processes[at]
+    row.append(["{width}", knobs.for_launcher(layer.launcher, width)])
+  }
+
+  row
+}
+
+fn threads_row(scene: Scene, proposed: Widths?) -> List<Text> {
+  claim shows_threads(result, scene, proposed)
+
+  shape = scene.shape
+  place = "in {if shape.layers.is_empty() { "" } else { "each " }}{shape.worker}"
+  var row: List<Text> = ["threads", place, "{shape.threads}"]
+  if proposed is some(widths) {
+    row.append(["{widths.threads}", knobs.for_threads(scene.libraries, widths.threads)])
+  }
+
+  row
+}
+
+// Below its heading, a table has a row for each layer, one for the threads, and any proposal's
+// total.
+spec fn shows(rows: [List<Text>], scene: Scene, proposed: Widths?) -> Bool {
+  layers = scene.shape.layers
+  rows.size == layers.size + (if proposed is none { 2 } else { 3 })
+    and (every at in 0..layers.size { shows_layer(rows[at + 1], layers, at, proposed) })
+    and shows_threads(rows[layers.size + 1], scene, proposed)
+    and if proposed is some(widths) { shows_total(rows[layers.size + 2], scene.shape, widths) }
+}
+
+// A row's third cell is what was seen. With a proposal, its width and how to set that follow.
+spec fn shows_layer(row: [Text], layers: [Layer], at: Int, proposed: Widths?) -> Bool {
+  layer = layers.get(at) else return false
+  widths = proposed else return row.size == 3 and is_number(row[2], layer.width)
+  width = widths.processes.get(at) else return false
+  row.size == 5
+    and is_number(row[2], layer.width)
+    and is_number(row[3], width)
+    and row[4] == knobs.for_launcher(layer.launcher, width)
+}
+
+spec fn shows_threads(row: [Text], scene: Scene, proposed: Widths?) -> Bool {
+  widths = proposed else return row.size == 3 and is_number(row[2], scene.shape.threads)
+  row.size == 5
+    and is_number(row[2], scene.shape.threads)
+    and is_number(row[3], widths.threads)
+    and row[4] == knobs.for_threads(scene.libraries, widths.threads)
+}
+
+spec fn shows_total(row: [Text], shape: Shape, widths: Widths) -> Bool {
+  row.size == 4
+    and is_number(row[2], shape.competitors)
+    and is_number(row[3], product(widths.processes) * widths.threads)
+}
+
+spec fn is_number(cell: Str, number: Int) -> Bool { cell.bytes == signed_decimal(number) }
 
 fn origin(layer: Layer) -> Text {
   if layer.launcher_is_busy {
@@ -105,12 +182,6 @@ fn origin(layer: Layer) -> Text {
   } else {
     "under {layer.launcher}"
   }
-}
-
-fn workers_of(widths: Widths) -> Int {
-  var workers = 1
-  for width in widths.processes { workers *= width }
-  workers
 }
 
 const max_programs_named = 4

@@ -64,3 +64,64 @@ test "a program's name can't control the terminal or add a line" {
   expect not text.contains("\u{1b}")
   expect text.lines().size == report_on([stage(scene("a", 4, 4))]).lines().size
 }
+
+// make runs copies of R, each of which computes too, and forks workers.
+fn nested(outer: Int, inner: Int, threads: Int, processors: Int) -> Scene {
+  var seen = scene("fare", outer * inner, threads, processors)
+  seen.shape.layers = [
+    Layer { launcher: "make", width: outer },
+    Layer { launcher: "R", width: inner, launcher_is_busy: true },
+  ]
+
+  seen.libraries = [:openblas, :gnu_openmp]
+  seen
+}
+
+test "each layer has its own row, and the totals cover them all" {
+  expect report_on([stage(nested(2, 3, 8, 24))]).lines()[7..].join("\n") == """
+      Layer      Where               Seen  Proposed  How
+      launchers  under make             2         2  make -j 2
+      workers    R and its children     3         3
+      threads    in each fare           8         4  OPENBLAS_NUM_THREADS=4 OMP_NUM_THREADS=4
+      in all                           48        24
+
+      That needs about 61.0 MiB of the 8.0 GiB of memory that it may use, at 10.0 MiB for each worker.
+    """
+}
+
+test "a stage that queued but fits" {
+  var squeezed = stage(scene("fare", 2, 2))
+  squeezed.totals.used = Usage { ran: 20s, queued: 20s }
+  text = report_on([squeezed])
+  expect text.contains("Leave this stage as it is: it fits.") and not text.contains("Proposed")
+}
+
+// The numbers in the Proposed column, as a reader would find them.
+fn proposed_in(text: Str) -> List<Int> {
+  lines = text.lines()
+  top = lines.find_where(line => line.contains("Proposed")) else return []
+  end = lines[top].size - "  How".size
+  lines[top + 1..].filter_map(line => (try line.slice(end - "Proposed".size, end)).trim().to_int())
+}
+
+type Few = Int where 1 <= it <= 9
+
+test "the widths that are printed fit the processors and the memory" (
+  outer: Few,
+  inner: Few,
+  threads: Few,
+  processors: Few,
+  room: Few,
+) {
+  memory = Memory { budget: 5 + 10 * room, fixed: 5, per_worker: 10 }
+  text = report_on([stage(nested(outer, inner, threads, processors), memory)])
+  if outer * inner * threads <= processors {
+    expect proposed_in(text).is_empty()
+    return
+  }
+
+  [launchers, workers, in_each, in_all] = proposed_in(text) else panic("it's crowded")
+  expect in_all == launchers * workers * in_each and in_all <= processors
+  expect launchers * workers <= room
+  expect text.contains("needs about {5 + 10 * launchers * workers} B of the {memory.budget} B")
+}
