@@ -1,6 +1,8 @@
 // Finds the layers of launchers, workers and threads in one sample of a job.
-import ./division { Width, Widths }
+import ./division { Width, Widths, product }
 import ./procfs { Footprint }
+
+part proofs/layers
 
 // A process, with the number of its threads that were competing. `parent` is a position in the
 // Tree.
@@ -21,8 +23,7 @@ pub data Layer { launcher: Text, width: Width, launcher_is_busy: Bool = false }
 // Names a kind of process. The depth tells a pool's workers from the parent that they forked from.
 pub data Role { depth: Size, name: Text }
 
-// What was competing at one moment. Each width is that of the layer's widest member, so the widths
-// multiply to at least `competitors`.
+// What was competing at one moment. Each width is that of the layer's widest member.
 pub data Shape {
   layers: List<Layer>,
   threads: Width,
@@ -41,6 +42,16 @@ pub fn shape_of(tree: Tree) -> Shape? {
   // The threads that are shown for a worker were all competing in one process.
   claim (result is none) == tree.all(member => member.competing == 0)
   claim if result is some(shape) { tree.any(member => member.competing == shape.threads) }
+  claim if result is some(shape) {
+    shape.competitors == tree.sum(member => member.competing)
+      and shape.busy_processes == tree.count(member => member.competing > 0)
+  }
+
+  // So a job that keeps to some widths has no more competitors than they multiply to.
+  claim if result is some(shape) {
+    workers = product(shape.layers.map(layer => layer.width))
+    shape.busy_processes <= workers and shape.competitors <= workers * shape.threads
+  }
 
   widest = try tree.max_by(member => member.competing)
   threads = try Width.of(widest.competing)
@@ -49,6 +60,7 @@ pub fn shape_of(tree: Tree) -> Shape? {
     if tree[i].competing > 0 { busy_roles.add(role) }
   }
 
+  proof at_most_the_widest(tree, threads)
   Shape {
     layers: layers_of(tree),
     threads,
@@ -61,9 +73,20 @@ pub fn shape_of(tree: Tree) -> Shape? {
 
 // A process with a single busy branch, such as a shell or `timeout` around a worker, isn't a layer.
 fn layers_of(tree: Tree) -> List<Layer> {
+  claim tree.count(member => member.competing > 0) <= product(result.map(layer => layer.width)) by {
+    layers_have_room(result, tree)
+  }
+
   children = busy_children(tree)
   var layers = List<Layer>(), layers_through = List<Size>()
   for i, member in tree {
+    invariant layers_through.size == i
+    invariant every at in 0..i {
+      layers_through[at] == layers_above(tree, at) + Int(fan_out(tree, at) > 1)
+    }
+
+    invariant every at in 0..i { covers(layers, tree, at) }
+
     above = if i == 0 { 0 } else { layers_through[member.parent] }
     launcher_is_busy = member.competing > 0
     width = children[i] + if launcher_is_busy { 1 } else { 0 }
@@ -83,8 +106,16 @@ fn layers_of(tree: Tree) -> List<Layer> {
 
 // For each member, how many of its children have a competing thread in them or below them.
 fn busy_children(tree: Tree) -> List<Size> {
+  claim result.size == tree.size
+  claim every at, count in result { count == branches(tree, at) } by {
+    no_earlier_branch(tree, at, 1)
+  }
+
   var counts = List<Size>.filled(tree.size, 0)
   for i in reverse 1..tree.size {
+    invariant counts.size == tree.size
+    invariant every at, count in counts { count == branches_from(tree, at, i) }
+
     if tree[i].competing > 0 or counts[i] > 0 { counts[tree[i].parent] += 1 }
   }
 
