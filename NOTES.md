@@ -30,6 +30,7 @@
 - A stage's processors are those that any of its competitors may run on. A CPU quota is rounded down, but not below one.
 - Only the control groups that all of the busy processes share count, and only if they're mounted under /sys/fs/cgroup.
 - A job may use the memory that it holds and what's still free. Cached files count as free, and shared pages count once, except in another user's processes. Each worker is taken to need as much as the largest, and launchers to need what they held.
+- An idle process with a busy worker's program and depth is a worker too. If it's waiting for a worker of its own, as a script does for a solver, its size is that of both.
 - `--cores` and `--memory` never raise a limit, and don't bring a proposal for a job with little queueing.
 - Samples are spaced out so that the watcher takes at most about a tenth of one processor.
 - `run` passes SIGTERM and SIGHUP on to the command, and leaves Ctrl-C to the terminal. It reports when the command ends. A command that's killed gives 128 plus the signal's number.

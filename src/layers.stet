@@ -145,19 +145,19 @@ pub fn busy_workers(tree: Tree) -> List<Size> {
 // In bytes: what wouldn't go away with fewer workers, and what the largest worker holds by itself.
 pub data Holdings { fixed: Size, per_worker: Size }
 
-// An idle process in the same role as a busy worker is a worker too.
+// An idle process in the same role as a busy worker is a worker too. If it's waiting for a worker
+// below it, the two take up one place in a layer, so that place needs the memory of both.
 pub fn holdings_of(tree: Tree) -> Holdings {
   roles = roles_of(tree)
   worker_roles = Set.of(busy_workers(tree).map(i => roles[i]))
-  var holdings = Holdings { fixed: 0, per_worker: 0 }
+  var holdings = Holdings { fixed: 0, per_worker: 0 }, held_through = List<Size>()
   for i, member in tree {
     own = member.footprint.own + member.footprint.swapped
+    var held = if i == 0 { 0 } else { held_through[member.parent] }
     holdings.fixed += member.footprint.shared
-    if worker_roles.has(roles[i]) {
-      holdings.per_worker = max(holdings.per_worker, own)
-    } else {
-      holdings.fixed += own
-    }
+    if worker_roles.has(roles[i]) { held += own } else { holdings.fixed += own }
+    holdings.per_worker = max(holdings.per_worker, held)
+    held_through.push(held)
   }
 
   holdings

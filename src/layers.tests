@@ -56,6 +56,19 @@ test "shared memory and launchers are fixed, and the largest worker stands for e
   expect holdings_of(members) == Holdings { fixed: 1031, per_worker: 250 }
 }
 
+test "a worker that's waiting for a program of its own needs the memory of both" {
+  var members = copy tree_of([
+    (0, "xargs", 0),
+    (1, "R", 1),
+    (1, "R", 0),
+    (3, "solver", 4),
+    (1, "R", 0),
+    (5, "solver", 4),
+  ])[..]
+  for edit member in members[2..] { member.footprint = Footprint { own: 100 } }
+  expect holdings_of(members) == Holdings { fixed: 0, per_worker: 200 }
+}
+
 // This is why widths that multiply to the processors are enough, however uneven the tree is.
 test "no tree has more competitors than its widths multiply to" (processes: List<(u8, u8)>) {
   var members: List<Member> = [Member { parent: 0, name: "the job" }]
