@@ -123,8 +123,18 @@ fn busy_children(tree: Tree) -> List<Size> {
 }
 
 fn roles_of(tree: Tree) -> List<Role> {
+  claim result.size == tree.size
+  claim every at, role in result {
+    role.depth == depth_of(tree, at) and role.name == tree[at].name
+  }
+
   var roles = List<Role>()
   for i, member in tree {
+    invariant roles.size == i
+    invariant every at, role in roles {
+      role.depth == depth_of(tree, at) and role.name == tree[at].name
+    }
+
     depth = if i == 0 { 0 } else { roles[member.parent].depth + 1 }
     roles.push(Role { depth, name: member.name })
   }
@@ -134,8 +144,18 @@ fn roles_of(tree: Tree) -> List<Role> {
 
 // Returns the positions of the busy processes that have nothing busy below them.
 pub fn busy_workers(tree: Tree) -> List<Size> {
+  claim every at in result { is_busy_worker(tree, at) }
+  claim every at in 0..tree.size {
+    if is_busy_worker(tree, at) { result.has(at) }
+  }
+
   var workers = List<Size>()
   for i, children in busy_children(tree) {
+    invariant every at in workers { is_busy_worker(tree, at) }
+    invariant every at in 0..i {
+      if is_busy_worker(tree, at) { workers.has(at) }
+    }
+
     if tree[i].competing > 0 and children == 0 { workers.push(i) }
   }
 
@@ -148,17 +168,81 @@ pub data Holdings { fixed: Size, per_worker: Size }
 // An idle process in the same role as a busy worker is a worker too. If it's waiting for a worker
 // below it, the two take up one place in a layer, so that place needs the memory of both.
 pub fn holdings_of(tree: Tree) -> Holdings {
+  // With as many workers as were busy, the figures cover all that was held, apart from what idle
+  // workers had to themselves.
+  claim range_list(0, tree.size).sum(at => needed(tree, at))
+      <= result.fixed + tree.count(member => member.competing > 0) * result.per_worker by {
+    holdings_cover(tree, result.per_worker)
+  }
+
+  // Fewer workers only save what workers had to themselves, and any of them may be the one to stay.
+  claim result.fixed == range_list(0, tree.size).sum(at => kept(tree, at))
+  claim every at in 0..tree.size { held_by_workers(tree, at) <= result.per_worker }
+  claim result.per_worker == 0
+    or any at in 0..tree.size { held_by_workers(tree, at) == result.per_worker }
+
   roles = roles_of(tree)
   worker_roles = Set.of(busy_workers(tree).map(i => roles[i]))
+  prove every at in 0..tree.size { worker_roles.has(roles[at]) == is_worker(tree, at) }
   var holdings = Holdings { fixed: 0, per_worker: 0 }, held_through = List<Size>()
   for i, member in tree {
+    invariant held_through.size == i
+    invariant every at in 0..i { held_through[at] == held_by_workers(tree, at) }
+    invariant every at in 0..i { held_by_workers(tree, at) <= holdings.per_worker }
+    invariant holdings.per_worker == 0
+      or any at in 0..i { held_by_workers(tree, at) == holdings.per_worker }
+    invariant holdings.fixed == range_list(0, i).sum(at => kept(tree, at))
+
     own = member.footprint.own + member.footprint.swapped
-    var held = if i == 0 { 0 } else { held_through[member.parent] }
+    var through = if i == 0 { 0 } else { held_through[member.parent] }
     holdings.fixed += member.footprint.shared
-    if worker_roles.has(roles[i]) { held += own } else { holdings.fixed += own }
-    holdings.per_worker = max(holdings.per_worker, held)
-    held_through.push(held)
+    if worker_roles.has(roles[i]) { through += own } else { holdings.fixed += own }
+    holdings.per_worker = max(holdings.per_worker, through)
+    held_through.push(through)
   }
 
   holdings
+}
+
+spec fn is_worker(tree: Tree, at: Int) -> Bool {
+  0 <= at < tree.size and any other in 0..tree.size {
+    is_busy_worker(tree, other)
+      and tree[other].name == tree[at].name
+      and depth_of(tree, other) == depth_of(tree, at)
+  }
+}
+
+spec fn is_busy_worker(tree: Tree, at: Int) -> Bool {
+  busy(tree, at) == 1 and branches(tree, at) == 0
+}
+
+spec fn depth_of(tree: Tree, at: Int) -> Int {
+  decreases at
+
+  if at < 1 or at >= tree.size { 0 } else { depth_of(tree, tree[at].parent) + 1 }
+}
+
+// What would be freed if this member were one worker too many.
+spec fn freed(tree: Tree, at: Int) -> Int {
+  if is_worker(tree, at) { tree[at].footprint.own + tree[at].footprint.swapped } else { 0 }
+}
+
+spec fn held(tree: Tree, at: Int) -> Int {
+  member = tree.get(at) else return 0
+  member.footprint.own + member.footprint.shared + member.footprint.swapped
+}
+
+spec fn kept(tree: Tree, at: Int) -> Int { held(tree, at) - freed(tree, at) }
+
+spec fn needed(tree: Tree, at: Int) -> Int {
+  if fan_out(tree, at) > 0 { held(tree, at) } else { kept(tree, at) }
+}
+
+// By the workers from the top of the tree down to this member.
+spec fn held_by_workers(tree: Tree, at: Int) -> Int {
+  decreases at
+  claim result >= 0
+
+  above = if at < 1 or at >= tree.size { 0 } else { held_by_workers(tree, tree[at].parent) }
+  above + freed(tree, at)
 }
