@@ -36,10 +36,12 @@ fn Track.next(self, now: Reading, span: Span) -> Track {
   claim if not @is_runnable and now.usage == @usage { not result.was_awake }
   claim result.is_runnable == now.is_runnable
 
-  used = Usage { ran: now.usage.ran - @usage.ran, queued: now.usage.queued - @usage.queued }
-
   // A total that has gone down belongs to a new thread with an old one's id.
-  if used.ran < 0s or used.queued < 0s { return Track.first(now, now.usage, span) }
+  if now.usage.ran < @usage.ran or now.usage.queued < @usage.queued {
+    return Track.first(now, now.usage, span)
+  }
+
+  used = Usage { ran: now.usage.ran - @usage.ran, queued: now.usage.queued - @usage.queued }
   Track {
     is_runnable: now.is_runnable,
     usage: now.usage,

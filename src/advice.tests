@@ -1,5 +1,5 @@
 import ./division { Memory }
-import ./examples { scene, stage }
+import ./examples { scene, squeezed, stage }
 
 // The advice for a job that has only this stage.
 fn advise_alone(only: Stage) -> Advice { advise(only.totals.used, only) }
@@ -31,9 +31,7 @@ test "a calm stage is left alone in a job that queued" {
 }
 
 test "a job that queues behind other programs isn't narrowed" {
-  var squeezed = stage(scene("fare", 2, 2))
-  squeezed.totals.used = Usage { ran: 20s, queued: 20s }
-  expect advise_alone(squeezed) == :already_fits
+  expect advise_alone(squeezed(scene("fare", 2, 2))) == :already_fits
 }
 
 test "nothing is proposed if one worker is too large" {

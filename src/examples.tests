@@ -2,7 +2,8 @@
 import ./division { Memory, Width }
 import ./layers { Layer, Role, Shape }
 import ./procfs { Usage }
-import ./stages { Processors, Scene, Stage, Totals }
+import ./samples { Processors, Sample, Scene, Totals }
+import ./stages { Stage }
 
 pub const plenty = Memory { budget: 8 << 30, fixed: 1 << 20, per_worker: 10 << 20 }
 
@@ -22,9 +23,19 @@ pub fn scene(program: Str, workers: Width, threads: Width, processors: Width = 4
   }
 }
 
-// A stage of ten seconds, in which each competitor had an equal share of the processors.
-pub fn stage(seen: Scene, memory: Memory = plenty, began: Duration = 0s) -> Stage {
+// Ten seconds, in which each competitor had an equal share of the processors.
+pub fn sample(seen: Scene, memory: Memory = plenty, began: Duration = 0s) -> Sample {
   running = min(seen.shape.competitors, seen.processors.count)
   used = Usage { ran: 10s * running, queued: 10s * (seen.shape.competitors - running) }
-  Stage { scene: seen, totals: Totals { began, lasted: 10s, used, memory } }
+  Sample { scene: seen, began, lasted: 10s, used, memory }
+}
+
+pub fn stage(seen: Scene, memory: Memory = plenty, began: Duration = 0s) -> Stage {
+  Stage { scene: seen, totals: Totals.of(sample(seen, memory, began)) }
+}
+
+// A stage that queued for half of the time, however few its competitors.
+pub fn squeezed(seen: Scene) -> Stage {
+  used = Usage { ran: 20s, queued: 20s }
+  Stage { scene: seen, totals: Totals.of(Sample { ..sample(seen), used }) }
 }

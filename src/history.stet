@@ -2,16 +2,17 @@
 // second after it has been seen, which shows whether it began a new step or was only flicker.
 import ./division { Memory }
 import ./forms { Form }
-import ./procfs { Usage }
-import ./stages { Kind, Pile, Scene, Stage, Totals, kind_of }
+import ./procfs { Elapsed, Usage }
+import ./samples { Sample, Scene }
+import ./stages { Kind, Pile, Stage, kind_of }
 import ./steps { Steps }
 
 // A form has to be kept for this long to be a step of its own.
 const least_step_time = 1s
 
-data Sample { scene: Scene, totals: Totals, has_new_workers: Bool }
+data Arrival { sample: Sample, has_new_workers: Bool }
 
-fn Sample.form(self) -> Form { Form.of(@scene.shape) }
+fn Arrival.form(self) -> Form { Form.of(@sample.scene.shape) }
 
 // Counts are grouped by powers of two, so opposite forms are never in the same class, and flicker
 // only reaches a few.
@@ -26,13 +27,13 @@ fn class_of(scene: Scene) -> MemoryClass {
 }
 
 pub type History {
-  waiting: List<Sample> = [],
+  waiting: List<Arrival> = [],
   passage: Passage = Passage {},
   steps: Steps = Steps.new(),
   last_measured: Map<MemoryClass, Memory> = Map(),
   pub readonly recorded: ProofOnly<List<Scene>> = proof_only([]),
 }
-  claim every sample in @waiting { @recorded.has(sample.scene) }
+  claim every arrival in @waiting { @recorded.has(arrival.sample.scene) }
   claim every scene in @passage.body.scenes { @recorded.has(scene) }
   claim every scene in @passage.lead_in.scenes { @recorded.has(scene) }
   claim every scene in @steps.scenes { @recorded.has(scene) }
@@ -48,7 +49,7 @@ pub fn History.record(
   edit self,
   scene: Scene,
   began: Duration,
-  span: Duration,
+  span: Elapsed,
   used: Usage,
   measured: Memory?,
   has_new_workers: Bool = false,
@@ -60,36 +61,36 @@ pub fn History.record(
   class = class_of(scene)
   if measured is some(memory) { @last_measured[class] = memory }
   memory = @last_measured[class]
-  totals = Totals { began, lasted: span, used, memory, memory_is_borrowed: measured is none }
-  @waiting.push(Sample { scene, totals, has_new_workers })
+  sample = Sample { scene, began, lasted: span, used, memory, memory_is_borrowed: measured is none }
+  @waiting.push(Arrival { sample, has_new_workers })
   while is_long_enough(@waiting) {
-    @place_oldest(forms.kept_through(@waiting.map(sample => sample.form())))
+    @place_oldest(forms.kept_through(@waiting.map(arrival => arrival.form())))
   }
 }
 
 // A step goes on until some time before the next sample, so the last span counts twice.
-fn is_long_enough(samples: [Sample]) -> Bool {
-  [_, .., last] = samples else return false
-  samples.sum(sample => sample.totals.lasted.micros()) + last.totals.lasted.micros()
+fn is_long_enough(waiting: [Arrival]) -> Bool {
+  [_, .., last] = waiting else return false
+  waiting.sum(arrival => arrival.sample.lasted.micros()) + last.sample.lasted.micros()
     >= least_step_time.micros()
 }
 
 // `kept` is the form that the waiting samples kept, if they're long enough.
 fn History.place_oldest(edit self, kept: Form?) {
-  sample = @waiting.remove(0)
-  if not @passage.may_lead_into(sample) { @passage.keep_lead_in() }
-  if @begins_passage(sample, kept) { @end_passage() }
-  @passage.add(sample, kept)
+  arrival = @waiting.remove(0)
+  if not @passage.may_lead_into(arrival) { @passage.keep_lead_in() }
+  if @begins_passage(arrival, kept) { @end_passage() }
+  @passage.add(arrival, kept)
 }
 
-fn History.begins_passage(self, sample: Sample, kept: Form?) -> Bool {
-  if @passage.last is some(last) and not last.shares_a_program(sample.form()) { return true }
-  if not sample.has_new_workers { return kept is some(form) and @passage.is_ended_by(form) }
+fn History.begins_passage(self, arrival: Arrival, kept: Form?) -> Bool {
+  if @passage.last is some(last) and not last.shares_a_program(arrival.form()) { return true }
+  if not arrival.has_new_workers { return kept is some(form) and @passage.is_ended_by(form) }
 
   // Workers that last have their own passage, so their start stays with them however it looks. A
   // stream of short ones is a single passage, unless its form changes.
   replaced_at = @waiting.find_where(later => later.has_new_workers) else return true
-  var largest = sample.form()
+  var largest = arrival.form()
   for later in @waiting[..replaced_at] {
     if later.form().size() > largest.size() { largest = later.form() }
   }
@@ -139,16 +140,16 @@ fn Passage.is_ended_by(self, next: Form) -> Bool {
 }
 
 // Samples that are followed by other workers, or by fewer, were this step's tail after all.
-fn Passage.may_lead_into(self, sample: Sample) -> Bool {
-  next = sample.form()
-  not sample.has_new_workers
+fn Passage.may_lead_into(self, arrival: Arrival) -> Bool {
+  next = arrival.form()
+  not arrival.has_new_workers
     and @last is some(last)
     and last.shares_a_program(next)
     and last.workers <= next.workers
 }
 
-fn Passage.add(edit self, sample: Sample, kept: Form?) {
-  seen = sample.form()
+fn Passage.add(edit self, arrival: Arrival, kept: Form?) {
+  seen = arrival.form()
   @last = seen
   if kept is some(form) and form.size() > (@kept?.size() else 0) { @kept = form }
 
@@ -156,10 +157,10 @@ fn Passage.add(edit self, sample: Sample, kept: Form?) {
   if @kept is some(own)
       and not forms.are_near(seen.workers, own.workers)
       and seen.threads != own.threads {
-    @lead_in.add(sample.scene, sample.totals)
+    @lead_in.add(arrival.sample)
   } else {
     @keep_lead_in()
-    @body.add(sample.scene, sample.totals)
+    @body.add(arrival.sample)
   }
 }
 

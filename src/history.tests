@@ -2,6 +2,7 @@ import ./advice
 import ./division { Width }
 import ./examples { plenty, scene }
 import ./layers { Role }
+import ./samples { Totals }
 
 // Records each scene for its number of samples, a second apart.
 fn stages_of(runs: [(Scene, Int)]) -> List<Stage> {
@@ -264,13 +265,13 @@ test "a job with no opposite steps has the stages of a single pile" (
     job.push([part])
     memory = Memory { budget: 700 << 20, fixed: 0, per_worker: 1 << 20 }
     for _ in 0..samples {
-      totals = Totals { began: now, lasted: 100ms, used: usage_of(part), memory }
-      pile.add(scene(part.program, workers, part.threads), totals)
+      seen = scene(part.program, workers, part.threads)
+      pile.add(Sample { scene: seen, began: now, lasted: 100ms, used: usage_of(part), memory })
       now += 100ms
     }
   }
 
-  expect watch(job) == pile.stages()
+  expect watch(job).map(figures_of) == pile.stages().map(figures_of)
 }
 
 test "of two parts with equal work, the earlier stands for the stage" {
@@ -305,25 +306,34 @@ fn phases_of(visit: Visit) -> List<Phase> {
   phases
 }
 
+// All that a stage shows, as if it were one long sample.
+fn figures_of(stage: Stage) -> Sample {
+  Totals { began, lasted, used, memory, memory_is_borrowed, .. } = stage.totals
+  Sample { scene: stage.scene, began, lasted, used, memory, memory_is_borrowed }
+}
+
 test "each step is one stage, with only its own widths, times and memory" (visits: List<Visit>) {
-  var expected = Map<Task, Stage>(), now = 0s
+  var expected = Map<Task, Sample>(), now = 0s
   for visit in visits {
     task = visit.task
-    memory = Memory { budget: 700 << 20, fixed: 0, per_worker: task.mebibytes << 20 }
-    first = Stage {
+    first = Sample {
       scene: scene("fare", task.workers, task.threads),
-      totals: Totals { began: now, lasted: 0s, used: Usage {}, memory },
+      began: now,
+      lasted: 0s,
+      used: Usage {},
+      memory: Memory { budget: 700 << 20, fixed: 0, per_worker: task.mebibytes << 20 },
     }
 
     edit stage = expected.get_or_insert(task, first)
     for part in phases_of(visit) {
       for _ in 0..part.samples {
-        stage.totals.lasted += 100ms
-        stage.totals.used = stage.totals.used.plus(usage_of(part))
+        stage.lasted += 100ms
+        stage.used = stage.used.plus(usage_of(part))
         now += 100ms
       }
     }
   }
 
-  expect watch(visits.map(phases_of), memory_is_costly: each(false, true)) == expected.values()
+  expect watch(visits.map(phases_of), memory_is_costly: each(false, true)).map(figures_of)
+    == expected.values()
 }

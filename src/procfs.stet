@@ -29,8 +29,10 @@ pub fn parse_stat(text: [u8]) -> Stat? {
   }
 }
 
+pub type Elapsed = Duration where it >= 0s
+
 // The time that threads have spent on a processor, and ready to run but queueing for one.
-pub data Usage { ran: Duration = 0s, queued: Duration = 0s }
+pub data Usage { ran: Elapsed = 0s, queued: Elapsed = 0s }
 
 pub fn Usage.plus(self, other: Usage) -> Usage {
   Usage { ran: @ran + other.ran, queued: @queued + other.queued }

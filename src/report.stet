@@ -6,7 +6,8 @@ import ./division { Memory, Widths, product }
 import ./knobs
 import ./layers { Layer, Shape }
 import ./procfs { Usage }
-import ./stages { Scene, Stage }
+import ./samples { Scene }
+import ./stages { Stage }
 
 pub data Findings { watched: Duration, samples: Size, used: Usage, stages: List<Stage> }
 

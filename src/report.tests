@@ -1,4 +1,4 @@
-import ./examples { plenty, scene, stage }
+import ./examples { plenty, scene, squeezed, stage }
 
 fn report_on(stages: List<Stage>) -> Text {
   var used = Usage {}
@@ -90,9 +90,7 @@ test "each layer has its own row, and the totals cover them all" {
 }
 
 test "a stage that queued but fits" {
-  var squeezed = stage(scene("fare", 2, 2))
-  squeezed.totals.used = Usage { ran: 20s, queued: 20s }
-  text = report_on([squeezed])
+  text = report_on([squeezed(scene("fare", 2, 2))])
   expect text.contains("Leave this stage as it is: it fits.") and not text.contains("Proposed")
 }
 

@@ -1,50 +1,7 @@
 // Sorts samples into stages. Times are added up, but widths never are: a stage is described by one
 // of its samples, so what it shows was really competing at one moment.
-import ./division { Memory, Width }
-import ./knobs { Library }
-import ./layers { Role, Shape }
-import ./procfs { Usage }
-
-pub table ProcessorLimit | description: Str {
-  affinity               | "CPU affinity"
-  quota                  | "the control group's CPU quota"
-  option                 | "--cores"
-}
-
-// How many processors the job may use, and what sets that number.
-pub data Processors { count: Width, limit: ProcessorLimit }
-
-// One moment at which something was competing. `libraries` are those of the shape's worker.
-pub data Scene { shape: Shape, processors: Processors, asleep: Size, libraries: List<Library> = [] }
-
-pub fn Scene.is_crowded(self) -> Bool { @shape.competitors > @processors.count }
-
-pub data Totals {
-  began: Duration,  // from when the watching began
-  lasted: Duration,
-  used: Usage,  // by its competitors
-  memory: Memory,
-  memory_is_borrowed: Bool = false,  // from a similar sample, which may have been another step's
-}
-
-fn Totals.add(edit self, other: Totals) {
-  @began = min(@began, other.began)
-  @lasted += other.lasted
-  @used = @used.plus(other.used)
-
-  if other.memory_is_borrowed and not @memory_is_borrowed { return }
-  if @memory_is_borrowed and not other.memory_is_borrowed {
-    @memory = other.memory
-    @memory_is_borrowed = false
-  }
-
-  // Workers that peaked at different times this run may peak together in the next.
-  @memory = Memory {
-    budget: min(@memory.budget, other.memory.budget),
-    fixed: max(@memory.fixed, other.memory.fixed),
-    per_worker: max(@memory.per_worker, other.memory.per_worker),
-  }
-}
+import ./layers { Role }
+import ./samples { Sample, Scene, Totals }
 
 pub data Stage { scene: Scene, totals: Totals }
 
@@ -129,9 +86,11 @@ pub type Pile {
 
 pub fn Pile.new() -> Pile { Pile {} }
 
-pub fn Pile.add(edit self, scene: Scene, totals: Totals) {
-  claim @scenes == old @scenes + [scene]
+pub fn Pile.add(edit self, sample: Sample) {
+  claim @scenes == old @scenes + [sample.scene]
 
+  scene = sample.scene
+  totals = Totals.of(sample)
   @scenes = proof_only(@scenes + [scene])
   kind = kind_of(scene)
   demand = totals.used.demand()

@@ -1,7 +1,8 @@
 // Keeps a pile of samples for each step of a job, so that opposite steps never share a stage. A job
 // with no opposite steps has just one pile.
 import ./forms { Form }
-import ./stages { Pile, Scene, Stage }
+import ./samples { Scene }
+import ./stages { Pile, Stage }
 
 // `forms` are those that its passages kept.
 type Step { forms: List<Form> = [], pile: Pile = Pile.new() }

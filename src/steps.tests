@@ -1,5 +1,4 @@
-import ./examples { scene, stage }
-import ./stages { Scene }
+import ./examples { sample, scene }
 
 type Length = kept | brief
 
@@ -8,7 +7,7 @@ fn times_of(passages: [(Scene, Length)]) -> List<(Int, Int)> {
   var steps = Steps.new()
   for i, (seen, length) in passages {
     var pile = Pile.new()
-    pile.add(seen, stage(seen, began: 10s * i).totals)
+    pile.add(sample(seen, began: 10s * i))
     match length {
       :kept => steps.add_kept(Form.of(seen.shape), pile)
       :brief => steps.add_brief(Form.of(seen.shape), pile)

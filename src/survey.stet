@@ -13,7 +13,7 @@ import ./knobs
 import ./layers { Member, Tree }
 import ./procfs { CpuRange, Usage }
 import ./report { Findings }
-import ./stages { Processors, Scene }
+import ./samples { Processors, Scene }
 
 // What the user asked for. The two limits can only lower what the system allows.
 pub data Options { interval: Duration, processors: Width? = none, memory: Size? = none }

@@ -1,0 +1,102 @@
+// What one sample saw, and the totals of several.
+import ./division { Memory, Width }
+import ./knobs { Library }
+import ./layers { Shape }
+import ./procfs { Elapsed, Usage }
+
+pub table ProcessorLimit | description: Str {
+  affinity               | "CPU affinity"
+  quota                  | "the control group's CPU quota"
+  option                 | "--cores"
+}
+
+// How many processors the job may use, and what sets that number.
+pub data Processors { count: Width, limit: ProcessorLimit }
+
+// One moment at which something was competing. `libraries` are those of the shape's worker.
+pub data Scene { shape: Shape, processors: Processors, asleep: Size, libraries: List<Library> = [] }
+
+pub fn Scene.is_crowded(self) -> Bool { @shape.competitors > @processors.count }
+
+pub data Sample {
+  scene: Scene,
+  began: Duration,  // from when the watching began
+  lasted: Elapsed,
+  used: Usage,  // by its competitors
+  memory: Memory,
+  memory_is_borrowed: Bool = false,  // from a similar sample, which may have been another step's
+}
+
+pub type Totals {
+  pub readonly began: Duration,
+  pub readonly lasted: Elapsed,
+  pub readonly used: Usage,
+  pub readonly memory: Memory,
+  pub readonly memory_is_borrowed: Bool,
+  pub readonly samples: ProofOnly<List<Sample>>,
+}
+  claim is_total(@lasted, @samples.sum(sample => sample.lasted.micros()))
+  claim is_total(@used.ran, @samples.sum(sample => sample.used.ran.micros()))
+  claim is_total(@used.queued, @samples.sum(sample => sample.used.queued.micros()))
+  claim every sample in @samples { @began <= sample.began }
+  claim any sample in @samples { @began == sample.began }
+
+  // The memory is never understated. Borrowed figures only count if there are no others.
+  claim @memory_is_borrowed == @samples.all(sample => sample.memory_is_borrowed)
+  claim every sample in @samples {
+    if sample.memory_is_borrowed == @memory_is_borrowed {
+      @memory.budget <= sample.memory.budget
+        and @memory.fixed >= sample.memory.fixed
+        and @memory.per_worker >= sample.memory.per_worker
+    }
+  }
+
+  // Nor is it overstated, since each figure is from one of those samples.
+  claim any sample in @samples {
+    sample.memory_is_borrowed == @memory_is_borrowed and @memory.budget == sample.memory.budget
+  }
+  claim any sample in @samples {
+    sample.memory_is_borrowed == @memory_is_borrowed and @memory.fixed == sample.memory.fixed
+  }
+  claim any sample in @samples {
+    sample.memory_is_borrowed == @memory_is_borrowed
+      and @memory.per_worker == sample.memory.per_worker
+  }
+
+// A Duration stops at 2^60 microseconds, which is 36,000 years.
+spec fn is_total(time: Duration, micros: Int) -> Bool { time.micros() == min(micros, 1 << 60) }
+
+pub fn Totals.of(sample: Sample) -> Totals {
+  claim result.samples == [sample]
+
+  Totals {
+    began: sample.began,
+    lasted: sample.lasted,
+    used: sample.used,
+    memory: sample.memory,
+    memory_is_borrowed: sample.memory_is_borrowed,
+    samples: proof_only([sample]),
+  }
+}
+
+pub fn Totals.add(edit self, other: Totals) {
+  claim @samples == old @samples + other.samples
+
+  @samples = proof_only(@samples + other.samples)
+  @began = min(@began, other.began)
+  @lasted += other.lasted
+  @used = @used.plus(other.used)
+
+  if other.memory_is_borrowed and not @memory_is_borrowed { return }
+  if @memory_is_borrowed and not other.memory_is_borrowed {
+    @memory = other.memory
+    @memory_is_borrowed = false
+  }
+
+  // Workers that peaked at different times this run may peak together in the next.
+  @memory = Memory {
+    budget: min(@memory.budget, other.memory.budget),
+    fixed: max(@memory.fixed, other.memory.fixed),
+    per_worker: max(@memory.per_worker, other.memory.per_worker),
+  }
+}
