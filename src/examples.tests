@@ -2,7 +2,7 @@
 import ./division { Memory, Width }
 import ./layers { Layer, Role, Shape }
 import ./procfs { Usage }
-import ./samples { Processors, Sample, Scene, Totals }
+import ./samples { Processors, Sample, Scene }
 import ./stages { Stage }
 
 pub const plenty = Memory { budget: 8 << 30, fixed: 1 << 20, per_worker: 10 << 20 }
@@ -31,11 +31,11 @@ pub fn sample(seen: Scene, memory: Memory = plenty, began: Duration = 0s) -> Sam
 }
 
 pub fn stage(seen: Scene, memory: Memory = plenty, began: Duration = 0s) -> Stage {
-  Stage { scene: seen, totals: Totals.of(sample(seen, memory, began)) }
+  Stage.of(sample(seen, memory, began))
 }
 
 // A stage that queued for half of the time, however few its competitors.
 pub fn squeezed(seen: Scene) -> Stage {
   used = Usage { ran: 20s, queued: 20s }
-  Stage { scene: seen, totals: Totals.of(Sample { ..sample(seen), used }) }
+  Stage.of(Sample { ..sample(seen), used })
 }

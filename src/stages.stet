@@ -3,7 +3,22 @@
 import ./layers { Role }
 import ./samples { Sample, Scene, Totals }
 
-pub data Stage { scene: Scene, totals: Totals }
+pub type Stage { pub readonly scene: Scene, pub readonly totals: Totals }
+  // Its widths and its processors are those of one of its own samples.
+  claim any sample in @totals.samples { sample.scene == @scene }
+
+  // A sample that was short of processors isn't left as it is for fitting, and isn't given widths
+  // that were made for more processors than it had.
+  claim every sample in @totals.samples {
+    processors = sample.scene.processors.count
+    sample.scene.shape.competitors <= processors
+      or (@scene.processors.count <= processors
+        and @scene.processors.count < @scene.shape.competitors)
+  }
+
+pub fn Stage.of(sample: Sample) -> Stage {
+  Stage { scene: sample.scene, totals: Totals.of(sample) }
+}
 
 // In one pile, samples of the same kind are always in the same stage.
 pub data Kind {
@@ -28,13 +43,22 @@ pub fn kind_of(scene: Scene) -> Kind {
 data Level { scene: Scene, demand: Duration }
 
 // `levels` has one entry for each number of competitors, so it doesn't grow as the job goes on.
-data Group { totals: Totals, levels: List<Level> }
-
-fn Group.add_scene(edit self, scene: Scene, demand: Duration) {
+type Group { totals: Totals, levels: List<Level> }
   claim every level in @levels {
-    level.scene == scene or any before in old @levels { before.scene == level.scene }
+    any sample in @totals.samples { sample.scene == level.scene }
   }
 
+fn Group.of(sample: Sample) -> Group {
+  level = Level { scene: sample.scene, demand: sample.used.demand() }
+  Group { totals: Totals.of(sample), levels: [level] }
+}
+
+fn Group.add(edit self, sample: Sample) {
+  claim @totals.samples == old @totals.samples + [sample]
+
+  @totals.add(Totals.of(sample))
+  scene = sample.scene
+  demand = sample.used.demand()
   match @levels.find_where(level => level.scene.shape.competitors == scene.shape.competitors) {
     some(at) => @levels[at] = Level { scene, demand: @levels[at].demand + demand }
     none => @levels.push(Level { scene, demand })
@@ -43,10 +67,7 @@ fn Group.add_scene(edit self, scene: Scene, demand: Duration) {
 
 // Where both have a level, the scene that stands for more demand is kept.
 fn Group.absorb(edit self, other: Group) {
-  claim every level in @levels {
-    (any before in old @levels { before.scene == level.scene })
-      or any added in other.levels { added.scene == level.scene }
-  }
+  claim @totals.samples == old @totals.samples + other.totals.samples
 
   @totals.add(other.totals)
   for level in other.levels {
@@ -81,7 +102,13 @@ pub type Pile {
   pub readonly scenes: ProofOnly<List<Scene>> = proof_only([]),
 }
   claim every _, group in @groups {
-    every level in group.levels { @scenes.has(level.scene) }
+    every sample in group.totals.samples { @scenes.has(sample.scene) }
+  }
+  claim every kind, group in @groups {
+    every sample in group.totals.samples {
+      sample.scene.processors.count == kind.processors
+        and sample.scene.is_crowded() == kind.is_crowded
+    }
   }
 
 pub fn Pile.new() -> Pile { Pile {} }
@@ -89,16 +116,12 @@ pub fn Pile.new() -> Pile { Pile {} }
 pub fn Pile.add(edit self, sample: Sample) {
   claim @scenes == old @scenes + [sample.scene]
 
-  scene = sample.scene
-  totals = Totals.of(sample)
-  @scenes = proof_only(@scenes + [scene])
-  kind = kind_of(scene)
-  demand = totals.used.demand()
+  @scenes = proof_only(@scenes + [sample.scene])
+  kind = kind_of(sample.scene)
   if edit @groups.get(kind) is some(group) {
-    group.totals.add(totals)
-    group.add_scene(scene, demand)
+    group.add(sample)
   } else {
-    @groups[kind] = Group { totals, levels: [Level { scene, demand }] }
+    @groups[kind] = Group.of(sample)
   }
 }
 
