@@ -4,7 +4,7 @@ import ./division { Memory }
 import ./forms { Form }
 import ./procfs { Elapsed, Usage }
 import ./samples { Sample, Scene }
-import ./stages { Kind, Pile, Stage, kind_of }
+import ./stages { Kind, Pile, Stage, count_in, kind_of }
 import ./steps { Steps }
 
 // A form has to be kept for this long to be a step of its own.
@@ -31,12 +31,14 @@ pub type History {
   passage: Passage = Passage {},
   steps: Steps = Steps.new(),
   last_measured: Map<MemoryClass, Memory> = Map(),
-  pub readonly recorded: ProofOnly<List<Scene>> = proof_only([]),
+  pub readonly recorded: ProofOnly<List<Sample>> = proof_only([]),
 }
-  claim every arrival in @waiting { @recorded.has(arrival.sample.scene) }
-  claim every scene in @passage.body.scenes { @recorded.has(scene) }
-  claim every scene in @passage.lead_in.scenes { @recorded.has(scene) }
-  claim every scene in @steps.scenes { @recorded.has(scene) }
+  claim every sample: Sample {
+    @recorded.count_of(sample)
+      == @waiting.count(arrival => arrival.sample == sample)
+        + @passage.count_of(sample)
+        + @steps.count_of(sample)
+  }
 
 pub fn History.new() -> History { History {} }
 
@@ -55,13 +57,18 @@ pub fn History.record(
   has_new_workers: Bool = false,
 ) {
   require measured is not none or not @needs_memory(scene)
-  claim @recorded == old @recorded + [scene]
+  claim @recorded.size == (old @recorded).size + 1 and (old @recorded).is_prefix_of(@recorded)
+  claim @recorded.last() is some(sample)
+    and sample.scene == scene
+    and (sample.began, sample.lasted, sample.used) == (began, span, used)
+    and sample.memory_is_borrowed == (measured is none)
+    and if measured is some(memory) { sample.memory == memory }
 
-  @recorded = proof_only(@recorded + [scene])
   class = class_of(scene)
   if measured is some(memory) { @last_measured[class] = memory }
   memory = @last_measured[class]
   sample = Sample { scene, began, lasted: span, used, memory, memory_is_borrowed: measured is none }
+  @recorded = proof_only(@recorded + [sample])
   @waiting.push(Arrival { sample, has_new_workers })
   while is_long_enough(@waiting) {
     @place_oldest(forms.kept_through(@waiting.map(arrival => arrival.form())))
@@ -77,25 +84,10 @@ fn is_long_enough(waiting: [Arrival]) -> Bool {
 
 // `kept` is the form that the waiting samples kept, if they're long enough.
 fn History.place_oldest(edit self, kept: Form?) {
-  arrival = @waiting.remove(0)
+  arrival = @waiting[0]
   if not @passage.may_lead_into(arrival) { @passage.keep_lead_in() }
-  if @begins_passage(arrival, kept) { @end_passage() }
-  @passage.add(arrival, kept)
-}
-
-fn History.begins_passage(self, arrival: Arrival, kept: Form?) -> Bool {
-  if @passage.last is some(last) and not last.shares_a_program(arrival.form()) { return true }
-  if not arrival.has_new_workers { return kept is some(form) and @passage.is_ended_by(form) }
-
-  // Workers that last have their own passage, so their start stays with them however it looks. A
-  // stream of short ones is a single passage, unless its form changes.
-  replaced_at = @waiting.find_where(later => later.has_new_workers) else return true
-  var largest = arrival.form()
-  for later in @waiting[..replaced_at] {
-    if later.form().size() > largest.size() { largest = later.form() }
-  }
-
-  @passage.is_ended_by(kept else largest)
+  if @passage.ends_before(arrival, @waiting[1..], kept) { @end_passage() }
+  @passage.add(@waiting.remove(0), kept)
 }
 
 // The next passage begins with this one's lead-in.
@@ -111,7 +103,11 @@ fn History.end_passage(edit self) {
 
 // Returns the stages in the order that they began.
 pub fn History.stages(self) -> List<Stage> {
-  claim every stage in result { @recorded.has(stage.scene) }
+  // Each sample is counted in exactly one stage.
+  claim every sample: Sample { count_in(result, sample) == @recorded.count_of(sample) }
+  claim every stage in result {
+    every sample in stage.totals.samples { @recorded.has(sample) }
+  }
 
   var finished = copy self
   while not finished.waiting.is_empty() { finished.place_oldest(none) }
@@ -127,12 +123,32 @@ type Passage {
   last: Form? = none,          // of the latest sample
 }
 
+spec fn Passage.count_of(self, sample: Sample) -> Int {
+  @body.count_of(sample) + @lead_in.count_of(sample)
+}
+
 // Its middle may flicker, or be brief. That still counts, or a long start and a long tail would
 // look like opposite steps.
 fn Passage.form(self) -> Form? {
   var candidates = @body.main_scenes().map(scene => Form.of(scene.shape))
   if @kept is some(form) { candidates.insert(0, form) }
   candidates.max_by(form => form.size())
+}
+
+// `waiting` are the samples after this one.
+fn Passage.ends_before(self, arrival: Arrival, waiting: [Arrival], kept: Form?) -> Bool {
+  if @last is some(last) and not last.shares_a_program(arrival.form()) { return true }
+  if not arrival.has_new_workers { return kept is some(form) and @is_ended_by(form) }
+
+  // Workers that last have their own passage, so their start stays with them however it looks. A
+  // stream of short ones is a single passage, unless its form changes.
+  replaced_at = waiting.find_where(later => later.has_new_workers) else return true
+  var largest = arrival.form()
+  for later in waiting[..replaced_at] {
+    if later.form().size() > largest.size() { largest = later.form() }
+  }
+
+  @is_ended_by(kept else largest)
 }
 
 fn Passage.is_ended_by(self, next: Form) -> Bool {

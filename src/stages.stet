@@ -20,6 +20,11 @@ pub fn Stage.of(sample: Sample) -> Stage {
   Stage { scene: sample.scene, totals: Totals.of(sample) }
 }
 
+// How many times a sample is counted, in all of the stages.
+pub spec fn count_in(stages: [Stage], sample: Sample) -> Int {
+  stages.sum(stage => stage.totals.samples.count_of(sample))
+}
+
 // In one pile, samples of the same kind are always in the same stage.
 pub data Kind {
   roles: List<Role>,
@@ -97,13 +102,7 @@ fn Group.typical_scene(self) -> Scene {
 }
 
 // Samples that may be sorted into stages together.
-pub type Pile {
-  groups: Map<Kind, Group> = Map(),
-  pub readonly scenes: ProofOnly<List<Scene>> = proof_only([]),
-}
-  claim every _, group in @groups {
-    every sample in group.totals.samples { @scenes.has(sample.scene) }
-  }
+pub type Pile { groups: Map<Kind, Group> = Map() }
   claim every kind, group in @groups {
     every sample in group.totals.samples {
       sample.scene.processors.count == kind.processors
@@ -111,12 +110,18 @@ pub type Pile {
     }
   }
 
+// How many times a sample is in the pile.
+pub spec fn Pile.count_of(self, sample: Sample) -> Int {
+  @groups.values().sum(group => group.totals.samples.count_of(sample))
+}
+
 pub fn Pile.new() -> Pile { Pile {} }
 
 pub fn Pile.add(edit self, sample: Sample) {
-  claim @scenes == old @scenes + [sample.scene]
+  claim every other: Sample {
+    @count_of(other) == (old self).count_of(other) + Int(other == sample)
+  }
 
-  @scenes = proof_only(@scenes + [sample.scene])
   kind = kind_of(sample.scene)
   if edit @groups.get(kind) is some(group) {
     group.add(sample)
@@ -126,16 +131,26 @@ pub fn Pile.add(edit self, sample: Sample) {
 }
 
 pub fn Pile.absorb(edit self, other: Pile) {
-  claim @scenes == old @scenes + other.scenes
+  claim every sample: Sample {
+    @count_of(sample) == (old self).count_of(sample) + other.count_of(sample)
+  }
 
-  @scenes = proof_only(@scenes + other.scenes)
   for kind, group in other.groups {
+    invariant every sample: Sample {
+      @count_of(sample) + _rest.entry_list().sum(left => left.value.totals.samples.count_of(sample))
+        == (old self).count_of(sample) + other.count_of(sample)
+    }
+
     if edit @groups.get(kind) is some(own) { own.absorb(group) } else { @groups[kind] = group }
   }
 }
 
 // The typical scene of each kind that has at least a quarter of the heaviest one's demand.
 pub fn Pile.main_scenes(self) -> List<Scene> {
+  claim if result.is_empty() {
+    every sample: Sample { @count_of(sample) == 0 }
+  }
+
   heaviest = @groups.map((_, group) => group.totals.used.demand()).max() else return []
   @groups.filter_map((_, group) => {
     if group.totals.used.demand() * 4 >= heaviest { group.typical_scene() } else { none }
@@ -144,19 +159,26 @@ pub fn Pile.main_scenes(self) -> List<Scene> {
 
 // Returns the stages in the order that they began.
 pub fn Pile.stages(self) -> List<Stage> {
-  claim every stage in result { @scenes.has(stage.scene) }
+  claim every sample: Sample { count_in(result, sample) == @count_of(sample) }
 
   var candidates = List<Stage>()
   for _, group in @groups {
-    invariant every stage in candidates { @scenes.has(stage.scene) }
+    invariant every sample: Sample {
+      count_in(candidates, sample)
+          + _rest.entry_list().sum(left => left.value.totals.samples.count_of(sample))
+        == @count_of(sample)
+    }
 
     candidates.push(Stage { scene: group.typical_scene(), totals: group.totals })
   }
 
+  candidates.sort_by(stage => (-stage.totals.used.demand().micros(), stage.totals.began))
   var stages = List<Stage>()
-  for candidate in candidates.sorted_by(
-    stage => (-stage.totals.used.demand().micros(), stage.totals.began)
-  ) {
+  for i, candidate in candidates {
+    invariant every sample: Sample {
+      count_in(stages, sample) == count_in(candidates[..i], sample)
+    }
+
     match stages.find_where(stage => is_part_of(candidate, stage)) {
       some(at) => stages[at].totals.add(candidate.totals)
       none => stages.push(candidate)

@@ -1,8 +1,8 @@
 // Keeps a pile of samples for each step of a job, so that opposite steps never share a stage. A job
 // with no opposite steps has just one pile.
 import ./forms { Form }
-import ./samples { Scene }
-import ./stages { Pile, Stage }
+import ./samples { Sample }
+import ./stages { Pile, Stage, count_in }
 
 // `forms` are those that its passages kept.
 type Step { forms: List<Form> = [], pile: Pile = Pile.new() }
@@ -16,22 +16,21 @@ pub type Steps {
   // Passages that kept no form, by their form and the step before them. They're placed at the end,
   // since their own step may be still to come.
   brief: Map<(Form, Size), Pile> = Map(),
-  pub readonly scenes: ProofOnly<List<Scene>> = proof_only([]),
 }
-  claim every step in @steps {
-    every scene in step.pile.scenes { @scenes.has(scene) }
-  }
-  claim every _, pile in @brief {
-    every scene in pile.scenes { @scenes.has(scene) }
-  }
+
+pub spec fn Steps.count_of(self, sample: Sample) -> Int {
+  @steps.sum(step => step.pile.count_of(sample))
+    + @brief.values().sum(pile => pile.count_of(sample))
+}
 
 pub fn Steps.new() -> Steps { Steps {} }
 
 // Adds the samples of a passage that kept its form for long enough to be a step of its own.
 pub fn Steps.add_kept(edit self, form: Form, pile: Pile) {
-  claim @scenes == old @scenes + pile.scenes
+  claim every sample: Sample {
+    @count_of(sample) == (old self).count_of(sample) + pile.count_of(sample)
+  }
 
-  @scenes = proof_only(@scenes + pile.scenes)
   @latest = @closest(form, @latest)
   if @steps[@latest].forms.any(own => own.is_opposite(form)) {
     @latest = @steps.size
@@ -43,9 +42,10 @@ pub fn Steps.add_kept(edit self, form: Form, pile: Pile) {
 }
 
 pub fn Steps.add_brief(edit self, form: Form, pile: Pile) {
-  claim @scenes == old @scenes + pile.scenes
+  claim every sample: Sample {
+    @count_of(sample) == (old self).count_of(sample) + pile.count_of(sample)
+  }
 
-  @scenes = proof_only(@scenes + pile.scenes)
   @brief.get_or_insert((form, @latest), Pile.new()).absorb(pile)
 }
 
@@ -68,19 +68,19 @@ fn Steps.closest(self, form: Form, before: Size) -> Size {
 
 // Returns the stages in the order that they began.
 pub fn Steps.stages(self) -> List<Stage> {
-  claim every stage in result { @scenes.has(stage.scene) }
+  claim every sample: Sample { count_in(result, sample) == @count_of(sample) }
 
   var piles = @steps.map(step => step.pile)
-  for (form, before), pile in @brief {
-    invariant every own in piles {
-      every scene in own.scenes { @scenes.has(scene) }
-    }
-
-    piles[@closest(form, before)].absorb(pile)
-  }
+  for (form, before), pile in @brief { piles[@closest(form, before)].absorb(pile) }
 
   var stages = List<Stage>()
-  for pile in piles { stages.append(pile.stages()) }
+  for i, pile in piles {
+    invariant every sample: Sample {
+      count_in(stages, sample) == piles[..i].sum(own => own.count_of(sample))
+    }
+
+    stages.append(pile.stages())
+  }
 
   stages.sorted_by(stage => stage.totals.began)
 }

@@ -1,4 +1,5 @@
 import ./examples { sample, scene }
+import ./samples { Scene }
 
 type Length = kept | brief
 
