@@ -115,6 +115,13 @@ pub fn Tracker.tally(self, threads: [Reading]) -> Tally {
     @tracks.get(thread.id) is some(track) and track.activity(@typical_share) is :competing
   })
 
+  claim result.cpus
+    == threads
+      .filter(thread => {
+        @tracks.get(thread.id) is some(track) and track.activity(@typical_share) is :competing
+      })
+      .flat_map(thread => thread.cpus)
+
   // No sleeping thread is among them.
   claim result.competing <= threads.count(thread => {
     @tracks.get(thread.id) is some(track) and track.is_runnable and track.was_awake
@@ -140,12 +147,44 @@ pub fn Tracker.tally(self, threads: [Reading]) -> Tally {
 
 // Counts the processors that are in any of the ranges.
 pub fn count_cpus(ranges: [CpuRange]) -> Int {
+  claim result == cpus_below(ranges, cpu_numbers)
+
+  sorted = ranges.sorted_by(range => range.first)
   var count = 0, next_uncounted = 0
-  for range in ranges.sorted_by(range => range.first) {
+  for i, range in sorted {
+    invariant count == cpus_below(sorted[..i], cpu_numbers)
+    invariant every done in sorted[..i] { done.last < next_uncounted }
+    invariant next_uncounted == 0 or any done in sorted[..i] { done.last + 1 == next_uncounted }
+
+    proof one_more_range(sorted[..i], range, next_uncounted, cpu_numbers)
     end = Int(range.last) + 1
     count += max(end - max(Int(range.first), next_uncounted), 0)
     next_uncounted = max(next_uncounted, end)
   }
 
+  proof order_is_ignored(sorted, ranges, cpu_numbers)
   count
+}
+
+pub const cpu_numbers = 1 << 16
+
+pub spec fn cpus_below(ranges: [CpuRange], end: Int) -> Int {
+  if end <= 0 { return 0 }
+  cpus_below(ranges, end - 1) + Int(any range in ranges { range.first <= end - 1 <= range.last })
+}
+
+proof fn one_more_range(done: [CpuRange], next: CpuRange, uncounted: Int, end: Int) {
+  require every range in done { range.first <= next.first and range.last < uncounted }
+  require uncounted == 0 or any range in done { range.last + 1 == uncounted }
+  claim cpus_below(done + [next], end)
+    == cpus_below(done, end) + max(min(next.last + 1, end) - max(Int(next.first), uncounted), 0)
+
+  if end > 0 { one_more_range(done, next, uncounted, end - 1) }
+}
+
+proof fn order_is_ignored(a: [CpuRange], b: [CpuRange], end: Int) {
+  require is_permutation(a, b)
+  claim cpus_below(a, end) == cpus_below(b, end)
+
+  if end > 0 { order_is_ignored(a, b, end - 1) }
 }

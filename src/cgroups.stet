@@ -68,8 +68,24 @@ fn group_path(controller: Controller, membership: Str) -> (Text, Bool)? {
 
 // Returns the whole processors that the tightest quota allows, but at least one.
 pub fn processor_quota(groups: [Text]) -> Width? {
+  claim if succeeds {
+    every group in groups { read_quota(group) returned _ }
+  }
+
+  claim if succeeds {
+    every read_quota(_) returned found {
+      if found is some((quota, period)) {
+        result is some(count) and (count == 1 or count * period <= quota)
+      }
+    }
+  }
+
   var quotas = List<Width>()
   for group in groups {
+    invariant every read_quota(_) returned found {
+      if found is some((quota, period)) { quotas.has(max(quota / period, 1)) }
+    }
+
     (quota, period) = read_quota(group) else continue
     quotas.push(max(quota / period, 1))
   }

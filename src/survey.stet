@@ -65,6 +65,26 @@ pub fn Survey.begin(take job: Family, options: Options) -> Survey {
 }
 
 pub fn Survey.sample(edit self) {
+  // A sample's processors are the fewest that its competitors' affinity, the quota that was just
+  // read and `--cores` allow.
+  claim before History.record(_, seen, _, _, _, _, _) {
+    last add_up(_) returned total
+      and last cgroups.processor_quota(_) returned quota
+      and is_fewest(
+        seen.processors.count,
+        activity.cpus_below(total.cpus, activity.cpu_numbers),
+        quota,
+        old @options.processors,
+      )
+  }
+
+  // Its competitors and its times are those that the tracker counted.
+  claim before History.record(_, seen, _, _, used, _, _) {
+    last add_up(_) returned total
+      and seen.shape.competitors == total.competing
+      and used == total.used_by_competitors
+  }
+
   work_began = own_cpu_time()
   processes = @family.scan()
   threads = inspect.read_threads(processes)
@@ -118,6 +138,9 @@ fn own_cpu_time() -> Duration { Process.read_clock(:thread) / 1000 * 1us }
 fn flatten(threads: [List<Reading>]) -> List<Reading> { threads.flat_map(of_process => of_process) }
 
 fn add_up(tallies: [Tally]) -> Tally {
+  claim result.competing == tallies.sum(tally => tally.competing)
+  claim result.cpus == tallies.flat_map(tally => tally.cpus)
+
   var total = Tally {}
   for tally in tallies {
     total.competing += tally.competing
@@ -131,6 +154,11 @@ fn add_up(tallies: [Tally]) -> Tally {
 }
 
 fn tree_of(processes: [Relative], tallies: [Tally]) -> Tree {
+  require tallies.size == processes.size
+  claim if succeeds {
+    result.sum(member => member.competing) == tallies.sum(tally => tally.competing)
+  }
+
   var members: List<Member> = [Member { parent: 0, name: "the job" }]
   for i, process in processes {
     members.push(Member {
@@ -189,16 +217,30 @@ fn Survey.shared_groups(self, controller: Controller, memberships: [Text]) -> Li
 }
 
 fn Survey.processors(self, cpus: [CpuRange], memberships: [Text]) -> Processors {
+  claim if succeeds {
+    last cgroups.processor_quota(_) returned quota
+      and is_fewest(
+        result.count,
+        activity.cpus_below(cpus, activity.cpu_numbers),
+        quota,
+        @options.processors,
+      )
+  }
+
   affinity = Width.of(activity.count_cpus(cpus)) else panic("a competitor may run somewhere")
   quota = cgroups.processor_quota(@shared_groups(:cpu, memberships))
   tightest(affinity, quota, @options.processors)
 }
 
+spec fn is_fewest(count: Int, affinity: Int, quota: Width?, asked: Width?) -> Bool {
+  count <= affinity
+    and (if quota is some(limit) { count <= limit })
+    and (if asked is some(limit) { count <= limit })
+    and (count == affinity or (quota else 0) == count or (asked else 0) == count)
+}
+
 fn tightest(affinity: Width, quota: Width?, asked: Width?) -> Processors {
-  claim result.count <= affinity
-  claim if quota is some(count) { result.count <= count }
-  claim if asked is some(count) { result.count <= count }
-  claim result.count == affinity or quota == result.count or asked == result.count
+  claim is_fewest(result.count, affinity, quota, asked)
 
   var processors = Processors { count: affinity, limit: :affinity }
   if quota is some(count) and count < processors.count {
