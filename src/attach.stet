@@ -10,6 +10,7 @@ import ./survey { Options, Survey }
 pub fn watch(pid: Size, time: Duration, options: Options) -> Findings {
   // The job belongs to someone else, and is only looked at.
   claim never uses programs
+  claim if succeeds { options.are_kept_by(result) }
 
   sockets.receive_signals([:int, :term], signals => {
     var watching = Survey.begin(Family.of(pid, Process.pid()), options)

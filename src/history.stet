@@ -39,8 +39,15 @@ pub type History {
         + @passage.count_of(sample)
         + @steps.count_of(sample)
   }
+  claim every _, memory in @last_measured {
+    any sample in @recorded { sample.memory == memory }
+  }
 
-pub fn History.new() -> History { History {} }
+pub fn History.new() -> History {
+  claim result.recorded.is_empty()
+
+  History {}
+}
 
 // Memory is costly to measure, so `record` only insists on it for a new class of scene.
 pub fn History.needs_memory(self, scene: Scene) -> Bool { not @last_measured.has(class_of(scene)) }
@@ -62,7 +69,10 @@ pub fn History.record(
     and sample.scene == scene
     and (sample.began, sample.lasted, sample.used) == (began, span, used)
     and sample.memory_is_borrowed == (measured is none)
-    and if measured is some(memory) { sample.memory == memory }
+    and match measured {
+      some(memory) => sample.memory == memory
+      none => any earlier in old @recorded { sample.memory == earlier.memory }
+    }
 
   class = class_of(scene)
   if measured is some(memory) { @last_measured[class] = memory }

@@ -19,14 +19,12 @@ pub type NotStarted = not_found | not_runnable(Text)
 const quiet_time = 1s
 
 pub fn watch(command: Command, options: Options) -> Outcome {
+  claim if succeeds and result.findings is some(findings) { options.are_kept_by(findings) }
+
   sockets.receive_signals([:int, :quit, :term, :hup], signals => {
     // Otherwise a worker would be lost if its launcher exited before the first sample saw it.
     if Exec.adopt_orphans() is :failed(cause) { fail error.other("can't adopt orphans: {cause}") }
-    var run = Run {
-      survey: Survey.begin(Family.below(Process.pid()), options),
-      interval: options.interval,
-    }
-
+    var run = Run { survey: Survey.begin(Family.below(Process.pid()), options), options }
     ending = run.follow_command(start(command), signals)
     run.follow_leftovers(signals)
     Outcome { ending, findings: run.survey.map(watching => watching.findings()) }
@@ -51,11 +49,12 @@ fn start(command: Command) -> exec.ChildId {
   }
 }
 
-type Run { survey: Survey?, interval: Duration, was_signaled: Bool = false }
+type Run { survey: Survey?, options: Options, was_signaled: Bool = false }
+  claim if @survey is some(watching) { watching.options == @options }
 
 fn Run.follow_command(edit self, child: exec.ChildId, signals: sockets.SignalQueue) -> Ending {
   loop {
-    pause = @survey?.pause else @interval
+    pause = @survey?.pause else @options.interval
     (end, signal) = tasks.race(() => exec.wait_for_end(child), () => signals.next(wait: pause))
     if signal is not none { @was_signaled = true }
 

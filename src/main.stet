@@ -46,6 +46,18 @@ fn parse_memory(text: Str) -> Size? { Size.of(try settings.SizeBase.binary.parse
 const watcher_failed: u8 = 125
 
 fn main() -> u8 {
+  // No stage is planned for more than `--cores` and `--memory` allow.
+  claim before report.render(findings) {
+    any cli.read<Threadfit>(_, _, _, _, _) returned given {
+      every stage in findings.stages {
+        (if given.cores is some(count) { stage.scene.processors.count <= count })
+          and (if given.memory is some(text) {
+            parse_memory(text) is some(bytes) and stage.totals.memory.budget <= bytes
+          })
+      }
+    }
+  }
+
   given = cli.read<Threadfit>("threadfit") catch e { return cli.report(e) }
   options = survey.Options {
     interval: given.interval,

@@ -18,8 +18,17 @@ import ./samples { Processors, Scene }
 // What the user asked for. The two limits can only lower what the system allows.
 pub data Options { interval: Duration, processors: Width? = none, memory: Size? = none }
 
+spec fn Options.allow(self, scene: Scene, memory: Memory) -> Bool {
+  (if @processors is some(count) { scene.processors.count <= count })
+    and (if @memory is some(bytes) { memory.budget <= bytes })
+}
+
+pub spec fn Options.are_kept_by(self, findings: Findings) -> Bool {
+  every stage in findings.stages { @allow(stage.scene, stage.totals.memory) }
+}
+
 pub type Survey {
-  options: Options,
+  pub readonly options: Options,
   family: Family,
   mounts: Mounts,
   tracker: Tracker,
@@ -34,6 +43,7 @@ pub type Survey {
   pub readonly last_busy: MonotonicTime,
   pub readonly pause: Duration,  // how long to wait for the next sample
 }
+  claim every sample in @history.recorded { @options.allow(sample.scene, sample.memory) }
 
 // For each part of the time that it spends sampling, the watcher rests for this many, so that it
 // doesn't cause the queueing that it measures.
@@ -41,6 +51,8 @@ const rest_ratio = 20
 
 // Takes the first look, which later samples are compared with.
 pub fn Survey.begin(take job: Family, options: Options) -> Survey {
+  claim if succeeds { result.options == options }
+
   if family.read_if_there("/proc/self/schedstat") is none {
     fail error.other("this kernel doesn't report queueing: there's no /proc/self/schedstat")
   }
@@ -65,6 +77,8 @@ pub fn Survey.begin(take job: Family, options: Options) -> Survey {
 }
 
 pub fn Survey.sample(edit self) {
+  claim @options == old @options
+
   // A sample's processors are the fewest that its competitors' affinity, the quota that was just
   // read and `--cores` allow.
   claim before History.record(_, seen, _, _, _, _, _) {
@@ -114,6 +128,8 @@ pub fn Survey.sample(edit self) {
 }
 
 pub fn Survey.findings(self) -> Findings {
+  claim @options.are_kept_by(result)
+
   Findings {
     watched: @last_sample - @began,
     samples: @samples,
