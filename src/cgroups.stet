@@ -112,9 +112,23 @@ table MemoryLimit | limit_file: Str         | usage_file: Str         | stat_pre
 // Returns how many more bytes the tightest limit allows, which is negative if it has been passed.
 // Cached files count as free, since the system drops them to make room.
 pub fn memory_room(groups: [Text]) -> Int? {
+  claim if succeeds {
+    every room_under(_, _) returned found {
+      if found is some(room) { result is some(least) and least <= room }
+    }
+  }
+
   var rooms = List<Int>()
   for group in groups {
+    invariant every room_under(_, _) returned found {
+      if found is some(left) { rooms.has(left) }
+    }
+
     for kind in MemoryLimit.all {
+      invariant every room_under(_, _) returned found {
+        if found is some(left) { rooms.has(left) }
+      }
+
       if room_under(group, kind) is some(room) { rooms.push(room) }
     }
   }

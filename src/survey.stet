@@ -99,6 +99,14 @@ pub fn Survey.sample(edit self) {
       and used == total.used_by_competitors
   }
 
+  // Memory that was measured is recorded as it is.
+  claim before History.record(_, _, _, _, _, measured, _) {
+    match measured {
+      some(memory) => last Survey.measure_memory returned found and found == memory
+      none => not Survey.measure_memory called
+    }
+  }
+
   work_began = own_cpu_time()
   processes = @family.scan()
   threads = inspect.read_threads(processes)
@@ -278,24 +286,64 @@ fn Survey.measure_memory(
   tree: Tree,
   memberships: [Text],
 ) -> Memory {
+  require tree.size == processes.size + 1
+  claim if succeeds {
+    last with_footprints(_, seen, _) returned members
+      and seen == tree
+      and last layers.holdings_of(measured) returned holdings
+      and measured == members
+      and (result.fixed, result.per_worker) == (holdings.fixed, holdings.per_worker)
+  }
+
   work_began = own_cpu_time()
   :ok(machine) = Machine.memory() else fail error.other("the size of a page isn't known")
-  var members = copy tree[..], resident = 0
-  for i, process in processes {
-    footprint = inspect.read_footprint(process, machine.page)
-    members[i + 1].footprint = footprint
-    resident += footprint.own + footprint.shared
-  }
-
+  members = with_footprints(processes, tree, machine.page)
   available = procfs.parse_available_memory(io.read("/proc/meminfo"))
     else fail error.other("/proc/meminfo has no MemAvailable")
-  var budget = resident + available
-  if cgroups.memory_room(@shared_groups(:memory, memberships)) is some(room) {
-    budget = min(budget, max(resident + room, 0))
-  }
-
-  if @options.memory is some(asked) { budget = min(budget, asked) }
+  room = cgroups.memory_room(@shared_groups(:memory, memberships))
   @next_memory_check = Clock.monotonic() + (own_cpu_time() - work_began) * rest_ratio
   holdings = layers.holdings_of(members)
-  Memory { budget, fixed: holdings.fixed, per_worker: holdings.per_worker }
+  Memory {
+    budget: budget_of(members, available, room, @options.memory),
+    fixed: holdings.fixed,
+    per_worker: holdings.per_worker,
+  }
+}
+
+fn with_footprints(processes: [Relative], tree: Tree, page_size: Int) -> Tree {
+  require tree.size == processes.size + 1
+  claim if succeeds {
+    result.size == tree.size and every i, process in processes {
+      any inspect.read_footprint(asked, _) returned footprint {
+        asked == process and result[i + 1] == Member { ..tree[i + 1], footprint }
+      }
+    }
+  }
+
+  var members = copy tree[..]
+  for i, process in processes {
+    members[i + 1].footprint = inspect.read_footprint(process, page_size)
+  }
+
+  members
+}
+
+// `available` is what's free on the machine, and `room` what's left under a control group's limit.
+fn budget_of(tree: Tree, available: Size, room: Int?, asked: Size?) -> Size {
+  claim result <= in_ram(tree) + available
+  claim if room is some(bytes) { result == 0 or result <= in_ram(tree) + bytes }
+  claim if asked is some(bytes) { result <= bytes }
+  claim result == in_ram(tree) + available
+    or (room is some(left) and result == max(in_ram(tree) + left, 0))
+    or asked == result
+
+  resident = tree.sum(member => member.footprint.own + member.footprint.shared)
+  var budget = resident + available
+  if room is some(bytes) { budget = min(budget, max(resident + bytes, 0)) }
+  if asked is some(bytes) { budget = min(budget, bytes) }
+  budget
+}
+
+spec fn in_ram(tree: Tree) -> Int {
+  tree.sum(member => member.footprint.own) + tree.sum(member => member.footprint.shared)
 }
