@@ -75,11 +75,42 @@ pub type Tracker { tracks: Map<Size, Track> = Map(), typical_share: F64 = 0.0 }
 
 // Starts from threads that may have been running for a while. Their past usage isn't counted.
 pub fn Tracker.new(threads: [Reading]) -> Tracker {
+  claim every thread in threads { result.tracks.has(thread.id) }
+  claim every id, track in result.tracks {
+    any thread in threads {
+      thread.id == id and track.is_runnable == thread.is_runnable and track.usage == thread.usage
+    }
+  }
+
   Tracker { tracks: Map.of(threads, thread => (thread.id, Track.first(thread, Usage {}, 1s))) }
+}
+
+// Whether a track is true to a thread's reading, and to its track from the sample before.
+spec fn follows(track: Track, now: Reading, earlier: Track?) -> Bool {
+  if track.is_runnable != now.is_runnable or track.usage != now.usage { return false }
+  before = earlier else return track.used == now.usage
+  if now.usage.ran < before.usage.ran or now.usage.queued < before.usage.queued {
+    return track.used == now.usage
+  }
+
+  // No time is lost or counted twice, a sleeper isn't awake, and a thread that never slept is.
+  before.usage.ran + track.used.ran == now.usage.ran
+    and before.usage.queued + track.used.queued == now.usage.queued
+    and (if not before.is_runnable and now.usage == before.usage { not track.was_awake })
+    and if before.is_runnable and now.is_runnable and not before.has_slept {
+      track.was_awake and not track.has_slept
+    }
 }
 
 // Moves on to a new sample, which has all of the job's threads.
 pub fn Tracker.advance(edit self, threads: [Reading], span: Span) {
+  claim every thread in threads { @tracks.has(thread.id) }
+  claim every id, track in @tracks {
+    any thread in threads {
+      thread.id == id and follows(track, thread, (old @tracks).get(id))
+    }
+  }
+
   var tracks = Map<Size, Track>(), runnable = 0.0, total_share = 0.0
   for thread in threads {
     track = if @tracks.get(thread.id) is some(before) {
