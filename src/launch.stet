@@ -21,6 +21,28 @@ const quiet_time = 1s
 pub fn watch(command: Command, options: Options) -> Outcome {
   claim if succeeds and result.findings is some(findings) { options.are_kept_by(findings) }
 
+  // The job is started once, and only gets a SIGTERM or a SIGHUP that the watcher has just had.
+  claim exec.start_detached.calls.size <= 1
+  claim before Exec.signal(_, kind, to_group) {
+    not to_group and kind is :term | :hup and last sockets.SignalQueue.next returned some(kind)
+  }
+
+  claim never uses programs except [
+    exec.start_detached,
+    exec.wait_for_end,
+    Exec.signal,
+    Exec.adopt_orphans,
+    Exec.reap,
+  ]
+
+  // However the sampling goes, it ends as the job did.
+  claim if succeeds {
+    last exec.wait_for_end returned end and match result.ending {
+      :exited(code) => end == :exited(code)
+      :killed(number) => end == :killed(number)
+    }
+  }
+
   sockets.receive_signals([:int, :quit, :term, :hup], signals => {
     // Otherwise a worker would be lost if its launcher exited before the first sample saw it.
     if Exec.adopt_orphans() is :failed(cause) { fail error.other("can't adopt orphans: {cause}") }

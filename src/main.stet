@@ -80,6 +80,15 @@ fn perform(action: Action, options: survey.Options) -> u8 {
 
 // The report goes to standard error, since standard output is the job's.
 fn run_job(program: cli.Setting, arguments: cli.Rest, options: survey.Options) -> u8 {
+  claim if succeeds {
+    every launch.watch(_, _) returned outcome {
+      match outcome.ending {
+        :exited(code) => result == code
+        :killed(number) => result == 128 + number
+      }
+    }
+  }
+
   command = exec.any_program(program.setting(), arguments.texts())
   outcome = launch.watch(command, options) catch launch.NotStarted(why) {
     return match why {

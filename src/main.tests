@@ -109,6 +109,19 @@ test "SIGTERM is passed on to the job, and there's still a report" with scenario
   })
 }
 
+test "SIGHUP is passed on too, but the terminal sends its own signals to the job" with scenarios {
+  signal = each<unix.SignalKind>(:hup, :int, :quit)
+  passed = signal is :hup
+  with_tool(() => {
+    Exec.register("fare", Script { code: 4, steps: [:sleep(3s)] })
+    watcher = start_command("run fare")
+    wait(1s)
+    watcher.signal(signal)
+    expect watcher.wait_for_exit(1m) == if passed { 129 } else { 4 }
+    expect Exec.signals == if passed { [signal] } else { [] }
+  })
+}
+
 test "the job runs to its end if the sampling fails" with scenarios {
   with_tool(() => {
     Exec.register("fare", Script { code: 3, steps: [:sleep(10s), :stdout("done")] })

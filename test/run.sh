@@ -28,6 +28,10 @@ expect_exit 127 "$PROGRAM" run ./missing
 expect_exit 126 "$PROGRAM" run ./in
 expect_exit 125 "$PROGRAM" attach 4194304
 
+# A report that can't be written doesn't change the exit code.
+expect_exit 7 sh -c '"$PROGRAM" run sh -c "exit 7" 2>&-'
+expect_exit 7 sh -c '"$PROGRAM" run sh -c "exit 7" 2> /dev/full'
+
 # SIGTERM reaches the job, which chooses its own exit code.
 "$PROGRAM" run sh -c 'trap "exit 9" TERM; : > ready; for _ in $(seq 300); do sleep 0.1; done' 2> err &
 await_file ready
@@ -35,6 +39,12 @@ kill -TERM $!
 code=0
 wait $! || code=$?
 [ "$code" = 9 ] || fail "after SIGTERM, expected exit code 9, but got $code"
+
+# Under nohup, a hangup doesn't end the job.
+nohup "$PROGRAM" run sh -c ': > immune; sleep 1' > out 2> err &
+await_file immune
+kill -HUP $!
+wait $! || fail "the job didn't outlast a hangup"
 
 # The job outlives a watcher that's killed.
 "$PROGRAM" run sh -c ': > started; sleep 1; : > survived' 2> err &
