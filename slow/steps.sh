@@ -8,7 +8,7 @@ folder=$(mktemp -d)
 trap 'rm -r "$folder"' EXIT
 cd "$folder"
 cc -O2 -pthread "$here/../test/job.c" -o fare
-cc -O2 -pthread "$here/barrier.c" -o barrier
+cc -O2 -pthread "$here/../test/barrier.c" -o barrier
 cpus=$(python3 -c 'import os; print(",".join(map(str, sorted(os.sched_getaffinity(0))[:4])))')
 
 # check SHELL_LINE STAGE...: each STAGE is a pattern, with times rounded to the second. Workers

@@ -1,5 +1,6 @@
-// A pretend analysis: job SECONDS BUSY_THREADS [SLEEPERS [POLLERS [MEBIBYTES]]]
-// The main thread is one of the busy ones. Pollers wake every 10 ms and do nothing.
+// A pretend analysis: job SECONDS BUSY_THREADS [SLEEPERS [POLLERS [MEBIBYTES [START_SECONDS]]]]
+// The main thread is one of the busy ones, and works alone during the start. Pollers wake every
+// 10 ms and do nothing.
 #include <pthread.h>
 #include <stdlib.h>
 #include <string.h>
@@ -29,6 +30,10 @@ int main(int argc, char **argv) {
     size_t bytes = (size_t)atoi(argv[5]) << 20;
     held = malloc(bytes);
     memset(held, 1, bytes);
+  }
+  if (argc > 6) {
+    deadline = now() + atof(argv[6]);
+    compute(NULL);
   }
   if (argc > 3) start(atoi(argv[3]), doze);
   if (argc > 4) start(atoi(argv[4]), poll_often);

@@ -3,6 +3,10 @@
 # Other tests may add to the queueing, so nothing here depends on a quiet machine.
 set -eu
 
+# Takes turns with steps.sh.
+exec 9< "$(dirname "$0")"
+flock 9
+
 cpus=$(python3 -c 'import os; print(",".join(map(str, sorted(os.sched_getaffinity(0))[:2])))')
 case $cpus in *,*) ;; *) echo "it needs two processors" > "$SKIP_FILE"; exit 0 ;; esac
 cc -O2 -pthread "$(dirname "$0")/job.c" -o fare
