@@ -30,6 +30,11 @@ test "version 1 has a hierarchy for each controller, and a container sees only p
   expect mounts.groups(:memory, "0::/z\n") == ["unified/", "unified/z/"]
 }
 
+test "a mount's root may have a space in it" {
+  mounts = Mounts.parse(`30 23 0:26 /my\040job /sys/fs/cgroup rw - cgroup2 cgroup2 rw`)
+  expect mounts.groups(:cpu, "0::/my job/a\n") == ["", "a/"]
+}
+
 test "the tightest quota counts, rounded down" {
   put("a/cpu.max", "250000 100000")
   put("a/b/cpu.max", "max 100000")

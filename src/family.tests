@@ -76,3 +76,14 @@ test "a process may exit as it's read, but other failures are reported" {
   Fs.read.answer_next(:failed(:too_many))
   expect family.scan() fails io.Error { reason: :too_many, .. }
 }
+
+test "a member that's adopted by a newer one is only counted once" {
+  for (pid, parent) in [(100, 1), (102, 100)] { start(pid, parent) }
+  var family = Family.of(100, watcher)
+  _ = family.scan()
+  start(101, 100)
+  start(102, 101)
+  expect family.found().map(((pid, _)) => pid).sorted() == [100, 101, 102]
+}
+
+test "a process that has exited has no threads" { expect list_ids("/proc/60/task").is_empty() }

@@ -59,6 +59,22 @@ test "a phase with fewer processors is a stage of its own" {
   expect scenes_of([(scene("R", 4, 4, 8), 99), (scene("R", 4, 4, 2), 1)]).size == 2
 }
 
+test "a wider part joins a stage if it's under a tenth of the work, and otherwise is its own" {
+  many = (scene("R", 16, 1), 40)
+  expect scenes_of([many, (scene("R", 16, 3), 1)]) == [many.0]
+  expect scenes_of([many, (scene("R", 16, 3), 2)]) == [many.0, scene("R", 16, 3)]
+
+  threaded = (scene("R", 6, 4), 9)
+  expect scenes_of([threaded, (scene("R", 8, 1), 9)]) == [threaded.0]
+  expect scenes_of([threaded, (scene("R", 9, 1), 9)]) == [threaded.0, scene("R", 9, 1)]
+}
+
+test "one of two programs that ran together is their stage's tail" {
+  var both = scene("fare", 4, 4)
+  both.shape.roles.push(Role { depth: 2, name: "gzip" })
+  expect scenes_of([(both, 9), (scene("gzip", 4, 2), 9)]) == [both]
+}
+
 test "a stage has the largest holdings and the smallest budget that were measured" {
   var history = History.new()
   seen = scene("R", 4, 4)

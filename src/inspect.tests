@@ -40,6 +40,8 @@ test "a name is the program's file, with an interpreter's script" {
   Process.live_pids.push(10)
   Machine.processes[10] = ProcessInfo { name: "python3.11", parent: 1, memory: none }
   expect read_name(process) == "python3.11 fit.py"
+  put("/proc/10/cmdline", "python3\0-c\0pass\0")
+  expect read_name(process) == "python3.11"
 }
 
 test "only a script is taken from a command line" {

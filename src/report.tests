@@ -123,3 +123,8 @@ test "the widths that are printed fit the processors and the memory" (
   expect launchers * workers <= room
   expect text.contains("needs about {5 + 10 * launchers * workers} B of the {memory.budget} B")
 }
+
+test "little queueing never shows as 10%" {
+  expect queued_percent(Usage { ran: 9.001s, queued: 1s }) == 9
+  expect queued_percent(Usage { ran: 9s, queued: 1s }) == 10
+}

@@ -107,3 +107,132 @@ test "the user's limits can't raise the system's" {
 test "a kernel that doesn't report queueing is refused" {
   expect Survey.begin(Family.below(5), Options { interval: 1s }) fails error.Error { .. }
 }
+
+const running = FakeThread { state: "R" }
+
+// A worker under process 10, with two busy threads.
+fn worker_at(pid: Int) -> FakeTask { FakeTask { ..fare, pid, threads: [running, running] } }
+
+fn put_task(task: FakeTask) {
+  for (path, text) in fake_proc.files_of(task) { put(path, text) }
+}
+
+fn begin_with(job: [FakeTask]) -> Survey {
+  sim.set_max_delay(0ms)
+  for (path, text) in fake_proc.machine_files() { put(path, text) }
+  put_task(FakeTask { pid: 10, parent: 1 })
+  for task in job { put_task(task) }
+  Survey.begin(Family.of(10, 5), Options { interval: 100ms })
+}
+
+fn Survey.next_stages(edit self) -> List<Stage> {
+  _ = tasks.sleep(@pause)
+  @sample()
+  @findings().stages
+}
+
+fn put_memory_limit(group: Str, mebibytes: Int) {
+  put("/sys/fs/cgroup/{group}/memory.max", "{mebibytes << 20}\n")
+  put("/sys/fs/cgroup/{group}/memory.current", "{40 << 20}\n")
+  put("/sys/fs/cgroup/{group}/memory.stat", "active_file 0\ninactive_file 0\n")
+}
+
+test "a group counts if it has all of the busy processes, wherever the idle ones are" {
+  put("/sys/fs/cgroup/a/cpu.max", "300000 100000\n")
+  put("/sys/fs/cgroup/a/x/cpu.max", "100000 100000\n")
+  put_memory_limit("a", 500)
+  put_memory_limit("a/x", 50)
+  var survey = begin_with([
+    FakeTask { ..worker_at(100), cgroup: "/a/x" },
+    FakeTask { ..worker_at(110), cgroup: "/a/y" },
+    FakeTask { pid: 120, parent: 10, name: "tee", cgroup: "/b" },
+  ])
+  [stage] = survey.next_stages() else panic("there's one stage")
+  expect stage.scene.processors.count == 3 and stage.totals.memory.budget == 500 << 20
+}
+
+test "in version 1, each limit is read from its own hierarchy" {
+  var survey = begin_with([worker_at(100)])
+  survey.mounts = Mounts.parse("""
+    37 36 0:33 / /sys/fs/cgroup/cpu rw - cgroup cgroup rw,cpu
+    40 36 0:36 / /sys/fs/cgroup/memory rw - cgroup cgroup rw,memory
+    """)
+  put("/proc/100/cgroup", "4:memory:/m\n1:cpu:/c\n")
+  put("/sys/fs/cgroup/cpu/c/cpu.cfs_quota_us", "200000\n")
+  put("/sys/fs/cgroup/cpu/c/cpu.cfs_period_us", "100000\n")
+  put("/sys/fs/cgroup/memory/m/memory.limit_in_bytes", "{64 << 20}\n")
+  put("/sys/fs/cgroup/memory/m/memory.usage_in_bytes", "{20 << 20}\n")
+  put("/sys/fs/cgroup/memory/m/memory.stat", "total_active_file 0\ntotal_inactive_file 0\n")
+  [stage] = survey.next_stages() else panic("there's one stage")
+  expect stage.scene.processors.count == 2 and stage.totals.memory.budget == 64 << 20
+}
+
+test "workers that are pinned apart have all of their processors between them" {
+  var survey = begin_with([
+    FakeTask { ..worker_at(100), cpus: "0-1" },
+    FakeTask { ..worker_at(110), cpus: "1,5" },
+  ])
+  expect survey.next_stages()[0].scene.processors.count == 3
+}
+
+test "a worker that grows is measured again, and its peak is kept" {
+  var survey = begin_with([worker_at(100)])
+  for (mebibytes, peak) in [(10, 10), (300, 300), (20, 300)] {
+    put_task(FakeTask { ..worker_at(100), mebibytes })
+    expect survey.next_stages()[0].totals.memory.per_worker == peak << 20
+  }
+}
+
+test "a new program's memory is measured even when no check is due" {
+  var survey = begin_with([worker_at(100)])
+  _ = survey.next_stages()
+  survey.next_memory_check += 1h
+  put_task(FakeTask { ..worker_at(100), name: "solve", mebibytes: 300 })
+  expect survey.next_stages()
+      .map(stage => (stage.totals.began, stage.totals.memory.per_worker >> 20))
+    == [(0s, 10), (100ms, 300)]
+}
+
+test "the job's times are those of all its threads, and a stage's only of its competitors" {
+  var survey = begin_with([worker_at(100)])
+  competing = FakeThread { state: "R", ran: 60ms, queued: 40ms }
+  blocked = FakeThread { ran: 50ms, queued: 5ms }
+  put_task(FakeTask { ..worker_at(100), threads: [competing, blocked] })
+  expect survey.next_stages()[0].totals.used == Usage { ran: 60ms, queued: 40ms }
+  expect survey.findings().used == Usage { ran: 110ms, queued: 45ms }
+}
+
+test "the libraries are those of the worker with the most threads" {
+  var survey = begin_with([
+    worker_at(100),
+    FakeTask { ..worker_at(110), threads: [running, running, running] },
+    worker_at(120),
+  ])
+  put("/proc/110/maps", "7f00-7f01 r-xp 0 fe:00 12 /usr/lib/libgomp.so.1\n")
+  expect survey.next_stages()[0].scene.libraries == [:gnu_openmp]
+}
+
+// Whether some busy workers, by their pids, are new.
+fn Survey.meets(edit self, pids: [Int]) -> Bool {
+  for pid in pids { put_task(worker_at(pid)) }
+  processes = @family.scan()
+  tallies = processes.map(process => Tally { competing: Int(pids.has(process.pid)) })
+  @meet_workers(processes, tree_of(processes, tallies))
+}
+
+test "workers aren't new while an earlier one is still among them" {
+  var survey = begin_with([])
+  expect survey.meets([100, 110])
+  expect not survey.meets([110, 120])
+  expect survey.meets([130, 140])
+}
+
+test "the watcher rests for twenty times as long as a costly sample took" {
+  var survey = begin_with([])
+  for (cost, pause) in [(30ms, 600ms), (1ms, 100ms)] {
+    Process.read_clock.answer_next(0)
+    Process.read_clock.answer_next(cost.micros() * 1000)
+    _ = survey.next_stages()
+    expect survey.pause == pause
+  }
+}
