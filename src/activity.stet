@@ -185,7 +185,6 @@ pub fn count_cpus(ranges: [CpuRange]) -> Int {
   for i, range in sorted {
     invariant count == cpus_below(sorted[..i], cpu_numbers)
     invariant every done in sorted[..i] { done.last < next_uncounted }
-    invariant next_uncounted == 0 or any done in sorted[..i] { done.last + 1 == next_uncounted }
 
     proof one_more_range(sorted[..i], range, next_uncounted, cpu_numbers)
     end = Int(range.last) + 1

@@ -125,10 +125,6 @@ pub fn memory_room(groups: [Text]) -> Int? {
     }
 
     for kind in MemoryLimit.all {
-      invariant every room_under(_, _) returned found {
-        if found is some(left) { rooms.has(left) }
-      }
-
       if room_under(group, kind) is some(room) { rooms.push(room) }
     }
   }

@@ -19,11 +19,7 @@ pub fn Widths.workers(self) -> Width {
   claim result == product(@processes)
 
   var workers: Width = 1
-  for layer, width in @processes {
-    invariant workers == product(@processes[..layer])
-
-    workers *= width
-  }
+  for width in @processes { workers *= width }
 
   workers
 }

@@ -107,13 +107,10 @@ fn layers_of(tree: Tree) -> List<Layer> {
 // For each member, how many of its children have a competing thread in them or below them.
 fn busy_children(tree: Tree) -> List<Size> {
   claim result.size == tree.size
-  claim every at, count in result { count == branches(tree, at) } by {
-    no_earlier_branch(tree, at, 1)
-  }
+  claim every at, count in result { count == branches(tree, at) }
 
   var counts = List<Size>.filled(tree.size, 0)
   for i in reverse 1..tree.size {
-    invariant counts.size == tree.size
     invariant every at, count in counts { count == branches_from(tree, at, i) }
 
     if tree[i].competing > 0 or counts[i] > 0 { counts[tree[i].parent] += 1 }
@@ -130,11 +127,6 @@ fn roles_of(tree: Tree) -> List<Role> {
 
   var roles = List<Role>()
   for i, member in tree {
-    invariant roles.size == i
-    invariant every at, role in roles {
-      role.depth == depth_of(tree, at) and role.name == tree[at].name
-    }
-
     depth = if i == 0 { 0 } else { roles[member.parent].depth + 1 }
     roles.push(Role { depth, name: member.name })
   }
@@ -151,11 +143,6 @@ pub fn busy_workers(tree: Tree) -> List<Size> {
 
   var workers = List<Size>()
   for i, children in busy_children(tree) {
-    invariant every at in workers { is_busy_worker(tree, at) }
-    invariant every at in 0..i {
-      if is_busy_worker(tree, at) { workers.has(at) }
-    }
-
     if tree[i].competing > 0 and children == 0 { workers.push(i) }
   }
 

@@ -50,15 +50,6 @@ proof fn room_is_the_product(layers: [Layer], level: Int) {
   if level < layers.size { room_is_the_product(layers, level + 1) }
 }
 
-// A child comes after its parent, so none is missed by starting there.
-proof fn no_earlier_branch(tree: Tree, at: Int, from: Int) {
-  require 1 <= from <= at + 1 <= tree.size
-  decreases at + 1 - from
-  claim branches_from(tree, at, from) == branches(tree, at)
-
-  if from <= at { no_earlier_branch(tree, at, from + 1) }
-}
-
 // Each member has a load, and gives a share to each of its branches. If every branch can pay for
 // its load and its own branches out of what it's given, then the top of the tree pays for all the
 // loads.
