@@ -2,6 +2,7 @@
 
 ## Open questions about the spec
 - **Are a long start and a long tail two steps?** 8 workers of 1 thread and then 2 of 4 meet the rule for two steps. If the same workers were 8 of 4 in between, they're taken for one step, by rule 8.
+- **Which processors count, if they change during a stage?** The fewest that it had while it was short of them. A part that had a processor for each competitor doesn't lower them, or the tail of several pinned workers would leave the whole stage with one.
 - **How little is "little queueing"?** Taken as under 10% of the time that the job's threads wanted a processor. One thread too many on 16 processors is 6%, and on 4 it's 20%.
 - **Should a job with little queueing be narrowed if it's short of memory?** No: the spec says that it's left as it is.
 - **Should a layer ever be widened?** No. Samples can't show that there's work for more workers, or that a library would use more threads.
@@ -21,7 +22,7 @@
 - A thread that has been seen asleep, and runs under a tenth as much as the average runnable one, is a sleeping helper however long it queues.
 - A busy thread that's blocked at a sample, as at a barrier, is counted neither as competing nor as sleeping.
 - A layer is a process with several busy branches, and a launcher that computes is one of its own. In an uneven tree, each layer is as wide as its widest member. The programs of a pipeline count as a layer too.
-- A stage is the samples in which the same programs were busy in much the same shape, even if they weren't in a row. It's shown by its most crowded sample that wasn't a blip.
+- A stage is the samples in which the same programs were busy in much the same shape, even if they weren't in a row. A program that's run at another depth in the tree of processes counts as another program. It's shown by its most crowded sample that wasn't a blip.
 - A step keeps its shape if the first, the last and two thirds of a second's samples are less than a factor of two from their median, in both workers and threads. A step that's up to two samples short of a second may count. Its workers are all of its busy processes, in however many layers.
 - What lies between two steps goes with the step whose workers they were. If the same workers run both, it's the first one's tail while it has that step's threads or about its number of workers, or workers are still leaving. After that it's the second one's start.
 - Memory is measured less often the more there is, but always when a new size of step is first seen. A stage that still has no measurement takes the latest from a sample of about its shape.

@@ -44,15 +44,37 @@ These steps can't be told apart:
 Such steps are usually shown as one stage, with their times and queueing added up, the widths of the most crowded one that wasn't a blip, and the memory of the largest worker in any of them. So the proposal may cut one step's workers for memory that only another holds. To see each by itself, run it alone. A step that can't be told from either of two stages joins the one with nearly its shape, or else the one before it.
 
 ## What's proved
-- The proposed widths never multiply to more than the stage's processors, which are the fewest that its CPU affinity, its quota and `--cores` allow. Reading the affinity and the quota is only tested.
-- The proposed workers, at the largest size that was measured, fit in the stage's memory. It says that no division fits only if one worker doesn't. Measuring the memory is only tested.
-- No layer is widened, and threads are only taken away when one more in each worker wouldn't fit.
-- A thread isn't counted if it's asleep at a sample, or if it was asleep at the sample before and has neither run nor queued since. Matching threads from one sample to the next is only tested, and so is spotting a helper that wakes briefly.
-- Each stage's widths are those of a single sample, so stages that never overlapped aren't added together. Finding the layers in a sample is only tested. So is sorting samples into steps and stages, which is what gives a stage only its own times and memory.
-- Nothing is proposed if the job or the stage queued for under 10% of the time, or if the stage has a processor for each competitor. Any other stage gets widths, unless no division fits. Adding up the times is only tested.
-- `attach` never signals a process or starts one.
+The proofs start from what has been read of each process and thread. Finding the job's processes, and reading and parsing /proc and the control groups, is only tested.
 
-The printed report is only tested, and so is the rest of what touches the system. test/ runs real jobs, with up to 4,000 threads. slow/steps.sh runs jobs of several steps, by hand, on four quiet processors. Control group limits are only tested on a simulated disk.
+**Processors**
+- The proposed widths never multiply to more than the stage's processors.
+- A sample's processors are the fewest that its competitors' CPU affinity, the quota and `--cores` allow. Finding which control groups apply is only tested.
+- A stage has the processors of one of its own samples, and never more than `--cores`. If any of its samples had more competitors than processors, the stage has no more processors than that one, and isn't said to fit. A sample that had a processor for each competitor may have had fewer than its stage, as when the last of several pinned workers finishes.
+- The widths that are seen in a sample multiply to at least its competitors, however uneven the tree of processes is. Which launcher a layer is named after, and that no layer is wider than it needs to be, are only tested.
+- No layer is widened, and threads are only taken away when one more in each worker wouldn't fit. Keeping three quarters of the processors busy is only tested.
+
+**Memory**
+- The proposed workers, at the largest size that was measured, fit in the stage's memory. It says that no division fits only if one worker doesn't.
+- With as many workers as were busy, a measurement's figures cover all that the job's processes held, apart from what idle workers had to themselves. Only what a worker has to itself is taken to go away with it.
+- A stage has the largest holdings and the smallest budget of all its measurements, and its budget is never more than `--memory`. If it has no measurement of its own, it borrows an earlier sample's. Which one it borrows, and when memory is measured, are only tested. So is passing the machine's free memory and the control group's to the budget.
+
+**Threads and stages**
+- A thread isn't counted if it's asleep at a sample, or if it was asleep at the sample before and has neither run nor queued since. One that's runnable at both, and has never been seen asleep, is counted. Threads are matched by their ids. Spotting a helper that wakes briefly is only tested.
+- Each sample that's recorded is in exactly one stage, and a stage's length, running time and queueing are the sums of its own samples'. Adding up the threads' times for one sample, and for the whole job, is only tested.
+- Each stage's widths are those of one of its own samples, so stages that never overlapped aren't added together. Which samples share a stage is only tested, including that a start, a tail or flicker stays with its step.
+
+**The report**
+- Nothing is proposed if the job or the stage queued for under 10% of the time, or if the stage has a processor for each competitor. Any other stage that's shown gets widths, unless no division fits. If the job was busy but hardly queued, the report ends by saying to leave it as it is.
+- The numbers in a stage's table are the widths that were seen and proposed for it, and their totals. A launcher's option ends with its proposed width, and the memory that a proposal is said to need is that of its workers.
+- The rest is only tested: which stages are shown, the libraries' variables, the other figures, how sizes are rounded, and laying out and joining the text.
+
+**The job**
+- `attach` never signals a process or starts one.
+- `run` starts the job at most once, and only sends it a SIGTERM or a SIGHUP that it has just received itself. Once it has seen the job end, the exit code that it works out is the job's, or 128 plus its signal. That the job keeps its streams, and outlives a watcher that fails, is only tested.
+
+No proof rules out a panic. Indexes and arithmetic that the compiler can't prove safe are checked at run time.
+
+test/ runs real jobs on two processors: nested ones with up to 4,000 threads, and ones that start up, flicker, tail off or have two steps. slow/steps.sh runs larger jobs and checks their times, by hand, on four quiet processors. Control group limits are only tested on a simulated disk.
 
 ## What it can't see
 - A thread's time after its last sample. So the times are too low for workers that live under a few tenths of a second, though the widths are still found.
