@@ -56,7 +56,7 @@ The proofs start from what has been read of each process and thread. Finding the
 **Memory**
 - The proposed workers, at the largest size that was measured, fit in the stage's memory. It says that no division fits only if one worker doesn't.
 - With as many workers as were busy, a measurement's figures cover all that the job's processes held, apart from what idle workers had to themselves. Only what a worker has to itself is taken to go away with it.
-- A stage has the largest holdings and the smallest budget of all its measurements, and its budget is never more than `--memory`. If it has no measurement of its own, it borrows an earlier sample's. Which one it borrows, and when memory is measured, are only tested. So is passing the machine's free memory and the control group's to the budget.
+- A stage has the largest holdings and the smallest budget of all its measurements, and its budget is never more than `--memory`. If it has no measurement of its own, it borrows an earlier sample's. Which one it borrows, when memory is measured, and when a measurement is dropped because its workers have exited, are only tested. So is passing the machine's free memory and the control group's to the budget.
 
 **Threads and stages**
 - A thread isn't counted if it's asleep at a sample, or if it was asleep at the sample before and has neither run nor queued since. One that's runnable at both, and has never been seen asleep, is counted. Threads are matched by their ids. Spotting a helper that wakes briefly is only tested.

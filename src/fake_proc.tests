@@ -11,12 +11,13 @@ pub data FakeTask {
   cpus: Text = "0-3",
   cgroup: Text = "/",
   mebibytes: Int = 10,
+  resident_pages: Int = 256,
   threads: List<FakeThread> = [FakeThread {}],
 }
 
 pub fn stat_line(task: FakeTask, thread: FakeThread) -> Text {
   "{task.pid} ({task.name}) {thread.state} {task.parent} 1 1 0 -1 0 0 0 0 0 0 0 0 0 20 0"
-    + " {task.threads.size} 0 {task.started} 0 256 0\n"
+    + " {task.threads.size} 0 {task.started} 0 {task.resident_pages} 0\n"
 }
 
 // Returns the path and the contents of each of a process's files.

@@ -73,13 +73,28 @@ pub fn read_libraries(process: Relative) -> List<Library> {
   knobs.libraries_in(read_if_there("/proc/{process.pid}/maps") else return [])
 }
 
+// Returns none if the process has exited, or has begun to and given up its memory.
+//
 // This walks the process's page tables, so it takes some 10 ms for each GiB.
-pub fn read_footprint(process: Relative, page_size: Int) -> Footprint {
-  if read_if_there("/proc/{process.pid}/smaps_rollup") is some(text)
+pub fn read_footprint(process: Relative, page_size: Int) -> Footprint? {
+  folder = try memory_folder(process)
+  if read_if_there("{folder}/smaps_rollup") is some(text)
       and procfs.parse_smaps_rollup(text) is some(footprint) {
     return footprint
   }
 
-  // Another user's process only shows its resident size, with no word on what's shared.
-  Footprint { own: process.stat.resident_pages * page_size }
+  // Another user's process only shows its resident size, with no word on what's shared. That's read
+  // again, or a worker that has just exited would be charged for all that it shared with its
+  // parent.
+  stat = try read_stat(folder)
+  if stat.resident_pages == 0 { none } else { Footprint { own: stat.resident_pages * page_size } }
+}
+
+// Once a process's first thread has exited, only the others show its memory.
+fn memory_folder(process: Relative) -> Path? {
+  folder: Path = "/proc/{process.pid}"
+  if not process.stat.has_exited { return folder }
+  id = try list_ids("{folder}/task").first_where(id => id != process.pid)
+  thread: Path = "{folder}/task/{id}"
+  thread
 }

@@ -58,3 +58,21 @@ test "the resident size stands in for a footprint that's hidden" {
   Fs.denied = ["/proc/10/smaps_rollup"]
   expect read_footprint(process, 4096) == Footprint { own: 1 << 20 }
 }
+
+test "a process that has exited since the scan, or is exiting, has no footprint" {
+  task = FakeTask { pid: 10, parent: 1 }
+  process = start(task)
+  _ = Fs.files.swap_remove("/proc/10/smaps_rollup")
+  put("/proc/10/stat", fake_proc.stat_line(FakeTask { ..task, resident_pages: 0 }, busy))
+  expect read_footprint(process, 4096) is none
+  _ = Fs.files.swap_remove("/proc/10/stat")
+  expect read_footprint(process, 4096) is none
+}
+
+test "a process whose first thread has exited is measured through another" {
+  threads: List<FakeThread> = [FakeThread { state: "Z" }, busy]
+  process = start(FakeTask { pid: 10, parent: 1, resident_pages: 0, threads })
+  put("/proc/10/task/11/smaps_rollup", "Pss: 7 kB\nPrivate_Dirty: 7 kB\nSwapPss: 0 kB\n")
+  put("/proc/10/smaps_rollup", "")
+  expect read_footprint(process, 4096) == Footprint { own: 7 << 10 }
+}

@@ -11,7 +11,7 @@ import ./history { History }
 import ./inspect
 import ./knobs
 import ./layers { Member, Tree }
-import ./procfs { CpuRange, Usage }
+import ./procfs { CpuRange, Footprint, Usage }
 import ./report { Findings }
 import ./samples { Processors, Scene }
 
@@ -101,10 +101,8 @@ pub fn Survey.sample(edit self) {
 
   // Memory that was measured is recorded as it is.
   claim before History.record(_, _, _, _, _, measured, _) {
-    match measured {
-      some(memory) => last Survey.measure_memory returned found and found == memory
-      none => not Survey.measure_memory called
-    }
+    (last Survey.measure_memory returned found and found == measured)
+      or (measured is none and not Survey.measure_memory called)
   }
 
   work_began = own_cpu_time()
@@ -123,9 +121,11 @@ pub fn Survey.sample(edit self) {
   if scene is some(seen) {
     is_due = now >= @next_memory_check or @history.needs_memory(seen)
     memory = if is_due { @measure_memory(processes, tree, memberships) } else { none }
-    has_new_workers = @meet_workers(processes, tree)
-    began = @last_sample - @began
-    @history.record(seen, began, span, total.used_by_competitors, memory, has_new_workers)
+    if memory is not none or not @history.needs_memory(seen) {
+      has_new_workers = @meet_workers(processes, tree)
+      began = @last_sample - @began
+      @history.record(seen, began, span, total.used_by_competitors, memory, has_new_workers)
+    }
   }
 
   if total.competing > 0 { @last_busy = now }
@@ -280,28 +280,31 @@ fn tightest(affinity: Width, quota: Width?, asked: Width?) -> Processors {
 
 // The job may use what it holds now and what's still free. All of that is read together, since each
 // process's part of the shared memory changes whenever another forks or exits.
+//
+// Returns none if the busy workers have all exited, which leaves nothing to size a worker by.
 fn Survey.measure_memory(
   edit self,
   processes: [Relative],
   tree: Tree,
   memberships: [Text],
-) -> Memory {
+) -> Memory? {
   require tree.size == processes.size + 1
-  claim if succeeds {
-    last with_footprints(_, seen, _) returned members
+  claim if succeeds and result is some(memory) {
+    last with_footprints(_, seen, _) returned some(members)
       and seen == tree
       and last layers.holdings_of(measured) returned holdings
       and measured == members
-      and (result.fixed, result.per_worker) == (holdings.fixed, holdings.per_worker)
+      and (memory.fixed, memory.per_worker) == (holdings.fixed, holdings.per_worker)
   }
 
   work_began = own_cpu_time()
   :ok(machine) = Machine.memory() else fail error.other("the size of a page isn't known")
-  members = with_footprints(processes, tree, machine.page)
+  found = with_footprints(processes, tree, machine.page)
   available = procfs.parse_available_memory(io.read("/proc/meminfo"))
     else fail error.other("/proc/meminfo has no MemAvailable")
   room = cgroups.memory_room(@shared_groups(:memory, memberships))
   @next_memory_check = Clock.monotonic() + (own_cpu_time() - work_began) * rest_ratio
+  members = try found
   holdings = layers.holdings_of(members)
   Memory {
     budget: budget_of(members, available, room, @options.memory),
@@ -310,22 +313,26 @@ fn Survey.measure_memory(
   }
 }
 
-fn with_footprints(processes: [Relative], tree: Tree, page_size: Int) -> Tree {
+// Returns none if the busy workers have all exited.
+fn with_footprints(processes: [Relative], tree: Tree, page_size: Int) -> Tree? {
   require tree.size == processes.size + 1
-  claim if succeeds {
-    result.size == tree.size and every i, process in processes {
-      any inspect.read_footprint(asked, _) returned footprint {
-        asked == process and result[i + 1] == Member { ..tree[i + 1], footprint }
+  claim if succeeds and result is some(measured) {
+    measured.size == tree.size and every i, process in processes {
+      any inspect.read_footprint(asked, _) returned found {
+        asked == process
+          and measured[i + 1] == Member { ..tree[i + 1], footprint: found else Footprint {} }
       }
     }
   }
 
-  var members = copy tree[..]
+  var members = copy tree[..], exited = Set<Size>()
   for i, process in processes {
-    members[i + 1].footprint = inspect.read_footprint(process, page_size)
+    footprint = inspect.read_footprint(process, page_size)
+    if footprint is none { exited.add(i + 1) }
+    members[i + 1].footprint = footprint else Footprint {}
   }
 
-  members
+  if layers.busy_workers(tree).all(at => exited.has(at)) { none } else { members }
 }
 
 // `available` is what's free on the machine, and `room` what's left under a control group's limit.

@@ -193,6 +193,23 @@ test "a new program's memory is measured even when no check is due" {
     == [(0s, 10), (100ms, 300)]
 }
 
+fn put_exiting(pid: Int) {
+  put_task(FakeTask { ..worker_at(pid), resident_pages: 0 })
+  _ = Fs.files.swap_remove("/proc/{pid}/smaps_rollup")
+}
+
+test "a stage waits for a measurement that finds one of its workers still there" {
+  var survey = begin_with([])
+  put_exiting(100)
+  put_exiting(110)
+  expect survey.next_stages().is_empty()
+  put_task(worker_at(110))
+  expect survey.next_stages()[0].totals.memory.per_worker == 10 << 20
+  put_exiting(110)
+  totals = survey.next_stages()[0].totals
+  expect totals.lasted == 200ms and totals.memory.per_worker == 10 << 20
+}
+
 test "the job's times are those of all its threads, and a stage's only of its competitors" {
   var survey = begin_with([worker_at(100)])
   competing = FakeThread { state: "R", ran: 60ms, queued: 40ms }

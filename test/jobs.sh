@@ -66,6 +66,33 @@ has 'workers +under the job +3 +1'
 has 'threads +in each fare +4 +2'
 has 'at 10[0-4]\.. MiB for each worker'
 
+# Forked workers share their parent's memory, even those that exit as they're measured. The first
+# child only sleeps, which keeps it shared between waves.
+cat > forks.py <<'END'
+import os, time
+held = b"x" * (400 << 20)
+if os.fork() == 0:
+    time.sleep(3)
+    os._exit(0)
+print(flush=True)
+stop = time.time() + 2.5
+while time.time() < stop:
+    for i in range(8):
+        if os.fork() == 0:
+            end = time.time() + 0.15 + i * 0.01
+            while time.time() < end: pass
+            os._exit(0)
+    for i in range(8): os.wait()
+os.wait()
+END
+mkfifo filled
+taskset -c "$cpus" python3 forks.py > filled &
+read -r _ < filled
+"$PROGRAM" attach $! --for 2s --interval 10ms > report
+wait
+has 'for each worker'
+lacks 'at [0-9]{3}\.. MiB for each worker'
+
 # A job that's already running, and has thousands of threads.
 taskset -c "$cpus" sh -c 'seq 8 | xargs -P 8 -I{} ./fare 8 8 500' &
 sleep 1
