@@ -1,0 +1,115 @@
+// Watches whole jobs on a pretend /proc, and reads what the report says about narrowing them.
+import sim
+import system { FakeDisk }
+import tasks
+import unix { FakeMachine, FakeProcess }
+import ./fake_proc { FakeTask, FakeThread }
+import ./family { Family }
+import ./report { Findings }
+import ./survey { Options, Survey }
+
+with Fs, Disk, FileInfo, FileControl = FakeDisk.new(),
+  Process = FakeProcess.new(),
+  Machine = FakeMachine.new()
+
+// A process and all that it has started. It sleeps unless it has busy threads.
+data Run { name: Text, mebibytes: Int, threads: Int = 0, children: List<Run> = [] }
+
+fn fare(mebibytes: Int, threads: Int, helpers: List<Run> = []) -> Run {
+  Run { name: "fare", mebibytes, threads, children: helpers }
+}
+
+fn hold(mebibytes: Int, children: List<Run>) -> Run { Run { name: "hold", mebibytes, children } }
+fn loading(mebibytes: Int) -> Run { Run { name: "hold", mebibytes, threads: 1 } }
+fn sleeper(mebibytes: Int) -> Run { hold(mebibytes, [Run { name: "sleep", mebibytes: 0 }]) }
+fn xargs(children: List<Run>) -> Run { Run { name: "xargs", mebibytes: 0, children } }
+fn times(count: Int, run: Run) -> List<Run> { List.filled(count, run) }
+
+fn put(files: [(Text, Text)]) {
+  for (path, text) in files { Fs.files[path] = copy text.bytes }
+}
+
+// Each busy thread runs for a quarter of `time`, and queues for the rest.
+fn put_run(run: Run, parent: Int, edit last_pid: Int, time: Duration) {
+  last_pid += 10
+  pid = last_pid
+  busy = FakeThread { state: "R", ran: time / 4, queued: time * 3 / 4 }
+  threads: List<FakeThread> = if run.threads > 0 {
+    List.filled(run.threads, busy)
+  } else {
+    [FakeThread {}]
+  }
+
+  task = FakeTask { pid, parent, name: run.name, mebibytes: run.mebibytes, threads }
+  put(fake_proc.files_of(task))
+  for child in run.children { put_run(child, pid, edit last_pid, time) }
+}
+
+// Takes one sample of each moment, which lasts for the given time, on four processors.
+fn watch(moments: [(Run, Duration)], mebibytes: Int) -> Findings {
+  sim.set_max_delay(0ms)
+  Fs.files.clear()
+  put(fake_proc.machine_files())
+  put([("/proc/meminfo", "MemAvailable: {100 << 20} kB\n")])
+  put(fake_proc.files_of(FakeTask { pid: 10, parent: 1, mebibytes: 0 }))
+  var survey = Survey.begin(Family.of(10, 5), Options { interval: 100ms, memory: mebibytes << 20 })
+  var last_pid = 20_000
+  for (run, time) in moments {
+    Fs.files.retain((path, _) => not path.starts_with("/proc/2"))
+    put_run(run, 10, edit last_pid, time)
+    _ = tasks.sleep(time)
+    survey.sample()
+  }
+
+  survey.findings()
+}
+
+// Returns the Seen and Proposed columns and the conclusion, for a job that has one stage.
+fn answer(moments: [(Run, Duration)], mebibytes: Int) -> Text {
+  findings = watch(moments, mebibytes)
+  expect findings.stages.size == 1
+  lines = report.render(findings).lines()
+  rows = lines
+    .filter(line => ["launchers", "workers", "threads"].any(layer => line.starts_with("  {layer}")))
+    .map(line => line.words().filter(word => word.to_int() is not none))
+  seen = rows.map(row => row[0]).join(" x ")
+  proposed = rows.filter_map(row => row.get(1)).join(" x ")
+  conclusion = lines[lines.size - 1].trim()
+    .replace(".0 MiB", "")
+    .replace(" of the {mebibytes} of memory that it may use", "")
+  if proposed.is_empty() { "{seen}. {conclusion}" } else { "{seen} as {proposed}. {conclusion}" }
+}
+
+// One task is running while the others load, then all four are, and then only the last.
+fn four_tasks(starting: Run, running: Run) -> List<(Run, Duration)> {
+  [
+    (xargs(times(1, running) + times(3, starting)), 100ms),
+    (xargs(times(4, running)), 3s),
+    (xargs([running]), 100ms),
+  ]
+}
+
+test "a script that waits for a solver goes away with it" {
+  job = four_tasks(loading(107), hold(107, [fare(50, 4)]))
+  expect answer(job, 400) == "4 x 4 as 2 x 2. That needs about 314, at 157 for each worker."
+  expect answer(job, 560) == "4 x 4 as 3 x 1. That needs about 471, at 157 for each worker."
+  expect answer(job, 120)
+    == "4 x 4. No division fits. With one worker it needs 157 of memory, and it may use 120."
+}
+
+test "a script that runs a pool of solvers has a size of its own" {
+  job = four_tasks(loading(207), hold(207, times(4, fare(20, 2))))
+  sizes = "at 207 for each launcher and 20 for each worker."
+  expect answer(job, 600) == "4 x 4 x 2 as 2 x 2 x 1. That needs about 494, {sizes}"
+  expect answer(job, 350) == "4 x 4 x 2 as 1 x 4 x 1. That needs about 287, {sizes}"
+}
+
+test "a sleeping helper goes away with the solver that started it" {
+  job = four_tasks(fare(50, 4, [loading(107)]), fare(50, 4, [sleeper(107)]))
+  expect answer(job, 400) == "4 x 4 as 2 x 2. That needs about 314, at 157 for each worker."
+}
+
+test "a script that runs all of the solvers counts once" {
+  job = [(hold(307, times(4, fare(50, 4))), 3s), (hold(307, [fare(50, 4)]), 100ms)]
+  expect answer(job, 440) == "4 x 4 as 2 x 2. That needs about 407, at 50 for each worker."
+}
