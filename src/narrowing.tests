@@ -1,8 +1,10 @@
 // Watches whole jobs on a pretend /proc, and reads what the report says about narrowing them.
+import printf
 import sim
 import system { FakeDisk }
 import tasks
 import unix { FakeMachine, FakeProcess }
+import ./advice
 import ./fake_proc { FakeTask, FakeThread }
 import ./family { Family }
 import ./report { Findings }
@@ -112,4 +114,81 @@ test "a sleeping helper goes away with the solver that started it" {
 test "a script that runs all of the solvers counts once" {
   job = [(hold(307, times(4, fare(50, 4))), 3s), (hold(307, [fare(50, 4)]), 100ms)]
   expect answer(job, 440) == "4 x 4 as 2 x 2. That needs about 407, at 50 for each worker."
+}
+
+fn Run.total(self) -> Int { @mebibytes + @children.sum(child => child.total()) }
+
+type Mebibytes = Int where 0 <= it <= 40
+type Count = Int where 1 <= it <= 3
+
+// A script runs some tasks. Each is a script that runs a pool of solvers, perhaps through a second
+// script. The job, each pool and each solver may have a sleeping helper.
+data Job {
+  tasks: Count,
+  solvers: Count,
+  top: Mebibytes,
+  script: Mebibytes,
+  inner_script: Mebibytes?,
+  solver: Mebibytes,
+  jobs_helper: Mebibytes?,
+  pools_helper: Mebibytes?,
+  solvers_helper: Mebibytes?,
+}
+
+// How far a task has got, as the job starts up or tails off.
+type Progress = absent | loading | helpers_loading | running(Count)
+
+fn helper(mebibytes: Mebibytes?, is_loading: Bool) -> List<Run> {
+  [Run { name: "helper", mebibytes: mebibytes else return [], threads: Int(is_loading) }]
+}
+
+fn Job.task(self, solvers: Int, helpers_load: Bool = false) -> Run {
+  pool = helper(@pools_helper, helpers_load)
+    + times(solvers, fare(@solver, 5, helper(@solvers_helper, helpers_load)))
+  hold(@script, if @inner_script is some(size) { [hold(size, pool)] } else { pool })
+}
+
+fn Job.running(self, tasks: List<Run>, helper_loads: Bool = false) -> Run {
+  Run { name: "top", mebibytes: @top, children: helper(@jobs_helper, helper_loads) + tasks }
+}
+
+fn Job.narrowed(self, tasks: Int, solvers: Int) -> Run { @running(times(tasks, @task(solvers))) }
+
+fn Job.part_way(self, progress: [Progress]) -> Run {
+  started = progress.first_items(@tasks).filter_map(task => match task {
+    :absent => none
+    :loading => loading(@script)
+    :helpers_loading => @task(@solvers, helpers_load: true)
+    :running(solvers) => @task(min(solvers, @solvers))
+  })
+
+  @running(started, helper_loads: progress.has(:helpers_loading))
+}
+
+// The right answer comes from building the narrower job and adding up all of its processes.
+test "a proposal needs what the narrowed job would hold, and is only refused if nothing fits" (
+  job: Job,
+  start: List<Progress>,
+  tail: List<Progress>,
+  room: Mebibytes,
+) {
+  budget = 10 * room
+  steady = List.filled(3, (job.narrowed(job.tasks, job.solvers), 10s))
+  moments = [(job.part_way(start), 100ms)][..] + steady[..] + [(job.part_way(tail), 100ms)][..]
+  findings = watch(moments, budget)
+  stage = findings.stages.max_by(stage => stage.totals.used.demand()) else panic("it was busy")
+  text = report.render(Findings { ..findings, stages: [stage] })
+  least = job.narrowed(1, 1).total()
+  match advice.advise(findings.used, stage) {
+    :narrow(widths) => {
+      launched = if job.tasks > 1 { widths.processes[0] } else { 1 }
+      needed = job.narrowed(launched, widths.workers() / launched).total()
+      expect needed <= budget
+      expect text.contains("needs about {printf.format_size(needed << 20, :binary)} of")
+    }
+    else => {
+      expect least > budget
+      expect text.contains("With one worker it needs {printf.format_size(least << 20, :binary)} of")
+    }
+  }
 }
