@@ -6,7 +6,7 @@ import ./stages { Stage }
 pub type Advice =
   | calm             // There was little queueing.
   | already_fits     // It queued, but not because it's too wide.
-  | short_of_memory  // Not even one worker fits.
+  | short_of_memory  // It doesn't fit with one member in each layer.
   | narrow(Widths)
 
 pub fn Advice.proposal(self) -> Widths? {
@@ -38,7 +38,7 @@ pub fn advise(job: Usage, stage: Stage) -> Advice {
   }
 
   claim if result is :short_of_memory {
-    stage.totals.memory.fixed + stage.totals.memory.per_worker > stage.totals.memory.budget
+    stage.totals.memory.least_needed() > stage.totals.memory.budget
   }
 
   claim if result is :narrow(widths) {
@@ -46,8 +46,7 @@ pub fn advise(job: Usage, stage: Stage) -> Advice {
   }
 
   claim if result is :narrow(widths) {
-    stage.totals.memory.fixed + product(widths.processes) * stage.totals.memory.per_worker
-      <= stage.totals.memory.budget
+    stage.totals.memory.need(widths.processes) <= stage.totals.memory.budget
   }
 
   // No layer is widened, and threads are only taken away when one more in each wouldn't fit.

@@ -6,8 +6,9 @@ pub type Width = Int where 1 <= it
 // each member of the layer above runs at once. `threads` is for each of the innermost processes.
 pub data Widths { processes: List<Width>, threads: Width }
 
-// In bytes: what the job may hold, what it holds however few workers it has, and what each adds.
-pub data Memory { budget: Size, fixed: Size, per_worker: Size }
+// In bytes: what the job may hold, what it holds outside every layer, and what each member of a
+// layer adds, apart from the layers below it. `per_launcher` starts with the outermost layer.
+pub data Memory { budget: Size, fixed: Size, per_launcher: List<Size> = [], per_worker: Size }
 
 pub spec fn product(widths: [Int]) -> Int {
   last = widths.last() else return 1
@@ -24,21 +25,40 @@ pub fn Widths.workers(self) -> Width {
   workers
 }
 
-// The bytes that the job would hold with some number of workers.
-pub fn Memory.needed_by(self, workers: Width) -> Int {
-  claim result == @fixed + workers * @per_worker
-
-  @fixed + workers * @per_worker
+// What the members of the first layers hold in all, given the size of each.
+pub spec fn held_by(sizes: [Int], widths: [Int]) -> Int {
+  last = sizes.last() else return 0
+  held_by(sizes[..sizes.size - 1], widths) + product(widths.first_items(sizes.size)) * last
 }
 
-// Returns widths that fit, or none if there isn't enough memory for even one worker.
-pub fn divide(observed: Widths, processors: Width, memory: Memory) -> Widths? {
-  claim (result is none) == (memory.fixed + memory.per_worker > memory.budget)
-  claim if result is some(proposed) { product(proposed.processes) * proposed.threads <= processors }
+pub spec fn Memory.need(self, widths: [Int]) -> Int {
+  @fixed + held_by(@per_launcher, widths) + product(widths) * @per_worker
+}
 
-  claim if result is some(proposed) {
-    memory.fixed + product(proposed.processes) * memory.per_worker <= memory.budget
+// The bytes that the job would hold with these widths.
+pub fn Memory.needed_by(self, widths: Widths) -> Int {
+  require @per_launcher.size <= widths.processes.size
+  claim result == @need(widths.processes)
+
+  var needed = @fixed + widths.workers() * @per_worker, launchers = 1
+  for layer, size in @per_launcher {
+    launchers *= widths.processes[layer]
+    needed += launchers * size
   }
+
+  needed
+}
+
+// The bytes that the job would hold with one member in each layer.
+pub fn Memory.least_needed(self) -> Int { @fixed + @per_launcher.sum() + @per_worker }
+
+// Returns widths that fit, or none if there isn't enough memory for one member in each layer.
+pub fn divide(observed: Widths, processors: Width, memory: Memory) -> Widths? {
+  require memory.per_launcher.size <= observed.processes.size
+  claim (result is none)
+    == (memory.fixed + memory.per_launcher.sum() + memory.per_worker > memory.budget)
+  claim if result is some(proposed) { product(proposed.processes) * proposed.threads <= processors }
+  claim if result is some(proposed) { memory.need(proposed.processes) <= memory.budget }
 
   // No layer is dropped or widened.
   claim if result is some(proposed) {
@@ -53,40 +73,56 @@ pub fn divide(observed: Widths, processors: Width, memory: Memory) -> Widths? {
       or product(proposed.processes) * (proposed.threads + 1) > processors
   }
 
-  max_workers = try workers_that_fit(memory, processors)
-  var processes = List<Width>(), workers: Width = 1
-  for layer in 0..observed.processes.size {
-    invariant processes.size == layer and workers == product(processes) and workers <= max_workers
-
-    width = choose_width(observed, layer, workers, Room { processors, max_workers })
-    processes.push(width)
-    workers *= width
+  if memory.least_needed() > memory.budget { return none }
+  var room = Room {
+    processors,
+    members: 1,
+    spare: memory.budget - memory.least_needed(),
+    each_needs: memory.least_needed() - memory.fixed,
   }
 
-  Widths { processes, threads: min(observed.threads, processors / workers) }
+  var processes = List<Width>()
+  for layer in 0..observed.processes.size {
+    width = choose_width(observed, memory, layer, room)
+    processes.push(width)
+    room = room.below(memory, layer, width)
+  }
+
+  Widths { processes, threads: min(observed.threads, processors / room.members) }
 }
 
-fn workers_that_fit(memory: Memory, processors: Width) -> Width? {
-  spare = memory.budget - memory.fixed
-  if spare < memory.per_worker { return none }
-  if memory.per_worker == 0 { processors } else { min(processors, spare / memory.per_worker) }
+// What's left for a layer, once those above it have their widths and `members` in all. `spare` is
+// the memory that's free if every other layer is one wide, and `each_needs` is what one more member
+// of this layer would take, with one member of each layer below it.
+data Room { processors: Width, members: Width, spare: Size, each_needs: Size }
+
+fn Room.widest(self) -> Int {
+  by_processors = @processors / @members
+  if @each_needs == 0 { return by_processors }
+  min(by_processors, 1 + @spare / @each_needs / @members)
 }
 
-data Room { processors: Width, max_workers: Width }
+fn Room.below(self, memory: Memory, layer: Size, width: Width) -> Room {
+  Room {
+    processors: @processors,
+    members: @members * width,
+    spare: @spare - @members * (width - 1) * @each_needs,
+    each_needs: memory.per_launcher[min(layer + 1, memory.per_launcher.size)..].sum()
+      + memory.per_worker,
+  }
+}
 
-// Chooses the width of one layer, given how many workers the layers above it multiply to.
-//
 // Separate processes usually scale better than one library's threads, so this is the widest choice
 // that keeps three quarters of the processors busy. If none does, it's the one that keeps most
 // busy.
-fn choose_width(observed: Widths, layer: Size, workers: Width, room: Room) -> Width {
-  require layer < observed.processes.size and workers <= room.max_workers
-  claim result <= observed.processes[layer] and workers * result <= room.max_workers
+fn choose_width(observed: Widths, memory: Memory, layer: Size, room: Room) -> Width {
+  require layer < observed.processes.size and room.members <= room.processors
+  claim result <= observed.processes[layer] and result <= room.widest()
 
-  widest = min(observed.processes[layer], room.max_workers / workers)
+  widest = min(observed.processes[layer], room.widest())
   var best: Width = widest, most_busy = 0
   for width in reverse 1..=widest {
-    busy = busy_if_filled(observed, layer + 1, workers * width, room)
+    busy = busy_if_filled(observed, memory, layer + 1, room.below(memory, layer, width))
     if busy * 4 >= room.processors * 3 { return width }
     if busy > most_busy {
       best = width
@@ -98,8 +134,11 @@ fn choose_width(observed: Widths, layer: Size, workers: Width, room: Room) -> Wi
 }
 
 // How many processors would be busy if each layer from `first` on were as wide as there's room for.
-fn busy_if_filled(observed: Widths, first: Size, outer_workers: Width, room: Room) -> Int {
-  var workers = outer_workers
-  for width in observed.processes[first..] { workers *= min(width, room.max_workers / workers) }
-  workers * min(observed.threads, room.processors / workers)
+fn busy_if_filled(observed: Widths, memory: Memory, first: Size, above: Room) -> Int {
+  var room = above
+  for layer in first..observed.processes.size {
+    room = room.below(memory, layer, min(observed.processes[layer], room.widest()))
+  }
+
+  room.members * min(observed.threads, room.processors / room.members)
 }

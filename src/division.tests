@@ -31,6 +31,20 @@ test "when memory limits the workers, their processors go to threads" {
   expect divide(widths([16], 16), 16, Memory { budget: 14, fixed: 5, per_worker: 10 }) is none
 }
 
+test "each launcher that would run is counted once" {
+  memory = Memory { budget: 600, fixed: 0, per_launcher: [207], per_worker: 20 }
+  expect divide(widths([4, 4], 2), 4, memory) == widths([2, 2], 1)
+  expect memory.needed_by(widths([2, 2], 1)) == 494
+  expect divide(widths([4, 4], 2), 4, Memory { ..memory, budget: 350 }) == widths([1, 4], 1)
+  expect divide(widths([4, 4], 2), 4, Memory { ..memory, budget: 227 }) == widths([1, 1], 2)
+  expect divide(widths([4, 4], 2), 4, Memory { ..memory, budget: 226 }) is none
+}
+
+test "a launcher is given up if the others then have room for enough workers" {
+  memory = Memory { budget: 220, fixed: 0, per_launcher: [100], per_worker: 10 }
+  expect divide(widths([4, 4], 1), 4, memory) == widths([1, 4], 1)
+}
+
 test "many deep layers don't overflow" {
   proposed = divide(widths(List.filled(200, 1000), 1000), 4096, plenty) else panic("it fits")
   expect proposed.processes[..2] == [1000, 4] and proposed.processes[2..].all(width => width == 1)

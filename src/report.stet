@@ -71,7 +71,7 @@ fn describe(number: Int, job: Usage, stage: Stage) -> Text {
 fn conclusion(given: Advice, memory: Memory) -> Text {
   claim if given is :narrow(widths) {
     result.starts_with(
-      "That needs about {size(memory.needed_by(widths.workers()))} of the {size(memory.budget)} "
+      "That needs about {size(memory.needed_by(widths))} of the {size(memory.budget)} "
     )
   }
 
@@ -84,14 +84,25 @@ fn conclusion(given: Advice, memory: Memory) -> Text {
       "Leave this stage as it is: it fits. It queued behind other programs, or because of a\n"
         + "quota, or because some of its threads are pinned to the same processor."
     :short_of_memory =>
-      "No division fits. With one worker it needs {size(memory.needed_by(1))} of memory,"
+      "No division fits. With one worker it needs {size(memory.least_needed())} of memory,"
         + " and it may use {size(memory.budget)}."
     :narrow(widths) => {
-      needed = memory.needed_by(widths.workers())
+      needed = memory.needed_by(widths)
       "That needs about {size(needed)} of the {size(memory.budget)} of memory that it may use,"
-        + " at {size(memory.per_worker)} for each worker."
+        + " at {launcher_sizes(memory.per_launcher)}{size(memory.per_worker)} for each worker."
     }
   }
+}
+
+// Layers are numbered by their rows in the table, if more than one has launchers.
+fn launcher_sizes(sizes: [Size]) -> Text {
+  var phrases = List<Text>()
+  for i, bytes in sizes {
+    layer = if sizes.size > 1 { " in layer {i + 1}" } else { "" }
+    if bytes > 0 { phrases.push("{size(bytes)} for each launcher{layer}") }
+  }
+
+  if phrases.is_empty() { "" } else { "{phrases.join(", ")} and " }
 }
 
 fn layer_table(scene: Scene, proposed: Widths?) -> Text {

@@ -89,6 +89,13 @@ test "each layer has its own row, and the totals cover them all" {
     """
 }
 
+test "the launchers' sizes are shown beside the workers'" {
+  expect launcher_sizes([]) == "" and launcher_sizes([0]) == ""
+  expect launcher_sizes([5]) == "5 B for each launcher and "
+  expect launcher_sizes([5, 0, 7])
+    == "5 B for each launcher in layer 1, 7 B for each launcher in layer 3 and "
+}
+
 test "a stage that queued but fits" {
   text = report_on([squeezed(scene("fare", 2, 2))])
   expect text.contains("Leave this stage as it is: it fits.") and not text.contains("Proposed")
