@@ -37,16 +37,14 @@ pub fn advise(job: Usage, stage: Stage) -> Advice {
     stage.scene.shape.competitors <= stage.scene.processors.count
   }
 
-  claim if result is :short_of_memory {
-    stage.totals.memory.least_needed() > stage.totals.memory.budget
-  }
+  claim if result is :short_of_memory { stage.memory().least_needed() > stage.totals.memory.budget }
 
   claim if result is :narrow(widths) {
     product(widths.processes) * widths.threads <= stage.scene.processors.count
   }
 
   claim if result is :narrow(widths) {
-    stage.totals.memory.need(widths.processes) <= stage.totals.memory.budget
+    stage.memory().need(widths.processes) <= stage.totals.memory.budget
   }
 
   // No layer is widened, and threads are only taken away when one more in each wouldn't fit.
@@ -64,7 +62,7 @@ pub fn advise(job: Usage, stage: Stage) -> Advice {
   if has_little_queueing(job) or has_little_queueing(stage.totals.used) { return :calm }
   if not stage.scene.is_crowded() { return :already_fits }
   observed = stage.scene.shape.widths()
-  match division.divide(observed, stage.scene.processors.count, stage.totals.memory) {
+  match division.divide(observed, stage.scene.processors.count, stage.memory()) {
     some(widths) => :narrow(widths)
     none => :short_of_memory
   }

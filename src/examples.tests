@@ -1,7 +1,8 @@
 // Values that the tests of several modules share.
 import ./division { Memory, Width }
-import ./layers { Layer, Role, Shape }
-import ./procfs { Usage }
+import ./holdings { Measurement }
+import ./layers { Layer, Member, Role, Shape, Tree }
+import ./procfs { Footprint, Usage }
 import ./samples { Processors, Sample, Scene }
 import ./stages { Stage }
 
@@ -17,17 +18,51 @@ pub fn scene(program: Str, workers: Width, threads: Width, processors: Width = 4
       busy_processes: workers,
       competitors: workers * threads,
       roles: [Role { depth: 2, name: program }],
+      places: layers.places_of(tree_of([min(workers, 2)], plenty)),
     },
     processors: Processors { count: processors, limit: :affinity },
     asleep: 1,
   }
 }
 
+// A job whose layers have these widths, and whose members have the sizes in `memory`.
+pub fn tree_of(widths: [Int], memory: Memory) -> Tree {
+  var members: List<Member> = [
+    Member { parent: 0, name: "the job" },
+    Member { parent: 0, name: "xargs", footprint: Footprint { own: memory.fixed } },
+  ]
+
+  var first_launcher = 1
+  for layer, width in widths {
+    are_workers = layer + 1 == widths.size
+    own = if are_workers { memory.per_worker } else { memory.per_launcher.get(layer) else 0 }
+    member = Member {
+      parent: 0,
+      name: "p",
+      competing: Int(are_workers),
+      footprint: Footprint { own },
+    }
+
+    first = members.size
+    for parent in first_launcher..first { members.grow_by(width, Member { ..member, parent }) }
+    first_launcher = first
+  }
+
+  members
+}
+
+// What would be measured in a scene whose members have the sizes in `memory`.
+pub fn measurement(seen: Scene, memory: Memory = plenty) -> Measurement {
+  var widths = seen.shape.layers.map(layer => Int(layer.width))
+  if widths.is_empty() { widths.push(1) }
+  Measurement.of(tree_of(widths, memory), memory.budget)
+}
+
 // Ten seconds, in which each competitor had an equal share of the processors.
 pub fn sample(seen: Scene, memory: Memory = plenty, began: Duration = 0s) -> Sample {
   running = min(seen.shape.competitors, seen.processors.count)
   used = Usage { ran: 10s * running, queued: 10s * (seen.shape.competitors - running) }
-  Sample { scene: seen, began, lasted: 10s, used, memory }
+  Sample { scene: seen, began, lasted: 10s, used, memory: measurement(seen, memory) }
 }
 
 pub fn stage(seen: Scene, memory: Memory = plenty, began: Duration = 0s) -> Stage {

@@ -1,7 +1,7 @@
 // Cuts a job's samples into passages, each of which is all of one step. A sample waits until the
 // second after it has been seen, which shows whether it began a new step or was only flicker.
-import ./division { Memory }
 import ./forms { Form }
+import ./holdings { Measurement }
 import ./procfs { Elapsed, Usage }
 import ./samples { Sample, Scene }
 import ./stages { Kind, Pile, Stage, count_in, kind_of }
@@ -30,7 +30,7 @@ pub type History {
   waiting: List<Arrival> = [],
   passage: Passage = Passage {},
   steps: Steps = Steps.new(),
-  last_measured: Map<MemoryClass, Memory> = Map(),
+  last_measured: Map<MemoryClass, Measurement> = Map(),
   pub readonly recorded: ProofOnly<List<Sample>> = proof_only([]),
 }
   claim every sample: Sample {
@@ -60,7 +60,7 @@ pub fn History.record(
   began: Duration,
   span: Elapsed,
   used: Usage,
-  measured: Memory?,
+  measured: Measurement?,
   has_new_workers: Bool = false,
 ) {
   require measured is not none or not @needs_memory(scene)

@@ -1,6 +1,6 @@
 import ./advice
-import ./division { Width }
-import ./examples { plenty, scene }
+import ./division { Memory, Width }
+import ./examples { measurement, scene }
 import ./layers { Role }
 import ./samples { Totals }
 
@@ -11,7 +11,7 @@ fn stages_of(runs: [(Scene, Int)]) -> List<Stage> {
     running = min(seen.shape.competitors, seen.processors.count)
     used = Usage { ran: 1s * running, queued: 1s * (seen.shape.competitors - running) }
     for _ in 0..samples {
-      history.record(seen, now, 1s, used, plenty)
+      history.record(seen, now, 1s, used, measurement(seen))
       now += 1s
     }
   }
@@ -79,11 +79,21 @@ test "a stage has the largest holdings and the smallest budget that were measure
   var history = History.new()
   seen = scene("R", 4, 4)
   expect history.needs_memory(seen)
-  history.record(seen, 0s, 1s, Usage {}, Memory { budget: 90, fixed: 5, per_worker: 1 })
+  history.record(seen, 0s, 1s, Usage {}, measurement(seen, Memory {
+    budget: 90,
+    fixed: 5,
+    per_worker: 1,
+  }))
+
   expect not history.needs_memory(seen) and history.needs_memory(scene("stata", 4, 4))
   history.record(seen, 1s, 1s, Usage {}, none)
-  history.record(seen, 2s, 1s, Usage {}, Memory { budget: 99, fixed: 2, per_worker: 7 })
-  expect history.stages()[0].totals.memory == Memory { budget: 90, fixed: 5, per_worker: 7 }
+  history.record(seen, 2s, 1s, Usage {}, measurement(seen, Memory {
+    budget: 99,
+    fixed: 2,
+    per_worker: 7,
+  }))
+
+  expect history.stages()[0].memory() == Memory { budget: 90, fixed: 5, per_worker: 7 }
 }
 
 type Few = Int where 1 <= it <= 5
@@ -130,7 +140,12 @@ fn watch(job: [List<Phase>], memory_is_costly: Bool = false) -> List<Stage> {
       memory = Memory { budget: 700 << 20, fixed: 0, per_worker: part.mebibytes << 20 }
       for _ in 0..part.samples {
         seen = scene(part.program, part.workers, part.threads)
-        measured = if memory_is_costly and not history.needs_memory(seen) { none } else { memory }
+        measured = if memory_is_costly and not history.needs_memory(seen) {
+          none
+        } else {
+          measurement(seen, memory)
+        }
+
         history.record(seen, now, 100ms, usage_of(part), measured, has_new_workers: now == began)
         now += 100ms
       }
@@ -149,7 +164,7 @@ fn summary(stage: Stage) -> Text {
   }
 
   "{totals.lasted.ms()} ms from {totals.began.ms()}: {shape.busy_processes} x {shape.threads}"
-    + " as {proposal}, at {totals.memory.per_worker >> 20} MiB"
+    + " as {proposal}, at {stage.memory().per_worker >> 20} MiB"
 }
 
 fn shown(job: [List<Phase>]) -> List<Text> { watch(job).map(summary) }
@@ -282,7 +297,14 @@ test "a job with no opposite steps has the stages of a single pile" (
     memory = Memory { budget: 700 << 20, fixed: 0, per_worker: 1 << 20 }
     for _ in 0..samples {
       seen = scene(part.program, workers, part.threads)
-      pile.add(Sample { scene: seen, began: now, lasted: 100ms, used: usage_of(part), memory })
+      pile.add(Sample {
+        scene: seen,
+        began: now,
+        lasted: 100ms,
+        used: usage_of(part),
+        memory: measurement(seen, memory),
+      })
+
       now += 100ms
     }
   }
@@ -322,17 +344,26 @@ fn phases_of(visit: Visit) -> List<Phase> {
   phases
 }
 
-// All that a stage shows, as if it were one long sample.
-fn figures_of(stage: Stage) -> Sample {
-  Totals { began, lasted, used, memory, memory_is_borrowed, .. } = stage.totals
-  Sample { scene: stage.scene, began, lasted, used, memory, memory_is_borrowed }
+// All that a stage shows.
+data Figures {
+  scene: Scene,
+  began: Duration,
+  lasted: Duration,
+  used: Usage,
+  memory: Memory,
+  memory_is_borrowed: Bool = false,
+}
+
+fn figures_of(stage: Stage) -> Figures {
+  Totals { began, lasted, used, memory_is_borrowed, .. } = stage.totals
+  Figures { scene: stage.scene, began, lasted, used, memory: stage.memory(), memory_is_borrowed }
 }
 
 test "each step is one stage, with only its own widths, times and memory" (visits: List<Visit>) {
-  var expected = Map<Task, Sample>(), now = 0s
+  var expected = Map<Task, Figures>(), now = 0s
   for visit in visits {
     task = visit.task
-    first = Sample {
+    first = Figures {
       scene: scene("fare", task.workers, task.threads),
       began: now,
       lasted: 0s,

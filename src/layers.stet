@@ -1,4 +1,5 @@
 // Finds the layers of launchers, workers and threads in one sample of a job.
+import fnv
 import ./division { Width, Widths, product }
 import ./procfs { Footprint }
 
@@ -23,6 +24,16 @@ pub data Layer { launcher: Text, width: Width, launcher_is_busy: Bool = false }
 // Names a kind of process. The depth tells a pool's workers from the parent that they forked from.
 pub data Role { depth: Size, name: Text }
 
+// Names the processes that have the same programs all the way from the top of the job. `id` is a
+// hash of those programs, and `parent` is the id of the lineage above.
+pub data Lineage { id: u64, parent: u64, depth: Size }
+
+pub const whole_job = Lineage { id: 0, parent: 0, depth: 0 }
+
+// A process that was busy or had something busy below it. `level` counts the layers that it's in.
+// It's a member if it's the top of one branch of a layer, or the only worker of a job with none.
+pub data Place { lineage: Lineage, level: Size, is_member: Bool }
+
 // What was competing at one moment. Each width is that of the layer's widest member.
 pub data Shape {
   layers: List<Layer>,
@@ -31,6 +42,7 @@ pub data Shape {
   busy_processes: Size,
   competitors: Size,
   roles: List<Role>,  // of the busy processes, sorted
+  places: List<Place>,
 }
 
 pub fn Shape.widths(self) -> Widths {
@@ -68,6 +80,7 @@ pub fn shape_of(tree: Tree) -> Shape? {
     busy_processes: tree.count(member => member.competing > 0),
     competitors: tree.sum(member => member.competing),
     roles: busy_roles.keys().sorted_by(role => (role.depth, role.name[..])),
+    places: places_of(tree),
   }
 }
 
@@ -149,54 +162,32 @@ pub fn busy_workers(tree: Tree) -> List<Size> {
   workers
 }
 
-// In bytes: what wouldn't go away with fewer workers, and what the largest worker holds by itself.
-pub data Holdings { fixed: Size, per_worker: Size }
-
-// An idle process in the same role as a busy worker is a worker too. If it's waiting for a worker
-// below it, the two take up one place in a layer, so that place needs the memory of both.
-pub fn holdings_of(tree: Tree) -> Holdings {
-  // With as many workers as were busy, the figures cover all that was held, apart from what idle
-  // workers had to themselves.
-  claim range_list(0, tree.size).sum(at => needed(tree, at))
-      <= result.fixed + tree.count(member => member.competing > 0) * result.per_worker by {
-    holdings_cover(tree, result.per_worker)
+pub fn lineages_of(tree: Tree) -> List<Lineage> {
+  var lineages: List<Lineage> = [whole_job]
+  for member in tree[1..] {
+    above = lineages[member.parent]
+    id = fnv.hash_64(member.name, fnv.hash_64(above.id.le_bytes()))
+    lineages.push(Lineage { id, parent: above.id, depth: above.depth + 1 })
   }
 
-  // Fewer workers only save what workers had to themselves, and any of them may be the one to stay.
-  claim result.fixed == range_list(0, tree.size).sum(at => kept(tree, at))
-  claim every at in 0..tree.size { held_by_workers(tree, at) <= result.per_worker }
-  claim result.per_worker == 0
-    or any at in 0..tree.size { held_by_workers(tree, at) == result.per_worker }
-
-  roles = roles_of(tree)
-  worker_roles = Set.of(busy_workers(tree).map(i => roles[i]))
-  prove every at in 0..tree.size { worker_roles.has(roles[at]) == is_worker(tree, at) }
-  var holdings = Holdings { fixed: 0, per_worker: 0 }, held_through = List<Size>()
-  for i, member in tree {
-    invariant held_through.size == i
-    invariant every at in 0..i { held_through[at] == held_by_workers(tree, at) }
-    invariant every at in 0..i { held_by_workers(tree, at) <= holdings.per_worker }
-    invariant holdings.per_worker == 0
-      or any at in 0..i { held_by_workers(tree, at) == holdings.per_worker }
-    invariant holdings.fixed == range_list(0, i).sum(at => kept(tree, at))
-
-    own = member.footprint.own + member.footprint.swapped
-    var through = if i == 0 { 0 } else { held_through[member.parent] }
-    holdings.fixed += member.footprint.shared
-    if worker_roles.has(roles[i]) { through += own } else { holdings.fixed += own }
-    holdings.per_worker = max(holdings.per_worker, through)
-    held_through.push(through)
-  }
-
-  holdings
+  lineages
 }
 
-spec fn is_worker(tree: Tree, at: Int) -> Bool {
-  0 <= at < tree.size and any other in 0..tree.size {
-    is_busy_worker(tree, other)
-      and tree[other].name == tree[at].name
-      and depth_of(tree, other) == depth_of(tree, at)
+// Returns each place once, and after the one above it.
+pub fn places_of(tree: Tree) -> List<Place> {
+  children = busy_children(tree)
+  lineages = lineages_of(tree)
+  var places = Set<Place>(), levels = List<Size>.filled(tree.size, 0)
+  for i in 1..tree.size {
+    if tree[i].competing == 0 and children[i] == 0 { continue }
+    parent = tree[i].parent
+    is_member = children[parent] + Int(tree[parent].competing > 0) > 1
+      or (children[i] == 0 and levels[parent] == 0)
+    levels[i] = levels[parent] + Int(is_member)
+    places.add(Place { lineage: lineages[i], level: levels[i], is_member })
   }
+
+  places.keys()
 }
 
 spec fn is_busy_worker(tree: Tree, at: Int) -> Bool {
@@ -207,29 +198,4 @@ spec fn depth_of(tree: Tree, at: Int) -> Int {
   decreases at
 
   if at < 1 or at >= tree.size { 0 } else { depth_of(tree, tree[at].parent) + 1 }
-}
-
-// What would be freed if this member were one worker too many.
-spec fn freed(tree: Tree, at: Int) -> Int {
-  if is_worker(tree, at) { tree[at].footprint.own + tree[at].footprint.swapped } else { 0 }
-}
-
-spec fn held(tree: Tree, at: Int) -> Int {
-  member = tree.get(at) else return 0
-  member.footprint.own + member.footprint.shared + member.footprint.swapped
-}
-
-spec fn kept(tree: Tree, at: Int) -> Int { held(tree, at) - freed(tree, at) }
-
-spec fn needed(tree: Tree, at: Int) -> Int {
-  if fan_out(tree, at) > 0 { held(tree, at) } else { kept(tree, at) }
-}
-
-// By the workers from the top of the tree down to this member.
-spec fn held_by_workers(tree: Tree, at: Int) -> Int {
-  decreases at
-  claim result >= 0
-
-  above = if at < 1 or at >= tree.size { 0 } else { held_by_workers(tree, tree[at].parent) }
-  above + freed(tree, at)
 }

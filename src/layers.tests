@@ -10,15 +10,21 @@ fn shape(processes: [(Size, Str, Size)]) -> Shape {
 }
 
 test "workers with threads, under launchers that only wait" {
-  expect shape([(0, "sh", 0), (1, "xargs", 0), (2, "fare", 4), (2, "fare", 3), (1, "tee", 0)])
-    == Shape {
-      layers: [Layer { launcher: "xargs", width: 2 }],
-      threads: 4,
-      worker: "fare",
-      busy_processes: 2,
-      competitors: 7,
-      roles: [Role { depth: 3, name: "fare" }],
-    }
+  tree = tree_of([(0, "sh", 0), (1, "xargs", 0), (2, "fare", 4), (2, "fare", 3), (1, "tee", 0)])
+  lineages = lineages_of(tree)
+  expect shape_of(tree) == Shape {
+    layers: [Layer { launcher: "xargs", width: 2 }],
+    threads: 4,
+    worker: "fare",
+    busy_processes: 2,
+    competitors: 7,
+    roles: [Role { depth: 3, name: "fare" }],
+    places: [
+      Place { lineage: lineages[1], level: 0, is_member: false },
+      Place { lineage: lineages[2], level: 0, is_member: false },
+      Place { lineage: lineages[3], level: 1, is_member: true },
+    ],
+  }
 }
 
 test "one process has only a layer of threads, and a sleeping job has no shape" {
@@ -45,28 +51,6 @@ test "wrappers of different depths don't make extra layers" {
 test "a launcher that computes is one of its own workers" {
   expect shape([(0, "R", 4), (1, "R", 4), (1, "R", 4)]).layers
     == [Layer { launcher: "R", width: 3, launcher_is_busy: true }]
-}
-
-test "shared memory and launchers are fixed, and the largest worker stands for each" {
-  var members = copy tree_of([(0, "R", 0), (1, "R", 4), (1, "R", 0), (1, "tee", 0)])[..]
-  members[1].footprint = Footprint { own: 1000, shared: 10 }
-  members[2].footprint = Footprint { own: 200, shared: 10 }
-  members[3].footprint = Footprint { own: 200, shared: 10, swapped: 50 }
-  members[4].footprint = Footprint { own: 1 }
-  expect holdings_of(members) == Holdings { fixed: 1031, per_worker: 250 }
-}
-
-test "a worker that's waiting for a program of its own needs the memory of both" {
-  var members = copy tree_of([
-    (0, "xargs", 0),
-    (1, "R", 1),
-    (1, "R", 0),
-    (3, "solver", 4),
-    (1, "R", 0),
-    (5, "solver", 4),
-  ])[..]
-  for edit member in members[2..] { member.footprint = Footprint { own: 100 } }
-  expect holdings_of(members) == Holdings { fixed: 0, per_worker: 200 }
 }
 
 // This is why widths that multiply to the processors are enough, however uneven the tree is.

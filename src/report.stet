@@ -48,7 +48,7 @@ fn describe(number: Int, job: Usage, stage: Stage) -> Text {
   }
 
   claim before conclusion(given, memory) {
-    given == advice.advise(job, stage) and memory == stage.totals.memory
+    given == advice.advise(job, stage) and memory == stage.memory()
   }
 
   given = advice.advise(job, stage)
@@ -61,7 +61,7 @@ fn describe(number: Int, job: Usage, stage: Stage) -> Text {
     "Sleeping threads, which aren't counted: {scene.asleep}.",
     "",
     layer_table(scene, given.proposal()),
-    conclusion(given, totals.memory),
+    conclusion(given, stage.memory()),
   ]
 
   heading = "Stage {number}: {programs(scene.shape)}, for {seconds(totals.lasted)} from {seconds(totals.began)}"

@@ -73,6 +73,7 @@ fn nested(outer: Int, inner: Int, threads: Int, processors: Int) -> Scene {
     Layer { launcher: "R", width: inner, launcher_is_busy: true },
   ]
 
+  seen.shape.places = layers.places_of(examples.tree_of([2, 2], plenty))
   seen.libraries = [:openblas, :gnu_openmp]
   seen
 }

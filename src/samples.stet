@@ -1,5 +1,6 @@
 // What one sample saw, and the totals of several.
-import ./division { Memory, Width }
+import ./division { Width }
+import ./holdings { Habits, Holdings, Measurement }
 import ./knobs { Library }
 import ./layers { Shape }
 import ./procfs { Elapsed, Usage }
@@ -23,7 +24,7 @@ pub data Sample {
   began: Duration,  // from when the watching began
   lasted: Elapsed,
   used: Usage,  // by its competitors
-  memory: Memory,
+  memory: Measurement,
   memory_is_borrowed: Bool = false,  // from a similar sample, which may have been another step's
 }
 
@@ -31,8 +32,9 @@ pub type Totals {
   pub readonly began: Duration,
   pub readonly lasted: Elapsed,
   pub readonly used: Usage,
-  pub readonly memory: Memory,
+  pub readonly memory: Holdings,
   pub readonly memory_is_borrowed: Bool,
+  pub readonly habits: Habits,
   pub readonly samples: ProofOnly<List<Sample>>,
 }
   claim is_total(@lasted, @samples.sum(sample => sample.lasted.micros()))
@@ -44,23 +46,12 @@ pub type Totals {
   // The memory is never understated. Borrowed figures only count if there are no others.
   claim @memory_is_borrowed == @samples.all(sample => sample.memory_is_borrowed)
   claim every sample in @samples {
-    if sample.memory_is_borrowed == @memory_is_borrowed {
-      @memory.budget <= sample.memory.budget
-        and @memory.fixed >= sample.memory.fixed
-        and @memory.per_worker >= sample.memory.per_worker
-    }
+    if sample.memory_is_borrowed == @memory_is_borrowed { @memory.budget <= sample.memory.budget }
   }
 
   // Nor is it overstated, since each figure is from one of those samples.
   claim any sample in @samples {
     sample.memory_is_borrowed == @memory_is_borrowed and @memory.budget == sample.memory.budget
-  }
-  claim any sample in @samples {
-    sample.memory_is_borrowed == @memory_is_borrowed and @memory.fixed == sample.memory.fixed
-  }
-  claim any sample in @samples {
-    sample.memory_is_borrowed == @memory_is_borrowed
-      and @memory.per_worker == sample.memory.per_worker
   }
 
 // A Duration stops at 2^60 microseconds, which is 36,000 years.
@@ -73,8 +64,9 @@ pub fn Totals.of(sample: Sample) -> Totals {
     began: sample.began,
     lasted: sample.lasted,
     used: sample.used,
-    memory: sample.memory,
+    memory: Holdings.of(sample.memory),
     memory_is_borrowed: sample.memory_is_borrowed,
+    habits: Habits.of(sample.memory),
     samples: proof_only([sample]),
   }
 }
@@ -86,17 +78,13 @@ pub fn Totals.add(edit self, other: Totals) {
   @began = min(@began, other.began)
   @lasted += other.lasted
   @used = @used.plus(other.used)
+  @habits.add(other.habits)
 
   if other.memory_is_borrowed and not @memory_is_borrowed { return }
   if @memory_is_borrowed and not other.memory_is_borrowed {
     @memory = other.memory
     @memory_is_borrowed = false
-  }
-
-  // Workers that peaked at different times this run may peak together in the next.
-  @memory = Memory {
-    budget: min(@memory.budget, other.memory.budget),
-    fixed: max(@memory.fixed, other.memory.fixed),
-    per_worker: max(@memory.per_worker, other.memory.per_worker),
+  } else {
+    @memory.add(other.memory)
   }
 }

@@ -1,7 +1,9 @@
 // Sorts samples into stages. Times are added up, but widths never are: a stage is described by one
 // of its samples, so what it shows was really competing at one moment.
+import ./division { Memory }
 import ./layers { Role }
 import ./samples { Sample, Scene, Totals }
+import ./sizing
 
 pub type Stage { pub readonly scene: Scene, pub readonly totals: Totals }
   // Its widths and its processors are those of one of its own samples.
@@ -18,6 +20,10 @@ pub type Stage { pub readonly scene: Scene, pub readonly totals: Totals }
 
 pub fn Stage.of(sample: Sample) -> Stage {
   Stage { scene: sample.scene, totals: Totals.of(sample) }
+}
+
+pub fn Stage.memory(self) -> Memory {
+  sizing.memory_of(@totals.memory, @totals.habits, @scene.shape)
 }
 
 // How many times a sample is counted, in all of the stages.

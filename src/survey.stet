@@ -5,9 +5,10 @@ import system
 import unix { Machine, Process }
 import ./activity { Reading, Tally, Tracker }
 import ./cgroups { Controller, Mounts }
-import ./division { Memory, Width }
+import ./division { Width }
 import ./family { Family, Relative }
 import ./history { History }
+import ./holdings { Measurement }
 import ./inspect
 import ./knobs
 import ./layers { Member, Tree }
@@ -18,13 +19,13 @@ import ./samples { Processors, Scene }
 // What the user asked for. The two limits can only lower what the system allows.
 pub data Options { interval: Duration, processors: Width? = none, memory: Size? = none }
 
-spec fn Options.allow(self, scene: Scene, memory: Memory) -> Bool {
+spec fn Options.allow(self, scene: Scene, budget: Int) -> Bool {
   (if @processors is some(count) { scene.processors.count <= count })
-    and (if @memory is some(bytes) { memory.budget <= bytes })
+    and (if @memory is some(bytes) { budget <= bytes })
 }
 
 pub spec fn Options.are_kept_by(self, findings: Findings) -> Bool {
-  every stage in findings.stages { @allow(stage.scene, stage.totals.memory) }
+  every stage in findings.stages { @allow(stage.scene, stage.totals.memory.budget) }
 }
 
 pub type Survey {
@@ -43,7 +44,7 @@ pub type Survey {
   pub readonly last_busy: MonotonicTime,
   pub readonly pause: Duration,  // how long to wait for the next sample
 }
-  claim every sample in @history.recorded { @options.allow(sample.scene, sample.memory) }
+  claim every sample in @history.recorded { @options.allow(sample.scene, sample.memory.budget) }
 
 // For each part of the time that it spends sampling, the watcher rests for this many, so that it
 // doesn't cause the queueing that it measures.
@@ -287,14 +288,14 @@ fn Survey.measure_memory(
   processes: [Relative],
   tree: Tree,
   memberships: [Text],
-) -> Memory? {
+) -> Measurement? {
   require tree.size == processes.size + 1
   claim if succeeds and result is some(memory) {
     last with_footprints(_, seen, _) returned some(members)
       and seen == tree
-      and last layers.holdings_of(measured) returned holdings
+      and last Measurement.of(measured, _) returned found
       and measured == members
-      and (memory.fixed, memory.per_worker) == (holdings.fixed, holdings.per_worker)
+      and memory == found
   }
 
   work_began = own_cpu_time()
@@ -303,14 +304,12 @@ fn Survey.measure_memory(
   available = procfs.parse_available_memory(io.read("/proc/meminfo"))
     else fail error.other("/proc/meminfo has no MemAvailable")
   room = cgroups.memory_room(@shared_groups(:memory, memberships))
+  memory = found.map(members => {
+    Measurement.of(members, budget_of(members, available, room, @options.memory))
+  })
+
   @next_memory_check = Clock.monotonic() + (own_cpu_time() - work_began) * rest_ratio
-  members = try found
-  holdings = layers.holdings_of(members)
-  Memory {
-    budget: budget_of(members, available, room, @options.memory),
-    fixed: holdings.fixed,
-    per_worker: holdings.per_worker,
-  }
+  memory
 }
 
 // Returns none if the busy workers have all exited.

@@ -39,7 +39,8 @@ test "the layers, the queueing and the memory of a nested job" {
   expect stage.scene.shape.widths() == division.Widths { processes: [4], threads: 4 }
   expect stage.scene.asleep == 5
   expect stage.scene.processors == Processors { count: 4, limit: :affinity }
-  expect stage.totals.memory == Memory { budget: 1050 << 20, fixed: 10 << 20, per_worker: 10 << 20 }
+  expect stage.memory()
+    == division.Memory { budget: 1050 << 20, fixed: 10 << 20, per_worker: 10 << 20 }
 }
 
 // Replaces the workers, whose pids are from 200 to 299, and watches them for two seconds.
@@ -75,7 +76,7 @@ test "the memory of a pool that's starting up isn't charged to the one before it
   watch_pool(edit survey, large, 2, 1)
   watch_pool(edit survey, large, 2, 6, age: 2s)
   expect survey.findings().stages.map(stage => {
-    (stage.scene.shape.competitors, stage.totals.lasted, stage.totals.memory.per_worker >> 20)
+    (stage.scene.shape.competitors, stage.totals.lasted, stage.memory().per_worker >> 20)
   }) == [(6, 2s, 1), (12, 4s, 300)]
 }
 
@@ -179,7 +180,7 @@ test "a worker that grows is measured again, and its peak is kept" {
   var survey = begin_with([worker_at(100)])
   for (mebibytes, peak) in [(10, 10), (300, 300), (20, 300)] {
     put_task(FakeTask { ..worker_at(100), mebibytes })
-    expect survey.next_stages()[0].totals.memory.per_worker == peak << 20
+    expect survey.next_stages()[0].memory().per_worker == peak << 20
   }
 }
 
@@ -188,8 +189,7 @@ test "a new program's memory is measured even when no check is due" {
   _ = survey.next_stages()
   survey.next_memory_check += 1h
   put_task(FakeTask { ..worker_at(100), name: "solve", mebibytes: 300 })
-  expect survey.next_stages()
-      .map(stage => (stage.totals.began, stage.totals.memory.per_worker >> 20))
+  expect survey.next_stages().map(stage => (stage.totals.began, stage.memory().per_worker >> 20))
     == [(0s, 10), (100ms, 300)]
 }
 
@@ -204,10 +204,10 @@ test "a stage waits for a measurement that finds one of its workers still there"
   put_exiting(110)
   expect survey.next_stages().is_empty()
   put_task(worker_at(110))
-  expect survey.next_stages()[0].totals.memory.per_worker == 10 << 20
+  expect survey.next_stages()[0].memory().per_worker == 10 << 20
   put_exiting(110)
-  totals = survey.next_stages()[0].totals
-  expect totals.lasted == 200ms and totals.memory.per_worker == 10 << 20
+  stage = survey.next_stages()[0]
+  expect stage.totals.lasted == 200ms and stage.memory().per_worker == 10 << 20
 }
 
 test "the job's times are those of all its threads, and a stage's only of its competitors" {

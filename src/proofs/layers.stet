@@ -1,5 +1,4 @@
-// Why a shape's widths cover all that was competing, and its holdings all that was held, however
-// uneven the tree is.
+// Why a shape's widths cover all that was competing, however uneven the tree is.
 part of layers
 
 // How many of a member's children, from position `from` on, are busy or have something busy below.
@@ -99,29 +98,4 @@ proof fn at_most_the_widest(members: [Member], threads: Int) {
     <= members.count(member => member.competing > 0) * threads
 
   if members.size > 0 { at_most_the_widest(members[..members.size - 1], threads) }
-}
-
-// What a waiting worker holds is passed down as a debt, which each busy process below it can pay.
-proof fn holdings_cover(tree: Tree, per_worker: Int) {
-  require every at in 0..tree.size { held_by_workers(tree, at) <= per_worker }
-  claim range_list(0, tree.size).sum(at => needed(tree, at))
-    <= range_list(0, tree.size).sum(at => kept(tree, at))
-      + tree.count(member => member.competing > 0) * per_worker
-
-  loads = range_list(0, tree.size)
-    .map(at => needed(tree, at) - kept(tree, at) - busy(tree, at) * per_worker)
-  shares = range_list(0, tree.size).map(at => -held_by_workers(tree, at))
-  prove every at in 0..tree.size {
-    loads[at] + branches(tree, at) * shares[at]
-      <= if fan_out(tree, at) > 0 { freed(tree, at) - held_by_workers(tree, at) } else { 0 }
-  }
-
-  top_pays_for_all(tree, loads, shares, tree.size)
-  prove loads.sum() <= 0
-  prove every end in 0..=tree.size {
-    loads[..end].sum()
-      == range_list(0, end).sum(at => needed(tree, at))
-        - range_list(0, end).sum(at => kept(tree, at))
-        - tree[..end].count(member => member.competing > 0) * per_worker
-  }
 }

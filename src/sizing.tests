@@ -1,0 +1,130 @@
+import ./holdings { Measurement }
+import ./layers { Member, Tree }
+import ./procfs { Footprint }
+
+// Each process is its parent's position, its name, its competing threads and what it has to itself.
+// They start at 1.
+fn tree_of(processes: [(Size, Str, Size, Size)]) -> Tree {
+  var members: List<Member> = [Member { parent: 0, name: "the job" }]
+  for (parent, name, competing, own) in processes {
+    members.push(Member { parent, name, competing, footprint: Footprint { own } })
+  }
+
+  members
+}
+
+// Returns what's outside, and then each layer's size, for a stage that's shown by its first sample.
+fn sizes(samples: [Tree]) -> List<Size> {
+  first = Measurement.of(samples[0], 0)
+  var holdings = Holdings.of(first), habits = Habits.of(first)
+  for tree in samples[1..] {
+    holdings.add(Holdings.of(Measurement.of(tree, 0)))
+    habits.add(Habits.of(Measurement.of(tree, 0)))
+  }
+
+  memory = memory_of(holdings, habits, layers.shape_of(samples[0]) else panic("it's busy"))
+  [memory.fixed][..] + memory.per_launcher[..] + [memory.per_worker][..]
+}
+
+test "shared memory and launchers are fixed, and the largest worker stands for each" {
+  var members = copy tree_of([
+    (0, "R", 0, 0),
+    (1, "R", 4, 0),
+    (1, "R", 0, 0),
+    (1, "tee", 0, 1),
+    (1, "R", 4, 9),
+  ])[..]
+  members[1].footprint = Footprint { own: 1000, shared: 10 }
+  members[2].footprint = Footprint { own: 200, shared: 10 }
+  members[3].footprint = Footprint { own: 200, shared: 10, swapped: 50 }
+  expect sizes([members]) == [1031, 250]
+}
+
+test "a worker that's waiting for a program of its own needs the memory of both" {
+  tree = tree_of([
+    (0, "xargs", 0, 0),
+    (1, "R", 1, 100),
+    (1, "R", 0, 100),
+    (3, "solver", 4, 100),
+    (1, "R", 0, 100),
+    (5, "solver", 4, 100),
+  ])
+  expect sizes([tree]) == [0, 200]
+}
+
+test "with no layer to narrow, idle workers are needed too" {
+  expect sizes([tree_of([(0, "R", 0, 1), (1, "R", 8, 100), (1, "R", 0, 100)])]) == [101, 100]
+}
+
+test "a launcher that computes stays, however narrow its layer" {
+  expect sizes([tree_of([(0, "R", 4, 900), (1, "R", 4, 50), (1, "R", 4, 50)])]) == [900, 50]
+}
+
+// xargs runs two scripts, and each has one child.
+fn two_scripts(first: (Str, Size, Size), second: (Str, Size, Size)) -> Tree {
+  tree_of([
+    (0, "xargs", 0, 1),
+    (1, "script", 0, first.1),
+    (1, "script", 0, second.1),
+    (2, first.0, 4, first.2),
+    (3, second.0, 4, second.2),
+  ])
+}
+
+test "one member's script isn't added to another's solver" {
+  expect sizes([two_scripts(("solver", 100, 10), ("solver", 10, 100))]) == [1, 110]
+}
+
+test "programs that a script runs in turn aren't added together" {
+  expect sizes([two_scripts(("clean", 10, 300), ("solver", 10, 200))]) == [1, 310]
+}
+
+test "a script that waits for something else is still a member" {
+  busy = two_scripts(("solver", 100, 50), ("solver", 100, 50))
+  var waiting = copy two_scripts(("solver", 100, 50), ("curl", 100, 5))[..]
+  waiting[5].competing = 0
+  expect sizes([busy, waiting, waiting]) == [1, 150]
+}
+
+test "the last worker's peak counts for each, though it's no longer in a layer" {
+  last = tree_of([(0, "xargs", 0, 1), (1, each("script", "other"), 0, 100), (2, "solver", 4, 400)])
+  expect sizes([two_scripts(("solver", 100, 50), ("solver", 100, 50)), last]) == [1, 500]
+}
+
+test "the same pool under another script has members too" {
+  first = tree_of([(0, "a.sh", 0, 1), (1, "xargs", 0, 1), (2, "fare", 4, 50), (2, "fare", 4, 50)])
+  later = tree_of([(0, "b.sh", 0, 3), (1, "xargs", 0, 1), (2, "fare", 4, 70), (2, "fare", 4, 70)])
+  expect sizes([first, later]) == [4, 70]
+}
+
+test "a helper elsewhere isn't a member for having a member's program and depth" {
+  tree = tree_of([
+    (0, "xargs", 0, 0),
+    (1, "R", 4, 50),
+    (1, "R", 4, 50),
+    (0, "timeout", 0, 0),
+    (4, "R", 0, 300),
+  ])
+  expect sizes([tree]) == [300, 50]
+}
+
+test "a pool that's wrapped in another script is in the same layers" {
+  tree = tree_of([
+    (0, "make", 0, 1),
+    (1, "xargs", 0, 10),
+    (2, "fare", 4, 100),
+    (2, "fare", 4, 100),
+    (1, "timeout", 0, 5),
+    (5, "xargs", 0, 10),
+    (6, "fare", 4, 100),
+    (6, "fare", 4, 120),
+  ])
+  expect sizes([tree]) == [1, 15, 120]
+}
+
+test "a launcher's data counts once, whether or not its workers still share it" {
+  copied = tree_of([(0, "R", 0, 300), (1, "R", 4, 300), (1, "R", 4, 300)])
+  var sharing = copy copied[..]
+  for edit member in sharing[1..] { member.footprint = Footprint { own: 1, shared: 99 } }
+  expect sizes([sharing, copied]) == [300, 300]
+}
