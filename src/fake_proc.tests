@@ -11,25 +11,30 @@ pub data FakeTask {
   cpus: Text = "0-3",
   cgroup: Text = "/",
   mebibytes: Int = 10,
+  inherited: Int = 0,       // its part of the MiB that a fork has left shared
+  is_forked: Bool = false,  // and hasn't started another program
+  ticks: Int = 1,           // of processor time
   resident_pages: Int = 256,
   threads: List<FakeThread> = [FakeThread {}],
 }
 
 pub fn stat_line(task: FakeTask, thread: FakeThread) -> Text {
-  "{task.pid} ({task.name}) {thread.state} {task.parent} 1 1 0 -1 0 0 0 0 0 0 0 0 0 20 0"
+  "{task.pid} ({task.name}) {thread.state} {task.parent} 1 1 0 -1 {if task.is_forked { 64 } else { 0 }}"
+    + " 0 0 0 0 {task.ticks} 0 0 0 20 0"
     + " {task.threads.size} 0 {task.started} 0 {task.resident_pages} 0\n"
 }
 
 // Returns the path and the contents of each of a process's files.
 pub fn files_of(task: FakeTask) -> List<(Text, Text)> {
   folder = "/proc/{task.pid}"
+  pss = (task.mebibytes + task.inherited) << 10
   var files: List<(Text, Text)> = [
     ("{folder}/stat", stat_line(task, task.threads[0])),
     ("{folder}/maps", "7f00-7f01 r-xp 0 fe:00 12 /usr/lib/libopenblas.so.0\n"),
     ("{folder}/cgroup", "0::{task.cgroup}\n"),
     (
       "{folder}/smaps_rollup",
-      "Pss: {task.mebibytes << 10} kB\nPrivate_Dirty: {task.mebibytes << 10} kB\nSwapPss: 0 kB\n",
+      "Pss: {pss} kB\nPss_Anon: {pss} kB\nPrivate_Dirty: {task.mebibytes << 10} kB\nSwapPss: 0 kB\n",
     ),
   ]
 

@@ -15,7 +15,15 @@ with Fs, Disk, FileInfo, FileControl = FakeDisk.new(),
   Machine = FakeMachine.new()
 
 // A process and all that it has started. It sleeps unless it has busy threads.
-data Run { name: Text, mebibytes: Int, threads: Int = 0, children: List<Run> = [] }
+data Run {
+  name: Text,
+  mebibytes: Int,
+  threads: Int = 0,
+  children: List<Run> = [],
+  inherited: Int = 0,
+  is_forked: Bool = false,
+  ticks: Int = 1,
+}
 
 fn fare(mebibytes: Int, threads: Int, helpers: List<Run> = []) -> Run {
   Run { name: "fare", mebibytes, threads, children: helpers }
@@ -42,7 +50,17 @@ fn put_run(run: Run, parent: Int, edit last_pid: Int, time: Duration) {
     [FakeThread {}]
   }
 
-  task = FakeTask { pid, parent, name: run.name, mebibytes: run.mebibytes, threads }
+  task = FakeTask {
+    pid,
+    parent,
+    name: run.name,
+    mebibytes: run.mebibytes,
+    inherited: run.inherited,
+    is_forked: run.is_forked,
+    ticks: run.ticks,
+    threads,
+  }
+
   put(fake_proc.files_of(task))
   for child in run.children { put_run(child, pid, edit last_pid, time) }
 }
@@ -114,6 +132,45 @@ test "a sleeping helper goes away with the solver that started it" {
 test "a script that runs all of the solvers counts once" {
   job = [(hold(307, times(4, fare(50, 4))), 3s), (hold(307, [fare(50, 4)]), 100ms)]
   expect answer(job, 440) == "4 x 4 as 2 x 2. That needs about 407, at 50 for each worker."
+}
+
+// A child that has yet to start its own program.
+const just_forked = Run { name: "hold", mebibytes: 0, threads: 1, is_forked: true, ticks: 0 }
+
+test "a script that's caught starting a solver doesn't count twice" {
+  starting = each(
+    // After vfork, both show the same memory as their own.
+    hold(200, [Run { ..just_forked, mebibytes: 200 }]),
+    // After fork, they share it for a moment.
+    Run { ..hold(0, [Run { ..just_forked, inherited: 100 }]), inherited: 100 },
+    // The fork came after the processes were listed.
+    Run { ..loading(0), inherited: 100 },
+  )
+  expect answer(four_tasks(starting, hold(200, [fare(50, 4)])), 560)
+    == "4 x 4 as 2 x 2. That needs about 500, at 250 for each worker."
+}
+
+// Each of four scripts loads 100 MiB, and shares it with four workers that it forks.
+test "data that a script loads and then shares counts once, however narrow the layers" {
+  worker = Run { name: "hold", mebibytes: 5, threads: 2, inherited: 20, is_forked: true }
+  running = Run { ..hold(0, times(4, worker)), inherited: 20 }
+  starting =
+    each(loading(100), Run { ..hold(0, [Run { ..just_forked, inherited: 50 }]), inherited: 50 })
+  started = each(1..4)
+  job = [
+    (xargs(times(started, running) + times(4 - started, starting)), 100ms),
+    (xargs(times(4, running)), 3s),
+  ]
+  expect answer(job, 450) == "4 x 4 x 2 as 4 x 1 x 1. That needs about 420, at 5 for each worker."
+}
+
+test "a script that takes more to load than it shares is charged the difference" {
+  worker = Run { name: "hold", mebibytes: 5, threads: 2, inherited: 20, is_forked: true }
+  running = Run { ..hold(0, times(4, worker)), inherited: 20 }
+  job = [(xargs(times(3, running) + [loading(160)]), 100ms), (xargs(times(4, running)), 3s)]
+  expect answer(job, 560)
+    == "4 x 4 x 2 as 2 x 2 x 1. That needs about 540,"
+      + " at 60 for each launcher and 5 for each worker."
 }
 
 fn Run.total(self) -> Int { @mebibytes + @children.sum(child => child.total()) }
