@@ -6,11 +6,15 @@ pub data Stat {
   name: Text,
   is_runnable: Bool,  // It's on a processor, or queueing for one.
   has_exited: Bool,
+  is_forked: Bool,    // It's a copy of its parent, and hasn't started another program.
+  is_starting: Bool,  // It's forked, isn't asleep, and has run for under a hundredth of a second.
   parent: Size,
   thread_count: Size,
   started: Size,  // With the pid, this names one process even after the pid is reused.
   resident_pages: Size,
 }
+
+const forked_flag = 0x40  // Linux's PF_FORKNOEXEC
 
 pub fn parse_stat(text: [u8]) -> Stat? {
   // A program can put anything in its name, including spaces and parentheses.
@@ -18,10 +22,14 @@ pub fn parse_stat(text: [u8]) -> Stat? {
   (_, some(name)) = head.cut('(') else return none
   fields = tail.words().list()
   if fields.size < 22 { return none }
+  is_forked = (try parse_size(fields[6]) & forked_flag) != 0
+  has_run = try parse_size(fields[11]) > 0 or try parse_size(fields[12]) > 0
   Stat {
     name: name.utf8_lossy(),
     is_runnable: fields[0] == "R".bytes,
     has_exited: fields[0] == "Z".bytes or fields[0] == "X".bytes,
+    is_forked,
+    is_starting: is_forked and not has_run and (fields[0] == "R".bytes or fields[0] == "D".bytes),
     parent: try parse_size(fields[1]),
     thread_count: try parse_size(fields[17]),
     started: try parse_size(fields[19]),
@@ -69,10 +77,11 @@ pub fn parse_status(text: [u8]) -> Status? {
 
 // A process's memory, in bytes. It leaves out cached files, which the system can drop.
 pub data Footprint {
-  own: Size = 0,     // in RAM, and shared with no other process
+  own: Size = 0,  // in RAM, and shared with no other process
   shared: Size = 0,  // its part of what's in RAM and shared, such as a parent's data after a fork
+  inherited: Size = 0,  // how much of `shared` only a fork could have shared
   swapped: Size = 0,
-}
+} where inherited <= shared
 
 pub fn parse_smaps_rollup(text: [u8]) -> Footprint? {
   // Linux only gives Pss_File from 5.3 on. Before that, cached files count too.
@@ -80,7 +89,8 @@ pub fn parse_smaps_rollup(text: [u8]) -> Footprint? {
 
   // Private_Dirty includes mapped files that were written to.
   own = min(try kilobytes(text, "Private_Dirty:"), resident)
-  Footprint { own, shared: resident - own, swapped: try kilobytes(text, "SwapPss:") }
+  inherited = (kilobytes(text, "Pss_Anon:") else 0).clamp(own, resident) - own
+  Footprint { own, shared: resident - own, inherited, swapped: try kilobytes(text, "SwapPss:") }
 }
 
 pub fn parse_available_memory(meminfo: [u8]) -> Size? { kilobytes(meminfo, "MemAvailable:") }

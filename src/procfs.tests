@@ -5,6 +5,8 @@ test "a stat line" {
     name: "cat",
     is_runnable: true,
     has_exited: false,
+    is_forked: false,
+    is_starting: false,
     parent: 2073,
     thread_count: 3,
     started: 5844,
@@ -14,6 +16,14 @@ test "a stat line" {
   expect parse_stat("2077 (cat) Z {stat_tail}")?.has_exited == true
   expect parse_stat("2077 (cat) D {stat_tail}")?.is_runnable == false
   expect parse_stat("2077 (cat) R 1 2") is none
+}
+
+test "a forked process is starting until it sleeps or has run for a tick" {
+  forked = stat_tail.replace("4194304", "4194368")
+  expect parse_stat("7 (R) {each("R", "D")} {forked}")?.is_starting == true
+  expect parse_stat("7 (R) S {forked}") is some(Stat { is_forked: true, is_starting: false, .. })
+  ran = forked.replace("100 0 0 0 0 0", "100 0 0 0 {each("1 0", "0 1")}")
+  expect parse_stat("7 (R) R {ran}") is some(Stat { is_forked: true, is_starting: false, .. })
 }
 
 test "a name can't pose as the state" {
@@ -40,6 +50,7 @@ test "a footprint leaves out cached files" {
     == Footprint { own: 300 << 10, shared: 100 << 10, swapped: 7168 }
   expect parse_smaps_rollup(rollup.replace("Pss_File", "Other"))?.shared == 200 << 10
   expect parse_smaps_rollup(rollup.replace("300", "450"))?.own == 400 << 10
+  expect parse_smaps_rollup(rollup + "Pss_Anon: 360 kB\n")?.inherited == 60 << 10
 }
 
 test "available memory" {

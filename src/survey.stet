@@ -7,6 +7,7 @@ import ./activity { Reading, Tally, Tracker }
 import ./cgroups { Controller, Mounts }
 import ./division { Width }
 import ./family { Family, Relative }
+import ./forks
 import ./history { History }
 import ./holdings { Measurement }
 import ./inspect
@@ -293,8 +294,10 @@ fn Survey.measure_memory(
   claim if succeeds and result is some(memory) {
     last with_footprints(_, seen, _) returned some(members)
       and seen == tree
+      and last forks.settle(read, _) returned settled
+      and read == members
       and last Measurement.of(measured, _) returned found
-      and measured == members
+      and measured == settled
       and memory == found
   }
 
@@ -305,7 +308,8 @@ fn Survey.measure_memory(
     else fail error.other("/proc/meminfo has no MemAvailable")
   room = cgroups.memory_room(@shared_groups(:memory, memberships))
   memory = found.map(members => {
-    Measurement.of(members, budget_of(members, available, room, @options.memory))
+    settled = forks.settle(members, processes)
+    Measurement.of(settled, budget_of(settled, available, room, @options.memory))
   })
 
   @next_memory_check = Clock.monotonic() + (own_cpu_time() - work_began) * rest_ratio

@@ -41,3 +41,6 @@ check 600M "$tasks $hold 200 4 ./fare 3 2 0 0 20" '4 x 4 x 2' '2 x 2 x 1' 500 20
 check 350M "$tasks $hold 200 4 ./fare 3 2 0 0 20" '4 x 4 x 2' '1 x 4 x 1' 290 207 20
 check 400M "$tasks sh -c '$hold 100 1 sleep 3 & exec ./fare 3 4 0 0 50'" '4 x 4' '2 x 2' 320 157
 check 440M "$hold 300 4 ./fare 3 4 0 0 50" '4 x 4' '2 x 2' 410 50
+
+# A script shares its memory with each solver for a moment, as it starts it.
+check 600M "$tasks env FORK=1 $hold 200 4 ./fare 3 2 0 0 20" '4 x 4 x 2' '2 x 2 x 1' 500 207 20

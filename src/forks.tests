@@ -1,0 +1,49 @@
+import ./layers { Member }
+import ./procfs { Stat }
+
+type Kind = program | forked | starting
+
+// Each process is its parent's position, from 1, its kind and its footprint.
+fn settled(processes: [(Size, Kind, Footprint)]) -> List<Footprint> {
+  var members: List<Member> = [Member { parent: 0, name: "the job" }], relatives = List<Relative>()
+  for (parent, kind, footprint) in processes {
+    stat = Stat {
+      name: "R",
+      is_runnable: true,
+      has_exited: false,
+      is_forked: kind is not :program,
+      is_starting: kind is :starting,
+      parent,
+      thread_count: 1,
+      started: 1,
+      resident_pages: 1,
+    }
+
+    relatives.push(Relative { pid: members.size, parent, stat })
+    members.push(Member { parent, name: "R", footprint })
+  }
+
+  settle(members, relatives)[1..].map(member => member.footprint)
+}
+
+const sharing = Footprint { own: 1, shared: 50, inherited: 50 }
+
+test "what a script shares with a child that's starting is the script's own" {
+  expect settled([(0, :program, sharing), (1, :starting, sharing)])
+    == [Footprint { own: 101 }, Footprint {}]
+}
+
+test "pages stay shared while a forked worker has them" {
+  expect settled([(0, :program, sharing), (1, :forked, sharing), (each(1, 2), :starting, sharing)])
+    == [sharing, sharing, Footprint { ..sharing, own: 0 }]
+}
+
+test "a forked worker that has exited shares nothing" {
+  expect settled([(0, :program, sharing), (1, :forked, Footprint {})])
+    == [Footprint { own: 51 }, Footprint {}]
+}
+
+test "memory that programs share on purpose stays shared" {
+  mapped = Footprint { own: 1, shared: 50 }
+  expect settled([(0, :program, mapped), (0, :program, mapped)]) == [mapped, mapped]
+}
