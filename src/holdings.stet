@@ -16,7 +16,7 @@ pub data Branch { outline: Outline, held: Size, parts: List<Size> }
 
 // `budget` is the bytes that the job may hold. There's a branch for each member of the tree. The
 // first is the whole job's, and has the shared pages too.
-pub data Measurement { budget: Size, branches: List<Branch>, busy: List<Lineage> }
+pub data Measurement { budget: Size, branches: List<Branch>, shared: Size, busy: List<Lineage> }
 
 pub fn Measurement.of(tree: Tree, budget: Size) -> Measurement {
   lineages = layers.lineages_of(tree)
@@ -38,7 +38,8 @@ pub fn Measurement.of(tree: Tree, budget: Size) -> Measurement {
     }
   })
 
-  Measurement { budget, branches, busy: layers.places_of(tree).map(place => place.lineage) }
+  shared = tree.sum(member => member.footprint.shared)
+  Measurement { budget, branches, shared, busy: layers.places_of(tree).map(place => place.lineage) }
 }
 
 fn held_from_each(tree: Tree) -> List<Size> {
@@ -54,9 +55,13 @@ pub data Part { held: Size, without_siblings: Int }
 
 // The largest figures of the branches that have one outline. Those with other outlines are kept
 // apart, so that programs that a script runs in turn aren't added together.
-pub data Peak { held: Size, parts: List<Part> }
+pub data Peak {
+  held: Size,
+  parts: List<Part>,
+  with_shared: Size,  // all such branches at once, and the pages that the job shared at that time
+}
 
-fn Peak.of(branch: Branch) -> Peak {
+fn Peak.of(branch: Branch, with_shared: Size) -> Peak {
   below = branch.outline.below
   var by_parent = Map<u64, Int>()
   for i, lineage in below {
@@ -67,7 +72,7 @@ fn Peak.of(branch: Branch) -> Peak {
     Part { held: branch.parts[i], without_siblings: branch.held - by_parent[below[i].parent] }
   })
 
-  Peak { held: branch.held, parts }
+  Peak { held: branch.held, parts, with_shared }
 }
 
 // Workers that peaked at different times this run may peak together in the next.
@@ -79,20 +84,33 @@ fn Peak.raised_to(self, other: Peak) -> Peak {
     without_siblings: max(@parts[i].without_siblings, other.parts[i].without_siblings),
   })
 
-  Peak { held: max(@held, other.held), parts }
+  Peak { held: max(@held, other.held), parts, with_shared: max(@with_shared, other.with_shared) }
 }
 
 // The smallest budget and the largest holdings of some measurements.
-pub type Holdings { pub readonly budget: Size, pub readonly peaks: Map<Outline, Peak> }
+pub type Holdings {
+  pub readonly budget: Size,
+  pub readonly shared: Size,
+  pub readonly peaks: Map<Outline, Peak>,
+}
 
 pub fn Holdings.of(measured: Measurement) -> Holdings {
-  var holdings = Holdings { budget: measured.budget, peaks: Map() }
-  for branch in measured.branches { holdings.raise(branch.outline, Peak.of(branch)) }
+  var with_shared = Map<Outline, Size>()
+  for branch in measured.branches {
+    with_shared.get_or_insert(branch.outline, measured.shared) += branch.held
+  }
+
+  var holdings = Holdings { budget: measured.budget, shared: measured.shared, peaks: Map() }
+  for branch in measured.branches {
+    holdings.raise(branch.outline, Peak.of(branch, with_shared[branch.outline]))
+  }
+
   holdings
 }
 
 pub fn Holdings.add(edit self, other: Holdings) {
   @budget = min(@budget, other.budget)
+  @shared = max(@shared, other.shared)
   for outline, peak in other.peaks { @raise(outline, peak) }
 }
 

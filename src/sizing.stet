@@ -6,12 +6,12 @@ import ./layers { Lineage, Shape }
 pub fn memory_of(holdings: Holdings, habits: Habits, shape: Shape) -> Memory {
   levels = member_levels(habits, shape)
   innermost = max(shape.layers.size, 1)
-  sizes = List.filled_by(innermost + 1, level => largest_at(level, holdings, levels))
+  sizes = List.filled_by(innermost + 1, level => largest_at(level, holdings, levels, shape))
   per_worker = sizes[innermost]
 
   // With no layer to narrow, all that was seen would still run.
   fixed = if shape.layers.is_empty() {
-    largest_at(0, holdings, Map.of_pairs([(layers.whole_job, 0)])) - per_worker
+    largest_at(0, holdings, Map.of_pairs([(layers.whole_job, 0)]), shape) - per_worker
   } else {
     sizes[0]
   }
@@ -51,12 +51,24 @@ fn member_levels(habits: Habits, shape: Shape) -> Levels {
 }
 
 // The size of the largest member at a level, apart from the layers below it.
-fn largest_at(level: Size, holdings: Holdings, levels: Levels) -> Size {
+fn largest_at(level: Size, holdings: Holdings, levels: Levels, shape: Shape) -> Size {
+  busy = Set.of(shape.places.map(place => place.lineage))
+  waiting = Set.of(shape.places.map(place => place.lineage.parent))
   var largest: Size = 0
   for outline, peak in holdings.peaks {
     if levels.get(outline.top) != level { continue }
     is_inner = outline.below.map(lineage => levels.get(lineage) == level + 1)
-    largest = max(largest, size_without(is_inner, outline, peak))
+    var size = size_without(is_inner, outline, peak)
+
+    // A script that has yet to start its workers may be loading data that they'll share. Shared
+    // pages are counted outside the layers, so it's only charged for what those don't cover.
+    if level > 0
+        and waiting.has(outline.top.id)
+        and not outline.below.any(below => busy.has(below)) {
+      size = min(size, peak.with_shared - holdings.shared)
+    }
+
+    largest = max(largest, size)
   }
 
   largest
