@@ -25,10 +25,11 @@ pub fn Widths.workers(self) -> Width {
   workers
 }
 
-// What the members of the first layers hold in all, given the size of each.
+// For each layer, the members that would run in all, times the size of one.
 pub spec fn held_by(sizes: [Int], widths: [Int]) -> Int {
-  last = sizes.last() else return 0
-  held_by(sizes[..sizes.size - 1], widths) + product(widths.first_items(sizes.size)) * last
+  if widths.size == 0 { return 0 }
+  last = widths.size - 1
+  held_by(sizes, widths[..last]) + product(widths) * (sizes.get(last) else 0)
 }
 
 pub spec fn Memory.need(self, widths: [Int]) -> Int {
@@ -37,16 +38,18 @@ pub spec fn Memory.need(self, widths: [Int]) -> Int {
 
 // The bytes that the job would hold with these widths.
 pub fn Memory.needed_by(self, widths: Widths) -> Int {
-  require @per_launcher.size <= widths.processes.size
   claim result == @need(widths.processes)
 
-  var needed = @fixed + widths.workers() * @per_worker, launchers = 1
-  for layer, size in @per_launcher {
-    launchers *= widths.processes[layer]
-    needed += launchers * size
+  var needed = @fixed, members = 1
+  for layer, width in widths.processes {
+    invariant members == product(widths.processes[..layer])
+    invariant needed == @fixed + held_by(@per_launcher, widths.processes[..layer])
+
+    members *= width
+    if @per_launcher.get(layer) is some(size) { needed += members * size }
   }
 
-  needed
+  needed + members * @per_worker
 }
 
 // The bytes that the job would hold with one member in each layer.
@@ -83,8 +86,22 @@ pub fn divide(observed: Widths, processors: Width, memory: Memory) -> Widths? {
 
   var processes = List<Width>()
   for layer in 0..observed.processes.size {
+    invariant processes.size == layer and room.members == product(processes)
+    invariant room.processors == processors and room.members <= processors
+    invariant room.each_needs + memory.per_launcher.first_items(layer).sum()
+      == memory.per_launcher.sum() + memory.per_worker
+    invariant memory.budget
+      == memory.fixed
+        + held_by(memory.per_launcher, processes)
+        + room.members * room.each_needs
+        + room.spare
+
     width = choose_width(observed, memory, layer, room)
+    spec above = processes
     processes.push(width)
+    prove held_by(memory.per_launcher, processes)
+      == held_by(memory.per_launcher, above)
+        + room.members * width * (memory.per_launcher.get(layer) else 0)
     room = room.below(memory, layer, width)
   }
 
@@ -107,8 +124,7 @@ fn Room.below(self, memory: Memory, layer: Size, width: Width) -> Room {
     processors: @processors,
     members: @members * width,
     spare: @spare - @members * (width - 1) * @each_needs,
-    each_needs: memory.per_launcher[min(layer + 1, memory.per_launcher.size)..].sum()
-      + memory.per_worker,
+    each_needs: @each_needs - (memory.per_launcher.get(layer) else 0),
   }
 }
 

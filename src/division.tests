@@ -70,3 +70,43 @@ test "it's within a quarter of the best division that a full search finds" (
   busy = proposed.processes[0] * proposed.threads
   expect busy <= best and busy * 4 >= best * 3
 }
+
+// Fills the layers from the outside, by trying each width against the whole count.
+fn filled(observed: Widths, processors: Int, memory: Memory, outer: List<Width>) -> Widths {
+  var found = widths(outer + List<Width>.filled(observed.processes.size - outer.size, 1), 1)
+  for layer in outer.size..observed.processes.size {
+    while found.processes[layer] < observed.processes[layer] {
+      var wider = found
+      wider.processes[layer] += 1
+      if wider.workers() > processors or memory.needed_by(wider) > memory.budget { break }
+      found = wider
+    }
+  }
+
+  Widths { ..found, threads: min(observed.threads, processors / found.workers()) }
+}
+
+type Small = Int where 1 <= it <= 5
+
+test "each layer is the widest that fits and keeps three quarters of the processors busy" (
+  seen: (Small, Small, Small, Small),
+  sizes: (Few, Few, Few),
+  processors: Few,
+  spare: u8,
+) {
+  observed = widths([seen.0, seen.1, seen.2], seen.3)
+  budget = 7 + sizes.0 + sizes.1 + sizes.2 + spare
+  memory = Memory { budget, fixed: 7, per_launcher: [sizes.0, sizes.1], per_worker: sizes.2 }
+  var chosen = List<Width>()
+  for layer in 0..3 {
+    widest = filled(observed, processors, memory, chosen).processes[layer]
+    best = List<Width>.filled_by(widest, i => i + 1).max_by(width => {
+      found = filled(observed, processors, memory, chosen + [width])
+      (min(4 * found.workers() * found.threads, 3 * processors), width)
+    })
+
+    chosen.push(best else panic("one fits"))
+  }
+
+  expect divide(observed, processors, memory) == filled(observed, processors, memory, chosen)
+}

@@ -4,7 +4,7 @@
 // still loading looks like a worker, and the last one left isn't in a layer at all. So a
 // measurement isn't split into layers here. It's kept in a form that sizing.stet can split later,
 // and that doesn't grow as the same programs are run again.
-import ./layers { Lineage, Tree }
+import ./layers { Lineage, Member, Tree }
 
 // The programs in a branch of the job: its top process, and those below it that hold memory.
 pub data Outline { top: Lineage, below: List<Lineage> }
@@ -19,16 +19,24 @@ pub data Branch { outline: Outline, held: Size, parts: List<Size> }
 pub data Measurement { budget: Size, branches: List<Branch>, shared: Size, busy: List<Lineage> }
 
 pub fn Measurement.of(tree: Tree, budget: Size) -> Measurement {
-  lineages = layers.lineages_of(tree)
-  held = held_from_each(tree)
-  var parts = List.filled(tree.size, Map<Lineage, Size>())
-  for i in reverse 1..tree.size {
-    if held[i] == 0 { continue }
-    parent = tree[i].parent
-    for lineage, bytes in copy parts[i] { parts[parent].get_or_insert(lineage, 0) += bytes }
-    parts[parent].get_or_insert(lineages[i], 0) += held[i]
+  claim result.budget == budget and result.branches.size == tree.size
+  claim result.shared == tree.sum(member => member.footprint.shared)
+
+  // Nothing that a process held is lost or counted twice.
+  claim result.branches[0].held == tree.sum(member => private(member)) + result.shared
+  claim every at in 1..tree.size { result.branches[at].held == held_from(tree, at) }
+  claim every at, branch in result.branches {
+    lineages = layers.lineages_of(tree)
+    branch.outline.top == lineages[at] and every i, lineage in branch.outline.below {
+      branch.parts[i] == in_lineage(tree, lineages, lineage, at, at + 1)
+    }
   }
 
+  lineages = layers.lineages_of(tree)
+  shared = tree.sum(member => member.footprint.shared)
+  var held = held_from_each(tree)
+  held[0] += shared
+  parts = parts_of_each(tree, lineages, held)
   branches = List.filled_by(tree.size, i => {
     below = parts[i].keys().sorted_by(lineage => lineage.id)
     Branch {
@@ -38,15 +46,90 @@ pub fn Measurement.of(tree: Tree, budget: Size) -> Measurement {
     }
   })
 
-  shared = tree.sum(member => member.footprint.shared)
   Measurement { budget, branches, shared, busy: layers.places_of(tree).map(place => place.lineage) }
 }
 
 fn held_from_each(tree: Tree) -> List<Size> {
+  claim result.size == tree.size
+  claim result[0] == tree.sum(member => private(member))
+  claim every at, bytes in result { bytes == held_from(tree, at) }
+
   var held: List<Size> = tree.map(member => member.footprint.own + member.footprint.swapped)
-  held[0] += tree.sum(member => member.footprint.shared)
-  for i in reverse 1..tree.size { held[tree[i].parent] += held[i] }
+  for i in reverse 1..tree.size {
+    invariant held[..i].sum() == tree.sum(member => private(member))
+    invariant every at, bytes in held {
+      bytes == private(tree[at]) + in_children(tree, at, max(i, at + 1))
+    }
+
+    held[tree[i].parent] += held[i]
+  }
+
   held
+}
+
+// For each process, what each lineage below it holds.
+fn parts_of_each(tree: Tree, lineages: [Lineage], held: [Size]) -> List<Map<Lineage, Size>> {
+  require lineages.size == tree.size and held.size == tree.size
+  proved require every at in 1..tree.size { held[at] == held_from(tree, at) }
+  claim result.size == tree.size
+  claim every at, found in result {
+    every lineage, bytes in found { bytes == in_lineage(tree, lineages, lineage, at, at + 1) }
+  }
+
+  var parts = List.filled(tree.size, Map<Lineage, Size>())
+  for i in reverse 1..tree.size {
+    invariant every at, found in parts {
+      every lineage: Lineage {
+        (found.get(lineage) else 0) == in_lineage(tree, lineages, lineage, at, max(i, at + 1))
+      }
+    }
+
+    var own = copy parts[i]
+    if held[i] > 0 { own.get_or_insert(lineages[i], 0) += held[i] }
+    add_to(edit parts[tree[i].parent], own)
+  }
+
+  parts
+}
+
+fn add_to(edit totals: Map<Lineage, Size>, more: Map<Lineage, Size>) {
+  claim every lineage: Lineage {
+    (totals.get(lineage) else 0) == ((old totals).get(lineage) else 0) + (more.get(lineage) else 0)
+  }
+
+  for lineage, bytes in more { totals.get_or_insert(lineage, 0) += bytes }
+}
+
+// What the processes of one lineage and all below them hold, under the children from `from` on.
+spec fn in_lineage(tree: Tree, lineages: [Lineage], lineage: Lineage, at: Int, from: Int) -> Int {
+  decreases tree.size - from
+
+  if from < 1 or from >= tree.size { return 0 }
+  later = in_lineage(tree, lineages, lineage, at, from + 1)
+  if tree[from].parent != at { return later }
+  own = if lineages.get(from) == lineage { held_from(tree, from) } else { 0 }
+  later + own + in_lineage(tree, lineages, lineage, from, from + 1)
+}
+
+spec fn private(member: Member) -> Int { member.footprint.own + member.footprint.swapped }
+
+// What a process and all that's below it have to themselves.
+spec fn held_from(tree: Tree, at: Int) -> Int {
+  member = tree.get(at) else return 0
+  private(member) + in_children(tree, at, at + 1)
+}
+
+// The same for its children, from position `from` on.
+spec fn in_children(tree: Tree, at: Int, from: Int) -> Int {
+  decreases tree.size - from
+
+  if from < 1 or from >= tree.size { return 0 }
+  later = in_children(tree, at, from + 1)
+  if tree[from].parent == at {
+    later + private(tree[from]) + in_children(tree, from, from + 1)
+  } else {
+    later
+  }
 }
 
 // The most that a lineage's processes held, and the most that the rest of their branch did without
@@ -61,10 +144,34 @@ pub data Peak {
   with_shared: Size,  // all such branches at once, and the pages that the job shared at that time
 }
 
+pub spec fn Peak.covers(self, branch: Branch) -> Bool {
+  min(@held, @with_shared) >= branch.held
+    and @parts.size == branch.parts.size
+    and every i, part in @parts {
+      part.held >= branch.parts[i]
+        and part.without_siblings
+          >= branch.held - under(branch, branch.outline.below[i].parent, branch.parts.size)
+    }
+}
+
+// What those of a branch's first parts held whose parent has this id.
+pub spec fn under(branch: Branch, parent: u64, end: Int) -> Int {
+  decreases end
+
+  if end <= 0 or end > branch.parts.size { return 0 }
+  is_child = branch.outline.below[end - 1].parent == parent
+  under(branch, parent, end - 1) + if is_child { branch.parts[end - 1] } else { 0 }
+}
+
 fn Peak.of(branch: Branch, with_shared: Size) -> Peak {
+  require with_shared >= branch.held
+  claim result.covers(branch) and result.held == branch.held
+
   below = branch.outline.below
   var by_parent = Map<u64, Int>()
   for i, lineage in below {
+    invariant every parent: u64 { (by_parent.get(parent) else 0) == under(branch, parent, i) }
+
     by_parent.get_or_insert(lineage.parent, 0) += branch.parts[i]
   }
 
@@ -78,6 +185,10 @@ fn Peak.of(branch: Branch, with_shared: Size) -> Peak {
 // Workers that peaked at different times this run may peak together in the next.
 fn Peak.raised_to(self, other: Peak) -> Peak {
   require other.parts.size == @parts.size
+  claim result.held == max(@held, other.held)
+  claim every branch: Branch {
+    if @covers(branch) or other.covers(branch) { result.covers(branch) }
+  }
 
   parts = List.filled_by(@parts.size, i => Part {
     held: max(@parts[i].held, other.parts[i].held),
@@ -92,30 +203,71 @@ pub type Holdings {
   pub readonly budget: Size,
   pub readonly shared: Size,
   pub readonly peaks: Map<Outline, Peak>,
+  pub readonly branches: ProofOnly<List<Branch>>,  // of all the measurements
+}
+  claim are_peaks_of(@peaks, @branches)
+
+// No branch is understated, and each peak's total is one that was measured.
+spec fn are_peaks_of(peaks: Map<Outline, Peak>, branches: [Branch]) -> Bool {
+  (every branch in branches {
+    peaks.get(branch.outline) is some(peak) and peak.covers(branch)
+  })
+    and every outline, peak in peaks {
+      any branch in branches { branch.outline == outline and branch.held == peak.held }
+    }
 }
 
 pub fn Holdings.of(measured: Measurement) -> Holdings {
+  claim result.budget == measured.budget and result.branches == measured.branches
+
   var with_shared = Map<Outline, Size>()
   for branch in measured.branches {
     with_shared.get_or_insert(branch.outline, measured.shared) += branch.held
   }
 
-  var holdings = Holdings { budget: measured.budget, shared: measured.shared, peaks: Map() }
-  for branch in measured.branches {
-    holdings.raise(branch.outline, Peak.of(branch, with_shared[branch.outline]))
+  var peaks = Map<Outline, Peak>()
+  for i, branch in measured.branches {
+    invariant are_peaks_of(peaks, measured.branches[..i])
+
+    raise(edit peaks, branch.outline, Peak.of(branch, with_shared[branch.outline]))
   }
 
-  holdings
+  Holdings {
+    budget: measured.budget,
+    shared: measured.shared,
+    peaks,
+    branches: proof_only(measured.branches),
+  }
 }
 
 pub fn Holdings.add(edit self, other: Holdings) {
+  claim @budget == min(old @budget, other.budget) and @branches == old @branches + other.branches
+
   @budget = min(@budget, other.budget)
   @shared = max(@shared, other.shared)
-  for outline, peak in other.peaks { @raise(outline, peak) }
+  for outline, peak in other.peaks {
+    invariant every branch in old @branches {
+      @peaks.get(branch.outline) is some(own) and own.covers(branch)
+    }
+
+    invariant every branch in other.branches {
+      _rest.has(branch.outline) or (@peaks.get(branch.outline) is some(own) and own.covers(branch))
+    }
+
+    invariant every key, own in @peaks {
+      any branch in old @branches + other.branches {
+        branch.outline == key and branch.held == own.held
+      }
+    }
+
+    raise(edit @peaks, outline, peak)
+  }
+
+  @branches = proof_only(@branches + other.branches)
 }
 
-fn Holdings.raise(edit self, outline: Outline, peak: Peak) {
-  @peaks[outline] = if @peaks.get(outline) is some(own) { own.raised_to(peak) } else { peak }
+fn raise(edit peaks: Map<Outline, Peak>, outline: Outline, peak: Peak) {
+  peaks[outline] = if peaks.get(outline) is some(own) { own.raised_to(peak) } else { peak }
 }
 
 // For each lineage, how many more samples found it busy than idle. Each comes after its parent.

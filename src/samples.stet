@@ -46,12 +46,20 @@ pub type Totals {
   // The memory is never understated. Borrowed figures only count if there are no others.
   claim @memory_is_borrowed == @samples.all(sample => sample.memory_is_borrowed)
   claim every sample in @samples {
-    if sample.memory_is_borrowed == @memory_is_borrowed { @memory.budget <= sample.memory.budget }
+    if sample.memory_is_borrowed == @memory_is_borrowed {
+      @memory.budget <= sample.memory.budget
+        and every branch in sample.memory.branches { @memory.branches.has(branch) }
+    }
   }
 
   // Nor is it overstated, since each figure is from one of those samples.
   claim any sample in @samples {
     sample.memory_is_borrowed == @memory_is_borrowed and @memory.budget == sample.memory.budget
+  }
+  claim every branch in @memory.branches {
+    any sample in @samples {
+      sample.memory_is_borrowed == @memory_is_borrowed and sample.memory.branches.has(branch)
+    }
   }
 
 // A Duration stops at 2^60 microseconds, which is 36,000 years.

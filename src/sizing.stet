@@ -1,42 +1,29 @@
 // Splits what a stage held into what's outside every layer, and what a member of each layer needs.
 import ./division { Memory }
-import ./holdings { Habits, Holdings, Outline, Peak }
-import ./layers { Lineage, Shape }
+import ./holdings { Branch, Habits, Holdings, Outline, Peak, under }
+import ./layers { Lineage, Shape, whole_job }
 
-pub fn memory_of(holdings: Holdings, habits: Habits, shape: Shape) -> Memory {
-  levels = member_levels(habits, shape)
-  innermost = max(shape.layers.size, 1)
-  sizes = List.filled_by(innermost + 1, level => largest_at(level, holdings, levels, shape))
-  per_worker = sizes[innermost]
-
-  // With no layer to narrow, all that was seen would still run.
-  fixed = if shape.layers.is_empty() {
-    largest_at(0, holdings, Map.of_pairs([(layers.whole_job, 0)]), shape) - per_worker
-  } else {
-    sizes[0]
-  }
-
-  Memory { budget: holdings.budget, fixed, per_launcher: sizes[1..innermost], per_worker }
+// Which of a stage's processes are members of its layers.
+pub type Layout {
+  layer_count: Size,
+  // The lineages whose processes are members, whether or not they're busy. The outermost layer is
+  // at level 1, and the whole job is the one member of level 0.
+  levels: Map<Lineage, Int>,
+  busy: Set<Lineage>,  // in the stage's shape
+  waiting: Set<u64>,   // the ids of those that had something busy below them
 }
-
-// The lineages whose processes are members of a layer, whether or not they're busy. The outermost
-// layer is at level 1, and the whole job is the one member of level 0.
-type Levels = Map<Lineage, Size>
 
 // A lineage that's busy in the shape is a member if it's one there. Any other is one if it's as
 // deep as a layer's members and was mostly busy, which a helper that loads and then sleeps isn't.
-fn member_levels(habits: Habits, shape: Shape) -> Levels {
+pub fn Layout.of(shape: Shape, habits: Habits) -> Layout {
   busy = Set.of(shape.places.map(place => place.lineage))
-  members = Set.of(shape.places.filter(place => place.is_member).map(place => place.lineage))
-  depths = Set.of(
-    shape.places.filter(place => place.is_member).map(place => (place.level, place.lineage.depth))
-  )
-  var levels = Levels(), inside = Map<u64, Size>()
-  levels[layers.whole_job] = 0
-  inside[layers.whole_job.id] = 0
+  places = shape.places.filter(place => place.is_member)
+  members = Set.of(places.map(place => place.lineage))
+  depths = Set.of(places.map(place => (Int(place.level), place.lineage.depth)))
+  var levels = Map.of_pairs([(whole_job, 0)]), layers_through = Map.of_pairs([(whole_job.id, 0)])
   for lineage, busy_lead in habits.busy_lead {
-    if lineage == layers.whole_job { continue }
-    level = inside[lineage.parent] + 1
+    if lineage == whole_job { continue }
+    level = layers_through[lineage.parent] + 1
     is_member = if busy.has(lineage) {
       members.has(lineage) and level <= max(shape.layers.size, 1)
     } else {
@@ -44,43 +31,142 @@ fn member_levels(habits: Habits, shape: Shape) -> Levels {
     }
 
     if is_member { levels[lineage] = level }
-    inside[lineage.id] = if is_member { level } else { level - 1 }
+    layers_through[lineage.id] = if is_member { level } else { level - 1 }
   }
 
-  levels
+  waiting = Set.of(shape.places.map(place => place.lineage.parent))
+  Layout { layer_count: shape.layers.size, levels, busy, waiting }
+}
+
+pub fn Layout.memory(self, holdings: Holdings) -> Memory {
+  claim result.budget == holdings.budget
+  claim result.per_launcher.size == max(@layer_count - 1, 0)
+
+  // Any member that was measured may be one of those that stay.
+  claim if @layer_count > 0 {
+    every branch in holdings.branches { @has_room_for(branch, holdings, 0, result.fixed) }
+  }
+
+  claim every branch in holdings.branches {
+    every i, size in result.per_launcher { @has_room_for(branch, holdings, i + 1, size) }
+  }
+
+  claim every branch in holdings.branches {
+    @has_room_for(branch, holdings, max(@layer_count, 1), result.per_worker)
+  }
+
+  // Workers are said to need no more than one of them was seen to hold.
+  claim result.per_worker == 0 or any branch in holdings.branches {
+    @is_at(branch.outline.top, max(@layer_count, 1)) and result.per_worker <= branch.held
+  }
+
+  // With no layer to narrow, all that was seen would still run.
+  claim if @layer_count == 0 {
+    every branch in holdings.branches { branch.held <= result.fixed + result.per_worker }
+  }
+
+  per_launcher = List.filled_by(max(@layer_count - 1, 0), i => @largest_at(i + 1, holdings))
+  per_worker = @largest_at(max(@layer_count, 1), holdings)
+  fixed = if @layer_count > 0 {
+    @largest_at(0, holdings)
+  } else {
+    (holdings.peaks.map((_, peak) => peak.held).max() else panic("it was measured")) - per_worker
+  }
+
+  Memory { budget: holdings.budget, fixed, per_launcher, per_worker }
+}
+
+// If a branch is a member at this level, `size` covers what it held apart from the next layer. For
+// one that's still loading, the shared pages may cover some of that.
+spec fn Layout.has_room_for(
+  self,
+  branch: Branch,
+  holdings: Holdings,
+  level: Int,
+  size: Int,
+) -> Bool {
+  shared = if @is_loading(branch.outline) { holdings.shared } else { 0 }
+  not @is_at(branch.outline.top, level)
+    or branch.held - @in_members(branch, level + 1, branch.parts.size) <= size + shared
+}
+
+spec fn Layout.is_at(self, lineage: Lineage, level: Int) -> Bool {
+  @levels.get(lineage) is some(own) and own == level
 }
 
 // The size of the largest member at a level, apart from the layers below it.
-fn largest_at(level: Size, holdings: Holdings, levels: Levels, shape: Shape) -> Size {
-  busy = Set.of(shape.places.map(place => place.lineage))
-  waiting = Set.of(shape.places.map(place => place.lineage.parent))
+fn Layout.largest_at(self, level: Int, holdings: Holdings) -> Size {
+  claim every branch in holdings.branches { @has_room_for(branch, holdings, level, result) }
+  claim result == 0 or any branch in holdings.branches {
+    @is_at(branch.outline.top, level) and result <= branch.held
+  }
+
   var largest: Size = 0
   for outline, peak in holdings.peaks {
-    if levels.get(outline.top) != level { continue }
-    is_inner = outline.below.map(lineage => levels.get(lineage) == level + 1)
-    var size = size_without(is_inner, outline, peak)
-
-    // A script that has yet to start its workers may be loading data that they'll share. Shared
-    // pages are counted outside the layers, so it's only charged for what those don't cover.
-    if level > 0
-        and waiting.has(outline.top.id)
-        and not outline.below.any(below => busy.has(below)) {
-      size = min(size, peak.with_shared - holdings.shared)
+    invariant every branch in holdings.branches {
+      _rest.has(branch.outline) or @has_room_for(branch, holdings, level, largest)
     }
 
+    if @levels.get(outline.top) != level { continue }
+    var size = @size_without(level + 1, outline, peak)
+
+    // Its workers may go on to share the data that it's loading. Shared pages are counted outside
+    // the layers, so it's only charged for what they don't cover.
+    if @is_loading(outline) { size = min(size, peak.with_shared - holdings.shared) }
     largest = max(largest, size)
   }
 
   largest
 }
 
-// What a branch held without some of its parts. If those are under several launchers, only the
-// launcher's that held most are left out.
-fn size_without(is_left_out: [Bool], outline: Outline, peak: Peak) -> Int {
+// Whether a branch is a script that has yet to start the stage's workers.
+fn Layout.is_loading(self, outline: Outline) -> Bool {
+  outline.top != whole_job
+    and @waiting.has(outline.top.id)
+    and not outline.below.any(lineage => @busy.has(lineage))
+}
+
+// What a branch held without its members at a level. If those are under several launchers, only the
+// ones under the launcher that had most are left out.
+fn Layout.size_without(self, level: Int, outline: Outline, peak: Peak) -> Int {
+  require peak.parts.size == outline.below.size
+  claim result <= peak.held
+  claim every branch: Branch {
+    if branch.outline == outline and peak.covers(branch) {
+      branch.held - @in_members(branch, level, branch.parts.size) <= result
+    }
+  }
+
   below = outline.below
-  positions = List.filled_by(below.size, i => i)
-  first = positions.filter(i => is_left_out[i]).min_by(i => peak.parts[i].without_siblings)
+  is_member = below.map(lineage => @levels.get(lineage) == level)
+  first = List
+      .filled_by(below.size, i => i)
+      .filter(i => is_member[i])
+      .min_by(i => peak.parts[i].without_siblings)
     else return peak.held
-  helpers = positions.filter(i => below[i].parent == below[first].parent and not is_left_out[i])
-  peak.parts[first].without_siblings + helpers.sum(i => peak.parts[i].held)
+  launcher = below[first].parent
+  var size = peak.parts[first].without_siblings
+  for i, lineage in below {
+    invariant every branch: Branch {
+      if branch.outline == outline and peak.covers(branch) {
+        branch.held - under(branch, launcher, below.size) + under(branch, launcher, i)
+          <= size + @in_members(branch, level, i)
+      }
+    }
+
+    is_helper = lineage.parent == launcher and not is_member[i]
+    if is_helper { size += peak.parts[i].held }
+  }
+
+  min(size, peak.held)
+}
+
+// What those of a branch's first parts held that are members at a level.
+spec fn Layout.in_members(self, branch: Branch, level: Int, end: Int) -> Int {
+  decreases end
+  claim result >= 0
+
+  if end <= 0 or end > branch.parts.size { return 0 }
+  is_member = @is_at(branch.outline.below[end - 1], level)
+  @in_members(branch, level, end - 1) + if is_member { branch.parts[end - 1] } else { 0 }
 }

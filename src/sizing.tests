@@ -22,7 +22,7 @@ fn sizes(samples: [Tree]) -> List<Size> {
     habits.add(Habits.of(Measurement.of(tree, 0)))
   }
 
-  memory = memory_of(holdings, habits, layers.shape_of(samples[0]) else panic("it's busy"))
+  memory = Layout.of(layers.shape_of(samples[0]) else panic("it's busy"), habits).memory(holdings)
   [memory.fixed][..] + memory.per_launcher[..] + [memory.per_worker][..]
 }
 
@@ -127,4 +127,13 @@ test "a launcher's data counts once, whether or not its workers still share it" 
   var sharing = copy copied[..]
   for edit member in sharing[1..] { member.footprint = Footprint { own: 1, shared: 99 } }
   expect sizes([sharing, copied]) == [300, 300]
+}
+
+test "a launcher's helper isn't a worker for having loaded, even if it's gone by the end" {
+  pool = tree_of([(0, "sh", 0, 1), (1, "fare", 4, 50), (1, "fare", 4, 50)])
+  var loading = copy pool[..]
+  loading.push(Member { parent: 1, name: "cache", competing: 1, footprint: Footprint { own: 300 } })
+  var asleep = copy loading
+  asleep[4].competing = 0
+  expect sizes([pool, loading, asleep, asleep]) == [301, 50]
 }

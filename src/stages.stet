@@ -3,7 +3,7 @@
 import ./division { Memory }
 import ./layers { Role }
 import ./samples { Sample, Scene, Totals }
-import ./sizing
+import ./sizing { Layout }
 
 pub type Stage { pub readonly scene: Scene, pub readonly totals: Totals }
   // Its widths and its processors are those of one of its own samples.
@@ -23,7 +23,7 @@ pub fn Stage.of(sample: Sample) -> Stage {
 }
 
 pub fn Stage.memory(self) -> Memory {
-  sizing.memory_of(@totals.memory, @totals.habits, @scene.shape)
+  Layout.of(@scene.shape, @totals.habits).memory(@totals.memory)
 }
 
 // How many times a sample is counted, in all of the stages.
