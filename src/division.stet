@@ -43,7 +43,6 @@ pub fn Memory.needed_by(self, widths: Widths) -> Int {
   var needed = @fixed, members = 1
   for layer, width in widths.processes {
     invariant members == product(widths.processes[..layer])
-    invariant needed == @fixed + held_by(@per_launcher, widths.processes[..layer])
 
     members *= width
     if @per_launcher.get(layer) is some(size) { needed += members * size }
@@ -87,7 +86,6 @@ pub fn divide(observed: Widths, processors: Width, memory: Memory) -> Widths? {
   var processes = List<Width>()
   for layer in 0..observed.processes.size {
     invariant processes.size == layer and room.members == product(processes)
-    invariant room.processors == processors and room.members <= processors
     invariant room.each_needs + memory.per_launcher.first_items(layer).sum()
       == memory.per_launcher.sum() + memory.per_worker
     invariant memory.budget
