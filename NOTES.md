@@ -1,15 +1,12 @@
 # Notes
 
 ## Open questions about the spec
-- **Are a long start and a long tail two steps?** 8 workers of 1 thread and then 2 of 4 meet the rule for two steps. If the same workers were 8 of 4 in between, they're taken for one step, by rule 8.
-- **Which processors count, if they change during a stage?** The fewest that it had while it was short of them. A part that had a processor for each competitor doesn't lower them, or the tail of several pinned workers would leave the whole stage with one.
-- **How little is "little queueing"?** Taken as under 10% of the time that the job's threads wanted a processor. One thread too many on 16 processors is 6%, and on 4 it's 20%.
-- **Should a job with little queueing be narrowed if it's short of memory?** No: the spec says that it's left as it is.
-- **Should a layer ever be widened?** No. Samples can't show that there's work for more workers, or that a library would use more threads.
+- **Is a launcher that computes one of its layer's members, for memory?** Taken as no, though it counts in the layer's width. It can't be dropped, and it may need a child to do anything, so there's room for it and for as many members again as the width. That can be one worker too many.
+- **Is a sleeping script a member or a helper, if its launcher's members run the same program?** Taken as a member, since one that's waiting for a file looks the same. If it's really a helper, the figures leave it out.
 
 ## Rules that must always hold
 1. The widths that I'm given never multiply to more than the processors that my job may use.
-2. The widths that I'm given fit in the memory that my job may use, going by what it was seen to hold. If none do, I'm told so.
+2. The widths that I'm given fit in the memory that my job may use, counting every launcher, script, helper and worker that would still run, by what it was seen to hold. I'm told that no division fits only if the job doesn't fit with one member in each layer.
 3. A thread that stayed asleep isn't counted as a competitor.
 4. Stages that never overlapped aren't added together.
 5. If my job hardly queued, I'm told to leave it as it is.
@@ -18,6 +15,11 @@
 8. One step that starts up, flickers or tails off is still one stage.
 
 ## Other rules
+- A long start and a long tail are two steps if they meet the rule for two, as 8 workers of 1 thread and then 2 of 4 do. If the same workers were 8 of 4 in between, they're one step, by rule 8.
+- If a stage's processors change, the fewest that it had while it was short of them count. A part that had a processor for each competitor doesn't lower them.
+- Queueing is little if it's under 10% of the time that the job's threads wanted a processor.
+- A job with little queueing isn't narrowed, even if it's short of memory.
+- A layer is never widened.
 - A thread competes if it's running or queueing at a sample, and is busy. It's busy if it's new, was runnable at the sample before too, or wanted a processor for a tenth of the time between them.
 - A thread that has been seen asleep, and runs under a tenth as much as the average runnable one, is a sleeping helper however long it queues.
 - A busy thread that's blocked at a sample, as at a barrier, is counted neither as competing nor as sleeping.
@@ -31,8 +33,13 @@
 - Outer layers are filled first, as long as three quarters of the processors stay busy. So 9 workers on 16 processors become 8 of 2 threads each.
 - A stage's processors are those that any of its competitors may run on. A CPU quota is rounded down, but not below one.
 - Only the control groups that all of the busy processes share count, and only if they're mounted under /sys/fs/cgroup.
-- A job may use the memory that it holds and what's still free. Cached files count as free, and shared pages count once, except in another user's processes. Each worker is taken to need as much as the largest, and launchers to need what they held.
-- An idle process with a busy worker's program and depth is a worker too. If it's waiting for a worker of its own, as a script does for a solver, its size is that of both.
+- A job may use the memory that it holds and what's still free. Cached files count as free, and shared pages count once, except in another user's processes.
+- A process is a member of a layer if it has the same programs from the top of the job down as one that was busy in the sample that shows the stage, even if it's idle. So is one that's as deep as the layer's members, and that was busy or had something busy below it in most of the samples that saw it.
+- A stage with no layer of processes needs all that the job held, including idle workers. Its figure for each worker is the busy process's, with its helpers.
+- The peaks of a launcher's helpers are added to its own, even if they came at different times.
+- A forked process that isn't asleep, and has run for under a hundredth of a second, holds nothing of its own. Pages that a fork left shared are the parent's own, unless another forked child is still there.
+- A script that hasn't started its workers is only charged for what the stage's shared pages don't cover, since it may be loading what they'll share.
+- If several layers have launchers, each size is shown with its layer's number, counting from the top of the table. A launcher's size of 0 isn't shown.
 - `--cores` and `--memory` never raise a limit, and don't bring a proposal for a job with little queueing.
 - Samples are spaced out so that the watcher takes at most about a tenth of one processor.
 - `run` passes SIGTERM and SIGHUP on to the command, and leaves Ctrl-C to the terminal. It reports when the command ends. A command that's killed gives 128 plus the signal's number.

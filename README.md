@@ -33,6 +33,13 @@ If a worker has loaded OpenMP, OpenBLAS, MKL, BLIS or Julia, "How" also gives th
 
 `run` exits with the job's own code, or with 126 or 127 if it can't start it. A wrong command line is 2, and any other failure is 125.
 
+## Memory
+Narrowing a layer saves what its dropped members had to themselves. A member includes the scripts that wait for it alone, and the sleeping helpers that it started. So a proposal needs what's outside every layer, once, plus for each layer the number of members that would run in all, times the largest member's size apart from the layers below it. For two scripts that each run two solvers, the report might say:
+
+    That needs about 494.6 MiB of the 600.0 MiB of memory that it may use, at 207.0 MiB for each launcher and 20.1 MiB for each worker.
+
+Samples can't tell who shares a page, so shared pages count once, however narrow the layers. If each of four scripts shares 200 MiB with workers that it forks, a proposal for one script is still charged for all 800.
+
 ## Steps of one program
 Two steps are separate stages when one has at least twice as many workers, the other has at least twice as many threads in each worker, and each keeps its shape for a second or more. Each then has its own times, queueing, memory and proposal. A step that comes back later is the same stage, and a stage's start, tail and flicker belong to it.
 
@@ -54,9 +61,11 @@ The proofs start from what has been read of each process and thread. Finding the
 - No layer is widened, and threads are only taken away when one more in each worker wouldn't fit. Keeping three quarters of the processors busy is only tested.
 
 **Memory**
-- The proposed workers, at the largest size that was measured, fit in the stage's memory. It says that no division fits only if one worker doesn't.
-- With as many workers as were busy, a measurement's figures cover all that the job's processes held, apart from what idle workers had to themselves. Only what a worker has to itself is taken to go away with it.
-- A stage has the largest holdings and the smallest budget of all its measurements, and its budget is never more than `--memory`. If it has no measurement of its own, it borrows an earlier sample's. Which one it borrows, when memory is measured, and when a measurement is dropped because its workers have exited, are only tested. So is passing the machine's free memory and the control group's to the budget.
+- The proposed widths fit in the stage's memory by the count above. It says that no division fits only if that count is too large with one member in each layer.
+- Each layer's size covers every member that was measured, with all that's below it apart from the next layer's members. A script that's still loading may be covered in part by the shared pages. What's outside the layers is covered too, with all of the shared pages. With no layer of processes, the figures cover all that the job held.
+- A worker's size is no more than one worker was measured to hold. That the other sizes aren't too large is only tested, and so is which processes are members of which layer. The tests draw nested jobs, and compare each proposal with the total of the job at those widths.
+- A measurement loses nothing that was read, apart from what a process that was just forked showed as its own. Spotting such a process, and which shared pages become its parent's, are only tested.
+- A stage keeps all of its measurements' holdings and has their smallest budget, which is never more than `--memory`. If it has no measurement of its own, it borrows an earlier sample's. Which one it borrows, when memory is measured, and when a measurement is dropped because its workers have exited, are only tested. So is passing the machine's free memory and the control group's to the budget.
 
 **Threads and stages**
 - A thread isn't counted if it's asleep at a sample, or if it was asleep at the sample before and has neither run nor queued since. One that's runnable at both, and has never been seen asleep, is counted. Threads are matched by their ids. Spotting a helper that wakes briefly is only tested.
@@ -65,7 +74,7 @@ The proofs start from what has been read of each process and thread. Finding the
 
 **The report**
 - Nothing is proposed if the job or the stage queued for under 10% of the time, or if the stage has a processor for each competitor. Any other stage that's shown gets widths, unless no division fits. If the job was busy but hardly queued, the report ends by saying to leave it as it is.
-- The numbers in a stage's table are the widths that were seen and proposed for it, and their totals. A launcher's option ends with its proposed width, and the memory that a proposal is said to need is that of its workers.
+- The numbers in a stage's table are the widths that were seen and proposed for it, and their totals. A launcher's option ends with its proposed width, and the memory that a proposal is said to need is the count for those widths.
 - The rest is only tested: which stages are shown, the libraries' variables, the other figures, how sizes are rounded, and laying out and joining the text.
 
 **The job**
@@ -74,10 +83,11 @@ The proofs start from what has been read of each process and thread. Finding the
 
 No proof rules out a panic. Indexes and arithmetic that the compiler can't prove safe are checked at run time.
 
-test/ runs real jobs on two processors: nested ones with up to 4,000 threads, and ones that start up, flicker, tail off or have two steps. slow/steps.sh runs larger jobs and checks their times, by hand, on four quiet processors. Control group limits are only tested on a simulated disk.
+test/ runs real jobs on two processors: nested ones with up to 4,000 threads, and ones that start up, flicker, tail off or have two steps. On four, it runs ones whose scripts and helpers hold memory. slow/steps.sh runs larger jobs and checks their times, by hand, on four quiet processors. Control group limits are only tested on a simulated disk.
 
 ## What it can't see
 - A thread's time after its last sample. So the times are too low for workers that live under a few tenths of a second, though the widths are still found.
 - Layers inside one process, such as a thread pool whose threads each call OpenMP. They show as one layer of threads.
+- Whether a sleeping script is a helper, if its launcher's members run the same program. It's taken for an idle member, which narrowing would drop.
 - Work that the job hands to a daemon or to another machine.
 - All of a job with hundreds of busy threads for each processor. The watcher queues too, so it takes few samples and may see fewer workers than there are.
