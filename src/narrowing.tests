@@ -65,28 +65,39 @@ fn put_run(run: Run, parent: Int, edit last_pid: Int, time: Duration) {
   for child in run.children { put_run(child, pid, edit last_pid, time) }
 }
 
-// Takes one sample of each moment, which lasts for the given time, on four processors.
-fn watch(moments: [(Run, Duration)], mebibytes: Int) -> Findings {
+// The job is process 10, and it has four processors.
+fn begin(mebibytes: Int) -> Survey {
   sim.set_max_delay(0ms)
   Fs.files.clear()
   put(fake_proc.machine_files())
   put([("/proc/meminfo", "MemAvailable: {100 << 20} kB\n")])
   put(fake_proc.files_of(FakeTask { pid: 10, parent: 1, mebibytes: 0 }))
-  var survey = Survey.begin(Family.of(10, 5), Options { interval: 100ms, memory: mebibytes << 20 })
-  var last_pid = 20_000
+  Survey.begin(Family.of(10, 5), Options { interval: 100ms, memory: mebibytes << 20 })
+}
+
+fn sample_after(edit survey: Survey, time: Duration) {
+  _ = tasks.sleep(time)
+  survey.sample()
+}
+
+// Takes one sample of each moment, which lasts for the given time.
+fn watch(moments: [(Run, Duration)], mebibytes: Int) -> Findings {
+  var survey = begin(mebibytes), last_pid = 20_000
   for (run, time) in moments {
     Fs.files.retain((path, _) => not path.starts_with("/proc/2"))
     put_run(run, 10, edit last_pid, time)
-    _ = tasks.sleep(time)
-    survey.sample()
+    sample_after(edit survey, time)
   }
 
   survey.findings()
 }
 
-// Returns the Seen and Proposed columns and the conclusion, for a job that has one stage.
 fn answer(moments: [(Run, Duration)], mebibytes: Int) -> Text {
-  findings = watch(moments, mebibytes)
+  answer_in(watch(moments, mebibytes), mebibytes)
+}
+
+// Returns the Seen and Proposed columns and the conclusion, for a job that has one stage.
+fn answer_in(findings: Findings, mebibytes: Int) -> Text {
   expect findings.stages.size == 1
   lines = report.render(findings).lines()
   rows = lines
@@ -132,6 +143,30 @@ test "a sleeping helper goes away with the solver that started it" {
 test "a script that runs all of the solvers counts once" {
   job = [(hold(307, times(4, fare(50, 4))), 3s), (hold(307, [fare(50, 4)]), 100ms)]
   expect answer(job, 440) == "4 x 4 as 2 x 2. That needs about 407, at 50 for each worker."
+}
+
+// Four solvers each have a helper, and then two of them exit and leave their helpers behind.
+fn answer_with_orphans(outlive_by: Duration) -> Text {
+  running = fare(50, 4, [sleeper(107)])
+  var survey = begin(400), last_pid = 20_000
+  put_run(xargs(times(4, running)), 10, edit last_pid, 30s)
+  sample_after(edit survey, 30s)
+  for solver in [20_020, 20_050] {
+    Fs.files.retain((path, _) => not path.starts_with("/proc/{solver}/"))
+    put(fake_proc.files_of(FakeTask { pid: solver + 10, parent: 1, name: "hold", mebibytes: 107 }))
+  }
+
+  for _ in 0..outlive_by.ms() / 100 { sample_after(edit survey, 100ms) }
+  answer_in(survey.findings(), 400)
+}
+
+test "a helper that ends just after its solver still goes away with it" {
+  expect answer_with_orphans(each(100ms, 900ms))
+    == "4 x 4 as 2 x 2. That needs about 314, at 157 for each worker."
+}
+
+test "a helper that's left behind for long stays, however narrow the layers" {
+  expect answer_with_orphans(2s) == "4 x 4 as 1 x 4. That needs about 371, at 157 for each worker."
 }
 
 // A child that has yet to start its own program.
