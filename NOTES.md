@@ -36,6 +36,7 @@
 - A job may use the memory that it holds and what's still free. Cached files count as free, and shared pages count once, except in another user's processes.
 - A process is a member of a layer if it has the same programs from the top of the job down as one that was busy in the sample that shows the stage, even if it's idle. So is one that's as deep as the layer's members, and that was busy or had something busy below it in most of the samples that saw it.
 - A stage with no layer of processes needs all that the job held, including idle workers. Its figure for each worker is the busy process's, with its helpers.
+- A sleeping helper whose parent exits still counts with that parent for a second, if an earlier ancestor is left in the job. After that it's outside every layer.
 - The peaks of a launcher's helpers are added to its own, even if they came at different times.
 - A forked process that isn't asleep, and has run for under a hundredth of a second, holds nothing of its own. Pages that a fork left shared are the parent's own, unless another forked child is still there.
 - A script that hasn't started its workers is only charged for what the stage's shared pages don't cover, since it may be loading what they'll share.

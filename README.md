@@ -64,7 +64,7 @@ The proofs start from what has been read of each process and thread. Finding the
 - The proposed widths fit in the stage's memory by the count above. It says that no division fits only if that count is too large with one member in each layer.
 - Each layer's size covers every member that was measured, with all that's below it apart from the next layer's members. A script that's still loading may be covered in part by the shared pages. What's outside the layers is covered too, with all of the shared pages. With no layer of processes, the figures cover all that the job held.
 - A worker's size is no more than one worker was measured to hold. That the other sizes aren't too large is only tested, and so is which processes are members of which layer. The tests draw nested jobs, and compare each proposal with the total of the job at those widths.
-- A measurement loses nothing that was read, apart from what a process that was just forked showed as its own. Spotting such a process, and which shared pages become its parent's, are only tested.
+- A measurement loses nothing that was read, apart from what a process that was just forked showed as its own. Spotting such a process, which shared pages become its parent's, and where a helper counts once its parent has exited, are only tested.
 - A stage keeps all of its measurements' holdings and has their smallest budget, which is never more than `--memory`. If it has no measurement of its own, it borrows an earlier sample's. Which one it borrows, when memory is measured, and when a measurement is dropped because its workers have exited, are only tested. So is passing the machine's free memory and the control group's to the budget.
 
 **Threads and stages**

@@ -118,7 +118,7 @@ fn layers_of(tree: Tree) -> List<Layer> {
 }
 
 // For each member, how many of its children have a competing thread in them or below them.
-fn busy_children(tree: Tree) -> List<Size> {
+pub fn busy_children(tree: Tree) -> List<Size> {
   claim result.size == tree.size
   claim every at, count in result { count == branches(tree, at) }
 

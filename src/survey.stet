@@ -13,6 +13,7 @@ import ./holdings { Measurement }
 import ./inspect
 import ./knobs
 import ./layers { Member, Tree }
+import ./orphans { Orphans }
 import ./procfs { CpuRange, Footprint, Usage }
 import ./report { Findings }
 import ./samples { Processors, Scene }
@@ -34,6 +35,7 @@ pub type Survey {
   family: Family,
   mounts: Mounts,
   tracker: Tracker,
+  orphans: Orphans = Orphans.new(),
   history: History,
   began: MonotonicTime,
   last_sample: MonotonicTime,
@@ -116,6 +118,7 @@ pub fn Survey.sample(edit self) {
   tallies = threads.map(of_process => @tracker.tally(of_process))
   total = add_up(tallies)
   tree = tree_of(processes, tallies)
+  @orphans.advance(processes, tree, span)
   memberships = read_memberships(processes, tallies)
   scene = @scene_of(processes, tree, total, memberships)
   @pause = max(@options.interval, (own_cpu_time() - work_began) * rest_ratio)
@@ -296,8 +299,10 @@ fn Survey.measure_memory(
       and seen == tree
       and last forks.settle(read, _) returned settled
       and read == members
+      and last Orphans.put_back(_, given) returned placed
+      and given == settled
       and last Measurement.of(measured, _) returned found
-      and measured == settled
+      and measured == placed
       and memory == found
   }
 
@@ -308,8 +313,8 @@ fn Survey.measure_memory(
     else fail error.other("/proc/meminfo has no MemAvailable")
   room = cgroups.memory_room(@shared_groups(:memory, memberships))
   memory = found.map(members => {
-    settled = forks.settle(members, processes)
-    Measurement.of(settled, budget_of(settled, available, room, @options.memory))
+    placed = @orphans.put_back(forks.settle(members, processes))
+    Measurement.of(placed, budget_of(placed, available, room, @options.memory))
   })
 
   @next_memory_check = Clock.monotonic() + (own_cpu_time() - work_began) * rest_ratio

@@ -1,0 +1,42 @@
+// Each process is its pid, its parent's position from 1, its name and its competing threads, and
+// holds 10 bytes. Returns the path of names to each member that holds any, after the last sample.
+fn holders(samples: [List<(Size, Size, Text, Size)>]) -> List<Text> {
+  var orphans = Orphans.new(), members = List<Member>()
+  for sample in samples {
+    var relatives = List<Relative>()
+    members = [Member { parent: 0, name: "" }]
+    for (pid, parent, name, competing) in sample {
+      stat = procfs.parse_stat("{pid} ({name}) S {"1 ".repeat(21)}") else panic("it's valid")
+      relatives.push(Relative { pid, parent, stat })
+      members.push(Member { parent, name, competing, footprint: Footprint { own: 10 } })
+    }
+
+    orphans.advance(relatives, members, 100ms)
+  }
+
+  var paths: List<Text> = [""], found = List<Text>()
+  for member in orphans.put_back(members)[1..] {
+    path = "{paths[member.parent]}/{member.name}"
+    if member.footprint.own > 0 { found.push("{path} {member.footprint.own}") }
+    paths.push(path)
+  }
+
+  found
+}
+
+test "a helper is put back with all that it started, under each ancestor that it lost" {
+  left: List<(Size, Size, Text, Size)> = [(1, 0, "xargs", 0), (4, 0, "hold", 1), (5, 2, "sleep", 0)]
+  expect holders([
+    [(1, 0, "xargs", 0), (2, 1, "sh", 0), (3, 2, "fare", 4), (4, 3, "hold", 0), (5, 4, "sleep", 0)],
+    left,
+    left,
+  ]) == ["/xargs 10", "/xargs/sh/fare/hold 20"]
+}
+
+test "a busy orphan stays where it is, and so does one with no ancestor left" {
+  expect holders([
+    [(1, 0, "make", 0), (2, 1, "sh", 0), (3, 2, "fare", 4)],
+    [(1, 0, "make", 0), (3, 0, "fare", 4)],
+  ]) == ["/make 10", "/fare 10"]
+  expect holders([[(1, 0, "sh", 0), (2, 1, "hold", 0)], [(2, 0, "hold", 0)]]) == ["/hold 10"]
+}
