@@ -35,7 +35,7 @@ fn sleeper(mebibytes: Int) -> Run { hold(mebibytes, [Run { name: "sleep", mebiby
 fn xargs(children: List<Run>) -> Run { Run { name: "xargs", mebibytes: 0, children } }
 fn times(count: Int, run: Run) -> List<Run> { List.filled(count, run) }
 
-fn put(files: [(Text, Text)]) {
+pub fn put(files: [(Text, Text)]) {
   for (path, text) in files { Fs.files[path] = copy text.bytes }
 }
 
@@ -66,7 +66,7 @@ fn put_run(run: Run, parent: Int, edit last_pid: Int, time: Duration) {
 }
 
 // The job is process 10, and it has four processors.
-fn begin(mebibytes: Int) -> Survey {
+pub fn begin(mebibytes: Int) -> Survey {
   sim.set_max_delay(0ms)
   Fs.files.clear()
   put(fake_proc.machine_files())
@@ -75,7 +75,7 @@ fn begin(mebibytes: Int) -> Survey {
   Survey.begin(Family.of(10, 5), Options { interval: 100ms, memory: mebibytes << 20 })
 }
 
-fn sample_after(edit survey: Survey, time: Duration) {
+pub fn sample_after(edit survey: Survey, time: Duration) {
   _ = tasks.sleep(time)
   survey.sample()
 }
@@ -97,7 +97,7 @@ fn answer(moments: [(Run, Duration)], mebibytes: Int) -> Text {
 }
 
 // Returns the Seen and Proposed columns and the conclusion, for a job that has one stage.
-fn answer_in(findings: Findings, mebibytes: Int) -> Text {
+pub fn answer_in(findings: Findings, mebibytes: Int) -> Text {
   expect findings.stages.size == 1
   lines = report.render(findings).lines()
   rows = lines

@@ -1,0 +1,131 @@
+// Follows the processes of pools through time on a pretend /proc, to see which count as helpers.
+import system { FakeDisk }
+import unix { FakeMachine, FakeProcess }
+import ./fake_proc { FakeTask, FakeThread }
+import ./narrowing { answer_in, begin, put, sample_after }
+import ./report { Findings }
+
+with Fs, Disk, FileInfo, FileControl = FakeDisk.new(),
+  Process = FakeProcess.new(),
+  Machine = FakeMachine.new()
+
+// Times are counted in samples, of which there are four in a second.
+const tick = 250ms
+const never_ends = 1000
+
+// A process and all that it starts. It's there from `born` until `ends`, unless its parent isn't,
+// and sleeps apart from its `tasks`, which each have a start and an end.
+data Life {
+  mebibytes: Int,
+  tasks: List<(Int, Int)> = [],
+  born: Int = 0,
+  ends: Int = never_ends,
+  name: Text = "pool",
+  threads: Int = 1,
+  children: List<Life> = [],
+}
+
+fn Life.busy_before(self, now: Int) -> Int {
+  @tasks.sum(((from, to)) => now.clamp(from, to) - from)
+}
+
+// A busy thread runs for half of the time, and queues for the rest.
+fn put_life(life: Life, parent: Int, edit last_pid: Int, now: Int, has_parent: Bool = true) {
+  last_pid += 10
+  pid = last_pid
+  is_there = has_parent and life.born <= now < life.ends
+  if is_there {
+    time = tick * life.busy_before(now + 1) / 2
+    is_busy = life.busy_before(now + 1) > life.busy_before(now)
+    thread = FakeThread { state: if is_busy { "R" } else { "S" }, ran: time, queued: time }
+    put(fake_proc.files_of(FakeTask {
+      pid,
+      parent,
+      name: life.name,
+      started: life.born + 1,
+      mebibytes: life.mebibytes,
+      threads: List.filled(life.threads, thread),
+    }))
+  }
+
+  for child in life.children { put_life(child, pid, edit last_pid, now, is_there) }
+}
+
+fn follow(job: Life, samples: Int, mebibytes: Int) -> Findings {
+  var survey = begin(mebibytes)
+  for now in 0..samples {
+    Fs.files.retain((path, _) => not path.starts_with("/proc/2"))
+    var last_pid = 20_000
+    put_life(job, 10, edit last_pid, now)
+    sample_after(edit survey, tick)
+  }
+
+  survey.findings()
+}
+
+// The answer for the stage that did the most work.
+fn answer(job: Life, samples: Int, mebibytes: Int) -> Text {
+  findings = follow(job, samples, mebibytes)
+  stage = findings.stages.max_by(stage => stage.totals.used.demand()) else panic("it was busy")
+  answer_in(Findings { ..findings, stages: [stage] }, mebibytes)
+}
+
+fn script(children: List<Life>) -> Life { Life { mebibytes: 13, children } }
+fn xargs(children: List<Life>) -> Life { Life { name: "xargs", mebibytes: 0, children } }
+fn store(mebibytes: Int) -> Life { Life { mebibytes, tasks: [(0, 1)] } }
+
+// They start once the store has loaded.
+fn workers(count: Int, busy_for: Int = 12) -> List<Life> {
+  List.filled(count, Life { mebibytes: 52, born: 1, tasks: [(1, 1 + busy_for)] })
+}
+
+fn pool(stores: List<Life>, count: Int = 8) -> Life { script(stores + workers(count)) }
+
+test "a pool's sleeping store counts once, and doesn't set the workers' size" {
+  expect answer(pool([store(308)]), 13, 600)
+    == "8 x 1 as 4 x 1. That needs about 529, at 52 for each worker."
+  expect answer(pool([store(48)]), 13, 200)
+    == "8 x 1 as 2 x 1. That needs about 165, at 52 for each worker."
+  expect answer(pool([store(308)]), 13, 340)
+    == "8 x 1. No division fits. With one worker it needs 373 of memory, and it may use 340."
+}
+
+// A script that loads, and then runs a solver for three seconds.
+fn solve(mebibytes: Int, born: Int = 0) -> Life {
+  solver = Life {
+    name: "fare",
+    mebibytes: 50,
+    threads: 4,
+    born: born + 1,
+    tasks: [(born + 1, born + 13)],
+  }
+
+  Life { mebibytes, born, ends: born + 13, tasks: [(born, born + 1)], children: [solver] }
+}
+
+test "a sleeping script is a helper, though the scripts beside it run solvers" {
+  helper = Life { ..store(307), children: [Life { name: "sleep", mebibytes: 0, born: 1 }] }
+  expect answer(xargs(List.filled(1, helper) + List.filled(4, solve(27))), 13, 500)
+    == "4 x 4 as 2 x 2. That needs about 461, at 77 for each worker."
+}
+
+test "each pool's store goes away with its script" {
+  expect answer(xargs(List.filled(4, pool([store(208)], 2))), 13, 740)
+    == "4 x 2 x 1 as 2 x 2 x 1. That needs about 650,"
+      + " at 221 for each launcher and 52 for each worker."
+}
+
+test "a worker that has done its share and waits for the others is still a worker" {
+  expect answer(script(workers(7, busy_for: 8) + workers(1, busy_for: 36)), 37, 280)
+    == "8 x 1 as 4 x 1. That needs about 221, at 52 for each worker."
+}
+
+test "a last task that runs alone leaves the others as they were" {
+  expect answer(xargs(List.filled(4, solve(107)) + [solve(107, born: 13)]), 26, 400)
+    == "4 x 4 as 2 x 2. That needs about 314, at 157 for each worker."
+}
+
+test "a worker that never gets a task is charged as a helper" {
+  expect answer(script(workers(6) + workers(2, busy_for: 0)), 13, 400)
+    == "6 x 1 as 4 x 1. That needs about 325, at 52 for each worker."
+}
