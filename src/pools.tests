@@ -1,6 +1,7 @@
 // Follows the processes of pools through time on a pretend /proc, to see which count as helpers.
 import system { FakeDisk }
 import unix { FakeMachine, FakeProcess }
+import ./advice
 import ./fake_proc { FakeTask, FakeThread }
 import ./narrowing { answer_in, begin, put, sample_after }
 import ./report { Findings }
@@ -128,4 +129,87 @@ test "a last task that runs alone leaves the others as they were" {
 test "a worker that never gets a task is charged as a helper" {
   expect answer(script(workers(6) + workers(2, busy_for: 0)), 13, 400)
     == "6 x 1 as 4 x 1. That needs about 325, at 52 for each worker."
+}
+
+type Mebibytes = Int where 1 <= it <= 40
+type Count = Int where 1 <= it <= 3
+type Moments = Int where 0 <= it <= 2
+
+// A helper may run the workers' program, and may keep a child that does. It's busy for some of the
+// first of the twelve samples in which the workers compute.
+data Helper { mebibytes: Mebibytes, is_alike: Bool, wakes_for: Moments, child: Mebibytes? }
+
+// A script runs some pools at once, and may then run as many again. A pool's store loads before its
+// workers start, and its other helper starts with them. Its first worker may finish early.
+data Job {
+  pools: Count,
+  extra_workers: Count,
+  runs_twice: Bool,
+  load_time: Count,
+  worker: Mebibytes,
+  time_saved: Moments,
+  scripts_helper: Helper?,
+  store: Helper?,
+  pools_helper: Helper?,
+}
+
+// `start` is when the workers do.
+fn Helper.life(self, born: Int, start: Int) -> Life {
+  Life {
+    name: if @is_alike { "pool" } else { "cache" },
+    mebibytes: @mebibytes,
+    born,
+    tasks: [(born, start + @wakes_for)],
+    children: if @child is some(mebibytes) { [Life { mebibytes, born }] } else { [] },
+  }
+}
+
+fn Job.round_time(self) -> Int { 2 * @load_time + 12 }
+
+fn Job.pool(self, count: Int, born: Int) -> Life {
+  start = born + 2 * @load_time
+  var children = List<Life>()
+  if @store is some(helper) { children.push(helper.life(born, start)) }
+  if @pools_helper is some(helper) { children.push(helper.life(start, start)) }
+  for i in 0..count {
+    end = start + if i == 0 { 12 - 2 * @time_saved } else { 12 }
+    children.push(Life { mebibytes: @worker, threads: 5, born: start, tasks: [(start, end)] })
+  }
+
+  Life { ..script(children), born, ends: born + @round_time() }
+}
+
+// A single pool isn't a member of a layer, so the rule says nothing about a helper beside it.
+fn Job.narrowed(self, pools: Int, count: Int, rounds: Int = 1) -> Life {
+  var children = List<Life>()
+  if @pools > 1 and @scripts_helper is some(helper) { children.push(helper.life(0, 0)) }
+  for round in 0..rounds { children.grow_by(pools, @pool(count, round * @round_time())) }
+  script(children)
+}
+
+fn Life.total(self) -> Int { @mebibytes + @children.sum(child => child.total()) }
+
+// The right answer comes from building the narrower job and adding up all of its processes.
+test "a proposal needs what the narrowed job would hold, whatever its helpers run" (
+  job: Job,
+  room: Mebibytes,
+) {
+  budget = 10 * room
+  rounds = 1 + Int(job.runs_twice)
+  whole = job.narrowed(job.pools, 1 + job.extra_workers, rounds)
+  findings = follow(whole, rounds * job.round_time(), budget)
+  stage = findings.stages.max_by(stage => stage.totals.used.demand()) else panic("it was busy")
+  match advice.advise(findings.used, stage) {
+    :narrow(widths) => {
+      pools = if job.pools > 1 { widths.processes[0] } else { 1 }
+      needed = job.narrowed(pools, widths.workers() / pools).total()
+      expect needed <= budget
+      expect stage.memory().needed_by(widths) == needed << 20
+    }
+    else => {
+      least = job.narrowed(1, 1).total()
+      expect least > budget
+      expect stage.memory().least_needed() == least << 20
+    }
+  }
 }
