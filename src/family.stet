@@ -1,9 +1,12 @@
 // Finds the processes that belong to a job.
 import io
+import ./layers { ProcessId }
 import ./procfs { Stat }
 
 // `parent` is 0 at the top of the job, and otherwise the parent's position in the list, from 1.
 pub data Relative { pid: Size, parent: Size, stat: Stat }
+
+pub fn Relative.id(self) -> ProcessId { ProcessId { pid: @pid, started: @stat.started } }
 
 pub type Family {
   watcher: Size,  // this program, which is never part of the job

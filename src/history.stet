@@ -1,5 +1,6 @@
 // Cuts a job's samples into passages, each of which is all of one step. A sample waits until the
 // second after it has been seen, which shows whether it began a new step or was only flicker.
+import ./attendance { Attendance }
 import ./forms { Form }
 import ./holdings { Measurement }
 import ./procfs { Elapsed, Usage }
@@ -62,6 +63,7 @@ pub fn History.record(
   used: Usage,
   measured: Measurement?,
   has_new_workers: Bool = false,
+  attendance: Attendance = Attendance.new(),
 ) {
   require measured is not none or not @needs_memory(scene)
   claim @recorded.size == (old @recorded).size + 1 and (old @recorded).is_prefix_of(@recorded)
@@ -77,7 +79,16 @@ pub fn History.record(
   class = class_of(scene)
   if measured is some(memory) { @last_measured[class] = memory }
   memory = @last_measured[class]
-  sample = Sample { scene, began, lasted: span, used, memory, memory_is_borrowed: measured is none }
+  sample = Sample {
+    scene,
+    began,
+    lasted: span,
+    used,
+    memory,
+    memory_is_borrowed: measured is none,
+    attendance,
+  }
+
   @recorded = proof_only(@recorded + [sample])
   @waiting.push(Arrival { sample, has_new_workers })
   while is_long_enough(@waiting) {

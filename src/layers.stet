@@ -5,11 +5,15 @@ import ./procfs { Footprint }
 
 part proofs/layers
 
+// Names one process, even after its pid is reused.
+pub data ProcessId { pid: Size, started: Size }
+
 // A process, with the number of its threads that were competing. `parent` is a position in the
 // Tree.
 pub data Member {
   parent: Size,
   name: Text,
+  process: ProcessId = ProcessId { pid: 0, started: 0 },
   competing: Size = 0,
   footprint: Footprint = Footprint {},
 }
@@ -29,6 +33,9 @@ pub data Role { depth: Size, name: Text }
 pub data Lineage { id: u64, parent: u64, depth: Size }
 
 pub const whole_job = Lineage { id: 0, parent: 0, depth: 0 }
+
+// One process, for as long as it keeps its lineage.
+pub data Instance { process: ProcessId, lineage: Lineage }
 
 // A process that was busy or had something busy below it. `level` counts the layers that it's in.
 // It's a member if it's the top of one branch of a layer, or the only worker of a job with none.
@@ -171,6 +178,11 @@ pub fn lineages_of(tree: Tree) -> List<Lineage> {
   }
 
   lineages
+}
+
+pub fn instances_of(tree: Tree) -> List<Instance> {
+  lineages = lineages_of(tree)
+  List.filled_by(tree.size, at => Instance { process: tree[at].process, lineage: lineages[at] })
 }
 
 // Returns each place once, and after the one above it.

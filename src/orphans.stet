@@ -2,17 +2,11 @@
 // job. This keeps the helper's memory with the worker for a moment, or it would seem to be needed
 // however narrow the layers.
 import ./family { Relative }
-import ./layers { Member, Tree }
+import ./layers { Member, ProcessId, Tree }
 import ./procfs { Footprint }
 
 // One that's left behind for longer may pile up with others, so it counts where it is.
 const grace = 1s
-
-data ProcessId { pid: Size, started: Size }
-
-fn id_of(process: Relative) -> ProcessId {
-  ProcessId { pid: process.pid, started: process.stat.started }
-}
 
 data Known { name: Text, parent: ProcessId?, is_busy: Bool, orphaned: Duration? = none }
 
@@ -30,22 +24,22 @@ pub fn Orphans.advance(edit self, processes: [Relative], tree: Tree, span: Durat
   var positions = Map<ProcessId, Size>(), known = Map<ProcessId, Known>(), recent = List<Orphan>()
   children = layers.busy_children(tree)
   for i, process in processes {
-    positions[id_of(process)] = i + 1
-    known[id_of(process)] = Known {
+    positions[process.id()] = i + 1
+    known[process.id()] = Known {
       name: tree[i + 1].name,
-      parent: if process.parent == 0 { none } else { id_of(processes[process.parent - 1]) },
+      parent: if process.parent == 0 { none } else { processes[process.parent - 1].id() },
       is_busy: tree[i + 1].competing > 0 or children[i + 1] > 0,
     }
   }
 
   for i, process in processes {
     if process.parent != 0 { continue }
-    before = @known.get(id_of(process)) else continue
+    before = @known.get(process.id()) else continue
     if before.orphaned is none and before.is_busy { continue }
     orphaned = if before.orphaned is some(time) { time + span } else { 0s }
     if orphaned >= grace { continue }
     orphan = @trace(i + 1, before, positions) else continue
-    known[id_of(process)] = Known { ..before, orphaned }
+    known[process.id()] = Known { ..before, orphaned }
     for id in orphan.exited { known[id] = @known[id] }
     recent.push(orphan)
   }
@@ -79,14 +73,18 @@ pub fn Orphans.put_back(self, measured: Tree) -> Tree {
     for id in orphan.exited {
       if not stand_ins.has(id) {
         stand_ins[id] = members.size
-        members.push(Member { parent, name: @known[id].name })
+        members.push(Member { parent, name: @known[id].name, process: id })
       }
 
       parent = stand_ins[id]
     }
 
     homes[orphan.at] = members.size
-    members.push(Member { parent, name: measured[orphan.at].name })
+    members.push(Member {
+      parent,
+      name: measured[orphan.at].name,
+      process: measured[orphan.at].process,
+    })
   }
 
   for at in 1..measured.size {

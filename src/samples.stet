@@ -1,4 +1,5 @@
 // What one sample saw, and the totals of several.
+import ./attendance { Attendance }
 import ./division { Width }
 import ./holdings { Habits, Holdings, Measurement }
 import ./knobs { Library }
@@ -26,6 +27,7 @@ pub data Sample {
   used: Usage,  // by its competitors
   memory: Measurement,
   memory_is_borrowed: Bool = false,  // from a similar sample, which may have been another step's
+  attendance: Attendance = Attendance.new(),
 }
 
 pub type Totals {
@@ -35,6 +37,7 @@ pub type Totals {
   pub readonly memory: Holdings,
   pub readonly memory_is_borrowed: Bool,
   pub readonly habits: Habits,
+  pub readonly attendance: Attendance,
   pub readonly samples: ProofOnly<List<Sample>>,
 }
   claim is_total(@lasted, @samples.sum(sample => sample.lasted.micros()))
@@ -75,6 +78,7 @@ pub fn Totals.of(sample: Sample) -> Totals {
     memory: Holdings.of(sample.memory),
     memory_is_borrowed: sample.memory_is_borrowed,
     habits: Habits.of(sample.memory),
+    attendance: sample.attendance,
     samples: proof_only([sample]),
   }
 }
@@ -87,6 +91,7 @@ pub fn Totals.add(edit self, other: Totals) {
   @lasted += other.lasted
   @used = @used.plus(other.used)
   @habits.add(other.habits)
+  @attendance.add(other.attendance)
 
   if other.memory_is_borrowed and not @memory_is_borrowed { return }
   if @memory_is_borrowed and not other.memory_is_borrowed {

@@ -4,6 +4,7 @@ import io
 import system
 import unix { Machine, Process }
 import ./activity { Reading, Tally, Tracker }
+import ./attendance { Attendance }
 import ./cgroups { Controller, Mounts }
 import ./division { Width }
 import ./family { Family, Relative }
@@ -85,7 +86,7 @@ pub fn Survey.sample(edit self) {
 
   // A sample's processors are the fewest that its competitors' affinity, the quota that was just
   // read and `--cores` allow.
-  claim before History.record(_, seen, _, _, _, _, _) {
+  claim before History.record(_, seen, _, _, _, _, _, _) {
     last add_up(_) returned total
       and last cgroups.processor_quota(_) returned quota
       and is_fewest(
@@ -97,14 +98,14 @@ pub fn Survey.sample(edit self) {
   }
 
   // Its competitors and its times are those that the tracker counted.
-  claim before History.record(_, seen, _, _, used, _, _) {
+  claim before History.record(_, seen, _, _, used, _, _, _) {
     last add_up(_) returned total
       and seen.shape.competitors == total.competing
       and used == total.used_by_competitors
   }
 
   // Memory that was measured is recorded as it is.
-  claim before History.record(_, _, _, _, _, measured, _) {
+  claim before History.record(_, _, _, _, _, measured, _, _) {
     (last Survey.measure_memory returned found and found == measured)
       or (measured is none and not Survey.measure_memory called)
   }
@@ -119,6 +120,7 @@ pub fn Survey.sample(edit self) {
   total = add_up(tallies)
   tree = tree_of(processes, tallies)
   @orphans.advance(processes, tree, span)
+  attendance = Attendance.of(tree, span)
   memberships = read_memberships(processes, tallies)
   scene = @scene_of(processes, tree, total, memberships)
   @pause = max(@options.interval, (own_cpu_time() - work_began) * rest_ratio)
@@ -129,7 +131,9 @@ pub fn Survey.sample(edit self) {
     if memory is not none or not @history.needs_memory(seen) {
       has_new_workers = @meet_workers(processes, tree)
       began = @last_sample - @began
-      @history.record(seen, began, span, total.used_by_competitors, memory, has_new_workers)
+      @history.record(
+        seen, began, span, total.used_by_competitors, memory, has_new_workers, attendance,
+      )
     }
   }
 
@@ -193,6 +197,7 @@ fn tree_of(processes: [Relative], tallies: [Tally]) -> Tree {
     members.push(Member {
       parent: process.parent,
       name: inspect.read_name(process),
+      process: process.id(),
       competing: tallies[i].competing,
     })
   }
