@@ -3,16 +3,25 @@
 // A stage's layers aren't known until it ends, and one sample may not show them: a script that's
 // still loading looks like a worker, and the last one left isn't in a layer at all. So a
 // measurement isn't split into layers here. It's kept in a form that sizing.stet can split later,
-// and that doesn't grow as the same programs are run again.
-import ./layers { Lineage, Member, Tree }
+// and in which any process can still turn out to be a helper.
+import ./layers { Instance, Lineage, Member, ProcessId, Tree }
 
 // The programs in a branch of the job: its top process, and those below it that hold memory.
 pub data Outline { top: Lineage, below: List<Lineage> }
 
-// A process and all that's below it. `held` is the bytes that they have to themselves. `parts` has
-// the same figure for each lineage in `outline.below`, added up over that lineage's processes.
-pub data Branch { outline: Outline, held: Size, parts: List<Size> }
-  where parts.size == outline.below.size
+pub data Child { launcher: ProcessId, instance: Instance }
+
+// A process and all that's below it. `path` leads from the top of the job to that process. `held`
+// is the bytes that they have to themselves. For each lineage in `outline.below`, `parts` has the
+// same figure added up over its processes, and `launchers` has how many parents those have.
+pub data Branch {
+  top: Child,
+  path: List<Instance>,
+  outline: Outline,
+  held: Size,
+  parts: List<Size>,
+  launchers: List<Size>,
+} where parts.size == outline.below.size and launchers.size == outline.below.size
 
 // `budget` is the bytes that the job may hold. There's a branch for each member of the tree. The
 // first is the whole job's, and has the shared pages too.
@@ -27,8 +36,9 @@ pub fn Measurement.of(tree: Tree, budget: Size) -> Measurement {
   claim every at in 1..tree.size { result.branches[at].held == held_from(tree, at) }
   claim every at, branch in result.branches {
     lineages = layers.lineages_of(tree)
+    held = result.branches.map(each => each.held)
     branch.outline.top == lineages[at] and every i, lineage in branch.outline.below {
-      branch.parts[i] == in_lineage(tree, lineages, lineage, at, at + 1)
+      branch.parts[i] == in_lineage(tree, lineages, held, lineage, at, at + 1)
     }
   }
 
@@ -37,12 +47,18 @@ pub fn Measurement.of(tree: Tree, budget: Size) -> Measurement {
   var held = held_from_each(tree)
   held[0] += shared
   parts = parts_of_each(tree, lineages, held)
+  launchers = parts_of_each(tree, lineages, last_children(tree, lineages, held))
+  instances = layers.instances_of(tree)
+  paths = paths_of(tree, instances)
   branches = List.filled_by(tree.size, i => {
     below = parts[i].keys().sorted_by(lineage => lineage.id)
     Branch {
+      top: Child { launcher: tree[tree[i].parent].process, instance: instances[i] },
+      path: paths[i],
       outline: Outline { top: lineages[i], below },
       held: held[i],
       parts: below.map(lineage => parts[i][lineage]),
+      launchers: below.map(lineage => launchers[i][lineage]),
     }
   })
 
@@ -67,25 +83,45 @@ fn held_from_each(tree: Tree) -> List<Size> {
   held
 }
 
-// For each process, what each lineage below it holds.
-fn parts_of_each(tree: Tree, lineages: [Lineage], held: [Size]) -> List<Map<Lineage, Size>> {
-  require lineages.size == tree.size and held.size == tree.size
-  proved require every at in 1..tree.size { held[at] == held_from(tree, at) }
+fn paths_of(tree: Tree, instances: [Instance]) -> List<List<Instance>> {
+  var paths: List<List<Instance>> = [[]]
+  for at in 1..tree.size { paths.push(paths[tree[at].parent] + [instances[at]]) }
+  paths
+}
+
+// Has a 1 for each process that's its parent's last of that lineage to hold memory.
+fn last_children(tree: Tree, lineages: [Lineage], held: [Size]) -> List<Size> {
+  var marks = List<Size>.filled(tree.size, 0), seen = Set<(Size, Lineage)>()
+  for at in reverse 1..tree.size {
+    if held[at] == 0 or seen.has((tree[at].parent, lineages[at])) { continue }
+    seen.add((tree[at].parent, lineages[at]))
+    marks[at] = 1
+  }
+
+  marks
+}
+
+// For each process, the total of `amounts` in each lineage below it.
+fn parts_of_each(tree: Tree, lineages: [Lineage], amounts: [Size]) -> List<Map<Lineage, Size>> {
+  require lineages.size == tree.size and amounts.size == tree.size
   claim result.size == tree.size
   claim every at, found in result {
-    every lineage, bytes in found { bytes == in_lineage(tree, lineages, lineage, at, at + 1) }
+    every lineage, bytes in found {
+      bytes == in_lineage(tree, lineages, amounts, lineage, at, at + 1)
+    }
   }
 
   var parts = List.filled(tree.size, Map<Lineage, Size>())
   for i in reverse 1..tree.size {
     invariant every at, found in parts {
       every lineage: Lineage {
-        (found.get(lineage) else 0) == in_lineage(tree, lineages, lineage, at, max(i, at + 1))
+        (found.get(lineage) else 0)
+          == in_lineage(tree, lineages, amounts, lineage, at, max(i, at + 1))
       }
     }
 
     var own = copy parts[i]
-    if held[i] > 0 { own.get_or_insert(lineages[i], 0) += held[i] }
+    if amounts[i] > 0 { own.get_or_insert(lineages[i], 0) += amounts[i] }
     add_to(edit parts[tree[i].parent], own)
   }
 
@@ -100,15 +136,22 @@ fn add_to(edit totals: Map<Lineage, Size>, more: Map<Lineage, Size>) {
   for lineage, bytes in more { totals.get_or_insert(lineage, 0) += bytes }
 }
 
-// What the processes of one lineage and all below them hold, under the children from `from` on.
-spec fn in_lineage(tree: Tree, lineages: [Lineage], lineage: Lineage, at: Int, from: Int) -> Int {
+// The total of `amounts` for the processes of one lineage, under the children from `from` on.
+spec fn in_lineage(
+  tree: Tree,
+  lineages: [Lineage],
+  amounts: [Size],
+  lineage: Lineage,
+  at: Int,
+  from: Int,
+) -> Int {
   decreases tree.size - from
 
   if from < 1 or from >= tree.size { return 0 }
-  later = in_lineage(tree, lineages, lineage, at, from + 1)
+  later = in_lineage(tree, lineages, amounts, lineage, at, from + 1)
   if tree[from].parent != at { return later }
-  own = if lineages.get(from) == lineage { held_from(tree, from) } else { 0 }
-  later + own + in_lineage(tree, lineages, lineage, from, from + 1)
+  own = if lineages.get(from) == lineage { amounts.get(from) else 0 } else { 0 }
+  later + own + in_lineage(tree, lineages, amounts, lineage, from, from + 1)
 }
 
 spec fn private(member: Member) -> Int { member.footprint.own + member.footprint.swapped }
@@ -134,7 +177,7 @@ spec fn in_children(tree: Tree, at: Int, from: Int) -> Int {
 
 // The most that a lineage's processes held, and the most that the rest of their branch did without
 // them and their siblings. The second is kept because two peaks at different times don't subtract.
-pub data Part { held: Size, without_siblings: Int }
+pub data Part { held: Size, without_siblings: Int, launchers: Size }
 
 // The largest figures of the branches that have one outline. Those with other outlines are kept
 // apart, so that programs that a script runs in turn aren't added together.
@@ -149,6 +192,7 @@ pub spec fn Peak.covers(self, branch: Branch) -> Bool {
     and @parts.size == branch.parts.size
     and every i, part in @parts {
       part.held >= branch.parts[i]
+        and part.launchers >= branch.launchers[i]
         and part.without_siblings
           >= branch.held - under(branch, branch.outline.below[i].parent, branch.parts.size)
     }
@@ -176,7 +220,11 @@ fn Peak.of(branch: Branch, with_shared: Size) -> Peak {
   }
 
   parts = List.filled_by(below.size, i => {
-    Part { held: branch.parts[i], without_siblings: branch.held - by_parent[below[i].parent] }
+    Part {
+      held: branch.parts[i],
+      without_siblings: branch.held - by_parent[below[i].parent],
+      launchers: branch.launchers[i],
+    }
   })
 
   Peak { held: branch.held, parts, with_shared }
@@ -193,49 +241,58 @@ fn Peak.raised_to(self, other: Peak) -> Peak {
   parts = List.filled_by(@parts.size, i => Part {
     held: max(@parts[i].held, other.parts[i].held),
     without_siblings: max(@parts[i].without_siblings, other.parts[i].without_siblings),
+    launchers: max(@parts[i].launchers, other.parts[i].launchers),
   })
 
   Peak { held: max(@held, other.held), parts, with_shared: max(@with_shared, other.with_shared) }
 }
 
+// Where a peak was measured. Each process has its own, so that a helper's can be left out.
+pub data Source { path: List<Instance>, outline: Outline }
+
 // The smallest budget and the largest holdings of some measurements.
 pub type Holdings {
   pub readonly budget: Size,
   pub readonly shared: Size,
-  pub readonly peaks: Map<Outline, Peak>,
+  pub readonly peaks: Map<Source, Peak>,
+  pub readonly children: Map<Child, Size>,         // the most that each process's branch held
   pub readonly branches: ProofOnly<List<Branch>>,  // of all the measurements
 }
   claim are_peaks_of(@peaks, @branches)
 
 // No branch is understated, and each peak's total is one that was measured.
-spec fn are_peaks_of(peaks: Map<Outline, Peak>, branches: [Branch]) -> Bool {
+spec fn are_peaks_of(peaks: Map<Source, Peak>, branches: [Branch]) -> Bool {
   (every branch in branches {
-    peaks.get(branch.outline) is some(peak) and peak.covers(branch)
+    peaks.get(branch.source()) is some(peak) and peak.covers(branch)
   })
-    and every outline, peak in peaks {
-      any branch in branches { branch.outline == outline and branch.held == peak.held }
+    and every source, peak in peaks {
+      any branch in branches { branch.source() == source and branch.held == peak.held }
     }
 }
+
+fn Branch.source(self) -> Source { Source { path: @path, outline: @outline } }
 
 pub fn Holdings.of(measured: Measurement) -> Holdings {
   claim result.budget == measured.budget and result.branches == measured.branches
 
-  var with_shared = Map<Outline, Size>()
+  var with_shared = Map<Outline, Size>(), children = Map<Child, Size>()
   for branch in measured.branches {
     with_shared.get_or_insert(branch.outline, measured.shared) += branch.held
+    children.get_or_insert(branch.top, 0) += branch.held
   }
 
-  var peaks = Map<Outline, Peak>()
+  var peaks = Map<Source, Peak>()
   for i, branch in measured.branches {
     invariant are_peaks_of(peaks, measured.branches[..i])
 
-    raise(edit peaks, branch.outline, Peak.of(branch, with_shared[branch.outline]))
+    raise(edit peaks, branch.source(), Peak.of(branch, with_shared[branch.outline]))
   }
 
   Holdings {
     budget: measured.budget,
     shared: measured.shared,
     peaks,
+    children,
     branches: proof_only(measured.branches),
   }
 }
@@ -245,29 +302,31 @@ pub fn Holdings.add(edit self, other: Holdings) {
 
   @budget = min(@budget, other.budget)
   @shared = max(@shared, other.shared)
-  for outline, peak in other.peaks {
+  for source, peak in other.peaks {
     invariant every branch in old @branches {
-      @peaks.get(branch.outline) is some(own) and own.covers(branch)
+      @peaks.get(branch.source()) is some(own) and own.covers(branch)
     }
 
     invariant every branch in other.branches {
-      _rest.has(branch.outline) or (@peaks.get(branch.outline) is some(own) and own.covers(branch))
+      _rest.has(branch.source())
+        or (@peaks.get(branch.source()) is some(own) and own.covers(branch))
     }
 
     invariant every key, own in @peaks {
       any branch in old @branches + other.branches {
-        branch.outline == key and branch.held == own.held
+        branch.source() == key and branch.held == own.held
       }
     }
 
-    raise(edit @peaks, outline, peak)
+    raise(edit @peaks, source, peak)
   }
 
+  for child, held in other.children { @children[child] = max(@children.get(child) else 0, held) }
   @branches = proof_only(@branches + other.branches)
 }
 
-fn raise(edit peaks: Map<Outline, Peak>, outline: Outline, peak: Peak) {
-  peaks[outline] = if peaks.get(outline) is some(own) { own.raised_to(peak) } else { peak }
+pub fn raise<K: Key + Copy + Owned>(edit peaks: Map<K, Peak>, key: K, peak: Peak) {
+  peaks[key] = if peaks.get(key) is some(own) { own.raised_to(peak) } else { peak }
 }
 
 // For each lineage, how many more samples found it busy than idle. Each comes after its parent.

@@ -131,6 +131,31 @@ test "a worker that never gets a task is charged as a helper" {
     == "6 x 1 as 4 x 1. That needs about 325, at 52 for each worker."
 }
 
+test "a pool that's busy for under a second has no helpers" {
+  expect answer(script(List.filled(1, store(48)) + workers(8, busy_for: 3)), 4, 200)
+    == "8 x 1 as 3 x 1. That needs about 169, at 52 for each worker."
+}
+
+test "a store that leaves before the workers finish is taken for one of them" {
+  expect answer(pool([Life { ..store(48), ends: 12 }]), 13, 200)
+    == "8 x 1 as 3 x 1. That needs about 169, at 52 for each worker."
+}
+
+test "a store's peak counts with its launcher, even if it came as the store loaded" {
+  reader = Life { name: "cat", mebibytes: 100, ends: 1 }
+  expect answer(pool([Life { ..store(308), children: [reader] }]), 13, 600)
+    == "8 x 1 as 3 x 1. That needs about 577, at 52 for each worker."
+}
+
+test "each stage has its own helpers" {
+  few = Life { mebibytes: 20, threads: 8, born: 14, tasks: [(14, 26)] }
+  first = List.filled(1, store(100)) + workers(8)
+  second = List.filled(1, Life { mebibytes: 200, born: 14 }) + List.filled(2, few)
+  findings = follow(script(first.map(life => Life { ..life, ends: 13 }) + second), 26, 900)
+  expect findings.stages.map(stage => (stage.memory().fixed >> 20, stage.memory().per_worker >> 20))
+    == [(113, 52), (213, 20)]
+}
+
 type Mebibytes = Int where 1 <= it <= 40
 type Count = Int where 1 <= it <= 3
 type Moments = Int where 0 <= it <= 2

@@ -1,21 +1,23 @@
 // Splits what a stage held into what's outside every layer, and what a member of each layer needs.
-import ./division { Memory }
-import ./holdings { Branch, Habits, Holdings, Outline, Peak, under }
-import ./layers { Lineage, Shape, whole_job }
+import ./attendance { Attendance }
+import ./division { Memory, Width }
+import ./holdings { Branch, Habits, Holdings, Outline, Peak, raise, under }
+import ./layers { Instance, Lineage, ProcessId, Shape, whole_job }
 
 // Which of a stage's processes are members of its layers.
 pub type Layout {
   layer_count: Size,
-  // The lineages whose processes are members, whether or not they're busy. The outermost layer is
-  // at level 1, and the whole job is the one member of level 0.
+  // The lineages whose processes are members, even idle ones, unless they're helpers. The outermost
+  // layer is at level 1, and the whole job is the one member of level 0.
   levels: Map<Lineage, Int>,
   busy: Set<Lineage>,  // in the stage's shape
   waiting: Set<u64>,   // the ids of those that had something busy below them
+  helpers: Set<ProcessId>,
 }
 
 // A lineage that's busy in the shape is a member if it's one there. Any other is one if it's as
 // deep as a layer's members and was mostly busy, which a helper that loads and then sleeps isn't.
-pub fn Layout.of(shape: Shape, habits: Habits) -> Layout {
+pub fn Layout.of(shape: Shape, habits: Habits, attendance: Attendance) -> Layout {
   busy = Set.of(shape.places.map(place => place.lineage))
   places = shape.places.filter(place => place.is_member)
   members = Set.of(places.map(place => place.lineage))
@@ -35,7 +37,43 @@ pub fn Layout.of(shape: Shape, habits: Habits) -> Layout {
   }
 
   waiting = Set.of(shape.places.map(place => place.lineage.parent))
-  Layout { layer_count: shape.layers.size, levels, busy, waiting }
+  var widths_below = Map<u64, Width>()
+  for id, level in layers_through {
+    if shape.layers.get(level) is some(layer) { widths_below[id] = layer.width }
+  }
+
+  helpers = attendance.helpers(widths_below)
+  Layout { layer_count: shape.layers.size, levels, busy, waiting, helpers }
+}
+
+// Whether a process is a helper that would pass for a member. The others are told by their lineage.
+fn Layout.is_helper(self, instance: Instance) -> Bool {
+  @helpers.has(instance.process) and @levels.has(instance.lineage)
+}
+
+// The peaks of the branches that aren't a helper or below one.
+fn Layout.peaks_without_helpers(self, holdings: Holdings) -> Map<Outline, Peak> {
+  var peaks = Map<Outline, Peak>()
+  for source, peak in holdings.peaks {
+    if not source.path.any(instance => @is_helper(instance)) {
+      raise(edit peaks, source.outline, peak)
+    }
+  }
+
+  peaks
+}
+
+// For each lineage of members, the most that one launcher's helpers held in it.
+fn Layout.helper_sizes(self, holdings: Holdings) -> Map<Lineage, Size> {
+  var by_launcher = Map<(ProcessId, Lineage), Size>(), sizes = Map<Lineage, Size>()
+  for child, held in holdings.children {
+    if @is_helper(child.instance) {
+      by_launcher.get_or_insert((child.launcher, child.instance.lineage), 0) += held
+    }
+  }
+
+  for (_, lineage), held in by_launcher { sizes[lineage] = max(sizes.get(lineage) else 0, held) }
+  sizes
 }
 
 pub fn Layout.memory(self, holdings: Holdings) -> Memory {
@@ -101,14 +139,16 @@ fn Layout.largest_at(self, level: Int, holdings: Holdings) -> Size {
     @is_at(branch.outline.top, level) and result <= branch.held
   }
 
+  helpers = @helper_sizes(holdings)
+  peaks = @peaks_without_helpers(holdings)
   var largest: Size = 0
-  for outline, peak in holdings.peaks {
+  for outline, peak in peaks {
     invariant every branch in holdings.branches {
       _rest.has(branch.outline) or @has_room_for(branch, holdings, level, largest)
     }
 
     if @levels.get(outline.top) != level { continue }
-    var size = @size_without(level + 1, outline, peak)
+    var size = @size_without(level + 1, outline, peak, helpers)
 
     // Its workers may go on to share the data that it's loading. Shared pages are counted outside
     // the layers, so it's only charged for what they don't cover.
@@ -128,7 +168,13 @@ fn Layout.is_loading(self, outline: Outline) -> Bool {
 
 // What a branch held without its members at a level. If those are under several launchers, only the
 // ones under the launcher that had most are left out.
-fn Layout.size_without(self, level: Int, outline: Outline, peak: Peak) -> Int {
+fn Layout.size_without(
+  self,
+  level: Int,
+  outline: Outline,
+  peak: Peak,
+  helpers: Map<Lineage, Size>,
+) -> Int {
   require peak.parts.size == outline.below.size
   claim result <= peak.held
   claim every branch: Branch {
@@ -154,8 +200,13 @@ fn Layout.size_without(self, level: Int, outline: Outline, peak: Peak) -> Int {
       }
     }
 
-    is_helper = lineage.parent == launcher and not is_member[i]
-    if is_helper { size += peak.parts[i].held }
+    if lineage.parent != launcher { continue }
+    part = peak.parts[i]
+    size += if is_member[i] {
+      min(part.held, part.launchers * (helpers.get(lineage) else 0))
+    } else {
+      part.held
+    }
   }
 
   min(size, peak.held)

@@ -23,7 +23,7 @@ pub fn Stage.of(sample: Sample) -> Stage {
 }
 
 pub fn Stage.memory(self) -> Memory {
-  Layout.of(@scene.shape, @totals.habits).memory(@totals.memory)
+  Layout.of(@scene.shape, @totals.habits, @totals.attendance).memory(@totals.memory)
 }
 
 // How many times a sample is counted, in all of the stages.
