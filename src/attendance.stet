@@ -4,8 +4,10 @@
 // times are kept apart by how many branches were busy.
 import ./division { Width }
 import ./layers { Instance, ProcessId, Tree }
+import ./suspects { Suspects }
 
 const least_busy_time = 1s
+pub const least_sleep = least_busy_time * 3 / 4
 
 data Presence { there: Duration = 0s, asleep: Duration = 0s }
 
@@ -51,6 +53,25 @@ pub fn Attendance.of(tree: Tree, span: Duration) -> Attendance {
 
 pub fn Attendance.add(edit self, other: Attendance) {
   for key, shift in other.shifts { @shifts.get_or_insert(key, Shift {}).add(shift) }
+}
+
+// Each launcher's children, with how long they slept.
+pub fn Attendance.sleeps(self) -> List<(ProcessId, ProcessId, Duration)> {
+  var sleeps = List<(ProcessId, ProcessId, Duration)>()
+  for (launcher, _), shift in @shifts {
+    for child, presence in shift.children {
+      sleeps.push((launcher.process, child, presence.asleep))
+    }
+  }
+
+  sleeps
+}
+
+pub fn Attendance.keep_only(edit self, suspects: Suspects) {
+  @shifts.retain((key, _) => suspects.may_have_helpers(key.0.process))
+  for _, edit shift in @shifts {
+    shift.children.retain((child, _) => suspects.may_be_helper(child))
+  }
 }
 
 // `widths` has the seen width of the layer under each launcher, by the id of its lineage.

@@ -7,6 +7,7 @@ import ./procfs { Elapsed, Usage }
 import ./samples { Sample, Scene }
 import ./stages { Kind, Pile, Stage, count_in, kind_of }
 import ./steps { Steps }
+import ./suspects { Suspects }
 
 // A form has to be kept for this long to be a step of its own.
 const least_step_time = 1s
@@ -120,6 +121,15 @@ fn History.end_passage(edit self) {
   } else {
     @steps.add_kept(form, ended.body)
   }
+}
+
+// Forgets which process was which, apart from the suspects. No stage's figures change.
+pub fn History.keep_only(edit self, suspects: Suspects) {
+  claim @recorded == old @recorded
+
+  @passage.body.keep_only(suspects)
+  @passage.lead_in.keep_only(suspects)
+  @steps.keep_only(suspects)
 }
 
 // Returns the stages in the order that they began.

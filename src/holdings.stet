@@ -5,6 +5,7 @@
 // measurement isn't split into layers here. It's kept in a form that sizing.stet can split later,
 // and in which any process can still turn out to be a helper.
 import ./layers { Instance, Lineage, Member, ProcessId, Tree }
+import ./suspects { Suspects }
 
 // The programs in a branch of the job: its top process, and those below it that hold memory.
 pub data Outline { top: Lineage, below: List<Lineage> }
@@ -247,7 +248,8 @@ fn Peak.raised_to(self, other: Peak) -> Peak {
   Peak { held: max(@held, other.held), parts, with_shared: max(@with_shared, other.with_shared) }
 }
 
-// Where a peak was measured. Each process has its own, so that a helper's can be left out.
+// Where a peak was measured. Each process has its own, so that a helper's can be left out. The
+// path loses the processes that can't be helpers, once they're forgotten.
 pub data Source { path: List<Instance>, outline: Outline }
 
 // The smallest budget and the largest holdings of some measurements.
@@ -323,6 +325,17 @@ pub fn Holdings.add(edit self, other: Holdings) {
 
   for child, held in other.children { @children[child] = max(@children.get(child) else 0, held) }
   @branches = proof_only(@branches + other.branches)
+}
+
+pub fn Holdings.keep_only(edit self, suspects: Suspects) {
+  var peaks = Map<Source, Peak>()
+  for source, peak in @peaks {
+    path = source.path.filter(instance => suspects.may_be_helper(instance.process))
+    raise(edit peaks, Source { ..source, path }, peak)
+  }
+
+  @peaks = peaks
+  @children.retain((child, _) => suspects.may_be_helper(child.instance.process))
 }
 
 pub fn raise<K: Key + Copy + Owned>(edit peaks: Map<K, Peak>, key: K, peak: Peak) {

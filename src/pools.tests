@@ -2,6 +2,7 @@
 import system { FakeDisk }
 import unix { FakeMachine, FakeProcess }
 import ./advice
+import ./division { Memory }
 import ./fake_proc { FakeTask, FakeThread }
 import ./narrowing { answer_in, begin, put, sample_after }
 import ./report { Findings }
@@ -52,13 +53,14 @@ fn put_life(life: Life, parent: Int, edit last_pid: Int, now: Int, has_parent: B
   for child in life.children { put_life(child, pid, edit last_pid, now, is_there) }
 }
 
-fn follow(job: Life, samples: Int, mebibytes: Int) -> Findings {
+fn follow(job: Life, samples: Int, mebibytes: Int, forgets: Bool = false) -> Findings {
   var survey = begin(mebibytes)
   for now in 0..samples {
     Fs.files.retain((path, _) => not path.starts_with("/proc/2"))
     var last_pid = 20_000
     put_life(job, 10, edit last_pid, now)
     sample_after(edit survey, tick)
+    if forgets { survey.forget_exited() }
   }
 
   survey.findings()
@@ -147,6 +149,13 @@ test "a store's peak counts with its launcher, even if it came as the store load
     == "8 x 1 as 3 x 1. That needs about 577, at 52 for each worker."
 }
 
+test "a helper's child isn't a worker, though it's as deep as they are" {
+  helper = Life { mebibytes: 8, children: [Life { mebibytes: 100 }] }
+  expect answer(script(List.filled(1, helper) + List.filled(2, pool([], 4))), 13, 400)
+    == "2 x 4 x 1 as 2 x 2 x 1. That needs about 355,"
+      + " at 13 for each launcher and 52 for each worker."
+}
+
 test "each stage has its own helpers" {
   few = Life { mebibytes: 20, threads: 8, born: 14, tasks: [(14, 26)] }
   first = List.filled(1, store(100)) + workers(8)
@@ -154,6 +163,20 @@ test "each stage has its own helpers" {
   findings = follow(script(first.map(life => Life { ..life, ends: 13 }) + second), 26, 900)
   expect findings.stages.map(stage => (stage.memory().fixed >> 20, stage.memory().per_worker >> 20))
     == [(113, 52), (213, 20)]
+}
+
+test "what's kept doesn't grow with a stream of tasks, and their store is still a helper" {
+  tasks = List.filled_by(80, i => {
+    born = 1 + i / 8 * 2
+    Life { mebibytes: 52, born, ends: born + 2, tasks: [(born, born + 2)] }
+  })
+
+  job = xargs([Life { ..script(List.filled(1, store(308)) + tasks), ends: 21 }])
+  [stage] = follow(job, 22, 600, forgets: true).stages else panic("there's one stage")
+  expect stage.memory() == Memory { budget: 600 << 20, fixed: 321 << 20, per_worker: 52 << 20 }
+
+  // The samples of the last second are still whole.
+  expect stage.totals.memory.peaks.size < 30 and stage.totals.memory.children.size < 30
 }
 
 type Mebibytes = Int where 1 <= it <= 40
@@ -218,11 +241,12 @@ fn Life.total(self) -> Int { @mebibytes + @children.sum(child => child.total()) 
 test "a proposal needs what the narrowed job would hold, whatever its helpers run" (
   job: Job,
   room: Mebibytes,
+  forgets: Bool,
 ) {
   budget = 10 * room
   rounds = 1 + Int(job.runs_twice)
   whole = job.narrowed(job.pools, 1 + job.extra_workers, rounds)
-  findings = follow(whole, rounds * job.round_time(), budget)
+  findings = follow(whole, rounds * job.round_time(), budget, forgets)
   stage = findings.stages.max_by(stage => stage.totals.used.demand()) else panic("it was busy")
   match advice.advise(findings.used, stage) {
     :narrow(widths) => {
@@ -237,4 +261,31 @@ test "a proposal needs what the narrowed job would hold, whatever its helpers ru
       expect stage.memory().least_needed() == least << 20
     }
   }
+}
+
+type Time = Int where 0 <= it <= 12
+
+// A process that's busy for a while, under one of two scripts.
+data Visit {
+  is_first: Bool,
+  born: Time,
+  busy_from: Time,
+  busy_for: Time,
+  stays: Time,
+  size: Mebibytes,
+}
+
+test "forgetting the processes that have exited changes no figure" (visits: List<Visit>) {
+  job = xargs(List.filled_by(2, i => {
+    children = visits.first_items(10).filter(visit => Int(visit.is_first) == i).map(visit => {
+      from = visit.born + visit.busy_from
+      to = from + visit.busy_for
+      Life { mebibytes: visit.size, born: visit.born, tasks: [(from, to)], ends: to + visit.stays }
+    })
+
+    Life { ..script(children), ends: 12 + 12 * i }
+  }))
+
+  expect follow(job, 26, 100, forgets: true).stages.map(stage => stage.memory())
+    == follow(job, 26, 100).stages.map(stage => stage.memory())
 }

@@ -5,6 +5,7 @@ import ./holdings { Habits, Holdings, Measurement }
 import ./knobs { Library }
 import ./layers { Shape }
 import ./procfs { Elapsed, Usage }
+import ./suspects { Suspects }
 
 pub table ProcessorLimit | description: Str {
   affinity               | "CPU affinity"
@@ -100,4 +101,11 @@ pub fn Totals.add(edit self, other: Totals) {
   } else {
     @memory.add(other.memory)
   }
+}
+
+pub fn Totals.keep_only(edit self, suspects: Suspects) {
+  claim @samples == old @samples
+
+  @memory.keep_only(suspects)
+  @attendance.keep_only(suspects)
 }

@@ -4,6 +4,7 @@ import ./division { Memory }
 import ./layers { Role }
 import ./samples { Sample, Scene, Totals }
 import ./sizing { Layout }
+import ./suspects { Suspects }
 
 pub type Stage { pub readonly scene: Scene, pub readonly totals: Totals }
   // Its widths and its processors are those of one of its own samples.
@@ -149,6 +150,12 @@ pub fn Pile.absorb(edit self, other: Pile) {
 
     if edit @groups.get(kind) is some(own) { own.absorb(group) } else { @groups[kind] = group }
   }
+}
+
+pub fn Pile.keep_only(edit self, suspects: Suspects) {
+  claim every sample: Sample { @count_of(sample) == (old self).count_of(sample) }
+
+  for _, edit group in @groups { group.totals.keep_only(suspects) }
 }
 
 // The typical scene of each kind that has at least a quarter of the heaviest one's demand.

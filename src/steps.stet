@@ -3,6 +3,7 @@
 import ./forms { Form }
 import ./samples { Sample }
 import ./stages { Pile, Stage, count_in }
+import ./suspects { Suspects }
 
 // `forms` are those that its passages kept.
 type Step { forms: List<Form> = [], pile: Pile = Pile.new() }
@@ -47,6 +48,13 @@ pub fn Steps.add_brief(edit self, form: Form, pile: Pile) {
   }
 
   @brief.get_or_insert((form, @latest), Pile.new()).absorb(pile)
+}
+
+pub fn Steps.keep_only(edit self, suspects: Suspects) {
+  claim every sample: Sample { @count_of(sample) == (old self).count_of(sample) }
+
+  for edit step in @steps { step.pile.keep_only(suspects) }
+  for _, edit pile in @brief { pile.keep_only(suspects) }
 }
 
 // A form that's near a step's is that step coming back. Otherwise it's taken for the tail of the

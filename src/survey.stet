@@ -18,6 +18,7 @@ import ./orphans { Orphans }
 import ./procfs { CpuRange, Footprint, Usage }
 import ./report { Findings }
 import ./samples { Processors, Scene }
+import ./suspects { Suspects }
 
 // What the user asked for. The two limits can only lower what the system allows.
 pub data Options { interval: Duration, processors: Width? = none, memory: Size? = none }
@@ -37,6 +38,7 @@ pub type Survey {
   mounts: Mounts,
   tracker: Tracker,
   orphans: Orphans = Orphans.new(),
+  suspects: Suspects = Suspects.new(),
   history: History,
   began: MonotonicTime,
   last_sample: MonotonicTime,
@@ -121,6 +123,7 @@ pub fn Survey.sample(edit self) {
   tree = tree_of(processes, tallies)
   @orphans.advance(processes, tree, span)
   attendance = Attendance.of(tree, span)
+  if @suspects.advance(tree, attendance) { @forget_exited() }
   memberships = read_memberships(processes, tallies)
   scene = @scene_of(processes, tree, total, memberships)
   @pause = max(@options.interval, (own_cpu_time() - work_began) * rest_ratio)
@@ -143,6 +146,8 @@ pub fn Survey.sample(edit self) {
   @last_sample = now
   @process_count = processes.size
 }
+
+pub fn Survey.forget_exited(edit self) { @history.keep_only(@suspects) }
 
 pub fn Survey.findings(self) -> Findings {
   claim @options.are_kept_by(result)
