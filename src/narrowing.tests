@@ -208,6 +208,32 @@ test "a script that takes more to load than it shares is charged the difference"
       + " at 60 for each launcher and 5 for each worker."
 }
 
+// A script of this name that shares 100 MiB with four workers.
+fn sharing(name: Str) -> Run {
+  worker = Run { name, mebibytes: 5, threads: 2, inherited: 20, is_forked: true }
+  Run { name, mebibytes: 0, inherited: 20, children: times(4, worker) }
+}
+
+test "two kinds of script that load at once aren't both covered by the same shared pages" {
+  job = [
+    (
+      xargs([Run { ..loading(160), name: "a" }, Run { ..loading(160), name: "b" }, sharing("c")]),
+      100ms,
+    ),
+    (xargs([sharing("a"), sharing("b"), sharing("c")]), 3s),
+  ]
+  expect answer(job, 500) == "3 x 4 x 2 as 3 x 1 x 1. That needs about 435, at 5 for each worker."
+}
+
+test "a loading script and a helper that's there meanwhile are both counted" {
+  helper = Run { name: "cache", mebibytes: 100 }
+  job = [
+    (xargs([helper, loading(100), sharing("hold")]), 100ms),
+    (xargs(times(2, sharing("hold"))), 3s),
+  ]
+  expect answer(job, 500) == "2 x 4 x 2 as 2 x 2 x 1. That needs about 320, at 5 for each worker."
+}
+
 fn Run.total(self) -> Int { @mebibytes + @children.sum(child => child.total()) }
 
 type Mebibytes = Int where 0 <= it <= 40
