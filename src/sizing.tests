@@ -138,3 +138,41 @@ test "a launcher's helper isn't a worker for having loaded, even if it's gone by
   asleep[4].competing = 0
   expect sizes([pool, loading, asleep, asleep]) == [301, 50]
 }
+
+type Bytes = Int where 0 <= it <= 9
+type Count = Int where 0 <= it <= 2
+
+// What one script held at one moment. It's still loading if it has no workers.
+data Script { is_first_kind: Bool, own: Bytes, helper: Bytes?, workers: Count, worker: Bytes }
+data Glimpse { scripts: List<Script>, outside: Bytes, shared: Bytes }
+
+fn Glimpse.tree(self) -> Tree {
+  var processes: List<(Size, Text, Size, Size)> = [(0, "xargs", 0, @outside)]
+  for script in @scripts {
+    name = if script.is_first_kind { "a" } else { "b" }
+    processes.push((1, name, Int(script.workers == 0), script.own))
+    at = processes.size
+    if script.helper is some(bytes) { processes.push((at, "cache", 0, bytes)) }
+    processes.grow_by(script.workers, (at, name, 1, script.worker))
+  }
+
+  var members = copy tree_of(processes.map(row => (row.0, row.1[..], row.2, row.3)))[..]
+  members[1].footprint.shared = 3 * @shared
+  members
+}
+
+test "with as many members as were there, the count leaves nothing out" (
+  shared: Bytes,
+  others: List<Glimpse>,
+) {
+  running = Script { is_first_kind: true, own: 0, helper: none, workers: 2, worker: 1 }
+  scripts: List<Script> = [running, Script { ..running, is_first_kind: false }]
+  glimpses = List.filled(1, Glimpse { scripts, outside: 0, shared }) + others
+  [fixed, launcher, worker] =
+    sizes(glimpses.map(glimpse => glimpse.tree())) else panic("two layers")
+  for glimpse in glimpses {
+    workers = glimpse.scripts.sum(script => script.workers)
+    expect glimpse.tree().sum(member => member.footprint.own + member.footprint.shared)
+      <= fixed + glimpse.scripts.size * launcher + workers * worker
+  }
+}
