@@ -4,11 +4,18 @@
 // still loading looks like a worker, and the last one left isn't in a layer at all. So a
 // measurement isn't split into layers here. It's kept in a form that sizing.stet can split later,
 // and in which any process can still turn out to be a helper.
+import fnv
 import ./layers { Instance, Lineage, Member, ProcessId, Tree }
 import ./suspects { Suspects }
 
 // The programs in a branch of the job: its top process, and those below it that hold memory.
 pub data Outline { top: Lineage, below: List<Lineage> }
+
+pub fn Outline.id(self) -> u64 {
+  var id = @top.id
+  for lineage in @below { id = fnv.hash_64(lineage.id.le_bytes(), id) }
+  id
+}
 
 pub data Child { launcher: ProcessId, instance: Instance }
 
@@ -248,6 +255,19 @@ fn Peak.raised_to(self, other: Peak) -> Peak {
   Peak { held: max(@held, other.held), parts, with_shared: max(@with_shared, other.with_shared) }
 }
 
+// Tells apart the measurements that had different numbers of branches of some outline. `mix` adds
+// up the ids of their branches' outlines.
+pub data Census { job: Outline, mix: u64 }
+
+// What was held side by side, in the measurements that had one census: the peak of the whole job,
+// and the most that all of the branches of each outline held, by its id.
+pub data Crowd { job: Peak, held: Map<u64, Size> }
+
+fn Crowd.raise(edit self, other: Crowd) {
+  @job = @job.raised_to(other.job)
+  raise_each(edit @held, other.held)
+}
+
 // Where a peak was measured. Each process has its own, so that a helper's can be left out. The
 // path loses the processes that can't be helpers, once they're forgotten.
 pub data Source { path: List<Instance>, outline: Outline }
@@ -257,7 +277,8 @@ pub type Holdings {
   pub readonly budget: Size,
   pub readonly shared: Size,
   pub readonly peaks: Map<Source, Peak>,
-  pub readonly children: Map<Child, Size>,         // the most that each process's branch held
+  pub readonly children: Map<Child, Size>,  // the most that each process's branch held
+  pub readonly crowds: Map<Census, Crowd>,
   pub readonly branches: ProofOnly<List<Branch>>,  // of all the measurements
 }
   claim are_peaks_of(@peaks, @branches)
@@ -277,8 +298,12 @@ fn Branch.source(self) -> Source { Source { path: @path, outline: @outline } }
 pub fn Holdings.of(measured: Measurement) -> Holdings {
   claim result.budget == measured.budget and result.branches == measured.branches
 
-  var with_shared = Map<Outline, Size>(), children = Map<Child, Size>()
+  var with_shared = Map<Outline, Size>(), children = Map<Child, Size>(), held = Map<u64, Size>()
+  var mix: u64 = 0
   for branch in measured.branches {
+    id = branch.outline.id()
+    mix +%= id
+    held.get_or_insert(id, 0) += branch.held
     with_shared.get_or_insert(branch.outline, measured.shared) += branch.held
     children.get_or_insert(branch.top, 0) += branch.held
   }
@@ -290,11 +315,14 @@ pub fn Holdings.of(measured: Measurement) -> Holdings {
     raise(edit peaks, branch.source(), Peak.of(branch, with_shared[branch.outline]))
   }
 
+  job = measured.branches[0]
+  crowd = Crowd { job: Peak.of(job, job.held), held }
   Holdings {
     budget: measured.budget,
     shared: measured.shared,
     peaks,
     children,
+    crowds: Map.of_pairs([(Census { job: job.outline, mix }, crowd)]),
     branches: proof_only(measured.branches),
   }
 }
@@ -323,7 +351,11 @@ pub fn Holdings.add(edit self, other: Holdings) {
     raise(edit @peaks, source, peak)
   }
 
-  for child, held in other.children { @children[child] = max(@children.get(child) else 0, held) }
+  raise_each(edit @children, other.children)
+  for census, crowd in other.crowds {
+    if edit @crowds.get(census) is some(own) { own.raise(crowd) } else { @crowds[census] = crowd }
+  }
+
   @branches = proof_only(@branches + other.branches)
 }
 
@@ -340,6 +372,10 @@ pub fn Holdings.keep_only(edit self, suspects: Suspects) {
 
 pub fn raise<K: Key + Copy + Owned>(edit peaks: Map<K, Peak>, key: K, peak: Peak) {
   peaks[key] = if peaks.get(key) is some(own) { own.raised_to(peak) } else { peak }
+}
+
+fn raise_each<K: Key + Copy + Owned>(edit sizes: Map<K, Size>, others: Map<K, Size>) {
+  for key, size in others { sizes[key] = max(sizes.get(key) else 0, size) }
 }
 
 // For each lineage, how many more samples found it busy than idle. Each comes after its parent.

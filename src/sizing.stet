@@ -106,7 +106,7 @@ pub fn Layout.memory(self, holdings: Holdings) -> Memory {
   per_launcher = List.filled_by(max(@layer_count - 1, 0), i => @largest_at(i + 1, holdings))
   per_worker = @largest_at(max(@layer_count, 1), holdings)
   fixed = if @layer_count > 0 {
-    @largest_at(0, holdings)
+    @outside(holdings, per_launcher + [per_worker])
   } else {
     (holdings.peaks.map((_, peak) => peak.held).max() else panic("it was measured")) - per_worker
   }
@@ -154,6 +154,30 @@ fn Layout.largest_at(self, level: Int, holdings: Holdings) -> Size {
     // the layers, so it's only charged for what they don't cover.
     if @is_loading(outline) { size = min(size, peak.with_shared - holdings.shared) }
     largest = max(largest, size)
+  }
+
+  largest
+}
+
+// What's outside the layers, whose members have these sizes. That includes what loading scripts
+// held beyond their size, since the shared pages that make up for it can only do so once.
+fn Layout.outside(self, holdings: Holdings, sizes: [Size]) -> Size {
+  helpers = @helper_sizes(holdings)
+  var undersized = List<(u64, Size)>()
+  for outline, peak in @peaks_without_helpers(holdings) {
+    level = @levels.get(outline.top) else continue
+    size = sizes.get(level - 1) else continue
+    if @size_without(level + 1, outline, peak, helpers) > size {
+      undersized.push((outline.id(), size))
+    }
+  }
+
+  var largest = @largest_at(0, holdings)
+  for census, crowd in holdings.crowds {
+    beyond = undersized.sum(((id, size)) => max((crowd.held.get(id) else 0) - size, 0))
+    if beyond > 0 {
+      largest = max(largest, @size_without(1, census.job, crowd.job, helpers) + beyond)
+    }
   }
 
   largest
