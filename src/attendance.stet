@@ -9,6 +9,30 @@ import ./suspects { Suspects }
 const least_busy_time = 1s
 pub const least_sleep = least_busy_time * 3 / 4
 
+// A process is asleep if nothing competes in it or below it.
+pub data Sighting { process: ProcessId, is_asleep: Bool }
+
+// One launcher's children at one sample, and how many of them weren't asleep.
+pub data Roll { launcher: Instance, busy: Size, children: List<Sighting> }
+
+pub fn rolls_of(tree: Tree) -> List<Roll> {
+  busy = layers.busy_children(tree)
+  var rolls = List<Roll>()
+  for at, launcher in layers.instances_of(tree) {
+    rolls.push(Roll { launcher, busy: busy[at], children: [] })
+  }
+
+  for at in 1..tree.size {
+    is_asleep = tree[at].competing == 0 and busy[at] == 0
+    rolls[tree[at].parent].children.push(Sighting { process: tree[at].process, is_asleep })
+  }
+
+  // An only child has no members beside it. Otherwise a store that's loading before its pool starts
+  // would pass for half of a pool of two.
+  rolls.retain(roll => roll.busy > 0 and roll.children.size > 1)
+  rolls
+}
+
 data Presence { there: Duration = 0s, asleep: Duration = 0s }
 
 // Some of the time under one launcher, and how each of its children spent that.
@@ -30,41 +54,21 @@ fn Shift.is_slept_through(self, presence: Presence) -> Bool {
 // Each shift is found by its launcher and the number of busy branches that it had.
 pub type Attendance { shifts: Map<(Instance, Size), Shift> = Map() }
 
-pub fn Attendance.new() -> Attendance { Attendance {} }
-
 // One sample, which stands for the time `span`.
-pub fn Attendance.of(tree: Tree, span: Duration) -> Attendance {
-  instances = layers.instances_of(tree)
-  busy = layers.busy_children(tree)
-  var shifts = Map<(Instance, Size), Shift>()
-  for at in 1..tree.size {
-    parent = tree[at].parent
-    if busy[parent] == 0 { continue }
-    is_asleep = tree[at].competing == 0 and busy[at] == 0
-    edit shift = shifts.get_or_insert((instances[parent], busy[parent]), Shift { lasted: span })
-    shift.children[tree[at].process] = Presence { there: span, asleep: span * Int(is_asleep) }
-  }
+pub fn Attendance.of(rolls: [Roll], span: Duration) -> Attendance {
+  shifts = Map.of(rolls, roll => {
+    children = Map.of(roll.children, child => {
+      (child.process, Presence { there: span, asleep: span * Int(child.is_asleep) })
+    })
 
-  // An only child has no members beside it. Otherwise a store that's loading before its pool starts
-  // would pass for half of a pool of two.
-  shifts.retain((_, shift) => shift.children.size > 1)
+    ((roll.launcher, roll.busy), Shift { lasted: span, children })
+  })
+
   Attendance { shifts }
 }
 
 pub fn Attendance.add(edit self, other: Attendance) {
   for key, shift in other.shifts { @shifts.get_or_insert(key, Shift {}).add(shift) }
-}
-
-// Each launcher's children, with how long they slept.
-pub fn Attendance.sleeps(self) -> List<(ProcessId, ProcessId, Duration)> {
-  var sleeps = List<(ProcessId, ProcessId, Duration)>()
-  for (launcher, _), shift in @shifts {
-    for child, presence in shift.children {
-      sleeps.push((launcher.process, child, presence.asleep))
-    }
-  }
-
-  sleeps
 }
 
 pub fn Attendance.keep_only(edit self, suspects: Suspects) {

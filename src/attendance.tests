@@ -18,8 +18,11 @@ fn tree_of(sample: Str) -> Tree {
 
 // Returns the pids of the helpers, when each sample lasts for some milliseconds.
 fn helpers(width: Width, samples: [(Str, Int)]) -> List<Size> {
-  var all = Attendance.new()
-  for (sample, time) in samples { all.add(Attendance.of(tree_of(sample), 1ms * time)) }
+  var all = Attendance {}
+  for (sample, time) in samples {
+    all.add(Attendance.of(rolls_of(tree_of(sample)), 1ms * time))
+  }
+
   all.helpers(Map.of_pairs([(layers.whole_job.id, width)])).map(process => process.pid).sorted()
 }
 

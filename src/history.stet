@@ -1,6 +1,6 @@
 // Cuts a job's samples into passages, each of which is all of one step. A sample waits until the
 // second after it has been seen, which shows whether it began a new step or was only flicker.
-import ./attendance { Attendance }
+import ./attendance { Roll }
 import ./forms { Form }
 import ./holdings { Measurement }
 import ./procfs { Elapsed, Usage }
@@ -64,7 +64,7 @@ pub fn History.record(
   used: Usage,
   measured: Measurement?,
   has_new_workers: Bool = false,
-  attendance: Attendance = Attendance.new(),
+  rolls: List<Roll> = [],
 ) {
   require measured is not none or not @needs_memory(scene)
   claim @recorded.size == (old @recorded).size + 1 and (old @recorded).is_prefix_of(@recorded)
@@ -87,7 +87,7 @@ pub fn History.record(
     used,
     memory,
     memory_is_borrowed: measured is none,
-    attendance,
+    rolls,
   }
 
   @recorded = proof_only(@recorded + [sample])
@@ -125,7 +125,7 @@ fn History.end_passage(edit self) {
 
 // Forgets which process was which, apart from the suspects. No stage's figures change.
 pub fn History.keep_only(edit self, suspects: Suspects) {
-  claim @recorded == old @recorded
+  claim identical(@recorded, old @recorded)
 
   @passage.body.keep_only(suspects)
   @passage.lead_in.keep_only(suspects)

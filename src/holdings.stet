@@ -272,6 +272,10 @@ fn Crowd.raise(edit self, other: Crowd) {
 // path loses the processes that can't be helpers, once they're forgotten.
 pub data Source { path: List<Instance>, outline: Outline }
 
+fn Source.with_only(self, suspects: Suspects) -> Source {
+  Source { ..self, path: @path.filter(instance => suspects.may_be_helper(instance.process)) }
+}
+
 // The smallest budget and the largest holdings of some measurements.
 pub type Holdings {
   pub readonly budget: Size,
@@ -280,20 +284,32 @@ pub type Holdings {
   pub readonly children: Map<Child, Size>,  // the most that each process's branch held
   pub readonly crowds: Map<Census, Crowd>,
   pub readonly branches: ProofOnly<List<Branch>>,  // of all the measurements
+  pub readonly forgotten: ProofOnly<List<ProcessId>> = proof_only([]),
 }
-  claim are_peaks_of(@peaks, @branches)
+  // No branch is understated, and each peak's total is one that was measured.
+  claim every branch in @branches { has_peak_for(@peaks, branch) }
+  claim every source, peak in @peaks { was_measured(source, peak.held, @branches, @forgotten) }
 
-// No branch is understated, and each peak's total is one that was measured.
-spec fn are_peaks_of(peaks: Map<Source, Peak>, branches: [Branch]) -> Bool {
-  (every branch in branches {
-    peaks.get(branch.source()) is some(peak) and peak.covers(branch)
-  })
-    and every source, peak in peaks {
-      any branch in branches { branch.source() == source and branch.held == peak.held }
+pub spec fn has_peak_for(peaks: Map<Source, Peak>, branch: Branch) -> Bool {
+  any source, peak in peaks { source.stands_for(branch) and peak.covers(branch) }
+}
+
+pub spec fn Source.stands_for(self, branch: Branch) -> Bool {
+  @outline == branch.outline and every instance in @path { branch.path.has(instance) }
+}
+
+pub spec fn was_measured(
+  source: Source,
+  held: Int,
+  branches: [Branch],
+  forgotten: [ProcessId],
+) -> Bool {
+  any branch in branches {
+    branch.outline == source.outline and branch.held == held and every instance in branch.path {
+      source.path.has(instance) or forgotten.has(instance.process)
     }
+  }
 }
-
-fn Branch.source(self) -> Source { Source { path: @path, outline: @outline } }
 
 pub fn Holdings.of(measured: Measurement) -> Holdings {
   claim result.budget == measured.budget and result.branches == measured.branches
@@ -310,9 +326,11 @@ pub fn Holdings.of(measured: Measurement) -> Holdings {
 
   var peaks = Map<Source, Peak>()
   for i, branch in measured.branches {
-    invariant are_peaks_of(peaks, measured.branches[..i])
+    invariant every done in measured.branches[..i] { has_peak_for(peaks, done) }
+    invariant every key, own in peaks { was_measured(key, own.held, measured.branches, []) }
 
-    raise(edit peaks, branch.source(), Peak.of(branch, with_shared[branch.outline]))
+    source = Source { path: branch.path, outline: branch.outline }
+    raise(edit peaks, source, Peak.of(branch, with_shared[branch.outline]))
   }
 
   job = measured.branches[0]
@@ -333,19 +351,10 @@ pub fn Holdings.add(edit self, other: Holdings) {
   @budget = min(@budget, other.budget)
   @shared = max(@shared, other.shared)
   for source, peak in other.peaks {
-    invariant every branch in old @branches {
-      @peaks.get(branch.source()) is some(own) and own.covers(branch)
-    }
-
-    invariant every branch in other.branches {
-      _rest.has(branch.source())
-        or (@peaks.get(branch.source()) is some(own) and own.covers(branch))
-    }
-
+    invariant every branch in old @branches { has_peak_for(@peaks, branch) }
+    invariant every key, done in other.peaks { _rest.has(key) or is_raised(@peaks, key, done) }
     invariant every key, own in @peaks {
-      any branch in old @branches + other.branches {
-        branch.source() == key and branch.held == own.held
-      }
+      was_measured(key, own.held, old @branches + other.branches, old @forgotten + other.forgotten)
     }
 
     raise(edit @peaks, source, peak)
@@ -357,17 +366,58 @@ pub fn Holdings.add(edit self, other: Holdings) {
   }
 
   @branches = proof_only(@branches + other.branches)
+  @forgotten = proof_only(@forgotten + other.forgotten)
 }
 
 pub fn Holdings.keep_only(edit self, suspects: Suspects) {
+  claim @budget == old @budget and @branches == old @branches
+
+  @forgotten =
+    proof_only(@forgotten + @processes().filter(process => not suspects.may_be_helper(process)))
+  prove every source, _ in @peaks {
+    every instance in source.path {
+      source.with_only(suspects).path.has(instance) or @forgotten.has(instance.process)
+    }
+  }
+
+  prove every source, peak in @peaks {
+    was_measured(source.with_only(suspects), peak.held, @branches, @forgotten)
+  }
+
   var peaks = Map<Source, Peak>()
   for source, peak in @peaks {
-    path = source.path.filter(instance => suspects.may_be_helper(instance.process))
-    raise(edit peaks, Source { ..source, path }, peak)
+    invariant every key, done in @peaks {
+      _rest.has(key) or is_raised(peaks, key.with_only(suspects), done)
+    }
+
+    invariant every key, own in peaks { was_measured(key, own.held, @branches, @forgotten) }
+
+    raise(edit peaks, source.with_only(suspects), peak)
+  }
+
+  prove every branch in @branches { has_peak_for(peaks, branch) } by {
+    prove any source, peak in @peaks {
+      source.with_only(suspects).stands_for(branch)
+        and peak.covers(branch)
+        and is_raised(peaks, source.with_only(suspects), peak)
+    }
   }
 
   @peaks = peaks
   @children.retain((child, _) => suspects.may_be_helper(child.instance.process))
+}
+
+// Those that it can still tell apart.
+spec fn Holdings.processes(self) -> [ProcessId] {
+  @peaks.keys().flat_map(source => source.path.map(instance => instance.process))
+    + @children.keys().map(child => child.instance.process)
+}
+
+// Whether the peak with this key covers all that `peak` does.
+spec fn is_raised(peaks: Map<Source, Peak>, key: Source, peak: Peak) -> Bool {
+  peaks.get(key) is some(own) and every branch: Branch {
+    if peak.covers(branch) { own.covers(branch) }
+  }
 }
 
 pub fn raise<K: Key + Copy + Owned>(edit peaks: Map<K, Peak>, key: K, peak: Peak) {

@@ -1,5 +1,5 @@
 // What one sample saw, and the totals of several.
-import ./attendance { Attendance }
+import ./attendance { Attendance, Roll }
 import ./division { Width }
 import ./holdings { Habits, Holdings, Measurement }
 import ./knobs { Library }
@@ -28,7 +28,7 @@ pub data Sample {
   used: Usage,  // by its competitors
   memory: Measurement,
   memory_is_borrowed: Bool = false,  // from a similar sample, which may have been another step's
-  attendance: Attendance = Attendance.new(),
+  rolls: List<Roll> = [],
 }
 
 pub type Totals {
@@ -79,7 +79,7 @@ pub fn Totals.of(sample: Sample) -> Totals {
     memory: Holdings.of(sample.memory),
     memory_is_borrowed: sample.memory_is_borrowed,
     habits: Habits.of(sample.memory),
-    attendance: sample.attendance,
+    attendance: Attendance.of(sample.rolls, sample.lasted),
     samples: proof_only([sample]),
   }
 }

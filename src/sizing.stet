@@ -51,16 +51,51 @@ fn Layout.is_helper(self, instance: Instance) -> Bool {
   @helpers.has(instance.process) and @levels.has(instance.lineage)
 }
 
+spec fn Layout.is_in_helper(self, branch: Branch) -> Bool {
+  any instance in branch.path { @is_helper(instance) }
+}
+
 // The peaks of the branches that aren't a helper or below one.
 fn Layout.peaks_without_helpers(self, holdings: Holdings) -> Map<Outline, Peak> {
+  claim every branch in holdings.branches {
+    @is_in_helper(branch) or (result.get(branch.outline) is some(peak) and peak.covers(branch))
+  }
+
+  claim every outline, peak in result {
+    any branch in holdings.branches {
+      branch.outline == outline and branch.held == peak.held and @sets_a_size(branch, holdings)
+    }
+  }
+
   var peaks = Map<Outline, Peak>()
   for source, peak in holdings.peaks {
+    invariant every key, done in holdings.peaks {
+      _rest.has(key)
+        or key.path.any(instance => @is_helper(instance))
+        or (peaks.get(key.outline) is some(own) and every branch: Branch {
+          if done.covers(branch) { own.covers(branch) }
+        })
+    }
+
+    invariant every outline, own in peaks {
+      any branch in holdings.branches {
+        branch.outline == outline and branch.held == own.held and @sets_a_size(branch, holdings)
+      }
+    }
+
     if not source.path.any(instance => @is_helper(instance)) {
       raise(edit peaks, source.outline, peak)
     }
   }
 
   peaks
+}
+
+// A helper's branch doesn't, unless the helper was forgotten.
+spec fn Layout.sets_a_size(self, branch: Branch, holdings: Holdings) -> Bool {
+  every instance in branch.path {
+    not @is_helper(instance) or holdings.forgotten.has(instance.process)
+  }
 }
 
 // For each lineage of members, the most that one launcher's helpers held in it.
@@ -82,20 +117,32 @@ pub fn Layout.memory(self, holdings: Holdings) -> Memory {
 
   // Any member that was measured may be one of those that stay.
   claim if @layer_count > 0 {
-    every branch in holdings.branches { @has_room_for(branch, holdings, 0, result.fixed) }
+    every branch in holdings.branches {
+      @has_room_for(branch, holdings, @helper_sizes(holdings), 0, result.fixed)
+    }
   }
 
   claim every branch in holdings.branches {
-    every i, size in result.per_launcher { @has_room_for(branch, holdings, i + 1, size) }
+    every i, size in result.per_launcher {
+      @has_room_for(branch, holdings, @helper_sizes(holdings), i + 1, size)
+    }
   }
 
   claim every branch in holdings.branches {
-    @has_room_for(branch, holdings, max(@layer_count, 1), result.per_worker)
+    @has_room_for(
+      branch,
+      holdings,
+      @helper_sizes(holdings),
+      max(@layer_count, 1),
+      result.per_worker,
+    )
   }
 
   // Workers are said to need no more than one of them was seen to hold.
   claim result.per_worker == 0 or any branch in holdings.branches {
-    @is_at(branch.outline.top, max(@layer_count, 1)) and result.per_worker <= branch.held
+    @is_at(branch.outline.top, max(@layer_count, 1))
+      and @sets_a_size(branch, holdings)
+      and result.per_worker <= branch.held
   }
 
   // With no layer to narrow, all that was seen would still run.
@@ -103,10 +150,12 @@ pub fn Layout.memory(self, holdings: Holdings) -> Memory {
     every branch in holdings.branches { branch.held <= result.fixed + result.per_worker }
   }
 
-  per_launcher = List.filled_by(max(@layer_count - 1, 0), i => @largest_at(i + 1, holdings))
-  per_worker = @largest_at(max(@layer_count, 1), holdings)
+  helpers = @helper_sizes(holdings)
+  per_launcher =
+    List.filled_by(max(@layer_count - 1, 0), i => @largest_at(i + 1, holdings, helpers))
+  per_worker = @largest_at(max(@layer_count, 1), holdings, helpers)
   fixed = if @layer_count > 0 {
-    @outside(holdings, per_launcher + [per_worker])
+    @outside(holdings, helpers, per_launcher + [per_worker])
   } else {
     (holdings.peaks.map((_, peak) => peak.held).max() else panic("it was measured")) - per_worker
   }
@@ -120,12 +169,14 @@ spec fn Layout.has_room_for(
   self,
   branch: Branch,
   holdings: Holdings,
+  helpers: Map<Lineage, Size>,
   level: Int,
   size: Int,
 ) -> Bool {
   shared = if @is_loading(branch.outline) { holdings.shared } else { 0 }
   not @is_at(branch.outline.top, level)
-    or branch.held - @in_members(branch, level + 1, branch.parts.size) <= size + shared
+    or @is_in_helper(branch)
+    or branch.held - @in_members(branch, level + 1, helpers, branch.parts.size) <= size + shared
 }
 
 spec fn Layout.is_at(self, lineage: Lineage, level: Int) -> Bool {
@@ -133,18 +184,20 @@ spec fn Layout.is_at(self, lineage: Lineage, level: Int) -> Bool {
 }
 
 // The size of the largest member at a level, apart from the layers below it.
-fn Layout.largest_at(self, level: Int, holdings: Holdings) -> Size {
-  claim every branch in holdings.branches { @has_room_for(branch, holdings, level, result) }
-  claim result == 0 or any branch in holdings.branches {
-    @is_at(branch.outline.top, level) and result <= branch.held
+fn Layout.largest_at(self, level: Int, holdings: Holdings, helpers: Map<Lineage, Size>) -> Size {
+  claim every branch in holdings.branches {
+    @has_room_for(branch, holdings, helpers, level, result)
   }
 
-  helpers = @helper_sizes(holdings)
+  claim result == 0 or any branch in holdings.branches {
+    @is_at(branch.outline.top, level) and @sets_a_size(branch, holdings) and result <= branch.held
+  }
+
   peaks = @peaks_without_helpers(holdings)
   var largest: Size = 0
   for outline, peak in peaks {
     invariant every branch in holdings.branches {
-      _rest.has(branch.outline) or @has_room_for(branch, holdings, level, largest)
+      _rest.has(branch.outline) or @has_room_for(branch, holdings, helpers, level, largest)
     }
 
     if @levels.get(outline.top) != level { continue }
@@ -161,8 +214,9 @@ fn Layout.largest_at(self, level: Int, holdings: Holdings) -> Size {
 
 // What's outside the layers, whose members have these sizes. That includes what loading scripts
 // held beyond their size, since the shared pages that make up for it can only do so once.
-fn Layout.outside(self, holdings: Holdings, sizes: [Size]) -> Size {
-  helpers = @helper_sizes(holdings)
+fn Layout.outside(self, holdings: Holdings, helpers: Map<Lineage, Size>, sizes: [Size]) -> Size {
+  claim every branch in holdings.branches { @has_room_for(branch, holdings, helpers, 0, result) }
+
   var undersized = List<(u64, Size)>()
   for outline, peak in @peaks_without_helpers(holdings) {
     level = @levels.get(outline.top) else continue
@@ -172,7 +226,7 @@ fn Layout.outside(self, holdings: Holdings, sizes: [Size]) -> Size {
     }
   }
 
-  var largest = @largest_at(0, holdings)
+  var largest = @largest_at(0, holdings, helpers)
   for census, crowd in holdings.crowds {
     beyond = undersized.sum(((id, size)) => max((crowd.held.get(id) else 0) - size, 0))
     if beyond > 0 {
@@ -203,7 +257,7 @@ fn Layout.size_without(
   claim result <= peak.held
   claim every branch: Branch {
     if branch.outline == outline and peak.covers(branch) {
-      branch.held - @in_members(branch, level, branch.parts.size) <= result
+      branch.held - @in_members(branch, level, helpers, branch.parts.size) <= result
     }
   }
 
@@ -220,7 +274,7 @@ fn Layout.size_without(
     invariant every branch: Branch {
       if branch.outline == outline and peak.covers(branch) {
         branch.held - under(branch, launcher, below.size) + under(branch, launcher, i)
-          <= size + @in_members(branch, level, i)
+          <= size + @in_members(branch, level, helpers, i)
       }
     }
 
@@ -236,12 +290,21 @@ fn Layout.size_without(
   min(size, peak.held)
 }
 
-// What those of a branch's first parts held that are members at a level.
-spec fn Layout.in_members(self, branch: Branch, level: Int, end: Int) -> Int {
+// What those of a branch's first parts held that are members at a level, apart from the most that
+// helpers among them can have held.
+spec fn Layout.in_members(
+  self,
+  branch: Branch,
+  level: Int,
+  helpers: Map<Lineage, Size>,
+  end: Int,
+) -> Int {
   decreases end
   claim result >= 0
 
   if end <= 0 or end > branch.parts.size { return 0 }
-  is_member = @is_at(branch.outline.below[end - 1], level)
-  @in_members(branch, level, end - 1) + if is_member { branch.parts[end - 1] } else { 0 }
+  lineage = branch.outline.below[end - 1]
+  in_helpers = branch.launchers[end - 1] * (helpers.get(lineage) else 0)
+  own = if @is_at(lineage, level) { max(branch.parts[end - 1] - in_helpers, 0) } else { 0 }
+  @in_members(branch, level, helpers, end - 1) + own
 }

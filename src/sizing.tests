@@ -22,8 +22,11 @@ fn sizes(samples: [Tree]) -> List<Size> {
     habits.add(Habits.of(Measurement.of(tree, 0)))
   }
 
-  memory = Layout.of(layers.shape_of(samples[0]) else panic("it's busy"), habits, Attendance.new())
-    .memory(holdings)
+  memory = Layout.of(
+    layers.shape_of(samples[0]) else panic("it's busy"),
+    habits,
+    Attendance.of([], 0s),
+  ).memory(holdings)
   [memory.fixed][..] + memory.per_launcher[..] + [memory.per_worker][..]
 }
 

@@ -4,7 +4,7 @@ import io
 import system
 import unix { Machine, Process }
 import ./activity { Reading, Tally, Tracker }
-import ./attendance { Attendance }
+import ./attendance
 import ./cgroups { Controller, Mounts }
 import ./division { Width }
 import ./family { Family, Relative }
@@ -122,8 +122,8 @@ pub fn Survey.sample(edit self) {
   total = add_up(tallies)
   tree = tree_of(processes, tallies)
   @orphans.advance(processes, tree, span)
-  attendance = Attendance.of(tree, span)
-  if @suspects.advance(tree, attendance) { @forget_exited() }
+  rolls = attendance.rolls_of(tree)
+  if @suspects.advance(tree, rolls, span) { @forget_exited() }
   memberships = read_memberships(processes, tallies)
   scene = @scene_of(processes, tree, total, memberships)
   @pause = max(@options.interval, (own_cpu_time() - work_began) * rest_ratio)
@@ -132,11 +132,11 @@ pub fn Survey.sample(edit self) {
     is_due = now >= @next_memory_check or @history.needs_memory(seen)
     memory = if is_due { @measure_memory(processes, tree, memberships) } else { none }
     if memory is not none or not @history.needs_memory(seen) {
+      prove if @options.processors is some(count) { seen.processors.count <= count }
+      prove if memory is some(found) { @options.allow(seen, found.budget) }
       has_new_workers = @meet_workers(processes, tree)
       began = @last_sample - @began
-      @history.record(
-        seen, began, span, total.used_by_competitors, memory, has_new_workers, attendance,
-      )
+      @history.record(seen, began, span, total.used_by_competitors, memory, has_new_workers, rolls)
     }
   }
 
@@ -147,7 +147,11 @@ pub fn Survey.sample(edit self) {
   @process_count = processes.size
 }
 
-pub fn Survey.forget_exited(edit self) { @history.keep_only(@suspects) }
+pub fn Survey.forget_exited(edit self) {
+  claim @options == old @options
+
+  @history.keep_only(@suspects)
+}
 
 pub fn Survey.findings(self) -> Findings {
   claim @options.are_kept_by(result)

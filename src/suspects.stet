@@ -1,6 +1,6 @@
 // Knows which processes may yet turn out to be helpers. What's kept about any other can be merged
 // with its like, so that a long stream of tasks doesn't fill the watcher's memory.
-import ./attendance { Attendance, least_sleep }
+import ./attendance { Roll, least_sleep }
 import ./layers { ProcessId, Tree }
 
 // Forgetting visits all that's kept, so it waits for at least this many processes to exit.
@@ -24,15 +24,16 @@ pub fn Suspects.may_have_helpers(self, process: ProcessId) -> Bool {
 }
 
 // Moves on to a new sample. Returns whether enough processes have exited to be worth forgetting.
-pub fn Suspects.advance(edit self, tree: Tree, sample: Attendance) -> Bool {
+pub fn Suspects.advance(edit self, tree: Tree, rolls: [Roll], span: Duration) -> Bool {
   living = Map.of(tree, member => (member.process, @living.get(member.process) else 0s))
   @exits += @living.count((process, _) => not living.has(process))
   @living = living
-  for (launcher, child, time) in sample.sleeps() {
-    @living[child] += time
-    if @living[child] >= least_sleep {
-      @sleepers.add(child)
-      @launchers.add(launcher)
+  for roll in rolls {
+    for child in roll.children {
+      if child.is_asleep { @living[child.process] += span }
+      if @living[child.process] < least_sleep { continue }
+      @sleepers.add(child.process)
+      @launchers.add(roll.launcher.process)
     }
   }
 

@@ -10,7 +10,7 @@ fn Suspects.see(edit self, children: [(Int, Size)], time: Duration) -> Bool {
     tree.push(Member { parent: 1, name: "p", process: id(pid), competing })
   }
 
-  @advance(tree, Attendance.of(tree, time))
+  @advance(tree, attendance.rolls_of(tree), time)
 }
 
 test "a process that has exited is only a suspect if it slept for as long as a helper must" {
