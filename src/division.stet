@@ -36,6 +36,32 @@ pub spec fn Memory.need(self, widths: [Int]) -> Int {
   @fixed + held_by(@per_launcher, widths) + product(widths) * @per_worker
 }
 
+pub spec fn Memory.size_in(self, layer: Int) -> Size { @per_launcher.get(layer) else @per_worker }
+
+// The count for a job that has so many members in each layer, in all.
+pub spec fn Memory.count(self, members: [Int]) -> Int { @fixed + @in_members(members) }
+
+pub spec fn Memory.in_members(self, members: [Int]) -> Int {
+  if members.size == 0 { return 0 }
+  last = members.size - 1
+  @in_members(members[..last]) + members[last] * @size_in(last)
+}
+
+// It's the same count that a proposal is said to need.
+pub proof fn need_is_the_count(memory: Memory, widths: [Int], members: [Int]) {
+  require widths.size == members.size and widths.size <= memory.per_launcher.size + 1
+  require every layer, count in members { count == product(widths[..layer + 1]) }
+  claim if widths.size > memory.per_launcher.size {
+    memory.need(widths) == memory.count(members)
+  } else {
+    held_by(memory.per_launcher, widths) == memory.in_members(members)
+  }
+
+  if widths.size > 0 {
+    need_is_the_count(memory, widths[..widths.size - 1], members[..members.size - 1])
+  }
+}
+
 // The bytes that the job would hold with these widths.
 pub fn Memory.needed_by(self, widths: Widths) -> Int {
   claim result == @need(widths.processes)

@@ -9,12 +9,15 @@ import ./layers { Instance, Lineage, Member, ProcessId, Tree }
 import ./suspects { Suspects }
 
 // The programs in a branch of the job: its top process, and those below it that hold memory.
-pub data Outline { top: Lineage, below: List<Lineage> }
+// `id` is a hash of them.
+pub data Outline { top: Lineage, below: List<Lineage>, id: u64 }
 
-pub fn Outline.id(self) -> u64 {
-  var id = @top.id
-  for lineage in @below { id = fnv.hash_64(lineage.id.le_bytes(), id) }
-  id
+fn Outline.of(top: Lineage, below: [Lineage]) -> Outline {
+  claim result.top == top and result.below == below
+
+  var id = top.id
+  for lineage in below { id = fnv.hash_64(lineage.id.le_bytes(), id) }
+  Outline { top, below, id }
 }
 
 pub data Child { launcher: ProcessId, instance: Instance }
@@ -33,7 +36,68 @@ pub data Branch {
 
 // `budget` is the bytes that the job may hold. There's a branch for each member of the tree. The
 // first is the whole job's, and has the shared pages too.
-pub data Measurement { budget: Size, branches: List<Branch>, shared: Size, busy: List<Lineage> }
+pub type Measurement {
+  pub readonly budget: Size,
+  pub readonly branches: List<Branch>,
+  pub readonly shared: Size,
+  pub readonly busy: List<Lineage>,
+  pub readonly workings: ProofOnly<Workings>,
+}
+  claim are_linked(@branches, @workings)
+  claim every at, branch in @branches { has_its_parts(branch, at, @workings) }
+  claim marks_each_launcher(@workings)
+
+// What the branches were worked out from. Each list has an item for each member of the tree.
+pub data Workings { tree: Tree, lineages: List<Lineage>, held: List<Size>, marks: List<Size> }
+  where lineages.size == tree.size and held.size == tree.size and marks.size == tree.size
+
+pub spec fn are_linked(branches: [Branch], from: Workings) -> Bool {
+  branches.size == from.tree.size
+    and branches[0].path.is_empty()
+    and from.lineages[0] == layers.whole_job
+    and (every at, branch in branches {
+      branch.held == from.held[at]
+        and branch.outline.top == from.lineages[at]
+        and branch.top.instance.lineage == from.lineages[at]
+    })
+    and every at in 1..branches.size {
+      parent = from.tree[at].parent
+      branches[at].path == branches[parent].path + [branches[at].top.instance]
+        and branches[at].top.launcher == from.tree[parent].process
+        and from.lineages[at].parent == from.lineages[parent].id
+        and from.lineages[at].depth > 0
+    }
+}
+
+pub spec fn has_its_parts(branch: Branch, at: Int, from: Workings) -> Bool {
+  every i, lineage in branch.outline.below {
+    not branch.outline.below[..i].has(lineage)
+      and branch.parts[i] == in_lineage(from.tree, from.lineages, from.held, lineage, at, at + 1)
+      and branch.launchers[i]
+        == in_lineage(from.tree, from.lineages, from.marks, lineage, at, at + 1)
+  }
+}
+
+pub spec fn marks_each_launcher(from: Workings) -> Bool {
+  every at in 1..from.tree.size {
+    from.held[at] == 0
+      or has_mark(from.tree, from.lineages, from.marks, from.lineages[at], from.tree[at].parent, 1)
+  }
+}
+
+// Whether a process has a marked child of this lineage, from position `from` on.
+pub spec fn has_mark(
+  tree: Tree,
+  lineages: [Lineage],
+  marks: [Size],
+  lineage: Lineage,
+  at: Int,
+  from: Int,
+) -> Bool {
+  any child in max(from, 1)..tree.size {
+    tree[child].parent == at and lineages.get(child) == lineage and (marks.get(child) else 0) > 0
+  }
+}
 
 pub fn Measurement.of(tree: Tree, budget: Size) -> Measurement {
   claim result.budget == budget and result.branches.size == tree.size
@@ -42,35 +106,43 @@ pub fn Measurement.of(tree: Tree, budget: Size) -> Measurement {
   // Nothing that a process held is lost or counted twice.
   claim result.branches[0].held == tree.sum(member => private(member)) + result.shared
   claim every at in 1..tree.size { result.branches[at].held == held_from(tree, at) }
-  claim every at, branch in result.branches {
-    lineages = layers.lineages_of(tree)
-    held = result.branches.map(each => each.held)
-    branch.outline.top == lineages[at] and every i, lineage in branch.outline.below {
-      branch.parts[i] == in_lineage(tree, lineages, held, lineage, at, at + 1)
-    }
-  }
+  claim result.workings.tree == tree and result.workings.lineages == layers.lineages_of(tree)
 
   lineages = layers.lineages_of(tree)
   shared = tree.sum(member => member.footprint.shared)
   var held = held_from_each(tree)
   held[0] += shared
   parts = parts_of_each(tree, lineages, held)
-  launchers = parts_of_each(tree, lineages, last_children(tree, lineages, held))
+  marks = last_children(tree, lineages, held)
+  launchers = parts_of_each(tree, lineages, marks)
   instances = layers.instances_of(tree)
   paths = paths_of(tree, instances)
   branches = List.filled_by(tree.size, i => {
-    below = parts[i].keys().sorted_by(lineage => lineage.id)
+    below = lineages_in(parts[i])
     Branch {
       top: Child { launcher: tree[tree[i].parent].process, instance: instances[i] },
       path: paths[i],
-      outline: Outline { top: lineages[i], below },
+      outline: Outline.of(lineages[i], below),
       held: held[i],
       parts: below.map(lineage => parts[i][lineage]),
       launchers: below.map(lineage => launchers[i][lineage]),
     }
   })
 
-  Measurement { budget, branches, shared, busy: layers.places_of(tree).map(place => place.lineage) }
+  busy = layers.places_of(tree).map(place => place.lineage)
+  Measurement {
+    budget,
+    branches,
+    shared,
+    busy,
+    workings: proof_only(Workings { tree, lineages, held, marks }),
+  }
+}
+
+fn lineages_in(parts: Map<Lineage, Size>) -> List<Lineage> {
+  claim every i, lineage in result { parts.has(lineage) and not result[..i].has(lineage) }
+
+  parts.keys().sorted_by(lineage => lineage.id)
 }
 
 fn held_from_each(tree: Tree) -> List<Size> {
@@ -92,6 +164,10 @@ fn held_from_each(tree: Tree) -> List<Size> {
 }
 
 fn paths_of(tree: Tree, instances: [Instance]) -> List<List<Instance>> {
+  require instances.size == tree.size
+  claim result.size == tree.size and result[0].is_empty()
+  claim every at in 1..tree.size { result[at] == result[tree[at].parent] + [instances[at]] }
+
   var paths: List<List<Instance>> = [[]]
   for at in 1..tree.size { paths.push(paths[tree[at].parent] + [instances[at]]) }
   paths
@@ -99,8 +175,21 @@ fn paths_of(tree: Tree, instances: [Instance]) -> List<List<Instance>> {
 
 // Has a 1 for each process that's its parent's last of that lineage to hold memory.
 fn last_children(tree: Tree, lineages: [Lineage], held: [Size]) -> List<Size> {
+  require lineages.size == tree.size and held.size == tree.size
+  claim result.size == tree.size
+  claim every at in 1..tree.size {
+    held[at] == 0 or has_mark(tree, lineages, result, lineages[at], tree[at].parent, 1)
+  }
+
   var marks = List<Size>.filled(tree.size, 0), seen = Set<(Size, Lineage)>()
   for at in reverse 1..tree.size {
+    invariant marks.size == tree.size
+    invariant every done in at..tree.size {
+      held[done] == 0 or seen.has((tree[done].parent, lineages[done]))
+    }
+
+    invariant every key in seen { has_mark(tree, lineages, marks, key.1, key.0, 1) }
+
     if held[at] == 0 or seen.has((tree[at].parent, lineages[at])) { continue }
     seen.add((tree[at].parent, lineages[at]))
     marks[at] = 1
@@ -145,7 +234,7 @@ fn add_to(edit totals: Map<Lineage, Size>, more: Map<Lineage, Size>) {
 }
 
 // The total of `amounts` for the processes of one lineage, under the children from `from` on.
-spec fn in_lineage(
+pub spec fn in_lineage(
   tree: Tree,
   lineages: [Lineage],
   amounts: [Size],
@@ -263,7 +352,24 @@ pub data Census { job: Outline, mix: u64 }
 // and the most that all of the branches of each outline held, by its id.
 pub data Crowd { job: Peak, held: Map<u64, Size> }
 
+pub spec fn Crowd.covers(self, measured: Measurement) -> Bool {
+  @job.covers(measured.branches[0])
+    and every id: u64 { in_outline(measured.branches, id) <= (@held.get(id) else 0) }
+}
+
+pub spec fn in_outline(branches: [Branch], id: u64) -> Int {
+  branches.sum(branch => if branch.outline.id == id { branch.held } else { 0 })
+}
+
+pub spec fn in_child(branches: [Branch], child: Child) -> Int {
+  branches.sum(branch => if branch.top == child { branch.held } else { 0 })
+}
+
 fn Crowd.raise(edit self, other: Crowd) {
+  claim every measured: Measurement {
+    if (old self).covers(measured) or other.covers(measured) { @covers(measured) }
+  }
+
   @job = @job.raised_to(other.job)
   raise_each(edit @held, other.held)
 }
@@ -283,12 +389,29 @@ pub type Holdings {
   pub readonly peaks: Map<Source, Peak>,
   pub readonly children: Map<Child, Size>,  // the most that each process's branch held
   pub readonly crowds: Map<Census, Crowd>,
+  pub readonly measurements: ProofOnly<List<Measurement>>,
   pub readonly branches: ProofOnly<List<Branch>>,  // of all the measurements
   pub readonly forgotten: ProofOnly<List<ProcessId>> = proof_only([]),
 }
   // No branch is understated, and each peak's total is one that was measured.
   claim every branch in @branches { has_peak_for(@peaks, branch) }
   claim every source, peak in @peaks { was_measured(source, peak.held, @branches, @forgotten) }
+  claim every measured in @measurements {
+    every branch in measured.branches { @branches.has(branch) }
+  }
+  claim every measured in @measurements {
+    every child: Child {
+      @forgotten.has(child.instance.process)
+        or in_child(measured.branches, child) <= (@children.get(child) else 0)
+    }
+  }
+  claim every measured in @measurements { has_crowd_for(@crowds, measured) }
+
+pub spec fn has_crowd_for(crowds: Map<Census, Crowd>, measured: Measurement) -> Bool {
+  any census, crowd in crowds {
+    census.job == measured.branches[0].outline and crowd.covers(measured)
+  }
+}
 
 pub spec fn has_peak_for(peaks: Map<Source, Peak>, branch: Branch) -> Bool {
   any source, peak in peaks { source.stands_for(branch) and peak.covers(branch) }
@@ -313,13 +436,21 @@ pub spec fn was_measured(
 
 pub fn Holdings.of(measured: Measurement) -> Holdings {
   claim result.budget == measured.budget and result.branches == measured.branches
+  claim result.measurements == [measured]
 
   var with_shared = Map<Outline, Size>(), children = Map<Child, Size>(), held = Map<u64, Size>()
   var mix: u64 = 0
-  for branch in measured.branches {
-    id = branch.outline.id()
-    mix +%= id
-    held.get_or_insert(id, 0) += branch.held
+  for i, branch in measured.branches {
+    invariant every id: u64 {
+      (held.get(id) else 0) == in_outline(measured.branches[..i], id)
+    }
+
+    invariant every child: Child {
+      (children.get(child) else 0) == in_child(measured.branches[..i], child)
+    }
+
+    mix +%= branch.outline.id
+    held.get_or_insert(branch.outline.id, 0) += branch.held
     with_shared.get_or_insert(branch.outline, measured.shared) += branch.held
     children.get_or_insert(branch.top, 0) += branch.held
   }
@@ -341,12 +472,14 @@ pub fn Holdings.of(measured: Measurement) -> Holdings {
     peaks,
     children,
     crowds: Map.of_pairs([(Census { job: job.outline, mix }, crowd)]),
+    measurements: proof_only([measured]),
     branches: proof_only(measured.branches),
   }
 }
 
 pub fn Holdings.add(edit self, other: Holdings) {
   claim @budget == min(old @budget, other.budget) and @branches == old @branches + other.branches
+  claim @measurements == old @measurements + other.measurements
 
   @budget = min(@budget, other.budget)
   @shared = max(@shared, other.shared)
@@ -362,15 +495,25 @@ pub fn Holdings.add(edit self, other: Holdings) {
 
   raise_each(edit @children, other.children)
   for census, crowd in other.crowds {
+    invariant every measured in old @measurements { has_crowd_for(@crowds, measured) }
+    invariant every key, done in other.crowds {
+      _rest.has(key)
+        or (@crowds.get(key) is some(own) and every measured: Measurement {
+          if done.covers(measured) { own.covers(measured) }
+        })
+    }
+
     if edit @crowds.get(census) is some(own) { own.raise(crowd) } else { @crowds[census] = crowd }
   }
 
+  @measurements = proof_only(@measurements + other.measurements)
   @branches = proof_only(@branches + other.branches)
   @forgotten = proof_only(@forgotten + other.forgotten)
 }
 
 pub fn Holdings.keep_only(edit self, suspects: Suspects) {
   claim @budget == old @budget and @branches == old @branches
+  claim @measurements == old @measurements
 
   @forgotten =
     proof_only(@forgotten + @processes().filter(process => not suspects.may_be_helper(process)))
@@ -425,6 +568,10 @@ pub fn raise<K: Key + Copy + Owned>(edit peaks: Map<K, Peak>, key: K, peak: Peak
 }
 
 fn raise_each<K: Key + Copy + Owned>(edit sizes: Map<K, Size>, others: Map<K, Size>) {
+  claim every key: K {
+    (sizes.get(key) else 0) == max((old sizes).get(key) else 0, others.get(key) else 0)
+  }
+
   for key, size in others { sizes[key] = max(sizes.get(key) else 0, size) }
 }
 

@@ -170,6 +170,11 @@ pub fn busy_workers(tree: Tree) -> List<Size> {
 }
 
 pub fn lineages_of(tree: Tree) -> List<Lineage> {
+  claim result.size == tree.size and result[0] == whole_job
+  claim every at in 1..tree.size {
+    result[at].parent == result[tree[at].parent].id and result[at].depth > 0
+  }
+
   var lineages: List<Lineage> = [whole_job]
   for member in tree[1..] {
     above = lineages[member.parent]
@@ -181,6 +186,9 @@ pub fn lineages_of(tree: Tree) -> List<Lineage> {
 }
 
 pub fn instances_of(tree: Tree) -> List<Instance> {
+  claim result.size == tree.size
+    and every at, instance in result { instance.lineage == lineages_of(tree)[at] }
+
   lineages = lineages_of(tree)
   List.filled_by(tree.size, at => Instance { process: tree[at].process, lineage: lineages[at] })
 }

@@ -52,6 +52,7 @@ pub type Totals {
   claim every sample in @samples {
     if sample.memory_is_borrowed == @memory_is_borrowed {
       @memory.budget <= sample.memory.budget
+        and @memory.measurements.has(sample.memory)
         and every branch in sample.memory.branches { @memory.branches.has(branch) }
     }
   }

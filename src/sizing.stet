@@ -1,8 +1,13 @@
 // Splits what a stage held into what's outside every layer, and what a member of each layer needs.
 import ./attendance { Attendance }
 import ./division { Memory, Width }
-import ./holdings { Branch, Habits, Holdings, Outline, Peak, raise, under }
-import ./layers { Instance, Lineage, ProcessId, Shape, whole_job }
+import ./holdings {
+  Branch, Child, Crowd, Habits, Holdings, Measurement, Outline, Peak, Workings, has_its_parts,
+  has_mark, in_child, in_lineage, in_outline, raise, under,
+}
+import ./layers { Instance, Lineage, ProcessId, Shape, Tree, whole_job }
+
+part proofs/sizing
 
 // Which of a stage's processes are members of its layers.
 pub type Layout {
@@ -10,8 +15,9 @@ pub type Layout {
   // The lineages whose processes are members, even idle ones, unless they're helpers. The outermost
   // layer is at level 1, and the whole job is the one member of level 0.
   levels: Map<Lineage, Int>,
-  busy: Set<Lineage>,  // in the stage's shape
-  waiting: Set<u64>,   // the ids of those that had something busy below them
+  layers_through: Map<u64, Int>,  // how many layers each lineage is in, by its id
+  busy: Set<Lineage>,             // in the stage's shape
+  waiting: Set<u64>,              // the ids of those that had something busy below them
   helpers: Set<ProcessId>,
 }
 
@@ -43,7 +49,21 @@ pub fn Layout.of(shape: Shape, habits: Habits, attendance: Attendance) -> Layout
   }
 
   helpers = attendance.helpers(widths_below)
-  Layout { layer_count: shape.layers.size, levels, busy, waiting, helpers }
+  Layout { layer_count: shape.layers.size, levels, layers_through, busy, waiting, helpers }
+}
+
+// Whether a lineage is in its parent's layers, and in one more if it's a member. That only fails if
+// two lineages have the same hash.
+fn Layout.is_placed(self, lineage: Lineage) -> Bool {
+  own = @layers_through.get(lineage.id) else return false
+  above = @layers_through.get(lineage.parent) else return false
+  level = @levels.get(lineage) else return own == above and lineage != whole_job
+  level == own
+    and if lineage == whole_job {
+      level == 0
+    } else {
+      level == above + 1 and 1 <= level <= max(@layer_count, 1)
+    }
 }
 
 // Whether a process is a helper that would pass for a member. The others are told by their lineage.
@@ -53,6 +73,21 @@ fn Layout.is_helper(self, instance: Instance) -> Bool {
 
 spec fn Layout.is_in_helper(self, branch: Branch) -> Bool {
   any instance in branch.path { @is_helper(instance) }
+}
+
+spec fn Layout.is_member(self, branch: Branch, level: Int) -> Bool {
+  @is_at(branch.outline.top, level) and not @is_in_helper(branch)
+}
+
+// How many members a measurement found in each layer.
+pub spec fn Layout.members(self, measured: Measurement) -> [Int] {
+  range_list(0, @layer_count)
+    .map(layer => measured.branches.count(branch => @is_member(branch, layer + 1)))
+}
+
+// Only a process that slept too little to be a helper is forgotten.
+pub spec fn Layout.remembers_its_helpers(self, holdings: Holdings) -> Bool {
+  every process in holdings.forgotten { not @helpers.has(process) }
 }
 
 // The peaks of the branches that aren't a helper or below one.
@@ -100,20 +135,60 @@ spec fn Layout.sets_a_size(self, branch: Branch, holdings: Holdings) -> Bool {
 
 // For each lineage of members, the most that one launcher's helpers held in it.
 fn Layout.helper_sizes(self, holdings: Holdings) -> Map<Lineage, Size> {
+  claim if @remembers_its_helpers(holdings) {
+    every measured in holdings.measurements { @bounds_helpers(measured, result) }
+  }
+
   var by_launcher = Map<(ProcessId, Lineage), Size>(), sizes = Map<Lineage, Size>()
   for child, held in holdings.children {
+    invariant every launcher: ProcessId {
+      every lineage: Lineage {
+        (by_launcher.get((launcher, lineage)) else 0)
+            + @in_entries_of(_rest.entry_list(), launcher, lineage)
+          == @in_entries_of(holdings.children.entry_list(), launcher, lineage)
+      }
+    }
+
     if @is_helper(child.instance) {
       by_launcher.get_or_insert((child.launcher, child.instance.lineage), 0) += held
     }
   }
 
   for (_, lineage), held in by_launcher { sizes[lineage] = max(sizes.get(lineage) else 0, held) }
+  prove every key, held in by_launcher { held <= (sizes.get(key.1) else 0) }
+  prove if @remembers_its_helpers(holdings) {
+    every measured in holdings.measurements { @bounds_helpers(measured, sizes) }
+  } by {
+    prove every measured in holdings.measurements {
+      every launcher: ProcessId {
+        every lineage: Lineage {
+          @in_helpers_of(measured.branches, launcher, lineage) <= (sizes.get(lineage) else 0)
+        }
+      }
+    } by {
+      children_cover(self, measured.branches, holdings.children, launcher, lineage)
+      prove (by_launcher.get((launcher, lineage)) else 0) <= (sizes.get(lineage) else 0)
+    }
+  }
+
   sizes
 }
 
+// With no layer of processes, there's one worker.
+pub spec fn Layout.covers(self, measured: Measurement, memory: Memory) -> Bool {
+  measured.branches[0].held
+    <= if @layer_count == 0 { memory.count([1]) } else { memory.count(@members(measured)) }
+}
+
 pub fn Layout.memory(self, holdings: Holdings) -> Memory {
+  require holdings.peaks.all((source, _) => @is_placed(source.outline.top))
   claim result.budget == holdings.budget
   claim result.per_launcher.size == max(@layer_count - 1, 0)
+
+  // With as many members in each layer as a measurement found, the count leaves nothing out.
+  claim if @remembers_its_helpers(holdings) {
+    every measured in holdings.measurements { @covers(measured, result) }
+  }
 
   // Any member that was measured may be one of those that stay.
   claim if @layer_count > 0 {
@@ -154,13 +229,28 @@ pub fn Layout.memory(self, holdings: Holdings) -> Memory {
   per_launcher =
     List.filled_by(max(@layer_count - 1, 0), i => @largest_at(i + 1, holdings, helpers))
   per_worker = @largest_at(max(@layer_count, 1), holdings, helpers)
+  sizes = per_launcher + [per_worker]
+  undersized = @undersized(holdings, helpers, sizes)
   fixed = if @layer_count > 0 {
-    @outside(holdings, helpers, per_launcher + [per_worker])
+    @outside(holdings, helpers, undersized)
   } else {
     (holdings.peaks.map((_, peak) => peak.held).max() else panic("it was measured")) - per_worker
   }
 
-  Memory { budget: holdings.budget, fixed, per_launcher, per_worker }
+  memory = Memory { budget: holdings.budget, fixed, per_launcher, per_worker }
+  prove every branch in holdings.branches { @is_placed(branch.outline.top) }
+  prove every measured in holdings.measurements {
+    if @remembers_its_helpers(holdings) { @covers(measured, memory) }
+  } by {
+    prove holdings.branches.has(measured.branches[0])
+    if @layer_count > 0 and @remembers_its_helpers(holdings) {
+      prove @is_at(whole_job, 0)
+      prove every level in 1..=@layer_count { memory.size_in(level - 1) == sizes[level - 1] }
+      nothing_is_left_out(self, measured, helpers, undersized, memory)
+    }
+  }
+
+  memory
 }
 
 // If a branch is a member at this level, `size` covers what it held apart from the next layer. For
@@ -212,23 +302,80 @@ fn Layout.largest_at(self, level: Int, holdings: Holdings, helpers: Map<Lineage,
   largest
 }
 
-// What's outside the layers, whose members have these sizes. That includes what loading scripts
-// held beyond their size, since the shared pages that make up for it can only do so once.
-fn Layout.outside(self, holdings: Holdings, helpers: Map<Lineage, Size>, sizes: [Size]) -> Size {
-  claim every branch in holdings.branches { @has_room_for(branch, holdings, helpers, 0, result) }
+// An outline of loading scripts, by its id, and their layer's size, which doesn't cover them.
+data Undersized { outline: u64, size: Size }
 
-  var undersized = List<(u64, Size)>()
-  for outline, peak in @peaks_without_helpers(holdings) {
+// `sizes` has one for each layer.
+fn Layout.undersized(
+  self,
+  holdings: Holdings,
+  helpers: Map<Lineage, Size>,
+  sizes: [Size],
+) -> List<Undersized> {
+  claim every branch in holdings.branches {
+    every i, size in sizes { @fits_or_is_listed(branch, helpers, i + 1, size, result) }
+  }
+
+  peaks = @peaks_without_helpers(holdings)
+  var undersized = List<Undersized>()
+  for outline, peak in peaks {
+    invariant every branch in holdings.branches {
+      _rest.has(branch.outline)
+        or every i, size in sizes { @fits_or_is_listed(branch, helpers, i + 1, size, undersized) }
+    }
+
     level = @levels.get(outline.top) else continue
     size = sizes.get(level - 1) else continue
     if @size_without(level + 1, outline, peak, helpers) > size {
-      undersized.push((outline.id(), size))
+      undersized.push(Undersized { outline: outline.id, size })
     }
   }
 
-  var largest = @largest_at(0, holdings, helpers)
+  undersized
+}
+
+// What's outside the layers. That includes what loading scripts held beyond their layer's size,
+// since the shared pages that make up for it can only do so once.
+fn Layout.outside(
+  self,
+  holdings: Holdings,
+  helpers: Map<Lineage, Size>,
+  undersized: [Undersized],
+) -> Size {
+  claim every branch in holdings.branches { @has_room_for(branch, holdings, helpers, 0, result) }
+  claim if @is_at(whole_job, 0) {
+    every measured in holdings.measurements {
+      @has_room_outside(measured, helpers, undersized, result)
+    }
+  }
+
+  least = @largest_at(0, holdings, helpers)
+  var largest = least
   for census, crowd in holdings.crowds {
-    beyond = undersized.sum(((id, size)) => max((crowd.held.get(id) else 0) - size, 0))
+    invariant largest >= least
+    invariant every key, done in holdings.crowds {
+      _rest.has(key) or every measured in holdings.measurements {
+        if @is_at(whole_job, 0)
+            and key.job == measured.branches[0].outline
+            and done.covers(measured) {
+          @has_room_outside(measured, helpers, undersized, largest)
+        }
+      }
+    }
+
+    beyond = undersized.sum(small => max((crowd.held.get(small.outline) else 0) - small.size, 0))
+    prove every measured in holdings.measurements {
+      if crowd.covers(measured) {
+        measured.branches.sum(branch => beyond_sizes(branch, undersized)) <= beyond
+      }
+    } by {
+      if crowd.covers(measured) { crowd_covers_what_is_beyond(measured, crowd, undersized) }
+    }
+
+    prove every measured in holdings.measurements {
+      @has_room_for(measured.branches[0], holdings, helpers, 0, least)
+    }
+
     if beyond > 0 {
       largest = max(largest, @size_without(1, census.job, crowd.job, helpers) + beyond)
     }

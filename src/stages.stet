@@ -23,8 +23,18 @@ pub fn Stage.of(sample: Sample) -> Stage {
   Stage { scene: sample.scene, totals: Totals.of(sample) }
 }
 
+fn Stage.layout(self) -> Layout { Layout.of(@scene.shape, @totals.habits, @totals.attendance) }
+
 pub fn Stage.memory(self) -> Memory {
-  Layout.of(@scene.shape, @totals.habits, @totals.attendance).memory(@totals.memory)
+  // The count covers all that each of its samples found, with as many members as were there.
+  claim every sample in @totals.samples {
+    if sample.memory_is_borrowed == @totals.memory_is_borrowed
+        and @layout().remembers_its_helpers(@totals.memory) {
+      @layout().covers(sample.memory, result)
+    }
+  }
+
+  @layout().memory(@totals.memory)
 }
 
 // How many times a sample is counted, in all of the stages.
