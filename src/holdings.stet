@@ -183,11 +183,6 @@ fn last_children(tree: Tree, lineages: [Lineage], held: [Size]) -> List<Size> {
 
   var marks = List<Size>.filled(tree.size, 0), seen = Set<(Size, Lineage)>()
   for at in reverse 1..tree.size {
-    invariant marks.size == tree.size
-    invariant every done in at..tree.size {
-      held[done] == 0 or seen.has((tree[done].parent, lineages[done]))
-    }
-
     invariant every key in seen { has_mark(tree, lineages, marks, key.1, key.0, 1) }
 
     if held[at] == 0 or seen.has((tree[at].parent, lineages[at])) { continue }

@@ -133,7 +133,6 @@ pub fn Survey.sample(edit self) {
     memory = if is_due { @measure_memory(processes, tree, memberships) } else { none }
     if memory is not none or not @history.needs_memory(seen) {
       prove if @options.processors is some(count) { seen.processors.count <= count }
-      prove if memory is some(found) { @options.allow(seen, found.budget) }
       has_new_workers = @meet_workers(processes, tree)
       began = @last_sample - @began
       @history.record(seen, began, span, total.used_by_competitors, memory, has_new_workers, rolls)

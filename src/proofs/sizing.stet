@@ -113,7 +113,6 @@ proof fn children_cover(
     <= layout.in_entries_of(children.entry_list(), launcher, lineage)
 
   entries = children.entry_list().filter(entry => layout.is_helper_of(entry.key, launcher, lineage))
-  keys = entries.map(entry => entry.key)
   sum_by_rows_or_columns(
     branches,
     entries,
@@ -133,7 +132,6 @@ proof fn children_cover(
     branch => if layout.is_helper_of(branch.top, launcher, lineage) { Int(branch.held) } else { 0 },
     branch => entries.sum(entry => if branch.top == entry.key { Int(branch.held) } else { 0 }),
   )
-  sum_le(entries, entry => in_child(branches, entry.key), entry => Int(entry.value))
 }
 
 proof fn own_helpers_are_its(
@@ -263,21 +261,17 @@ proof fn only_members_are_left_out(
     lineage = below[end - 1]
     most = helpers.get(lineage) else 0
     only_members_are_left_out(layout, measured, helpers, level, at, end - 1)
-    prove has_its_parts(measured.branches[at], at, measured.workings)
-    prove below[..end] == below[..end - 1] + [lineage]
     one_more_lineage(layout, measured, level, below[..end - 1], lineage, at, at + 1)
     helpers_go_by_launchers(layout, measured, lineage, most, at, at + 1)
     own_helpers_fit(layout, measured, lineage, most, at)
-    prove layout.helpers_below(measured, lineage, at, at + 1)
-      <= measured.branches[at].launchers[end - 1] * most
   }
 }
 
-spec fn Layout.places(self, measured: Measurement) -> Bool {
+spec fn Layout.places_all(self, measured: Measurement) -> Bool {
   every branch in measured.branches { @is_placed(branch.outline.top) }
 }
 
-spec fn Layout.depth_at(self, measured: Measurement, at: Int) -> Int {
+spec fn Layout.layers_at(self, measured: Measurement, at: Int) -> Int {
   branch = measured.branches.get(at) else return 0
   @layers_through.get(branch.outline.top.id) else 0
 }
@@ -289,14 +283,13 @@ proof fn members_do_not_nest(
   at: Int,
   from: Int,
 ) {
-  require layout.places(measured) and from >= 1 and layout.depth_at(measured, at) >= level
+  require layout.places_all(measured) and from >= 1 and layout.layers_at(measured, at) >= level
   decreases measured.branches.size - from
   claim layout.members_below(measured, level, [], at, from) == 0
 
   if from < measured.branches.size {
     members_do_not_nest(layout, measured, level, at, from + 1)
     if measured.workings.tree[from].parent == at {
-      prove layout.is_placed(measured.branches[from].outline.top)
       members_do_not_nest(layout, measured, level, from, from + 1)
     }
   }
@@ -360,32 +353,26 @@ proof fn members_are_paid_for(
   at: Int,
   from: Int,
 ) {
-  require layout.places(measured) and layout.is_paid_by(measured, charges)
+  require layout.places_all(measured) and layout.is_paid_by(measured, charges)
   require 0 <= at < measured.branches.size
     and from >= 1
     and not layout.is_in_helper(measured.branches[at])
   decreases measured.branches.size - from
-  claim layout.members_below(measured, layout.depth_at(measured, at) + 1, [], at, from)
+  claim layout.members_below(measured, layout.layers_at(measured, at) + 1, [], at, from)
     <= charged_below(measured.workings.tree, charges, at, from)
 
   if from < measured.branches.size {
     members_are_paid_for(layout, measured, charges, at, from + 1)
     if measured.workings.tree[from].parent == at {
       child = measured.branches[from]
-      level = layout.depth_at(measured, at) + 1
-      prove layout.is_placed(child.outline.top)
-      prove child.outline.top != whole_job
-        and child.outline.top.parent == measured.branches[at].outline.top.id
+      level = layout.layers_at(measured, at) + 1
       if layout.levels.has(child.outline.top) {
-        prove layout.is_at(child.outline.top, level) and layout.depth_at(measured, from) == level
         members_do_not_nest(layout, measured, level, from, from + 1)
       }
 
       if layout.is_helper(child.top.instance) {
         charges_are_not_negative(measured.workings.tree, charges, from, from + 1)
       } else {
-        prove child.path == measured.branches[at].path + [child.top.instance]
-        prove not layout.is_in_helper(child)
         members_are_paid_for(layout, measured, charges, from, from + 1)
       }
     }
@@ -407,7 +394,6 @@ proof fn sizes_add_up(layout: Layout, measured: Measurement, memory: Memory, lay
   if layers > 0 {
     sizes_add_up(layout, measured, memory, layers - 1)
     one_more_layer(layout, measured.branches, memory, layers)
-    prove layout.members(measured)[..layers][..layers - 1] == layout.members(measured)[..layers - 1]
   }
 }
 
@@ -461,12 +447,6 @@ proof fn crowd_covers_what_is_beyond(
   } by {
     branches_add_up(branches, small)
   }
-
-  sum_le(
-    undersized,
-    small => branches.sum(branch => beyond_size(branch, small)),
-    small => max((crowd.held.get(small.outline) else 0) - small.size, 0),
-  )
 }
 
 proof fn nothing_is_left_out(
@@ -477,7 +457,7 @@ proof fn nothing_is_left_out(
   memory: Memory,
 ) {
   require layout.layer_count > 0
-    and layout.places(measured)
+    and layout.places_all(measured)
     and layout.bounds_helpers(measured, helpers)
   require layout.has_room_outside(measured, helpers, undersized, memory.fixed)
   require every branch in measured.branches {
@@ -503,7 +483,6 @@ proof fn nothing_is_left_out(
     level = layout.levels.get(branch.outline.top) else 0
     only_members_are_left_out(layout, measured, helpers, level + 1, at, branch.parts.size)
     if layout.levels.has(branch.outline.top) and not layout.is_in_helper(branch) {
-      prove layout.is_placed(branch.outline.top)
       prove 1 <= level <= layout.layer_count
       small = Undersized { outline: branch.outline.id, size: memory.size_in(level - 1) }
       prove layout.fits_or_is_listed(branch, helpers, level, memory.size_in(level - 1), undersized)
@@ -515,15 +494,11 @@ proof fn nothing_is_left_out(
     }
   }
 
-  prove layout.is_placed(branches[0].outline.top)
   members_are_paid_for(layout, measured, charges, 0, 1)
   only_members_are_left_out(layout, measured, helpers, 1, 0, branches[0].parts.size)
   each_is_charged_once(measured.workings.tree, charges, charges.size)
   sizes_add_up(layout, measured, memory, layout.layer_count)
   prove charged_below(measured.workings.tree, charges, 0, 1) <= charges.sum()
-  prove charges.sum()
-    == branches.sum(branch => layout.size_of(branch, memory, layout.layer_count))
-      + branches.sum(branch => beyond_sizes(branch, undersized))
 }
 
 // Whether `fixed` covers all that's outside the layers, and what members held beyond their size.
