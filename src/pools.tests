@@ -112,6 +112,24 @@ test "a sleeping script is a helper, though the scripts beside it run solvers" {
     == "4 x 4 as 2 x 2. That needs about 461, at 77 for each worker."
 }
 
+test "a script that's still loading as the solvers start is a helper all the same" {
+  loaded = each(1..=6)
+  sleep = Life { name: "sleep", mebibytes: 0, born: loaded }
+  helper = Life { mebibytes: 307, tasks: [(0, loaded)], children: [sleep] }
+  expect answer(xargs(List.filled(1, helper) + List.filled(4, solve(27))), 13, 500)
+    == "4 x 4 as 2 x 2. That needs about 461, at 77 for each worker."
+}
+
+test "one that's busy for just over a quarter of the time, with the workers' work, is a worker" {
+  expect answer(script(workers(7) + workers(1, busy_for: 4)), 13, 280)
+    == "8 x 1 as 4 x 1. That needs about 221, at 52 for each worker."
+
+  solver = Life { name: "fare", mebibytes: 50, threads: 4, born: 1, tasks: [(1, 5)] }
+  early = Life { ..solve(27), children: [solver] }
+  expect answer(xargs(List.filled(1, early) + List.filled(3, solve(27))), 13, 500)
+    == "4 x 4 as 4 x 1. That needs about 308, at 77 for each worker."
+}
+
 test "each pool's store goes away with its script" {
   expect answer(xargs(List.filled(4, pool([store(208)], 2))), 13, 740)
     == "4 x 2 x 1 as 2 x 2 x 1. That needs about 650,"
