@@ -16,14 +16,17 @@ fn tree_of(sample: Str) -> Tree {
   members
 }
 
-// Returns the pids of the helpers, when each sample lasts for some milliseconds.
-fn helpers(width: Width, samples: [(Str, Int)]) -> List<Size> {
+// Returns the pids of the helpers, when each sample lasts for some milliseconds. The stage's
+// workers are at depth 1 if they're the launcher's own children.
+fn helpers(width: Width, samples: [(Str, Int)], depth: Size = 1) -> List<Size> {
   var all = Attendance {}
   for (sample, time) in samples {
     all.add(Attendance.of(rolls_of(tree_of(sample)), 1ms * time))
   }
 
-  all.helpers(Map.of_pairs([(layers.whole_job.id, width)])).map(process => process.pid).sorted()
+  all.helpers(Map.of_pairs([(layers.whole_job.id, width)]), [Role { depth, name: "p" }])
+    .map(process => process.pid)
+    .sorted()
 }
 
 test "the members have to be busy for a second in all" {
@@ -53,6 +56,12 @@ test "a script with something busy below it is busy" { expect helpers(4, [("sww"
 test "a helper may have loaded for long, even before a pool of two" {
   expect helpers(4, [("Bssss", 9000), ("sBBBB", 1000)]) == [1]
   expect helpers(2, [("B", 9000), ("sBB", 1000)]) == [1]
+}
+
+test "among scripts that wait for their workers, the time that one spends loading is left out" {
+  expect helpers(4, [("Bwwww", 1400), ("swwww", 1600)], depth: 2) == [1]
+  expect helpers(4, [("Bwwww", 400), ("wwwww", 600), ("swwww", 1600)], depth: 2) == []
+  expect helpers(4, [("Bwwww", 2300), ("swwww", 700)], depth: 2) == []
 }
 
 test "members may come and go" {

@@ -48,7 +48,7 @@ pub fn Layout.of(shape: Shape, habits: Habits, attendance: Attendance) -> Layout
     if shape.layers.get(level) is some(layer) { widths_below[id] = layer.width }
   }
 
-  helpers = attendance.helpers(widths_below)
+  helpers = attendance.helpers(widths_below, shape.roles)
   Layout { layer_count: shape.layers.size, levels, layers_through, busy, waiting, helpers }
 }
 

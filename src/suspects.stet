@@ -30,7 +30,7 @@ pub fn Suspects.advance(edit self, tree: Tree, rolls: [Roll], span: Duration) ->
   @living = living
   for roll in rolls {
     for child in roll.children {
-      if child.is_asleep { @living[child.process] += span }
+      if child.doing is :sleeping { @living[child.process] += span }
       if @living[child.process] < least_sleep { continue }
       @sleepers.add(child.process)
       @launchers.add(roll.launcher.process)
