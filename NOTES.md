@@ -1,18 +1,22 @@
 # Notes
 
 ## Open questions about the spec
-- **Is a launcher that computes one of its layer's members, for memory?** Taken as no, though it counts in the layer's width. It can't be dropped, and it may need a child to do anything, so there's room for it and for as many members again as the width. That can be one worker too many.
-- **Is a sleeping script a member or a helper, if its launcher's members run the same program?** Taken as a member, since one that's waiting for a file looks the same. If it's really a helper, the figures leave it out.
+- **Is a worker still a worker if its share took under a quarter of the time?** Taken as no, by the rule for helpers, though rule 9 could be read to say yes. It looks just like a store that loaded as the workers began. So if four of eight tasks take 2 seconds and four take 9, the first four workers are charged as helpers. That can give too few workers, or say that nothing fits.
+- **Does loading count against a helper, if it falls in the time when half of the layer is busy?** Taken as yes, except in two cases, where it counts as what it did earlier. Both depart from the rule's letter, and charge a helper that it would leave out:
+  - The launcher has no other child. Otherwise a store that's loading would be half of a pool of two.
+  - The layer's members are scripts that wait for their workers, and this one has no children. It still has to sleep for 0.75 seconds. Beside sixteen threads on four processors, loading 300 MiB takes about a quarter of 3 seconds, so the answer would otherwise change from run to run.
 
 ## Rules that must always hold
 1. The widths that I'm given never multiply to more than the processors that my job may use.
-2. The widths that I'm given fit in the memory that my job may use, counting every launcher, script, helper and worker that would still run, by what it was seen to hold. I'm told that no division fits only if the job doesn't fit with one member in each layer.
+2. The widths that I'm given fit in the memory that my job may use, counting every launcher, script, helper and worker that would still run, by what it was seen to hold. That includes a sleeping helper that runs the workers' own program. I'm told that no division fits only if the job doesn't fit with one member in each layer.
 3. A thread that stayed asleep isn't counted as a competitor.
 4. Stages that never overlapped aren't added together.
 5. If my job hardly queued, I'm told to leave it as it is.
 6. Being watched doesn't change my job: it keeps its input, its output and its exit code, and it isn't killed if the watcher fails.
 7. A stage's widths, times and memory come from that stage alone. README.md says which steps share a stage.
 8. One step that starts up, flickers or tails off is still one stage.
+9. A worker that has done its share and waits for the others is still a worker.
+10. With as many members in each layer as were there, the count of memory leaves nothing out.
 
 ## Other rules
 - A long start and a long tail are two steps if they meet the rule for two, as 8 workers of 1 thread and then 2 of 4 do. If the same workers were 8 of 4 in between, they're one step, by rule 8.
@@ -34,12 +38,14 @@
 - A stage's processors are those that any of its competitors may run on. A CPU quota is rounded down, but not below one.
 - Only the control groups that all of the busy processes share count, and only if they're mounted under /sys/fs/cgroup.
 - A job may use the memory that it holds and what's still free. Cached files count as free, and shared pages count once, except in another user's processes.
-- A process is a member of a layer if it has the same programs from the top of the job down as one that was busy in the sample that shows the stage, even if it's idle. So is one that's as deep as the layer's members, and that was busy or had something busy below it in most of the samples that saw it.
+- A process is a member of a layer if it has the same programs from the top of the job down as one that was busy in the sample that shows the stage, even if it's idle. So is one that's as deep as the layer's members, and that was busy or had something busy below it in most of the samples that saw it. Neither is a member if it's a helper by README.md's rule, or is below one.
+- For that rule, a process is asleep at a sample if nothing competes in it or below it. Only the stage's own samples count, and a launcher that computes doesn't count toward half of the width.
+- A launcher that computes counts in its layer's width, but isn't one of the members for memory. There's room for it and for as many members again as the width, which can be one worker too many.
 - A stage with no layer of processes needs all that the job held, including idle workers. Its figure for each worker is the busy process's, with its helpers.
 - A sleeping helper whose parent exits still counts with that parent for a second, if an earlier ancestor is left in the job. After that it's outside every layer.
-- The peaks of a launcher's helpers are added to its own, even if they came at different times.
+- The peaks of a launcher's helpers are added to its own, even if they came at different times. If the helpers run the members' program, each launcher of that program is charged the most that one launcher's held.
 - A forked process that isn't asleep, and has run for under a hundredth of a second, holds nothing of its own. Pages that a fork left shared are the parent's own, unless another forked child is still there.
-- A script that hasn't started its workers is only charged for what the stage's shared pages don't cover, since it may be loading what they'll share.
+- A script that hasn't started its workers is only charged for what the stage's shared pages don't cover, since it may be loading what they'll share. The same pages only cover that once, and the rest counts outside every layer.
 - If several layers have launchers, each size is shown with its layer's number, counting from the top of the table. A launcher's size of 0 isn't shown.
 - `--cores` and `--memory` never raise a limit, and don't bring a proposal for a job with little queueing.
 - Samples are spaced out so that the watcher takes at most about a tenth of one processor.

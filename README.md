@@ -38,6 +38,10 @@ Narrowing a layer saves what its dropped members had to themselves. A member inc
 
     That needs about 494.6 MiB of the 600.0 MiB of memory that it may use, at 207.0 MiB for each launcher and 20.1 MiB for each worker.
 
+A helper may run the workers' own program, as a pool's store does. Samples can't always tell that from an idle member, so there's one rule. Take the time in which at least half of a layer's seen width is busy under one launcher. If that's a second or more, a process beside those members is the launcher's helper if it's there for all of that time, and is asleep with nothing busy below it for three quarters of it. What it runs and what it did earlier don't matter. It counts with its launcher, and doesn't set the members' size.
+
+So a pool's worker that never gets a task is charged as a helper, and so is one whose share takes under a quarter of that time. Narrowing would drop them, so the figure is then too high.
+
 Samples can't tell who shares a page, so shared pages count once, however narrow the layers. If each of four scripts shares 200 MiB with workers that it forks, a proposal for one script is still charged for all 800.
 
 ## Steps of one program
@@ -62,8 +66,9 @@ The proofs start from what has been read of each process and thread. Finding the
 
 **Memory**
 - The proposed widths fit in the stage's memory by the count above. It says that no division fits only if that count is too large with one member in each layer.
-- Each layer's size covers every member that was measured, with all that's below it apart from the next layer's members. A script that's still loading may be covered in part by the shared pages. What's outside the layers is covered too, with all of the shared pages. With no layer of processes, the figures cover all that the job held.
-- A worker's size is no more than one worker was measured to hold. That the other sizes aren't too large is only tested, and so is which processes are members of which layer. The tests draw nested jobs, and compare each proposal with the total of the job at those widths.
+- With as many members in each layer as a measurement found, the count covers all that the job held then, including its helpers, its loading scripts and its shared pages. This supposes that the watcher hasn't forgotten a helper as it drops the processes that have exited, which is only tested. That the layers nest is checked on every call.
+- Each layer's size covers every member that was measured, with all that's below it apart from the next layer's members. That it's a helper's own launcher that's charged for it is only tested. A script that's still loading may be covered in part by the shared pages. What's outside the layers is covered too, with all of the shared pages. With no layer of processes, the figures cover all that the job held.
+- A worker's size is no more than one worker was measured to hold, so a helper doesn't set it unless it was forgotten. That the other sizes aren't too large is only tested, and so is which processes are helpers, and which are members of which layer. The tests draw nested jobs, and compare each proposal with the total of the job at those widths.
 - A measurement loses nothing that was read, apart from what a process that was just forked showed as its own. Spotting such a process, which shared pages become its parent's, and where a helper counts once its parent has exited, are only tested.
 - A stage keeps all of its measurements' holdings and has their smallest budget, which is never more than `--memory`. If it has no measurement of its own, it borrows an earlier sample's. Which one it borrows, when memory is measured, and when a measurement is dropped because its workers have exited, are only tested. So is passing the machine's free memory and the control group's to the budget.
 
@@ -83,11 +88,11 @@ The proofs start from what has been read of each process and thread. Finding the
 
 No proof rules out a panic. Indexes and arithmetic that the compiler can't prove safe are checked at run time.
 
-test/ runs real jobs on two processors: nested ones with up to 4,000 threads, and ones that start up, flicker, tail off or have two steps. On four, it runs ones whose scripts and helpers hold memory. slow/steps.sh runs larger jobs and checks their times, by hand, on four quiet processors. Control group limits are only tested on a simulated disk.
+test/ runs real jobs on two processors: nested ones with up to 4,000 threads, and ones that start up, flicker, tail off or have two steps. On four, it runs ones whose scripts and helpers hold memory, and pools with a store or idle workers. slow/steps.sh runs larger jobs and checks their times, by hand, on four quiet processors. Control group limits are only tested on a simulated disk.
 
 ## What it can't see
 - A thread's time after its last sample. So the times are too low for workers that live under a few tenths of a second, though the widths are still found.
 - Layers inside one process, such as a thread pool whose threads each call OpenMP. They show as one layer of threads.
-- Whether a sleeping script is a helper, if its launcher's members run the same program. It's taken for an idle member, which narrowing would drop.
+- A helper that runs the members' program and doesn't meet the rule above, as when it starts late, leaves early or the pool is busy for under a second. It's taken for an idle member, which narrowing would drop.
 - Work that the job hands to a daemon or to another machine.
 - All of a job with hundreds of busy threads for each processor. The watcher queues too, so it takes few samples and may see fewer workers than there are.
