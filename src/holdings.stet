@@ -339,9 +339,9 @@ fn Peak.raised_to(self, other: Peak) -> Peak {
   Peak { held: max(@held, other.held), parts, with_shared: max(@with_shared, other.with_shared) }
 }
 
-// Tells apart the measurements that had different numbers of branches of some outline. `mix` adds
-// up the ids of their branches' outlines.
-pub data Census { job: Outline, mix: u64 }
+// Measurements with the same census found the same outlines, and about as many shared pages. So one
+// script's data isn't in both the shared pages of one and the branches of another.
+pub data Census { job: Outline, outlines: List<u64>, shared_mebibytes: Size }
 
 // What was held side by side, in the measurements that had one census: the peak of the whole job,
 // and the most that all of the branches of each outline held, by its id.
@@ -434,7 +434,6 @@ pub fn Holdings.of(measured: Measurement) -> Holdings {
   claim result.measurements == [measured]
 
   var with_shared = Map<Outline, Size>(), children = Map<Child, Size>(), held = Map<u64, Size>()
-  var mix: u64 = 0
   for i, branch in measured.branches {
     invariant every id: u64 {
       (held.get(id) else 0) == in_outline(measured.branches[..i], id)
@@ -444,7 +443,6 @@ pub fn Holdings.of(measured: Measurement) -> Holdings {
       (children.get(child) else 0) == in_child(measured.branches[..i], child)
     }
 
-    mix +%= branch.outline.id
     held.get_or_insert(branch.outline.id, 0) += branch.held
     with_shared.get_or_insert(branch.outline, measured.shared) += branch.held
     children.get_or_insert(branch.top, 0) += branch.held
@@ -460,13 +458,19 @@ pub fn Holdings.of(measured: Measurement) -> Holdings {
   }
 
   job = measured.branches[0]
+  census = Census {
+    job: job.outline,
+    outlines: held.keys().sorted(),
+    shared_mebibytes: measured.shared >> 20,
+  }
+
   crowd = Crowd { job: Peak.of(job, job.held), held }
   Holdings {
     budget: measured.budget,
     shared: measured.shared,
     peaks,
     children,
-    crowds: Map.of_pairs([(Census { job: job.outline, mix }, crowd)]),
+    crowds: Map.of_pairs([(census, crowd)]),
     measurements: proof_only([measured]),
     branches: proof_only(measured.branches),
   }
