@@ -42,6 +42,8 @@ A helper may run the workers' own program, as a pool's store does. Samples can't
 
 So a pool's worker that never gets a task is charged as a helper, and so is one whose share takes under a quarter of that time. Narrowing would drop them, so the figure is then too high.
 
+The watcher keeps about 3 KiB for each process that has slept beside a busy one for three quarters of a second, even after it exits. For a long stream of such tasks, use `attach --for`.
+
 Samples can't tell who shares a page, so shared pages count once, however narrow the layers. If each of four scripts shares 200 MiB with workers that it forks, a proposal for one script is still charged for all 800.
 
 ## Steps of one program
