@@ -11,8 +11,8 @@ fn with_tool(scene: fn()) {
   })
 }
 
-fn write_job(age: Duration) {
-  worker = FakeTask { pid: 100, parent: 10, name: "fare" }
+fn write_job(age: Duration, cpus: Str = "0-3") {
+  worker = FakeTask { pid: 100, parent: 10, name: "fare", cpus }
   for (path, text) in fake_proc.nested_job(worker, age) { write_file(path, text) }
 }
 
@@ -43,6 +43,19 @@ test "attach reports on a running job" with scenarios {
 
         That needs about 30.0 MiB of the 30.0 MiB of memory that it may use, at 10.0 MiB for each worker.
       """
+  })
+}
+
+// A virtual machine that could be given more processors lists them all in each thread's affinity.
+test "processors that aren't online aren't counted" with scenarios {
+  with_tool(() => {
+    write_file("/sys/devices/system/cpu/online", "0-3\n")
+    write_job(1h, cpus: "0-127")
+    watcher = start_command("attach 10 --for 2s --interval 1s")
+    wait(450ms)
+    write_job(1h + 2s, cpus: "0-127")
+    expect watcher.wait_for_exit(1m) == 0
+    expect watcher.stdout().contains("16 busy threads at once on 4 processors")
   })
 }
 
