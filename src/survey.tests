@@ -176,6 +176,27 @@ test "workers that are pinned apart have all of their processors between them" {
   expect survey.next_stages()[0].scene.processors.count == 3
 }
 
+type Cpu = Int where 0 <= it <= 9
+
+fn cpu_list(cpus: [Cpu]) -> Text { cpus.map(cpu => "{cpu}").join(",") }
+
+// Each worker is running on the first of its processors, so that one is online.
+test "a stage has just the processors that one of its workers could run on now" (
+  first: (Cpu, List<Cpu>),
+  second: (Cpu, Cpu),
+  others_online: List<Cpu>,
+) {
+  online = others_online + [first.0, second.0]
+  put("/sys/devices/system/cpu/online", "{cpu_list(online)}\n")
+  last = max(second.0, second.1)
+  var survey = begin_with([
+    FakeTask { ..worker_at(100), cpus: cpu_list(first.1 + [first.0]) },
+    FakeTask { ..worker_at(110), cpus: "{second.0}-{last}" },
+  ])
+  usable = online.filter(cpu => cpu == first.0 or first.1.has(cpu) or second.0 <= cpu <= last)
+  expect survey.next_stages()[0].scene.processors.count == Set.of(usable).size
+}
+
 test "a worker that grows is measured again, and its peak is kept" {
   var survey = begin_with([worker_at(100)])
   for (mebibytes, peak) in [(10, 10), (300, 300), (20, 300)] {
