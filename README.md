@@ -1,5 +1,5 @@
 # threadfit
-Finds nested parallelism in a Linux job, where every worker starts its own full set of threads, and proposes a width for each layer that fits the processors and the memory. It only reads /proc and /sys/fs/cgroup, and doesn't need root.
+Finds nested parallelism in a Linux job, where every worker starts its own full set of threads, and proposes a width for each layer that fits the processors and the memory. It only reads /proc, /sys/fs/cgroup and the list of processors that are online, and doesn't need root.
 
     stet build -o threadfit
 
@@ -61,7 +61,7 @@ The proofs start from what has been read of each process and thread. Finding the
 
 **Processors**
 - The proposed widths never multiply to more than the stage's processors.
-- A sample's processors are the fewest that its competitors' CPU affinity, the quota and `--cores` allow. Finding which control groups apply is only tested.
+- A sample's processors are the fewest that its competitors' CPU affinity, the quota and `--cores` allow. Leaving offline processors out of an affinity, and finding which control groups apply, are only tested.
 - A stage has the processors of one of its own samples, and never more than `--cores`. If any of its samples had more competitors than processors, the stage has no more processors than that one, and isn't said to fit. A sample that had a processor for each competitor may have had fewer than its stage, as when the last of several pinned workers finishes.
 - The widths that are seen in a sample multiply to at least its competitors, however uneven the tree of processes is. Which launcher a layer is named after, and that no layer is wider than it needs to be, are only tested.
 - No layer is widened, and threads are only taken away when one more in each worker wouldn't fit. Keeping three quarters of the processors busy is only tested.

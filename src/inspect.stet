@@ -3,13 +3,14 @@ import unix { Machine }
 import ./activity { Reading }
 import ./family { Relative, list_ids, read_if_there, read_stat }
 import ./knobs { Library }
-import ./procfs { Footprint }
+import ./procfs { CpuRange, Footprint }
 
 // Returns each process's threads.
 //
 // Reading them all takes time, in which one stage may end and the next begin. So a thread only
 // counts as runnable if it is in each of two passes, which puts it at the moment between the two.
 pub fn read_threads(processes: [Relative]) -> List<List<Reading>> {
+  online = read_online_cpus()
   first_pass = processes.map(process => {
     list_ids("/proc/{process.pid}/task").map(id => {
       (id, read_stat("/proc/{process.pid}/task/{id}")?.is_runnable == true)
@@ -18,17 +19,39 @@ pub fn read_threads(processes: [Relative]) -> List<List<Reading>> {
 
   List.filled_by(processes.size, i => {
     first_pass[i].filter_map(
-      ((id, was_runnable)) => read_thread(processes[i].pid, id, was_runnable)
+      ((id, was_runnable)) => read_thread(processes[i].pid, id, was_runnable, online)
     )
   })
 }
 
-fn read_thread(pid: Size, id: Size, was_runnable: Bool) -> Reading? {
+fn read_thread(pid: Size, id: Size, was_runnable: Bool, online: [CpuRange]) -> Reading? {
   folder: Path = "/proc/{pid}/task/{id}"
   usage = try procfs.parse_schedstat(try read_if_there("{folder}/schedstat"))
   if not was_runnable { return Reading { id, is_runnable: false, usage } }
   status = try procfs.parse_status(try read_if_there("{folder}/status"))
-  Reading { id, is_runnable: status.is_runnable, usage, cpus: status.cpus }
+  Reading { id, is_runnable: status.is_runnable, usage, cpus: usable(status.cpus, online) }
+}
+
+fn read_online_cpus() -> List<CpuRange> {
+  procfs.parse_cpus(read_if_there("/sys/devices/system/cpu/online") else return []) else []
+}
+
+// An affinity may list processors that are offline, or that a virtual machine has yet to be given.
+// If none of them is said to be online, as in a container that hides or renumbers them, all count.
+fn usable(affinity: [CpuRange], online: [CpuRange]) -> List<CpuRange> {
+  var both = List<CpuRange>()
+  for allowed in affinity {
+    for there in online {
+      range = CpuRange {
+        first: max(allowed.first, there.first),
+        last: min(allowed.last, there.last),
+      }
+
+      if range.first <= range.last { both.push(range) }
+    }
+  }
+
+  if both.is_empty() { copy affinity } else { both }
 }
 
 // Returns the name of a process's program, with its script if it's an interpreter. The program's

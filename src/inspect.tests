@@ -25,6 +25,12 @@ test "each thread's state, usage and processors" {
   ]
 }
 
+test "a thread keeps its affinity if none of it is said to be online" {
+  put("/sys/devices/system/cpu/online", each("0-1\n", ""))
+  process = start(FakeTask { pid: 10, parent: 1, cpus: "2-3", threads: [busy] })
+  expect read_threads([process])[0][0].cpus == [CpuRange { first: 2, last: 3 }]
+}
+
 test "a thread that stops or starts between the passes isn't runnable, and one that exits is gone" {
   process = start(FakeTask { pid: 10, parent: 1, threads: [busy, FakeThread {}, busy] })
   put("/proc/10/task/10/status", "State:\tS\nCpus_allowed_list:\t0\n")

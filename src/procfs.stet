@@ -63,8 +63,14 @@ pub data Status { is_runnable: Bool, cpus: List<CpuRange> }
 pub data CpuRange { first: u16, last: u16 }
 
 pub fn parse_status(text: [u8]) -> Status? {
+  cpus = try parse_cpus(try field(text, "Cpus_allowed_list:"))
+  Status { is_runnable: (try field(text, "State:")).starts_with("R"), cpus }
+}
+
+// Reads a list such as "0-3,8".
+pub fn parse_cpus(text: [u8]) -> List<CpuRange>? {
   var cpus = List<CpuRange>()
-  for range in (try field(text, "Cpus_allowed_list:")).split(',') {
+  for range in text.trim().split(',') {
     (low, high) = range.cut('-')
     first = try u16.of(try parse_size(low))
     last = try u16.of(try parse_size(high else low))
@@ -72,7 +78,7 @@ pub fn parse_status(text: [u8]) -> Status? {
     cpus.push(CpuRange { first, last })
   }
 
-  Status { is_runnable: (try field(text, "State:")).starts_with("R"), cpus }
+  cpus
 }
 
 // A process's memory, in bytes. It leaves out cached files, which the system can drop.
