@@ -1,6 +1,11 @@
 // Makes the files of a pretend /proc for the tests.
 
-pub data FakeThread { state: Text = "S", ran: Duration = 0s, queued: Duration = 0s }
+pub data FakeThread {
+  state: Text = "S",
+  ran: Duration = 0s,
+  queued: Duration = 0s,
+  is_exiting: Bool = false,
+}
 
 // The first thread's id is the pid, and the others follow it.
 pub data FakeTask {
@@ -10,6 +15,7 @@ pub data FakeTask {
   started: Int = 1,
   cpus: Text = "0-3",
   cgroup: Text = "/",
+  is_version_1: Bool = false,
   mebibytes: Int = 10,
   inherited: Int = 0,       // its part of the MiB that a fork has left shared
   is_forked: Bool = false,  // and hasn't started another program
@@ -19,9 +25,17 @@ pub data FakeTask {
 }
 
 pub fn stat_line(task: FakeTask, thread: FakeThread) -> Text {
-  "{task.pid} ({task.name}) {thread.state} {task.parent} 1 1 0 -1 {if task.is_forked { 64 } else { 0 }}"
+  flags = 64 * Int(task.is_forked) + 4 * Int(thread.is_exiting)
+  "{task.pid} ({task.name}) {thread.state} {task.parent} 1 1 0 -1 {flags}"
     + " 0 0 0 0 {task.ticks} 0 0 0 20 0"
     + " {task.threads.size} 0 {task.started} 0 {task.resident_pages} 0\n"
+}
+
+// Version 1 shows a thread that's exiting in the top group.
+fn membership(task: FakeTask, thread: FakeThread) -> Text {
+  if not task.is_version_1 { return "0::{task.cgroup}\n" }
+  group: Text = if thread.is_exiting { "/" } else { task.cgroup }
+  "4:memory:{group}\n1:cpu:{group}\n"
 }
 
 // Returns the path and the contents of each of a process's files.
@@ -31,7 +45,7 @@ pub fn files_of(task: FakeTask) -> List<(Text, Text)> {
   var files: List<(Text, Text)> = [
     ("{folder}/stat", stat_line(task, task.threads[0])),
     ("{folder}/maps", "7f00-7f01 r-xp 0 fe:00 12 /usr/lib/libopenblas.so.0\n"),
-    ("{folder}/cgroup", "0::{task.cgroup}\n"),
+    ("{folder}/cgroup", membership(task, task.threads[0])),
     (
       "{folder}/smaps_rollup",
       "Pss: {pss} kB\nPss_Anon: {pss} kB\nPrivate_Dirty: {task.mebibytes << 10} kB\nSwapPss: 0 kB\n",
@@ -41,6 +55,7 @@ pub fn files_of(task: FakeTask) -> List<(Text, Text)> {
   for i, thread in task.threads {
     below = "{folder}/task/{task.pid + i}"
     files.push(("{below}/stat", stat_line(task, thread)))
+    files.push(("{below}/cgroup", membership(task, thread)))
     files.push(("{below}/status", "State:\t{thread.state}\nCpus_allowed_list:\t{task.cpus}\n"))
     files.push(("{below}/schedstat", "{thread.ran.micros()}000 {thread.queued.micros()}000 1\n"))
   }

@@ -152,18 +152,41 @@ test "a group counts if it has all of the busy processes, wherever the idle ones
   expect stage.scene.processors.count == 3 and stage.totals.memory.budget == 500 << 20
 }
 
+const version_1_mounts = """
+  37 36 0:33 / /sys/fs/cgroup/cpu rw - cgroup cgroup rw,cpu
+  40 36 0:36 / /sys/fs/cgroup/memory rw - cgroup cgroup rw,memory
+  """
+
 test "in version 1, each limit is read from its own hierarchy" {
   var survey = begin_with([worker_at(100)])
-  survey.mounts = Mounts.parse("""
-    37 36 0:33 / /sys/fs/cgroup/cpu rw - cgroup cgroup rw,cpu
-    40 36 0:36 / /sys/fs/cgroup/memory rw - cgroup cgroup rw,memory
-    """)
+  survey.mounts = Mounts.parse(version_1_mounts)
   put("/proc/100/cgroup", "4:memory:/m\n1:cpu:/c\n")
   put("/sys/fs/cgroup/cpu/c/cpu.cfs_quota_us", "200000\n")
   put("/sys/fs/cgroup/cpu/c/cpu.cfs_period_us", "100000\n")
   put("/sys/fs/cgroup/memory/m/memory.limit_in_bytes", "{64 << 20}\n")
   put("/sys/fs/cgroup/memory/m/memory.usage_in_bytes", "{20 << 20}\n")
   put("/sys/fs/cgroup/memory/m/memory.stat", "total_active_file 0\ntotal_inactive_file 0\n")
+  [stage] = survey.next_stages() else panic("there's one stage")
+  expect stage.scene.processors.count == 2 and stage.totals.memory.budget == 64 << 20
+}
+
+// The job is in a group of version 1, which allows it two processors and 64 MiB.
+fn begin_in_version_1(job: [FakeTask]) -> Survey {
+  var survey = begin_with(job.map(task => FakeTask { ..task, cgroup: "/a", is_version_1: true }))
+  survey.mounts = Mounts.parse(version_1_mounts)
+  put("/sys/fs/cgroup/cpu/a/cpu.cfs_quota_us", "200000\n")
+  put("/sys/fs/cgroup/cpu/a/cpu.cfs_period_us", "100000\n")
+  put("/sys/fs/cgroup/memory/a/memory.limit_in_bytes", "{64 << 20}\n")
+  put("/sys/fs/cgroup/memory/a/memory.usage_in_bytes", "{(job.size * 10 + 10) << 20}\n")
+  put("/sys/fs/cgroup/memory/a/memory.stat", "total_active_file 0\ntotal_inactive_file 0\n")
+  survey
+}
+
+const exiting = FakeThread { state: "R", is_exiting: true }
+
+test "a worker that's exiting doesn't lift the job's limits" {
+  var survey =
+    begin_in_version_1([worker_at(100), FakeTask { ..worker_at(110), threads: [exiting] }])
   [stage] = survey.next_stages() else panic("there's one stage")
   expect stage.scene.processors.count == 2 and stage.totals.memory.budget == 64 << 20
 }
