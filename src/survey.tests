@@ -191,6 +191,27 @@ test "a worker that's exiting doesn't lift the job's limits" {
   expect stage.scene.processors.count == 2 and stage.totals.memory.budget == 64 << 20
 }
 
+type Health = well | first_thread_exited | exiting
+
+test "whichever workers are exiting, each stage has the job's limits" (workers: List<Health>) {
+  zombie = FakeThread { state: "Z", is_exiting: true }
+  job = List.filled_by(min(workers.size, 5), i => {
+    threads: List<FakeThread> = match workers[i] {
+      :well => [running, running]
+      :first_thread_exited => [zombie, running]
+      :exiting => [exiting]
+    }
+
+    FakeTask { ..worker_at(100 + 10 * i), threads }
+  })
+
+  var survey = begin_in_version_1(job)
+  is_working = workers.first_items(5).any(health => health is not :exiting)
+  expect survey.next_stages()
+      .map(stage => (stage.scene.processors.count, stage.totals.memory.budget))
+    == List.filled(Int(is_working), (2, 64 << 20))
+}
+
 test "workers that are pinned apart have all of their processors between them" {
   var survey = begin_with([
     FakeTask { ..worker_at(100), cpus: "0-1" },
