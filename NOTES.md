@@ -36,7 +36,7 @@
 - Stages with under 1% of the largest one's work are only counted, and get no proposal.
 - Outer layers are filled first, as long as three quarters of the processors stay busy. So 9 workers on 16 processors become 8 of 2 threads each.
 - A stage's processors are those that are online and that any of its competitors may run on. If a thread has none that's said to be online, as in some containers, all of its own count. A CPU quota is rounded down, but not below one.
-- Only the control groups that all of the busy processes share count, and only if they're mounted under /sys/fs/cgroup.
+- Only the control groups that all of the busy processes share count, and only if they're mounted under /sys/fs/cgroup. A process that's exiting is left out of that, and a sample in which all of the busy ones are exiting is in no stage.
 - A job may use the memory that it holds and what's still free. Cached files count as free, and shared pages count once, except in another user's processes.
 - A process is a member of a layer if it has the same programs from the top of the job down as one that was busy in the sample that shows the stage, even if it's idle. So is one that's as deep as the layer's members, and that was busy or had something busy below it in most of the samples that saw it. Neither is a member if it's a helper by README.md's rule, or is below one.
 - For that rule, a process is asleep at a sample if nothing competes in it or below it. Only the stage's own samples count, and a launcher that computes doesn't count toward half of the width.

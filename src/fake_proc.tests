@@ -42,20 +42,20 @@ fn membership(task: FakeTask, thread: FakeThread) -> Text {
 pub fn files_of(task: FakeTask) -> List<(Text, Text)> {
   folder = "/proc/{task.pid}"
   pss = (task.mebibytes + task.inherited) << 10
+  rollup =
+    "Pss: {pss} kB\nPss_Anon: {pss} kB\nPrivate_Dirty: {task.mebibytes << 10} kB\nSwapPss: 0 kB\n"
   var files: List<(Text, Text)> = [
     ("{folder}/stat", stat_line(task, task.threads[0])),
     ("{folder}/maps", "7f00-7f01 r-xp 0 fe:00 12 /usr/lib/libopenblas.so.0\n"),
     ("{folder}/cgroup", membership(task, task.threads[0])),
-    (
-      "{folder}/smaps_rollup",
-      "Pss: {pss} kB\nPss_Anon: {pss} kB\nPrivate_Dirty: {task.mebibytes << 10} kB\nSwapPss: 0 kB\n",
-    ),
+    ("{folder}/smaps_rollup", rollup),
   ]
 
   for i, thread in task.threads {
     below = "{folder}/task/{task.pid + i}"
     files.push(("{below}/stat", stat_line(task, thread)))
     files.push(("{below}/cgroup", membership(task, thread)))
+    files.push(("{below}/smaps_rollup", rollup))
     files.push(("{below}/status", "State:\t{thread.state}\nCpus_allowed_list:\t{task.cpus}\n"))
     files.push(("{below}/schedstat", "{thread.ran.micros()}000 {thread.queued.micros()}000 1\n"))
   }

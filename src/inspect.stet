@@ -1,4 +1,5 @@
 // Reads what a job's processes are doing, without stopping or tracing them.
+import system
 import unix { Machine }
 import ./activity { Reading }
 import ./family { Relative, list_ids, read_if_there, read_stat }
@@ -93,14 +94,23 @@ fn script_in(command_line: [u8]) -> Text? {
 }
 
 pub fn read_libraries(process: Relative) -> List<Library> {
-  knobs.libraries_in(read_if_there("/proc/{process.pid}/maps") else return [])
+  folder = living_folder(process) else return []
+  knobs.libraries_in(read_if_there("{folder}/maps") else return [])
+}
+
+// Returns the list of a process's control groups, or none if it has begun to exit. Version 1 shows
+// it in the top group from then on, so that's checked after the list is read.
+pub fn read_membership(process: Relative) -> Text? {
+  folder = try living_folder(process)
+  text = try read_if_there("{folder}/cgroup")
+  if (try read_stat(folder)).is_exiting { none } else { system.decode_file_name(text) }
 }
 
 // Returns none if the process has exited, or has begun to and given up its memory.
 //
 // This walks the process's page tables, so it takes some 10 ms for each GiB.
 pub fn read_footprint(process: Relative, page_size: Int) -> Footprint? {
-  folder = try memory_folder(process)
+  folder = try living_folder(process)
   if read_if_there("{folder}/smaps_rollup") is some(text)
       and procfs.parse_smaps_rollup(text) is some(footprint) {
     return footprint
@@ -113,8 +123,8 @@ pub fn read_footprint(process: Relative, page_size: Int) -> Footprint? {
   if stat.resident_pages == 0 { none } else { Footprint { own: stat.resident_pages * page_size } }
 }
 
-// Once a process's first thread has exited, only the others show its memory.
-fn memory_folder(process: Relative) -> Path? {
+// Once a process's first thread has exited, only the others show its memory and its groups.
+fn living_folder(process: Relative) -> Path? {
   folder: Path = "/proc/{process.pid}"
   if not process.stat.has_exited { return folder }
   id = try list_ids("{folder}/task").first_where(id => id != process.pid)

@@ -81,4 +81,8 @@ test "a process whose first thread has exited is measured through another" {
   put("/proc/10/task/11/smaps_rollup", "Pss: 7 kB\nPrivate_Dirty: 7 kB\nSwapPss: 0 kB\n")
   put("/proc/10/smaps_rollup", "")
   expect read_footprint(process, 4096) == Footprint { own: 7 << 10 }
+
+  put("/proc/10/task/11/maps", "7f00-7f01 r-xp 0 fe:00 12 /usr/lib/libgomp.so.1\n")
+  put("/proc/10/maps", "")
+  expect read_libraries(process) == [:gnu_openmp]
 }

@@ -5,6 +5,7 @@
 pub data Stat {
   name: Text,
   is_runnable: Bool,  // It's on a processor, or queueing for one.
+  is_exiting: Bool,   // It has begun to, and may have finished.
   has_exited: Bool,
   is_forked: Bool,    // It's a copy of its parent, and hasn't started another program.
   is_starting: Bool,  // It's forked, isn't asleep, and has run for under a hundredth of a second.
@@ -14,6 +15,7 @@ pub data Stat {
   resident_pages: Size,
 }
 
+const exiting_flag = 0x4  // Linux's PF_EXITING
 const forked_flag = 0x40  // Linux's PF_FORKNOEXEC
 
 pub fn parse_stat(text: [u8]) -> Stat? {
@@ -22,11 +24,13 @@ pub fn parse_stat(text: [u8]) -> Stat? {
   (_, some(name)) = head.cut('(') else return none
   fields = tail.words().list()
   if fields.size < 22 { return none }
-  is_forked = (try parse_size(fields[6]) & forked_flag) != 0
+  flags = try parse_size(fields[6])
+  is_forked = (flags & forked_flag) != 0
   has_run = try parse_size(fields[11]) > 0 or try parse_size(fields[12]) > 0
   Stat {
     name: name.utf8_lossy(),
     is_runnable: fields[0] == "R".bytes,
+    is_exiting: (flags & exiting_flag) != 0,
     has_exited: fields[0] == "Z".bytes or fields[0] == "X".bytes,
     is_forked,
     is_starting: is_forked and not has_run and (fields[0] == "R".bytes or fields[0] == "D".bytes),

@@ -4,6 +4,7 @@ test "a stat line" {
   expect parse_stat("2077 (cat) R {stat_tail}") == Stat {
     name: "cat",
     is_runnable: true,
+    is_exiting: false,
     has_exited: false,
     is_forked: false,
     is_starting: false,

@@ -213,19 +213,18 @@ fn tree_of(processes: [Relative], tallies: [Tally]) -> Tree {
   members
 }
 
-// Returns the /proc/PID/cgroup of each busy process that's still there.
+// Returns the /proc/PID/cgroup of each busy process that hasn't begun to exit.
 fn read_memberships(processes: [Relative], tallies: [Tally]) -> List<Text> {
   var memberships = List<Text>()
   for i, process in processes {
     if tallies[i].competing == 0 { continue }
-    text = family.read_if_there("/proc/{process.pid}/cgroup") else continue
-    memberships.push(system.decode_file_name(text))
+    if inspect.read_membership(process) is some(text) { memberships.push(text) }
   }
 
   memberships
 }
 
-// Returns none if nothing was competing, or if it has all exited and its limits can't be read.
+// Returns none if nothing was competing, or if it's all exiting and its limits can't be read.
 fn Survey.scene_of(
   self,
   processes: [Relative],
