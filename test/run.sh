@@ -58,3 +58,8 @@ kill "$(cat leftover)" || fail "the leftover process is gone"
 
 # Orphans that exit are reaped, and aren't mistaken for the job.
 expect_exit 5 "$PROGRAM" run sh -c 'for _ in $(seq 50); do (exit 1 &); done; sleep 0.3; exit 5'
+
+# A shell that execs its last command leaves it the children that it had. They aren't in the job.
+expect_exit 0 sh -c 'timeout 20 sh -c "while :; do :; done" & echo $! > earlier; exec "$PROGRAM" run sleep 0.5'
+kill "$(cat earlier)" || fail "it waited for a process that wasn't the job's"
+grep -q '^No sample caught a busy thread' err || fail "it counted a process that wasn't the job's"
