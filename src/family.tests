@@ -52,6 +52,15 @@ test "a stranger that reuses a member's pid isn't in the job" {
   expect family.found().is_empty()
 }
 
+test "a member that reuses a stranger's pid is found" {
+  for (pid, parent) in [(100, 1), (200, 1)] { start(pid, parent) }
+  var family = Family.of(100, watcher)
+  for _ in 0..3 { _ = family.scan() }
+  put(FakeTask { pid: 200, parent: 100, started: 900 })
+  for _ in 0..9 { _ = family.scan() }
+  expect family.found() == [(100, 0), (200, 1)]
+}
+
 test "a process that's seen just before the watcher adopts it isn't lost" {
   start(61, 60)
   var family = Family.below(watcher)
