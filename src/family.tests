@@ -96,3 +96,55 @@ test "a member that's adopted by a newer one is only counted once" {
 }
 
 test "a process that has exited has no threads" { expect list_ids("/proc/60/task").is_empty() }
+
+type Slot = Int where 0 <= it <= 5
+
+// The process that has some pid exits, if there is one. Another may then start with that pid, as
+// the child of the one at `parent`, or of process 1 if that slot is empty.
+data Turn { slot: Slot, parent: Slot? }
+
+// What's true of a pretend process.
+data Truth { task: FakeTask, is_below_watcher: Bool, is_in_job: Bool }
+
+fn take_turn(edit living: Map<Int, Truth>, turn: Turn, now: Int) {
+  pid = 100 + turn.slot
+  _ = living.swap_remove(pid)
+  end(pid)
+  for _, edit truth in living {
+    if truth.task.parent == pid {
+      truth.task.parent = if truth.is_below_watcher { watcher } else { 1 }
+    }
+  }
+
+  if turn.parent is some(slot) {
+    living[pid] = match living.get(100 + slot) {
+      some(above) => Truth { ..above, task: FakeTask { pid, parent: 100 + slot, started: now } }
+      none => Truth {
+        task: FakeTask { pid, parent: 1, started: now },
+        is_below_watcher: false,
+        is_in_job: false,
+      }
+    }
+  }
+
+  for _, truth in living { put(truth.task) }
+}
+
+test "within ten scans, the job is just the command and all that came from it" (turns: List<Turn>) {
+  earlier = FakeTask { pid: 100, parent: watcher }
+  put(earlier)
+  var family = Family.below(watcher)
+  command = FakeTask { pid: 101, parent: watcher }
+  put(command)
+  var living = Map.of_pairs([
+    (100, Truth { task: earlier, is_below_watcher: true, is_in_job: false }),
+    (101, Truth { task: command, is_below_watcher: true, is_in_job: true }),
+  ])
+
+  for i, turn in turns.first_items(12) {
+    take_turn(edit living, turn, 2 + i)
+    for _ in 0..9 { _ = family.scan() }
+    expect family.found().map(((pid, _)) => pid).sorted()
+      == living.keys().filter(pid => living[pid].is_in_job).sorted()
+  }
+}
