@@ -13,6 +13,8 @@ pub type Family {
   has_watchers_children: Bool,
   // When each member started. A member stays one even if its parent exits.
   members: Map<Size, Size> = Map(),
+  // The same for the children that the watcher began with, and all that came from them.
+  inherited: Map<Size, Size> = Map(),
   // How many scans in a row have found each other process to be outside the job.
   strangers: Map<Size, Size> = Map(),
 }
@@ -20,8 +22,14 @@ pub type Family {
 // A process whose parent exits during a scan can look like a stranger, so once isn't enough.
 const scans_to_be_sure = 2
 
-// The job is all that this program starts.
-pub fn Family.below(watcher: Size) -> Family { Family { watcher, has_watchers_children: true } }
+// The job is all that this program starts from now on. It may have children already, since a shell
+// that execs its last command leaves it those that it had.
+pub fn Family.below(watcher: Size) -> Family {
+  var family = Family { watcher, has_watchers_children: true }
+  _ = family.scan()
+  family.inherited = replace(edit family.members, Map())
+  family
+}
 
 // The job is one process and all that it starts.
 pub fn Family.of(pid: Size, watcher: Size) -> Family {
@@ -43,8 +51,10 @@ pub fn Family.scan(edit self) -> List<Relative> {
     }
   }
 
-  relatives = @relatives_among(stats)
-  @members = Map.of(relatives, relative => (relative.pid, relative.stat.started))
+  @inherited = starts_of(relatives_among(stats, @inherited, none))
+  stats.retain((pid, _) => not @inherited.has(pid))
+  relatives = relatives_among(stats, @members, if @has_watchers_children { @watcher } else { none })
+  @members = starts_of(relatives)
   for pid, _ in stats {
     if not @members.has(pid) { strangers[pid] = (@strangers.get(pid) else 0) + 1 }
   }
@@ -53,12 +63,20 @@ pub fn Family.scan(edit self) -> List<Relative> {
   relatives
 }
 
-fn Family.relatives_among(self, stats: Map<Size, Stat>) -> List<Relative> {
+fn starts_of(relatives: [Relative]) -> Map<Size, Size> {
+  Map.of(relatives, relative => (relative.pid, relative.stat.started))
+}
+
+// Returns the living members, the children of `adopter`, and all that's below them.
+fn relatives_among(
+  stats: Map<Size, Stat>,
+  members: Map<Size, Size>,
+  adopter: Size?,
+) -> List<Relative> {
   var children = Map<Size, List<Size>>(), known = Set<Size>()
   for pid, stat in stats {
     children.get_or_insert(stat.parent, []).push(pid)
-    is_watchers_child = @has_watchers_children and stat.parent == @watcher
-    if is_watchers_child or @members.get(pid) == stat.started { known.add(pid) }
+    if adopter == stat.parent or members.get(pid) == stat.started { known.add(pid) }
   }
 
   var relatives = List<Relative>(), visited = 0

@@ -29,8 +29,9 @@ test "a job is a process and its descendants, parents first" {
 }
 
 test "the watcher is never in the job, but all that it starts can be" {
+  var below = Family.below(watcher)
   for (pid, parent) in [(10, 1), (watcher, 10), (60, watcher), (61, watcher)] { start(pid, parent) }
-  var of_shell = Family.of(10, watcher), below = Family.below(watcher)
+  var of_shell = Family.of(10, watcher)
   expect of_shell.found() == [(10, 0)]
   expect below.found() == [(60, 0), (61, 0)]
 }
@@ -62,8 +63,8 @@ test "a member that reuses a stranger's pid is found" {
 }
 
 test "a process that's seen just before the watcher adopts it isn't lost" {
-  start(61, 60)
   var family = Family.below(watcher)
+  start(61, 60)
   expect family.found().is_empty()
   start(61, watcher)
   expect family.found() == [(61, 0)]
@@ -71,15 +72,15 @@ test "a process that's seen just before the watcher adopts it isn't lost" {
 
 test "a zombie is gone, unless it still has threads" {
   zombie = FakeThread { state: "Z" }
+  var family = Family.below(watcher)
   put(FakeTask { pid: 60, parent: watcher, threads: [zombie] })
   put(FakeTask { pid: 70, parent: watcher, threads: [zombie, FakeThread {}] })
-  var family = Family.below(watcher)
   expect family.found() == [(70, 0)]
 }
 
 test "a process may exit as it's read, but other failures are reported" {
-  start(60, watcher)
   var family = Family.below(watcher)
+  start(60, watcher)
   Fs.read.answer_next(:failed(:other))
   expect family.found().is_empty()
   Fs.read.answer_next(:failed(:too_many))
