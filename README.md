@@ -96,5 +96,6 @@ test/ runs real jobs on two processors: nested ones with up to 4,000 threads, an
 - A thread's time after its last sample. So the times are too low for workers that live under a few tenths of a second, though the widths are still found.
 - Layers inside one process, such as a thread pool whose threads each call OpenMP. They show as one layer of threads.
 - A helper that runs the members' program and doesn't meet the rule above, as when it starts late, leaves early or the pool is busy for under a second. It's taken for an idle member, which narrowing would drop.
+- The first ten samples of a process that takes the pid of one outside the job, just as that one exits.
 - Work that the job hands to a daemon or to another machine.
 - All of a job with hundreds of busy threads for each processor. The watcher queues too, so it takes few samples and may see fewer workers than there are.

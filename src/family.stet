@@ -15,12 +15,16 @@ pub type Family {
   members: Map<Size, Size> = Map(),
   // The same for the children that the watcher began with, and all that came from them.
   inherited: Map<Size, Size> = Map(),
-  // How many scans in a row have found each other process to be outside the job.
+  // For how many scans in a row each other pid has been outside the job.
   strangers: Map<Size, Size> = Map(),
 }
 
 // A process whose parent exits during a scan can look like a stranger, so once isn't enough.
 const scans_to_be_sure = 2
+
+// Its pid may pass to one of the job's processes between two scans, so it's still read now and
+// then.
+const scans_between_checks = 10
 
 // The job is all that this program starts from now on. It may have children already, since a shell
 // that execs its last command leaves it those that it had.
@@ -43,8 +47,8 @@ pub fn Family.scan(edit self) -> List<Relative> {
   var stats = Map<Size, Stat>(), strangers = Map<Size, Size>()
   for pid in list_ids("/proc") {
     scans = @strangers.get(pid) else 0
-    if scans >= scans_to_be_sure {
-      strangers[pid] = scans
+    if scans >= scans_to_be_sure and (scans + pid) % scans_between_checks != 0 {
+      strangers[pid] = scans + 1
     } else if pid != @watcher and read_stat("/proc/{pid}") is some(stat) {
       // A process whose first thread has exited looks dead while its others run on.
       if not stat.has_exited or stat.thread_count > 1 { stats[pid] = stat }
