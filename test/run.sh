@@ -40,6 +40,14 @@ code=0
 wait $! || code=$?
 [ "$code" = 9 ] || fail "after SIGTERM, expected exit code 9, but got $code"
 
+# So does a scheduler's warning, which the job may use to save its work.
+"$PROGRAM" run sh -c 'trap "exit 8" USR1; : > saving; for _ in $(seq 50); do sleep 0.1; done' 2> err &
+await_file saving
+kill -USR1 $!
+code=0
+wait $! || code=$?
+[ "$code" = 8 ] || fail "after SIGUSR1, expected exit code 8, but got $code"
+
 # Under nohup, a hangup doesn't end the job.
 nohup "$PROGRAM" run sh -c ': > immune; sleep 1' > out 2> err &
 await_file immune
