@@ -135,6 +135,20 @@ test "SIGHUP is passed on too, but the terminal sends its own signals to the job
   })
 }
 
+// SIGTSTP is left out, since it suspends the watcher and the job alike.
+test "whatever signal the watcher gets, it reports, and ends as the job does" with scenarios {
+  signal = each(unix.SignalKind.all.filter(kind => kind.can_be_received and kind is not :tstp))
+  is_passed = signal is not :int | :quit | :xcpu | :winch | :chld | :cont
+  with_tool(() => {
+    Exec.register("fare", Script { code: 4, steps: [:sleep(3s)], ignores_signals: true })
+    watcher = start_command("run fare")
+    wait(1s)
+    watcher.signal(signal)
+    expect watcher.wait_for_exit(1m) == 4 and watcher.stderr().contains("Watched for ")
+    expect Exec.signals == if is_passed { [signal] } else { [] }
+  })
+}
+
 test "the job runs to its end if the sampling fails" with scenarios {
   with_tool(() => {
     Exec.register("fare", Script { code: 3, steps: [:sleep(10s), :stdout("done")] })
