@@ -49,7 +49,7 @@
 - If several layers have launchers, each size is shown with its layer's number, counting from the top of the table. A launcher's size of 0 isn't shown.
 - `--cores` and `--memory` never raise a limit, and don't bring a proposal for a job with little queueing.
 - Samples are spaced out so that the watcher takes at most about a tenth of one processor.
-- `run` passes SIGTERM and SIGHUP on to the command, and leaves Ctrl-C to the terminal. It reports when the command ends. A command that's killed gives 128 plus the signal's number.
+- `run` passes on to the command each signal that would have ended the watcher, such as SIGTERM, SIGHUP and SIGUSR1, if it can be caught. It leaves Ctrl-C and Ctrl-\ to the terminal, and ignores SIGXCPU. It reports when the command ends. A command that's killed gives 128 plus the signal's number.
 - Children that the watcher had before it started the command aren't in the job, and nor is what they start, unless that's orphaned before a sample sees it.
 - If the command leaves processes behind, `run` watches them until they've been quiet for a second, or a signal comes. It never kills them.
 - If sampling fails, `run` says so, waits for the job, and exits with the job's code and no report.

@@ -86,7 +86,7 @@ The proofs start from what has been read of each process and thread. Finding the
 
 **The job**
 - `attach` never signals a process or starts one.
-- `run` starts the job at most once, and only sends it a SIGTERM or a SIGHUP that it has just received itself. Once it has seen the job end, the exit code that it works out is the job's, or 128 plus its signal. That the job keeps its streams, and outlives a watcher that fails, is only tested.
+- `run` starts the job at most once, and only sends it a signal that it has just received itself, and never SIGINT, SIGQUIT or SIGXCPU. Once it has seen the job end, the exit code that it works out is the job's, or 128 plus its signal. That the job gets the other signals, keeps its streams and outlives a watcher that fails, and that no signal that can be caught ends the watcher first, is only tested.
 
 No proof rules out a panic. Indexes and arithmetic that the compiler can't prove safe are checked at run time.
 

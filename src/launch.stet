@@ -3,7 +3,7 @@ import error
 import exec
 import sockets
 import tasks
-import unix { Process }
+import unix { Process, SignalKind }
 import ./family { Family }
 import ./report { Findings }
 import ./survey { Options, Survey }
@@ -18,13 +18,20 @@ pub type NotStarted = not_found | not_runnable(Text)
 // Once the command has ended, what it left behind is watched until it has been quiet for this long.
 const quiet_time = 1s
 
+// The signals that would end the watcher, and that it can catch.
+const caught: List<SignalKind> = SignalKind.all.filter(kind => {
+  kind.can_be_received and kind is not :winch | :chld | :cont | :tstp
+})
+
 pub fn watch(command: Command, options: Options) -> Outcome {
   claim if succeeds and result.findings is some(findings) { options.are_kept_by(findings) }
 
-  // The job is started once, and only gets a SIGTERM or a SIGHUP that the watcher has just had.
+  // The job is started once, and only gets a signal that the watcher has just had.
   claim exec.start_detached.calls.size <= 1
   claim before Exec.signal(_, kind, to_group) {
-    not to_group and kind is :term | :hup and last sockets.SignalQueue.next returned some(kind)
+    not to_group
+      and kind is not :int | :quit | :xcpu
+      and last sockets.SignalQueue.next returned some(kind)
   }
 
   claim never uses programs except [
@@ -43,7 +50,7 @@ pub fn watch(command: Command, options: Options) -> Outcome {
     }
   }
 
-  sockets.receive_signals([:int, :quit, :term, :hup], signals => {
+  sockets.receive_signals(caught, signals => {
     // Otherwise a worker would be lost if its launcher exited before the first sample saw it.
     if Exec.adopt_orphans() is :failed(cause) { fail error.other("can't adopt orphans: {cause}") }
     var run = Run { survey: Survey.begin(Family.below(Process.pid()), options), options }
@@ -78,11 +85,15 @@ fn Run.follow_command(edit self, child: exec.ChildId, signals: sockets.SignalQue
   loop {
     pause = @survey?.pause else @options.interval
     (end, signal) = tasks.race(() => exec.wait_for_end(child), () => signals.next(wait: pause))
-    if signal is not none { @was_signaled = true }
+    if signal is some(:int | :quit | :term | :hup) { @was_signaled = true }
 
-    // The terminal sends Ctrl-C and Ctrl-\ to the job itself. A scheduler may signal only this
-    // process. Sending only fails if the job has ended, or has become another user's.
-    if signal is some(kind) and kind is :term | :hup { _ = Exec.signal(child, kind, false) }
+    // The terminal sends Ctrl-C and Ctrl-\ to the job itself, and SIGXCPU may be about the
+    // watcher's own time. A scheduler may send any other to this process alone. Sending only fails
+    // if the job has ended, or has become another user's.
+    if signal is some(kind) and kind is not :int | :quit | :xcpu {
+      _ = Exec.signal(child, kind, false)
+    }
+
     @sample()
     match end {
       :exited(code) => return :exited(u8(code))
