@@ -195,6 +195,10 @@ test "two workers that outlast the others are a tail" {
   expect shown([step(8, 4, 2s) + [phase(2, 4, 2s)]]) == ["4000 ms from 0: 8 x 4 as 4 x 1, at 1 MiB"]
 }
 
+test "one worker that far outlasts the other doesn't hide their layer" {
+  expect shown([step(2, 8, 2s) + [phase(1, 8, 6s)]]) == ["8000 ms from 0: 2 x 8 as 2 x 2, at 1 MiB"]
+}
+
 test "a stream of short workers is one stage" {
   waves = List.filled_by(25, i => copy [phase([4, 3, 4, 2, 4][i % 5], [4, 4, 1][i % 3], 100ms)][..])
   expect shown(waves) == ["2500 ms from 0: 4 x 4 as 4 x 1, at 1 MiB"]
