@@ -321,6 +321,26 @@ test "of two parts with equal work, the earlier stands for the stage" {
   expect shown(job) == ["2100 ms from 0: 2 x 7 as 2 x 2, at 1 MiB"]
 }
 
+type Workers = Int where 1 <= it <= 3
+type Threads = Int where 3 <= it <= 9
+
+// A proposal that has no layer of workers leaves their number as it was.
+test "a step that's a quarter of the work fits the processors, once its proposal is followed" (
+  first: (Workers, Threads, Body),
+  second: (Workers, Threads, Body),
+) {
+  parts = [first, second].map(((workers, threads, samples)) => Phase { workers, threads, samples })
+  work = parts.map(part => part.workers * part.threads * part.samples)
+  stages = watch(parts.map(part => copy [part][..]))
+  for i, part in parts {
+    if work[i] * 4 < work.sum() { continue }
+    stage = stages[min(i, stages.size - 1)]
+    widths = advice.advise(stage.totals.used, stage).proposal() else continue
+    workers = min(part.workers, widths.processes.first() else part.workers)
+    expect workers * min(part.threads, widths.threads) <= 4
+  }
+}
+
 // Of any two of these, one has at least twice the workers and the other twice the threads.
 table Task | workers: Width | threads: Width | mebibytes: Size {
   sweep    | 16             | 2              | 1
