@@ -29,6 +29,7 @@
 - A busy thread that's blocked at a sample, as at a barrier, is counted neither as competing nor as sleeping.
 - A layer is a process with several busy branches, and a launcher that computes is one of its own. In an uneven tree, each layer is as wide as its widest member. The programs of a pipeline count as a layer too.
 - A stage is the samples in which the same programs were busy in much the same shape, even if they weren't in a row. A program that's run at another depth in the tree of processes counts as another program. It's shown by its most crowded sample that wasn't a blip.
+- A part with another layer than the rest of its stage is a blip if it has under a tenth as much work, or if the layer only adds a few processes of one thread. The proposal doesn't narrow that layer.
 - A step keeps its shape if the first, the last and two thirds of a second's samples are less than a factor of two from their median, in both workers and threads. A step that's up to two samples short of a second may count. Its workers are all of its busy processes, in however many layers.
 - What lies between two steps goes with the step whose workers they were. If the same workers run both, it's the first one's tail while it has that step's threads or about its number of workers, or workers are still leaving. After that it's the second one's start.
 - Memory is measured less often the more there is, but always when a new size of step is first seen. A stage that still has no measurement takes the latest from a sample of about its shape.

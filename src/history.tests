@@ -50,6 +50,13 @@ test "samples that catch the launcher starting a worker are in the same stage" {
   expect scenes_of([(scene("fare", 8, 4), 20), (starting, 13)]) == [scene("fare", 8, 4)]
 }
 
+test "a brief overlap, or a second process of one thread, doesn't add a layer" {
+  var piped = scene("fare", 2, 8)
+  piped.shape.competitors = 9
+  alone = (scene("fare", 1, 8), 30)
+  expect scenes_of([alone, each((scene("fare", 2, 8), 1), (piped, 20))]) == [alone.0]
+}
+
 test "a short crowded phase isn't hidden by a long calm one" {
   expect scenes_of([(scene("R", 2, 2), 99), (scene("R", 2, 8), 1)])
     == [scene("R", 2, 2), scene("R", 2, 8)]

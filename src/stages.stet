@@ -203,7 +203,7 @@ pub fn Pile.stages(self) -> List<Stage> {
     }
 
     match stages.find_where(stage => is_part_of(candidate, stage)) {
-      some(at) => stages[at].totals.add(candidate.totals)
+      some(at) => stages[at].absorb(candidate)
       none => stages.push(candidate)
     }
   }
@@ -223,14 +223,40 @@ fn is_part_of(lighter: Stage, heavier: Stage) -> Bool {
   }
 
   if not small.shape.roles.any(role => large.shape.roles.has(role)) { return false }
-  if lighter.totals.used.demand() * 10 < heavier.totals.used.demand() { return true }
+  if is_blip(lighter, heavier) { return true }
 
-  // When workers are short, samples also catch the launcher at work, and a few workers more or
-  // less.
   has_same_programs = small.shape.worker == large.shape.worker
     or small.shape.roles.all(role => large.shape.roles.has(role))
-  slack = 1 + large.shape.busy_processes / 4
   has_same_programs
-    and small.shape.busy_processes <= large.shape.busy_processes + slack
+    and small.shape.busy_processes <= large.shape.busy_processes + slack(large)
     and small.shape.threads <= large.shape.threads
+}
+
+fn is_blip(lighter: Stage, heavier: Stage) -> Bool {
+  lighter.totals.used.demand() * 10 < heavier.totals.used.demand()
+}
+
+// When workers are short, samples also catch the launcher at work, and a few workers more or less.
+fn slack(scene: Scene) -> Int { 1 + scene.shape.busy_processes / 4 }
+
+// A proposal only narrows the layers that are shown. So if a lighter part has one more, as a pool
+// does beside a long tail of one worker, it shows the stage.
+fn Stage.absorb(edit self, lighter: Stage) {
+  require is_part_of(lighter, self)
+  claim @totals.samples == old @totals.samples + lighter.totals.samples
+
+  shows_the_stage = adds_a_layer(lighter, self)
+  @totals.add(lighter.totals)
+  if shows_the_stage { @scene = lighter.scene }
+}
+
+// A few more processes of one thread each, such as a launcher at work, don't make a layer.
+fn adds_a_layer(lighter: Stage, heavier: Stage) -> Bool {
+  small = lighter.scene
+  large = heavier.scene
+  not is_blip(lighter, heavier)
+    and small.is_crowded()
+    and small.processors.count == large.processors.count
+    and small.shape.layers.size > large.shape.layers.size
+    and small.shape.competitors > large.shape.busy_processes * small.shape.threads + slack(large)
 }
