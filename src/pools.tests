@@ -174,6 +174,11 @@ test "a helper's child isn't a worker, though it's as deep as they are" {
       + " at 13 for each launcher and 52 for each worker."
 }
 
+test "a second pool of the same script still holds its memory while it waits for its turn" {
+  expect answer(xargs([pool([]), script(workers(8, busy_for: 0))]), 13, 600)
+    == "8 x 1 as 3 x 1. That needs about 598, at 52 for each worker."
+}
+
 test "each stage has its own helpers" {
   few = Life { mebibytes: 20, threads: 8, born: 14, tasks: [(14, 26)] }
   first = List.filled(1, store(100)) + workers(8)
