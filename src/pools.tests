@@ -2,7 +2,7 @@
 import system { FakeDisk }
 import unix { FakeMachine, FakeProcess }
 import ./advice
-import ./division { Memory }
+import ./division { Memory, Width, Widths }
 import ./fake_proc { FakeTask, FakeThread }
 import ./narrowing { answer_in, begin, put, sample_after }
 import ./report { Findings }
@@ -282,6 +282,35 @@ test "a proposal needs what the narrowed job would hold, whatever its helpers ru
       least = job.narrowed(1, 1).total()
       expect least > budget
       expect stage.memory().least_needed() == least << 20
+    }
+  }
+}
+
+// Each task runs one script several times over. One of those pools computes, and the others wait.
+data Turns {
+  tasks: Count,
+  extra_workers: Count,
+  worker: Mebibytes,
+  waiting: List<(Count, Mebibytes)>,
+}
+
+fn Turns.narrowed(self, tasks: Int, width: Int) -> Life {
+  worker = Life { mebibytes: @worker, threads: 5, tasks: [(0, 8)] }
+  var pools: List<Life> = [script(List.filled(min(1 + @extra_workers, width), worker))]
+  for (count, mebibytes) in @waiting.first_items(2) {
+    pools.push(script(List.filled(min(count, width), Life { mebibytes })))
+  }
+
+  xargs(List.filled(tasks, Life { name: "task", mebibytes: 1, children: pools }))
+}
+
+test "a proposal has room for every pool that would still run, at any widths" (job: Turns) {
+  [stage] = follow(job.narrowed(job.tasks, 4), 8, 1000).stages else panic("there's one stage")
+  for tasks in 1..=job.tasks {
+    for width in 1..=1 + job.extra_workers {
+      processes: List<Width> = if job.tasks > 1 { [tasks, width] } else { [width] }
+      expect stage.memory().needed_by(Widths { processes, threads: 1 })
+        >= job.narrowed(tasks, width).total() << 20
     }
   }
 }
