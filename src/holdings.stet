@@ -25,6 +25,7 @@ pub data Child { launcher: ProcessId, instance: Instance }
 // A process and all that's below it. `path` leads from the top of the job to that process. `held`
 // is the bytes that they have to themselves. For each lineage in `outline.below`, `parts` has the
 // same figure added up over its processes, and `launchers` has how many parents those have.
+// `elsewhere` is what's left of the part without the children of the parent that had most.
 pub data Branch {
   top: Child,
   path: List<Instance>,
@@ -32,7 +33,11 @@ pub data Branch {
   held: Size,
   parts: List<Size>,
   launchers: List<Size>,
-} where parts.size == outline.below.size and launchers.size == outline.below.size
+  elsewhere: List<Size>,
+}
+  where parts.size == outline.below.size
+    and launchers.size == parts.size
+    and elsewhere.size == parts.size
 
 // `budget` is the bytes that the job may hold. There's a branch for each member of the tree. The
 // first is the whole job's, and has the shared pages too.
@@ -115,6 +120,7 @@ pub fn Measurement.of(tree: Tree, budget: Size) -> Measurement {
   parts = parts_of_each(tree, lineages, held)
   marks = last_children(tree, lineages, held)
   launchers = parts_of_each(tree, lineages, marks)
+  largest = largest_pools(tree, lineages, held)
   instances = layers.instances_of(tree)
   paths = paths_of(tree, instances)
   branches = List.filled_by(tree.size, i => {
@@ -126,6 +132,7 @@ pub fn Measurement.of(tree: Tree, budget: Size) -> Measurement {
       held: held[i],
       parts: below.map(lineage => parts[i][lineage]),
       launchers: below.map(lineage => launchers[i][lineage]),
+      elsewhere: below.map(lineage => parts[i][lineage] - largest[i][lineage]),
     }
   })
 
@@ -220,6 +227,22 @@ fn parts_of_each(tree: Tree, lineages: [Lineage], amounts: [Size]) -> List<Map<L
   parts
 }
 
+// For each process and each lineage below it, the most that one parent's children held.
+fn largest_pools(tree: Tree, lineages: [Lineage], held: [Size]) -> List<Map<Lineage, Size>> {
+  require lineages.size == tree.size and held.size == tree.size
+  claim result.size == tree.size
+
+  var largest = List.filled(tree.size, Map<Lineage, Size>())
+  for i in reverse 1..tree.size {
+    below = largest[i]
+    edit above = largest[tree[i].parent]
+    if held[i] > 0 { above.get_or_insert(lineages[i], 0) += held[i] }
+    raise_each(edit above, below)
+  }
+
+  largest
+}
+
 fn add_to(edit totals: Map<Lineage, Size>, more: Map<Lineage, Size>) {
   claim every lineage: Lineage {
     (totals.get(lineage) else 0) == ((old totals).get(lineage) else 0) + (more.get(lineage) else 0)
@@ -269,7 +292,7 @@ spec fn in_children(tree: Tree, at: Int, from: Int) -> Int {
 
 // The most that a lineage's processes held, and the most that the rest of their branch did without
 // them and their siblings. The second is kept because two peaks at different times don't subtract.
-pub data Part { held: Size, without_siblings: Int, launchers: Size }
+pub data Part { held: Size, without_siblings: Int, launchers: Size, elsewhere: Size }
 
 // The largest figures of the branches that have one outline. Those with other outlines are kept
 // apart, so that programs that a script runs in turn aren't added together.
@@ -316,6 +339,7 @@ fn Peak.of(branch: Branch, with_shared: Size) -> Peak {
       held: branch.parts[i],
       without_siblings: branch.held - by_parent[below[i].parent],
       launchers: branch.launchers[i],
+      elsewhere: branch.elsewhere[i],
     }
   })
 
@@ -334,6 +358,7 @@ fn Peak.raised_to(self, other: Peak) -> Peak {
     held: max(@parts[i].held, other.parts[i].held),
     without_siblings: max(@parts[i].without_siblings, other.parts[i].without_siblings),
     launchers: max(@parts[i].launchers, other.parts[i].launchers),
+    elsewhere: max(@parts[i].elsewhere, other.parts[i].elsewhere),
   })
 
   Peak { held: max(@held, other.held), parts, with_shared: max(@with_shared, other.with_shared) }

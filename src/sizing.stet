@@ -427,8 +427,9 @@ fn Layout.size_without(
 
     if lineage.parent != launcher { continue }
     part = peak.parts[i]
+    in_helpers = helpers.get(lineage) else 0
     size += if is_member[i] {
-      min(part.held, part.launchers * (helpers.get(lineage) else 0))
+      min(part.held, max(part.launchers * in_helpers, in_helpers + part.elsewhere))
     } else {
       part.held
     }
