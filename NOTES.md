@@ -1,6 +1,15 @@
 # Notes
 
 ## Open questions about the spec
+- **Should a job be left as it is when its crowded stage has short-lived threads?** It can be today, since a thread's time is lost if no sample sees it. After 25 seconds of one thread, 2 seconds of 16 threads that each live a few milliseconds count as 7% queueing, where it's nearer 40%. The alternative is to estimate queueing from how many competitors each sample caught, in place of Linux's own times.
+- **May "No division fits" be said of a job that would fit?** Rule 2 says no, but it is in three cases, where the count errs on the high side:
+  - Pages that each script shares with its own workers count once for all of the scripts. Four scripts of 200 MiB are refused 500 MiB, though one would fit. The alternative is to take such pages for each script's own.
+  - A launcher that computes is charged beside one more worker. Two processes of 100 MiB are refused 150 MiB, though the launcher alone would fit. The alternative is to count it as one of the width.
+  - Of one script's pools that take turns, only one is taken to be narrowed. Two of 8 workers of 50 MiB are refused 280 MiB, though 2 workers in each would fit. The alternative is to take all of them to get the proposed width.
+- **Is a pipeline a layer that can be narrowed?** Taken as yes. So two programs of 100 MiB in a pipe are told to run one at a time in 150 MiB, which they can't. The alternative is to say that nothing fits, which needs the pipes to be read from /proc.
+- **Is a tail that's more work than its pool still the same stage?** Rule 8 says yes, but three tasks of 1 second and one of 7, with 8 threads each, are two stages with two proposals. The alternative is one stage with the pool's widths, which would also narrow a real step of one worker to the pool's threads.
+- **Is a pool whose tasks are different programs one stage?** Taken as no, so 1,200 differently named programs under one xargs gave 264 stages. The alternative is to tell stages apart by their launcher.
+- **Should a signal that's sent to the whole process group be passed on?** Taken as yes, since the watcher can't tell it from one for itself alone. So the job gets it twice, which matters if a second SIGTERM cuts its cleanup short. The alternative is to give the job a group of its own, and hand it the terminal.
 - **Is a worker still a worker if its share took under a quarter of the time?** Taken as no, by the rule for helpers, though rule 9 could be read to say yes. It looks just like a store that loaded as the workers began. So if four of eight tasks take 2 seconds and four take 9, the first four workers are charged as helpers. That can give too few workers, or say that nothing fits.
 - **Does loading count against a helper, if it falls in the time when half of the layer is busy?** Taken as yes, except in two cases, where it counts as what it did earlier. Both depart from the rule's letter, and charge a helper that it would leave out:
   - The launcher has no other child. Otherwise a store that's loading would be half of a pool of two.
@@ -54,5 +63,6 @@
 - Children that the watcher had before it started the command aren't in the job, and nor is what they start, unless that's orphaned before a sample sees it.
 - If the command leaves processes behind, `run` watches them until they've been quiet for a second, or a signal comes. It never kills them.
 - If sampling fails, `run` says so, waits for the job, and exits with the job's code and no report.
-- The job gets the watcher's environment, apart from variables that begin with STET_, which the runtime holds back.
+- The job gets the watcher's environment, apart from variables that begin with STET_, which the runtime holds back. The runtime also unblocks the job's signals, stops ignoring SIGPIPE and SIGXFSZ, and opens a standard stream that was closed.
+- A script with no #! line isn't run, and gives 126.
 - `attach` reports early if the job ends, or at Ctrl-C or SIGTERM.

@@ -79,7 +79,7 @@ The proofs start from what has been read of each process and thread. Finding the
 **Threads and stages**
 - A thread isn't counted if it's asleep at a sample, or if it was asleep at the sample before and has neither run nor queued since. One that's runnable at both, and has never been seen asleep, is counted. Threads are matched by their ids. Spotting a helper that wakes briefly is only tested.
 - Each sample that's recorded is in exactly one stage, and a stage's length, running time and queueing are the sums of its own samples'. Adding up the threads' times for one sample, and for the whole job, is only tested.
-- Each stage's widths are those of one of its own samples, so stages that never overlapped aren't added together. Which samples share a stage is only tested, including that a start, a tail or flicker stays with its step.
+- Each stage's widths are those of one of its own samples, so stages that never overlapped aren't added together. Which sample that is, and which samples share a stage, are only tested, including that a start, a tail or flicker stays with its step.
 
 **The report**
 - Nothing is proposed if the job or the stage queued for under 10% of the time, or if the stage has a processor for each competitor. Any other stage that's shown gets widths, unless no division fits. If the job was busy but hardly queued, the report ends by saying to leave it as it is.
@@ -95,7 +95,7 @@ No proof rules out a panic. Indexes and arithmetic that the compiler can't prove
 test/ runs real jobs on two processors: nested ones with up to 4,000 threads, and ones that start up, flicker, tail off or have two steps. On four, it runs ones whose scripts and helpers hold memory, and pools with a store or idle workers. slow/steps.sh runs larger jobs and checks their times, by hand, on four quiet processors. Control group limits are only tested on a simulated disk.
 
 ## What it can't see
-- A thread's time after its last sample. So the times are too low for workers that live under a few tenths of a second, though the widths are still found.
+- A thread's time after its last sample. So the times are too low for workers and threads that live under a few tenths of a second, though the widths are still found. Beside a long calm stage, such a job may be said to have little queueing. To check, watch that stage alone.
 - Layers inside one process, such as a thread pool whose threads each call OpenMP. They show as one layer of threads.
 - A helper that runs the members' program and doesn't meet the rule above, as when it starts late, leaves early or the pool is busy for under a second. It's taken for an idle member, which narrowing would drop.
 - The first ten samples of a process that takes the pid of one outside the job, just as that one exits.
