@@ -70,7 +70,7 @@ The proofs start from what has been read of each process and thread. Finding the
 
 **Memory**
 - The proposed widths fit in the stage's memory by the count above. It says that no division fits only if that count is too large with one member in each layer.
-- With as many members in each layer as a measurement found, the count covers all that the job held then, including its helpers, its loading scripts and its shared pages. This supposes that the watcher hasn't forgotten a helper as it drops the processes that have exited, which is only tested. It counts idle members too, so it doesn't cover a second, idle pool of the same script: charging for that is only tested. That the layers nest is checked on every call.
+- With as many members in each layer as a measurement found, the count covers all that the job held then, including its helpers, its loading scripts and its shared pages. This supposes that the watcher hasn't forgotten a helper as it drops the processes that have exited, which is only tested. The members that were found include those of a second, idle pool of the same script, so that a proposal is charged for such a pool is only tested. That the layers nest is checked on every call.
 - Each layer's size covers every member that was measured, with all that's below it apart from the next layer's members. That it's a helper's own launcher that's charged for it is only tested. A script that's still loading may be covered in part by the shared pages. What's outside the layers is covered too, with all of the shared pages. With no layer of processes, the figures cover all that the job held.
 - A worker's size is no more than one worker was measured to hold, so a helper doesn't set it unless it was forgotten. That the other sizes aren't too large is only tested, and so is which processes are helpers, and which are members of which layer. The tests draw nested jobs, and compare each proposal with the total of the job at those widths.
 - A measurement loses nothing that was read, apart from what a process that was just forked showed as its own. Spotting such a process, which shared pages become its parent's, and where a helper counts once its parent has exited, are only tested.
