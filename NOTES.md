@@ -1,30 +1,18 @@
 # Notes
 
 ## Open questions about the spec
-- **Should a job be left as it is when its crowded stage has short-lived threads?** It can be today, since a thread's time is lost if no sample sees it. After 25 seconds of one thread, 2 seconds of 16 threads that each live a few milliseconds count as 7% queueing, where it's nearer 40%. The alternative is to estimate queueing from how many competitors each sample caught, in place of Linux's own times.
-- **May "No division fits" be said of a job that would fit?** Rule 2 says no, but it is in three cases, where the count errs on the high side:
-  - Pages that each script shares with its own workers count once for all of the scripts. Four scripts of 200 MiB are refused 500 MiB, though one would fit. The alternative is to take such pages for each script's own.
-  - A launcher that computes is charged beside one more worker. Two processes of 100 MiB are refused 150 MiB, though the launcher alone would fit. The alternative is to count it as one of the width.
-  - Of one script's pools that take turns, only one is taken to be narrowed. Two of 8 workers of 50 MiB are refused 280 MiB, though 2 workers in each would fit. The alternative is to take all of them to get the proposed width.
-- **Is a pipeline a layer that can be narrowed?** Taken as yes. So two programs of 100 MiB in a pipe are told to run one at a time in 150 MiB, which they can't. The alternative is to say that nothing fits, which needs the pipes to be read from /proc.
-- **Is a tail that's more work than its pool still the same stage?** Rule 8 says yes, but three tasks of 1 second and one of 7, with 8 threads each, are two stages with two proposals. The alternative is one stage with the pool's widths, which would also narrow a real step of one worker to the pool's threads.
-- **Is a pool whose tasks are different programs one stage?** Taken as no, so 1,200 differently named programs under one xargs gave 264 stages. The alternative is to tell stages apart by their launcher.
-- **Should a signal that's sent to the whole process group be passed on?** Taken as yes, since the watcher can't tell it from one for itself alone. So the job gets it twice, which matters if a second SIGTERM cuts its cleanup short. The alternative is to give the job a group of its own, and hand it the terminal.
-- **Is a worker still a worker if its share took under a quarter of the time?** Taken as no, by the rule for helpers, though rule 9 could be read to say yes. It looks just like a store that loaded as the workers began. So if four of eight tasks take 2 seconds and four take 9, the first four workers are charged as helpers. That can give too few workers, or say that nothing fits.
-- **Does loading count against a helper, if it falls in the time when half of the layer is busy?** Taken as yes, except in two cases, where it counts as what it did earlier. Both depart from the rule's letter, and charge a helper that it would leave out:
-  - The launcher has no other child. Otherwise a store that's loading would be half of a pool of two.
-  - The layer's members are scripts that wait for their workers, and this one has no children. It still has to sleep for 0.75 seconds. Beside sixteen threads on four processors, loading 300 MiB takes about a quarter of 3 seconds, so the answer would otherwise change from run to run.
+None.
 
 ## Rules that must always hold
 1. The widths that I'm given never multiply to more than the processors that my job may use.
-2. The widths that I'm given fit in the memory that my job may use, counting every launcher, script, helper and worker that would still run, by what it was seen to hold. That includes a sleeping helper that runs the workers' own program. I'm told that no division fits only if the job doesn't fit with one member in each layer.
+2. The widths that I'm given fit in the memory that my job may use, counting every launcher, script, helper and worker that would still run, by what it was seen to hold. That includes a sleeping helper that runs the workers' own program. I'm told that no division fits only if the job doesn't fit with one member in each layer. The exceptions are a launcher that computes and pools that take turns, which are counted on the high side.
 3. A thread that stayed asleep isn't counted as a competitor.
 4. Stages that never overlapped aren't added together.
 5. If my job hardly queued, I'm told to leave it as it is.
-6. Being watched doesn't change my job: it keeps its input, its output and its exit code, and it isn't killed if the watcher fails.
+6. Being watched doesn't change my job: it keeps its input, its output and its exit code, and it isn't killed if the watcher fails. The exception is a signal to the whole process group, which reaches the job twice.
 7. A stage's widths, times and memory come from that stage alone. README.md says which steps share a stage.
-8. One step that starts up, flickers or tails off is still one stage.
-9. A worker that has done its share and waits for the others is still a worker.
+8. One step that starts up, flickers or tails off is still one stage. The exceptions are a tail that's more work than its pool, which may be its own stage, and tasks that are different programs, which may be different stages.
+9. A worker that has done its share and waits for the others is still a worker. The exception is one whose share took under a quarter of the time, which is a helper.
 10. With as many members in each layer as were there, the count of memory leaves nothing out.
 
 ## Other rules

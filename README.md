@@ -31,7 +31,7 @@ On four processors, that prints something like this:
 
 If a worker has loaded OpenMP, OpenBLAS, MKL, BLIS or Julia, "How" also gives the variable to set, such as `OPENBLAS_NUM_THREADS=1`.
 
-`run` exits with the job's own code, or with 126 or 127 if it can't start it. A wrong command line is 2, and any other failure is 125.
+`run` exits with the job's own code, or with 126 or 127 if it can't start it. A wrong command line is 2, and any other failure is 125. It passes signals on to the job, and can't tell one that was sent to the whole process group, so the job gets that twice. This matters if a second SIGTERM cuts its cleanup short.
 
 ## Memory
 Narrowing a layer saves what its dropped members had to themselves. A member includes the scripts that wait for it alone, and the sleeping helpers that it started. So a proposal needs what's outside every layer, once, plus for each layer the number of members that would run in all, times the largest member's size apart from the layers below it. For two scripts that each run two solvers, the report might say:
@@ -40,11 +40,17 @@ Narrowing a layer saves what its dropped members had to themselves. A member inc
 
 A helper may run the workers' own program, as a pool's store does. Samples can't always tell that from an idle member, so there's one rule. Take the time in which at least half of a layer's seen width is busy under one launcher. If that's a second or more, a process beside those members is the launcher's helper if it's there for all of that time, and is asleep with nothing busy below it for three quarters of it. What it runs and what it did earlier don't matter. It counts with its launcher, and doesn't set the members' size.
 
-So a pool's worker that never gets a task is charged as a helper, and so is one whose share takes under a quarter of that time. Narrowing would drop them, so the figure is then too high.
+So a pool's worker that never gets a task is charged as a helper, and so is one whose share takes under a quarter of that time. Narrowing would drop them, so the figure is then too high. If four of eight tasks take 2 seconds and four take 9, that can give too few workers, or say that nothing fits.
+
+Loading counts as being busy, except in two cases:
+- The launcher has no other child yet. Otherwise a store that's loading would be half of a pool of two.
+- The layer's members are scripts that wait for their workers, and this one has no children. It still has to sleep for 0.75 seconds.
 
 The watcher keeps about 3 KiB for each process that has slept beside a busy one for three quarters of a second, even after it exits. For a long stream of such tasks, use `attach --for`.
 
-If one script runs several times over and its pools take turns, only one pool is a layer. The largest is counted at the proposed width, and the others with all of their workers.
+Two kinds of job are counted on the high side, and may be told that nothing fits when something would:
+- A launcher that computes is charged beside as many workers as the width. So two processes of 100 MiB are refused 150 MiB, though the launcher alone would fit.
+- If one script runs several times over and its pools take turns, only one pool is a layer. The largest is counted at the proposed width, and the others with all of their workers. So two pools of 8 workers of 50 MiB are refused 280 MiB, though 2 workers in each would fit.
 
 Samples can't tell who shares a page, so shared pages count once, however narrow the layers. If each of four scripts shares 200 MiB with workers that it forks, a proposal for one script is still charged for all 800.
 
@@ -57,6 +63,10 @@ These steps can't be told apart:
 - Steps on either side of one that's as wide as both, if the same workers run all three, or each worker lives for under a second. 8 x 1, 8 x 4 and 2 x 4 then look like a start, a middle and a tail. So do two steps that overlap for long.
 
 Such steps are usually shown as one stage, with their times and queueing added up, the widths of the most crowded one that wasn't a blip, and the memory of the largest worker in any of them. So the proposal may cut one step's workers for memory that only another holds. To see each by itself, run it alone. A step that can't be told from either of two stages joins the one with nearly its shape, or else the one before it.
+
+One step may be shown as several stages, each with its own proposal:
+- A tail that's more work than its pool may be its own stage, as when three tasks take 1 second and a fourth takes 7.
+- Tasks that are different programs may be different stages. 1,200 differently named programs under one xargs gave 264.
 
 ## What's proved
 The proofs start from what has been read of each process and thread. Finding the job's processes, and reading and parsing /proc and the control groups, is only tested.
