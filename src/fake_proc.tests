@@ -1,13 +1,14 @@
 // Makes the files of a pretend /proc for the tests.
 
 pub data FakeThread {
+  id: Int? = none,
   state: Text = "S",
   ran: Duration = 0s,
   queued: Duration = 0s,
   is_exiting: Bool = false,
 }
 
-// The first thread's id is the pid, and the others follow it.
+// The first thread's id is the pid, and the others follow it unless they have their own.
 pub data FakeTask {
   pid: Int,
   parent: Int,
@@ -52,7 +53,7 @@ pub fn files_of(task: FakeTask) -> List<(Text, Text)> {
   ]
 
   for i, thread in task.threads {
-    below = "{folder}/task/{task.pid + i}"
+    below = "{folder}/task/{thread.id else (task.pid + i)}"
     files.push(("{below}/stat", stat_line(task, thread)))
     files.push(("{below}/cgroup", membership(task, thread)))
     files.push(("{below}/smaps_rollup", rollup))

@@ -5,6 +5,7 @@ import system { FakeDisk }
 import tasks
 import unix { FakeMachine, FakeProcess }
 import ./advice
+import ./division { Width }
 import ./fake_proc { FakeTask, FakeThread }
 import ./family { Family }
 import ./report { Findings }
@@ -66,13 +67,17 @@ fn put_run(run: Run, parent: Int, edit last_pid: Int, time: Duration) {
 }
 
 // The job is process 10, and it has four processors.
-pub fn begin(mebibytes: Int) -> Survey {
+pub fn begin(mebibytes: Int, cores: Width? = none) -> Survey {
   sim.set_max_delay(0ms)
   Fs.files.clear()
   put(fake_proc.machine_files())
   put([("/proc/meminfo", "MemAvailable: {100 << 20} kB\n")])
   put(fake_proc.files_of(FakeTask { pid: 10, parent: 1, mebibytes: 0 }))
-  Survey.begin(Family.of(10, 5), Options { interval: 100ms, memory: mebibytes << 20 })
+  Survey.begin(Family.of(10, 5), Options {
+    interval: 100ms,
+    processors: cores,
+    memory: mebibytes << 20,
+  })
 }
 
 pub fn sample_after(edit survey: Survey, time: Duration) {
