@@ -59,3 +59,75 @@ test "brief threads that each have a processor are left as they are, whatever --
   expect survey.findings().used == Usage { ran: 16s }
   expect report.render(survey.findings()).ends_with("leave the job as it is.\n")
 }
+
+type Milliseconds = Int where 1 <= it <= 450
+type Processors = Int where 1 <= it <= 4
+
+// Tasks that run one after another, each as a fresh thread or a fresh process.
+data Stream { task_time: Milliseconds, is_of_processes: Bool }
+
+// One whose tasks are brief may rest from one sample to the next.
+fn Stream.is_running(self, rests: Bool) -> Bool { not rests or @task_time * 1ms >= tick }
+
+// What one of some competitors uses in a time, if they share the processors evenly.
+fn even_share(time: Duration, competitors: Int, processors: Int) -> Usage {
+  ran = time * min(competitors, processors) / competitors
+  Usage { ran, queued: time - ran }
+}
+
+fn is_close(a: Usage, b: Usage) -> Bool {
+  max(a.ran - b.ran, b.ran - a.ran) < 1ms and max(a.queued - b.queued, b.queued - a.queued) < 1ms
+}
+
+// The right answer is all that the threads used, including those that no sample sees.
+test "a job's times are what its threads used, however long each of them lives" (
+  streams: List<Stream>,
+  lasting: Processors?,
+  rests: [Bool; 10],
+  processors: Processors,
+  cores: Processors?,
+) {
+  var survey = begin(1000, cores.map(count => Width(count))), used = Usage {}
+  var lasting_usage = Usage {}, usages = List.filled(streams.size, Usage {})
+  worker = FakeTask { pid: 20_000, parent: 10, name: "fare", cpus: "0-{processors - 1}" }
+  for n, is_resting in rests {
+    competitors =
+      (lasting else 0) + streams.first_items(8).count(stream => stream.is_running(is_resting))
+    share = even_share(tick, max(competitors, 1), processors)
+    used = used.plus(Usage { ran: share.ran * competitors, queued: share.queued * competitors })
+    lasting_usage = lasting_usage.plus(share)
+    var tasks: List<FakeTask> = [worker]
+    tasks[0].threads.grow_by(lasting else 0, running(lasting_usage))
+    for i, stream in streams.first_items(8) {
+      if not stream.is_running(is_resting) { continue }
+      elapsed = (n + 1) * tick.ms() - 1
+      age = (elapsed % stream.task_time + 1) * 1ms
+      usages[i] = if age > tick {
+        usages[i].plus(share)
+      } else {
+        even_share(age, competitors, processors)
+      }
+
+      id = 21_000_000 + 10_000 * i + elapsed / stream.task_time
+      if stream.is_of_processes {
+        tasks.push(FakeTask { ..worker, pid: id, threads: [running(usages[i])] })
+      } else {
+        tasks[0].threads.push(FakeThread { ..running(usages[i]), id })
+      }
+    }
+
+    show(edit survey, tasks)
+  }
+
+  show(edit survey, [])
+  findings = survey.findings()
+  expect is_close(findings.used, used)
+
+  var in_stages = Usage {}
+  for stage in findings.stages { in_stages = in_stages.plus(stage.totals.used) }
+  expect in_stages == findings.used
+}
+
+fn running(usage: Usage) -> FakeThread {
+  FakeThread { state: "R", ran: usage.ran, queued: usage.queued }
+}
