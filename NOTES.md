@@ -8,7 +8,7 @@ None.
 2. The widths that I'm given fit in the memory that my job may use, counting every launcher, script, helper and worker that would still run, by what it was seen to hold. That includes a sleeping helper that runs the workers' own program. I'm told that no division fits only if the job doesn't fit with one member in each layer. The exceptions are a launcher that computes and pools that take turns, which are counted on the high side.
 3. A thread that stayed asleep isn't counted as a competitor.
 4. Stages that never overlapped aren't added together.
-5. If my job hardly queued, I'm told to leave it as it is.
+5. If my job hardly queued, I'm told to leave it as it is. If it queued a lot, I'm not told otherwise because its threads were brief.
 6. Being watched doesn't change my job: it keeps its input, its output and its exit code, and it isn't killed if the watcher fails. The exception is a signal to the whole process group, which reaches the job twice.
 7. A stage's widths, times and memory come from that stage alone. README.md says which steps share a stage.
 8. One step that starts up, flickers or tails off is still one stage. The exceptions are a tail that's more work than its pool, which may be its own stage, and tasks that are different programs, which may be different stages.

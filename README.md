@@ -33,6 +33,13 @@ If a worker has loaded OpenMP, OpenBLAS, MKL, BLIS or Julia, "How" also gives th
 
 `run` exits with the job's own code, or with 126 or 127 if it can't start it. A wrong command line is 2, and any other failure is 125. It passes signals on to the job, and can't tell one that was sent to the whole process group, so the job gets that twice. This matters if a second SIGTERM cuts its cleanup short.
 
+## Times
+Linux counts how long each thread has run and queued, and those are the times for any thread that two or more samples see. But they can only be read while the thread lives. So where threads or processes come and go between samples, **the time that's missed is an estimate,** by one rule: between two samples, as many competitors run as Linux gave processors for, and the rest queue. Those processors are the CPU affinity and the quota, and `--cores` plays no part.
+
+That's applied to the time between a sample and the start of a competitor that's new at the next, if it took the place of one that exited, or if no other sample sees it. It only adds what Linux's own times leave out. The job's times, and each stage's share of queueing, include the estimates.
+
+An estimate can't see queueing behind other programs. It also rests on what the samples happened to catch, so it's rough if only a few of them caught the brief threads.
+
 ## Memory
 Narrowing a layer saves what its dropped members had to themselves. A member includes the scripts that wait for it alone, and the sleeping helpers that it started. So a proposal needs what's outside every layer, once, plus for each layer the number of members that would run in all, times the largest member's size apart from the layers below it. For two scripts that each run two solvers, the report might say:
 
@@ -89,6 +96,7 @@ The proofs start from what has been read of each process and thread. Finding the
 **Threads and stages**
 - A thread isn't counted if it's asleep at a sample, or if it was asleep at the sample before and has neither run nor queued since. One that's runnable at both, and has never been seen asleep, is counted. Threads are matched by their ids. Spotting a helper that wakes briefly is only tested.
 - Each sample that's recorded is in exactly one stage, and a stage's length, running time and queueing are the sums of its own samples'. Adding up the threads' times for one sample, and for the whole job, is only tested.
+- An estimate adds no queueing to a sample that had a processor for each competitor, and never takes its competitors' running time beyond what the processors had. Nothing is estimated unless a competitor has exited. That the estimates come to what was missed, that they go to the right stage and that `--cores` plays no part are only tested.
 - Each stage's widths are those of one of its own samples, so stages that never overlapped aren't added together. Which sample that is, and which samples share a stage, are only tested, including that a start, a tail or flicker stays with its step.
 
 **The report**
@@ -102,10 +110,11 @@ The proofs start from what has been read of each process and thread. Finding the
 
 No proof rules out a panic. Indexes and arithmetic that the compiler can't prove safe are checked at run time.
 
-test/ runs real jobs on two processors: nested ones with up to 4,000 threads, and ones that start up, flicker, tail off or have two steps. On four, it runs ones whose scripts and helpers hold memory, and pools with a store or idle workers. slow/steps.sh runs larger jobs and checks their times, by hand, on four quiet processors. Control group limits are only tested on a simulated disk.
+test/ runs real jobs on two processors: nested ones with up to 4,000 threads, and ones that start up, flicker, tail off or have two steps. On four, it runs ones whose scripts and helpers hold memory, and pools with a store or idle workers. slow/steps.sh runs larger jobs, and slow/times.sh ones with brief threads. They check the times, so they're run by hand, on four quiet processors. Control group limits are only tested on a simulated disk.
 
 ## What it can't see
-- A thread's time after its last sample. So the times are too low for workers and threads that live under a few tenths of a second, though the widths are still found. Beside a long calm stage, such a job may be said to have little queueing. To check, watch that stage alone.
+- A longer-lived thread's time after its last sample, if no other takes its place.
+- A thread or process that exits while a sample is being read. So the estimates are too low for those that live a millisecond or so.
 - Layers inside one process, such as a thread pool whose threads each call OpenMP. They show as one layer of threads.
 - A helper that runs the members' program and doesn't meet the rule above, as when it starts late, leaves early or the pool is busy for under a second. It's taken for an idle member, which narrowing would drop.
 - The first ten samples of a process that takes the pid of one outside the job, just as that one exits.

@@ -14,6 +14,7 @@ data Track {
   is_runnable: Bool,
   usage: Usage,
   used: Usage,      // since the sample before
+  is_new: Bool,     // The sample before didn't see it.
   was_awake: Bool,  // for a fair part of the time since the sample before
   has_slept: Bool,  // at any sample
   share: F64,       // a moving average of the part of one processor that it got
@@ -24,6 +25,7 @@ fn Track.first(now: Reading, used: Usage, span: Span) -> Track {
     is_runnable: now.is_runnable,
     usage: now.usage,
     used,
+    is_new: true,
     was_awake: now.is_runnable or is_fair_part(used, span),
     has_slept: not now.is_runnable,
     share: share_of(used, span),
@@ -46,6 +48,7 @@ fn Track.next(self, now: Reading, span: Span) -> Track {
     is_runnable: now.is_runnable,
     usage: now.usage,
     used,
+    is_new: false,
     // Linux adds up a wait when it ends, so a thread that's still in the queue shows no new usage.
     was_awake: (@is_runnable and now.is_runnable) or is_fair_part(used, span),
     has_slept: @has_slept or not now.is_runnable,
@@ -102,8 +105,9 @@ spec fn follows(track: Track, now: Reading, earlier: Track?) -> Bool {
     }
 }
 
-// Moves on to a new sample, which has all of the job's threads.
-pub fn Tracker.advance(edit self, threads: [Reading], span: Span) {
+// Moves on to a new sample, which has all of the job's threads. Returns the ids of the last
+// sample's competitors that have exited since.
+pub fn Tracker.advance(edit self, threads: [Reading], span: Span) -> Set<Size> {
   claim every thread in threads { @tracks.has(thread.id) }
   claim every id, track in @tracks {
     any thread in threads {
@@ -127,9 +131,20 @@ pub fn Tracker.advance(edit self, threads: [Reading], span: Span) {
     tracks[thread.id] = track
   }
 
+  var exited = Set<Size>()
+  for id, track in @tracks {
+    if track.activity(@typical_share) is :competing and tracks.get(id)?.is_new != false {
+      exited.add(id)
+    }
+  }
+
   @tracks = tracks
   @typical_share = if runnable > 0.0 { total_share / runnable } else { 0.0 }
+  exited
 }
+
+// A thread that the sample before didn't see, and the time for which it has wanted a processor.
+pub data Newcomer { id: Size, is_competing: Bool, demand: Duration }
 
 // What some threads were doing at one sample, and what they've used since the one before.
 pub data Tally {
@@ -138,6 +153,7 @@ pub data Tally {
   used: Usage = Usage {},
   used_by_competitors: Usage = Usage {},
   cpus: List<CpuRange> = [],  // where the competitors may run
+  newcomers: List<Newcomer> = [],
 }
 
 // Counts some of the threads that were last passed to `advance`.
@@ -162,7 +178,13 @@ pub fn Tracker.tally(self, threads: [Reading]) -> Tally {
   for thread in threads {
     track = @tracks.get(thread.id) else panic("the thread is in the latest sample")
     tally.used = tally.used.plus(track.used)
-    match track.activity(@typical_share) {
+    activity = track.activity(@typical_share)
+    if track.is_new {
+      is_competing = activity is :competing
+      tally.newcomers.push(Newcomer { id: thread.id, is_competing, demand: track.used.demand() })
+    }
+
+    match activity {
       :competing => {
         tally.competing += 1
         tally.used_by_competitors = tally.used_by_competitors.plus(track.used)

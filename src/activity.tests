@@ -8,7 +8,7 @@ fn sleeping(id: Size, ran: Duration, queued: Duration) -> Reading {
 
 // Takes a sample 100 ms after the last one.
 fn Tracker.sample(edit self, threads: [Reading]) -> Tally {
-  @advance(threads, 100ms)
+  _ = @advance(threads, 100ms)
   @tally(threads)
 }
 

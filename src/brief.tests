@@ -108,7 +108,7 @@ test "a job's times are what its threads used, however long each of them lives" 
         even_share(age, competitors, processors)
       }
 
-      id = 21_000_000 + 10_000 * i + elapsed / stream.task_time
+      id = 2_100_000 + 10_000 * i + elapsed / stream.task_time
       if stream.is_of_processes {
         tasks.push(FakeTask { ..worker, pid: id, threads: [running(usages[i])] })
       } else {
@@ -130,4 +130,43 @@ test "a job's times are what its threads used, however long each of them lives" 
 
 fn running(usage: Usage) -> FakeThread {
   FakeThread { state: "R", ran: usage.ran, queued: usage.queued }
+}
+
+// Sixteen threads that have wanted a processor for this long.
+fn crowd(age: Duration) -> FakeTask {
+  threads = List.filled(16, running(even_share(age, 16, 4)))
+  FakeTask { pid: 20_000, parent: 10, name: "fare", threads }
+}
+
+test "threads that start and end between samples, but outlast one, keep Linux's own times" {
+  var survey = begin(1000)
+  for age in [20ms, 120ms] { show(edit survey, [crowd(age)]) }
+  show(edit survey, [])
+  expect survey.findings().used == Usage { ran: 480ms, queued: 1440ms }
+}
+
+test "the last sample has its estimate too, if its threads took the place of others" {
+  var survey = begin(1000)
+  for n in 0..2 {
+    show(edit survey, List.filled_by(4, worker => burst(worker, n, 6ms)))
+  }
+
+  expect survey.findings().used == Usage { ran: 800ms, queued: 2400ms }
+}
+
+test "a new script's own time isn't counted again for the brief solver that it waits for" {
+  var survey = begin(1000)
+  script = FakeTask { pid: 20_000, parent: 10, threads: [FakeThread { ran: 70ms }] }
+  solver = FakeTask { pid: 20_010, parent: 20_000, threads: [running(Usage { ran: 10ms })] }
+  show(edit survey, [script, solver])
+  show(edit survey, [])
+  expect survey.findings().used == Usage { ran: 100ms }
+}
+
+test "a quota lowers the processors that brief threads are taken to have run on" {
+  var survey = begin(1000)
+  put([("/sys/fs/cgroup/a/cpu.max", "100000 100000\n")])
+  show(edit survey, [FakeTask { ..burst(0, 0, 6ms), cgroup: "/a" }])
+  show(edit survey, [])
+  expect survey.findings().used == Usage { ran: 100ms, queued: 300ms }
 }

@@ -41,6 +41,7 @@ pub type History {
         + @passage.count_of(sample)
         + @steps.count_of(sample)
   }
+  claim if @waiting.last() is some(latest) { @recorded.last() == latest.sample }
   claim every _, memory in @last_measured {
     any sample in @recorded { sample.memory == memory }
   }
@@ -95,6 +96,20 @@ pub fn History.record(
   while is_long_enough(@waiting) {
     @place_oldest(forms.kept_through(@waiting.map(arrival => arrival.form())))
   }
+}
+
+// Adds time to the latest sample, which is still waiting.
+pub fn History.add_to_latest(edit self, missed: Usage) {
+  claim (old @recorded).size == @recorded.size
+  claim every i, sample in old @recorded {
+    is_latest = i + 1 == @recorded.size
+    @recorded[i]
+      == if is_latest { Sample { ..sample, used: sample.used.plus(missed) } } else { sample }
+  }
+
+  edit latest = @waiting[@waiting.size - 1].sample
+  latest.used = latest.used.plus(missed)
+  @recorded = proof_only(@recorded[..@recorded.size - 1] + [latest])
 }
 
 // A step goes on until some time before the next sample, so the last span counts twice.

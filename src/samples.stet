@@ -16,6 +16,10 @@ pub table ProcessorLimit | description: Str {
 // How many processors the job may use, and what sets that number.
 pub data Processors { count: Width, limit: ProcessorLimit }
 
+pub fn Processors.at_most(self, most: Width?, limit: ProcessorLimit) -> Processors {
+  if most is some(count) and count < @count { Processors { count, limit } } else { self }
+}
+
 // One moment at which something was competing. `libraries` are those of the shape's worker.
 pub data Scene { shape: Shape, processors: Processors, asleep: Size, libraries: List<Library> = [] }
 

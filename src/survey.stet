@@ -19,6 +19,7 @@ import ./procfs { CpuRange, Footprint, Usage }
 import ./report { Findings }
 import ./samples { Processors, Scene }
 import ./suspects { Suspects }
+import ./turnover { Turnover }
 
 // What the user asked for. The two limits can only lower what the system allows.
 pub data Options { interval: Duration, processors: Width? = none, memory: Size? = none }
@@ -40,6 +41,8 @@ pub type Survey {
   orphans: Orphans = Orphans.new(),
   suspects: Suspects = Suspects.new(),
   history: History,
+  turnover: Turnover = Turnover.new(),  // up to the latest sample
+  latest_is_recorded: Bool = false,
   began: MonotonicTime,
   last_sample: MonotonicTime,
   next_memory_check: MonotonicTime,
@@ -117,7 +120,8 @@ pub fn Survey.sample(edit self) {
   threads = inspect.read_threads(processes)
   now = Clock.monotonic()
   span = now - @last_sample
-  @tracker.advance(flatten(threads), activity.Span.of(span) else return)
+  exited = @tracker.advance(flatten(threads), activity.Span.of(span) else return)
+  @count_missed(exited)
   tallies = threads.map(of_process => @tracker.tally(of_process))
   total = add_up(tallies)
   tree = tree_of(processes, tallies)
@@ -125,9 +129,16 @@ pub fn Survey.sample(edit self) {
   rolls = attendance.rolls_of(tree)
   if @suspects.advance(tree, rolls, span) { @forget_exited() }
   memberships = read_memberships(processes, tallies)
-  scene = @scene_of(processes, tree, total, memberships)
+  given = @given_processors(total.cpus, memberships)
+  scene = if given is some(processors) {
+    @scene_of(processes, tree, total, processors)
+  } else {
+    none
+  }
+
   @pause = max(@options.interval, (own_cpu_time() - work_began) * rest_ratio)
 
+  @latest_is_recorded = false
   if scene is some(seen) {
     is_due = now >= @next_memory_check or @history.needs_memory(seen)
     memory = if is_due { @measure_memory(processes, tree, memberships) } else { none }
@@ -136,14 +147,32 @@ pub fn Survey.sample(edit self) {
       has_new_workers = @meet_workers(processes, tree)
       began = @last_sample - @began
       @history.record(seen, began, span, total.used_by_competitors, memory, has_new_workers, rolls)
+      @latest_is_recorded = true
     }
   }
 
+  @turnover = if given is some(processors) {
+    Turnover.of(total, exited.size, processors.count, span)
+  } else {
+    Turnover.new()
+  }
+
+  @count_missed(Set())
   if total.competing > 0 { @last_busy = now }
   @used = @used.plus(total.used)
   @samples += 1
   @last_sample = now
   @process_count = processes.size
+}
+
+// Adds what was missed in the time that led up to the latest sample. That's done at once, in case
+// it's the last, and again when the next one shows which of its competitors were brief.
+fn Survey.count_missed(edit self, brief: Set<Size>) {
+  claim @options == old @options
+
+  missed = @turnover.take_missed(brief)
+  @used = @used.plus(missed)
+  if @latest_is_recorded { @history.add_to_latest(missed) }
 }
 
 pub fn Survey.forget_exited(edit self) {
@@ -189,6 +218,7 @@ fn add_up(tallies: [Tally]) -> Tally {
     total.used = total.used.plus(tally.used)
     total.used_by_competitors = total.used_by_competitors.plus(tally.used_by_competitors)
     total.cpus.extend(tally.cpus)
+    total.newcomers.extend(tally.newcomers)
   }
 
   total
@@ -224,16 +254,15 @@ fn read_memberships(processes: [Relative], tallies: [Tally]) -> List<Text> {
   memberships
 }
 
-// Returns none if nothing was competing, or if it's all exiting and its limits can't be read.
+// Returns none if nothing was competing.
 fn Survey.scene_of(
   self,
   processes: [Relative],
   tree: Tree,
   total: Tally,
-  memberships: [Text],
+  given: Processors,
 ) -> Scene? {
   shape = try layers.shape_of(tree)
-  if memberships.is_empty() { return none }
   worker = tree.find_where(member => member.competing == shape.threads)
     else panic("the shape has its worker")
   libraries: List<knobs.Library> = if shape.threads > 1 {
@@ -242,7 +271,8 @@ fn Survey.scene_of(
     []
   }
 
-  Scene { shape, processors: @processors(total.cpus, memberships), asleep: total.asleep, libraries }
+  processors = given.at_most(@options.processors, :option)
+  Scene { shape, processors, asleep: total.asleep, libraries }
 }
 
 // The control groups that all of the busy processes are in.
@@ -257,20 +287,18 @@ fn Survey.shared_groups(self, controller: Controller, memberships: [Text]) -> Li
   groups
 }
 
-fn Survey.processors(self, cpus: [CpuRange], memberships: [Text]) -> Processors {
-  claim if succeeds {
+// What Linux gives the competitors. Returns none if there aren't any, or if they're all exiting and
+// their limits can't be read.
+fn Survey.given_processors(self, cpus: [CpuRange], memberships: [Text]) -> Processors? {
+  claim if succeeds and result is some(given) {
     last cgroups.processor_quota(_) returned quota
-      and is_fewest(
-        result.count,
-        activity.cpus_below(cpus, activity.cpu_numbers),
-        quota,
-        @options.processors,
-      )
+      and is_fewest(given.count, activity.cpus_below(cpus, activity.cpu_numbers), quota, none)
   }
 
+  if memberships.is_empty() { return none }
   affinity = Width.of(activity.count_cpus(cpus)) else panic("a competitor may run somewhere")
   quota = cgroups.processor_quota(@shared_groups(:cpu, memberships))
-  tightest(affinity, quota, @options.processors)
+  Processors { count: affinity, limit: :affinity }.at_most(quota, :quota)
 }
 
 spec fn is_fewest(count: Int, affinity: Int, quota: Width?, asked: Width?) -> Bool {
@@ -278,21 +306,6 @@ spec fn is_fewest(count: Int, affinity: Int, quota: Width?, asked: Width?) -> Bo
     and (if quota is some(limit) { count <= limit })
     and (if asked is some(limit) { count <= limit })
     and (count == affinity or (quota else 0) == count or (asked else 0) == count)
-}
-
-fn tightest(affinity: Width, quota: Width?, asked: Width?) -> Processors {
-  claim is_fewest(result.count, affinity, quota, asked)
-
-  var processors = Processors { count: affinity, limit: :affinity }
-  if quota is some(count) and count < processors.count {
-    processors = Processors { count, limit: :quota }
-  }
-
-  if asked is some(count) and count < processors.count {
-    processors = Processors { count, limit: :option }
-  }
-
-  processors
 }
 
 // The job may use what it holds now and what's still free. All of that is read together, since each

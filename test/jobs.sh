@@ -10,6 +10,7 @@ flock 9
 cpus=$(python3 -c 'import os; print(",".join(map(str, sorted(os.sched_getaffinity(0))[:2])))')
 case $cpus in *,*) ;; *) echo "it needs two processors" > "$SKIP_FILE"; exit 0 ;; esac
 cc -O2 -pthread "$(dirname "$0")/job.c" -o fare
+cc -O2 -pthread "$(dirname "$0")/burst.c" -o burst
 cp fare clean
 
 # watch SHELL_LINE [OPTIONS]
@@ -52,6 +53,11 @@ has 'at [0-4]\.. MiB for each worker'
 has 'workers +under xargs +2 +1'
 has 'threads +in each fare +6 +2'
 has 'at 10[0-4]\.. MiB for each worker'
+
+# Threads that each live a few milliseconds, after a calm step. slow/times.sh checks the times.
+watch './fare 4 2; seq 4 | xargs -P 4 -I{} ./burst 1.5 4 5'
+has 'queued for [1-9][0-9]\..s'
+has 'threads +in each burst +[45] +1'
 
 # Launchers inside a launcher.
 printf 'all: a b\na b:\n\t@seq 3 | xargs -P 3 -I{} ./fare 2 2\n' > Makefile

@@ -1,0 +1,43 @@
+#!/bin/sh
+# Watches real jobs whose threads and processes are brief. It needs four quiet processors, so it
+# isn't in test/. Run it as: PROGRAM=$PWD/threadfit slow/times.sh
+set -eu
+
+here=$(cd "$(dirname "$0")" && pwd)
+folder=$(mktemp -d)
+trap 'rm -r "$folder"' EXIT
+cd "$folder"
+cc -O2 -pthread "$here/../test/job.c" -o fare
+cc -O2 -pthread "$here/../test/burst.c" -o burst
+cpus=$(python3 -c 'import os; print(",".join(map(str, sorted(os.sched_getaffinity(0))[:4])))')
+
+fail() { printf '%s\n%s\n' "$line" "$1"; cat report; exit 1; }
+has() { grep -qE -- "$1" report || fail "expected '$1' in:"; }
+
+# check SHELL_LINE RAN QUEUED [OPTIONS]: the times are right to within a third, or half a second.
+check() {
+  line=$1 ran=$2 queued=$3
+  shift 3
+  "$PROGRAM" "$@" run taskset -c "$cpus" sh -c "$line" 2> report
+  awk -v ran="$ran" -v queued="$queued" '
+    function is_near(a, b) { return (a - b) ^ 2 <= (b / 3) ^ 2 || (a - b) ^ 2 <= 0.25 }
+    /threads ran for/ { is_right = is_near($6 + 0, ran) && is_near($10 + 0, queued) }
+    END { exit !is_right }' report || fail "expected it to run for ${ran}s and queue for ${queued}s:"
+}
+
+check './fare 8 4; seq 4 | xargs -P 4 -I{} ./burst 1.5 4 5' 38 15
+has 'Leave this stage as it is\.'
+has 'workers +under xargs +4 +4'
+has 'threads +in each burst +4 +1'
+
+check './burst 4 4 5' 15 0
+has 'leave the job as it is'
+check './burst 4 4 5' 15 0 --cores 2
+has 'leave the job as it is'
+
+check 'seq 4 | xargs -P 4 -I{} ./burst 4 4 5' 16 40
+check 'seq 80 | xargs -P 4 -I{} ./fare 0.15 4' 13 37
+check 'seq 2000 | xargs -P 4 -I{} ./fare 0.005 1' 11 0
+has 'leave the job as it is'
+check './fare 3 4 & ./burst 3 4 5; wait' 12 10
+echo passed
