@@ -239,6 +239,28 @@ test "a loading script and a helper that's there meanwhile are both counted" {
   expect answer(job, 500) == "2 x 4 x 2 as 2 x 2 x 1. That needs about 320, at 5 for each worker."
 }
 
+// A script that shares its table with the four workers that it forks.
+fn share(table_size: Int) -> Run {
+  worker = Run {
+    name: "share",
+    mebibytes: 21,
+    threads: 1,
+    inherited: table_size / 5,
+    is_forked: true,
+  }
+
+  Run { name: "share", mebibytes: 7, inherited: table_size / 5, children: times(4, worker) }
+}
+
+test "a table that a script shares with its own workers goes away with it" {
+  job = four_tasks(Run { ..loading(207), name: "share" }, share(200))
+  expect answer(job, 560)
+    == "4 x 4 x 1 as 2 x 2 x 1. That needs about 498,"
+      + " at 207 for each launcher and 21 for each worker."
+  expect answer(job, 180)
+    == "4 x 4 x 1. No division fits. With one worker it needs 228 of memory, and it may use 180."
+}
+
 fn Run.total(self) -> Int { @mebibytes + @children.sum(child => child.total()) }
 
 type Mebibytes = Int where 0 <= it <= 40
