@@ -8,6 +8,9 @@ pub data FakeThread {
   is_exiting: Bool = false,
 }
 
+// Memory that several processes have, either through a fork or by mapping a file.
+pub data FakePages { mebibytes: Int, sharers: Int, is_mapped: Bool = false }
+
 // The first thread's id is the pid, and the others follow it unless they have their own.
 pub data FakeTask {
   pid: Int,
@@ -18,9 +21,10 @@ pub data FakeTask {
   cgroup: Text = "/",
   is_version_1: Bool = false,
   mebibytes: Int = 10,
-  inherited: Int = 0,       // its part of the MiB that a fork has left shared
-  is_forked: Bool = false,  // and hasn't started another program
-  ticks: Int = 1,           // of processor time
+  inherited: Int = 0,           // its part of the MiB that a fork has left shared
+  pages: List<FakePages> = [],  // more that it shares, when the whole size matters
+  is_forked: Bool = false,      // and hasn't started another program
+  ticks: Int = 1,               // of processor time
   resident_pages: Int = 256,
   threads: List<FakeThread> = [FakeThread {}],
 }
@@ -39,12 +43,24 @@ fn membership(task: FakeTask, thread: FakeThread) -> Text {
   "4:memory:{group}\n1:cpu:{group}\n"
 }
 
+fn smaps_rollup(task: FakeTask) -> Text {
+  unlisted = (task.mebibytes + task.inherited) << 10
+  var pss = unlisted, pss_anonymous = unlisted, anonymous = unlisted
+  for pages in task.pages {
+    pss += (pages.mebibytes << 10) / pages.sharers
+    if pages.is_mapped { continue }
+    pss_anonymous += (pages.mebibytes << 10) / pages.sharers
+    anonymous += pages.mebibytes << 10
+  }
+
+  "Pss: {pss} kB\nPss_Anon: {pss_anonymous} kB\nPrivate_Dirty: {task.mebibytes << 10} kB\n"
+    + "Anonymous: {anonymous} kB\nSwapPss: 0 kB\n"
+}
+
 // Returns the path and the contents of each of a process's files.
 pub fn files_of(task: FakeTask) -> List<(Text, Text)> {
   folder = "/proc/{task.pid}"
-  pss = (task.mebibytes + task.inherited) << 10
-  rollup =
-    "Pss: {pss} kB\nPss_Anon: {pss} kB\nPrivate_Dirty: {task.mebibytes << 10} kB\nSwapPss: 0 kB\n"
+  rollup = smaps_rollup(task)
   var files: List<(Text, Text)> = [
     ("{folder}/stat", stat_line(task, task.threads[0])),
     ("{folder}/maps", "7f00-7f01 r-xp 0 fe:00 12 /usr/lib/libopenblas.so.0\n"),

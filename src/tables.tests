@@ -1,0 +1,85 @@
+// Watches scripts on a pretend /proc that fill tables and then fork, to see whose pages those are.
+import system { FakeDisk }
+import unix { FakeMachine, FakeProcess }
+import ./division { Width, Widths }
+import ./fake_proc { FakePages, FakeTask, FakeThread }
+import ./narrowing { begin, put, sample_after }
+
+with Fs, Disk, FileInfo, FileControl = FakeDisk.new(),
+  Process = FakeProcess.new(),
+  Machine = FakeMachine.new()
+
+type Mebibytes = Int where 1 <= it <= 40
+type Count = Int where 2 <= it <= 3
+
+// The members of one layer. Each fills some memory, and then starts the next layer's members.
+data Generation { width: Count, is_forked: Bool, fills: Mebibytes }
+
+// Every process maps the same file.
+data Job { generations: List<Generation>, file: Mebibytes }
+
+// How many processes have the pages that one of a generation filled.
+fn Job.sharers(self, at: Int) -> Int {
+  next = @generations.get(at + 1) else return 1
+  if next.is_forked { 1 + next.width * @sharers(at + 1) } else { 1 }
+}
+
+fn Job.put_from(self, at: Int, parent: Int, inherited: List<FakePages>, edit last_pid: Int) {
+  generation = @generations.get(at) else return
+  for _ in 0..generation.width {
+    var pages: List<FakePages> = if generation.is_forked { inherited } else { [] }
+    if @sharers(at) > 1 {
+      pages.push(FakePages { mebibytes: generation.fills, sharers: @sharers(at) })
+    }
+
+    last_pid += 10
+    pid = last_pid
+    busy = FakeThread { state: "R", ran: 1s, queued: 2s }
+    put(fake_proc.files_of(FakeTask {
+      pid,
+      parent,
+      name: "script",
+      is_forked: generation.is_forked,
+      mebibytes: if @sharers(at) > 1 { 0 } else { generation.fills },
+      pages: pages + [FakePages { mebibytes: @file, sharers: @processes(), is_mapped: true }],
+      threads: [if at + 1 == @generations.size { busy } else { FakeThread {} }],
+    }))
+
+    @put_from(at + 1, pid, pages, edit last_pid)
+  }
+}
+
+// How many of each generation run in all, if the layers have these widths.
+fn members(widths: [Width]) -> List<Int> {
+  List.filled_by(widths.size, at => Widths { processes: widths[..=at], threads: 1 }.workers())
+}
+
+fn Job.widths(self) -> List<Width> { @generations.map(generation => Width(generation.width)) }
+fn Job.processes(self) -> Int { members(@widths()).sum() }
+
+// The right answer is each table and the file once. A table that a fork filled and shares is
+// counted for all of the forks that were seen, since samples can't tell which of them have it.
+test "a table goes away with the script that filled it, and other shared pages count once" (
+  layers: (Generation, Generation, Generation?),
+  file: Mebibytes,
+  narrowed: [Bool; 3],
+) {
+  var generations: List<Generation> = [Generation { ..layers.0, is_forked: false }, layers.1]
+  if layers.2 is some(generation) { generations.push(generation) }
+  job = Job { generations, file }
+  var survey = begin(1000), last_pid = 20_000
+  job.put_from(0, 10, [], edit last_pid)
+  sample_after(edit survey, 3s)
+  [stage] = survey.findings().stages else panic("there's one stage")
+
+  seen = job.widths()
+  widths = List<Width>.filled_by(seen.size, at => if narrowed[at] { 1 } else { seen[at] })
+  var expected = file
+  for at, generation in generations {
+    counts_once = generation.is_forked and job.sharers(at) > 1
+    expected += generation.fills * members(if counts_once { seen } else { widths })[at]
+  }
+
+  needed = stage.memory().needed_by(Widths { processes: widths, threads: 1 })
+  expect (needed - (expected << 20)).abs() < 1 << 20
+}
