@@ -42,7 +42,9 @@ None.
 - A stage with no layer of processes needs all that the job held, including idle workers. Its figure for each worker is the busy process's, with its helpers.
 - A sleeping helper whose parent exits still counts with that parent for a second, if an earlier ancestor is left in the job. After that it's outside every layer.
 - The peaks of a launcher's helpers are added to its own, even if they came at different times. If the helpers run the members' program, each launcher of that program is charged the most that one launcher's held.
-- A forked process that isn't asleep, and has run for under a hundredth of a second, holds nothing of its own. Pages that a fork left shared are the parent's own, unless another forked child is still there.
+- A forked process that isn't asleep, and has run for under a hundredth of a second, holds nothing of its own.
+- If a script's forks have forks too, the script's own pages are the shared ones that it still has itself. If the script isn't in the job, or has exited, what its forks share counts once.
+- If a fork exits during a measurement, its part of the shared pages is left out, and its script counts for all of those that it has itself.
 - A script that hasn't started its workers is only charged for what the stage's shared pages don't cover, since it may be loading what they'll share. The same pages only cover that once, and the rest counts outside every layer.
 - If several layers have launchers, each size is shown with its layer's number, counting from the top of the table. A launcher's size of 0 isn't shown.
 - `--cores` and `--memory` never raise a limit, and don't bring a proposal for a job with little queueing.

@@ -59,7 +59,9 @@ Two kinds of job are counted on the high side, and may be told that nothing fits
 - A launcher that computes is charged beside as many workers as the width. So two processes of 100 MiB are refused 150 MiB, though the launcher alone would fit.
 - If one script runs several times over and its pools take turns, only one pool is a layer. The largest is counted at the proposed width, and the others with all of their workers. So two pools of 8 workers of 50 MiB are refused 280 MiB, though 2 workers in each would fit.
 
-Samples can't tell who shares a page, so shared pages count once, however narrow the layers. If each of four scripts shares 200 MiB with workers that it forks, a proposal for one script is still charged for all 800.
+Pages that a script filled, and shares only with what it forked, are that script's own, so dropping it saves them. If each of four scripts shares 200 MiB with its workers, a proposal for two scripts is charged 400.
+
+Other shared pages count once, however narrow the layers: those of files and shared mappings, and those of scripts that are themselves forks of one parent and still run its program. So if four such forks each fill 200 MiB and share it with their workers, a proposal for one is still charged for all 800. Before Linux 5.3, that goes for all shared pages.
 
 ## Steps of one program
 Two steps are separate stages when one has at least twice as many workers, the other has at least twice as many threads in each worker, and each keeps its shape for a second or more. Each then has its own times, queueing, memory and proposal. A step that comes back later is the same stage, and a stage's start, tail and flicker belong to it.
@@ -90,7 +92,7 @@ The proofs start from what has been read of each process and thread. Finding the
 - With as many members in each layer as a measurement found, the count covers all that the job held then, including its helpers, its loading scripts and its shared pages. This supposes that the watcher hasn't forgotten a helper as it drops the processes that have exited, which is only tested. The members that were found include those of a second, idle pool of the same script, so that a proposal is charged for such a pool is only tested. That the layers nest is checked on every call.
 - Each layer's size covers every member that was measured, with all that's below it apart from the next layer's members. That it's a helper's own launcher that's charged for it is only tested. A script that's still loading may be covered in part by the shared pages. What's outside the layers is covered too, with all of the shared pages. With no layer of processes, the figures cover all that the job held.
 - A worker's size is no more than one worker was measured to hold, so a helper doesn't set it unless it was forgotten. That the other sizes aren't too large is only tested, and so is which processes are helpers, and which are members of which layer. The tests draw nested jobs, and compare each proposal with the total of the job at those widths.
-- A measurement loses nothing that was read, apart from what a process that was just forked showed as its own. Spotting such a process, which shared pages become its parent's, and where a helper counts once its parent has exited, are only tested.
+- A measurement loses nothing that was read, apart from what a process that was just forked showed as its own, and the pages shared by forking if a fork exited meanwhile. Spotting such processes, what then counts of those pages, which shared pages are a script's own, and where a helper counts once its parent has exited, are only tested.
 - A stage keeps all of its measurements' holdings and has their smallest budget, which is never more than `--memory`. If it has no measurement of its own, it borrows an earlier sample's. Which one it borrows, when memory is measured, and when a measurement is dropped because its workers have exited, are only tested. So is passing the machine's free memory and the control group's to the budget.
 
 **Threads and stages**
@@ -110,7 +112,7 @@ The proofs start from what has been read of each process and thread. Finding the
 
 No proof rules out a panic. Indexes and arithmetic that the compiler can't prove safe are checked at run time.
 
-test/ runs real jobs on two processors: nested ones with up to 4,000 threads, and ones that start up, flicker, tail off or have two steps. On four, it runs ones whose scripts and helpers hold memory, and pools with a store or idle workers. slow/steps.sh runs larger jobs, and slow/times.sh ones with brief threads. They check the times, so they're run by hand, on four quiet processors. Control group limits are only tested on a simulated disk.
+test/ runs real jobs on two processors: nested ones with up to 4,000 threads, and ones that start up, flicker, tail off or have two steps. On four, it runs ones whose scripts and helpers hold or share memory, and pools with a store or idle workers. slow/steps.sh runs larger jobs, and slow/times.sh ones with brief threads. They check the times, so they're run by hand, on four quiet processors. Control group limits are only tested on a simulated disk.
 
 ## What it can't see
 - A longer-lived thread's time after its last sample, if no other takes its place.

@@ -1,8 +1,46 @@
-// Corrects a measurement that caught a process starting another program. From the fork until that
-// program starts, the child has its parent's memory, which would otherwise count a second time.
+// Gives each script the pages that it filled and then shared by forking, since they go away with
+// it.
+//
+// That includes a child that's caught starting another program. From the fork until that program
+// starts, the child has its parent's memory, which would otherwise count a second time.
 import ./family { Relative }
 import ./layers { Tree }
 import ./procfs { Footprint }
+
+// Processes are read one after another. When a fork exits meanwhile, its part of the shared pages
+// passes to those that are still to be read, and would count twice. So the part is left out, and
+// the fork's script makes up the rest of the pages that it has itself.
+//
+// `gone` has the positions of the forks that had exited once all were read.
+pub fn allow_for_exits(measured: Tree, processes: [Relative], gone: Set<Size>) -> Tree {
+  require measured.size == processes.size + 1
+  claim result.size == measured.size
+  claim if gone.is_empty() { result == measured }
+  claim every at, member in result { is_kept(measured[at].footprint, member.footprint) }
+
+  scripts = scripts_of(measured, processes)
+  var members = copy measured[..], parts = List<Size>.filled(measured.size, 0)
+  for at, script in scripts {
+    if script != 0 and gone.has(at) { members[at].footprint.set_inherited(0) }
+    parts[script] += members[at].footprint.inherited
+  }
+
+  for at, script in scripts {
+    if script == 0 or not gone.has(at) { continue }
+    edit footprint = members[script].footprint
+    missing = max(footprint.inherited_in_full - parts[script], 0)
+    footprint.set_inherited(footprint.inherited + missing)
+    parts[script] += missing
+  }
+
+  members
+}
+
+// Only the pages that a fork has shared may differ.
+spec fn is_kept(before: Footprint, after: Footprint) -> Bool {
+  (after.own, after.swapped) == (before.own, before.swapped)
+    and after.shared - after.inherited == before.shared - before.inherited
+}
 
 pub fn settle(measured: Tree, processes: [Relative]) -> Tree {
   require measured.size == processes.size + 1
@@ -13,34 +51,58 @@ pub fn settle(measured: Tree, processes: [Relative]) -> Tree {
     == measured.sum(member => total(member.footprint))
       - showed_as_own(measured, processes, processes.size)
 
-  // Forked workers and helpers go on sharing pages with their parent.
-  var goes_on_sharing = List.filled(measured.size, false)
-  for i, process in processes {
-    if not process.stat.is_forked or process.stat.is_starting { continue }
-    goes_on_sharing[i + 1] = true
-    if measured[i + 1].footprint != Footprint {} { goes_on_sharing[measured[i + 1].parent] = true }
-  }
-
-  var members = copy measured[..]
+  scripts = scripts_of(measured, processes)
+  var unclaimed = tables_of(measured, processes, scripts), members = copy measured[..]
   for i, process in processes {
     invariant members.size == measured.size
     invariant every at in i + 1..members.size { members[at].footprint == measured[at].footprint }
     invariant members.sum(member => total(member.footprint))
       == measured.sum(member => total(member.footprint)) - showed_as_own(measured, processes, i)
 
-    owner = if process.stat.is_starting { measured[i + 1].parent } else { i + 1 }
     if process.stat.is_starting {
       members[i + 1].footprint.own = 0
       members[i + 1].footprint.swapped = 0
     }
 
-    if goes_on_sharing[owner] { continue }
-    inherited = replace(edit members[i + 1].footprint.inherited, 0)
-    members[i + 1].footprint.shared -= inherited
-    members[owner].footprint.own += inherited
+    script = scripts[i + 1]
+    bytes = min(members[i + 1].footprint.inherited, unclaimed[script])
+    unclaimed[script] -= bytes
+    members[i + 1].footprint.set_inherited(members[i + 1].footprint.inherited - bytes)
+    members[script].footprint.own += bytes
   }
 
   members
+}
+
+// For each member, the position of the process that started the program that it runs. That's 0 for
+// a fork whose script isn't in the job.
+fn scripts_of(tree: Tree, processes: [Relative]) -> List<Size> {
+  require tree.size == processes.size + 1
+  claim result.size == tree.size and every at, script in result { script <= at }
+
+  var scripts: List<Size> = [0]
+  for i, process in processes {
+    scripts.push(if process.stat.is_forked { scripts[tree[i + 1].parent] } else { i + 1 })
+  }
+
+  scripts
+}
+
+// For each script, how much it filled of the pages that it and its forks share.
+fn tables_of(tree: Tree, processes: [Relative], scripts: [Size]) -> List<Size> {
+  var tables = List<Size>.filled(tree.size, 0), has_forks_of_forks = Set<Size>()
+  for i, process in processes {
+    script = scripts[i + 1]
+    if script != 0 { tables[script] += tree[i + 1].footprint.inherited }
+    if process.stat.is_forked and tree[i + 1].parent != script { has_forks_of_forks.add(script) }
+  }
+
+  // A fork may have filled some of them, and samples can't tell which one. Those stay shared.
+  for script in has_forks_of_forks {
+    tables[script] = min(tables[script], tree[script].footprint.inherited_in_full)
+  }
+
+  tables
 }
 
 spec fn total(footprint: Footprint) -> Int { footprint.own + footprint.shared + footprint.swapped }

@@ -34,9 +34,15 @@ test "what a script shares with a child that's starting is the script's own" {
     == [Footprint { own: 101 }, Footprint {}]
 }
 
-test "pages stay shared while a forked worker has them" {
-  expect settled([(0, :program, sharing), (1, :forked, sharing), (each(1, 2), :starting, sharing)])
-    == [sharing, sharing, Footprint { ..sharing, own: 0 }]
+test "what a script shares with its workers is its own too" {
+  script = Footprint { ..sharing, inherited_in_full: 150 }
+  expect settled([(0, :program, script), (1, :forked, sharing), (each(1, 2), :starting, sharing)])
+      .map(footprint => (footprint.own, footprint.shared))
+    == [(151, 0), (1, 0), (0, 0)]
+}
+
+test "pages stay shared among forks whose script isn't in the job" {
+  expect settled([(0, :forked, sharing), (1, :forked, sharing)]) == [sharing, sharing]
 }
 
 test "a forked worker that has exited shares nothing" {

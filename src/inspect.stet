@@ -123,6 +123,14 @@ pub fn read_footprint(process: Relative, page_size: Int) -> Footprint? {
   if stat.resident_pages == 0 { none } else { Footprint { own: stat.resident_pages * page_size } }
 }
 
+// Whether a process that was a fork at the scan has since begun to exit, or started another
+// program.
+pub fn has_left_its_script(process: Relative) -> Bool {
+  if not process.stat.is_forked { return false }
+  stat = read_stat(living_folder(process) else return true) else return true
+  stat.is_exiting or not stat.is_forked
+}
+
 // Once a process's first thread has exited, only the others show its memory and its groups.
 fn living_folder(process: Relative) -> Path? {
   folder: Path = "/proc/{process.pid}"

@@ -190,10 +190,14 @@ test "a script that's caught starting a solver doesn't count twice" {
     == "4 x 4 as 2 x 2. That needs about 500, at 250 for each worker."
 }
 
+// The scripts in the next tests are forks of their launcher, so the pages that they share stay
+// shared.
+fn forked(run: Run) -> Run { Run { ..run, is_forked: true } }
+
 // Each of four scripts loads 100 MiB, and shares it with four workers that it forks.
-test "data that a script loads and then shares counts once, however narrow the layers" {
+test "data that a forked script loads and then shares counts once, however narrow the layers" {
   worker = Run { name: "hold", mebibytes: 5, threads: 2, inherited: 20, is_forked: true }
-  running = Run { ..hold(0, times(4, worker)), inherited: 20 }
+  running = forked(Run { ..hold(0, times(4, worker)), inherited: 20 })
   starting =
     each(loading(100), Run { ..hold(0, [Run { ..just_forked, inherited: 50 }]), inherited: 50 })
   started = each(1..4)
@@ -206,7 +210,7 @@ test "data that a script loads and then shares counts once, however narrow the l
 
 test "a script that takes more to load than it shares is charged the difference" {
   worker = Run { name: "hold", mebibytes: 5, threads: 2, inherited: 20, is_forked: true }
-  running = Run { ..hold(0, times(4, worker)), inherited: 20 }
+  running = forked(Run { ..hold(0, times(4, worker)), inherited: 20 })
   job = [(xargs(times(3, running) + [loading(160)]), 100ms), (xargs(times(4, running)), 3s)]
   expect answer(job, 560)
     == "4 x 4 x 2 as 2 x 2 x 1. That needs about 540,"
@@ -216,7 +220,7 @@ test "a script that takes more to load than it shares is charged the difference"
 // A script of this name that shares 100 MiB with four workers.
 fn sharing(name: Str) -> Run {
   worker = Run { name, mebibytes: 5, threads: 2, inherited: 20, is_forked: true }
-  Run { name, mebibytes: 0, inherited: 20, children: times(4, worker) }
+  forked(Run { name, mebibytes: 0, inherited: 20, children: times(4, worker) })
 }
 
 test "two kinds of script that load at once aren't both covered by the same shared pages" {

@@ -90,8 +90,13 @@ pub data Footprint {
   own: Size = 0,  // in RAM, and shared with no other process
   shared: Size = 0,  // its part of what's in RAM and shared, such as a parent's data after a fork
   inherited: Size = 0,  // how much of `shared` only a fork could have shared
+  inherited_in_full: Size = 0,  // the whole size of the pages that `inherited` is its part of
   swapped: Size = 0,
 } where inherited <= shared
+
+pub fn Footprint.set_inherited(edit self, bytes: Size) {
+  self = Footprint { ..self, shared: @shared - @inherited + bytes, inherited: bytes }
+}
 
 pub fn parse_smaps_rollup(text: [u8]) -> Footprint? {
   // Linux only gives Pss_File from 5.3 on. Before that, cached files count too.
@@ -100,7 +105,13 @@ pub fn parse_smaps_rollup(text: [u8]) -> Footprint? {
   // Private_Dirty includes mapped files that were written to.
   own = min(try kilobytes(text, "Private_Dirty:"), resident)
   inherited = (kilobytes(text, "Pss_Anon:") else 0).clamp(own, resident) - own
-  Footprint { own, shared: resident - own, inherited, swapped: try kilobytes(text, "SwapPss:") }
+  Footprint {
+    own,
+    shared: resident - own,
+    inherited,
+    inherited_in_full: max((kilobytes(text, "Anonymous:") else 0) - own, 0),
+    swapped: try kilobytes(text, "SwapPss:"),
+  }
 }
 
 pub fn parse_available_memory(meminfo: [u8]) -> Size? { kilobytes(meminfo, "MemAvailable:") }

@@ -52,6 +52,7 @@ test "a footprint leaves out cached files" {
   expect parse_smaps_rollup(rollup.replace("Pss_File", "Other"))?.shared == 200 << 10
   expect parse_smaps_rollup(rollup.replace("300", "450"))?.own == 400 << 10
   expect parse_smaps_rollup(rollup + "Pss_Anon: 360 kB\n")?.inherited == 60 << 10
+  expect parse_smaps_rollup(rollup + "Anonymous: 540 kB\n")?.inherited_in_full == 240 << 10
 }
 
 test "available memory" {

@@ -322,8 +322,10 @@ fn Survey.measure_memory(
   claim if succeeds and result is some(memory) {
     last with_footprints(_, seen, _) returned some(members)
       and seen == tree
-      and last forks.settle(read, _) returned settled
+      and last forks.allow_for_exits(read, _, _) returned corrected
       and read == members
+      and last forks.settle(unsettled, _) returned settled
+      and unsettled == corrected
       and last Orphans.put_back(_, given) returned placed
       and given == settled
       and last Measurement.of(measured, _) returned found
@@ -334,11 +336,17 @@ fn Survey.measure_memory(
   work_began = own_cpu_time()
   :ok(machine) = Machine.memory() else fail error.other("the size of a page isn't known")
   found = with_footprints(processes, tree, machine.page)
+  var gone = Set<Size>()
+  for i, process in processes {
+    if inspect.has_left_its_script(process) { gone.add(i + 1) }
+  }
+
   available = procfs.parse_available_memory(io.read("/proc/meminfo"))
     else fail error.other("/proc/meminfo has no MemAvailable")
   room = cgroups.memory_room(@shared_groups(:memory, memberships))
   memory = found.map(members => {
-    placed = @orphans.put_back(forks.settle(members, processes))
+    corrected = forks.allow_for_exits(members, processes, gone)
+    placed = @orphans.put_back(forks.settle(corrected, processes))
     Measurement.of(placed, budget_of(placed, available, room, @options.memory))
   })
 

@@ -1,7 +1,7 @@
 // Watches scripts on a pretend /proc that fill tables and then fork, to see whose pages those are.
 import system { FakeDisk }
 import unix { FakeMachine, FakeProcess }
-import ./division { Width, Widths }
+import ./division { Memory, Width, Widths }
 import ./fake_proc { FakePages, FakeTask, FakeThread }
 import ./narrowing { begin, put, sample_after }
 
@@ -82,4 +82,26 @@ test "a table goes away with the script that filled it, and other shared pages c
 
   needed = stage.memory().needed_by(Widths { processes: widths, threads: 1 })
   expect (needed - (expected << 20)).abs() < 1 << 20
+}
+
+// The script is read first. Then each worker exits as soon as it has been read.
+test "a table doesn't grow when the workers that share it exit as they're measured" {
+  exiting = each(1..=3)
+  var survey = begin(1000)
+  script = FakeTask { pid: 20_000, parent: 10, mebibytes: 0 }
+  put(fake_proc.files_of(FakeTask { ..script, pages: [FakePages { mebibytes: 60, sharers: 5 }] }))
+  for i in 0..4 {
+    put(fake_proc.files_of(FakeTask {
+      pid: 20_010 + 10 * i,
+      parent: script.pid,
+      is_forked: true,
+      mebibytes: 5,
+      pages: [FakePages { mebibytes: 60, sharers: 5 - min(i, exiting) }],
+      threads: [FakeThread { state: "R", is_exiting: i < exiting }],
+    }))
+  }
+
+  sample_after(edit survey, 1s)
+  expect survey.findings().stages.map(stage => stage.memory())
+    == [Memory { budget: 1000 << 20, fixed: 60 << 20, per_worker: 5 << 20 }]
 }

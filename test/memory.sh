@@ -13,3 +13,8 @@ check 440M "$hold 300 4 ./fare 3 4 0 0 50" '4 x 4' '2 x 2' 410 50
 
 # A script shares its memory with each solver for a moment, as it starts it.
 check 600M "$tasks env FORK=1 $hold 200 4 ./fare 3 2 0 0 20" '4 x 4 x 2' '2 x 2 x 1' 500 207 20
+
+# A table goes away with the script that filled it, however many forks share it.
+check 560M "$tasks $share 200 4 20" '4 x 4 x 1' '2 x 2 x 1' 500 207 21
+check 180M "$tasks $share 200 4 20" '4 x 4 x 1' '' 230
+check 560M "$share 200 4 20 4" '4 x 4 x 1' '4 x 1 x 1' 300 21

@@ -7,9 +7,10 @@ flock 9
 cpus=$(python3 -c 'import os; print(",".join(map(str, sorted(os.sched_getaffinity(0))[:4])))')
 case $cpus in *,*,*,*) ;; *) echo "it needs four processors" > "$SKIP_FILE"; exit 0 ;; esac
 cc -O2 -pthread "$(dirname "$0")/job.c" -o fare
-cp "$(dirname "$0")/hold.py" "$(dirname "$0")/pool.py" .
+cp "$(dirname "$0")/hold.py" "$(dirname "$0")/pool.py" "$(dirname "$0")/share.py" .
 hold="python3 -S hold.py"
 pool="python3 pool.py"
+share="python3 share.py"
 tasks="seq 4 | xargs -P 4 -I{}"
 
 # check MEMORY SHELL_LINE SEEN PROPOSED MEBIBYTES...: the stage that was seen with those widths has
