@@ -101,12 +101,14 @@ fn answer(moments: [(Run, Duration)], mebibytes: Int) -> Text {
   answer_in(watch(moments, mebibytes), mebibytes)
 }
 
+const titles: List<Text> = ["launchers", "workers", "pipeline", "threads"]
+
 // Returns the Seen and Proposed columns and the conclusion, for a job that has one stage.
 pub fn answer_in(findings: Findings, mebibytes: Int) -> Text {
   expect findings.stages.size == 1
   lines = report.render(findings).lines()
   rows = lines
-    .filter(line => ["launchers", "workers", "threads"].any(layer => line.starts_with("  {layer}")))
+    .filter(line => titles.any(layer => line.starts_with("  {layer}")))
     .map(line => line.words().filter(word => word.to_int() is not none))
   seen = rows.map(row => row[0]).join(" x ")
   proposed = rows.filter_map(row => row.get(1)).join(" x ")

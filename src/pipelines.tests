@@ -1,0 +1,117 @@
+// Watches jobs on a pretend /proc whose programs are joined by pipes.
+import file_details
+import io
+import system { FakeDisk }
+import unix { FakeMachine, FakeProcess }
+import ./division { Width }
+import ./fake_proc { FakeTask, FakeThread }
+import ./narrowing { answer_in, begin, put, sample_after }
+import ./report { Findings }
+
+with Fs, Disk, FileInfo, FileControl = FakeDisk.new(),
+  Process = FakeProcess.new(),
+  Machine = FakeMachine.new()
+
+// A process and all that it has started. Unless a pipe is named, it has its parent's streams.
+data Run {
+  name: Text,
+  mebibytes: Int = 0,
+  threads: Int = 0,  // that are busy
+  ticks: Int = 0,    // of processor time
+  reads: Int? = none,
+  writes: Int? = none,
+  children: List<Run> = [],
+}
+
+fn fare(threads: Int, mebibytes: Int = 1) -> Run {
+  Run { name: "fare", mebibytes, threads, ticks: 100 }
+}
+
+fn sh(children: List<Run>) -> Run { Run { name: "sh", children } }
+fn xargs(count: Int, task: Run) -> Run { Run { name: "xargs", children: List.filled(count, task) } }
+
+// Joins each program to the next, by pipes that are numbered from `first`.
+fn piped(programs: List<Run>, first: Int = 0) -> List<Run> {
+  List.filled_by(programs.size, i => Run {
+    ..programs[i],
+    reads: if i > 0 { first + i - 1 } else { none },
+    writes: if i + 1 < programs.size { first + i } else { none },
+  })
+}
+
+fn put_link(pid: Int, stream: Int, target: Str) {
+  io.make_folders("/proc/{pid}/fd", durable: false)
+  io.remove("/proc/{pid}/fd/{stream}", durable: false)
+  file_details.make_symlink(system.any_path(target), "/proc/{pid}/fd/{stream}")
+}
+
+// Each busy thread has run for a quarter of `time`, and queued for the rest.
+fn put_run(run: Run, parent: Int, streams: (Text, Text), edit last_pid: Int, time: Duration) {
+  last_pid += 10
+  pid = last_pid
+  busy = FakeThread { state: "R", ran: time / 4, queued: time * 3 / 4 }
+  threads = List.filled(max(run.threads, 1), if run.threads > 0 { busy } else { FakeThread {} })
+  Run { name, mebibytes, ticks, .. } = run
+  put(fake_proc.files_of(FakeTask { pid, parent, name, mebibytes, ticks, threads }))
+
+  input = run.reads.map(pipe => "pipe:[{100 * parent + pipe}]") else streams.0
+  output = run.writes.map(pipe => "pipe:[{100 * parent + pipe}]") else streams.1
+  put_link(pid, 0, input)
+  put_link(pid, 1, output)
+  for child in run.children { put_run(child, pid, (input, output), edit last_pid, time) }
+}
+
+// Takes one sample of each moment, which lasts for the given time.
+fn watch(moments: [(Run, Duration)], mebibytes: Int = 1000, cores: Width? = none) -> Findings {
+  var survey = begin(mebibytes, cores), last_pid = 20_000
+  for (run, time) in moments {
+    Fs.files.retain((path, _) => not path.starts_with("/proc/2"))
+    put_run(run, 10, ("/dev/null", "/dev/null"), edit last_pid, time)
+    sample_after(edit survey, time)
+  }
+
+  survey.findings()
+}
+
+fn answer(job: Run, mebibytes: Int = 1000, cores: Width? = none) -> Text {
+  answer_in(watch([(job, 3s)], mebibytes, cores), mebibytes)
+}
+
+test "the tasks around a pipeline are narrowed, and it isn't" {
+  findings = watch([(xargs(4, sh(piped([fare(4), fare(4)]))), 3s)])
+  expect report.render(findings).lines()[7..].join("\n") == """
+      Layer      Where         Seen  Proposed  How
+      launchers  under xargs      4         2  xargs -P 2
+      pipeline   under sh         2         2
+      threads    in each fare     4         1  OPENBLAS_NUM_THREADS=1
+      in all                     32         4
+
+      That needs about 4.0 MiB of the 1000.0 MiB of memory that it may use, at 2.0 MiB for each pipeline.
+    """
+}
+
+test "all of a pipeline's programs count for memory" {
+  job = sh(piped([fare(4, 100), fare(4, 100)]))
+  expect answer(job, 150)
+    == "2 x 4. No division fits. With its pipeline whole it needs 200 of memory, and it may use 150."
+  expect answer(job, 250) == "2 x 4 as 2 x 2. That needs about 200, for the whole pipeline."
+}
+
+test "a pipeline needs a processor for each of its programs" {
+  expect answer(sh(piped([fare(2), fare(2), fare(2)])), cores: 2)
+    == "3 x 2. No division fits. With its pipeline whole it needs 3 processors, and it may use 2."
+}
+
+const gzip = Run { name: "gzip", mebibytes: 2, threads: 1, ticks: 20 }
+
+test "a program that only feeds a pipeline counts for memory, but doesn't compete" {
+  expect answer(xargs(4, sh(piped([gzip, fare(4, 40)]))))
+    == "4 x 4 as 4 x 1. That needs about 168, at 42 for each worker."
+}
+
+test "programs that aren't joined, or that only write to the same pipe, are workers" {
+  expect answer(sh([fare(4, 100), fare(4, 100)]), 150)
+    == "2 x 4 as 1 x 4. That needs about 100, at 100 for each worker."
+  expect answer(sh(piped([xargs(8, fare(2)), Run { name: "cat" }])))
+    == "8 x 2 as 4 x 1. That needs about 4, at 1 for each worker."
+}
