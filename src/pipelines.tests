@@ -3,6 +3,7 @@ import file_details
 import io
 import system { FakeDisk }
 import unix { FakeMachine, FakeProcess }
+import ./advice
 import ./division { Width }
 import ./fake_proc { FakeTask, FakeThread }
 import ./narrowing { answer_in, begin, put, sample_after }
@@ -114,4 +115,79 @@ test "programs that aren't joined, or that only write to the same pipe, are work
     == "2 x 4 as 1 x 4. That needs about 100, at 100 for each worker."
   expect answer(sh(piped([xargs(8, fare(2)), Run { name: "cat" }])))
     == "8 x 2 as 4 x 1. That needs about 4, at 1 for each worker."
+}
+
+type Mebibytes = Int where 1 <= it <= 40
+type Count = Int where 1 <= it <= 3
+type Cores = Int where 1 <= it <= 4
+type Light = feeds | sleeps
+
+// A busy program. It computes by itself, or waits for a pool of two or three workers.
+data Program { mebibytes: Mebibytes, pool: (Bool, Mebibytes)?, is_alike: Bool, after: Light? }
+
+// Each task is a script that runs two or three busy programs in a pipe, with light ones among them.
+data Job { tasks: Count, script: Mebibytes, programs: [Program; 3], has_three: Bool }
+
+fn Job.busy_programs(self) -> [Program] { @programs[..2 + Int(@has_three)] }
+
+// `width` is the most workers that a pool may have.
+fn Job.narrowed(self, tasks: Int, width: Int) -> Run {
+  var programs = List<Run>()
+  for i, program in @busy_programs() {
+    name = if program.is_alike { "fare" } else { "step{i}" }
+    programs.push(match program.pool {
+      some((has_three, mebibytes)) => {
+        workers = List.filled(min(2 + Int(has_three), width), fare(3, mebibytes))
+        Run { name, mebibytes: program.mebibytes, children: workers }
+      }
+      none => Run { ..fare(3, program.mebibytes), name }
+    })
+
+    if program.after is some(light) { programs.push(Run { ..gzip, threads: Int(light is :feeds) }) }
+  }
+
+  xargs(tasks, Run { ..sh(piped(programs)), mebibytes: @script })
+}
+
+fn Run.total(self) -> Int { @mebibytes + @children.sum(child => child.total()) }
+
+// Where a pipeline has one pool at most, there's no largest member to stand for the others.
+fn Job.is_counted_exactly(self) -> Bool {
+  pools = @busy_programs().filter(program => program.pool is not none)
+  alike = @busy_programs().count(program => program.is_alike)
+  pools.is_empty() or (pools.size == 1 and (not pools[0].is_alike or alike == 1))
+}
+
+// The right answer comes from building the narrower job, with every program of each pipeline.
+test "a proposal leaves each pipeline whole, and the job then fits" (
+  job: Job,
+  cores: Cores,
+  room: Mebibytes,
+) {
+  budget = 10 * room
+  findings = watch([(job.narrowed(job.tasks, 3), 3s)], budget, cores)
+  text = report.render(findings)
+  [stage] = findings.stages else panic("there's one stage")
+  length = job.busy_programs().size
+  row = Int(job.tasks > 1)
+  expect stage.scene.shape.layers[row].width == length
+
+  widths = advice.advise(findings.used, stage).proposal() else {
+    least = job.narrowed(1, 1).total()
+    expect text.contains("No division fits.")
+    expect text.contains("needs {length} processors") == (length > cores)
+    if job.is_counted_exactly() {
+      expect length > cores or least > budget
+      expect text.contains("needs {least}.0 MiB of memory") == (least > budget)
+    }
+
+    return
+  }
+
+  expect widths.processes[row] == length
+  expect widths.workers() * widths.threads <= cores
+  tasks = if job.tasks > 1 { widths.processes[0] } else { 1 }
+  needed = job.narrowed(tasks, widths.processes.get(row + 1) else 1).total()
+  expect needed <= budget
+  if job.is_counted_exactly() { expect text.contains("needs about {needed}.0 MiB of") }
 }
