@@ -4,6 +4,7 @@ import unix { Machine }
 import ./activity { Reading }
 import ./family { Relative, list_ids, read_if_there, read_stat }
 import ./knobs { Library }
+import ./pipes { Streams }
 import ./procfs { CpuRange, Footprint }
 
 // Returns each process's threads.
@@ -96,6 +97,16 @@ fn script_in(command_line: [u8]) -> Text? {
 pub fn read_libraries(process: Relative) -> List<Library> {
   folder = living_folder(process) else return []
   knobs.libraries_in(read_if_there("{folder}/maps") else return [])
+}
+
+// Returns none if neither can be read. The links in fd/ would say more, but they lead out of /proc,
+// so the limits keep that folder closed.
+pub fn read_streams(process: Relative) -> Streams? {
+  folder = try living_folder(process)
+  input = read_if_there("{folder}/fdinfo/0")
+  output = read_if_there("{folder}/fdinfo/1")
+  if input is none and output is none { return none }
+  Streams { input: procfs.parse_pipe(input else []), output: procfs.parse_pipe(output else []) }
 }
 
 // Returns the list of a process's control groups, or none if it has begun to exit. Version 1 shows

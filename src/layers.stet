@@ -1,6 +1,7 @@
 // Finds the layers of launchers, workers and threads in one sample of a job.
 import fnv
 import ./division { Width, Widths, product }
+import ./pipes { Joint, Piping }
 import ./procfs { Footprint }
 
 part proofs/layers
@@ -15,6 +16,7 @@ pub data Member {
   name: Text,
   process: ProcessId = ProcessId { pid: 0, started: 0 },
   competing: Size = 0,
+  joint: Joint = :apart,
   footprint: Footprint = Footprint {},
 }
 
@@ -23,7 +25,14 @@ pub type Tree = List<Member> where it.size > 0 and every i in 1..it.size { it[i]
 
 // A place where the job fans out. If the launcher is busy too, it counts as one of its own
 // branches.
-pub data Layer { launcher: Text, width: Width, launcher_is_busy: Bool = false }
+pub data Layer {
+  launcher: Text,
+  width: Width,
+  launcher_is_busy: Bool = false,
+  piping: Piping = :apart,
+}
+
+pub fn Layer.is_pipeline(self) -> Bool { @piping is :whole }
 
 // Names a kind of process. The depth tells a pool's workers from the parent that they forked from.
 pub data Role { depth: Size, name: Text }
@@ -98,6 +107,7 @@ fn layers_of(tree: Tree) -> List<Layer> {
   }
 
   children = busy_children(tree)
+  pipings = pipes.pipings_of(tree)
   var layers = List<Layer>(), layers_through = List<Size>()
   for i, member in tree {
     invariant layers_through.size == i
@@ -113,7 +123,7 @@ fn layers_of(tree: Tree) -> List<Layer> {
     layers_through.push(if width > 1 { above + 1 } else { above })
     if width <= 1 { continue }
 
-    layer = Layer { launcher: member.name, width, launcher_is_busy }
+    layer = Layer { launcher: member.name, width, launcher_is_busy, piping: pipings[above] }
     if above == layers.size {
       layers.push(layer)
     } else if width > layers[above].width {
@@ -137,6 +147,23 @@ pub fn busy_children(tree: Tree) -> List<Size> {
   }
 
   counts
+}
+
+// For each member, its busy children, and one more if it's busy itself.
+pub fn fan_outs(tree: Tree) -> List<Size> {
+  children = busy_children(tree)
+  List.filled_by(tree.size, at => children[at] + Int(tree[at].competing > 0))
+}
+
+// For each member, how many layers it's in.
+pub fn levels_of(tree: Tree) -> List<Size> {
+  widths = fan_outs(tree)
+  var levels: List<Size> = [0]
+  for member in tree[1..] {
+    levels.push(levels[member.parent] + Int(widths[member.parent] > 1))
+  }
+
+  levels
 }
 
 fn roles_of(tree: Tree) -> List<Role> {

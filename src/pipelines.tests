@@ -1,12 +1,11 @@
 // Watches jobs on a pretend /proc whose programs are joined by pipes.
-import file_details
-import io
 import system { FakeDisk }
 import unix { FakeMachine, FakeProcess }
 import ./advice
 import ./division { Width }
 import ./fake_proc { FakeTask, FakeThread }
 import ./narrowing { answer_in, begin, put, sample_after }
+import ./pipes { Piping }
 import ./report { Findings }
 
 with Fs, Disk, FileInfo, FileControl = FakeDisk.new(),
@@ -21,6 +20,7 @@ data Run {
   ticks: Int = 0,    // of processor time
   reads: Int? = none,
   writes: Int? = none,
+  is_starting: Bool = false,
   children: List<Run> = [],
 }
 
@@ -40,11 +40,7 @@ fn piped(programs: List<Run>, first: Int = 0) -> List<Run> {
   })
 }
 
-fn put_link(pid: Int, stream: Int, target: Str) {
-  io.make_folders("/proc/{pid}/fd", durable: false)
-  io.remove("/proc/{pid}/fd/{stream}", durable: false)
-  file_details.make_symlink(system.any_path(target), "/proc/{pid}/fd/{stream}")
-}
+const dev_null = "flags:\t0100000\nino:\t3\n"
 
 // Each busy thread has run for a quarter of `time`, and queued for the rest.
 fn put_run(run: Run, parent: Int, streams: (Text, Text), edit last_pid: Int, time: Duration) {
@@ -52,13 +48,12 @@ fn put_run(run: Run, parent: Int, streams: (Text, Text), edit last_pid: Int, tim
   pid = last_pid
   busy = FakeThread { state: "R", ran: time / 4, queued: time * 3 / 4 }
   threads = List.filled(max(run.threads, 1), if run.threads > 0 { busy } else { FakeThread {} })
-  Run { name, mebibytes, ticks, .. } = run
-  put(fake_proc.files_of(FakeTask { pid, parent, name, mebibytes, ticks, threads }))
+  Run { name, mebibytes, ticks, is_starting: is_forked, .. } = run
+  put(fake_proc.files_of(FakeTask { pid, parent, name, mebibytes, ticks, is_forked, threads }))
 
-  input = run.reads.map(pipe => "pipe:[{100 * parent + pipe}]") else streams.0
-  output = run.writes.map(pipe => "pipe:[{100 * parent + pipe}]") else streams.1
-  put_link(pid, 0, input)
-  put_link(pid, 1, output)
+  input = run.reads.map(pipe => "flags:\t00\nino:\t{100 * parent + pipe}\n") else streams.0
+  output = run.writes.map(pipe => "flags:\t01\nino:\t{100 * parent + pipe}\n") else streams.1
+  put([("/proc/{pid}/fdinfo/0", input), ("/proc/{pid}/fdinfo/1", output)])
   for child in run.children { put_run(child, pid, (input, output), edit last_pid, time) }
 }
 
@@ -67,7 +62,7 @@ fn watch(moments: [(Run, Duration)], mebibytes: Int = 1000, cores: Width? = none
   var survey = begin(mebibytes, cores), last_pid = 20_000
   for (run, time) in moments {
     Fs.files.retain((path, _) => not path.starts_with("/proc/2"))
-    put_run(run, 10, ("/dev/null", "/dev/null"), edit last_pid, time)
+    put_run(run, 10, (dev_null, dev_null), edit last_pid, time)
     sample_after(edit survey, time)
   }
 
@@ -115,6 +110,43 @@ test "programs that aren't joined, or that only write to the same pipe, are work
     == "2 x 4 as 1 x 4. That needs about 100, at 100 for each worker."
   expect answer(sh(piped([xargs(8, fare(2)), Run { name: "cat" }])))
     == "8 x 2 as 4 x 1. That needs about 4, at 1 for each worker."
+}
+
+fn pipings(job: Run) -> List<Piping> {
+  watch([(job, 3s)]).stages[0].scene.shape.layers.map(layer => layer.piping)
+}
+
+test "a pipeline runs through a sleeping program, in any order, and may be a ring" {
+  through = piped([fare(2), Run { name: "cat" }, fare(2)])
+  ring: List<Run> = [Run { ..fare(2), reads: 0, writes: 1 }, Run { ..fare(2), reads: 1, writes: 0 }]
+  expect pipings(sh(each(through, through.reversed(), ring))) == [:whole]
+}
+
+test "workers aren't joined by a sibling that reads from them all, or writes to them all" {
+  (reads, writes) = each<(Int?, Int?)>((0, none), (none, 0))
+  workers = List.filled(3, Run { ..fare(2), reads, writes })
+  sibling = Run { name: "tee", threads: each(0, 2), reads: writes, writes: reads }
+  expect pipings(sh(workers + [sibling])) == [:apart]
+}
+
+test "a layer isn't a pipeline if only some of its members are joined" {
+  pair = piped([fare(2), fare(2)])
+  expect pipings(sh(pair + [fare(2)])) == [:partly]
+  expect pipings(sh(pair + piped([fare(2), fare(2)], first: 1))) == [:partly]
+  expect pipings(Run { ..sh(pair), threads: 1 }) == [:partly]
+  expect pipings(sh([sh(pair), xargs(2, fare(2))])) == [:apart, :partly]
+}
+
+test "a pipeline that's being set up doesn't make a pool of those beside it" {
+  forked = Run { name: "sh", threads: 1, is_starting: true }
+  starting = sh([Run { ..fare(2), writes: 0 }, forked])
+  expect pipings(sh([sh(piped([fare(2), fare(2)])), starting])) == [:apart, :whole]
+  expect pipings(starting) == [:apart]
+}
+
+test "programs whose pipes can't be read are workers" {
+  Fs.denied = ["/proc/20030/fdinfo/0", "/proc/20030/fdinfo/1"]
+  expect pipings(sh(piped([fare(2), fare(2)]))) == [:apart]
 }
 
 type Mebibytes = Int where 1 <= it <= 40

@@ -114,6 +114,20 @@ pub fn parse_smaps_rollup(text: [u8]) -> Footprint? {
   }
 }
 
+const read_write_flag = 0o2  // Linux's O_RDWR, which sockets have
+
+// O_LARGEFILE is one of these, by the kind of processor. Linux adds it to all that's opened by
+// name.
+const opened_flags = 0o700000
+
+// Returns the inode in a descriptor's `fdinfo`, if it's one end of a pipe that has no name. Linux
+// only gives that from 5.14 on.
+pub fn parse_pipe(text: [u8]) -> Size? {
+  flags = try (try field(text, "flags:")).parse_digits(8)
+  if (flags & (read_write_flag | opened_flags)) != 0 { return none }
+  parse_size(try field(text, "ino:"))
+}
+
 pub fn parse_available_memory(meminfo: [u8]) -> Size? { kilobytes(meminfo, "MemAvailable:") }
 
 // Returns the rest of the line that starts with `label`.

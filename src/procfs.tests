@@ -55,6 +55,13 @@ test "a footprint leaves out cached files" {
   expect parse_smaps_rollup(rollup + "Anonymous: 540 kB\n")?.inherited_in_full == 240 << 10
 }
 
+test "a pipe is told from a socket or a file" {
+  info = "pos:\t0\nflags:\t00\nmnt_id:\t20\nino:\t1234\n"
+  expect parse_pipe(info.replace("00", each("00", "01", "04001"))) == 1234
+  expect parse_pipe(info.replace("00", each("02", "0100000", "0400001"))) is none
+  expect parse_pipe(info.replace("ino", "other")) is none
+}
+
 test "available memory" {
   expect parse_available_memory("MemTotal: 9 kB\nMemAvailable:   2 kB\n") == 2048
   expect parse_available_memory("MemTotal: 9 kB\n") is none

@@ -128,8 +128,7 @@ fn layer_row(layers: [Layer], at: Size, proposed: Widths?) -> List<Text> {
   claim shows_layer(result, layers, at, proposed)
 
   layer = layers[at]
-  title = if at + 1 == layers.size { "workers" } else { "launchers" }
-  var row: List<Text> = [title, origin(layer), "{layer.width}"]
+  var row: List<Text> = [title_of(layers, at), origin(layer), "{layer.width}"]
   if proposed is some(widths) {
     width = widths.processes[at]
     row.append(["{width}", knobs.for_launcher(layer.launcher, width)])
@@ -187,6 +186,11 @@ spec fn shows_total(row: [Text], shape: Shape, widths: Widths) -> Bool {
 }
 
 spec fn is_number(cell: Str, number: Int) -> Bool { cell.bytes == signed_decimal(number) }
+
+fn title_of(layers: [Layer], at: Size) -> Str {
+  if layers[at].is_pipeline() { return "pipeline" }
+  if at + 1 == layers.size { "workers" } else { "launchers" }
+}
 
 fn origin(layer: Layer) -> Text {
   if layer.launcher_is_busy {

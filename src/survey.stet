@@ -15,6 +15,7 @@ import ./inspect
 import ./knobs
 import ./layers { Member, Tree }
 import ./orphans { Orphans }
+import ./pipes { Joint }
 import ./procfs { CpuRange, Footprint, Usage }
 import ./report { Findings }
 import ./samples { Processors, Scene }
@@ -123,8 +124,9 @@ pub fn Survey.sample(edit self) {
   exited = @tracker.advance(flatten(threads), activity.Span.of(span) else return)
   @count_missed(exited)
   tallies = threads.map(of_process => @tracker.tally(of_process))
+  joints = read_joints(processes, tallies)
   total = add_up(tallies)
-  tree = tree_of(processes, tallies)
+  tree = tree_of(processes, tallies, joints)
   @orphans.advance(processes, tree, span)
   rolls = attendance.rolls_of(tree)
   if @suspects.advance(tree, rolls, span) { @forget_exited() }
@@ -224,7 +226,16 @@ fn add_up(tallies: [Tally]) -> Tally {
   total
 }
 
-fn tree_of(processes: [Relative], tallies: [Tally]) -> Tree {
+fn read_joints(processes: [Relative], tallies: [Tally]) -> List<Joint> {
+  may_be_piped = pipes.may_be_piped(processes, tallies.map(tally => tally.competing))
+  streams = List<pipes.Streams?>.filled_by(processes.size, i => {
+    if may_be_piped[i] { inspect.read_streams(processes[i]) } else { pipes.Streams {} }
+  })
+
+  pipes.joints_of(processes, streams)
+}
+
+fn tree_of(processes: [Relative], tallies: [Tally], joints: [Joint]) -> Tree {
   require tallies.size == processes.size
   claim if succeeds {
     result.sum(member => member.competing) == tallies.sum(tally => tally.competing)
@@ -237,6 +248,7 @@ fn tree_of(processes: [Relative], tallies: [Tally]) -> Tree {
       name: inspect.read_name(process),
       process: process.id(),
       competing: tallies[i].competing,
+      joint: joints[i],
     })
   }
 

@@ -1,0 +1,120 @@
+// Finds the pipelines among a job's processes, and the layers that they make.
+import ./family { Relative }
+import ./layers { Tree }
+
+// The pipes that are a process's standard input and output, by their inodes.
+pub data Streams { input: Size? = none, output: Size? = none }
+
+// How a process is joined to its siblings.
+pub type Joint =
+  | apart
+  | piped(first: Size)  // All of a pipeline's programs name the same one of them.
+  | unsettled           // It may have yet to be given its streams, or have given them up.
+
+// Returns whether each process has a sibling, and something competes in or below one of them.
+// `competing` has each process's threads that do.
+pub fn may_be_piped(processes: [Relative], competing: [Size]) -> List<Bool> {
+  below = branch_totals(processes, competing)
+  var children = List<Size>.filled(processes.size + 1, 0)
+  var is_busy = List.filled(children.size, false)
+  for i, process in processes {
+    children[process.parent] += 1
+    if below[i] > 0 { is_busy[process.parent] = true }
+  }
+
+  processes.map(process => children[process.parent] > 1 and is_busy[process.parent])
+}
+
+// For each process, the total of `amounts` in it and below it.
+fn branch_totals(processes: [Relative], amounts: [Size]) -> List<Size> {
+  var totals = copy amounts
+  for i, process in reverse processes {
+    if process.parent > 0 { totals[process.parent - 1] += totals[i] }
+  }
+
+  totals
+}
+
+// `streams` has none for a process whose streams are both closed or hidden.
+pub fn joints_of(processes: [Relative], streams: [Streams?]) -> List<Joint> {
+  next = successors(processes, streams)
+  followers = Set.of(next.values())
+  var firsts = Map<Size, Size>()
+
+  // Programs in a ring all follow another, and are left for the second round.
+  for first in next.keys().filter(at => not followers.has(at)) + next.keys() {
+    var at = first
+    while not firsts.has(at) {
+      firsts[at] = first
+      at = next.get(at) else break
+    }
+  }
+
+  List<Joint>.filled_by(processes.size, at => {
+    stat = processes[at].stat
+    match firsts.get(at) {
+      some(first) => :piped(first)
+      none if stat.is_starting or stat.is_exiting or streams[at] is none => :unsettled
+      none => :apart
+    }
+  })
+}
+
+// For each process, the sibling that reads what it writes. A pipe that several siblings write to,
+// or read from, joins none of them, since a pool's workers may share one.
+fn successors(processes: [Relative], streams: [Streams?]) -> Map<Size, Size> {
+  var writers = Map<(Size, Size), List<Size>>(), readers = Map<(Size, Size), List<Size>>()
+  for at, process in processes {
+    own = streams[at] else continue
+    if own.output is some(pipe) { writers.get_or_insert((process.parent, pipe), []).push(at) }
+    if own.input is some(pipe) { readers.get_or_insert((process.parent, pipe), []).push(at) }
+  }
+
+  var next = Map<Size, Size>()
+  for pipe, writing in writers {
+    if writing is [writer] and readers.get(pipe) is some([reader]) and reader != writer {
+      next[writer] = reader
+    }
+  }
+
+  next
+}
+
+// How the members of a layer are joined.
+pub type Piping =
+  | apart
+  | partly  // Some are in pipelines, but the layer is narrowed like any other.
+  | whole   // Under each launcher, they're all one pipeline.
+
+// The busy branches of one process. They make a layer if there's more than one, counting its own.
+data Fan { width: Size, joints: Set<Joint> = Set() }
+
+fn Fan.is_pipeline(self) -> Bool { @joints.keys() is [:piped(_)] }
+
+// Returns the piping of each layer, from the outermost.
+pub fn pipings_of(tree: Tree) -> List<Piping> {
+  var fans = layers.fan_outs(tree).map(width => Fan { width })
+  for at, member in tree {
+    if member.competing > 0 { fans[at].joints.add(:apart) }
+    if at > 0 and fans[at].width > 0 { fans[member.parent].joints.add(member.joint) }
+  }
+
+  var by_layer = List<List<Fan>>()
+  for at, level in layers.levels_of(tree) {
+    if fans[at].width <= 1 { continue }
+    by_layer.grow_to(level + 1, [])
+    by_layer[level].push(fans[at])
+  }
+
+  by_layer.map(in_layer => piping_of(in_layer))
+}
+
+// In a stream of tasks, some pipeline is often being set up or taken down. That doesn't make the
+// layer a pool, as long as another is whole.
+fn piping_of(fans: [Fan]) -> Piping {
+  widest = fans.filter(fan => fan.is_pipeline()).map(fan => fan.width).max() else 0
+  is_whole =
+    fans.all(fan => fan.is_pipeline() or (fan.joints.has(:unsettled) and fan.width <= widest))
+  if is_whole { return :whole }
+  if fans.any(fan => fan.joints.any(joint => joint is :piped(_))) { :partly } else { :apart }
+}
