@@ -1,12 +1,15 @@
 // Decides what to do about each stage.
-import ./division { Widths, product }
+import ./division { Memory, Width, Widths, product }
+import ./layers { Shape }
 import ./procfs { Usage }
+import ./samples { Scene }
 import ./stages { Stage }
 
 pub type Advice =
-  | calm             // There was little queueing.
-  | already_fits     // It queued, but not because it's too wide.
-  | short_of_memory  // It doesn't fit with one member in each layer.
+  | calm                 // There was little queueing.
+  | already_fits         // It queued, but not because it's too wide.
+  | short_of_processors  // Its pipelines are wider than the processors.
+  | short_of_memory      // It doesn't fit with one member in each layer that isn't a pipeline.
   | narrow(Widths)
 
 pub fn Advice.proposal(self) -> Widths? {
@@ -37,14 +40,25 @@ pub fn advise(job: Usage, stage: Stage) -> Advice {
     stage.scene.shape.competitors <= stage.scene.processors.count
   }
 
-  claim if result is :short_of_memory { stage.memory().least_needed() > stage.totals.memory.budget }
+  claim if result is :short_of_processors {
+    product(stage.scene.shape.least_widths()) > stage.scene.processors.count
+  }
+
+  claim if result is :short_of_memory {
+    stage.planned_memory().least_needed() > stage.totals.memory.budget
+  }
 
   claim if result is :narrow(widths) {
     product(widths.processes) * widths.threads <= stage.scene.processors.count
   }
 
+  claim if result is :narrow(widths) { stage.needed_by(widths) <= stage.totals.memory.budget }
+
+  // A pipeline is never narrowed.
   claim if result is :narrow(widths) {
-    stage.memory().need(widths.processes) <= stage.totals.memory.budget
+    every i, layer in stage.scene.shape.layers {
+      if layer.piping is :whole { widths.processes[i] == layer.width }
+    }
   }
 
   // No layer is widened, and threads are only taken away when one more in each wouldn't fit.
@@ -61,9 +75,38 @@ pub fn advise(job: Usage, stage: Stage) -> Advice {
 
   if has_little_queueing(job) or has_little_queueing(stage.totals.used) { return :calm }
   if not stage.scene.is_crowded() { return :already_fits }
-  observed = stage.scene.shape.widths()
-  match division.divide(observed, stage.scene.processors.count, stage.memory()) {
+  Scene { shape, processors, .. } = stage.scene
+  if division.product_of(shape.least_widths()) > processors.count { return :short_of_processors }
+  match divide_around_pipelines(shape, processors.count, stage.planned_memory()) {
     some(widths) => :narrow(widths)
     none => :short_of_memory
   }
+}
+
+// The other layers are divided as if each pipeline were one program, on that many fewer processors.
+fn divide_around_pipelines(shape: Shape, processors: Width, memory: Memory) -> Widths? {
+  require division.product_of(shape.least_widths()) <= processors
+  claim (result is none) == (memory.least_needed() > memory.budget)
+  claim if result is some(widths) {
+    widths.processes.size == shape.layers.size
+      and memory.need(shape.without_pipelines(widths).processes) <= memory.budget
+      and product(widths.processes) * widths.threads <= processors
+      and widths.threads <= shape.threads
+      and (widths.threads == shape.threads
+        or product(widths.processes) * (widths.threads + 1) > processors)
+      and every i, layer in shape.layers {
+        if layer.is_pipeline() {
+          widths.processes[i] == layer.width
+        } else {
+          widths.processes[i] <= layer.width
+        }
+      }
+  }
+
+  least = shape.least_widths()
+  observed = shape.without_pipelines(shape.widths())
+  others = try division.divide(observed, processors / division.product_of(least), memory)
+  widths = Widths { ..others, processes: division.times(others.processes, least) }
+  prove shape.without_pipelines(widths).processes == others.processes
+  widths
 }

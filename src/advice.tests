@@ -1,4 +1,3 @@
-import ./division { Memory }
 import ./examples { scene, squeezed, stage }
 
 // The advice for a job that has only this stage.

@@ -19,10 +19,16 @@ pub spec fn product(widths: [Int]) -> Int {
 pub fn Widths.workers(self) -> Width {
   claim result == product(@processes)
 
-  var workers: Width = 1
-  for width in @processes { workers *= width }
+  product_of(@processes)
+}
 
-  workers
+pub fn product_of(widths: [Width]) -> Width {
+  claim result == product(widths)
+
+  var all: Width = 1
+  for width in widths { all *= width }
+
+  all
 }
 
 // For each layer, the members that would run in all, times the size of one.
@@ -79,6 +85,64 @@ pub fn Memory.needed_by(self, widths: Widths) -> Int {
 
 // The bytes that the job would hold with one member in each layer.
 pub fn Memory.least_needed(self) -> Int { @fixed + @per_launcher.sum() + @per_worker }
+
+// Each layer's width in `a` times its width in `b`.
+pub fn times(a: [Width], b: [Width]) -> List<Width> {
+  require a.size == b.size
+  claim result.size == a.size and every i, width in result { width == a[i] * b[i] }
+  claim product(result) == product(a) * product(b) by { products_multiply(a, b, result) }
+
+  List<Width>.filled_by(a.size, i => a[i] * b[i])
+}
+
+proof fn products_multiply(a: [Int], b: [Int], both: [Int]) {
+  require a.size == both.size and b.size == both.size
+  require every i, width in both { width == a[i] * b[i] }
+  claim product(both) == product(a) * product(b)
+
+  last = both.size - 1
+  if last >= 0 { products_multiply(a[..last], b[..last], both[..last]) }
+}
+
+// The sizes of a job that has so many copies of each layer's members, for each of its width.
+pub fn Memory.with_copies(self, copies: [Width]) -> Memory {
+  require @per_launcher.size <= copies.size
+  claim result.budget == @budget and result.per_launcher.size == @per_launcher.size
+  claim result.is_scaled(self, copies)
+
+  per_launcher = List<Size>.filled_by(@per_launcher.size, i => {
+    @per_launcher[i] * product_of(copies[..i + 1])
+  })
+
+  Memory { ..self, per_launcher, per_worker: @per_worker * product_of(copies) }
+}
+
+pub spec fn Memory.is_scaled(self, single: Memory, copies: [Int]) -> Bool {
+  @fixed == single.fixed
+    and @per_worker == single.per_worker * product(copies)
+    and @per_launcher.size == single.per_launcher.size <= copies.size
+    and every i, size in @per_launcher { size == single.per_launcher[i] * product(copies[..i + 1]) }
+}
+
+// It's the count for all of the copies.
+pub proof fn copies_are_counted(
+  single: Memory,
+  copies: [Int],
+  scaled: Memory,
+  widths: [Int],
+  both: [Int],
+) {
+  require scaled.is_scaled(single, copies) and widths.size == both.size <= copies.size
+  require every i, width in both { width == widths[i] * copies[i] }
+  claim held_by(scaled.per_launcher, widths) == held_by(single.per_launcher, both)
+  claim if widths.size == copies.size { scaled.need(widths) == single.need(both) }
+
+  products_multiply(widths, copies[..both.size], both)
+  last = both.size - 1
+  if last >= 0 {
+    copies_are_counted(single, copies, scaled, widths[..last], both[..last])
+  }
+}
 
 // Returns widths that fit, or none if there isn't enough memory for one member in each layer.
 pub fn divide(observed: Widths, processors: Width, memory: Memory) -> Widths? {

@@ -24,12 +24,13 @@ pub data Member {
 pub type Tree = List<Member> where it.size > 0 and every i in 1..it.size { it[i].parent < i }
 
 // A place where the job fans out. If the launcher is busy too, it counts as one of its own
-// branches.
+// branches. `sized` is how many of a pipeline's programs are members for memory, by `places_of`.
 pub data Layer {
   launcher: Text,
   width: Width,
   launcher_is_busy: Bool = false,
   piping: Piping = :apart,
+  sized: Width = 1,
 }
 
 pub fn Layer.is_pipeline(self) -> Bool { @piping is :whole }
@@ -48,6 +49,9 @@ pub data Instance { process: ProcessId, lineage: Lineage }
 
 // A process that was busy or had something busy below it. `level` counts the layers that it's in.
 // It's a member if it's the top of one branch of a layer, or the only worker of a job with none.
+//
+// A pipeline's programs all stay, so each counts for memory with the launcher, at its own size.
+// Only those that have a layer below them are members.
 pub data Place { lineage: Lineage, level: Size, is_member: Bool }
 
 // What was competing at one moment. Each width is that of the layer's widest member.
@@ -63,6 +67,34 @@ pub data Shape {
 
 pub fn Shape.widths(self) -> Widths {
   Widths { processes: @layers.map(layer => layer.width), threads: @threads }
+}
+
+// The narrowest that each layer can be.
+pub fn Shape.least_widths(self) -> List<Width> {
+  @layers.map(layer => if layer.is_pipeline() { layer.width } else { Width(1) })
+}
+
+// The same widths, with each pipeline as one member.
+pub fn Shape.without_pipelines(self, widths: Widths) -> Widths {
+  require widths.processes.size == @layers.size
+
+  processes = List<Width>.filled_by(@layers.size, i => {
+    if @layers[i].is_pipeline() { 1 } else { widths.processes[i] }
+  })
+
+  Widths { ..widths, processes }
+}
+
+// For each layer, how many members are counted in place of one, if each pipeline is taken for one.
+pub fn Shape.copies(self) -> List<Width> {
+  sized = @sized_layers().size
+  List<Width>.filled_by(@layers.size, i => if i < sized { @layers[i].sized } else { 1 })
+}
+
+// The layers that count for memory, which leaves out any pipelines that have no pool below them.
+pub fn Shape.sized_layers(self) -> [Layer] {
+  last = @layers.find_last_where(layer => not layer.is_pipeline()) else return @layers[..0]
+  @layers[..=last]
 }
 
 // Returns none if nothing was competing.
@@ -88,15 +120,16 @@ pub fn shape_of(tree: Tree) -> Shape? {
     if tree[i].competing > 0 { busy_roles.add(role) }
   }
 
+  places = places_of(tree)
   proof at_most_the_widest(tree, threads)
   Shape {
-    layers: layers_of(tree),
+    layers: with_sized_programs(layers_of(tree), tree, places),
     threads,
     worker: widest.name,
     busy_processes: tree.count(member => member.competing > 0),
     competitors: tree.sum(member => member.competing),
     roles: busy_roles.keys().sorted_by(role => (role.depth, role.name[..])),
-    places: places_of(tree),
+    places,
   }
 }
 
@@ -132,6 +165,24 @@ fn layers_of(tree: Tree) -> List<Layer> {
   }
 
   layers
+}
+
+// A program that has a member's lineage is a member too, even if it's idle.
+fn with_sized_programs(layers: [Layer], tree: Tree, places: [Place]) -> List<Layer> {
+  claim result.map(layer => layer.width) == layers.map(layer => layer.width)
+
+  members = Set.of(places.filter(place => place.is_member).map(place => place.lineage))
+  var counts = List<Size>.filled(tree.size, 0), most = List<Width>.filled(layers.size, 1)
+  levels = levels_of(tree)
+  for at, lineage in lineages_of(tree) {
+    parent = tree[at].parent
+    level = levels[parent]
+    if not members.has(lineage) or layers.get(level)?.is_pipeline() != true { continue }
+    counts[parent] += 1
+    most[level] = max(most[level], counts[parent])
+  }
+
+  List.filled_by(layers.size, level => Layer { ..layers[level], sized: most[level] })
 }
 
 // For each member, how many of its children have a competing thread in them or below them.
@@ -222,16 +273,26 @@ pub fn instances_of(tree: Tree) -> List<Instance> {
 
 // Returns each place once, and after the one above it.
 pub fn places_of(tree: Tree) -> List<Place> {
-  children = busy_children(tree)
+  widths = fan_outs(tree)
+  levels = levels_of(tree)
+  pipings = pipes.pipings_of(tree)
+  var has_a_layer = widths.map(width => width > 1)
+  for i in reverse 1..tree.size {
+    if has_a_layer[i] { has_a_layer[tree[i].parent] = true }
+  }
+
   lineages = lineages_of(tree)
-  var places = Set<Place>(), levels = List<Size>.filled(tree.size, 0)
+  var places = Set<Place>()
   for i in 1..tree.size {
-    if tree[i].competing == 0 and children[i] == 0 { continue }
+    if widths[i] == 0 { continue }
     parent = tree[i].parent
-    is_member = children[parent] + Int(tree[parent].competing > 0) > 1
-      or (children[i] == 0 and levels[parent] == 0)
-    levels[i] = levels[parent] + Int(is_member)
-    places.add(Place { lineage: lineages[i], level: levels[i], is_member })
+    is_member = if widths[parent] > 1 {
+      pipings[levels[parent]] is not :whole or has_a_layer[i]
+    } else {
+      pipings.is_empty() and tree[i].competing > 0
+    }
+
+    places.add(Place { lineage: lineages[i], level: max(levels[i], Int(is_member)), is_member })
   }
 
   places.keys()

@@ -47,9 +47,7 @@ fn describe(number: Int, job: Usage, stage: Stage) -> Text {
     shows(rows, stage.scene, advice.advise(job, stage).proposal())
   }
 
-  claim before conclusion(given, memory) {
-    given == advice.advise(job, stage) and memory == stage.memory()
-  }
+  claim before conclusion(given, about) { given == advice.advise(job, stage) and about == stage }
 
   given = advice.advise(job, stage)
   scene = stage.scene
@@ -61,21 +59,24 @@ fn describe(number: Int, job: Usage, stage: Stage) -> Text {
     "Sleeping threads, which aren't counted: {scene.asleep}.",
     "",
     layer_table(scene, given.proposal()),
-    conclusion(given, stage.memory()),
+    conclusion(given, stage),
   ]
 
   heading = "Stage {number}: {programs(scene.shape)}, for {seconds(totals.lasted)} from {seconds(totals.began)}"
   "{printf.replace_control_chars(heading)}\n{indent(lines.join("\n"))}"
 }
 
-fn conclusion(given: Advice, memory: Memory) -> Text {
+fn conclusion(given: Advice, stage: Stage) -> Text {
   claim if given is :narrow(widths) {
     result.starts_with(
-      "That needs about {size(memory.needed_by(widths))} of the {size(memory.budget)} "
+      "That needs about {size(stage.needed_by(widths))} of the {size(stage.totals.memory.budget)} "
     )
   }
 
-  claim if given is :short_of_memory { result.starts_with("No division fits.") }
+  claim if given is :short_of_processors | :short_of_memory {
+    result.starts_with("No division fits.")
+  }
+
   claim if given is :calm | :already_fits { result.starts_with("Leave this stage as it is") }
 
   match given {
@@ -83,15 +84,40 @@ fn conclusion(given: Advice, memory: Memory) -> Text {
     :already_fits =>
       "Leave this stage as it is: it fits. It queued behind other programs, or because of a\n"
         + "quota, or because some of its threads are pinned to the same processor."
-    :short_of_memory =>
-      "No division fits. With one worker it needs {size(memory.least_needed())} of memory,"
-        + " and it may use {size(memory.budget)}."
-    :narrow(widths) => {
-      needed = memory.needed_by(widths)
-      "That needs about {size(needed)} of the {size(memory.budget)} of memory that it may use,"
-        + " at {launcher_sizes(memory.per_launcher)}{size(memory.per_worker)} for each worker."
-    }
+    :short_of_processors | :short_of_memory => "No division fits. {shortages(stage).join("\n")}"
+    :narrow(widths) =>
+      "That needs about {size(stage.needed_by(widths))} of the {size(stage.totals.memory.budget)} "
+        + "of memory that it may use, {member_sizes(stage.scene.shape, stage.memory())}."
   }
+}
+
+// Returns a sentence for each thing that the stage has too little of, even at its narrowest.
+fn shortages(stage: Stage) -> List<Text> {
+  Scene { shape, processors, .. } = stage.scene
+  has_pipeline = shape.layers.any(layer => layer.is_pipeline())
+  narrowest = if has_pipeline { "With its pipeline whole" } else { "With one worker" }
+  var sentences = List<Text>()
+  least = division.product_of(shape.least_widths())
+  if least > processors.count {
+    sentences.push("{narrowest} it needs {least} processors, and it may use {processors.count}.")
+  }
+
+  memory = stage.planned_memory()
+  if memory.least_needed() > memory.budget {
+    sentences.push(
+      "{narrowest} it needs {size(memory.least_needed())} of memory,"
+        + " and it may use {size(memory.budget)}."
+    )
+  }
+
+  sentences
+}
+
+fn member_sizes(shape: Shape, memory: Memory) -> Text {
+  ends_in_pipeline = shape.sized_layers().size < shape.layers.size
+  if ends_in_pipeline and shape.sized_layers().is_empty() { return "for the whole pipeline" }
+  innermost = if ends_in_pipeline { "pipeline" } else { "worker" }
+  "at {launcher_sizes(memory.per_launcher)}{size(memory.per_worker)} for each {innermost}"
 }
 
 // Layers are numbered by their rows in the table, if more than one has launchers.

@@ -22,8 +22,9 @@ pub type Layout {
 }
 
 // A lineage that's busy in the shape is a member if it's one there. Any other is one if it's as
-// deep as a layer's members and was mostly busy, which a helper that loads and then sleeps isn't.
+// deep as a pool's members and was mostly busy, which a helper that loads and then sleeps isn't.
 pub fn Layout.of(shape: Shape, habits: Habits, attendance: Attendance) -> Layout {
+  sized = shape.sized_layers()
   busy = Set.of(shape.places.map(place => place.lineage))
   places = shape.places.filter(place => place.is_member)
   members = Set.of(places.map(place => place.lineage))
@@ -33,9 +34,9 @@ pub fn Layout.of(shape: Shape, habits: Habits, attendance: Attendance) -> Layout
     if lineage == whole_job { continue }
     level = layers_through[lineage.parent] + 1
     is_member = if busy.has(lineage) {
-      members.has(lineage) and level <= max(shape.layers.size, 1)
+      members.has(lineage) and level <= max(sized.size, 1)
     } else {
-      busy_lead > 0 and depths.has((level, lineage.depth))
+      busy_lead > 0 and depths.has((level, lineage.depth)) and is_pool(shape, level - 1)
     }
 
     if is_member { levels[lineage] = level }
@@ -45,12 +46,17 @@ pub fn Layout.of(shape: Shape, habits: Habits, attendance: Attendance) -> Layout
   waiting = Set.of(shape.places.map(place => place.lineage.parent))
   var widths_below = Map<u64, Width>()
   for id, level in layers_through {
-    if shape.layers.get(level) is some(layer) { widths_below[id] = layer.width }
+    if sized.get(level) is some(layer) and not layer.is_pipeline() {
+      widths_below[id] = layer.width
+    }
   }
 
   helpers = attendance.helpers(widths_below, shape.roles)
-  Layout { layer_count: shape.layers.size, levels, layers_through, busy, waiting, helpers }
+  Layout { layer_count: sized.size, levels, layers_through, busy, waiting, helpers }
 }
+
+// A job with no layers counts as a pool of one.
+fn is_pool(shape: Shape, layer: Size) -> Bool { shape.layers.get(layer)?.is_pipeline() != true }
 
 // Whether a lineage is in its parent's layers, and in one more if it's a member. That only fails if
 // two lineages have the same hash.

@@ -1,6 +1,6 @@
 // Sorts samples into stages. Times are added up, but widths never are: a stage is described by one
 // of its samples, so what it shows was really competing at one moment.
-import ./division { Memory }
+import ./division { Memory, Widths }
 import ./layers { Role }
 import ./samples { Sample, Scene, Totals }
 import ./sizing { Layout }
@@ -35,6 +35,26 @@ pub fn Stage.memory(self) -> Memory {
   }
 
   @layout().memory(@totals.memory)
+}
+
+// The sizes to plan by, in which a pipeline is one member that has all of its programs.
+pub fn Stage.planned_memory(self) -> Memory { @memory().with_copies(@scene.shape.copies()) }
+
+// The bytes that the job would hold with these widths.
+pub fn Stage.needed_by(self, widths: Widths) -> Int {
+  spec others = @scene.shape.without_pipelines(widths).processes
+  spec members = division.times(others, @scene.shape.copies())
+  claim result == @memory().need(members) by {
+    division.copies_are_counted(
+      @memory(),
+      @scene.shape.copies(),
+      @planned_memory(),
+      others,
+      members,
+    )
+  }
+
+  @planned_memory().needed_by(@scene.shape.without_pipelines(widths))
 }
 
 // How many times a sample is counted, in all of the stages.
