@@ -149,12 +149,16 @@ pub data Newcomer { id: Size, is_competing: Bool, demand: Duration }
 // What some threads were doing at one sample, and what they've used since the one before.
 pub data Tally {
   competing: Size = 0,
+  paused: Size = 0,
   asleep: Size = 0,
   used: Usage = Usage {},
   used_by_competitors: Usage = Usage {},
   cpus: List<CpuRange> = [],  // where the competitors may run
   newcomers: List<Newcomer> = [],
 }
+
+// The same threads, if none of them is taken to compete.
+pub fn Tally.set_aside(self) -> Tally { Tally { asleep: @asleep, used: @used } }
 
 // Counts some of the threads that were last passed to `advance`.
 pub fn Tracker.tally(self, threads: [Reading]) -> Tally {
@@ -191,7 +195,7 @@ pub fn Tracker.tally(self, threads: [Reading]) -> Tally {
         tally.cpus.extend(thread.cpus)
       }
       :asleep => tally.asleep += 1
-      :paused => {}
+      :paused => tally.paused += 1
     }
   }
 

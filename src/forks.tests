@@ -15,6 +15,7 @@ fn settled(processes: [(Size, Kind, Footprint)]) -> List<Footprint> {
       is_forked: kind is not :program,
       is_starting: kind is :starting,
       parent,
+      ticks: 1,
       thread_count: 1,
       started: 1,
       resident_pages: 1,

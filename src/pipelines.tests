@@ -105,6 +105,23 @@ test "a program that only feeds a pipeline counts for memory, but doesn't compet
     == "4 x 4 as 4 x 1. That needs about 168, at 42 for each worker."
 }
 
+test "a feeder has one busy thread, and has computed under half as much as the busiest branch" {
+  expect pipings(sh(piped([Run { ..gzip, ticks: 49 }, fare(4)]))).is_empty()
+  expect pipings(sh(piped([Run { ..gzip, ticks: 50 }, fare(4)]))) == [:whole]
+  expect pipings(sh(piped([Run { ..gzip, threads: 2 }, fare(4)]))) == [:whole]
+  expect pipings(sh(piped([Run { ..gzip, ticks: 0 }, Run { ..fare(4), ticks: 1 }]))) == [:whole]
+  expect pipings(sh([gzip, fare(4)])) == [:apart]
+}
+
+test "a feeder may come last or be in a script, and all of a pool's time counts for its branch" {
+  expect pipings(sh(piped([xargs(3, fare(2)), sh([Run { ..gzip, ticks: 140 }])]))) == [:apart]
+}
+
+test "a feeder's time is the job's, but not its stage's" {
+  findings = watch([(sh(piped([gzip, fare(4)])), 4s)])
+  expect findings.used.ran == 5s and findings.stages[0].totals.used.ran == 4s
+}
+
 test "programs that aren't joined, or that only write to the same pipe, are workers" {
   expect answer(sh([fare(4, 100), fare(4, 100)]), 150)
     == "2 x 4 as 1 x 4. That needs about 100, at 100 for each worker."

@@ -80,6 +80,28 @@ fn successors(processes: [Relative], streams: [Streams?]) -> Map<Size, Size> {
   next
 }
 
+// Returns whether each process only feeds a pipeline, or is below one that does. Such a program has
+// one busy thread, and has computed under half as much as the pipeline's busiest branch.
+pub fn feeders(processes: [Relative], joints: [Joint], busy_threads: [Size]) -> List<Bool> {
+  threads = branch_totals(processes, busy_threads)
+  ticks = branch_totals(processes, processes.map(process => process.stat.ticks))
+  var busiest = Map<Size, Size>()
+  for at, joint in joints {
+    if joint is :piped(first) { busiest[first] = max(busiest.get(first) else 0, ticks[at]) }
+  }
+
+  var feeds = List<Bool>()
+  for at, process in processes {
+    // Linux rounds the time down, which would make a feeder of any program that has just started.
+    is_light = joints[at] is :piped(first) and (ticks[at] + 1) * 2 <= busiest[first]
+    feeds.push(
+      (is_light and threads[at] == 1) or (process.parent > 0 and feeds[process.parent - 1])
+    )
+  }
+
+  feeds
+}
+
 // How the members of a layer are joined.
 pub type Piping =
   | apart

@@ -10,6 +10,7 @@ pub data Stat {
   is_forked: Bool,    // It's a copy of its parent, and hasn't started another program.
   is_starting: Bool,  // It's forked, isn't asleep, and has run for under a hundredth of a second.
   parent: Size,
+  ticks: Size,  // of processor time, with that of the threads and the children that it has outlived
   thread_count: Size,
   started: Size,  // With the pid, this names one process even after the pid is reused.
   resident_pages: Size,
@@ -26,7 +27,8 @@ pub fn parse_stat(text: [u8]) -> Stat? {
   if fields.size < 22 { return none }
   flags = try parse_size(fields[6])
   is_forked = (flags & forked_flag) != 0
-  has_run = try parse_size(fields[11]) > 0 or try parse_size(fields[12]) > 0
+  own_ticks = try parse_sum(fields[11], fields[12])
+  has_run = own_ticks > 0
   Stat {
     name: name.utf8_lossy(),
     is_runnable: fields[0] == "R".bytes,
@@ -35,11 +37,14 @@ pub fn parse_stat(text: [u8]) -> Stat? {
     is_forked,
     is_starting: is_forked and not has_run and (fields[0] == "R".bytes or fields[0] == "D".bytes),
     parent: try parse_size(fields[1]),
+    ticks: try Size.of(own_ticks + try parse_sum(fields[13], fields[14])),
     thread_count: try parse_size(fields[17]),
     started: try parse_size(fields[19]),
     resident_pages: try parse_size(fields[21]),
   }
 }
+
+fn parse_sum(a: [u8], b: [u8]) -> Size? { Size.of(try parse_size(a) + try parse_size(b)) }
 
 pub type Elapsed = Duration where it >= 0s
 

@@ -9,6 +9,7 @@ test "a stat line" {
     is_forked: false,
     is_starting: false,
     parent: 2073,
+    ticks: 0,
     thread_count: 3,
     started: 5844,
     resident_pages: 359,
@@ -25,6 +26,10 @@ test "a forked process is starting until it sleeps or has run for a tick" {
   expect parse_stat("7 (R) S {forked}") is some(Stat { is_forked: true, is_starting: false, .. })
   ran = forked.replace("100 0 0 0 0 0", "100 0 0 0 {each("1 0", "0 1")}")
   expect parse_stat("7 (R) R {ran}") is some(Stat { is_forked: true, is_starting: false, .. })
+}
+
+test "a process's time includes that of the children that it has waited for" {
+  expect parse_stat("7 (R) S {stat_tail.replace("0 0 0 0 20", "1 2 4 8 20")}")?.ticks == 15
 }
 
 test "a name can't pose as the state" {

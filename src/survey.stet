@@ -103,7 +103,7 @@ pub fn Survey.sample(edit self) {
       )
   }
 
-  // Its competitors and its times are those that the tracker counted.
+  // Its competitors and its times are those that the tracker counted, apart from any feeders'.
   claim before History.record(_, seen, _, _, used, _, _, _) {
     last add_up(_) returned total
       and seen.shape.competitors == total.competing
@@ -123,8 +123,9 @@ pub fn Survey.sample(edit self) {
   span = now - @last_sample
   exited = @tracker.advance(flatten(threads), activity.Span.of(span) else return)
   @count_missed(exited)
-  tallies = threads.map(of_process => @tracker.tally(of_process))
-  joints = read_joints(processes, tallies)
+  with_feeders = threads.map(of_process => @tracker.tally(of_process))
+  joints = read_joints(processes, with_feeders)
+  tallies = without_feeders(processes, with_feeders, joints)
   total = add_up(tallies)
   tree = tree_of(processes, tallies, joints)
   @orphans.advance(processes, tree, span)
@@ -153,14 +154,16 @@ pub fn Survey.sample(edit self) {
     }
   }
 
+  // A feeder takes its turn on the processors like any other thread.
+  everything = add_up(with_feeders)
   @turnover = if given is some(processors) {
-    Turnover.of(total, exited.size, processors.count, span)
+    Turnover.of(everything, exited.size, processors.count, span)
   } else {
     Turnover.new()
   }
 
   @count_missed(Set())
-  if total.competing > 0 { @last_busy = now }
+  if everything.competing > 0 { @last_busy = now }
   @used = @used.plus(total.used)
   @samples += 1
   @last_sample = now
@@ -216,6 +219,7 @@ fn add_up(tallies: [Tally]) -> Tally {
   var total = Tally {}
   for tally in tallies {
     total.competing += tally.competing
+    total.paused += tally.paused
     total.asleep += tally.asleep
     total.used = total.used.plus(tally.used)
     total.used_by_competitors = total.used_by_competitors.plus(tally.used_by_competitors)
@@ -233,6 +237,11 @@ fn read_joints(processes: [Relative], tallies: [Tally]) -> List<Joint> {
   })
 
   pipes.joints_of(processes, streams)
+}
+
+fn without_feeders(processes: [Relative], tallies: [Tally], joints: [Joint]) -> List<Tally> {
+  feeds = pipes.feeders(processes, joints, tallies.map(tally => tally.competing + tally.paused))
+  List.filled_by(tallies.size, i => if feeds[i] { tallies[i].set_aside() } else { tallies[i] })
 }
 
 fn tree_of(processes: [Relative], tallies: [Tally], joints: [Joint]) -> Tree {
