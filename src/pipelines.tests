@@ -166,6 +166,27 @@ test "programs whose pipes can't be read are workers" {
   expect pipings(sh(piped([fare(2), fare(2)]))) == [:apart]
 }
 
+// The layers of each stage.
+fn stage_pipings(moments: [(Run, Duration)]) -> List<List<Piping>> {
+  watch(moments).stages.map(stage => stage.scene.shape.layers.map(layer => layer.piping))
+}
+
+test "a pipeline stays one, though its last sample finds its pipes closed" {
+  programs = List.filled(2, fare(4))
+  expect stage_pipings([(sh(piped(programs)), 3s), (sh(programs), 100ms)]) == [[:whole]]
+}
+
+test "a pipeline isn't narrowed along with a longer pool of the same programs" {
+  programs = List.filled(2, fare(4))
+  expect stage_pipings([(sh(programs), 9s), (sh(piped(programs)), 3s)]) == [[:apart], [:whole]]
+}
+
+test "the last of several pipelines under one launcher is their tail" {
+  first = piped([fare(4), fare(4)])
+  both = first + piped([fare(4), fare(4)], first: 1)
+  expect stage_pipings([(sh(both), 3s), (sh(first), 3s)]) == [[:partly]]
+}
+
 type Mebibytes = Int where 1 <= it <= 40
 type Count = Int where 1 <= it <= 3
 type Cores = Int where 1 <= it <= 4

@@ -1,7 +1,7 @@
 // Sorts samples into stages. Times are added up, but widths never are: a stage is described by one
 // of its samples, so what it shows was really competing at one moment.
 import ./division { Memory, Widths }
-import ./layers { Role }
+import ./layers { Role, Shape }
 import ./samples { Sample, Scene, Totals }
 import ./sizing { Layout }
 import ./suspects { Suspects }
@@ -66,6 +66,7 @@ pub spec fn count_in(stages: [Stage], sample: Sample) -> Int {
 pub data Kind {
   roles: List<Role>,
   launchers: List<Text>,
+  pipelines: List<Bool>,  // whether each of those layers is one
   is_threaded: Bool,
   is_crowded: Bool,
   processors: Int,
@@ -75,6 +76,7 @@ pub fn kind_of(scene: Scene) -> Kind {
   Kind {
     roles: scene.shape.roles,
     launchers: scene.shape.layers.map(layer => layer.launcher),
+    pipelines: scene.shape.layers.map(layer => layer.is_pipeline()),
     is_threaded: scene.shape.threads > 1,
     is_crowded: scene.is_crowded(),
     processors: scene.processors.count,
@@ -244,12 +246,20 @@ fn is_part_of(lighter: Stage, heavier: Stage) -> Bool {
 
   if not small.shape.roles.any(role => large.shape.roles.has(role)) { return false }
   if is_blip(lighter, heavier) { return true }
+  if is_piped_unlike(small.shape, large.shape) { return false }
 
   has_same_programs = small.shape.worker == large.shape.worker
     or small.shape.roles.all(role => large.shape.roles.has(role))
   has_same_programs
     and small.shape.busy_processes <= large.shape.busy_processes + slack(large)
     and small.shape.threads <= large.shape.threads
+}
+
+// Whether a pipeline would pass for a pool that has no pipes, and be narrowed with it.
+fn is_piped_unlike(small: Shape, large: Shape) -> Bool {
+  small.layers.any(
+    own => own.is_pipeline() and large.layers.any(other => other.launcher == own.launcher)
+  ) and large.layers.all(layer => layer.piping is :apart)
 }
 
 fn is_blip(lighter: Stage, heavier: Stage) -> Bool {

@@ -24,7 +24,7 @@ import re, sys
 
 seen, proposed, *sizes = sys.argv[1:]
 for stage in open("report").read().split("\nStage ")[1:]:
-    rows = re.findall(r"^  (?:launchers|workers|threads) .*?  +(\d+)(?: +(\d+))?", stage, re.M)
+    rows = re.findall(r"^  (?:launchers|workers|pipeline|threads) .*?  +(\d+)(?: +(\d+))?", stage, re.M)
     if " x ".join(row[0] for row in rows) != seen: continue
     found = re.findall(r"(?:needs|about|at|and) ([\d.]+) MiB", stage)
     assert " x ".join(row[1] for row in rows if row[1]) == proposed and len(found) == len(sizes)
