@@ -99,14 +99,34 @@ pub fn read_libraries(process: Relative) -> List<Library> {
   knobs.libraries_in(read_if_there("{folder}/maps") else return [])
 }
 
-// Returns none if neither can be read. The links in fd/ would say more, but they lead out of /proc,
-// so the limits keep that folder closed.
-pub fn read_streams(process: Relative) -> Streams? {
-  folder = try living_folder(process)
-  input = read_if_there("{folder}/fdinfo/0")
-  output = read_if_there("{folder}/fdinfo/1")
-  if input is none and output is none { return none }
-  Streams { input: procfs.parse_pipe(input else []), output: procfs.parse_pipe(output else []) }
+// Returns the streams of each process that's wanted, or none if its input can't be read. An output
+// is only read if a sibling's input is a pipe.
+pub fn read_streams(processes: [Relative], is_wanted: [Bool]) -> List<Streams?> {
+  var streams = List<Streams?>(), has_reader = Set<Size>()
+  for i, process in processes {
+    if not is_wanted[i] {
+      streams.push(Streams {})
+      continue
+    }
+
+    own = read_descriptor(process, 0).map(text => Streams { input: procfs.parse_pipe(text) })
+    if own?.input is not none { has_reader.add(process.parent) }
+    streams.push(own)
+  }
+
+  for i, process in processes {
+    if not is_wanted[i] or not has_reader.has(process.parent) { continue }
+    output = procfs.parse_pipe(read_descriptor(process, 1) else continue) else continue
+    streams[i] = Streams { input: streams[i]?.input, output }
+  }
+
+  streams
+}
+
+// The links in fd/ would say more, but they lead out of /proc, so the limits keep that folder
+// closed.
+fn read_descriptor(process: Relative, number: Int) -> List<u8>? {
+  read_if_there("{try living_folder(process)}/fdinfo/{number}")
 }
 
 // Returns the list of a process's control groups, or none if it has begun to exit. Version 1 shows

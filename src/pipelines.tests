@@ -176,6 +176,21 @@ test "a pipeline stays one, though its last sample finds its pipes closed" {
   expect stage_pipings([(sh(piped(programs)), 3s), (sh(programs), 100ms)]) == [[:whole]]
 }
 
+test "a pipeline stays one after a program in its middle has exited" {
+  var survey = begin(1000)
+  for (age, span) in [(1s, 1s), (30s, 29s)] {
+    var last_pid = 20_000
+    put_run(sh(piped([fare(4), fare(4), fare(4)])), 10, (dev_null, dev_null), edit last_pid, age)
+    if age > 1s {
+      Fs.files.retain((path, _) => not path.starts_with("/proc/20030/"))
+    }
+
+    sample_after(edit survey, span)
+  }
+
+  expect survey.findings().stages.map(stage => stage.scene.shape.least_widths()) == [[2]]
+}
+
 test "a pipeline isn't narrowed along with a longer pool of the same programs" {
   programs = List.filled(2, fare(4))
   expect stage_pipings([(sh(programs), 9s), (sh(piped(programs)), 3s)]) == [[:apart], [:whole]]

@@ -1,6 +1,6 @@
 // Finds the pipelines among a job's processes, and the layers that they make.
 import ./family { Relative }
-import ./layers { Tree }
+import ./layers { ProcessId, Tree }
 
 // The pipes that are a process's standard input and output, by their inodes.
 pub data Streams { input: Size? = none, output: Size? = none }
@@ -8,8 +8,8 @@ pub data Streams { input: Size? = none, output: Size? = none }
 // How a process is joined to its siblings.
 pub type Joint =
   | apart
-  | piped(first: Size)  // All of a pipeline's programs name the same one of them.
-  | unsettled           // It may have yet to be given its streams, or have given them up.
+  | piped(name: ProcessId)  // A pipeline is named after one of its programs.
+  | unsettled               // It may have yet to be given its streams, or have given them up.
 
 // Returns whether each process has a sibling, and something competes in or below one of them.
 // `competing` has each process's threads that do.
@@ -35,29 +35,49 @@ fn branch_totals(processes: [Relative], amounts: [Size]) -> List<Size> {
   totals
 }
 
-// `streams` has none for a process whose streams are both closed or hidden.
-pub fn joints_of(processes: [Relative], streams: [Streams?]) -> List<Joint> {
-  next = successors(processes, streams)
-  followers = Set.of(next.values())
-  var firsts = Map<Size, Size>()
+// The pipeline that each living process was last seen in. It stays in that one, even if it closes
+// its pipes or the program beside it exits.
+pub type Pipelines { known: Map<ProcessId, ProcessId> = Map() }
 
-  // Programs in a ring all follow another, and are left for the second round.
-  for first in next.keys().filter(at => not followers.has(at)) + next.keys() {
-    var at = first
-    while not firsts.has(at) {
-      firsts[at] = first
-      at = next.get(at) else break
-    }
+pub fn Pipelines.new() -> Pipelines { Pipelines {} }
+
+// Moves on to a new sample. `streams` has none for a process whose streams are closed or hidden.
+pub fn Pipelines.advance(edit self, processes: [Relative], streams: [Streams?]) -> List<Joint> {
+  for chain in chains_of(successors(processes, streams)) {
+    programs = chain.map(at => processes[at].id())
+    name = programs.filter_map(program => @known.get(program)).first() else programs[0]
+    for program in programs { @known[program] = name }
   }
 
+  living = Set.of(processes.map(process => process.id()))
+  @known.retain((process, _) => living.has(process))
   List<Joint>.filled_by(processes.size, at => {
     stat = processes[at].stat
-    match firsts.get(at) {
-      some(first) => :piped(first)
+    match @known.get(processes[at].id()) {
+      some(name) => :piped(name)
       none if stat.is_starting or stat.is_exiting or streams[at] is none => :unsettled
       none => :apart
     }
   })
+}
+
+fn chains_of(next: Map<Size, Size>) -> List<List<Size>> {
+  followers = Set.of(next.values())
+  var chains = List<List<Size>>(), seen = Set<Size>()
+
+  // Programs in a ring all follow another, and are left for the second round.
+  for first in next.keys().filter(at => not followers.has(at)) + next.keys() {
+    var chain = List<Size>(), at = first
+    while not seen.has(at) {
+      seen.add(at)
+      chain.push(at)
+      at = next.get(at) else break
+    }
+
+    if not chain.is_empty() { chains.push(chain) }
+  }
+
+  chains
 }
 
 // For each process, the sibling that reads what it writes. A pipe that several siblings write to,
@@ -85,15 +105,15 @@ fn successors(processes: [Relative], streams: [Streams?]) -> Map<Size, Size> {
 pub fn feeders(processes: [Relative], joints: [Joint], busy_threads: [Size]) -> List<Bool> {
   threads = branch_totals(processes, busy_threads)
   ticks = branch_totals(processes, processes.map(process => process.stat.ticks))
-  var busiest = Map<Size, Size>()
+  var busiest = Map<ProcessId, Size>()
   for at, joint in joints {
-    if joint is :piped(first) { busiest[first] = max(busiest.get(first) else 0, ticks[at]) }
+    if joint is :piped(name) { busiest[name] = max(busiest.get(name) else 0, ticks[at]) }
   }
 
   var feeds = List<Bool>()
   for at, process in processes {
     // Linux rounds the time down, which would make a feeder of any program that has just started.
-    is_light = joints[at] is :piped(first) and (ticks[at] + 1) * 2 <= busiest[first]
+    is_light = joints[at] is :piped(name) and (ticks[at] + 1) * 2 <= busiest[name]
     feeds.push(
       (is_light and threads[at] == 1) or (process.parent > 0 and feeds[process.parent - 1])
     )

@@ -15,7 +15,7 @@ import ./inspect
 import ./knobs
 import ./layers { Member, Tree }
 import ./orphans { Orphans }
-import ./pipes { Joint }
+import ./pipes { Joint, Pipelines }
 import ./procfs { CpuRange, Footprint, Usage }
 import ./report { Findings }
 import ./samples { Processors, Scene }
@@ -40,6 +40,7 @@ pub type Survey {
   mounts: Mounts,
   tracker: Tracker,
   orphans: Orphans = Orphans.new(),
+  pipelines: Pipelines = Pipelines.new(),
   suspects: Suspects = Suspects.new(),
   history: History,
   turnover: Turnover = Turnover.new(),  // up to the latest sample
@@ -124,7 +125,8 @@ pub fn Survey.sample(edit self) {
   exited = @tracker.advance(flatten(threads), activity.Span.of(span) else return)
   @count_missed(exited)
   with_feeders = threads.map(of_process => @tracker.tally(of_process))
-  joints = read_joints(processes, with_feeders)
+  may_be_piped = pipes.may_be_piped(processes, with_feeders.map(tally => tally.competing))
+  joints = @pipelines.advance(processes, inspect.read_streams(processes, may_be_piped))
   tallies = without_feeders(processes, with_feeders, joints)
   total = add_up(tallies)
   tree = tree_of(processes, tallies, joints)
@@ -228,15 +230,6 @@ fn add_up(tallies: [Tally]) -> Tally {
   }
 
   total
-}
-
-fn read_joints(processes: [Relative], tallies: [Tally]) -> List<Joint> {
-  may_be_piped = pipes.may_be_piped(processes, tallies.map(tally => tally.competing))
-  streams = List<pipes.Streams?>.filled_by(processes.size, i => {
-    if may_be_piped[i] { inspect.read_streams(processes[i]) } else { pipes.Streams {} }
-  })
-
-  pipes.joints_of(processes, streams)
 }
 
 fn without_feeders(processes: [Relative], tallies: [Tally], joints: [Joint]) -> List<Tally> {

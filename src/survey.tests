@@ -299,7 +299,7 @@ fn Survey.meets(edit self, pids: [Int]) -> Bool {
   for pid in pids { put_task(worker_at(pid)) }
   processes = @family.scan()
   tallies = processes.map(process => Tally { competing: Int(pids.has(process.pid)) })
-  @meet_workers(processes, tree_of(processes, tallies, read_joints(processes, tallies)))
+  @meet_workers(processes, tree_of(processes, tallies, List<Joint>.filled(processes.size, :apart)))
 }
 
 test "workers aren't new while an earlier one is still among them" {
