@@ -1,11 +1,12 @@
 # Notes
 
 ## Open questions about the spec
-None.
+- **May a pipeline of several pools be counted on the high side?** Taken as yes, though rule 2 names no such exception. Each pool is charged as the largest is, as in any other layer. So pools of 100 MiB and 10 MiB workers in one pipe are refused 150 MiB, though one of each would fit. The alternative is a size for each pool.
+- **Is a feeder left out if only some of its layer's members are joined?** Taken as yes, so four of `gzip | xz &` under one shell are four workers. The alternative is to answer as if there were no pipes, and count each gzip too.
 
 ## Rules that must always hold
 1. The widths that I'm given never multiply to more than the processors that my job may use.
-2. The widths that I'm given fit in the memory that my job may use, counting every launcher, script, helper and worker that would still run, by what it was seen to hold. That includes a sleeping helper that runs the workers' own program. I'm told that no division fits only if the job doesn't fit with one member in each layer. The exceptions are a launcher that computes and pools that take turns, which are counted on the high side.
+2. The widths that I'm given fit in the memory that my job may use, counting every launcher, script, helper and worker that would still run, by what it was seen to hold. That includes a sleeping helper that runs the workers' own program. I'm told that no division fits only if the job doesn't fit with its pipelines whole and one member in each other layer. The exceptions are a launcher that computes and pools that take turns, which are counted on the high side.
 3. A thread that stayed asleep isn't counted as a competitor.
 4. Stages that never overlapped aren't added together.
 5. If my job hardly queued, I'm told to leave it as it is. If it queued a lot, I'm not told otherwise because its threads were brief.
@@ -14,6 +15,7 @@ None.
 8. One step that starts up, flickers or tails off is still one stage. The exceptions are a tail that's more work than its pool, which may be its own stage, and tasks that are different programs, which may be different stages.
 9. A worker that has done its share and waits for the others is still a worker. The exception is one whose share took under a quarter of the time, which is a helper.
 10. With as many members in each layer as were there, the count of memory leaves nothing out.
+11. A proposal never narrows a pipeline. README.md says which ones can't be told from workers.
 
 ## Other rules
 - A long start and a long tail are two steps if they meet the rule for two, as 8 workers of 1 thread and then 2 of 4 do. If the same workers were 8 of 4 in between, they're one step, by rule 8.
@@ -21,10 +23,15 @@ None.
 - Queueing is little if it's under 10% of the time that the job's threads wanted a processor.
 - A job with little queueing isn't narrowed, even if it's short of memory.
 - A layer is never widened.
+- If a pipeline is short of both processors and memory, the report gives both.
 - A thread competes if it's running or queueing at a sample, and is busy. It's busy if it's new, was runnable at the sample before too, or wanted a processor for a tenth of the time between them.
 - A thread that has been seen asleep, and runs under a tenth as much as the average runnable one, is a sleeping helper however long it queues.
 - A busy thread that's blocked at a sample, as at a barrier, is counted neither as competing nor as sleeping.
-- A layer is a process with several busy branches, and a launcher that computes is one of its own. In an uneven tree, each layer is as wide as its widest member. The programs of a pipeline count as a layer too.
+- A layer is a process with several busy branches, and a launcher that computes is one of its own. In an uneven tree, each layer is as wide as its widest member.
+- A pipeline is a layer too, as wide as its busy branches. It runs through programs that sleep, and a program stays in it after its pipes have closed or its neighbor has exited. A pipe that several siblings write to, or read from, joins none of them.
+- A pipeline that's being set up or taken down doesn't make a pool of its layer, if one beside it is whole.
+- What a branch has computed is all of its processor time since it started, with that of threads and children that have ended. A feeder's time counts for the job, but not for its stage, and it isn't among the sleeping threads while it's busy.
+- A pipeline is its own stage beside a pool of the same programs that does more work, unless it's a blip.
 - A stage is the samples in which the same programs were busy in much the same shape, even if they weren't in a row. A program that's run at another depth in the tree of processes counts as another program. It's shown by its most crowded sample that wasn't a blip.
 - A part with another layer than the rest of its stage is a blip if it has under a tenth as much work, or if the layer only adds a few processes of one thread. The proposal doesn't narrow that layer.
 - A step keeps its shape if the first, the last and two thirds of a second's samples are less than a factor of two from their median, in both workers and threads. A step that's up to two samples short of a second may count. Its workers are all of its busy processes, in however many layers.

@@ -36,7 +36,7 @@ If a worker has loaded OpenMP, OpenBLAS, MKL, BLIS or Julia, "How" also gives th
 ## Times
 Linux counts how long each thread has run and queued, and those are the times for any thread that two or more samples see. But they can only be read while the thread lives. So where threads or processes come and go between samples, **the time that's missed is an estimate,** by one rule: between two samples, as many competitors run as Linux gave processors for, and the rest queue. Those processors are the CPU affinity and the quota, and `--cores` plays no part.
 
-That's applied to the time between a sample and the start of a competitor that's new at the next, if it took the place of one that exited, or if no other sample sees it. It only adds what Linux's own times leave out. The job's times, and each stage's share of queueing, include the estimates.
+That's applied to the time between a sample and the start of a competitor that's new at the next, if it took the place of one that exited, or if no other sample sees it. It only adds what Linux's own times leave out, and a program that feeds a pipeline takes its turn like a competitor. The job's times, and each stage's share of queueing, include the estimates.
 
 An estimate can't see queueing behind other programs. It also rests on what the samples happened to catch, so it's rough if only a few of them caught the brief threads.
 
@@ -63,11 +63,30 @@ Pages that a script filled, and shares only with what it forked, are that script
 
 Other shared pages count once, however narrow the layers: those of files and shared mappings, and those of scripts that are themselves forks of one parent and still run its program. So if four such forks each fill 200 MiB and share it with their workers, a proposal for one is still charged for all 800. Before Linux 5.3, that goes for all shared pages.
 
+## Pipelines
+Branches under one launcher are a pipeline when one's standard output is a pipe that's the next one's standard input. Workers that only write to the same pipe aren't. A pipeline keeps its seen width, and the other layers are narrowed around it. For `seq 4 | xargs -P 4 -I{} sh -c './fare 3 4 | ./fare 3 4'`:
+
+    Layer      Where         Seen  Proposed  How
+    launchers  under xargs      4         2  xargs -P 2
+    pipeline   under dash       2         2
+    threads    in each fare     4         1
+
+All of its programs count for memory, each at its own size. If it can't fit with one member in each of the other layers, no division fits, and the report gives the processors or the memory that it needs.
+
+A program with one busy thread, which has computed under half as much as its pipeline's busiest branch, only feeds it, as gzip does xz. It counts for memory as a helper, but not as a competitor or in the width.
+
+A pipeline is taken for workers, and may be narrowed, in these cases:
+- Its pipes can't be read. That goes for another user's processes, for Linux before 5.14, for named pipes and sockets, and for a pipe that was opened by a name such as /dev/stdin. It can also happen if its programs live for only a few milliseconds.
+- Only some of a layer's members are joined, as in `a | b & c` or `a | b & c | d`, or where the launcher computes too, or one task runs a pipeline and the next a pool.
+
+If several of a pipeline's programs run pools, they all get the same width, and each is charged as the largest is, with the largest workers. So is a program that has the same name as one with a pool. That's on the high side if they differ in size.
+
 ## Steps of one program
 Two steps are separate stages when one has at least twice as many workers, the other has at least twice as many threads in each worker, and each keeps its shape for a second or more. Each then has its own times, queueing, memory and proposal. A step that comes back later is the same stage, and a stage's start, tail and flicker belong to it.
 
 These steps can't be told apart:
 - Steps that differ by less than that, such as 8 workers of 4 threads and then 2 of 4, which looks like a tail.
+- A pool, and a pipeline of the same programs that does more work.
 - A step that doesn't keep its shape for a second, or that fewer than two samples caught.
 - Steps on either side of one that's as wide as both, if the same workers run all three, or each worker lives for under a second. 8 x 1, 8 x 4 and 2 x 4 then look like a start, a middle and a tail. So do two steps that overlap for long.
 
@@ -85,10 +104,11 @@ The proofs start from what has been read of each process and thread. Finding the
 - A sample's processors are the fewest that its competitors' CPU affinity, the quota and `--cores` allow. Leaving offline processors out of an affinity, and finding which control groups apply, are only tested.
 - A stage has the processors of one of its own samples, and never more than `--cores`. If any of its samples had more competitors than processors, the stage has no more processors than that one, and isn't said to fit. A sample that had a processor for each competitor may have had fewer than its stage, as when the last of several pinned workers finishes.
 - The widths that are seen in a sample multiply to at least its competitors, however uneven the tree of processes is. Which launcher a layer is named after, and that no layer is wider than it needs to be, are only tested.
+- A layer that's found to be a pipeline keeps its seen width. It's said to be short of processors only if the pipelines' widths multiply to more than the stage has. Which layers are pipelines, and which programs only feed one, are only tested.
 - No layer is widened, and threads are only taken away when one more in each worker wouldn't fit. Keeping three quarters of the processors busy is only tested.
 
 **Memory**
-- The proposed widths fit in the stage's memory by the count above. It says that no division fits only if that count is too large with one member in each layer.
+- The proposed widths fit in the stage's memory by the count above. It says that memory is too short only if that count is too large with one member in each layer that isn't a pipeline. How many of a pipeline's programs are counted as having a pool is only tested.
 - With as many members in each layer as a measurement found, the count covers all that the job held then, including its helpers, its loading scripts and its shared pages. This supposes that the watcher hasn't forgotten a helper as it drops the processes that have exited, which is only tested. The members that were found include those of a second, idle pool of the same script, so that a proposal is charged for such a pool is only tested. That the layers nest is checked on every call.
 - Each layer's size covers every member that was measured, with all that's below it apart from the next layer's members. That it's a helper's own launcher that's charged for it is only tested. A script that's still loading may be covered in part by the shared pages. What's outside the layers is covered too, with all of the shared pages. With no layer of processes, the figures cover all that the job held.
 - A worker's size is no more than one worker was measured to hold, so a helper doesn't set it unless it was forgotten. That the other sizes aren't too large is only tested, and so is which processes are helpers, and which are members of which layer. The tests draw nested jobs, and compare each proposal with the total of the job at those widths.
@@ -96,7 +116,7 @@ The proofs start from what has been read of each process and thread. Finding the
 - A stage keeps all of its measurements' holdings and has their smallest budget, which is never more than `--memory`. If it has no measurement of its own, it borrows an earlier sample's. Which one it borrows, when memory is measured, and when a measurement is dropped because its workers have exited, are only tested. So is passing the machine's free memory and the control group's to the budget.
 
 **Threads and stages**
-- A thread isn't counted if it's asleep at a sample, or if it was asleep at the sample before and has neither run nor queued since. One that's runnable at both, and has never been seen asleep, is counted. Threads are matched by their ids. Spotting a helper that wakes briefly is only tested.
+- A thread isn't counted if it's asleep at a sample, or if it was asleep at the sample before and has neither run nor queued since. One that's runnable at both, and has never been seen asleep, is counted, unless it only feeds a pipeline. Threads are matched by their ids. Spotting a helper that wakes briefly is only tested.
 - Each sample that's recorded is in exactly one stage, and a stage's length, running time and queueing are the sums of its own samples'. Adding up the threads' times for one sample, and for the whole job, is only tested.
 - An estimate adds no queueing to a sample that had a processor for each competitor, and never takes its competitors' running time beyond what the processors had. Nothing is estimated unless a competitor has exited. That the estimates come to what was missed, that they go to the right stage and that `--cores` plays no part are only tested.
 - Each stage's widths are those of one of its own samples, so stages that never overlapped aren't added together. Which sample that is, and which samples share a stage, are only tested, including that a start, a tail or flicker stays with its step.
@@ -112,7 +132,7 @@ The proofs start from what has been read of each process and thread. Finding the
 
 No proof rules out a panic. Indexes and arithmetic that the compiler can't prove safe are checked at run time.
 
-test/ runs real jobs on two processors: nested ones with up to 4,000 threads, and ones that start up, flicker, tail off or have two steps. On four, it runs ones whose scripts and helpers hold or share memory, and pools with a store or idle workers. slow/steps.sh runs larger jobs, and slow/times.sh ones with brief threads. They check the times, so they're run by hand, on four quiet processors. Control group limits are only tested on a simulated disk.
+test/ runs real jobs on two processors: nested ones with up to 4,000 threads, and ones that start up, flicker, tail off or have two steps. On four, it runs ones whose scripts and helpers hold or share memory, pools with a store or idle workers, and pipelines. slow/steps.sh runs larger jobs, and slow/times.sh ones with brief threads. They check the times, so they're run by hand, on four quiet processors. Control group limits are only tested on a simulated disk.
 
 ## What it can't see
 - A longer-lived thread's time after its last sample, if no other takes its place.
