@@ -13,7 +13,15 @@ with Fs, Disk, FileInfo, FileControl = FakeDisk.new(),
 type Few = Int where 0 <= it <= 3
 type Program = pool | fare
 
-data Looks { program: Program, busy: Few, mebibytes: Few, inherited: Few, is_forked: Bool }
+data Looks {
+  program: Program,
+  busy: Few,
+  mebibytes: Few,
+  inherited: Few,
+  is_forked: Bool,
+  ticks: Few,
+  is_piped: Bool,
+}
 
 // Each happens to one of the living processes.
 type Event =
@@ -32,7 +40,10 @@ fn task_of(pid: Int, parent: Int, looks: Looks) -> FakeTask {
     mebibytes: 10 * looks.mebibytes,
     inherited: looks.inherited,
     is_forked: looks.is_forked,
-    ticks: looks.inherited % 2,
+    ticks: looks.ticks,
+    // One that's piped reads from the process that started just before it.
+    input_pipe: if looks.is_piped { pid - 10 } else { none },
+    output_pipe: pid,
     threads: List.filled_by(3, i => FakeThread { state: if i < looks.busy { "R" } else { "S" } }),
   }
 }
@@ -85,6 +96,9 @@ test "whatever a job's processes do, there's a report, and each proposal fits" (
   for stage in findings.stages {
     widths = advice.advise(findings.used, stage).proposal() else continue
     expect widths.workers() * widths.threads <= 4
-    expect stage.memory().needed_by(widths) <= Int(room) << 20
+    expect stage.needed_by(widths) <= Int(room) << 20
+    for i, layer in stage.scene.shape.layers {
+      if layer.is_pipeline() { expect widths.processes[i] == layer.width }
+    }
   }
 }

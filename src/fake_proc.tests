@@ -26,6 +26,8 @@ pub data FakeTask {
   is_forked: Bool = false,      // and hasn't started another program
   ticks: Int = 1,               // of processor time
   resident_pages: Int = 256,
+  input_pipe: Int? = none,
+  output_pipe: Int? = none,
   threads: List<FakeThread> = [FakeThread {}],
 }
 
@@ -57,6 +59,15 @@ fn smaps_rollup(task: FakeTask) -> Text {
     + "Anonymous: {anonymous} kB\nSwapPss: 0 kB\n"
 }
 
+// A stream that isn't a pipe is /dev/null.
+fn fdinfo(pipe: Int?, flags: Str) -> Text {
+  if pipe is some(inode) {
+    "flags:\t{flags}\nino:\t{inode}\n"
+  } else {
+    "flags:\t0100000\nino:\t3\n"
+  }
+}
+
 // Returns the path and the contents of each of a process's files.
 pub fn files_of(task: FakeTask) -> List<(Text, Text)> {
   folder = "/proc/{task.pid}"
@@ -66,6 +77,8 @@ pub fn files_of(task: FakeTask) -> List<(Text, Text)> {
     ("{folder}/maps", "7f00-7f01 r-xp 0 fe:00 12 /usr/lib/libopenblas.so.0\n"),
     ("{folder}/cgroup", membership(task, task.threads[0])),
     ("{folder}/smaps_rollup", rollup),
+    ("{folder}/fdinfo/0", fdinfo(task.input_pipe, "00")),
+    ("{folder}/fdinfo/1", fdinfo(task.output_pipe, "01")),
   ]
 
   for i, thread in task.threads {

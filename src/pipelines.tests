@@ -40,29 +40,34 @@ fn piped(programs: List<Run>, first: Int = 0) -> List<Run> {
   })
 }
 
-const dev_null = "flags:\t0100000\nino:\t3\n"
-
 // Each busy thread has run for a quarter of `time`, and queued for the rest.
-fn put_run(run: Run, parent: Int, streams: (Text, Text), edit last_pid: Int, time: Duration) {
+fn put_run(run: Run, parent: FakeTask, edit last_pid: Int, time: Duration) {
   last_pid += 10
-  pid = last_pid
   busy = FakeThread { state: "R", ran: time / 4, queued: time * 3 / 4 }
-  threads = List.filled(max(run.threads, 1), if run.threads > 0 { busy } else { FakeThread {} })
-  Run { name, mebibytes, ticks, is_starting: is_forked, .. } = run
-  put(fake_proc.files_of(FakeTask { pid, parent, name, mebibytes, ticks, is_forked, threads }))
+  task = FakeTask {
+    pid: last_pid,
+    parent: parent.pid,
+    name: run.name,
+    mebibytes: run.mebibytes,
+    ticks: run.ticks,
+    is_forked: run.is_starting,
+    input_pipe: run.reads.map(pipe => 100 * parent.pid + pipe) else parent.input_pipe,
+    output_pipe: run.writes.map(pipe => 100 * parent.pid + pipe) else parent.output_pipe,
+    threads: List.filled(max(run.threads, 1), if run.threads > 0 { busy } else { FakeThread {} }),
+  }
 
-  input = run.reads.map(pipe => "flags:\t00\nino:\t{100 * parent + pipe}\n") else streams.0
-  output = run.writes.map(pipe => "flags:\t01\nino:\t{100 * parent + pipe}\n") else streams.1
-  put([("/proc/{pid}/fdinfo/0", input), ("/proc/{pid}/fdinfo/1", output)])
-  for child in run.children { put_run(child, pid, (input, output), edit last_pid, time) }
+  put(fake_proc.files_of(task))
+  for child in run.children { put_run(child, task, edit last_pid, time) }
 }
+
+const top = FakeTask { pid: 10, parent: 1 }
 
 // Takes one sample of each moment, which lasts for the given time.
 fn watch(moments: [(Run, Duration)], mebibytes: Int = 1000, cores: Width? = none) -> Findings {
   var survey = begin(mebibytes, cores), last_pid = 20_000
   for (run, time) in moments {
     Fs.files.retain((path, _) => not path.starts_with("/proc/2"))
-    put_run(run, 10, (dev_null, dev_null), edit last_pid, time)
+    put_run(run, top, edit last_pid, time)
     sample_after(edit survey, time)
   }
 
@@ -180,7 +185,7 @@ test "a pipeline stays one after a program in its middle has exited" {
   var survey = begin(1000)
   for (age, span) in [(1s, 1s), (30s, 29s)] {
     var last_pid = 20_000
-    put_run(sh(piped([fare(4), fare(4), fare(4)])), 10, (dev_null, dev_null), edit last_pid, age)
+    put_run(sh(piped([fare(4), fare(4), fare(4)])), top, edit last_pid, age)
     if age > 1s {
       Fs.files.retain((path, _) => not path.starts_with("/proc/20030/"))
     }
