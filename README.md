@@ -118,7 +118,7 @@ The proofs start from what has been read of each process and thread. Finding the
 **Threads and stages**
 - A thread isn't counted if it's asleep at a sample, or if it was asleep at the sample before and has neither run nor queued since. One that's runnable at both, and has never been seen asleep, is counted, unless it only feeds a pipeline. Threads are matched by their ids. Spotting a helper that wakes briefly is only tested.
 - Each sample that's recorded is in exactly one stage, and a stage's length, running time and queueing are the sums of its own samples'. Adding up the threads' times for one sample, and for the whole job, is only tested.
-- An estimate adds no queueing to a sample that had a processor for each competitor, and never takes its competitors' running time beyond what the processors had. Nothing is estimated unless a competitor has exited. That the estimates come to what was missed, that they go to the right stage and that `--cores` plays no part are only tested.
+- An estimate adds no queueing to a sample that had a processor for each competitor, and never takes its competitors' running time beyond what the processors had. Nothing is estimated unless a competitor has exited. That's proved of the counts that the estimate is given. Passing it the sample's competitors, exits and processors, without `--cores`, is only tested, and so is that it comes to what was missed and goes to the right stage.
 - Each stage's widths are those of one of its own samples, so stages that never overlapped aren't added together. Which sample that is, and which samples share a stage, are only tested, including that a start, a tail or flicker stays with its step.
 
 **The report**
