@@ -1,21 +1,23 @@
 # Notes
 
 ## Open questions about the spec
-- **May a pipeline of several pools be counted on the high side?** Taken as yes, though rule 2 names no such exception. Each pool is charged as the largest is, as in any other layer. So pools of 100 MiB and 10 MiB workers in one pipe are refused 150 MiB, though one of each would fit. The alternative is a size for each pool.
-- **Is a feeder left out if only some of its layer's members are joined?** Taken as yes, so four of `gzip | xz &` under one shell are four workers. The alternative is to answer as if there were no pipes, and count each gzip too.
+- **Does `try` go on to a number of threads that isn't a power of two?** Taken as no: it stops at the last of 1, 2, 4, 8... that isn't above today's. So 4 workers of 3 threads on four processors get 4 x 1 and 2 x 2. The alternative is one more round at 3, which adds 1 x 3.
+- **May a trial raise a variable that I've set lower?** Taken as yes, since a setting is one number for the whole job. With `OPENBLAS_NUM_THREADS=1` and four OpenMP threads, 1 x 4 sets both to 4, and can't win if that crowds the job. The alternative is to keep the lower value.
 
 ## Rules that must always hold
 1. The widths that I'm given never multiply to more than the processors that my job may use.
-2. The widths that I'm given fit in the memory that my job may use, counting every launcher, script, helper and worker that would still run, by what it was seen to hold. That includes a sleeping helper that runs the workers' own program. I'm told that no division fits only if the job doesn't fit with its pipelines whole and one member in each other layer. The exceptions are a launcher that computes and pools that take turns, which are counted on the high side.
+2. The widths that I'm given fit in the memory that my job may use, counting every launcher, script, helper and worker that would still run, by what it was seen to hold. That includes a sleeping helper that runs the workers' own program. I'm told that no division fits only if the job doesn't fit with its pipelines whole and one member in each other layer. The exceptions are a launcher that computes, pools that take turns and a pipeline's pools, which are counted on the high side.
 3. A thread that stayed asleep isn't counted as a competitor.
 4. Stages that never overlapped aren't added together.
 5. If my job hardly queued, I'm told to leave it as it is. If it queued a lot, I'm not told otherwise because its threads were brief.
-6. Being watched doesn't change my job: it keeps its input, its output and its exit code, and it isn't killed if the watcher fails. The exception is a signal to the whole process group, which reaches the job twice.
+6. Being watched doesn't change my job: it keeps its input, its output and its exit code, and it isn't killed if the watcher fails. The exception is a signal to the whole process group, which reaches the job twice. `run` starts my job once, and changes nothing in it. `try` only changes its input, its placeholders and its libraries' variables, and has its own exit code.
 7. A stage's widths, times and memory come from that stage alone. README.md says which steps share a stage.
 8. One step that starts up, flickers or tails off is still one stage. The exceptions are a tail that's more work than its pool, which may be its own stage, and tasks that are different programs, which may be different stages.
 9. A worker that has done its share and waits for the others is still a worker. The exception is one whose share took under a quarter of the time, which is a helper.
 10. With as many members in each layer as were there, the count of memory leaves nothing out.
 11. A proposal never narrows a pipeline. README.md says which ones can't be told from workers.
+12. I'm only given a winner that was really run, succeeded and fitted, and only told that it's faster if it was.
+13. Every setting that's tried fits my processors and my memory by the first run's count, with pipelines whole.
 
 ## Other rules
 - A long start and a long tail are two steps if they meet the rule for two, as 8 workers of 1 thread and then 2 of 4 do. If the same workers were 8 of 4 in between, they're one step, by rule 8.
@@ -29,6 +31,7 @@
 - A busy thread that's blocked at a sample, as at a barrier, is counted neither as competing nor as sleeping.
 - A layer is a process with several busy branches, and a launcher that computes is one of its own. In an uneven tree, each layer is as wide as its widest member.
 - A pipeline is a layer too, as wide as its busy branches. It runs through programs that sleep, and a program stays in it after its pipes have closed or its neighbor has exited. A pipe that several siblings write to, or read from, joins none of them.
+- A feeder is left out even if only some of its layer's members are joined, so four of `gzip | xz &` under one shell are four workers.
 - A pipeline that's being set up or taken down doesn't make a pool of its layer, if one beside it is whole.
 - What a branch has computed is all of its processor time since it started, with that of threads and children that have ended. A feeder's time counts for the job, but not for its stage, and it isn't among the sleeping threads while it's busy.
 - A pipeline is its own stage beside a pool of the same programs that does more work, unless it's a blip.
@@ -63,3 +66,15 @@
 - The job gets the watcher's environment, apart from variables that begin with STET_, which the runtime holds back. The runtime also unblocks the job's signals, stops ignoring SIGPIPE and SIGXFSZ, and opens a standard stream that was closed.
 - A script with no #! line isn't run, and gives 126.
 - `attach` reports early if the job ends, or at Ctrl-C or SIGTERM.
+- `try` leaves a placeholder in PROGRAM itself alone. It replaces one in an argument whatever is around it, so `${threads}` is one too.
+- The most workers and threads that were seen are those in the tables of the stages shown. A stage that had fewer than a setting is counted with as many as it had, so 4 x 4 fits four processors if one stage is 8 x 1 and the other 1 x 8.
+- A report that says that no division fits means that no setting does. It only proposes nothing if it leaves every stage as it is.
+- The libraries that the first run loaded are those of any process that a sample saw, even one that has a single thread, sleeps, or is in no stage that's shown.
+- A trial's processors and memory are limited by `--cores` and `--memory`. Under `try`, memory is also measured while the whole job sleeps.
+- The first run was given more processors than `--cores` if that's what limits a stage that's shown.
+- The winner has to beat both unchanged runs by the same time: a tenth of the first, and at least half a second. Of two trials that are equally fast, the earlier wins.
+- A run lasts until its command has ended and what it left behind has stopped working, without the quiet second after that. If that work ends between two samples, a trial is timed to the later one, and an unchanged run to the earlier.
+- A trial that's killed fails with 128 plus the signal's number, and one that can't be started with 126 or 127. Only a trial is marked "didn't fit", and only if it didn't fail.
+- `try` gives its table even if it stops after the first run, but not if that can't be started, or if sampling fails.
+- The first of SIGINT, SIGQUIT, SIGTERM and SIGHUP sets `try`'s exit code, even if the job or the sampling fails too. Any other signal is dropped if no command is running, and doesn't end the wait for what one left behind.
+- The line to paste keeps an argument's line breaks. It uses `printf` for other control characters, and for bytes that aren't UTF-8.
