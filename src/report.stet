@@ -11,6 +11,12 @@ import ./stages { Stage }
 
 pub data Findings { watched: Duration, samples: Size, used: Usage, stages: List<Stage> }
 
+// Leaves out those with under 1% of the largest one's work.
+pub fn Findings.shown_stages(self) -> List<Stage> {
+  heaviest = @stages.map(stage => stage.totals.used.demand()).max() else return []
+  @stages.filter(stage => stage.totals.used.demand() * 100 >= heaviest)
+}
+
 pub fn render(findings: Findings) -> Text {
   claim before describe(_, job, stage) { job == findings.used and findings.stages.has(stage) }
   claim if not findings.stages.is_empty() and advice.has_little_queueing(findings.used) {
@@ -22,10 +28,11 @@ pub fn render(findings: Findings) -> Text {
   text.add("The job's threads ran for {seconds(used.ran)} and queued for {seconds(used.queued)},")
   text.add(" which is {queued_percent(used)}% of the time that they wanted a processor.\n")
 
-  heaviest = findings.stages.map(stage => stage.totals.used.demand()).max()
-    else return text + "\nNo sample caught a busy thread, so there's nothing to propose.\n"
+  if findings.stages.is_empty() {
+    return text + "\nNo sample caught a busy thread, so there's nothing to propose.\n"
+  }
 
-  shown = findings.stages.filter(stage => stage.totals.used.demand() * 100 >= heaviest)
+  shown = findings.shown_stages()
   for i, stage in shown { text.add("\n{describe(i + 1, used, stage)}") }
 
   if shown.size < findings.stages.size {
