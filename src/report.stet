@@ -3,13 +3,21 @@ import printf
 import unicode
 import ./advice { Advice }
 import ./division { Memory, Widths, product }
-import ./knobs
+import ./knobs { Library }
 import ./layers { Layer, Shape }
 import ./procfs { Usage }
 import ./samples { Scene }
 import ./stages { Stage }
+import ./strain { Strain }
 
-pub data Findings { watched: Duration, samples: Size, used: Usage, stages: List<Stage> }
+pub data Findings {
+  watched: Duration,
+  samples: Size,
+  used: Usage,
+  stages: List<Stage>,
+  strain: Strain = Strain {},
+  libraries: List<Library> = [],  // of all of its processes, which are only read for `try`
+}
 
 // Leaves out those with under 1% of the largest one's work.
 pub fn Findings.shown_stages(self) -> List<Stage> {

@@ -19,11 +19,17 @@ import ./pipes { Joint, Pipelines }
 import ./procfs { CpuRange, Footprint, Usage }
 import ./report { Findings }
 import ./samples { Processors, Scene }
+import ./strain { Strain }
 import ./suspects { Suspects }
 import ./turnover { Turnover }
 
 // What the user asked for. The two limits can only lower what the system allows.
-pub data Options { interval: Duration, processors: Width? = none, memory: Size? = none }
+pub data Options {
+  interval: Duration,
+  processors: Width? = none,
+  memory: Size? = none,
+  is_for_try: Bool = false,  // which needs every process's libraries, and a sleeping job's memory
+}
 
 spec fn Options.allow(self, scene: Scene, budget: Int) -> Bool {
   (if @processors is some(count) { scene.processors.count <= count })
@@ -51,6 +57,8 @@ pub type Survey {
   youngest_worker: (Size, Size) = (0, 0),  // its start and its pid, of all that have competed
   samples: Size = 0,
   used: Usage = Usage {},
+  strain: Strain = Strain {},
+  libraries: Set<knobs.Library> = Set(),
   pub readonly process_count: Size,
   pub readonly last_busy: MonotonicTime,
   pub readonly pause: Duration,  // how long to wait for the next sample
@@ -141,10 +149,15 @@ pub fn Survey.sample(edit self) {
     none
   }
 
+  if @options.is_for_try {
+    @libraries.extend(read_new_libraries(processes, with_feeders))
+  }
+
   @pause = max(@options.interval, (own_cpu_time() - work_began) * rest_ratio)
 
   @latest_is_recorded = false
   if scene is some(seen) {
+    @strain.add_scene(seen, span)
     is_due = now >= @next_memory_check or @history.needs_memory(seen)
     memory = if is_due { @measure_memory(processes, tree, memberships) } else { none }
     if memory is not none or not @history.needs_memory(seen) {
@@ -154,6 +167,9 @@ pub fn Survey.sample(edit self) {
       @history.record(seen, began, span, total.used_by_competitors, memory, has_new_workers, rolls)
       @latest_is_recorded = true
     }
+  } else if @options.is_for_try and now >= @next_memory_check {
+    of_sleepers = processes.filter_map(inspect.read_membership)
+    if not of_sleepers.is_empty() { _ = @measure_memory(processes, tree, of_sleepers) }
   }
 
   // A feeder takes its turn on the processors like any other thread.
@@ -196,6 +212,8 @@ pub fn Survey.findings(self) -> Findings {
     samples: @samples,
     used: @used,
     stages: @history.stages(),
+    strain: @strain,
+    libraries: knobs.Library.all.filter(library => @libraries.has(library)),
   }
 }
 
@@ -255,6 +273,16 @@ fn tree_of(processes: [Relative], tallies: [Tally], joints: [Joint]) -> Tree {
   }
 
   members
+}
+
+// A process can only have loaded a library since the sample before if it has run.
+fn read_new_libraries(processes: [Relative], tallies: [Tally]) -> List<knobs.Library> {
+  var libraries = List<knobs.Library>()
+  for i, process in processes {
+    if tallies[i].used.ran > 0s { libraries.append(inspect.read_libraries(process)) }
+  }
+
+  libraries
 }
 
 // Returns the /proc/PID/cgroup of each busy process that hasn't begun to exit.
@@ -364,6 +392,7 @@ fn Survey.measure_memory(
     Measurement.of(placed, budget_of(placed, available, room, @options.memory))
   })
 
+  if memory is some(measured) { @strain.add_memory(measured) }
   @next_memory_check = Clock.monotonic() + (own_cpu_time() - work_began) * rest_ratio
   memory
 }
@@ -387,7 +416,8 @@ fn with_footprints(processes: [Relative], tree: Tree, page_size: Int) -> Tree? {
     members[i + 1].footprint = footprint else Footprint {}
   }
 
-  if layers.busy_workers(tree).all(at => exited.has(at)) { none } else { members }
+  workers = layers.busy_workers(tree)
+  if not workers.is_empty() and workers.all(at => exited.has(at)) { none } else { members }
 }
 
 // `available` is what's free on the machine, and `room` what's left under a control group's limit.
