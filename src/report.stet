@@ -254,7 +254,7 @@ fn programs(shape: Shape) -> Text {
 }
 
 // Rounds down, so that what counts as little queueing never shows as 10%.
-fn queued_percent(used: Usage) -> Int {
+pub fn queued_percent(used: Usage) -> Int {
   if used.demand() <= 0s {
     0
   } else {
@@ -262,7 +262,7 @@ fn queued_percent(used: Usage) -> Int {
   }
 }
 
-fn seconds(time: Duration) -> Text { "{time.float_seconds().to_fixed(1)}s" }
+pub fn seconds(time: Duration) -> Text { "{time.float_seconds().to_fixed(1)}s" }
 fn size(bytes: Int) -> Text { printf.format_size(bytes, :binary) }
 
 fn indent(text: Str) -> Text {
