@@ -1,8 +1,9 @@
 // Knows how some common launchers and threading libraries are told their width.
+import system
 
 // `marker` is part of the name of the library's file. numpy and scipy bundle OpenBLAS under names
 // such as libscipy_openblas64_.
-pub table Library | marker: Str | variable: Str {
+pub table Library | marker: Str | variable: Setting {
   gnu_openmp      | "libgomp"   | "OMP_NUM_THREADS"
   llvm_openmp     | "libomp"    | "OMP_NUM_THREADS"
   intel_openmp    | "libiomp"   | "OMP_NUM_THREADS"

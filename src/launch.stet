@@ -1,25 +1,44 @@
 // Starts a job, and watches it to its end.
 import error
 import exec
+import io
 import sockets
+import system
 import tasks
 import unix { Process, SignalKind }
 import ./family { Family }
+import ./procfs { Elapsed }
 import ./report { Findings }
 import ./survey { Options, Survey }
 
 pub type Ending = exited(u8) | killed(signal: Int)
+
+// The exit code that a shell would give.
+pub fn Ending.code(self) -> u8 {
+  match self {
+    :exited(code) => code
+    :killed(number) => u8(128 + number)
+  }
+}
 
 // `findings` is none if the sampling failed, which has been logged.
 pub data Outcome { ending: Ending, findings: Findings? }
 
 pub type NotStarted = not_found | not_runnable(Text)
 
+// Logs it, and returns the exit code that a shell would give.
+pub fn NotStarted.report(self, program: Str) -> u8 {
+  match self {
+    :not_found => io.report(127, "threadfit: {program}: there's no such program")
+    :not_runnable(cause) => io.report(126, "threadfit: {program}: {system.unquoted_line(cause)}")
+  }
+}
+
 // Once the command has ended, what it left behind is watched until it has been quiet for this long.
 const quiet_time = 1s
 
 // The signals that would end the watcher, and that it can catch.
-const caught: List<SignalKind> = SignalKind.all.filter(kind => {
+pub const caught: List<SignalKind> = SignalKind.all.filter(kind => {
   kind.can_be_received and kind is not :winch | :chld | :cont | :tstp
 })
 
@@ -28,6 +47,10 @@ pub fn watch(command: Command, options: Options) -> Outcome {
 
   // The job is started once, and only gets a signal that the watcher has just had.
   claim exec.start_detached.calls.size <= 1
+  claim before exec.start_detached(started, how) {
+    identical(started, command) and how.input is :inherit and how.env.is_empty()
+  }
+
   claim before Exec.signal(_, kind, to_group) {
     not to_group
       and kind is not :int | :quit | :xcpu
@@ -51,23 +74,82 @@ pub fn watch(command: Command, options: Options) -> Outcome {
   }
 
   sockets.receive_signals(caught, signals => {
-    // Otherwise a worker would be lost if its launcher exited before the first sample saw it.
-    if Exec.adopt_orphans() is :failed(cause) { fail error.other("can't adopt orphans: {cause}") }
-    var run = Run { survey: Survey.begin(Family.below(Process.pid()), options), options }
-    ending = run.follow_command(start(command), signals)
+    var run = Run.prepare(options)
+    ending = run.follow_command(start(command, :inherit, []), signals)
     run.follow_leftovers(signals)
     Outcome { ending, findings: run.survey.map(watching => watching.findings()) }
   })
 }
 
+// If the run left work behind, that ended between two samples, so its time has two bounds. `stop`
+// is the first signal that asked the watcher to stop.
+pub data Timed { outcome: Outcome, at_least: Elapsed, at_most: Elapsed, stop: SignalKind? }
+
+pub data Stopped { signal: SignalKind }
+
+// Watches one of several runs, with an empty input. They share the queue, so that a signal between
+// two of them isn't lost. Fails with Stopped, and starts nothing, if one has asked to stop.
+pub fn time(
+  command: Command,
+  variables: List<exec.Variable>,
+  options: Options,
+  signals: sockets.SignalQueue,
+) -> Timed {
+  claim if succeeds and result.outcome.findings is some(findings) { options.are_kept_by(findings) }
+  claim exec.start_detached.calls.size <= 1
+  claim before exec.start_detached(_, _) { last pending_stop(_) returned none }
+
+  // The job is never cut short, except by a signal that the watcher has just had.
+  claim before Exec.signal(_, kind, to_group) {
+    not to_group
+      and kind is not :int | :quit | :xcpu
+      and last sockets.SignalQueue.next returned some(kind)
+  }
+
+  claim if succeeds {
+    last exec.wait_for_end returned end and match result.outcome.ending {
+      :exited(code) => end == :exited(code)
+      :killed(number) => end == :killed(number)
+    }
+  }
+
+  var run = Run.prepare(options)
+  if pending_stop(signals) is some(signal) { fail Stopped { signal } }
+  began = Clock.monotonic()
+  ending = run.follow_command(start(command, :discard, variables), signals)
+  run.follow_leftovers(signals)
+
+  (earliest, latest) = if run.survey is some(watching) and watching.last_busy > run.last_waited {
+    (watching.last_busy, watching.busy_until)
+  } else {
+    (run.last_waited, run.last_waited)
+  }
+
+  outcome = Outcome { ending, findings: run.survey.map(watching => watching.findings()) }
+  stop = run.stop else pending_stop(signals)
+  Timed { outcome, at_least: earliest - began, at_most: latest - began, stop }
+}
+
+fn asks_to_stop(signal: SignalKind) -> Bool { signal is :int | :quit | :term | :hup }
+
+// No command is running, so there's nothing to pass the other signals on to.
+fn pending_stop(signals: sockets.SignalQueue) -> SignalKind? {
+  while signals.next(wait: 0s) is some(signal) {
+    if asks_to_stop(signal) { return signal }
+  }
+
+  none
+}
+
 // The job gets what a shell would give it. It's detached so that it outlives a watcher that dies.
-fn start(command: Command) -> exec.ChildId {
+fn start(command: Command, input: exec.Stdio, env: List<exec.Variable>) -> exec.ChildId {
   options = exec.Start {
-    input: :inherit,
+    input,
     output: :inherit,
     error: :inherit,
     group: :inherit,
     passes_inherited_fds: true,
+    env,
   }
 
   match exec.start_detached(command, options) {
@@ -78,14 +160,31 @@ fn start(command: Command) -> exec.ChildId {
   }
 }
 
-type Run { survey: Survey?, options: Options, was_signaled: Bool = false }
+type Run {
+  survey: Survey?,
+  options: Options,
+  last_waited: MonotonicTime,  // for the command, so in the end it's when that ended
+  stop: SignalKind? = none,
+}
   claim if @survey is some(watching) { watching.options == @options }
+
+fn Run.prepare(options: Options) -> Run {
+  // Otherwise a worker would be lost if its launcher exited before the first sample saw it.
+  if Exec.adopt_orphans() is :failed(cause) { fail error.other("can't adopt orphans: {cause}") }
+  survey = Survey.begin(Family.below(Process.pid()), options)
+  Run { survey, options, last_waited: Clock.monotonic() }
+}
+
+fn Run.note(edit self, signal: SignalKind?) {
+  if @stop is none and signal is some(kind) and asks_to_stop(kind) { @stop = kind }
+}
 
 fn Run.follow_command(edit self, child: exec.ChildId, signals: sockets.SignalQueue) -> Ending {
   loop {
     pause = @survey?.pause else @options.interval
     (end, signal) = tasks.race(() => exec.wait_for_end(child), () => signals.next(wait: pause))
-    if signal is some(:int | :quit | :term | :hup) { @was_signaled = true }
+    @last_waited = Clock.monotonic()
+    @note(signal)
 
     // The terminal sends Ctrl-C and Ctrl-\ to the job itself, and SIGXCPU may be about the
     // watcher's own time. A scheduler may send any other to this process alone. Sending only fails
@@ -106,12 +205,16 @@ fn Run.follow_command(edit self, child: exec.ChildId, signals: sockets.SignalQue
 
 fn Run.follow_leftovers(edit self, signals: sockets.SignalQueue) {
   command_ended = Clock.monotonic()
-  while not @was_signaled {
+  while @stop is none {
     watching = @survey else return
     quiet_for = Clock.monotonic() - max(watching.last_busy, command_ended)
     if watching.process_count == 0 or quiet_for >= quiet_time { return }
-    @was_signaled = signals.next(wait: watching.pause) is not none
+    signal = signals.next(wait: watching.pause)
+    @note(signal)
     @sample()
+
+    // `try` waits on, or its next run would start beside this one's work.
+    if signal is not none and not @options.is_for_try { return }
   }
 }
 

@@ -3,16 +3,18 @@ import exec
 import io
 import settings
 import sockets { Signals }
-import system
 import unix
 import ./attach
 import ./launch
+import ./plan
+import ./recipe { Recipe }
 import ./report
 import ./survey
+import ./trials
 
 // Finds nested parallelism in a job, and proposes a width for each layer that fits.
 data Threadfit {
-  cores: Cores?,               // plan for at most this many processors
+  cores: Count?,               // plan for at most this many processors
   memory: MemorySize?,         // plan for at most this much memory, such as 16G
   interval: Positive = 100ms,  // the least time between samples
   action: Action,
@@ -20,7 +22,14 @@ data Threadfit {
 
 type Action =
   | run(program: cli.Setting, arguments: cli.Rest)  // start a job, and watch it to its end
+  // run a job with each setting that fits, and time it
+  | try_(program: cli.Setting, arguments: cli.Rest, Today)
   | attach(pid: Pid, Attach)  // watch a running process and all that it starts
+
+data Today {
+  workers: Count?,  // today's number of workers, which replaces {workers} in the arguments
+  threads: Count?,  // today's number of threads, which replaces {threads}
+}
 
 data Attach {
   time: Positive = 10s,  // how long to watch
@@ -33,9 +42,11 @@ Threadfit is cli.Cli {
   action as "COMMAND"
 }
 
+Action is cli.Cli { try_ as "try" }
+Today is cli.Cli { workers as "--workers N", threads as "--threads N" }
 Attach is cli.Cli { time as "--for DURATION" }
 
-type Cores = Int where 1 <= it
+type Count = Int where 1 <= it
 type Pid = Int where 1 <= it <= 1 << 22  // Linux's PID_MAX_LIMIT
 type Positive = Duration where it > 0s, "has to be more than 0s"
 type MemorySize = Text where parse_memory(it) is not none, "has to be a size, such as 500M or 16G"
@@ -71,6 +82,7 @@ fn main() -> u8 {
 fn perform(action: Action, options: survey.Options) -> u8 {
   match action {
     :run(program, arguments) => run_job(program, arguments, options)
+    :try_(program, arguments, today) => try_job(program, arguments, today, options)
     :attach(pid, how) => {
       io.write_stdout(report.render(attach.watch(pid, how.time, options)))
       0
@@ -91,20 +103,32 @@ fn run_job(program: cli.Setting, arguments: cli.Rest, options: survey.Options) -
 
   command = exec.any_program(program.setting(), arguments.texts())
   outcome = launch.watch(command, options) catch launch.NotStarted(why) {
-    return match why {
-      :not_found => io.report(127, "threadfit: {program.text()}: there's no such program")
-      :not_runnable(cause) =>
-        io.report(126, "threadfit: {program.text()}: {system.unquoted_line(cause)}")
-    }
+    return why.report(program.text())
   }
 
   if outcome.findings is some(findings) { io.print_error("\n{report.render(findings).trim_end()}") }
-  match outcome.ending {
-    :exited(code) => code
-    :killed(number) => {
-      // A shell only stops its script at Ctrl-C if the command ended by that signal.
-      if number == unix.SignalKind.int.number { Signals.exit_with_signal(:int) }
-      u8(128 + number)
-    }
+  end_like(outcome.ending)
+}
+
+fn end_like(ending: launch.Ending) -> u8 {
+  // A shell only stops its script at Ctrl-C if the command ended by that signal.
+  if ending == :killed(unix.SignalKind.int.number) { Signals.exit_with_signal(:int) }
+  ending.code()
+}
+
+fn try_job(program: cli.Setting, arguments: cli.Rest, given: Today, options: survey.Options) -> u8 {
+  job = Recipe { program: program.text(), arguments: arguments.texts() }
+  today = plan.Setting { workers: given.workers, threads: given.threads }
+  if job.mismatch(today) is some(wrong) {
+    return cli.report(cli.invalid("threadfit", wrong.message))
+  }
+
+  trials.compare(
+    job,
+    today,
+    options,
+    words => exec.any_program(program.setting(), words),
+  ) catch trials.Unwatched { ending } {
+    end_like(ending)
   }
 }

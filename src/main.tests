@@ -102,12 +102,13 @@ test "run passes on the job's arguments, output and exit code, and reports on st
 }
 
 test "a job that can't be started" with scenarios {
+  command = each("run", "try")
   with_tool(() => {
     Exec.only_scripts = true
     Exec.register("notes", Script { runnable: false })
-    expect run_command("run fare")
+    expect run_command("{command} fare")
       == CommandResult { exit_code: 127, stderr: "threadfit: fare: there's no such program\n" }
-    expect run_command("run notes").exit_code == 126
+    expect run_command("{command} notes").exit_code == 126
   })
 }
 
@@ -150,12 +151,38 @@ test "whatever signal the watcher gets, it reports, and ends as the job does" wi
 }
 
 test "the job runs to its end if the sampling fails" with scenarios {
+  command = each("run", "try")
   with_tool(() => {
     Exec.register("fare", Script { code: 3, steps: [:sleep(10s), :stdout("done")] })
-    watcher = start_command("run fare")
+    watcher = start_command("{command} fare")
     wait(1s)
     write_file("/proc/5/stat/in_a_folder", "")
     expect watcher.wait_for_exit(1m) == 3 and watcher.stdout() == "done"
     expect watcher.stderr().starts_with("threadfit: stopped watching the job: ")
+  })
+}
+
+test "try runs nothing if a placeholder and its option don't go together" with scenarios {
+  arguments = each(
+    "try",
+    `try sh -c {workers}`,
+    `try --workers 4 sh -c {workers}{threads}`,
+    "try --workers 4 true",
+    "try --threads 4 true",
+    `try --threads 0 echo {threads}`,
+    `try --workers 0 echo {workers}`,
+  )
+  with_tool(() => {
+    expect run_command(arguments).exit_code == 2 and Exec.calls.is_empty()
+  })
+}
+
+test "only try replaces a placeholder" with scenarios {
+  with_tool(() => {
+    Exec.register("echo", Script { code: 7, steps: [:stdout("out")] })
+    expect run_command(`run echo {workers}`).exit_code == 7
+    result = run_command(`try --cores 2 --workers 3 echo {workers} --threads`)
+    expect result.exit_code == 7 and result.stdout == "out"
+    expect Exec.calls == [["echo", `{workers}`], ["echo", "3", "--threads"]]
   })
 }

@@ -1,4 +1,5 @@
 // Puts a setting into the job's arguments and variables.
+import exec
 import printf
 import shlex
 import system
@@ -34,13 +35,19 @@ pub fn Recipe.arguments_for(self, setting: Setting) -> List<Text> {
   arguments
 }
 
-// Returns what to paste into a shell to run the job with a setting.
-pub fn Recipe.shell_line(self, setting: Setting) -> Text {
-  var words = List<Text>()
-  if setting.threads is some(count) and not @libraries.is_empty() {
-    words.push(knobs.for_threads(@libraries, count))
+pub fn Recipe.variables_for(self, setting: Setting) -> List<exec.Variable> {
+  threads = setting.threads else return []
+  var variables = List<exec.Variable>()
+  for library in @libraries {
+    variables.push_unique(exec.Variable { name: library.variable, value: "{threads}" })
   }
 
+  variables
+}
+
+// Returns what to paste into a shell to run the job with a setting.
+pub fn Recipe.shell_line(self, setting: Setting) -> Text {
+  var words = @variables_for(setting).map(variable => "{variable.name}={variable.value}")
   words.push(quote_program(@program))
   for argument in @arguments_for(setting) { words.push(quote(argument)) }
   words.join(" ")

@@ -61,7 +61,8 @@ pub type Survey {
   libraries: Set<knobs.Library> = Set(),
   pub readonly process_count: Size,
   pub readonly last_busy: MonotonicTime,
-  pub readonly pause: Duration,  // how long to wait for the next sample
+  pub readonly busy_until: MonotonicTime,  // the sample after that one, once there is one
+  pub readonly pause: Duration,            // how long to wait for the next sample
 }
   claim every sample in @history.recorded { @options.allow(sample.scene, sample.memory.budget) }
 
@@ -92,6 +93,7 @@ pub fn Survey.begin(take job: Family, options: Options) -> Survey {
     next_memory_check: now,
     process_count: processes.size,
     last_busy: now,
+    busy_until: now,
     pause: options.interval,
   }
 }
@@ -181,6 +183,7 @@ pub fn Survey.sample(edit self) {
   }
 
   @count_missed(Set())
+  if everything.competing > 0 or @last_busy == @last_sample { @busy_until = now }
   if everything.competing > 0 { @last_busy = now }
   @used = @used.plus(total.used)
   @samples += 1

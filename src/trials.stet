@@ -1,0 +1,123 @@
+// Runs a job as it is and then with each setting that fits, and reports which was best.
+import exec
+import io
+import sockets { SignalQueue }
+import ./contest { Run }
+import ./launch { Ending, NotStarted, Stopped }
+import ./plan { Plan, Setting }
+import ./recipe { Recipe }
+import ./report { Findings }
+import ./scoreboard { Conclusion, Scoreboard }
+import ./survey { Options }
+
+// The sampling failed, which has been logged, and the job then ended like this.
+pub data Unwatched { ending: Ending }
+
+// Returns the exit code. `command_with` makes the job's command from its arguments.
+pub fn compare(
+  recipe: Recipe,
+  today: Setting,
+  options: Options,
+  command_with: pure fn([Text]) -> Command,
+) -> u8 {
+  sockets.receive_signals(launch.caught, signals => {
+    var series = Series {
+      board: Scoreboard { recipe },
+      options: Options { ..options, is_for_try: true },
+    }
+
+    conclusion = series.run_all(today, command_with, signals) catch e {
+      match e {
+        Stopped { signal } => Conclusion.interrupted(signal)
+        NotStarted(why) => return why.report(recipe.program)
+        else => fail e
+      }
+    }
+
+    io.print_error("\n{series.board.render(conclusion)}")
+    exit_code(conclusion)
+  })
+}
+
+fn exit_code(conclusion: Conclusion) -> u8 {
+  match conclusion {
+    :first_failed(code) => code
+    :interrupted(signal) => u8(128 + signal.number)
+    :nothing_proposed | :nothing_to_set | :nothing_fits | :judged(_) => 0
+  }
+}
+
+type Series { board: Scoreboard, options: Options }
+
+fn Series.run_all(
+  edit self,
+  today: Setting,
+  command_with: pure fn([Text]) -> Command,
+  signals: SignalQueue,
+) -> Conclusion {
+  (first, findings) = @run(today, false, command_with, signals)
+  if first.code != 0 { return :first_failed(first.code) }
+  @board.recipe.libraries = findings.libraries
+  settings = match Plan.of(findings, today, not findings.libraries.is_empty()) {
+    :nothing_proposed => return :nothing_proposed
+    :nothing_to_set => return :nothing_to_set
+    :nothing_fits => return :nothing_fits
+    :trials(settings) => settings
+  }
+
+  var trials = List<Run>()
+  for setting in settings {
+    trials.push(@run_later(setting, true, command_with, signals))
+  }
+
+  was_over_limits = contest.is_over_limits(findings, @options)
+  verdict = contest.judge(first, trials, none, was_over_limits)
+  if verdict is not :unconfirmed { return :judged(verdict) }
+  again = @run_later(today, false, command_with, signals)
+  :judged(contest.judge(first, trials, again, was_over_limits))
+}
+
+// After the first run, one that can't be started has only failed.
+fn Series.run_later(
+  edit self,
+  setting: Setting,
+  is_trial: Bool,
+  command_with: pure fn([Text]) -> Command,
+  signals: SignalQueue,
+) -> Run {
+  @run(setting, is_trial, command_with, signals).0 catch NotStarted(why) {
+    run = Run { setting, is_trial, code: why.report(@board.recipe.program), time: 0s }
+    @board.runs.push(run)
+    run
+  }
+}
+
+// Runs the job once, and adds that to the table.
+fn Series.run(
+  edit self,
+  setting: Setting,
+  is_trial: Bool,
+  command_with: pure fn([Text]) -> Command,
+  signals: SignalQueue,
+) -> (Run, Findings) {
+  variables: List<exec.Variable> = if is_trial { @board.recipe.variables_for(setting) } else { [] }
+  command = command_with(@board.recipe.arguments_for(setting))
+  timed = launch.time(command, variables, @options, signals)
+  findings = timed.outcome.findings else {
+    if timed.stop is some(signal) { fail Stopped { signal } }
+    fail Unwatched { ending: timed.outcome.ending }
+  }
+
+  if @board.runs.is_empty() {
+    io.print_error("\n{report.render(findings).trim_end()}")
+    @board.seen = plan.most_seen(findings.shown_stages())
+  }
+
+  // Any doubt goes against the trial, so that it's only called faster if it was.
+  time = if is_trial { timed.at_most } else { timed.at_least }
+  code = timed.outcome.ending.code()
+  run = Run { setting, is_trial, code, time, used: findings.used, strain: findings.strain }
+  @board.runs.push(run)
+  if timed.stop is some(signal) { fail Stopped { signal } }
+  (run, findings)
+}
