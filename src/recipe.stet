@@ -70,10 +70,15 @@ fn quote(word: Str) -> Text {
       continue
     }
 
-    if not plain.is_empty() { quoted.add(shlex.quote(replace(edit plain, ""))) }
+    if not plain.is_empty() { quoted.add(quote_plain(replace(edit plain, ""))) }
     octal = system.raw_name_bytes(text).map(byte => "\\{Int(byte).to_radix(8, 3)}").join("")
     quoted.add("\"$(printf '{octal}')\"")
   }
 
-  if plain.is_empty() and not quoted.is_empty() { quoted } else { quoted + shlex.quote(plain) }
+  if plain.is_empty() and not quoted.is_empty() { quoted } else { quoted + quote_plain(plain) }
+}
+
+// shlex.quote also breaks the quotes at each backslash, which makes a script hard to read.
+fn quote_plain(word: Str) -> Text {
+  if shlex.quote(word) == word { word } else { "'{word.replace("'", `'\''`)}'" }
 }

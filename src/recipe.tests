@@ -32,6 +32,10 @@ test "a program isn't taken for an assignment or a keyword" {
   expect Recipe { program, arguments: [] }.shell_line(Setting {}) == "'{program}'"
 }
 
+test "a script stays readable" {
+  expect quote(`printf "%s\n" it's`) == `'printf "%s\n" it'\''s'`
+}
+
 test "what a terminal wouldn't show is made by printf" {
   expect quote("a b\tc") == `'a b'"$(printf '\011')"c`
   expect quote(system.decode_file_name([0xe9])) == `"$(printf '\351')"`
