@@ -55,6 +55,22 @@ fn Series.run_all(
   command_with: pure fn([Text]) -> Command,
   signals: SignalQueue,
 ) -> Conclusion {
+  // Each trial's setting fits every stage that was shown for the job as it is.
+  claim before Series.run(_, setting, is_trial, _, _) {
+    if is_trial {
+      any Series.run(_, _, was_trial, _, _) returned found {
+        not was_trial and every stage in found.1.shown_stages() { plan.has_room(stage, setting) }
+      }
+    } else {
+      setting == today
+    }
+  }
+
+  // A winner was really run, succeeded and fitted.
+  claim if succeeds and result is :judged(:faster(winner) | :within_limits(winner)) {
+    contest.may_win(winner.run) and any Series.run returned found { found.0 == winner.run }
+  }
+
   (first, findings) = @run(today, false, command_with, signals)
   if first.code != 0 { return :first_failed(first.code) }
   @board.recipe.libraries = findings.libraries
@@ -67,6 +83,10 @@ fn Series.run_all(
 
   var trials = List<Run>()
   for setting in settings {
+    invariant every trial in trials {
+      trial.code != 0 or any Series.run returned found { found.0 == trial }
+    }
+
     trials.push(@run_later(setting, true, command_with, signals))
   }
 
@@ -85,6 +105,8 @@ fn Series.run_later(
   command_with: pure fn([Text]) -> Command,
   signals: SignalQueue,
 ) -> Run {
+  claim if succeeds and result.code == 0 { last Series.run returned found and found.0 == result }
+
   @run(setting, is_trial, command_with, signals).0 catch NotStarted(why) {
     run = Run { setting, is_trial, code: why.report(@board.recipe.program), time: 0s }
     @board.runs.push(run)
@@ -100,6 +122,17 @@ fn Series.run(
   command_with: pure fn([Text]) -> Command,
   signals: SignalQueue,
 ) -> (Run, Findings) {
+  // What it records is what was seen. It never returns once a signal has asked to stop.
+  claim if succeeds {
+    last launch.time returned timed
+      and timed.stop is none
+      and timed.outcome.findings is some(seen)
+      and result.0.strain == seen.strain
+      and result.0.code == timed.outcome.ending.code()
+      and result.0.time == (if is_trial { timed.at_most } else { timed.at_least })
+      and result.0.setting == setting
+  }
+
   variables: List<exec.Variable> = if is_trial { @board.recipe.variables_for(setting) } else { [] }
   command = command_with(@board.recipe.arguments_for(setting))
   timed = launch.time(command, variables, @options, signals)
