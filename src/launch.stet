@@ -208,7 +208,10 @@ fn Run.follow_leftovers(edit self, signals: sockets.SignalQueue) {
   while @stop is none {
     watching = @survey else return
     quiet_for = Clock.monotonic() - max(watching.last_busy, command_ended)
-    if watching.process_count == 0 or quiet_for >= quiet_time { return }
+
+    // However long the latest sample took, it has to have found nothing busy.
+    is_quiet = quiet_for >= quiet_time and watching.busy_until > watching.last_busy
+    if watching.process_count == 0 or is_quiet { return }
     signal = signals.next(wait: watching.pause)
     @note(signal)
     @sample()

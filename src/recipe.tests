@@ -1,3 +1,6 @@
+import io
+import unix { FakeStderr, Stderr }
+
 const pool = Recipe {
   program: "sh",
   arguments: ["-c", `xargs -P {workers} -I{} ./fare {threads} {threads}`],
@@ -39,6 +42,17 @@ test "a script stays readable" {
 test "what a terminal wouldn't show is made by printf" {
   expect quote("a b\tc") == `'a b'"$(printf '\011')"c`
   expect quote(system.decode_file_name([0xe9])) == `"$(printf '\351')"`
+}
+
+test "printing the line escapes nothing in it" with Stderr = FakeStderr.new() {
+  var word = ""
+  for code in 1..0x10000 {
+    if Char.of(u32(code)) is some(character) { word.push_char(character) }
+  }
+
+  line = quote(word + "\r\n\u{1b}[0m")
+  io.print_error(line)
+  expect Stderr.bytes.utf8() == "{line}\n"
 }
 
 test "a shell reads back the words that were run" (program: Text, arguments: List<Text>) {

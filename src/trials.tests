@@ -47,10 +47,11 @@ fn put_workers(run: Act, age: Duration, first_pid: Int) {
 // Keeps /proc up to date with the latest run that has started, halfway between the samples. Workers
 // are gone by the sample at their end, and outlive a command that's killed.
 fn play(acts: [Act]) {
-  var started = 0, age = 0s, pause = 50ms
+  var started = 0, began = Clock.monotonic(), pause = 50ms
   while tasks.sleep(pause) is :woke {
     pause = 100ms
-    age = if Exec.calls.size > started { 50ms } else { age + pause }
+    if Exec.calls.size > started { began = Clock.monotonic() - 50ms }
+    age = Clock.monotonic() - began
     started = Exec.calls.size
     Fs.files.retain((path, _) => not path.starts_with("/proc/2"))
     if acts.get(started - 1) is some(run) and age + 50ms < run.time + run.lingers {
@@ -198,6 +199,26 @@ test "a trial isn't called faster because the samples missed the end of its work
   acts = [act(4, 4, 3s), Act { ..act(4, 1, 100ms), lingers: 3.4s }, act(4, 4, 3s)]
   expect try_job(Setting { threads: 4 }, acts, Options { interval: 2s }) == 0
   expect table() == ["4 4 3.0s unchanged", "4 1 4.1s"]
+}
+
+// Measuring a hundred GiB takes over a second. The last sample to find the job busy is at 9.6s.
+data SlowMachine {}
+
+SlowMachine is Machine {
+  forward system, process, stay_awake
+
+  fn memory(self) -> Machine.memory {
+    Sim.delay(1500)
+    Machine.memory()
+  }
+}
+
+test "a slow sample isn't taken for a quiet second" {
+  with Machine = SlowMachine {} {
+    expect try_job(Setting {}, [Act { ..act(1, 4, 1s), lingers: 9s }]) == 0
+  }
+
+  expect table() == ["1 4 9.6s unchanged"]
 }
 
 test "after a signal to stop, no other run starts and there's no winner" {
