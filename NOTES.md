@@ -61,7 +61,7 @@
 - Samples are spaced out so that the watcher takes at most about a tenth of one processor.
 - `run` passes on to the command each signal that would have ended the watcher, such as SIGTERM, SIGHUP and SIGUSR1, if it can be caught. It leaves Ctrl-C and Ctrl-\ to the terminal, and ignores SIGXCPU. It reports when the command ends. A command that's killed gives 128 plus the signal's number.
 - Children that the watcher had before it started the command aren't in the job, and nor is what they start, unless that's orphaned before a sample sees it.
-- If the command leaves processes behind, `run` watches them until they've been quiet for a second, or a signal comes. It never kills them.
+- If the command leaves processes behind, `run` watches them until they've been quiet for a second and at the latest sample, or a signal comes. It never kills them.
 - If sampling fails, `run` says so, waits for the job, and exits with the job's code and no report.
 - The job gets the watcher's environment, apart from variables that begin with STET_, which the runtime holds back. The runtime also unblocks the job's signals, stops ignoring SIGPIPE and SIGXFSZ, and opens a standard stream that was closed.
 - A script with no #! line isn't run, and gives 126.

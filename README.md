@@ -5,6 +5,7 @@ Finds nested parallelism in a Linux job, where every worker starts its own full 
 
     ./threadfit run PROGRAM [ARGUMENTS...]   # starts a job, and reports on standard error when it ends
     ./threadfit attach PID [--for 10s]       # watches a running job, and reports on standard output
+    ./threadfit try PROGRAM [ARGUMENTS...]   # runs a job with each setting that fits, and times it
 
 `--cores N` and `--memory SIZE` make it plan for less than the system allows, and `--interval` sets the least time between samples, which is 100ms. They go before PROGRAM.
 
@@ -32,6 +33,36 @@ On four processors, that prints something like this:
 If a worker has loaded OpenMP, OpenBLAS, MKL, BLIS or Julia, "How" also gives the variable to set, such as `OPENBLAS_NUM_THREADS=1`.
 
 `run` exits with the job's own code, or with 126 or 127 if it can't start it. A wrong command line is 2, and any other failure is 125. It passes signals on to the job, and can't tell one that was sent to the whole process group, so the job gets that twice. This matters if a second SIGTERM cuts its cleanup short.
+
+## Trying settings
+A proposal fits, but it may not be faster, as when one task is long. `try [--workers N] [--threads N] PROGRAM [ARGUMENTS...]` finds out. **It runs the job several times,** each to its end, with an empty standard input.
+
+    cc -O2 -fopenmp test/omp.c -o /tmp/omp
+    ./threadfit try --workers 4 sh -c 'printf "%s\n" 100 100 100 800 | xargs -P {workers} -I{} /tmp/omp {}'
+
+The first run's usual report is followed by this, on standard error:
+
+    Workers  Threads  Time  Queueing
+          4        4  3.1s       68%  unchanged
+          4        1  4.0s        0%
+          2        2  2.3s        0%
+          1        4  1.4s        0%
+          4        4  3.2s       68%  unchanged
+
+    The winner is 1 x 4. It saves 1.7s against the unchanged job's 3.1s. To run it:
+
+    OMP_NUM_THREADS=4 sh -c 'printf "%s\n" 100 100 100 800 | xargs -P 1 -I{} /tmp/omp {}'
+
+A setting is one number of workers and one of threads, for the whole job. They replace every `{workers}` and `{threads}` in the arguments. `--workers` and `--threads` give today's numbers, and each goes with its placeholder. A trial also sets the variables of every library above that the first run loaded. A number that can't be set stays as seen.
+
+1. **The job runs as it is.** That's all if it fails, the report proposes nothing, nothing can be set or no setting fits.
+2. **Each setting runs once,** most workers first. For 1, 2, 4, 8... threads, it takes the most workers that fit, and then the most threads that fit with those. Neither exceeds today's, or the most that were seen. A setting fits if every stage shown would fit its processors and its memory. The workers are taken to be each stage's outermost layer of processes that isn't a pipeline, wherever the placeholder really goes. Other layers stay as seen, and none is counted as wider than it was.
+3. **The fastest trial wins,** by the clock, counting work that it leaves behind. One that doesn't exit with 0 has "failed". One that had more competitors than processors for over a tenth of its time, or held more memory than it may use, "didn't fit". Neither can win.
+4. **The job runs as it is again,** since caches and finished work flatter later runs. That has to succeed, and the winner has to beat both unchanged runs by a tenth of the first one's time, and by half a second. If no trial beat the first by that much, this run is skipped.
+
+If the first run had more processors than `--cores`, or held more than `--memory`, the fastest trial that succeeded and fitted wins even if it's slower, with no second run. Any saving may then be a cache's.
+
+`try` exits with 0 whether or not there's a winner, and with the job's code if the first run fails or the sampling does. Signals reach the job as under `run`. After SIGINT, SIGQUIT, SIGTERM or SIGHUP, it starts no other run, gives the table so far, and exits with 128 plus the signal's number.
 
 ## Times
 Linux counts how long each thread has run and queued, and those are the times for any thread that two or more samples see. But they can only be read while the thread lives. So where threads or processes come and go between samples, **the time that's missed is an estimate,** by one rule: between two samples, as many competitors run as Linux gave processors for, and the rest queue. Those processors are the CPU affinity and the quota, and `--cores` plays no part.
@@ -126,13 +157,19 @@ The proofs start from what has been read of each process and thread. Finding the
 - The numbers in a stage's table are the widths that were seen and proposed for it, and their totals. A launcher's option ends with its proposed width, and the memory that a proposal is said to need is the count for those widths.
 - The rest is only tested: which stages are shown, the libraries' variables, the other figures, how sizes are rounded, and laying out and joining the text.
 
+**Trying settings**
+- Every setting that's tried fits the processors and the memory of each stage shown for the first run, by a proposal's count, with pipelines whole and no layer widened. Neither number exceeds today's. Which settings are tried, their order, and putting them into the arguments and variables, are only tested.
+- A winner was really run, exited with 0 and fitted by what was recorded of it. No other trial that did so had a shorter time. Adding up a run's crowded time, and keeping its peak of memory, are only tested.
+- Unless the job was taken to be over `--cores` or `--memory`, there's a winner exactly when such a trial beat both unchanged runs by the margin, and the second succeeded. A winner is only said to save time if its time is under the faster unchanged run's. Reading the clock, finding that the job was over those limits, when the second run is made, and the rest of the table and the text are only tested.
+
 **The job**
 - `attach` never signals a process or starts one.
-- `run` starts the job at most once, and only sends it a signal that it has just received itself, and never SIGINT, SIGQUIT or SIGXCPU. Once it has seen the job end, the exit code that it works out is the job's, or 128 plus its signal. That the job gets the other signals, keeps its streams and outlives a watcher that fails, and that no signal that can be caught ends the watcher first, is only tested.
+- `try` only sends the job a signal that it has just received itself. What it does after a signal is only tested.
+- `run` starts the job at most once, with the watcher's own input and no variable added, and only sends it a signal that it has just received itself, and never SIGINT, SIGQUIT or SIGXCPU. Once it has seen the job end, the exit code that it works out is the job's, or 128 plus its signal. That the job gets the other signals, keeps its streams and outlives a watcher that fails, and that no signal that can be caught ends the watcher first, is only tested.
 
 No proof rules out a panic. Indexes and arithmetic that the compiler can't prove safe are checked at run time.
 
-test/ runs real jobs on two processors: nested ones with up to 4,000 threads, and ones that start up, flicker, tail off or have two steps. On four, it runs ones whose scripts and helpers hold or share memory, pools with a store or idle workers, and pipelines. slow/steps.sh runs larger jobs, and slow/times.sh ones with brief threads. They check the times, so they're run by hand, on four quiet processors. Control group limits are only tested on a simulated disk.
+test/ runs real jobs on two processors: nested ones with up to 4,000 threads, and ones that start up, flicker, tail off or have two steps. On four, it runs ones whose scripts and helpers hold or share memory, pools with a store or idle workers, and pipelines, and tries settings. slow/steps.sh runs larger jobs, slow/times.sh ones with brief threads, and slow/try.sh more trials. They check the times, so they're run by hand, on four quiet processors. Control group limits are only tested on a simulated disk.
 
 ## What it can't see
 - A longer-lived thread's time after its last sample, if no other takes its place.
@@ -140,5 +177,7 @@ test/ runs real jobs on two processors: nested ones with up to 4,000 threads, an
 - Layers inside one process, such as a thread pool whose threads each call OpenMP. They show as one layer of threads.
 - A helper that runs the members' program and doesn't meet the rule above, as when it starts late, leaves early or the pool is busy for under a second. It's taken for an idle member, which narrowing would drop.
 - The first ten samples of a process that takes the pid of one outside the job, just as that one exits.
+- Under `try`, what happens between samples. A run that no sample caught counts as having fitted, a brief peak of memory may be missed, and so may a library that's linked statically or only loaded briefly. A run that ends during a sample is timed to the end of that sample.
+- Under `try`, something that a run left behind and that wakes after a quiet second. It isn't timed, and it may slow a later run.
 - Work that the job hands to a daemon or to another machine.
 - All of a job with hundreds of busy threads for each processor. The watcher queues too, so it takes few samples and may see fewer workers than there are.
