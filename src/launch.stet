@@ -106,6 +106,14 @@ pub fn time(
       and last sockets.SignalQueue.next returned some(kind)
   }
 
+  claim never uses programs except [
+    exec.start_detached,
+    exec.wait_for_end,
+    Exec.signal,
+    Exec.adopt_orphans,
+    Exec.reap,
+  ]
+
   claim if succeeds {
     last exec.wait_for_end returned end and match result.outcome.ending {
       :exited(code) => end == :exited(code)
