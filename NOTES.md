@@ -1,12 +1,14 @@
 # Notes
 
 ## Open questions about the spec
-- **Does `try` go on to a number of threads that isn't a power of two?** Taken as no: it stops at the last of 1, 2, 4, 8... that isn't above today's. So 4 workers of 3 threads on four processors get 4 x 1 and 2 x 2. The alternative is one more round at 3, which adds 1 x 3.
-- **May a trial raise a variable that I've set lower?** Taken as yes, since a setting is one number for the whole job. With `OPENBLAS_NUM_THREADS=1` and four OpenMP threads, 1 x 4 sets both to 4, and can't win if that crowds the job. The alternative is to keep the lower value.
+- **Is `try`'s only round still at the most threads allowed, if that would cut my workers below `--min-threads`?** Taken as no, since rule 14 must hold. They only clash when `--threads` isn't the number that was seen:
+  - A solver with `--threads 2` whose second thread sleeps is seen with 1. With `--min-threads 2`, its round is at 2, the lower of those two options. The alternative is 1, which it would refuse.
+  - With `--threads 2 --min-threads 3`, and a library loaded in a job that was seen with 4, the variable would cut those to 2. So no setting fits. The alternatives are to cut them, or to go above today's.
+- **What if the threads to keep don't fit the processors, even in one worker?** Taken as: no division fits, and the report says how many processors they need. Any widths would break rule 1 or rule 14.
 
 ## Rules that must always hold
 1. The widths that I'm given never multiply to more than the processors that my job may use.
-2. The widths that I'm given fit in the memory that my job may use, counting every launcher, script, helper and worker that would still run, by what it was seen to hold. That includes a sleeping helper that runs the workers' own program. I'm told that no division fits only if the job doesn't fit with its pipelines whole and one member in each other layer. The exceptions are a launcher that computes, pools that take turns and a pipeline's pools, which are counted on the high side.
+2. The widths that I'm given fit in the memory that my job may use, counting every launcher, script, helper and worker that would still run, by what it was seen to hold. That includes a sleeping helper that runs the workers' own program. I'm told that no division fits only if the job doesn't fit with its pipelines whole, one member in each other layer of processes, and the threads that I asked to keep. The exceptions are a launcher that computes, pools that take turns and a pipeline's pools, which are counted on the high side.
 3. A thread that stayed asleep isn't counted as a competitor.
 4. Stages that never overlapped aren't added together.
 5. If my job hardly queued, I'm told to leave it as it is. If it queued a lot, I'm not told otherwise because its threads were brief.
@@ -18,6 +20,7 @@
 11. A proposal never narrows a pipeline. README.md says which ones can't be told from workers.
 12. I'm only given a winner that was really run, succeeded and fitted, and only told that it's faster if it was.
 13. Every setting that's tried fits my processors and my memory by the first run's count, with pipelines whole.
+14. No proposal or trial cuts my workers to fewer threads than I asked to keep. A stage that was seen with fewer keeps as many as it had.
 
 ## Other rules
 - A long start and a long tail are two steps if they meet the rule for two, as 8 workers of 1 thread and then 2 of 4 do. If the same workers were 8 of 4 in between, they're one step, by rule 8.
@@ -43,6 +46,8 @@
 - A process that exits as it's measured counts as holding nothing. If all of the busy workers do, the measurement is dropped, and so is the sample if none of about its shape has been measured yet.
 - Stages with under 1% of the largest one's work are only counted, and get no proposal.
 - Outer layers are filled first, as long as three quarters of the processors stay busy. So 9 workers on 16 processors become 8 of 2 threads each.
+- With `--min-threads`, that choice is among the divisions that keep the threads. It doesn't bring a proposal for a stage that would be left as it is, and 1 is the same as leaving it out.
+- Only busy threads count toward `--min-threads`, unless `--threads` gives today's number. A stage's are those of its widest worker, and each program of a pipeline is counted with as many.
 - A stage's processors are those that are online and that any of its competitors may run on. If a thread has none that's said to be online, as in some containers, all of its own count. A CPU quota is rounded down, but not below one.
 - Only the control groups that all of the busy processes share count, and only if they're mounted under /sys/fs/cgroup. A process that's exiting is left out of that, and a sample in which all of the busy ones are exiting is in no stage.
 - A job may use the memory that it holds and what's still free. Cached files count as free, and shared pages count once, except in another user's processes.
@@ -68,6 +73,8 @@
 - `attach` reports early if the job ends, or at Ctrl-C or SIGTERM.
 - `try` leaves a placeholder in PROGRAM itself alone. It replaces one in an argument whatever is around it, so `${threads}` is one too.
 - The most workers and threads that were seen are those in the tables of the stages shown. A stage that had fewer than a setting is counted with as many as it had, so 4 x 4 fits four processors if one stage is 8 x 1 and the other 1 x 8.
+- `try` goes through N, 2N, 4N... threads, where N is `--min-threads` or 1. It ends with a round at today's threads, or the most that were seen if that's fewer. If N is above that number, it's the only round.
+- A trial may raise a variable that I've set lower, since a setting is one number for the whole job.
 - A report that says that no division fits means that no setting does. It only proposes nothing if it leaves every stage as it is.
 - The libraries that the first run loaded are those of any process that a sample saw, even one that has a single thread, sleeps, or is in no stage that's shown.
 - A trial's processors and memory are limited by `--cores` and `--memory`. Under `try`, memory is also measured while the whole job sleeps.
