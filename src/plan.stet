@@ -59,7 +59,8 @@ fn workers_layer(shape: Shape) -> Size? {
   shape.layers.find_where(layer => not layer.is_pipeline())
 }
 
-// More threads never leave room for more workers, so those with most workers come first.
+// There's a round for each power of two, and one at the most threads. More threads never leave room
+// for more workers, so those with most workers come first.
 fn settings_up_to(most: Setting, stages: [Stage]) -> List<Setting> {
   claim every setting in result {
     is_within(setting.workers, most.workers)
@@ -69,7 +70,10 @@ fn settings_up_to(most: Setting, stages: [Stage]) -> List<Setting> {
 
   var settings = List<Setting>()
   for threads in counting_down(most.threads).reversed() {
-    if threads is some(count) and (count & (count - 1)) != 0 { continue }
+    if threads != most.threads and threads is some(count) and (count & (count - 1)) != 0 {
+      continue
+    }
+
     with_most_workers = first_that_fits(
       counting_down(most.workers).map(workers => Setting { workers, threads }),
       stages,

@@ -32,7 +32,12 @@ test "each power of two gets the most workers, and then the most threads" {
 test "neither number exceeds today's, or the most that were seen" {
   expect plan_for([fares(4, 2)], both(4, 2)) == :trials([both(4, 1), both(2, 2)])
   expect plan_for([fares(3, 2)], both(1 << 60, 1 << 60)) == :trials([both(3, 1), both(2, 2)])
-  expect plan_for([fares(8, 8)], both(3, 3)) == :trials([both(3, 1), both(2, 2)])
+  expect plan_for([fares(8, 8)], both(3, 3)) == :trials([both(3, 1), both(2, 2), both(1, 3)])
+}
+
+test "the last round is at today's threads, or the most that were seen if that's fewer" {
+  (seen, today) = each((3, 3), (3, 8), (8, 3))
+  expect plan_for([fares(4, seen)], both(4, today)) == :trials([both(4, 1), both(2, 2), both(1, 3)])
 }
 
 test "a library's threads can be set without a placeholder" {
@@ -114,10 +119,10 @@ test "the trials are those that the rule gives, worked out plainly" (
   most_workers = min(workers, max(a.workers, b.workers))
   most_threads = min(threads, max(a.threads, b.threads))
   var expected = List<Setting>()
-  for power in [1, 2, 4, 8] {
+  for round in [1, 2, 4, 8, most_threads] {
     var w = most_workers, t = most_threads
-    while w > 0 and not (a.allows(w, power) and b.allows(w, power)) { w -= 1 }
-    if w == 0 or power > most_threads { continue }
+    while w > 0 and not (a.allows(w, round) and b.allows(w, round)) { w -= 1 }
+    if w == 0 or round > most_threads { continue }
     while not (a.allows(w, t) and b.allows(w, t)) { t -= 1 }
     expected.push_unique(both(w, t))
   }

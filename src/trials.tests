@@ -125,6 +125,12 @@ test "both numbers are put into the arguments" {
   expect says("The winner is 4 x 1. It saves 1.0s") and Stderr.bytes.ends_with("\npool 4x1\n")
 }
 
+test "four workers of three threads are also tried as one of three" {
+  acts = [act(4, 3, 1s), act(4, 1, 1s), act(2, 2, 2s), act(1, 3, 4s)]
+  expect try_job(Setting { workers: 4, threads: 3 }, acts) == 0
+  expect started() == ["4x3", "4x1", "2x2", "1x3"] and says("leave the job as it is")
+}
+
 test "a trial that fails can't win, and the trials go on" {
   expect try_job(four_by_two, [act(4, 2, 2s), Act { ..act(4, 1, 1s), code: 3 }, act(2, 2, 4s)]) == 0
   expect table() == ["4 2 2.0s unchanged", "4 1 1.0s failed with 3", "2 2 4.0s"]
