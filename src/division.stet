@@ -144,9 +144,11 @@ pub proof fn copies_are_counted(
   }
 }
 
-// Returns widths that fit, or none if there isn't enough memory for one member in each layer.
-pub fn divide(observed: Widths, processors: Width, memory: Memory) -> Widths? {
+// Returns widths that fit and leave each worker `kept` threads or more, or none if there isn't
+// enough memory for one member in each layer.
+pub fn divide(observed: Widths, processors: Width, memory: Memory, kept: Width = 1) -> Widths? {
   require memory.per_launcher.size <= observed.processes.size
+  require kept <= observed.threads and kept <= processors
   claim (result is none)
     == (memory.fixed + memory.per_launcher.sum() + memory.per_worker > memory.budget)
   claim if result is some(proposed) { product(proposed.processes) * proposed.threads <= processors }
@@ -168,6 +170,7 @@ pub fn divide(observed: Widths, processors: Width, memory: Memory) -> Widths? {
   if memory.least_needed() > memory.budget { return none }
   var room = Room {
     processors,
+    most_workers: processors / kept,
     members: 1,
     spare: memory.budget - memory.least_needed(),
     each_needs: memory.least_needed() - memory.fixed,
@@ -198,18 +201,19 @@ pub fn divide(observed: Widths, processors: Width, memory: Memory) -> Widths? {
 
 // What's left for a layer, once those above it have their widths and `members` in all. `spare` is
 // the memory that's free if every other layer is one wide, and `each_needs` is what one more member
-// of this layer would take, with one member of each layer below it.
-data Room { processors: Width, members: Width, spare: Size, each_needs: Size }
+// of this layer would take, with one member of each layer below it. `most_workers` is how many
+// the processors have room for, with the threads that each has to keep.
+data Room { processors: Width, most_workers: Width, members: Width, spare: Size, each_needs: Size }
 
 fn Room.widest(self) -> Int {
-  by_processors = @processors / @members
+  by_processors = @most_workers / @members
   if @each_needs == 0 { return by_processors }
   min(by_processors, 1 + @spare / @each_needs / @members)
 }
 
 fn Room.below(self, memory: Memory, layer: Size, width: Width) -> Room {
   Room {
-    processors: @processors,
+    ..self,
     members: @members * width,
     spare: @spare - @members * (width - 1) * @each_needs,
     each_needs: @each_needs - (memory.per_launcher.get(layer) else 0),
@@ -220,7 +224,7 @@ fn Room.below(self, memory: Memory, layer: Size, width: Width) -> Room {
 // that keeps three quarters of the processors busy. If none does, it's the one that keeps most
 // busy.
 fn choose_width(observed: Widths, memory: Memory, layer: Size, room: Room) -> Width {
-  require layer < observed.processes.size and room.members <= room.processors
+  require layer < observed.processes.size and room.members <= room.most_workers
   claim result <= observed.processes[layer] and result <= room.widest()
 
   widest = min(observed.processes[layer], room.widest())

@@ -45,6 +45,19 @@ test "a launcher is given up if the others then have room for enough workers" {
   expect divide(widths([4, 4], 1), 4, memory) == widths([1, 4], 1)
 }
 
+test "workers are given up to keep threads, and any spare processors go to more" {
+  expect divide(widths([4], 4), 4, plenty, kept: 2) == widths([2], 2)
+  expect divide(widths([4], 4), 4, plenty, kept: 3) == widths([1], 4)
+  expect divide(widths([2, 2], 4), 4, plenty, kept: 2) == widths([2, 1], 2)
+  expect divide(widths([16], 16), 16, plenty, kept: 3) == widths([5], 3)
+  expect divide(widths([4], 16), 16, plenty, kept: 3) == widths([4], 4)
+}
+
+test "the three quarters are of all the processors, when threads are kept too" {
+  expect divide(widths([4], 16), 11, plenty, kept: 4) == widths([2], 5)
+  expect divide(widths([3, 4], 2), 10, plenty, kept: 2) == widths([2, 2], 2)
+}
+
 test "many deep layers don't overflow" {
   proposed = divide(widths(List.filled(200, 1000), 1000), 4096, plenty) else panic("it fits")
   expect proposed.processes[..2] == [1000, 4] and proposed.processes[2..].all(width => width == 1)
@@ -72,13 +85,19 @@ test "it's within a quarter of the best division that a full search finds" (
 }
 
 // Fills the layers from the outside, by trying each width against the whole count.
-fn filled(observed: Widths, processors: Int, memory: Memory, outer: List<Width>) -> Widths {
+fn filled(
+  observed: Widths,
+  processors: Int,
+  memory: Memory,
+  kept: Int,
+  outer: List<Width>,
+) -> Widths {
   var found = widths(outer + List<Width>.filled(observed.processes.size - outer.size, 1), 1)
   for layer in outer.size..observed.processes.size {
     while found.processes[layer] < observed.processes[layer] {
       var wider = found
       wider.processes[layer] += 1
-      if wider.workers() > processors or memory.needed_by(wider) > memory.budget { break }
+      if wider.workers() * kept > processors or memory.needed_by(wider) > memory.budget { break }
       found = wider
     }
   }
@@ -93,20 +112,23 @@ test "each layer is the widest that fits and keeps three quarters of the process
   sizes: (Few, Few, Few),
   processors: Few,
   spare: u8,
+  asked: Small,
 ) {
+  kept = min(asked, min(seen.3, processors))
   observed = widths([seen.0, seen.1, seen.2], seen.3)
   budget = 7 + sizes.0 + sizes.1 + sizes.2 + spare
   memory = Memory { budget, fixed: 7, per_launcher: [sizes.0, sizes.1], per_worker: sizes.2 }
   var chosen = List<Width>()
   for layer in 0..3 {
-    widest = filled(observed, processors, memory, chosen).processes[layer]
+    widest = filled(observed, processors, memory, kept, chosen).processes[layer]
     best = List<Width>.filled_by(widest, i => i + 1).max_by(width => {
-      found = filled(observed, processors, memory, chosen + [width])
+      found = filled(observed, processors, memory, kept, chosen + [width])
       (min(4 * found.workers() * found.threads, 3 * processors), width)
     })
 
     chosen.push(best else panic("one fits"))
   }
 
-  expect divide(observed, processors, memory) == filled(observed, processors, memory, chosen)
+  expect divide(observed, processors, memory, kept)
+    == filled(observed, processors, memory, kept, chosen)
 }
