@@ -8,7 +8,7 @@ import ./stages { Stage }
 pub type Advice =
   | calm                 // There was little queueing.
   | already_fits         // It queued, but not because it's too wide.
-  | short_of_processors  // Its pipelines are wider than the processors.
+  | short_of_processors  // Its pipelines and the threads to keep need more processors than it has.
   | short_of_memory      // It doesn't fit with one member in each layer that isn't a pipeline.
   | narrow(Widths)
 
@@ -27,8 +27,9 @@ spec fn hardly_queued(used: Usage) -> Bool {
   used.queued.micros() <= 0 or 10 * used.queued.micros() < used.queued.micros() + used.ran.micros()
 }
 
-// `job` is what all of the job's threads used, over all of its stages.
-pub fn advise(job: Usage, stage: Stage) -> Advice {
+// `job` is what all of the job's threads used, over all of its stages. `min_threads` is how many
+// the user asked to keep in each worker.
+pub fn advise(job: Usage, stage: Stage, min_threads: Width = 1) -> Advice {
   claim (result is :calm) == (hardly_queued(job) or hardly_queued(stage.totals.used))
 
   // A stage that has a processor for each competitor is never slowed down.
@@ -41,7 +42,8 @@ pub fn advise(job: Usage, stage: Stage) -> Advice {
   }
 
   claim if result is :short_of_processors {
-    product(stage.scene.shape.least_widths()) > stage.scene.processors.count
+    product(stage.scene.shape.least_widths()) * min(min_threads, stage.scene.shape.threads)
+      > stage.scene.processors.count
   }
 
   claim if result is :short_of_memory {
@@ -76,16 +78,22 @@ pub fn advise(job: Usage, stage: Stage) -> Advice {
   if has_little_queueing(job) or has_little_queueing(stage.totals.used) { return :calm }
   if not stage.scene.is_crowded() { return :already_fits }
   Scene { shape, processors, .. } = stage.scene
-  if division.product_of(shape.least_widths()) > processors.count { return :short_of_processors }
-  match divide_around_pipelines(shape, processors.count, stage.planned_memory()) {
+  kept = shape.kept_threads(min_threads)
+  if shape.least_processors(kept) > processors.count { return :short_of_processors }
+  match divide_around_pipelines(shape, processors.count, stage.planned_memory(), kept) {
     some(widths) => :narrow(widths)
     none => :short_of_memory
   }
 }
 
 // The other layers are divided as if each pipeline were one program, on that many fewer processors.
-fn divide_around_pipelines(shape: Shape, processors: Width, memory: Memory) -> Widths? {
-  require division.product_of(shape.least_widths()) <= processors
+fn divide_around_pipelines(
+  shape: Shape,
+  processors: Width,
+  memory: Memory,
+  kept: Width,
+) -> Widths? {
+  require kept <= shape.threads and shape.least_processors(kept) <= processors
   claim (result is none) == (memory.least_needed() > memory.budget)
   claim if result is some(widths) {
     widths.processes.size == shape.layers.size
@@ -105,7 +113,7 @@ fn divide_around_pipelines(shape: Shape, processors: Width, memory: Memory) -> W
 
   least = shape.least_widths()
   observed = shape.without_pipelines(shape.widths())
-  others = try division.divide(observed, processors / division.product_of(least), memory)
+  others = try division.divide(observed, processors / division.product_of(least), memory, kept)
   widths = Widths { ..others, processes: division.times(others.processes, least) }
   prove shape.without_pipelines(widths).processes == others.processes
   widths

@@ -15,6 +15,7 @@ import ./trials
 // Finds nested parallelism in a job, and proposes a width for each layer that fits.
 data Threadfit {
   cores: Count?,               // plan for at most this many processors
+  min_threads: Count = 1,      // keep at least this many threads in each worker
   memory: MemorySize?,         // plan for at most this much memory, such as 16G
   interval: Positive = 100ms,  // the least time between samples
   action: Action,
@@ -37,6 +38,7 @@ data Attach {
 
 Threadfit is cli.Cli {
   cores as "--cores N"
+  min_threads as "--min-threads N"
   memory as "--memory SIZE"
   interval as "--interval DURATION"
   action as "COMMAND"
@@ -74,6 +76,7 @@ fn main() -> u8 {
     interval: given.interval,
     processors: given.cores,
     memory: if given.memory is some(text) { parse_memory(text) } else { none },
+    min_threads: given.min_threads,
   }
 
   perform(given.action, options) catch e { io.report(watcher_failed, "threadfit: {e}") }

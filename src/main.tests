@@ -46,6 +46,40 @@ test "attach reports on a running job" with scenarios {
   })
 }
 
+// What `attach` says of four workers of four threads, below its first line.
+fn attach_with(options: Str) -> Text {
+  write_job(1h)
+  watcher = start_command("attach 10 --for 2s --interval 1s {options}")
+  wait(450ms)
+  write_job(1h + 2s)
+  expect watcher.wait_for_exit(1m) == 0
+  without_times(watcher.stdout())
+}
+
+test "--min-threads narrows the workers instead, and How and the memory follow" with scenarios {
+  (asked, workers, threads) = each((1, 4, 1), (2, 2, 2), (3, 1, 4))
+  with_tool(() => {
+    text = attach_with("--min-threads {asked}")
+    expect text.contains("workers  under xargs      4         {workers}  xargs -P {workers}\n")
+    expect text.contains("4         {threads}  OPENBLAS_NUM_THREADS={threads}\n")
+    expect text.contains("That needs about {10 + 10 * workers}.0 MiB")
+  })
+}
+
+test "--min-threads 1 is the same as leaving it out" with scenarios {
+  with_tool(() => { expect attach_with("--min-threads 1") == attach_with("") })
+}
+
+test "--min-threads has to be a whole number, at least 1" with scenarios {
+  (command, operand) = each(("run", "true"), ("try", "true"), ("attach", "1"))
+  number = each("0", "two", "-1", "1.5")
+  with_tool(() => {
+    expect run_command("{command} --min-threads {number} {operand}").exit_code == 2
+    expect Exec.calls.is_empty()
+    expect run_command("{command} --help").stdout.contains("--min-threads N")
+  })
+}
+
 // A virtual machine that could be given more processors lists them all in each thread's affinity.
 test "processors that aren't online aren't counted" with scenarios {
   with_tool(() => {

@@ -103,6 +103,14 @@ test "a pipeline needs a processor for each of its programs" {
     == "3 x 2. No division fits. With its pipeline whole it needs 3 processors, and it may use 2."
 }
 
+test "each of a pipeline's programs keeps its threads" {
+  findings = watch([(xargs(4, sh(piped([fare(4), fare(4)]))), 3s)])
+  expect answer_in(Findings { ..findings, min_threads: 2 }, 1000)
+    == "4 x 2 x 4 as 1 x 2 x 2. That needs about 2, at 2 for each pipeline."
+  expect report.render(Findings { ..findings, min_threads: 3 })
+    .contains("No division fits. With its pipeline whole it needs 6 processors, and it may use 4.")
+}
+
 const gzip = Run { name: "gzip", mebibytes: 2, threads: 1, ticks: 20 }
 
 test "a program that only feeds a pipeline counts for memory, but doesn't compete" {

@@ -2,7 +2,7 @@
 import printf
 import unicode
 import ./advice { Advice }
-import ./division { Memory, Widths, product }
+import ./division { Memory, Width, Widths, product }
 import ./knobs { Library }
 import ./layers { Layer, Shape }
 import ./procfs { Usage }
@@ -17,6 +17,7 @@ pub data Findings {
   stages: List<Stage>,
   strain: Strain = Strain {},
   libraries: List<Library> = [],  // of all of its processes, which are only read for `try`
+  min_threads: Width = 1,         // that the user asked to keep in each worker
 }
 
 // Leaves out those with under 1% of the largest one's work.
@@ -26,7 +27,10 @@ pub fn Findings.shown_stages(self) -> List<Stage> {
 }
 
 pub fn render(findings: Findings) -> Text {
-  claim before describe(_, job, stage) { job == findings.used and findings.stages.has(stage) }
+  claim before describe(_, job, stage, min_threads) {
+    job == findings.used and findings.stages.has(stage) and min_threads == findings.min_threads
+  }
+
   claim if not findings.stages.is_empty() and advice.has_little_queueing(findings.used) {
     result.ends_with("leave the job as it is.\n")
   }
@@ -41,7 +45,9 @@ pub fn render(findings: Findings) -> Text {
   }
 
   shown = findings.shown_stages()
-  for i, stage in shown { text.add("\n{describe(i + 1, used, stage)}") }
+  for i, stage in shown {
+    text.add("\n{describe(i + 1, used, stage, findings.min_threads)}")
+  }
 
   if shown.size < findings.stages.size {
     left_out = (findings.stages.size - shown.size).with_noun("stage", "stages")
@@ -56,15 +62,17 @@ pub fn render(findings: Findings) -> Text {
 }
 
 // `job` is what all of the job's threads used.
-fn describe(number: Int, job: Usage, stage: Stage) -> Text {
+fn describe(number: Int, job: Usage, stage: Stage, min_threads: Width) -> Text {
   // The table and the conclusion give this stage's advice, and nothing else.
   claim before unicode.format_table(rows, _) {
-    shows(rows, stage.scene, advice.advise(job, stage).proposal())
+    shows(rows, stage.scene, advice.advise(job, stage, min_threads).proposal())
   }
 
-  claim before conclusion(given, about) { given == advice.advise(job, stage) and about == stage }
+  claim before conclusion(given, about, _) {
+    given == advice.advise(job, stage, min_threads) and about == stage
+  }
 
-  given = advice.advise(job, stage)
+  given = advice.advise(job, stage, min_threads)
   scene = stage.scene
   totals = stage.totals
   competitors = scene.shape.competitors.with_noun("busy thread", "busy threads")
@@ -74,14 +82,14 @@ fn describe(number: Int, job: Usage, stage: Stage) -> Text {
     "Sleeping threads, which aren't counted: {scene.asleep}.",
     "",
     layer_table(scene, given.proposal()),
-    conclusion(given, stage),
+    conclusion(given, stage, min_threads),
   ]
 
   heading = "Stage {number}: {programs(scene.shape)}, for {seconds(totals.lasted)} from {seconds(totals.began)}"
   "{printf.replace_control_chars(heading)}\n{indent(lines.join("\n"))}"
 }
 
-fn conclusion(given: Advice, stage: Stage) -> Text {
+fn conclusion(given: Advice, stage: Stage, min_threads: Width) -> Text {
   claim if given is :narrow(widths) {
     result.starts_with(
       "That needs about {size(stage.needed_by(widths))} of the {size(stage.totals.memory.budget)} "
@@ -99,7 +107,8 @@ fn conclusion(given: Advice, stage: Stage) -> Text {
     :already_fits =>
       "Leave this stage as it is: it fits. It queued behind other programs, or because of a\n"
         + "quota, or because some of its threads are pinned to the same processor."
-    :short_of_processors | :short_of_memory => "No division fits. {shortages(stage).join("\n")}"
+    :short_of_processors | :short_of_memory =>
+      "No division fits. {shortages(stage, min_threads).join("\n")}"
     :narrow(widths) =>
       "That needs about {size(stage.needed_by(widths))} of the {size(stage.totals.memory.budget)} "
         + "of memory that it may use, {member_sizes(stage.scene.shape, stage.memory())}."
@@ -107,14 +116,18 @@ fn conclusion(given: Advice, stage: Stage) -> Text {
 }
 
 // Returns a sentence for each thing that the stage has too little of, even at its narrowest.
-fn shortages(stage: Stage) -> List<Text> {
+fn shortages(stage: Stage, min_threads: Width) -> List<Text> {
   Scene { shape, processors, .. } = stage.scene
   has_pipeline = shape.layers.any(layer => layer.is_pipeline())
   narrowest = if has_pipeline { "With its pipeline whole" } else { "With one worker" }
   var sentences = List<Text>()
-  least = division.product_of(shape.least_widths())
+  kept = shape.kept_threads(min_threads)
+  least = shape.least_processors(kept)
   if least > processors.count {
     sentences.push("{narrowest} it needs {least} processors, and it may use {processors.count}.")
+    if kept > 1 {
+      sentences.push("That's with {kept} threads in each worker, for --min-threads.")
+    }
   }
 
   memory = stage.planned_memory()

@@ -1,9 +1,15 @@
 import ./examples { plenty, scene, squeezed, stage }
 
-fn report_on(stages: List<Stage>) -> Text {
+fn report_on(stages: List<Stage>, min_threads: Width = 1) -> Text {
   var used = Usage {}
   for each_stage in stages { used = used.plus(each_stage.totals.used) }
-  render(Findings { watched: 10s * stages.size, samples: 100 * stages.size, used, stages })
+  render(Findings {
+    watched: 10s * stages.size,
+    samples: 100 * stages.size,
+    used,
+    stages,
+    min_threads,
+  })
 }
 
 test "a calm stage and then a crowded one" {
@@ -130,6 +136,25 @@ test "the widths that are printed fit the processors and the memory" (
   expect in_all == launchers * workers * in_each and in_all <= processors
   expect launchers * workers <= room
   expect text.contains("needs about {5 + 10 * launchers * workers} B of the {memory.budget} B")
+}
+
+test "each stage keeps the threads that were asked for, or those that it had" {
+  stages: List<Stage> = [stage(scene("fare", 8, 1)), stage(scene("fare", 2, 6), plenty, 10s)]
+  expect report_on(stages, min_threads: 3).split_text("\nStage ").map(proposed_in)
+    == [[], [4, 1, 4], [1, 4, 4]]
+}
+
+test "the launchers are filled first around the threads that are kept" {
+  expect proposed_in(report_on([stage(nested(2, 2, 4, 4))], min_threads: 2)) == [2, 1, 2, 4]
+}
+
+test "too few processors for the threads that are to be kept" {
+  text = report_on([stage(scene("fare", 2, 6))], min_threads: 8)
+  expect text.lines().last_items(2).join("\n") == """
+      No division fits. With one worker it needs 6 processors, and it may use 4.
+      That's with 6 threads in each worker, for --min-threads.
+    """
+  expect not text.contains("Proposed")
 }
 
 test "little queueing never shows as 10%" {

@@ -28,6 +28,7 @@ pub data Options {
   interval: Duration,
   processors: Width? = none,
   memory: Size? = none,
+  min_threads: Width = 1,    // to keep in each worker
   is_for_try: Bool = false,  // which needs every process's libraries, and a sleeping job's memory
 }
 
@@ -217,6 +218,7 @@ pub fn Survey.findings(self) -> Findings {
     stages: @history.stages(),
     strain: @strain,
     libraries: knobs.Library.all.filter(library => @libraries.has(library)),
+    min_threads: @options.min_threads,
   }
 }
 
