@@ -22,21 +22,26 @@ pub fn Plan.of(first: Findings, today: Setting, has_libraries: Bool) -> Plan {
   }
 
   stages = first.shown_stages()
-  if stages.all(stage => advice.advise(first.used, stage) is :calm | :already_fits) {
-    return :nothing_proposed
-  }
+  advised = stages.map(stage => advice.advise(first.used, stage, first.min_threads))
+  if advised.all(given => given is :calm | :already_fits) { return :nothing_proposed }
 
+  // A thread that slept wasn't seen, so today's number says best how many there are to keep.
   seen = most_seen(stages)
+  kept = at_most(first.min_threads, today.threads else seen.threads)
   most = Setting {
     workers: today.workers.map(workers => at_most(workers, seen.workers)),
     threads: match today.threads {
-      some(threads) => at_most(threads, seen.threads)
+      some(threads) => max(at_most(threads, seen.threads), kept)
       none => if has_libraries { seen.threads } else { none }
     },
   }
 
   if most == Setting {} { return :nothing_to_set }
-  settings = settings_up_to(most, stages)
+
+  // A library's variable also reaches a stage that has more threads to keep than today's number.
+  would_cut = has_libraries and kept < at_most(first.min_threads, seen.threads)
+  if would_cut or advised.has(:short_of_processors) { return :nothing_fits }
+  settings = settings_up_to(most, kept, stages)
   if settings.is_empty() { :nothing_fits } else { :trials(settings) }
 }
 
@@ -59,9 +64,9 @@ fn workers_layer(shape: Shape) -> Size? {
   shape.layers.find_where(layer => not layer.is_pipeline())
 }
 
-// There's a round for each power of two, and one at the most threads. More threads never leave room
-// for more workers, so those with most workers come first.
-fn settings_up_to(most: Setting, stages: [Stage]) -> List<Setting> {
+// There's a round for `kept` threads, twice that and so on, and one at the most threads. More
+// threads never leave room for more workers, so those with most workers come first.
+fn settings_up_to(most: Setting, kept: Width, stages: [Stage]) -> List<Setting> {
   claim every setting in result {
     is_within(setting.workers, most.workers)
       and is_within(setting.threads, most.threads)
@@ -69,8 +74,8 @@ fn settings_up_to(most: Setting, stages: [Stage]) -> List<Setting> {
   }
 
   var settings = List<Setting>()
-  for threads in counting_down(most.threads).reversed() {
-    if threads != most.threads and threads is some(count) and (count & (count - 1)) != 0 {
+  for threads in counting_down(most.threads, kept).reversed() {
+    if threads != most.threads and threads is some(count) and not is_doubled(kept, count) {
       continue
     }
 
@@ -80,7 +85,7 @@ fn settings_up_to(most: Setting, stages: [Stage]) -> List<Setting> {
     ) else break
 
     filled = first_that_fits(
-      counting_down(most.threads).map(more => Setting { ..with_most_workers, threads: more }),
+      counting_down(most.threads, kept).map(more => Setting { ..with_most_workers, threads: more }),
       stages,
     ) else panic("it fits with the threads that it has")
     settings.push_unique(filled)
@@ -89,12 +94,18 @@ fn settings_up_to(most: Setting, stages: [Stage]) -> List<Setting> {
   settings
 }
 
+// Whether `count` is `start` times a power of two.
+fn is_doubled(start: Width, count: Width) -> Bool {
+  times = count / start
+  count % start == 0 and (times & (times - 1)) == 0
+}
+
 // A number that can't be set has one choice, which is to leave it.
-fn counting_down(most: Width?) -> List<Width?> {
+fn counting_down(most: Width?, least: Width = 1) -> List<Width?> {
   claim every number in result { is_within(number, most) }
 
   top = most else return [none]
-  List<Width?>.filled_by(top, i => top - i)
+  List<Width?>.filled_by(top - least + 1, i => top - i)
 }
 
 fn first_that_fits(settings: [Setting], stages: [Stage]) -> Setting? {

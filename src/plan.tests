@@ -4,10 +4,15 @@ import ./layers { Layer }
 import ./procfs { Usage }
 import ./samples { Scene }
 
-fn plan_for(stages: List<Stage>, today: Setting, has_libraries: Bool = false) -> Plan {
+fn plan_for(
+  stages: List<Stage>,
+  today: Setting,
+  has_libraries: Bool = false,
+  min_threads: Width = 1,
+) -> Plan {
   var used = Usage {}
   for each_stage in stages { used = used.plus(each_stage.totals.used) }
-  Plan.of(Findings { watched: 10s, samples: 100, used, stages }, today, has_libraries)
+  Plan.of(Findings { watched: 10s, samples: 100, used, stages, min_threads }, today, has_libraries)
 }
 
 fn both(workers: Width, threads: Width) -> Setting { Setting { workers, threads } }
@@ -90,6 +95,43 @@ test "there's nothing to try if every stage is left as it is" {
   expect plan_for(stages, both(4, 4)) == :nothing_proposed
 }
 
+test "the rounds double from the threads to keep, and end at the most" {
+  expect plan_for([fares(4, 4)], both(4, 4), min_threads: 2) == :trials([both(2, 2), both(1, 4)])
+  expect plan_for([stage(scene("fare", 12, 16, 36))], both(12, 16), min_threads: 3)
+    == :trials([both(12, 3), both(6, 6), both(3, 12), both(2, 16)])
+}
+
+test "if more threads are to be kept than there are, that's the only round" {
+  min_threads = each(3, Int.max_value())
+  expect plan_for([fares(4, 2)], both(4, 2), each(false, true), min_threads)
+    == :trials([both(2, 2)])
+  expect plan_for([fares(4, 2)], Setting { workers: 4 }, true, min_threads) == :trials([both(2, 2)])
+}
+
+test "threads that can't be set are kept as they are" {
+  expect plan_for([fares(4, 2)], Setting { workers: 4 }, min_threads: 3)
+    == :trials([Setting { workers: 2 }])
+}
+
+test "no setting fits if the threads that are kept don't" {
+  expect plan_for([fares(4, 4)], Setting { threads: 4 }, min_threads: 2) == :nothing_fits
+  expect plan_for([fares(2, 6)], both(2, each(2, 6)), min_threads: 5) == :nothing_fits
+}
+
+test "today's threads aren't cut below those to keep because some of them slept" {
+  expect plan_for([fares(8, 1)], both(8, 2), min_threads: 2) == :trials([both(4, 2)])
+  expect plan_for([fares(4, 2)], both(4, 8), min_threads: 3) == :trials([both(2, 3)])
+  expect plan_for([fares(4, 2)], both(4, 1 << 60), min_threads: Int.max_value())
+    == :trials([both(2, 1 << 60)])
+}
+
+test "a library's variable doesn't cut workers that have more threads than today's number" {
+  expect plan_for([fares(4, 4)], both(4, 2), has_libraries: true, min_threads: 3) == :nothing_fits
+  expect plan_for([fares(4, 4)], both(4, 2), has_libraries: true, min_threads: 2)
+    == :trials([both(2, 2)])
+  expect plan_for([fares(4, 4)], both(4, 2), min_threads: 3) == :trials([both(2, 2)])
+}
+
 type Few = Int where 1 <= it <= 12
 
 // `room` is how many workers fit in its memory.
@@ -128,4 +170,27 @@ test "the trials are those that the rule gives, worked out plainly" (
   }
 
   expect given == :trials(expected.sorted_by(setting => -(setting.workers else 0)))
+}
+
+// Today's threads are the most that were seen, and are set by a placeholder or by a variable.
+test "so are those that keep some threads" (a: Step, b: Step, asked: Few, by_variable: Bool) {
+  most_workers = max(a.workers, b.workers)
+  most_threads = max(a.threads, b.threads)
+  today = Setting { workers: most_workers, threads: if by_variable { none } else { most_threads } }
+  given = plan_for([a.stage(), b.stage()], today, by_variable, asked)
+  demands = [a.workers * a.threads, b.workers * b.threads]
+  if given is :nothing_proposed or demands[0] * 100 < demands[1] or demands[1] * 100 < demands[0] {
+    return
+  }
+
+  var expected = List<Setting>()
+  for round in [asked, 2 * asked, 4 * asked, 8 * asked, most_threads] {
+    var w: Int = most_workers, t: Int = most_threads
+    while w > 0 and not (a.allows(w, round) and b.allows(w, round)) { w -= 1 }
+    if w == 0 or round > most_threads { continue }
+    while not (a.allows(w, t) and b.allows(w, t)) { t -= 1 }
+    expected.push_unique(both(w, t))
+  }
+
+  expect given == if expected.is_empty() { :nothing_fits } else { :trials(expected) }
 }

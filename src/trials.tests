@@ -114,6 +114,20 @@ test "one long task wins with one worker, whose threads are set by a variable" {
   expect Exec.start_settings.all(start => start.input is :discard and start.output is :inherit)
 }
 
+test "with two threads to keep, neither the report nor a trial has one" {
+  first = Act { ..act(4, 4, 3.6s), library: "libgomp" }
+  acts = [first, act(2, 2, 3s), act(1, 4, 1.9s), first]
+  expect try_job(Setting { workers: 4 }, acts, Options { ..usual, min_threads: 2 }) == 0
+  expect started() == ["4", "OMP_NUM_THREADS=2 2", "OMP_NUM_THREADS=4 1", "4"]
+  expect says("2  OMP_NUM_THREADS=2\n") and says("The winner is 1 x 4.")
+}
+
+test "with more threads to keep than today's, only the workers change" {
+  acts = [act(4, 2, 1s), act(2, 2, 2s)]
+  expect try_job(four_by_two, acts, Options { ..usual, min_threads: 3 }) == 0
+  expect started() == ["4x2", "2x2"] and says("leave the job as it is")
+}
+
 test "if its workers can't be set, it's left as it is" {
   expect try_job(Setting {}, [Act { ..act(4, 4, 3.6s), library: "libgomp" }, act(4, 1, 5s)]) == 0
   expect table() == ["4 4 3.6s unchanged", "4 1 5.0s"] and says("leave the job as it is")
