@@ -47,4 +47,24 @@ has 'The report proposes nothing'
 try 0 --threads 4 sh -c 'test -e done && exit; seq 4 | xargs -P 4 -I{} ./fare 2 {threads}; touch done'
 ran 4x4 4x1 4x4
 has 'no winner'
+
+# The last round is at today's threads.
+try 0 --workers 4 --threads 3 sh -c "$pool ./fare 1 {threads}"
+ran 4x3 4x1 2x2 1x3
+has 'leave the job as it is'
+
+# Two threads are kept in each worker.
+try 0 --min-threads 2 --workers 4 sh -c \
+  'printf "%s\n" 100 100 100 800 | xargs -P {workers} -I{} ./omp {}'
+proposed 2x2
+ran 4x4 2x2 1x4 4x4
+has 'The winner is 1 x 4\.'
+seq 4 | xargs -P 4 -I{} ./omp 100 &
+"$PROGRAM" attach $! --for 1s --min-threads 2 > report
+wait
+proposed 2x2
+has 'xargs -P 2'
+has 'OMP_NUM_THREADS=2'
+"$PROGRAM" run --min-threads 2 sh -c 'seq 4 | xargs -P 4 -I{} ./fare 1 1' 2> report
+has 'leave the job as it is'
 echo passed

@@ -22,6 +22,13 @@ ran() {
   [ "$rows" = "$*" ] || fail "expected the runs to be $*:"
 }
 
+# proposed WIDTHS...: those are the stages' proposals, such as 2x1x2.
+proposed() {
+  widths=$(awk -F '  +' '$2 ~ /^(launchers|workers|pipeline)$/ { outer = outer $5 "x" }
+    $2 == "threads" { if ($5) { printf "%s%s%s", gap, outer, $5; gap = " " }; outer = "" }' report)
+  [ "$widths" = "$*" ] || fail "expected the proposals to be $*:"
+}
+
 # took SECONDS...: those are the rows' times, to within a third.
 took() {
   awk -v times="$*" 'BEGIN { split(times, want) }

@@ -1,0 +1,37 @@
+#!/bin/sh
+# Keeps some threads in each worker of real jobs, on four processors. slow/try.sh has the cases that
+# need a quiet machine.
+set -eu
+
+# Takes turns with the other scripts that run real jobs.
+sources=$(dirname "$0")
+exec 9< "$sources"
+flock 9
+[ "$(nproc)" -ge 4 ] || { echo "it needs four processors" > "$SKIP_FILE"; exit 0; }
+. "$sources/tries.inc"
+
+# keep THREADS SHELL_LINE
+keep() { "$PROGRAM" run --min-threads "$1" sh -c "$2" 2> report; }
+
+tasks='seq 4 | xargs -P 4 -I{}'
+keep 1 "$tasks ./fare 1 4"
+proposed 4x1
+keep 2 "$tasks ./fare 1 4 0 0 100"
+proposed 2x2
+has 'xargs -P 2'
+has 'needs about 20[0-9]\.. MiB'
+keep 3 "$tasks ./fare 1 4"
+proposed 1x4
+keep 3 'seq 8 | xargs -P 8 -I{} ./fare 2 1; seq 2 | xargs -P 2 -I{} ./fare 2 6'
+proposed 4x1 1x4
+keep 2 'seq 2 | xargs -P 2 -I{} sh -c "seq 2 | xargs -P 2 -I@ ./fare 1 4"'
+proposed 2x1x2
+
+try 0 --min-threads 3 --workers 4 --threads 2 sh -c "$pool ./fare 1 {threads}"
+ran 4x2 2x2
+
+# One of this solver's threads sleeps, and it refuses to start without another.
+try 0 --cores 2 --min-threads 2 --workers 8 --threads 2 sh -c \
+  'test {threads} -ge 2 && seq {workers} | xargs -P 0 -I{} ./fare 1 $(({threads} - 1)) 1'
+ran 8x2 2x2
+has 'The winner is 2 x 2\.'
