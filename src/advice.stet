@@ -56,6 +56,11 @@ pub fn advise(job: Usage, stage: Stage, min_threads: Width = 1) -> Advice {
 
   claim if result is :narrow(widths) { stage.needed_by(widths) <= stage.totals.memory.budget }
 
+  // A worker keeps the threads that were asked for, or all that it had.
+  claim if result is :narrow(widths) {
+    widths.threads >= min_threads or widths.threads == stage.scene.shape.threads
+  }
+
   // A pipeline is never narrowed.
   claim if result is :narrow(widths) {
     every i, layer in stage.scene.shape.layers {
@@ -99,7 +104,7 @@ fn divide_around_pipelines(
     widths.processes.size == shape.layers.size
       and memory.need(shape.without_pipelines(widths).processes) <= memory.budget
       and product(widths.processes) * widths.threads <= processors
-      and widths.threads <= shape.threads
+      and kept <= widths.threads <= shape.threads
       and (widths.threads == shape.threads
         or product(widths.processes) * (widths.threads + 1) > processors)
       and every i, layer in shape.layers {

@@ -153,6 +153,7 @@ pub fn divide(observed: Widths, processors: Width, memory: Memory, kept: Width =
     == (memory.fixed + memory.per_launcher.sum() + memory.per_worker > memory.budget)
   claim if result is some(proposed) { product(proposed.processes) * proposed.threads <= processors }
   claim if result is some(proposed) { memory.need(proposed.processes) <= memory.budget }
+  claim if result is some(proposed) { proposed.threads >= kept }
 
   // No layer is dropped or widened.
   claim if result is some(proposed) {
@@ -179,6 +180,7 @@ pub fn divide(observed: Widths, processors: Width, memory: Memory, kept: Width =
   var processes = List<Width>()
   for layer in 0..observed.processes.size {
     invariant processes.size == layer and room.members == product(processes)
+    invariant room.most_workers == processors / kept and room.members <= room.most_workers
     invariant room.each_needs + memory.per_launcher.first_items(layer).sum()
       == memory.per_launcher.sum() + memory.per_worker
     invariant memory.budget

@@ -15,7 +15,7 @@ import ./trials
 // Finds nested parallelism in a job, and proposes a width for each layer that fits.
 data Threadfit {
   cores: Count?,               // plan for at most this many processors
-  min_threads: Count = 1,      // keep at least this many threads in each worker
+  min_threads: Count = 1,      // the fewest threads to keep in each worker
   memory: MemorySize?,         // plan for at most this much memory, such as 16G
   interval: Positive = 100ms,  // the least time between samples
   action: Action,
@@ -68,6 +68,13 @@ fn main() -> u8 {
             parse_memory(text) is some(bytes) and stage.totals.memory.budget <= bytes
           })
       }
+    }
+  }
+
+  // Each report is for the threads that `--min-threads` asks to keep.
+  claim before report.render(findings) {
+    any cli.read<Threadfit>(_, _, _, _, _) returned given {
+      findings.min_threads == given.min_threads
     }
   }
 

@@ -21,6 +21,10 @@ pub fn Plan.of(first: Findings, today: Setting, has_libraries: Bool) -> Plan {
     }
   }
 
+  claim if result is :trials(settings) {
+    every setting in settings { keeps_threads(setting, first, today, has_libraries) }
+  }
+
   stages = first.shown_stages()
   advised = stages.map(stage => advice.advise(first.used, stage, first.min_threads))
   if advised.all(given => given is :calm | :already_fits) { return :nothing_proposed }
@@ -49,6 +53,22 @@ spec fn is_within(number: Width?, most: Width?) -> Bool {
   if most is some(limit) { number is some(own) and own <= limit } else { true }
 }
 
+// A setting only has fewer threads than were asked for if that takes none away: neither from
+// today's number, nor from a stage that a library's variable reaches.
+pub spec fn keeps_threads(
+  setting: Setting,
+  first: Findings,
+  today: Setting,
+  has_libraries: Bool,
+) -> Bool {
+  if setting.threads is some(threads) and threads < first.min_threads {
+    (if today.threads is some(had) { threads >= had })
+      and if has_libraries {
+        every stage in first.shown_stages() { threads >= stage.scene.shape.threads }
+      }
+  }
+}
+
 // Both numbers are none if there's no stage.
 pub fn most_seen(stages: [Stage]) -> Setting {
   Setting {
@@ -70,6 +90,7 @@ fn settings_up_to(most: Setting, kept: Width, stages: [Stage]) -> List<Setting> 
   claim every setting in result {
     is_within(setting.workers, most.workers)
       and is_within(setting.threads, most.threads)
+      and (if setting.threads is some(count) { count >= kept })
       and every stage in stages { has_room(stage, setting) }
   }
 
@@ -103,6 +124,9 @@ fn is_doubled(start: Width, count: Width) -> Bool {
 // A number that can't be set has one choice, which is to leave it.
 fn counting_down(most: Width?, least: Width = 1) -> List<Width?> {
   claim every number in result { is_within(number, most) }
+  claim every number in result {
+    if number is some(count) { count >= least }
+  }
 
   top = most else return [none]
   List<Width?>.filled_by(top - least + 1, i => top - i)

@@ -38,7 +38,8 @@ spec fn Options.allow(self, scene: Scene, budget: Int) -> Bool {
 }
 
 pub spec fn Options.are_kept_by(self, findings: Findings) -> Bool {
-  every stage in findings.stages { @allow(stage.scene, stage.totals.memory.budget) }
+  findings.min_threads == @min_threads
+    and every stage in findings.stages { @allow(stage.scene, stage.totals.memory.budget) }
 }
 
 pub type Survey {

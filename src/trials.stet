@@ -66,6 +66,17 @@ fn Series.run_all(
     }
   }
 
+  // No trial cuts the threads that were to be kept.
+  claim before Series.run(_, setting, is_trial, _, _) {
+    if is_trial {
+      any Series.run(_, _, was_trial, _, _) returned found {
+        not was_trial
+          and found.1.min_threads == old @options.min_threads
+          and plan.keeps_threads(setting, found.1, today, not found.1.libraries.is_empty())
+      }
+    }
+  }
+
   // A winner was really run, succeeded and fitted.
   claim if succeeds and result is :judged(:faster(winner) | :within_limits(winner)) {
     contest.may_win(winner.run) and any Series.run returned found { found.0 == winner.run }
@@ -132,6 +143,8 @@ fn Series.run(
       and result.0.time == (if is_trial { timed.at_most } else { timed.at_least })
       and result.0.setting == setting
   }
+
+  claim if succeeds { result.1.min_threads == old @options.min_threads }
 
   variables: List<exec.Variable> = if is_trial { @board.recipe.variables_for(setting) } else { [] }
   command = command_with(@board.recipe.arguments_for(setting))
