@@ -4,6 +4,7 @@
 - **Is `try`'s only round still at the most threads allowed, if that would cut my workers below `--min-threads`?** Taken as no, since rule 14 must hold. They only clash when `--threads` isn't the number that was seen:
   - A solver with `--threads 2` whose second thread sleeps is seen with 1. With `--min-threads 2`, its round is at 2, the lower of those two options. The alternative is 1, which it would refuse.
   - With `--threads 2 --min-threads 3`, and a library loaded in a job that was seen with 4, the variable would cut those to 2. So no setting fits. The alternatives are to cut them, or to go above today's.
+- **Does a sleeping thread count among those that a worker was seen with?** Taken as no, as in the report's table. So a solver whose second thread sleeps is seen with 1, and is still proposed 1 with `--min-threads 2`. The alternative is to propose 2 for any worker that had two threads, busy or not.
 - **What if the threads to keep don't fit the processors, even in one worker?** Taken as: no division fits, and the report says how many processors they need. Any widths would break rule 1 or rule 14.
 
 ## Rules that must always hold
@@ -47,7 +48,7 @@
 - Stages with under 1% of the largest one's work are only counted, and get no proposal.
 - Outer layers are filled first, as long as three quarters of the processors stay busy. So 9 workers on 16 processors become 8 of 2 threads each.
 - With `--min-threads`, that choice is among the divisions that keep the threads. It doesn't bring a proposal for a stage that would be left as it is, and 1 is the same as leaving it out.
-- Only busy threads count toward `--min-threads`, unless `--threads` gives today's number. A stage's are those of its widest worker, and each program of a pipeline is counted with as many.
+- The threads that a stage was seen with are its widest worker's busy ones. Each program of a pipeline is counted with those that are kept.
 - A stage's processors are those that are online and that any of its competitors may run on. If a thread has none that's said to be online, as in some containers, all of its own count. A CPU quota is rounded down, but not below one.
 - Only the control groups that all of the busy processes share count, and only if they're mounted under /sys/fs/cgroup. A process that's exiting is left out of that, and a sample in which all of the busy ones are exiting is in no stage.
 - A job may use the memory that it holds and what's still free. Cached files count as free, and shared pages count once, except in another user's processes.

@@ -7,7 +7,7 @@ Finds nested parallelism in a Linux job, where every worker starts its own full 
     ./threadfit attach PID [--for 10s]       # watches a running job, and reports on standard output
     ./threadfit try PROGRAM [ARGUMENTS...]   # runs a job with each setting that fits, and times it
 
-`--cores N` and `--memory SIZE` make it plan for less than the system allows, and `--interval` sets the least time between samples, which is 100ms. They go before PROGRAM.
+`--cores N` and `--memory SIZE` make it plan for less than the system allows, and `--interval` sets the least time between samples, which is 100ms. `--min-threads N` keeps at least N threads in each worker. They go before PROGRAM.
 
 To try it, run four pretend simulations of four threads each:
 
@@ -34,6 +34,18 @@ If a worker has loaded OpenMP, OpenBLAS, MKL, BLIS or Julia, "How" also gives th
 
 `run` exits with the job's own code, or with 126 or 127 if it can't start it. A wrong command line is 2, and any other failure is 125. It passes signals on to the job, and can't tell one that was sent to the whole process group, so the job gets that twice. This matters if a second SIGTERM cuts its cleanup short.
 
+## Keeping threads
+Some programs refuse to start with one thread. With `--min-threads N`, which `run`, `attach` and `try` all take, each worker keeps at least N, and fewer workers run instead. With `--min-threads 2`, the job above gets:
+
+    Layer    Where         Seen  Proposed  How
+    workers  under xargs      4         2  xargs -P 2
+    threads  in each fare     4         2
+    in all                   16         4
+
+Outer layers are still filled first, and spare processors still go to threads, so `--min-threads 3` gives 1 x 4. If the threads don't fit the processors even with one worker, or one whole pipeline, no division fits. A job or a stage that would be left as it is still is.
+
+A stage that was seen with fewer than N in each worker keeps as many as it had. A report only counts busy threads, so if one of your program's sleeps while it hands out work, the report may show and propose fewer than N. So may a trial that only sets a library's variable, but not one that `--threads` has told today's real number.
+
 ## Trying settings
 A proposal fits, but it may not be faster, as when one task is long. `try [--workers N] [--threads N] PROGRAM [ARGUMENTS...]` finds out. **It runs the job several times,** each to its end, with an empty standard input.
 
@@ -56,9 +68,11 @@ The first run's usual report is followed by this, on standard error:
 A setting is one number of workers and one of threads, for the whole job. They replace every `{workers}` and `{threads}` in the arguments. `--workers` and `--threads` give today's numbers, and each goes with its placeholder. A trial also sets the variables of every library above that the first run loaded. A number that can't be set stays as seen.
 
 1. **The job runs as it is.** That's all if it fails, the report proposes nothing, nothing can be set or no setting fits.
-2. **Each setting runs once,** most workers first. For 1, 2, 4, 8... threads, it takes the most workers that fit, and then the most threads that fit with those. Neither exceeds today's, or the most that were seen. A setting fits if every stage shown would fit its processors and its memory. The workers are taken to be each stage's outermost layer of processes that isn't a pipeline, wherever the placeholder really goes. Other layers stay as seen, and none is counted as wider than it was.
+2. **Each setting runs once,** most workers first. For 1, 2, 4, 8... threads, and last for the most allowed, it takes the most workers that fit, and then the most threads that fit with those. Neither may exceed today's, or the most that were seen. A setting fits if every stage shown would fit its processors and its memory. The workers are taken to be each stage's outermost layer of processes that isn't a pipeline, wherever the placeholder really goes. Other layers stay as seen, and none is counted as wider than it was.
 3. **The fastest trial wins,** by the clock, counting work that it leaves behind. One that doesn't exit with 0 has "failed". One that had more competitors than processors for over a tenth of its time, or held more memory than it may use, "didn't fit". Neither can win.
 4. **The job runs as it is again,** since caches and finished work flatter later runs. That has to succeed, and the winner has to beat both unchanged runs by a tenth of the first one's time, and by half a second. If no trial beat the first by that much, this run is skipped.
+
+With `--min-threads N`, the rounds are for N, 2N, 4N... threads and then the most allowed, which is the only one if N is above it. A trial never takes `{threads}` below N unless today's is, even if fewer were seen to be busy. If `--threads` is below N, and a library's variable would cut workers that were seen with more than that, no setting fits.
 
 If the first run had more processors than `--cores`, or held more than `--memory`, the fastest trial that succeeded and fitted wins even if it's slower, with no second run. Any saving may then be a cache's.
 
@@ -135,7 +149,8 @@ The proofs start from what has been read of each process and thread. Finding the
 - A sample's processors are the fewest that its competitors' CPU affinity, the quota and `--cores` allow. Leaving offline processors out of an affinity, and finding which control groups apply, are only tested.
 - A stage has the processors of one of its own samples, and never more than `--cores`. If any of its samples had more competitors than processors, the stage has no more processors than that one, and isn't said to fit. A sample that had a processor for each competitor may have had fewer than its stage, as when the last of several pinned workers finishes.
 - The widths that are seen in a sample multiply to at least its competitors, however uneven the tree of processes is. Which launcher a layer is named after, and that no layer is wider than it needs to be, are only tested.
-- A layer that's found to be a pipeline keeps its seen width. It's said to be short of processors only if the pipelines' widths multiply to more than the stage has. Which layers are pipelines, and which programs only feed one, are only tested.
+- A layer that's found to be a pipeline keeps its seen width. It's said to be short of processors only if the pipelines' widths and the threads to keep multiply to more than the stage has. Which layers are pipelines, and which programs only feed one, are only tested.
+- A proposal leaves each worker at least `--min-threads` threads, or as many as its stage was seen with.
 - No layer is widened, and threads are only taken away when one more in each worker wouldn't fit. Keeping three quarters of the processors busy is only tested.
 
 **Memory**
@@ -159,6 +174,7 @@ The proofs start from what has been read of each process and thread. Finding the
 
 **Trying settings**
 - Every setting that's tried fits the processors and the memory of each stage shown for the first run, by a proposal's count, with pipelines whole and no layer widened. Neither number exceeds today's. Which settings are tried, their order, and putting them into the arguments and variables, are only tested.
+- A trial only has fewer threads than `--min-threads` if that takes none from today's number, or, where a library's variable is set, from any stage shown. That the option reaches `try` from the command line is only tested.
 - A winner was really run, exited with 0 and fitted by what was recorded of it. No other trial that did so had a shorter time. Adding up a run's crowded time, and keeping its peak of memory, are only tested.
 - Unless the job was taken to be over `--cores` or `--memory`, there's a winner exactly when such a trial beat both unchanged runs by the margin, and the second succeeded. A winner is only said to save time if its time is under the faster unchanged run's. Reading the clock, finding that the job was over those limits, when the second run is made, and the rest of the table and the text are only tested.
 
@@ -169,7 +185,7 @@ The proofs start from what has been read of each process and thread. Finding the
 
 No proof rules out a panic. Indexes and arithmetic that the compiler can't prove safe are checked at run time.
 
-test/ runs real jobs on two processors: nested ones with up to 4,000 threads, and ones that start up, flicker, tail off or have two steps. On four, it runs ones whose scripts and helpers hold or share memory, pools with a store or idle workers, and pipelines, and tries settings. slow/steps.sh runs larger jobs, slow/times.sh ones with brief threads, and slow/try.sh more trials. They check the times, so they're run by hand, on four quiet processors. Control group limits are only tested on a simulated disk.
+test/ runs real jobs on two processors: nested ones with up to 4,000 threads, and ones that start up, flicker, tail off or have two steps. On four, it runs ones whose scripts and helpers hold or share memory, pools with a store or idle workers, and pipelines, keeps threads and tries settings. slow/steps.sh runs larger jobs, slow/times.sh ones with brief threads, and slow/try.sh more trials. They check the times, so they're run by hand, on four quiet processors. Control group limits are only tested on a simulated disk.
 
 ## What it can't see
 - A longer-lived thread's time after its last sample, if no other takes its place.
