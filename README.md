@@ -191,7 +191,7 @@ test/ runs real jobs on two processors: nested ones with up to 4,000 threads, an
 - A longer-lived thread's time after its last sample, if no other takes its place.
 - A thread or process that exits while a sample is being read. So the estimates are too low for those that live a millisecond or so.
 - Layers inside one process, such as a thread pool whose threads each call OpenMP. They show as one layer of threads.
-- A helper that runs the members' program and doesn't meet the rule above, as when it starts late, leaves early or the pool is busy for under a second. It's taken for an idle member, which narrowing would drop.
+- A helper that runs the members' program and doesn't meet the rule above, as when it starts late, leaves early or the pool is busy for under a second. It's taken for an idle member, which narrowing would drop. That can also happen to a worker that never gets a task, if a sample catches its pool half forked or half gone.
 - The first ten samples of a process that takes the pid of one outside the job, just as that one exits.
 - Under `try`, what happens between samples. A run that no sample caught counts as having fitted, a brief peak of memory may be missed, and so may a library that's linked statically or only loaded briefly. A run that ends during a sample is timed to the end of that sample.
 - Under `try`, something that a run left behind and that wakes after a quiet second. It isn't timed, and it may slow a later run.
