@@ -142,46 +142,71 @@ One step may be shown as several stages, each with its own proposal:
 - Tasks that are different programs may be different stages. 1,200 differently named programs under one xargs gave 264.
 
 ## What's proved
-The proofs start from what has been read of each process and thread. Finding the job's processes, and reading and parsing /proc and the control groups, is only tested.
+Two limits apply to all of it:
+- **The proofs start from what was read.** Finding the job's processes, and reading /proc and the control groups, is only tested.
+- **A proposal is proved for one stage, as its table shows it.** The table comes from one sample, and which sample that is, which samples share a stage and which stages are shown are only tested. So workers may at times have had more threads than the table says, and a stage that isn't shown may need more threads or memory than any proposal allows for.
 
 **Processors**
 - The proposed widths never multiply to more than the stage's processors.
-- A sample's processors are the fewest that its competitors' CPU affinity, the quota and `--cores` allow. Leaving offline processors out of an affinity, and finding which control groups apply, are only tested.
-- A stage has the processors of one of its own samples, and never more than `--cores`. If any of its samples had more competitors than processors, the stage has no more processors than that one, and isn't said to fit. A sample that had a processor for each competitor may have had fewer than its stage, as when the last of several pinned workers finishes.
-- The widths that are seen in a sample multiply to at least its competitors, however uneven the tree of processes is. Which launcher a layer is named after, and that no layer is wider than it needs to be, are only tested.
-- A layer that's found to be a pipeline keeps its seen width. It's said to be short of processors only if the pipelines' widths and the threads to keep multiply to more than the stage has. Which layers are pipelines, and which programs only feed one, are only tested.
-- A proposal leaves each worker at least `--min-threads` threads, or as many as its stage was seen with.
-- No layer is widened, and threads are only taken away when one more in each worker wouldn't fit. Keeping three quarters of the processors busy is only tested.
+- A sample's processors are the fewest that its competitors' CPU affinity, the quota and `--cores` allow.
+- A stage has the processors of one of its own samples, and never more than `--cores`. If a sample had more competitors than processors, its stage isn't said to fit, and has no more processors than that sample. A sample that wasn't crowded may have had fewer than its stage.
+- The widths that are seen in a sample multiply to at least its competitors, however uneven the tree of processes is.
+- A layer that's found to be a pipeline keeps its seen width.
+- A proposal leaves each worker at least `--min-threads` threads, or the number under "Seen" if that's fewer. That can cut workers that only ran more threads for a small part of the stage.
+- A stage is said to be short of processors only if its pipelines' widths and the threads to keep multiply to more than it has.
+- No layer is widened, and threads are only taken away when one more in each worker wouldn't fit.
+
+Only tested: leaving out offline processors, finding which control groups apply, which launcher a layer is named after, that no layer is seen wider than it was, which layers are pipelines, and keeping three quarters of the processors busy.
 
 **Memory**
-- The proposed widths fit in the stage's memory by the count above. It says that memory is too short only if that count is too large with one member in each layer that isn't a pipeline. How many of a pipeline's programs are counted as having a pool is only tested.
-- With as many members in each layer as a measurement found, the count covers all that the job held then, including its helpers, its loading scripts and its shared pages. This supposes that the watcher hasn't forgotten a helper as it drops the processes that have exited, which is only tested. The members that were found include those of a second, idle pool of the same script, so that a proposal is charged for such a pool is only tested. That the layers nest is checked on every call.
-- Each layer's size covers every member that was measured, with all that's below it apart from the next layer's members. That it's a helper's own launcher that's charged for it is only tested. A script that's still loading may be covered in part by the shared pages. What's outside the layers is covered too, with all of the shared pages. With no layer of processes, the figures cover all that the job held.
-- A worker's size is no more than one worker was measured to hold, so a helper doesn't set it unless it was forgotten. That the other sizes aren't too large is only tested, and so is which processes are helpers, and which are members of which layer. The tests draw nested jobs, and compare each proposal with the total of the job at those widths.
-- A measurement loses nothing that was read, apart from what a process that was just forked showed as its own, and the pages shared by forking if a fork exited meanwhile. Spotting such processes, what then counts of those pages, which shared pages are a script's own, and where a helper counts once its parent has exited, are only tested.
-- A stage keeps all of its measurements' holdings and has their smallest budget, which is never more than `--memory`. If it has no measurement of its own, it borrows an earlier sample's. Which one it borrows, when memory is measured, and when a measurement is dropped because its workers have exited, are only tested. So is passing the machine's free memory and the control group's to the budget.
+- The proposed widths fit in the stage's memory, by the count under "Memory" above. Memory is said to be too short only if that count is too large with one member in each layer that isn't a pipeline.
+- With as many members in each layer as a measurement found, the count covers all that the job held then, including helpers, loading scripts and shared pages. That the layers nest is checked on every call.
+- Each layer's size covers every member that was measured, with all that's below it apart from the next layer's members. A script that's still loading may be covered in part by the shared pages. What's outside the layers is covered too, with all of the shared pages.
+- A worker's size is no more than one worker was measured to hold, so a helper doesn't set it.
+- A measurement loses nothing that was read, with two exceptions: what a process that was just forked showed as its own, and the pages shared by forking if a fork exited meanwhile.
+- A stage counts all of its measurements, and may use the least memory that any of them allowed, which is never more than `--memory`. If it has no measurement, it borrows an earlier sample's.
+
+Which processes are helpers, and which are members of which layer, is only tested. If a helper is taken for a member, a narrower job can need more than its proposal says. The tests draw nested jobs, and compare each proposal with the total of the job at those widths.
+
+Also only tested:
+- That the watcher never forgets a helper that has exited, which the rules on the count and on a worker's size rely on.
+- Which launcher is charged for a helper, even once its parent has exited, that a second, idle pool of the same script is charged, and how many of a pipeline's programs count as having a pool.
+- That the sizes other than a worker's aren't too large.
+- Spotting the two exceptions above, what then counts, and which shared pages are a script's own.
+- When memory is measured, which measurement is borrowed or dropped, and passing on what's free on the machine and in the control group.
 
 **Threads and stages**
-- A thread isn't counted if it's asleep at a sample, or if it was asleep at the sample before and has neither run nor queued since. One that's runnable at both, and has never been seen asleep, is counted, unless it only feeds a pipeline. Threads are matched by their ids. Spotting a helper that wakes briefly is only tested.
-- Each sample that's recorded is in exactly one stage, and a stage's length, running time and queueing are the sums of its own samples'. Adding up the threads' times for one sample, and for the whole job, is only tested.
-- An estimate adds no queueing to a sample that had a processor for each competitor, and never takes its competitors' running time beyond what the processors had. Nothing is estimated unless a competitor has exited. That's proved of the counts that the estimate is given. Passing it the sample's competitors, exits and processors, without `--cores`, is only tested, and so is that it comes to what was missed and goes to the right stage.
-- Each stage's widths are those of one of its own samples, so stages that never overlapped aren't added together. Which sample that is, and which samples share a stage, are only tested, including that a start, a tail or flicker stays with its step.
+- A thread isn't counted if it's asleep at a sample, or if it was asleep at the sample before and has neither run nor queued since. One that's runnable at both, and has never been seen asleep, is counted. Threads are matched by their ids.
+- Each sample that's recorded is in exactly one stage. A stage's length, running time and queueing are the sums of its own samples'.
+- A stage's widths are those of one of its own samples, so stages that never overlapped aren't added together.
+- An estimate of missed time adds no queueing if there was a processor for each competitor, and no more running time than the processors had. Nothing is estimated unless a competitor has exited.
+
+Only tested: spotting a helper that wakes briefly, leaving out the programs that feed a pipeline, passing the remaining threads on to the sample, and adding up their times. So is what an estimate is given, that it comes to what was missed, and that it goes to the right stage.
 
 **The report**
-- Nothing is proposed if the job or the stage queued for under 10% of the time, or if the stage has a processor for each competitor. Any other stage that's shown gets widths, unless no division fits. If the job was busy but hardly queued, the report ends by saying to leave it as it is.
-- The numbers in a stage's table are the widths that were seen and proposed for it, and their totals. A launcher's option ends with its proposed width, and the memory that a proposal is said to need is the count for those widths.
-- The rest is only tested: which stages are shown, the libraries' variables, the other figures, how sizes are rounded, and laying out and joining the text.
+- Nothing is proposed if the job or the stage queued for under 10% of the time, or if the stage has a processor for each competitor. Any other stage that's shown gets widths, unless no division fits.
+- If the job was busy but hardly queued, the report ends by saying to leave it as it is.
+- The numbers in a stage's table are the widths that were seen and proposed for it, and their totals. A launcher's option has its proposed width, and the memory that a proposal is said to need is the count for those widths.
+
+Only tested: the libraries' variables, the other figures, how sizes are rounded, and laying out the text.
 
 **Trying settings**
-- Every setting that's tried fits the processors and the memory of each stage shown for the first run, by a proposal's count, with pipelines whole and no layer widened. Neither number exceeds today's. Which settings are tried, their order, and putting them into the arguments and variables, are only tested.
-- A trial only has fewer threads than `--min-threads` if that takes none from today's number, or, where a library's variable is set, from any stage shown. That the option reaches `try` from the command line is only tested.
-- A winner was really run, exited with 0 and fitted by what was recorded of it. No other trial that did so had a shorter time. Adding up a run's crowded time, and keeping its peak of memory, are only tested.
-- Unless the job was taken to be over `--cores` or `--memory`, there's a winner exactly when such a trial beat both unchanged runs by the margin, and the second succeeded. A winner is only said to save time if its time is under the faster unchanged run's. Reading the clock, finding that the job was over those limits, when the second run is made, and the rest of the table and the text are only tested.
+- Every setting that's tried fits the processors and the memory of each stage shown for the first run, by a proposal's count, with pipelines whole. That count supposes that `{workers}` sets the outermost layer that isn't a pipeline, and that no stage gets wider than it was seen. A real trial may differ.
+- Neither of a setting's numbers exceeds the one given by `--workers` or `--threads`.
+- A trial never takes `{threads}` below `--min-threads`, or below `--threads` if that's fewer.
+- A trial never sets a library's variable below `--min-threads`, or below the most threads under "Seen" if that's fewer. The variable reaches the whole job, so it can still cut threads that no table shows.
+- A winner was really run, exited with 0 and fitted by what was recorded of it. No other trial that did so was faster.
+- Unless the job was taken to be over `--cores` or `--memory`, there's a winner exactly when such a trial beat both unchanged runs by the margin, and the second of those succeeded. A winner is only said to save time if it beat the faster one.
+
+Only tested: that the options reach `try`, which settings are tried and in what order, and putting them into the arguments and variables. So is recording a run's time, crowding and memory, finding that the job was over those limits, when the second unchanged run is made, and the rest of the table and the text.
 
 **The job**
 - `attach` never signals a process or starts one.
-- `try` only sends the job a signal that it has just received itself. What it does after a signal is only tested.
-- `run` starts the job at most once, with the watcher's own input and no variable added, and only sends it a signal that it has just received itself, and never SIGINT, SIGQUIT or SIGXCPU. Once it has seen the job end, the exit code that it works out is the job's, or 128 plus its signal. That the job gets the other signals, keeps its streams and outlives a watcher that fails, and that no signal that can be caught ends the watcher first, is only tested.
+- `run` starts the job at most once, with the watcher's own input and no variable added.
+- `run` and `try` only send the job a signal that they have just received, and never SIGINT, SIGQUIT or SIGXCPU.
+- Once `run` has seen the job end, the exit code that it works out is the job's, or 128 plus its signal.
+
+Only tested: that the job gets the other signals, keeps its streams and outlives a watcher that fails, and what `try` does after a signal. SIGABRT, SIGSTKFLT and the signals for faults, such as SIGSEGV, aren't passed on: they end the watcher, and the job runs on.
 
 No proof rules out a panic. Indexes and arithmetic that the compiler can't prove safe are checked at run time.
 
