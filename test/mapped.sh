@@ -1,0 +1,45 @@
+#!/bin/sh
+# Watches real jobs whose workers write to mapped memory, on four processors.
+set -eu
+
+# Takes turns with the other scripts that run real jobs.
+sources=$(dirname "$0")
+exec 9< "$sources"
+flock 9
+[ "$(nproc)" -ge 4 ] || { echo "it needs four processors" > "$SKIP_FILE"; exit 0; }
+. "$sources/tries.inc"
+cp "$sources/slices.py" "$sources/table.py" .
+
+"$PROGRAM" run --memory 300M python3 slices.py 8 2> report
+has 'No division fits'
+proposed
+"$PROGRAM" run --memory 600M python3 slices.py 8 2> report
+proposed 4x1
+has 'needs about 4[0-4][0-9]\.. MiB'
+
+# The first six workers have exited by the time that the last two slices are filled.
+"$PROGRAM" run --memory 600M python3 slices.py 6 1 2> report
+has 'needs about 4[0-4][0-9]\.. MiB'
+
+# What each worker has to itself still goes away with it.
+"$PROGRAM" run --memory 300M sh -c 'seq 8 | xargs -P 8 -I{} ./fare 2 1 0 0 100' 2> report
+proposed 2x1
+has 'needs about 20[0-9]\.. MiB'
+
+# attach_to_table MEMORY
+attach_to_table() {
+  : > written
+  python3 table.py >> written &
+  for _ in $(seq 300); do [ "$(wc -l < written)" = 8 ] && break; sleep 0.1; done
+  "$PROGRAM" attach $! --for 1s --memory "$1" > report
+  wait
+}
+
+attach_to_table 300M
+has 'No division fits'
+attach_to_table 1G
+proposed 4x1
+
+# Files count too, if this folder is in memory.
+[ "$(stat -f -c %T .)" = tmpfs ] && hundreds=9 || hundreds=4
+has "needs about $hundreds[0-4][0-9]\.. MiB"
