@@ -11,6 +11,18 @@ pub data FakeThread {
 // Memory that several processes have, either through a fork or by mapping a file.
 pub data FakePages { mebibytes: Int, sharers: Int, is_mapped: Bool = false }
 
+// A file or some shared memory that a process maps. `name` is its device, inode and path. It has
+// written the MiB in `alone`, which no other process has touched, and `common` is all that they
+// have.
+pub data FakeMapping {
+  name: Text,
+  is_in_ram: Bool,
+  mebibytes: Int,
+  offset: Int = 0,
+  alone: Int = 0,
+  common: FakePages = FakePages { mebibytes: 0, sharers: 1 },
+}
+
 // The first thread's id is the pid, and the others follow it unless they have their own.
 pub data FakeTask {
   pid: Int,
@@ -23,8 +35,9 @@ pub data FakeTask {
   mebibytes: Int = 10,
   inherited: Int = 0,           // its part of the MiB that a fork has left shared
   pages: List<FakePages> = [],  // more that it shares, when the whole size matters
-  is_forked: Bool = false,      // and hasn't started another program
-  ticks: Int = 1,               // of processor time
+  mappings: List<FakeMapping> = [],
+  is_forked: Bool = false,  // and hasn't started another program
+  ticks: Int = 1,           // of processor time
   resident_pages: Int = 256,
   input_pipe: Int? = none,
   output_pipe: Int? = none,
@@ -45,18 +58,50 @@ fn membership(task: FakeTask, thread: FakeThread) -> Text {
   "4:memory:{group}\n1:cpu:{group}\n"
 }
 
+fn FakePages.part(self) -> Int { (@mebibytes << 10) / @sharers }
+
+// The KiB that it has of pages that aren't mapped from anything, counting shared ones in full.
+fn anonymous(task: FakeTask) -> Int {
+  forked = task.pages.filter(pages => not pages.is_mapped).sum(pages => pages.mebibytes)
+  (task.mebibytes + task.inherited + forked) << 10
+}
+
 fn smaps_rollup(task: FakeTask) -> Text {
-  unlisted = (task.mebibytes + task.inherited) << 10
-  var pss = unlisted, pss_anonymous = unlisted, anonymous = unlisted
+  var pss_anonymous = (task.mebibytes + task.inherited) << 10, others = 0
   for pages in task.pages {
-    pss += (pages.mebibytes << 10) / pages.sharers
-    if pages.is_mapped { continue }
-    pss_anonymous += (pages.mebibytes << 10) / pages.sharers
-    anonymous += pages.mebibytes << 10
+    if pages.is_mapped { others += pages.part() } else { pss_anonymous += pages.part() }
   }
 
-  "Pss: {pss} kB\nPss_Anon: {pss_anonymous} kB\nPrivate_Dirty: {task.mebibytes << 10} kB\n"
-    + "Anonymous: {anonymous} kB\nSwapPss: 0 kB\n"
+  var in_ram = 0, on_disk = 0, private = task.mebibytes << 10
+  for mapping in task.mappings {
+    part = (mapping.alone << 10) + mapping.common.part()
+    if mapping.is_in_ram { in_ram += part } else { on_disk += part }
+    private += mapping.alone << 10
+  }
+
+  pss = pss_anonymous + others + in_ram + on_disk
+  "Pss: {pss} kB\nPss_Dirty: {pss} kB\nPss_Anon: {pss_anonymous} kB\nPss_File: {on_disk} kB\n"
+    + "Pss_Shmem: {in_ram} kB\nPrivate_Dirty: {private} kB\nAnonymous: {anonymous(task)} kB\n"
+    + "SwapPss: 0 kB\n"
+}
+
+fn FakeMapping.line(self) -> Text {
+  "{(1 << 40).hex(8)}-{((1 << 40) + (@mebibytes << 20)).hex(8)} rw-s {(@offset << 20).hex(8)} {@name}\n"
+}
+
+fn maps(task: FakeTask) -> Text {
+  "7f00-7f01 r-xp 0 fe:00 12 /usr/lib/libopenblas.so.0\n"
+    + task.mappings.map(mapping => mapping.line()).join("")
+}
+
+fn smaps(task: FakeTask) -> Text {
+  var text = "1000-2000 rw-p 0 00:00 0 [heap]\n"
+  text.add("Private_Dirty: {task.mebibytes << 10} kB\nAnonymous: {anonymous(task)} kB\n")
+  for mapping in task.mappings {
+    text.add("{mapping.line()}Private_Dirty: {mapping.alone << 10} kB\nAnonymous: 0 kB\n")
+  }
+
+  text
 }
 
 // A stream that isn't a pipe is /dev/null.
@@ -74,7 +119,8 @@ pub fn files_of(task: FakeTask) -> List<(Text, Text)> {
   rollup = smaps_rollup(task)
   var files: List<(Text, Text)> = [
     ("{folder}/stat", stat_line(task, task.threads[0])),
-    ("{folder}/maps", "7f00-7f01 r-xp 0 fe:00 12 /usr/lib/libopenblas.so.0\n"),
+    ("{folder}/maps", maps(task)),
+    ("{folder}/smaps", smaps(task)),
     ("{folder}/cgroup", membership(task, task.threads[0])),
     ("{folder}/smaps_rollup", rollup),
     ("{folder}/fdinfo/0", fdinfo(task.input_pipe, "00")),
@@ -93,13 +139,19 @@ pub fn files_of(task: FakeTask) -> List<(Text, Text)> {
   files
 }
 
-// A machine with version 2 control groups and 1,000 MiB available.
+// `shared` is the MiB of shared memory that the whole machine has.
+pub fn meminfo(available: Int, shared: Int = 0) -> (Text, Text) {
+  ("/proc/meminfo", "MemAvailable: {available << 10} kB\nShmem: {shared << 10} kB\n")
+}
+
+const mountinfo = """
+  30 23 0:26 / /sys/fs/cgroup rw - cgroup2 cgroup2 rw
+  31 23 0:27 / /tmp rw - tmpfs tmpfs rw
+  """
+
+// A machine with version 2 control groups, /tmp in memory and 1,000 MiB available.
 pub fn machine_files() -> List<(Text, Text)> {
-  [
-    ("/proc/self/schedstat", "1 1 1\n"),
-    ("/proc/self/mountinfo", "30 23 0:26 / /sys/fs/cgroup rw - cgroup2 cgroup2 rw\n"),
-    ("/proc/meminfo", "MemAvailable: {1000 << 10} kB\n"),
-  ]
+  [("/proc/self/schedstat", "1 1 1\n"), ("/proc/self/mountinfo", mountinfo), meminfo(1000)]
 }
 
 // xargs, as process 10, and four copies of a worker that have run for `age` on four processors.

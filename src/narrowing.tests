@@ -71,7 +71,7 @@ pub fn begin(mebibytes: Int, cores: Width? = none) -> Survey {
   sim.set_max_delay(0ms)
   Fs.files.clear()
   put(fake_proc.machine_files())
-  put([("/proc/meminfo", "MemAvailable: {100 << 20} kB\n")])
+  put([fake_proc.meminfo(100 << 10)])
   put(fake_proc.files_of(FakeTask { pid: 10, parent: 1, mebibytes: 0 }))
   Survey.begin(Family.of(10, 5), Options {
     interval: 100ms,
