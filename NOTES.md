@@ -1,6 +1,7 @@
 # Notes
 
 ## Open questions about the spec
+- **Does "a shared mapping counts whole" include a part that nobody has written?** Taken as no, as far as that can be told: the job's mappings count whole, but for no more than all of the shared memory on the machine. Otherwise a job that reserves 16 GiB and uses 100 MiB would be told that nothing fits. The alternative would also cover an array that's only half filled when `attach` stops watching.
 - **Is `try`'s only round still at the most threads allowed, if that would cut my workers below `--min-threads`?** Taken as no, since rule 14 must hold. They only clash when `--threads` isn't the number that was seen:
   - A solver with `--threads 2` whose second thread sleeps is seen with 1. With `--min-threads 2`, its round is at 2, the lower of those two options. The alternative is 1, which it would refuse.
   - With `--threads 2 --min-threads 3`, and a library loaded in a job that was seen with 4, the variable would cut those to 2. So no setting fits. The alternatives are to cut them, or to go above today's.
@@ -9,7 +10,7 @@
 
 ## Rules that must always hold
 1. The widths that I'm given never multiply to more than the processors that my job may use.
-2. The widths that I'm given fit in the memory that my job may use, counting every launcher, script, helper and worker that would still run, by what it was seen to hold. That includes a sleeping helper that runs the workers' own program. I'm told that no division fits only if the job doesn't fit with its pipelines whole, one member in each other layer of processes, and the threads that I asked to keep. The exceptions are a launcher that computes, pools that take turns and a pipeline's pools, which are counted on the high side.
+2. The widths that I'm given fit in the memory that my job may use, counting every launcher, script, helper and worker that would still run, by what it was seen to hold. That includes a sleeping helper that runs the workers' own program, and the shared memory that my job would still hold, whichever worker wrote it. I'm told that no division fits only if the job doesn't fit with its pipelines whole, one member in each other layer of processes, and the threads that I asked to keep. The exceptions are a launcher that computes, pools that take turns, a pipeline's pools and shared mappings, which are counted on the high side.
 3. A thread that stayed asleep isn't counted as a competitor.
 4. Stages that never overlapped aren't added together.
 5. If my job hardly queued, I'm told to leave it as it is. If it queued a lot, I'm not told otherwise because its threads were brief.

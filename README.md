@@ -106,7 +106,12 @@ Two kinds of job are counted on the high side, and may be told that nothing fits
 
 Pages that a script filled, and shares only with what it forked, are that script's own, so dropping it saves them. If each of four scripts shares 200 MiB with its workers, a proposal for two scripts is charged 400.
 
-Other shared pages count once, however narrow the layers: those of files and shared mappings, and those of scripts that are themselves forks of one parent and still run its program. So if four such forks each fill 200 MiB and share it with their workers, a proposal for one is still charged for all 800. Before Linux 5.3, that goes for all shared pages.
+Pages that are shared by scripts that are themselves forks of one parent, and still run its program, count once however narrow the layers. So if four such forks each fill 200 MiB and share it with their workers, a proposal for one is still charged for all 800. Before Linux 5.3, that goes for all shared pages.
+
+A shared mapping counts whole and once, whichever worker wrote it, even one that has exited. That covers anonymous ones, memfds, System V segments, and mapped files in /dev/shm or another tmpfs. A mapped file on a disk is cache, which doesn't count, and writing to it changes no other figure. There are three limits:
+- **Every shared mapping counts as staying,** since samples can't tell whether it would go with its worker. If eight workers each map 100 MiB of their own, a proposal for two is charged 800, and you may be told that nothing fits when something would.
+- Linux doesn't say how much of a mapping has been written, so together they count for no more than the machine's shared memory, which is `Shmem` in /proc/meminfo. A part that's never written may be charged up to that, and one that's yet to be written or is swapped out may be left out.
+- Another user's mappings can't be read, so they count by what each living process has touched. Before Linux 5.3, what's been touched may count twice.
 
 ## Pipelines
 Branches under one launcher are a pipeline when one's standard output is a pipe that's the next one's standard input. Workers that only write to the same pipe aren't. A pipeline keeps its seen width, and the other layers are narrowed around it. For `seq 4 | xargs -P 4 -I{} sh -c './fare 3 4 | ./fare 3 4'`:
@@ -163,7 +168,7 @@ Only tested: leaving out offline processors, finding which control groups apply,
 - With as many members in each layer as a measurement found, the count covers all that the job held then, including helpers, loading scripts and shared pages. That the layers nest is checked on every call.
 - Each layer's size covers every member that was measured, with all that's below it apart from the next layer's members. A script that's still loading may be covered in part by the shared pages. What's outside the layers is covered too, with all of the shared pages.
 - A worker's size is no more than one worker was measured to hold, so a helper doesn't set it.
-- A measurement loses nothing that was read, with two exceptions: what a process that was just forked showed as its own, and the pages shared by forking if a fork exited meanwhile.
+- Shared mappings are counted apart from the processes, and never lower another figure that was read. A measurement loses nothing else that was read, with two exceptions: what a process that was just forked showed as its own, and the pages shared by forking if a fork exited meanwhile.
 - A stage counts all of its measurements, and may use the least memory that any of them allowed, which is never more than `--memory`. If it has no measurement, it borrows an earlier sample's.
 
 Which processes are helpers, and which are members of which layer, is only tested. If a helper is taken for a member, a narrower job can need more than its proposal says. The tests draw nested jobs, and compare each proposal with the total of the job at those widths.
@@ -172,6 +177,7 @@ Also only tested:
 - That the watcher never forgets a helper that has exited, which the rules on the count and on a worker's size rely on.
 - Which launcher is charged for a helper, even once its parent has exited, that a second, idle pool of the same script is charged, and how many of a pipeline's programs count as having a pool.
 - That the sizes other than a worker's aren't too large.
+- Finding the shared mappings and adding them up, and telling a process's own pages from those of what it maps.
 - Spotting the two exceptions above, what then counts, and which shared pages are a script's own.
 - When memory is measured, which measurement is borrowed or dropped, and passing on what's free on the machine and in the control group.
 
@@ -220,5 +226,6 @@ test/ runs real jobs on two processors: nested ones with up to 4,000 threads, an
 - The first ten samples of a process that takes the pid of one outside the job, just as that one exits.
 - Under `try`, what happens between samples. A run that no sample caught counts as having fitted, a brief peak of memory may be missed, and so may a library that's linked statically or only loaded briefly. A run that ends during a sample is timed to the end of that sample.
 - Under `try`, something that a run left behind and that wakes after a quiet second. It isn't timed, and it may slow a later run.
+- A file in /dev/shm or another tmpfs that none of the job's processes has mapped.
 - Work that the job hands to a daemon or to another machine.
 - All of a job with hundreds of busy threads for each processor. The watcher queues too, so it takes few samples and may see fewer workers than there are.

@@ -94,9 +94,12 @@ fn script_in(command_line: [u8]) -> Text? {
   (script.split('/').last() else script).utf8_lossy()
 }
 
-pub fn read_libraries(process: Relative) -> List<Library> {
+pub fn read_libraries(process: Relative) -> List<Library> { knobs.libraries_in(read_maps(process)) }
+
+// It's empty if the process has exited, or is another user's.
+pub fn read_maps(process: Relative) -> List<u8> {
   folder = living_folder(process) else return []
-  knobs.libraries_in(read_if_there("{folder}/maps") else return [])
+  read_if_there("{folder}/maps") else []
 }
 
 // Returns the streams of each process that's wanted, or none if its input can't be read. An output
@@ -142,16 +145,23 @@ pub fn read_membership(process: Relative) -> Text? {
 // This walks the process's page tables, so it takes some 10 ms for each GiB.
 pub fn read_footprint(process: Relative, page_size: Int) -> Footprint? {
   folder = try living_folder(process)
-  if read_if_there("{folder}/smaps_rollup") is some(text)
-      and procfs.parse_smaps_rollup(text) is some(footprint) {
-    return footprint
-  }
+  if read_pages(folder) is some(footprint) { return footprint }
 
-  // Another user's process only shows its resident size, with no word on what's shared. That's read
+  // Another user's process only shows its resident size, with no word on who shares it. That's read
   // again, or a worker that has just exited would be charged for all that it shared with its
   // parent.
+  mapped = procfs.parse_resident_shared(read_if_there("{folder}/status") else []) else 0
   stat = try read_stat(folder)
-  if stat.resident_pages == 0 { none } else { Footprint { own: stat.resident_pages * page_size } }
+  if stat.resident_pages == 0 { return none }
+  Footprint { own: max(stat.resident_pages * page_size - mapped, 0), mapped }
+}
+
+// `smaps` takes a second walk and is far longer, so it's only read if the rollup won't do.
+fn read_pages(folder: Path) -> Footprint? {
+  rollup = try read_if_there("{folder}/smaps_rollup")
+  if not procfs.needs_smaps(rollup) { return procfs.parse_smaps_rollup(rollup) }
+  private = try procfs.parse_private(try read_if_there("{folder}/smaps"))
+  procfs.parse_smaps_rollup(rollup, private)
 }
 
 // Whether a process that was a fork at the scan has since begun to exit, or started another

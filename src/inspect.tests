@@ -1,6 +1,6 @@
 import system { FakeDisk }
 import unix { FakeMachine, FakeProcess, Process, ProcessInfo }
-import ./fake_proc { FakeTask, FakeThread }
+import ./fake_proc { FakeMapping, FakePages, FakeTask, FakeThread }
 import ./procfs { CpuRange, Usage }
 
 with Fs, Disk, FileInfo, FileControl = FakeDisk.new(),
@@ -63,6 +63,17 @@ test "the resident size stands in for a footprint that's hidden" {
   expect read_footprint(process, 4096) == Footprint { own: 3 << 20 }
   Fs.denied = ["/proc/10/smaps_rollup"]
   expect read_footprint(process, 4096) == Footprint { own: 1 << 20 }
+  put("/proc/10/status", "RssShmem:\t  768 kB\n")
+  expect read_footprint(process, 4096) == Footprint { own: 256 << 10, mapped: 768 << 10 }
+}
+
+test "a fork that exits before its mappings are read has no footprint" {
+  file = FakeMapping { name: "fe:00 7 /data/out", is_in_ram: false, mebibytes: 9, alone: 9 }
+  pages: List<FakePages> = [FakePages { mebibytes: 40, sharers: 2 }]
+  process = start(FakeTask { pid: 10, parent: 1, resident_pages: 0, pages, mappings: [file] })
+  expect read_footprint(process, 4096)?.own == 10 << 20
+  put("/proc/10/smaps", "")
+  expect read_footprint(process, 4096) is none
 }
 
 test "a process that has exited since the scan, or is exiting, has no footprint" {
@@ -79,6 +90,7 @@ test "a process whose first thread has exited is measured through another" {
   threads: List<FakeThread> = [FakeThread { state: "Z" }, busy]
   process = start(FakeTask { pid: 10, parent: 1, resident_pages: 0, threads })
   put("/proc/10/task/11/smaps_rollup", "Pss: 7 kB\nPrivate_Dirty: 7 kB\nSwapPss: 0 kB\n")
+  put("/proc/10/task/11/smaps", "Private_Dirty: 7 kB\nAnonymous: 7 kB\n")
   put("/proc/10/smaps_rollup", "")
   expect read_footprint(process, 4096) == Footprint { own: 7 << 10 }
 

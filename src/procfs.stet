@@ -97,18 +97,20 @@ pub data Footprint {
   inherited: Size = 0,  // how much of `shared` only a fork could have shared
   inherited_in_full: Size = 0,  // the whole size of the pages that `inherited` is its part of
   swapped: Size = 0,
+  mapped: Size = 0,  // its part of the shared memory, which mappings.stet counts for the whole job
 } where inherited <= shared
 
 pub fn Footprint.set_inherited(edit self, bytes: Size) {
   self = Footprint { ..self, shared: @shared - @inherited + bytes, inherited: bytes }
 }
 
-pub fn parse_smaps_rollup(text: [u8]) -> Footprint? {
-  // Linux only gives Pss_File from 5.3 on. Before that, cached files count too.
-  resident = try Size.of(try kilobytes(text, "Pss:") - (kilobytes(text, "Pss_File:") else 0))
-
-  // Private_Dirty includes mapped files that were written to.
-  own = min(try kilobytes(text, "Private_Dirty:"), resident)
+// `private` is what `parse_private` found, if the rollup needs that.
+pub fn parse_smaps_rollup(text: [u8], private: Size? = none) -> Footprint? {
+  // Linux only gives these two from 5.3 on. Before that, cached files count too.
+  cached = kilobytes(text, "Pss_File:") else 0
+  mapped = kilobytes(text, "Pss_Shmem:") else 0
+  resident = try Size.of(try kilobytes(text, "Pss:") - cached - mapped)
+  own = min(private else try kilobytes(text, "Private_Dirty:"), resident)
   inherited = (kilobytes(text, "Pss_Anon:") else 0).clamp(own, resident) - own
   Footprint {
     own,
@@ -116,8 +118,34 @@ pub fn parse_smaps_rollup(text: [u8]) -> Footprint? {
     inherited,
     inherited_in_full: max((kilobytes(text, "Anonymous:") else 0) - own, 0),
     swapped: try kilobytes(text, "SwapPss:"),
+    mapped,
   }
 }
+
+// Private_Dirty includes the pages of files and shared memory that no other process has touched. A
+// rollup only says how much of it is the process's own if none of those are dirty, or if it shares
+// nothing through a fork.
+pub fn needs_smaps(rollup: [u8]) -> Bool {
+  anonymous = kilobytes(rollup, "Pss_Anon:") else return true
+  kilobytes(rollup, "Pss_Dirty:") != anonymous and kilobytes(rollup, "Anonymous:") != anonymous
+}
+
+// Returns the bytes that a process has to itself, and that aren't a file's or shared memory.
+pub fn parse_private(smaps: [u8]) -> Size? {
+  var total: Size? = none, dirty: Size = 0
+  for line in smaps.split('\n') {
+    if line.starts_with("Private_Dirty:") {
+      dirty = try kilobytes(line, "Private_Dirty:")
+    } else if line.starts_with("Anonymous:") {
+      total = try Size.of((total else 0) + min(dirty, try kilobytes(line, "Anonymous:")))
+    }
+  }
+
+  total
+}
+
+// Returns the shared memory that a process has touched, given its `status`.
+pub fn parse_resident_shared(status: [u8]) -> Size? { kilobytes(status, "RssShmem:") }
 
 const read_write_flag = 0o2  // Linux's O_RDWR, which sockets have
 
@@ -134,6 +162,7 @@ pub fn parse_pipe(text: [u8]) -> Size? {
 }
 
 pub fn parse_available_memory(meminfo: [u8]) -> Size? { kilobytes(meminfo, "MemAvailable:") }
+pub fn parse_shared_memory(meminfo: [u8]) -> Size? { kilobytes(meminfo, "Shmem:") }
 
 // Returns the rest of the line that starts with `label`.
 pub fn field(text: [u8], label: Str) -> [u8]? {

@@ -74,4 +74,5 @@ test "available memory" {
 
 test "no text makes a parser panic" (text: List<u8>) {
   _ = (parse_stat(text), parse_schedstat(text), parse_status(text), parse_smaps_rollup(text))
+  _ = parse_private(text)
 }

@@ -14,6 +14,7 @@ import ./holdings { Measurement }
 import ./inspect
 import ./knobs
 import ./layers { Member, Tree }
+import ./mappings { RamDisks }
 import ./orphans { Orphans }
 import ./pipes { Joint, Pipelines }
 import ./procfs { CpuRange, Footprint, Usage }
@@ -46,6 +47,7 @@ pub type Survey {
   pub readonly options: Options,
   family: Family,
   mounts: Mounts,
+  ram_disks: RamDisks,
   tracker: Tracker,
   orphans: Orphans = Orphans.new(),
   pipelines: Pipelines = Pipelines.new(),
@@ -80,14 +82,15 @@ pub fn Survey.begin(take job: Family, options: Options) -> Survey {
     fail error.other("this kernel doesn't report queueing: there's no /proc/self/schedstat")
   }
 
-  mounts = Mounts.parse(system.decode_file_name(io.read("/proc/self/mountinfo")))
+  mountinfo = system.decode_file_name(io.read("/proc/self/mountinfo"))
   processes = job.scan()
   tracker = Tracker.new(flatten(inspect.read_threads(processes)))
   now = Clock.monotonic()
   Survey {
     options,
     family: job,
-    mounts,
+    mounts: Mounts.parse(mountinfo),
+    ram_disks: RamDisks.parse(mountinfo),
     tracker,
     history: History.new(),
     began: now,
@@ -370,8 +373,10 @@ fn Survey.measure_memory(
   claim if succeeds and result is some(memory) {
     last with_footprints(_, seen, _) returned some(members)
       and seen == tree
-      and last forks.allow_for_exits(read, _, _) returned corrected
+      and last mappings.charge_job(read, _, _) returned charged
       and read == members
+      and last forks.allow_for_exits(uncorrected, _, _) returned corrected
+      and uncorrected == charged
       and last forks.settle(unsettled, _) returned settled
       and unsettled == corrected
       and last Orphans.put_back(_, given) returned placed
@@ -383,17 +388,21 @@ fn Survey.measure_memory(
 
   work_began = own_cpu_time()
   :ok(machine) = Machine.memory() else fail error.other("the size of a page isn't known")
+  mapped = processes.map(process => @ram_disks.mappings_in(inspect.read_maps(process)))
   found = with_footprints(processes, tree, machine.page)
   var gone = Set<Size>()
   for i, process in processes {
     if inspect.has_left_its_script(process) { gone.add(i + 1) }
   }
 
-  available = procfs.parse_available_memory(io.read("/proc/meminfo"))
+  meminfo = io.read("/proc/meminfo")
+  available = procfs.parse_available_memory(meminfo)
     else fail error.other("/proc/meminfo has no MemAvailable")
+  shared = procfs.parse_shared_memory(meminfo) else fail error.other("/proc/meminfo has no Shmem")
   room = cgroups.memory_room(@shared_groups(:memory, memberships))
   memory = found.map(members => {
-    corrected = forks.allow_for_exits(members, processes, gone)
+    charged = mappings.charge_job(members, mapped, shared)
+    corrected = forks.allow_for_exits(charged, processes, gone)
     placed = @orphans.put_back(forks.settle(corrected, processes))
     Measurement.of(placed, budget_of(placed, available, room, @options.memory))
   })
