@@ -35,3 +35,31 @@ try 0 --cores 2 --min-threads 2 --workers 8 --threads 2 sh -c \
   'test {threads} -ge 2 && seq {workers} | xargs -P 0 -I{} ./fare 1 $(({threads} - 1)) 1'
 ran 8x2 2x2
 has 'The winner is 2 x 2\.'
+
+cc -O2 -fopenmp "$sources/boss.c" -o boss
+cc -O2 -fopenmp "$sources/omp.c" -o omp
+printed() { [ "$(sort -u out)" = "$1" ] || fail "its output was $(cat out)"; }
+
+# No variable is set below the threads to keep, though fewer were seen to be busy.
+export OMP_NUM_THREADS=2
+try 0 --min-threads 2 --workers 8 sh -c \
+  'echo OMP=$OMP_NUM_THREADS; seq 8 | xargs -P {workers} -I{} ./boss 1'
+unset OMP_NUM_THREADS
+ran 8x1 4x1
+printed OMP=2
+lacks 'failed|OMP_NUM_THREADS'
+keep 4 "$tasks ./boss 2"
+proposed 1x3
+has 'xargs -P 1'
+lacks OMP_NUM_THREADS
+
+# Nor does a trial cut a last step that's too short to be shown.
+try 0 --min-threads 2 --workers 8 sh -c \
+  'echo OMP=$OMP_NUM_THREADS; seq 8 | xargs -P {workers} -I{} ./fare 3 1; ./omp 30'
+! grep -qx OMP=1 out || fail "a trial had one thread"
+
+# Workers keep the most threads that they had, but not those that only slept.
+keep 4 "$tasks sh -c './fare 5 2; ./fare 0.7 4'"
+proposed 1x4
+keep 2 'seq 8 | xargs -P 8 -I{} ./fare 2 1 3'
+proposed 4x1

@@ -7,6 +7,7 @@ pool='seq 4 | xargs -P {workers} -I{}'
 
 fail() { echo "$1"; cat report; exit 1; }
 has() { grep -qE -- "$1" report || fail "expected '$1' in:"; }
+lacks() { ! grep -qE -- "$1" report || fail "didn't expect '$1' in:"; }
 
 # try EXIT_CODE ARGUMENTS...: saves what it prints in the files out and report.
 try() {
