@@ -61,6 +61,13 @@ pub fn advise(job: Usage, stage: Stage, min_threads: Width = 1) -> Advice {
     widths.threads >= min_threads or widths.threads == stage.scene.shape.threads
   }
 
+  // That goes for the workers in any of the stage's samples, and not just the one that's shown.
+  claim if result is :narrow(widths) {
+    every sample in stage.totals.samples {
+      widths.threads >= min(min_threads, sample.scene.shape.threads)
+    }
+  }
+
   // A pipeline is never narrowed.
   claim if result is :narrow(widths) {
     every i, layer in stage.scene.shape.layers {

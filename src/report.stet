@@ -68,6 +68,13 @@ fn describe(number: Int, job: Usage, stage: Stage, min_threads: Width) -> Text {
     shows(rows, stage.scene, advice.advise(job, stage, min_threads).proposal())
   }
 
+  // A library's variable reaches threads that weren't seen, so none is below those to keep.
+  claim before unicode.format_table(rows, _) {
+    if advice.advise(job, stage, min_threads) is :narrow(widths) and widths.threads < min_threads {
+      rows.get(stage.scene.shape.layers.size + 1) is some([.., how]) and how.is_empty()
+    }
+  }
+
   claim before conclusion(given, about, _) {
     given == advice.advise(job, stage, min_threads) and about == stage
   }

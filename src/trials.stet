@@ -146,6 +146,15 @@ fn Series.run(
 
   claim if succeeds { result.1.min_threads == old @options.min_threads }
 
+  // A library's variable reaches the whole job, so none is set below the threads to keep.
+  claim before launch.time(_, variables, _, _) {
+    every variable in variables {
+      setting.threads is some(threads)
+        and threads >= old @options.min_threads
+        and variable.value == "{threads}"
+    }
+  }
+
   variables: List<exec.Variable> = if is_trial { @board.recipe.variables_for(setting) } else { [] }
   command = command_with(@board.recipe.arguments_for(setting))
   timed = launch.time(command, variables, @options, signals)
