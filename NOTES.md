@@ -4,8 +4,7 @@
 - **Does "a shared mapping counts whole" include a part that nobody has written?** Taken as no, as far as that can be told: the job's mappings count whole, but for no more than all of the shared memory on the machine. Otherwise a job that reserves 16 GiB and uses 100 MiB would be told that nothing fits. The alternative would also cover an array that's only half filled when `attach` stops watching.
 - **Is `try`'s only round still at the most threads allowed, if that would cut my workers below `--min-threads`?** Taken as no, since rule 14 must hold. They only clash when `--threads` isn't the number that was seen:
   - A solver with `--threads 2` whose second thread sleeps is seen with 1. With `--min-threads 2`, its round is at 2, the lower of those two options. The alternative is 1, which it would refuse.
-  - With `--threads 2 --min-threads 3`, and a library loaded in a job that was seen with 4, the variable would cut those to 2. So no setting fits. The alternatives are to cut them, or to go above today's.
-- **Does a sleeping thread count among those that a worker was seen with?** Taken as no, as in the report's table. So a solver whose second thread sleeps is seen with 1, and is still proposed 1 with `--min-threads 2`. The alternative is to propose 2 for any worker that had two threads, busy or not.
+  - With `--threads 2 --min-threads 3`, and a library loaded in a job that was seen with 4, only a variable of 2 would hold those to today's number. So no setting fits. The alternatives are to count them as 4, or to go above today's.
 - **What if the threads to keep don't fit the processors, even in one worker?** Taken as: no division fits, and the report says how many processors they need. Any widths would break rule 1 or rule 14.
 
 ## Rules that must always hold
@@ -22,7 +21,7 @@
 11. A proposal never narrows a pipeline. README.md says which ones can't be told from workers.
 12. I'm only given a winner that was really run, succeeded and fitted, and only told that it's faster if it was.
 13. Every setting that's tried fits my processors and my memory by the first run's count, with pipelines whole.
-14. No proposal or trial cuts my workers to fewer threads than I asked to keep. A stage that was seen with fewer keeps as many as it had.
+14. No proposal or trial cuts my workers to fewer threads than I asked to keep. A stage that no sample caught with that many keeps the most that one did. No library's variable is given or set below the number that I asked for.
 
 ## Other rules
 - A long start and a long tail are two steps if they meet the rule for two, as 8 workers of 1 thread and then 2 of 4 do. If the same workers were 8 of 4 in between, they're one step, by rule 8.
@@ -49,7 +48,7 @@
 - Stages with under 1% of the largest one's work are only counted, and get no proposal.
 - Outer layers are filled first, as long as three quarters of the processors stay busy. So 9 workers on 16 processors become 8 of 2 threads each.
 - With `--min-threads`, that choice is among the divisions that keep the threads. It doesn't bring a proposal for a stage that would be left as it is, and 1 is the same as leaving it out.
-- The threads that a stage was seen with are its widest worker's busy ones. Each program of a pipeline is counted with those that are kept.
+- The threads that a stage was seen with are its widest worker's busy ones. With `--min-threads` above 1, the most that any sample caught is also what its table shows, and what a proposal or a setting may give each worker. "In all" is still one sample's, and so is whether the stage fits as it is. Each program of a pipeline is counted with those that are kept.
 - A stage's processors are those that are online and that any of its competitors may run on. If a thread has none that's said to be online, as in some containers, all of its own count. A CPU quota is rounded down, but not below one.
 - Only the control groups that all of the busy processes share count, and only if they're mounted under /sys/fs/cgroup. A process that's exiting is left out of that, and a sample in which all of the busy ones are exiting is in no stage.
 - A job may use the memory that it holds and what's still free. Cached files count as free, and shared pages count once, except in another user's processes.

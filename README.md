@@ -44,7 +44,9 @@ Some programs refuse to start with one thread. With `--min-threads N`, which `ru
 
 Outer layers are still filled first, and spare processors still go to threads, so `--min-threads 3` gives 1 x 4. If the threads don't fit the processors even with one worker, or one whole pipeline, no division fits. A job or a stage that would be left as it is still is.
 
-A stage that was seen with fewer than N in each worker keeps as many as it had. A report only counts busy threads, so if one of your program's sleeps while it hands out work, the report may show and propose fewer than N. So may a trial that only sets a library's variable, but not one that `--threads` has told today's real number.
+For this option, a stage was seen with the most busy threads that any of its samples caught in one worker, however briefly, and its table shows that number. If that's fewer than N, it keeps as many as it had.
+
+A report only counts busy threads, so if one of your program's sleeps while it hands out work, the report may show and propose fewer than N. But no library's variable is given under "How", or set in a trial, below N. Where it would be, it's left as you had it.
 
 ## Trying settings
 A proposal fits, but it may not be faster, as when one task is long. `try [--workers N] [--threads N] PROGRAM [ARGUMENTS...]` finds out. **It runs the job several times,** each to its end, with an empty standard input.
@@ -65,14 +67,14 @@ The first run's usual report is followed by this, on standard error:
 
     OMP_NUM_THREADS=4 sh -c 'printf "%s\n" 100 100 100 800 | xargs -P 1 -I{} /tmp/omp {}'
 
-A setting is one number of workers and one of threads, for the whole job. They replace every `{workers}` and `{threads}` in the arguments. `--workers` and `--threads` give today's numbers, and each goes with its placeholder. A trial also sets the variables of every library above that the first run loaded. A number that can't be set stays as seen.
+A setting is one number of workers and one of threads, for the whole job. They replace every `{workers}` and `{threads}` in the arguments. `--workers` and `--threads` give today's numbers, and each goes with its placeholder. A trial also sets the variables of every library above that the first run loaded, unless its threads are below `--min-threads`. A number that can't be set stays as seen.
 
 1. **The job runs as it is.** That's all if it fails, the report proposes nothing, nothing can be set or no setting fits.
 2. **Each setting runs once,** most workers first. For 1, 2, 4, 8... threads, and last for the most allowed, it takes the most workers that fit, and then the most threads that fit with those. Neither may exceed today's, or the most that were seen. A setting fits if every stage shown would fit its processors and its memory. The workers are taken to be each stage's outermost layer of processes that isn't a pipeline, wherever the placeholder really goes. Other layers stay as seen, and none is counted as wider than it was.
 3. **The fastest trial wins,** by the clock, counting work that it leaves behind. One that doesn't exit with 0 has "failed". One that had more competitors than processors for over a tenth of its time, or held more memory than it may use, "didn't fit". Neither can win.
 4. **The job runs as it is again,** since caches and finished work flatter later runs. That has to succeed, and the winner has to beat both unchanged runs by a tenth of the first one's time, and by half a second. If no trial beat the first by that much, this run is skipped.
 
-With `--min-threads N`, the rounds are for N, 2N, 4N... threads and then the most allowed, which is the only one if N is above it. A trial never takes `{threads}` below N unless today's is, even if fewer were seen to be busy. If `--threads` is below N, and a library's variable would cut workers that were seen with more than that, no setting fits.
+With `--min-threads N`, the rounds are for N, 2N, 4N... threads and then the most allowed, which is the only one if N is above it. A trial never takes `{threads}` below N unless today's is, even if fewer were seen to be busy. If `--threads` is below N, and a job that loaded a library was seen with more threads than that, no setting fits.
 
 If the first run had more processors than `--cores`, or held more than `--memory`, the fastest trial that succeeded and fitted wins even if it's slower, with no second run. Any saving may then be a cache's.
 
@@ -149,7 +151,7 @@ One step may be shown as several stages, each with its own proposal:
 ## What's proved
 Two limits apply to all of it:
 - **The proofs start from what was read.** Finding the job's processes, and reading /proc and the control groups, is only tested.
-- **A proposal is proved for one stage, as its table shows it.** The table comes from one sample, and which sample that is, which samples share a stage and which stages are shown are only tested. So workers may at times have had more threads than the table says, and a stage that isn't shown may need more threads or memory than any proposal allows for.
+- **A proposal is proved for one stage, as its table shows it.** The table comes from one sample, and which sample that is, which samples share a stage and which stages are shown are only tested. So without `--min-threads`, workers may at times have had more threads than the table says, and a stage that isn't shown may need more threads or memory than any proposal allows for.
 
 **Processors**
 - The proposed widths never multiply to more than the stage's processors.
@@ -157,7 +159,7 @@ Two limits apply to all of it:
 - A stage has the processors of one of its own samples, and never more than `--cores`. If a sample had more competitors than processors, its stage isn't said to fit, and has no more processors than that sample. A sample that wasn't crowded may have had fewer than its stage.
 - The widths that are seen in a sample multiply to at least its competitors, however uneven the tree of processes is.
 - A layer that's found to be a pipeline keeps its seen width.
-- A proposal leaves each worker at least `--min-threads` threads, or the number under "Seen" if that's fewer. That can cut workers that only ran more threads for a small part of the stage.
+- A proposal leaves each worker at least `--min-threads` threads, or the most that any of the stage's samples caught in one worker if that's fewer.
 - A stage is said to be short of processors only if its pipelines' widths and the threads to keep multiply to more than it has.
 - No layer is widened, and threads are only taken away when one more in each worker wouldn't fit.
 
@@ -184,7 +186,7 @@ Also only tested:
 **Threads and stages**
 - A thread isn't counted if it's asleep at a sample, or if it was asleep at the sample before and has neither run nor queued since. One that's runnable at both, and has never been seen asleep, is counted. Threads are matched by their ids.
 - Each sample that's recorded is in exactly one stage. A stage's length, running time and queueing are the sums of its own samples'.
-- A stage's widths are those of one of its own samples, so stages that never overlapped aren't added together.
+- A stage's widths are those of one of its own samples, though with `--min-threads` its threads may be another's. So stages that never overlapped aren't added together.
 - An estimate of missed time adds no queueing if there was a processor for each competitor, and no more running time than the processors had. Nothing is estimated unless a competitor has exited.
 
 Only tested: spotting a helper that wakes briefly, leaving out the programs that feed a pipeline, passing the remaining threads on to the sample, and adding up their times. So is what an estimate is given, that it comes to what was missed, and that it goes to the right stage.
@@ -193,14 +195,15 @@ Only tested: spotting a helper that wakes briefly, leaving out the programs that
 - Nothing is proposed if the job or the stage queued for under 10% of the time, or if the stage has a processor for each competitor. Any other stage that's shown gets widths, unless no division fits.
 - If the job was busy but hardly queued, the report ends by saying to leave it as it is.
 - The numbers in a stage's table are the widths that were seen and proposed for it, and their totals. A launcher's option has its proposed width, and the memory that a proposal is said to need is the count for those widths.
+- "How" gives no variable for a proposal that has fewer threads than `--min-threads`.
 
-Only tested: the libraries' variables, the other figures, how sizes are rounded, and laying out the text.
+Only tested: which libraries' variables are given, the other figures, how sizes are rounded, and laying out the text.
 
 **Trying settings**
 - Every setting that's tried fits the processors and the memory of each stage shown for the first run, by a proposal's count, with pipelines whole. That count supposes that `{workers}` sets the outermost layer that isn't a pipeline, and that no stage gets wider than it was seen. A real trial may differ.
 - Neither of a setting's numbers exceeds the one given by `--workers` or `--threads`.
 - A trial never takes `{threads}` below `--min-threads`, or below `--threads` if that's fewer.
-- A trial never sets a library's variable below `--min-threads`, or below the most threads under "Seen" if that's fewer. The variable reaches the whole job, so it can still cut threads that no table shows.
+- A trial never sets a library's variable below `--min-threads`.
 - A winner was really run, exited with 0 and fitted by what was recorded of it. No other trial that did so was faster.
 - Unless the job was taken to be over `--cores` or `--memory`, there's a winner exactly when such a trial beat both unchanged runs by the margin, and the second of those succeeded. A winner is only said to save time if it beat the faster one.
 

@@ -2,7 +2,6 @@
 import ./division { Memory, Width, Widths, product }
 import ./layers { Shape }
 import ./procfs { Usage }
-import ./samples { Scene }
 import ./stages { Stage }
 
 pub type Advice =
@@ -42,7 +41,7 @@ pub fn advise(job: Usage, stage: Stage, min_threads: Width = 1) -> Advice {
   }
 
   claim if result is :short_of_processors {
-    product(stage.scene.shape.least_widths()) * min(min_threads, stage.scene.shape.threads)
+    product(stage.scene.shape.least_widths()) * min(min_threads, stage.shape(min_threads).threads)
       > stage.scene.processors.count
   }
 
@@ -58,7 +57,7 @@ pub fn advise(job: Usage, stage: Stage, min_threads: Width = 1) -> Advice {
 
   // A worker keeps the threads that were asked for, or all that it had.
   claim if result is :narrow(widths) {
-    widths.threads >= min_threads or widths.threads == stage.scene.shape.threads
+    widths.threads >= min_threads or widths.threads == stage.shape(min_threads).threads
   }
 
   // That goes for the workers in any of the stage's samples, and not just the one that's shown.
@@ -77,19 +76,20 @@ pub fn advise(job: Usage, stage: Stage, min_threads: Width = 1) -> Advice {
 
   // No layer is widened, and threads are only taken away when one more in each wouldn't fit.
   claim if result is :narrow(widths) {
-    widths.threads <= stage.scene.shape.threads
+    widths.threads <= stage.shape(min_threads).threads
       and widths.processes.size == stage.scene.shape.layers.size
       and every i, width in widths.processes { width <= stage.scene.shape.layers[i].width }
   }
 
   claim if result is :narrow(widths) {
-    widths.threads == stage.scene.shape.threads
+    widths.threads == stage.shape(min_threads).threads
       or product(widths.processes) * (widths.threads + 1) > stage.scene.processors.count
   }
 
   if has_little_queueing(job) or has_little_queueing(stage.totals.used) { return :calm }
   if not stage.scene.is_crowded() { return :already_fits }
-  Scene { shape, processors, .. } = stage.scene
+  shape = stage.shape(min_threads)
+  processors = stage.scene.processors
   kept = shape.kept_threads(min_threads)
   if shape.least_processors(kept) > processors.count { return :short_of_processors }
   match divide_around_pipelines(shape, processors.count, stage.planned_memory(), kept) {

@@ -4,7 +4,7 @@ import ./holdings { Measurement }
 import ./layers { Layer, Member, Role, Shape, Tree }
 import ./procfs { Footprint, Usage }
 import ./samples { Processors, Sample, Scene }
-import ./stages { Stage }
+import ./stages { Pile, Stage }
 
 pub const plenty = Memory { budget: 8 << 30, fixed: 1 << 20, per_worker: 10 << 20 }
 
@@ -67,6 +67,18 @@ pub fn sample(seen: Scene, memory: Memory = plenty, began: Duration = 0s) -> Sam
 
 pub fn stage(seen: Scene, memory: Memory = plenty, began: Duration = 0s) -> Stage {
   Stage.of(sample(seen, memory, began))
+}
+
+// One stage, which is nearly all the first of these scenes, and has one brief sample of each other.
+pub fn stage_of(scenes: [Scene]) -> Stage {
+  var pile = Pile.new()
+  pile.add(sample(scenes[0]))
+  for seen in scenes[1..] {
+    pile.add(Sample { ..sample(seen), lasted: 1ms, used: Usage { ran: 1ms } })
+  }
+
+  [only] = pile.stages() else panic("they're one stage")
+  only
 }
 
 // A stage that queued for half of the time, however few its competitors.

@@ -1,4 +1,5 @@
 // Knows how some common launchers and threading libraries are told their width.
+import exec
 import system
 
 // `marker` is part of the name of the library's file. numpy and scipy bundle OpenBLAS under names
@@ -23,9 +24,25 @@ pub fn libraries_in(maps: [u8]) -> List<Library> {
   Library.all.filter(library => files.any(file => file.contains(library.marker)))
 }
 
-// Returns the variables that hold these libraries to a number of threads, as a shell sets them.
-pub fn for_threads(libraries: [Library], threads: Int) -> Text {
-  Set.of(libraries.map(library => "{library.variable}={threads}")).keys().join(" ")
+// Returns the variables that hold these libraries to a number of threads. There are none if that's
+// below `min_threads`, since a variable also cuts the threads that no sample counted.
+pub fn variables(libraries: [Library], threads: Int, min_threads: Int) -> List<exec.Variable> {
+  claim every variable in result { threads >= min_threads and variable.value == "{threads}" }
+
+  var found = List<exec.Variable>()
+  if threads < min_threads { return found }
+  for library in libraries {
+    found.push_unique(exec.Variable { name: library.variable, value: "{threads}" })
+  }
+
+  found
+}
+
+// Returns those variables as a shell sets them.
+pub fn for_threads(libraries: [Library], threads: Int, min_threads: Int) -> Text {
+  claim if threads < min_threads { result.is_empty() }
+
+  variables(libraries, threads, min_threads).map(set => "{set.name}={set.value}").join(" ")
 }
 
 // Returns the option that holds a launcher to a number of workers, or "" if it isn't known.

@@ -8,8 +8,12 @@ const maps = """
   """
 
 test "each variable is given once, and only for a library that's loaded" {
-  expect for_threads(libraries_in(maps), 2) == "OMP_NUM_THREADS=2 OPENBLAS_NUM_THREADS=2"
-  expect for_threads(libraries_in(""), 2) == ""
+  expect for_threads(libraries_in(maps), 2, 1) == "OMP_NUM_THREADS=2 OPENBLAS_NUM_THREADS=2"
+  expect for_threads(libraries_in(""), 2, 1) == ""
+}
+
+test "no variable is given below the threads to keep" {
+  expect for_threads([:mkl], 2, 2) == "MKL_NUM_THREADS=2" and for_threads([:mkl], 2, 3) == ""
 }
 
 test "a launcher's option" {

@@ -17,7 +17,7 @@ pub fn Plan.of(first: Findings, today: Setting, has_libraries: Bool) -> Plan {
     every setting in settings {
       is_within(setting.workers, today.workers)
         and is_within(setting.threads, today.threads)
-        and every stage in first.shown_stages() { has_room(stage, setting) }
+        and every stage in first.shown_stages() { has_room(stage, setting, first.min_threads) }
     }
   }
 
@@ -30,7 +30,7 @@ pub fn Plan.of(first: Findings, today: Setting, has_libraries: Bool) -> Plan {
   if advised.all(given => given is :calm | :already_fits) { return :nothing_proposed }
 
   // A thread that slept wasn't seen, so today's number says best how many there are to keep.
-  seen = most_seen(stages)
+  seen = most_seen(first)
   kept = at_most(first.min_threads, today.threads else seen.threads)
   most = Setting {
     workers: today.workers.map(workers => at_most(workers, seen.workers)),
@@ -42,10 +42,10 @@ pub fn Plan.of(first: Findings, today: Setting, has_libraries: Bool) -> Plan {
 
   if most == Setting {} { return :nothing_to_set }
 
-  // A library's variable also reaches a stage that has more threads to keep than today's number.
+  // Today's number doesn't hold a library's threads, and no variable may be set that low.
   would_cut = has_libraries and kept < at_most(first.min_threads, seen.threads)
   if would_cut or advised.has(:short_of_processors) { return :nothing_fits }
-  settings = settings_up_to(most, kept, stages)
+  settings = settings_up_to(most, kept, stages, first.min_threads)
   if settings.is_empty() { :nothing_fits } else { :trials(settings) }
 }
 
@@ -54,7 +54,7 @@ spec fn is_within(number: Width?, most: Width?) -> Bool {
 }
 
 // A setting only has fewer threads than were asked for if that takes none away: neither from
-// today's number, nor from a stage that a library's variable reaches.
+// today's number, nor from a stage whose threads may be a library's.
 pub spec fn keeps_threads(
   setting: Setting,
   first: Findings,
@@ -64,16 +64,17 @@ pub spec fn keeps_threads(
   if setting.threads is some(threads) and threads < first.min_threads {
     (if today.threads is some(had) { threads >= had })
       and if has_libraries {
-        every stage in first.shown_stages() { threads >= stage.scene.shape.threads }
+        every stage in first.shown_stages() { threads >= stage.shape(first.min_threads).threads }
       }
   }
 }
 
 // Both numbers are none if there's no stage.
-pub fn most_seen(stages: [Stage]) -> Setting {
+pub fn most_seen(first: Findings) -> Setting {
+  stages = first.shown_stages()
   Setting {
     workers: stages.map(stage => workers_in(stage.scene.shape)).max(),
-    threads: stages.map(stage => stage.scene.shape.threads).max(),
+    threads: stages.map(stage => stage.shape(first.min_threads).threads).max(),
   }
 }
 
@@ -86,12 +87,17 @@ fn workers_layer(shape: Shape) -> Size? {
 
 // There's a round for `kept` threads, twice that and so on, and one at the most threads. More
 // threads never leave room for more workers, so those with most workers come first.
-fn settings_up_to(most: Setting, kept: Width, stages: [Stage]) -> List<Setting> {
+fn settings_up_to(
+  most: Setting,
+  kept: Width,
+  stages: [Stage],
+  min_threads: Width,
+) -> List<Setting> {
   claim every setting in result {
     is_within(setting.workers, most.workers)
       and is_within(setting.threads, most.threads)
       and (if setting.threads is some(count) { count >= kept })
-      and every stage in stages { has_room(stage, setting) }
+      and every stage in stages { has_room(stage, setting, min_threads) }
   }
 
   var settings = List<Setting>()
@@ -103,11 +109,13 @@ fn settings_up_to(most: Setting, kept: Width, stages: [Stage]) -> List<Setting> 
     with_most_workers = first_that_fits(
       counting_down(most.workers).map(workers => Setting { workers, threads }),
       stages,
+      min_threads,
     ) else break
 
     filled = first_that_fits(
       counting_down(most.threads, kept).map(more => Setting { ..with_most_workers, threads: more }),
       stages,
+      min_threads,
     ) else panic("it fits with the threads that it has")
     settings.push_unique(filled)
   }
@@ -132,25 +140,25 @@ fn counting_down(most: Width?, least: Width = 1) -> List<Width?> {
   List<Width?>.filled_by(top - least + 1, i => top - i)
 }
 
-fn first_that_fits(settings: [Setting], stages: [Stage]) -> Setting? {
+fn first_that_fits(settings: [Setting], stages: [Stage], min_threads: Width) -> Setting? {
   claim if result is some(setting) {
-    settings.has(setting) and every stage in stages { has_room(stage, setting) }
+    settings.has(setting) and every stage in stages { has_room(stage, setting, min_threads) }
   }
 
-  settings.first_where(setting => stages.all(stage => fits(stage, setting)))
+  settings.first_where(setting => stages.all(stage => fits(stage, setting, min_threads)))
 }
 
-fn fits(stage: Stage, setting: Setting) -> Bool {
-  claim result == has_room(stage, setting)
+fn fits(stage: Stage, setting: Setting, min_threads: Width) -> Bool {
+  claim result == has_room(stage, setting, min_threads)
 
-  widths = widths_under(stage.scene.shape, setting)
+  widths = widths_under(stage.shape(min_threads), setting)
   widths.workers() * widths.threads <= stage.scene.processors.count
     and stage.needed_by(widths) <= stage.totals.memory.budget
 }
 
 // It's the count that a proposal has to meet.
-pub spec fn has_room(stage: Stage, setting: Setting) -> Bool {
-  widths = widths_under(stage.scene.shape, setting)
+pub spec fn has_room(stage: Stage, setting: Setting, min_threads: Width) -> Bool {
+  widths = widths_under(stage.shape(min_threads), setting)
   product(widths.processes) * widths.threads <= stage.scene.processors.count
     and stage.needed_by(widths) <= stage.totals.memory.budget
 }

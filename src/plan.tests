@@ -108,6 +108,13 @@ test "if more threads are to be kept than there are, that's the only round" {
   expect plan_for([fares(4, 2)], Setting { workers: 4 }, true, min_threads) == :trials([both(2, 2)])
 }
 
+test "with threads to keep, a stage counts as its widest sample" {
+  briefly_wider = examples.stage_of([scene("fare", 4, 2), scene("fare", 4, 4)])
+  expect plan_for([briefly_wider], Setting { workers: 4 }, true, 4) == :trials([both(1, 4)])
+  expect plan_for([briefly_wider], Setting { workers: 4 }, true, 1)
+    == :trials([both(4, 1), both(2, 2)])
+}
+
 test "threads that can't be set are kept as they are" {
   expect plan_for([fares(4, 2)], Setting { workers: 4 }, min_threads: 3)
     == :trials([Setting { workers: 2 }])

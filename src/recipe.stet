@@ -3,11 +3,18 @@ import exec
 import printf
 import shlex
 import system
+import ./division { Width }
 import ./knobs { Library }
 import ./plan { Setting }
 
-// The user's command, with its placeholders. `libraries` are those whose variables are set.
-pub data Recipe { program: Text, arguments: List<Text>, libraries: List<Library> = [] }
+// The user's command, with its placeholders. `libraries` are those whose variables are set, though
+// never below `min_threads`.
+pub data Recipe {
+  program: Text,
+  arguments: List<Text>,
+  libraries: List<Library> = [],
+  min_threads: Width = 1,
+}
 
 pub table Mismatch | message: LogLine {
   workers          | "--workers and a \{workers} in the arguments need each other"
@@ -37,12 +44,7 @@ pub fn Recipe.arguments_for(self, setting: Setting) -> List<Text> {
 
 pub fn Recipe.variables_for(self, setting: Setting) -> List<exec.Variable> {
   threads = setting.threads else return []
-  var variables = List<exec.Variable>()
-  for library in @libraries {
-    variables.push_unique(exec.Variable { name: library.variable, value: "{threads}" })
-  }
-
-  variables
+  knobs.variables(@libraries, threads, @min_threads)
 }
 
 // Returns what to paste into a shell to run the job with a setting.

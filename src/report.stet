@@ -6,7 +6,6 @@ import ./division { Memory, Width, Widths, product }
 import ./knobs { Library }
 import ./layers { Layer, Shape }
 import ./procfs { Usage }
-import ./samples { Scene }
 import ./stages { Stage }
 import ./strain { Strain }
 
@@ -65,7 +64,7 @@ pub fn render(findings: Findings) -> Text {
 fn describe(number: Int, job: Usage, stage: Stage, min_threads: Width) -> Text {
   // The table and the conclusion give this stage's advice, and nothing else.
   claim before unicode.format_table(rows, _) {
-    shows(rows, stage.scene, advice.advise(job, stage, min_threads).proposal())
+    shows(rows, stage, min_threads, advice.advise(job, stage, min_threads).proposal())
   }
 
   // A library's variable reaches threads that weren't seen, so none is below those to keep.
@@ -88,7 +87,7 @@ fn describe(number: Int, job: Usage, stage: Stage, min_threads: Width) -> Text {
     "{competitors} at once on {processors} ({scene.processors.limit.description}), queueing {queued_percent(totals.used)}% of the time.",
     "Sleeping threads, which aren't counted: {scene.asleep}.",
     "",
-    layer_table(scene, given.proposal()),
+    layer_table(stage, min_threads, given.proposal()),
     conclusion(given, stage, min_threads),
   ]
 
@@ -124,7 +123,8 @@ fn conclusion(given: Advice, stage: Stage, min_threads: Width) -> Text {
 
 // Returns a sentence for each thing that the stage has too little of, even at its narrowest.
 fn shortages(stage: Stage, min_threads: Width) -> List<Text> {
-  Scene { shape, processors, .. } = stage.scene
+  shape = stage.shape(min_threads)
+  processors = stage.scene.processors
   has_pipeline = shape.layers.any(layer => layer.is_pipeline())
   narrowest = if has_pipeline { "With its pipeline whole" } else { "With one worker" }
   var sentences = List<Text>()
@@ -166,8 +166,8 @@ fn launcher_sizes(sizes: [Size]) -> Text {
   if phrases.is_empty() { "" } else { "{phrases.join(", ")} and " }
 }
 
-fn layer_table(scene: Scene, proposed: Widths?) -> Text {
-  shape = scene.shape
+fn layer_table(stage: Stage, min_threads: Width, proposed: Widths?) -> Text {
+  shape = stage.scene.shape
   var rows: List<List<Text>> = [["Layer", "Where", "Seen"]]
   if proposed is not none { rows[0].append(["Proposed", "How"]) }
   for i in 0..shape.layers.size {
@@ -177,7 +177,7 @@ fn layer_table(scene: Scene, proposed: Widths?) -> Text {
     rows.push(layer_row(shape.layers, i, proposed))
   }
 
-  rows.push(threads_row(scene, proposed))
+  rows.push(threads_row(stage, min_threads, proposed))
   if proposed is some(widths) {
     rows.push(["in all", "", "{shape.competitors}", "{widths.workers() * widths.threads}"])
   }
@@ -198,14 +198,15 @@ fn layer_row(layers: [Layer], at: Size, proposed: Widths?) -> List<Text> {
   row
 }
 
-fn threads_row(scene: Scene, proposed: Widths?) -> List<Text> {
-  claim shows_threads(result, scene, proposed)
+fn threads_row(stage: Stage, min_threads: Width, proposed: Widths?) -> List<Text> {
+  claim shows_threads(result, stage, min_threads, proposed)
 
-  shape = scene.shape
+  shape = stage.shape(min_threads)
   place = "in {if shape.layers.is_empty() { "" } else { "each " }}{shape.worker}"
   var row: List<Text> = ["threads", place, "{shape.threads}"]
   if proposed is some(widths) {
-    row.append(["{widths.threads}", knobs.for_threads(scene.libraries, widths.threads)])
+    how = knobs.for_threads(stage.scene.libraries, widths.threads, min_threads)
+    row.append(["{widths.threads}", how])
   }
 
   row
@@ -213,12 +214,14 @@ fn threads_row(scene: Scene, proposed: Widths?) -> List<Text> {
 
 // Below its heading, a table has a row for each layer, one for the threads, and any proposal's
 // total.
-spec fn shows(rows: [List<Text>], scene: Scene, proposed: Widths?) -> Bool {
-  layers = scene.shape.layers
+spec fn shows(rows: [List<Text>], stage: Stage, min_threads: Width, proposed: Widths?) -> Bool {
+  layers = stage.scene.shape.layers
   rows.size == layers.size + (if proposed is none { 2 } else { 3 })
     and (every at in 0..layers.size { shows_layer(rows[at + 1], layers, at, proposed) })
-    and shows_threads(rows[layers.size + 1], scene, proposed)
-    and if proposed is some(widths) { shows_total(rows[layers.size + 2], scene.shape, widths) }
+    and shows_threads(rows[layers.size + 1], stage, min_threads, proposed)
+    and if proposed is some(widths) {
+      shows_total(rows[layers.size + 2], stage.scene.shape, widths)
+    }
 }
 
 // A row's third cell is what was seen. With a proposal, its width and how to set that follow.
@@ -232,12 +235,13 @@ spec fn shows_layer(row: [Text], layers: [Layer], at: Int, proposed: Widths?) ->
     and row[4] == knobs.for_launcher(layer.launcher, width)
 }
 
-spec fn shows_threads(row: [Text], scene: Scene, proposed: Widths?) -> Bool {
-  widths = proposed else return row.size == 3 and is_number(row[2], scene.shape.threads)
+spec fn shows_threads(row: [Text], stage: Stage, min_threads: Width, proposed: Widths?) -> Bool {
+  seen = stage.shape(min_threads).threads
+  widths = proposed else return row.size == 3 and is_number(row[2], seen)
   row.size == 5
-    and is_number(row[2], scene.shape.threads)
+    and is_number(row[2], seen)
     and is_number(row[3], widths.threads)
-    and row[4] == knobs.for_threads(scene.libraries, widths.threads)
+    and row[4] == knobs.for_threads(stage.scene.libraries, widths.threads, min_threads)
 }
 
 spec fn shows_total(row: [Text], shape: Shape, widths: Widths) -> Bool {

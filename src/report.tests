@@ -1,4 +1,5 @@
 import ./examples { plenty, scene, squeezed, stage }
+import ./samples { Scene }
 
 fn report_on(stages: List<Stage>, min_threads: Width = 1) -> Text {
   var used = Usage {}
@@ -142,6 +143,13 @@ test "each stage keeps the threads that were asked for, or those that it had" {
   stages: List<Stage> = [stage(scene("fare", 8, 1)), stage(scene("fare", 2, 6), plenty, 10s)]
   expect report_on(stages, min_threads: 3).split_text("\nStage ").map(proposed_in)
     == [[], [4, 1, 4], [1, 4, 4]]
+}
+
+test "the threads to keep are counted from a stage's widest sample, however brief" {
+  briefly_wider = examples.stage_of([scene("fare", 4, 2), scene("fare", 4, 4)])
+  (asked, seen, proposed) = each((1, 2, [4, 1, 4]), (2, 4, [2, 2, 4]), (3, 4, [1, 4, 4]))
+  text = report_on([briefly_wider], min_threads: asked)
+  expect proposed_in(text) == proposed and text.contains("in each fare     {seen}  ")
 }
 
 test "the launchers are filled first around the threads that are kept" {

@@ -39,6 +39,7 @@ pub type Totals {
   pub readonly began: Duration,
   pub readonly lasted: Elapsed,
   pub readonly used: Usage,
+  pub readonly most_threads: Width,  // that competed in one worker
   pub readonly memory: Holdings,
   pub readonly memory_is_borrowed: Bool,
   pub readonly habits: Habits,
@@ -50,6 +51,8 @@ pub type Totals {
   claim is_total(@used.queued, @samples.sum(sample => sample.used.queued.micros()))
   claim every sample in @samples { @began <= sample.began }
   claim any sample in @samples { @began == sample.began }
+  claim every sample in @samples { @most_threads >= sample.scene.shape.threads }
+  claim any sample in @samples { @most_threads == sample.scene.shape.threads }
 
   // The memory is never understated. Borrowed figures only count if there are no others.
   claim @memory_is_borrowed == @samples.all(sample => sample.memory_is_borrowed)
@@ -81,6 +84,7 @@ pub fn Totals.of(sample: Sample) -> Totals {
     began: sample.began,
     lasted: sample.lasted,
     used: sample.used,
+    most_threads: sample.scene.shape.threads,
     memory: Holdings.of(sample.memory),
     memory_is_borrowed: sample.memory_is_borrowed,
     habits: Habits.of(sample.memory),
@@ -96,6 +100,7 @@ pub fn Totals.add(edit self, other: Totals) {
   @began = min(@began, other.began)
   @lasted += other.lasted
   @used = @used.plus(other.used)
+  @most_threads = max(@most_threads, other.most_threads)
   @habits.add(other.habits)
   @attendance.add(other.attendance)
 

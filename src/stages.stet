@@ -1,6 +1,6 @@
 // Sorts samples into stages. Times are added up, but widths never are: a stage is described by one
 // of its samples, so what it shows was really competing at one moment.
-import ./division { Memory, Widths }
+import ./division { Memory, Width, Widths }
 import ./layers { Role, Shape }
 import ./samples { Sample, Scene, Totals }
 import ./sizing { Layout }
@@ -21,6 +21,24 @@ pub type Stage { pub readonly scene: Scene, pub readonly totals: Totals }
 
 pub fn Stage.of(sample: Sample) -> Stage {
   Stage { scene: sample.scene, totals: Totals.of(sample) }
+}
+
+// The shape that it's shown and planned with. If threads are to be kept, its workers count as
+// having the most that any sample caught, however briefly.
+pub fn Stage.shape(self, min_threads: Width) -> Shape {
+  claim result == Shape { ..@scene.shape, threads: result.threads }
+  claim any sample in @totals.samples { sample.scene.shape.threads == result.threads }
+  claim if min_threads == 1 {
+    result.threads == @scene.shape.threads
+  } else {
+    every sample in @totals.samples { sample.scene.shape.threads <= result.threads }
+  }
+
+  if min_threads == 1 {
+    @scene.shape
+  } else {
+    Shape { ..@scene.shape, threads: @totals.most_threads }
+  }
 }
 
 fn Stage.layout(self) -> Layout { Layout.of(@scene.shape, @totals.habits, @totals.attendance) }

@@ -22,7 +22,7 @@ pub fn compare(
 ) -> u8 {
   sockets.receive_signals(launch.caught, signals => {
     var series = Series {
-      board: Scoreboard { recipe },
+      board: Scoreboard { recipe: Recipe { ..recipe, min_threads: options.min_threads } },
       options: Options { ..options, is_for_try: true },
     }
 
@@ -48,6 +48,7 @@ fn exit_code(conclusion: Conclusion) -> u8 {
 }
 
 type Series { board: Scoreboard, options: Options }
+  claim @board.recipe.min_threads == @options.min_threads
 
 fn Series.run_all(
   edit self,
@@ -59,7 +60,9 @@ fn Series.run_all(
   claim before Series.run(_, setting, is_trial, _, _) {
     if is_trial {
       any Series.run(_, _, was_trial, _, _) returned found {
-        not was_trial and every stage in found.1.shown_stages() { plan.has_room(stage, setting) }
+        not was_trial and every stage in found.1.shown_stages() {
+          plan.has_room(stage, setting, found.1.min_threads)
+        }
       }
     } else {
       setting == today
@@ -165,7 +168,7 @@ fn Series.run(
 
   if @board.runs.is_empty() {
     io.print_error("\n{report.render(findings).trim_end()}")
-    @board.seen = plan.most_seen(findings.shown_stages())
+    @board.seen = plan.most_seen(findings)
   }
 
   // Any doubt goes against the trial, so that it's only called faster if it was.

@@ -128,6 +128,14 @@ test "with more threads to keep than today's, only the workers change" {
   expect started() == ["4x2", "2x2"] and says("leave the job as it is")
 }
 
+test "a variable that would be below the threads to keep is left as it is" {
+  first = Act { ..act(8, 1, 3s), library: "libgomp" }
+  acts = [first, act(4, 1, 1s), first]
+  expect try_job(Setting { workers: 8 }, acts, Options { ..usual, min_threads: 2 }) == 0
+  expect started() == ["8", "4", "8"] and not says("OMP_NUM_THREADS")
+  expect says("The winner is 4 x 1.") and Stderr.bytes.ends_with("\npool 4\n")
+}
+
 test "if its workers can't be set, it's left as it is" {
   expect try_job(Setting {}, [Act { ..act(4, 4, 3.6s), library: "libgomp" }, act(4, 1, 5s)]) == 0
   expect table() == ["4 4 3.6s unchanged", "4 1 5.0s"] and says("leave the job as it is")
