@@ -32,6 +32,7 @@
 - If a pipeline is short of both processors and memory, the report gives both.
 - A thread competes if it's running or queueing at a sample, and is busy. It's busy if it's new, was runnable at the sample before too, or wanted a processor for a tenth of the time between them.
 - A thread that has been seen asleep, and runs under a tenth as much as the average runnable one, is a sleeping helper however long it queues.
+- A thread that has run for under 10 ms in all, and has slept more than once, is taken to be asleep if a younger one in its process has run for 10 ms and four times as much. If it has run for under 1 ms, that may be an older one too. So a dispatcher that one sample catches waking doesn't add to the threads to keep.
 - A busy thread that's blocked at a sample, as at a barrier, is counted neither as competing nor as sleeping.
 - A layer is a process with several busy branches, and a launcher that computes is one of its own. In an uneven tree, each layer is as wide as its widest member.
 - A pipeline is a layer too, as wide as its busy branches. It runs through programs that sleep, and a program stays in it after its pipes have closed or its neighbor has exited. A pipe that several siblings write to, or read from, joins none of them.

@@ -184,7 +184,7 @@ Also only tested:
 - When memory is measured, which measurement is borrowed or dropped, and passing on what's free on the machine and in the control group.
 
 **Threads and stages**
-- A thread isn't counted if it's asleep at a sample, or if it was asleep at the sample before and has neither run nor queued since. One that's runnable at both, and has never been seen asleep, is counted. Threads are matched by their ids.
+- A thread isn't counted if it's asleep at a sample, or if it was asleep at the sample before and has neither run nor queued since. One that's runnable at both, and has never been seen asleep or taken for a helper that's waking, is counted. Threads are matched by their ids.
 - Each sample that's recorded is in exactly one stage. A stage's length, running time and queueing are the sums of its own samples'.
 - A stage's widths are those of one of its own samples, though with `--min-threads` its threads may be another's. So stages that never overlapped aren't added together.
 - An estimate of missed time adds no queueing if there was a processor for each competitor, and no more running time than the processors had. Nothing is estimated unless a competitor has exited.

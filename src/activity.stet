@@ -1,9 +1,39 @@
 // Follows each thread from one sample to the next, and tells busy threads from sleeping helpers.
 import ./procfs { CpuRange, Usage }
 
-// What one sample saw of a thread. `usage` is its total since it started, and `cpus` is only read
-// if it's runnable.
-pub data Reading { id: Size, is_runnable: Bool, usage: Usage, cpus: List<CpuRange> = [] }
+// What one sample saw of a thread. `usage` is its total since it started, and so is `sleeps`.
+// That and `cpus` are only read if it's runnable.
+pub data Reading {
+  id: Size,
+  is_runnable: Bool,
+  usage: Usage,
+  cpus: List<CpuRange> = [],
+  sleeps: Size = 0,
+}
+
+// A helper may run for this long just to start. It's also a few turns on a crowded processor.
+const start_up = 10ms
+
+// Takes one process's threads, and puts back to sleep any helper that was caught waking. A young
+// one has no samples behind it to show what it is, and it queues whenever it wakes.
+//
+// It has slept more than once and has hardly run, while a thread that started after it ran four
+// times as much. An older thread had a head start, so that only tells against one that did nothing.
+pub fn without_wakers(threads: [Reading]) -> List<Reading> {
+  busiest = threads.map(thread => thread.usage.ran).max() else return []
+  var readings = threads.sorted_by(thread => thread.id), busiest_younger = 0s
+  for i in reverse 0..readings.size {
+    ran = readings[i].usage.ran
+    rival = if ran < start_up / 10 { busiest } else { busiest_younger }
+    if readings[i].sleeps > 1 and ran < start_up and rival >= max(ran * 4, start_up) {
+      readings[i].is_runnable = false
+    }
+
+    busiest_younger = max(busiest_younger, ran)
+  }
+
+  readings
+}
 
 type Activity =
   | competing  // It's busy, and wants a processor right now.

@@ -32,6 +32,30 @@ test "a helper is asleep even if it queues for a long time whenever it wakes" {
   }
 }
 
+// Which of one process's runnable threads are left so. Each is its running time and its sleeps.
+fn left_runnable(threads: [(Duration, Size)]) -> List<Bool> {
+  readings = List.filled_by(threads.size, i => {
+    Reading { ..runnable(i, threads[i].0, 30ms), sleeps: threads[i].1 }
+  })
+
+  without_wakers(readings).map(thread => thread.is_runnable)
+}
+
+test "a dispatcher or a poller isn't busy the first time that it's caught waking" {
+  expect left_runnable([(4ms, 4), (32ms, 0), (36ms, 0)]) == [false, true, true]
+  expect left_runnable([(50ms, 2), (200us, 9)]) == [true, false]
+}
+
+test "threads that have only just been given work are busy" {
+  threads = each<List<(Duration, Size)>>(
+    [(4s, 9), (2ms, 3), (3ms, 3)],    // a pool, after a long start
+    [(4s, 9), (0s, 0), (20ms, 0)],    // one that has yet to get a processor
+    [(1ms, 5), (6ms, 0), (0s, 2)],    // a task that's a few turns old
+    [(10ms, 5), (4s, 0), (20ms, 0)],  // a dispatcher that has joined in
+  )
+  expect left_runnable(threads) == [true, true, true]
+}
+
 test "a thread that's stuck in the queue competes, though its totals haven't moved" {
   var tracker = Tracker.new([runnable(1, 0s, 0s), runnable(2, 1s, 1s)])
   expect tracker.sample([runnable(1, 100ms, 0s), runnable(2, 1s, 1s)]).competing == 2

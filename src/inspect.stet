@@ -20,9 +20,11 @@ pub fn read_threads(processes: [Relative]) -> List<List<Reading>> {
   })
 
   List.filled_by(processes.size, i => {
-    first_pass[i].filter_map(
+    threads = first_pass[i].filter_map(
       ((id, was_runnable)) => read_thread(processes[i].pid, id, was_runnable, online)
     )
+
+    activity.without_wakers(threads)
   })
 }
 
@@ -31,7 +33,8 @@ fn read_thread(pid: Size, id: Size, was_runnable: Bool, online: [CpuRange]) -> R
   usage = try procfs.parse_schedstat(try read_if_there("{folder}/schedstat"))
   if not was_runnable { return Reading { id, is_runnable: false, usage } }
   status = try procfs.parse_status(try read_if_there("{folder}/status"))
-  Reading { id, is_runnable: status.is_runnable, usage, cpus: usable(status.cpus, online) }
+  cpus = usable(status.cpus, online)
+  Reading { id, is_runnable: status.is_runnable, usage, cpus, sleeps: status.sleeps }
 }
 
 fn read_online_cpus() -> List<CpuRange> {

@@ -68,12 +68,18 @@ fn parse_nanoseconds(digits: [u8]) -> Duration? {
 }
 
 // The fields that are used from a thread's `status`.
-pub data Status { is_runnable: Bool, cpus: List<CpuRange> }
+pub data Status { is_runnable: Bool, cpus: List<CpuRange>, sleeps: Size = 0 }
 pub data CpuRange { first: u16, last: u16 }
 
 pub fn parse_status(text: [u8]) -> Status? {
   cpus = try parse_cpus(try field(text, "Cpus_allowed_list:"))
-  Status { is_runnable: (try field(text, "State:")).starts_with("R"), cpus }
+  sleeps = if field(text, "voluntary_ctxt_switches:") is some(count) {
+    try parse_size(count)
+  } else {
+    0
+  }
+
+  Status { is_runnable: (try field(text, "State:")).starts_with("R"), cpus, sleeps }
 }
 
 // Reads a list such as "0-3,8".

@@ -46,6 +46,8 @@ test "a thread's state and processors" {
   status = "Name:\tState: R\nState:\tS (sleeping)\nCpus_allowed:\tf\nCpus_allowed_list:\t0-3,8\n"
   cpus: List<CpuRange> = [CpuRange { first: 0, last: 3 }, CpuRange { first: 8, last: 8 }]
   expect parse_status(status) == Status { is_runnable: false, cpus }
+  switches = "nonvoluntary_ctxt_switches:\t9\nvoluntary_ctxt_switches:\t4\n"
+  expect parse_status(status + switches)?.sleeps == 4
   expect parse_status("State:\tR (running)\nCpus_allowed_list:\t3-1\n") is none
   expect parse_status("State:\tR (running)\nCpus_allowed_list:\t\n") is none
 }
