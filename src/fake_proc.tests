@@ -29,6 +29,8 @@ pub data FakeTask {
   parent: Int,
   name: Text = "sh",
   started: Int = 1,
+  group: Int? = none,  // It leads its own by default.
+  session: Int = 1,
   cpus: Text = "0-3",
   cgroup: Text = "/",
   is_version_1: Bool = false,
@@ -46,8 +48,8 @@ pub data FakeTask {
 
 pub fn stat_line(task: FakeTask, thread: FakeThread) -> Text {
   flags = 64 * Int(task.is_forked) + 4 * Int(thread.is_exiting)
-  "{task.pid} ({task.name}) {thread.state} {task.parent} 1 1 0 -1 {flags}"
-    + " 0 0 0 0 {task.ticks} 0 0 0 20 0"
+  "{task.pid} ({task.name}) {thread.state} {task.parent} {task.group else task.pid} {task.session}"
+    + " 0 -1 {flags} 0 0 0 0 {task.ticks} 0 0 0 20 0"
     + " {task.threads.size} 0 {task.started} 0 {task.resident_pages} 0\n"
 }
 

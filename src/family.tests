@@ -149,3 +149,82 @@ test "within ten scans, the job is just the command and all that came from it" (
       == living.keys().filter(pid => living[pid].is_in_job).sorted()
   }
 }
+
+// What adopts an orphan.
+type Reaper = init | user_manager | supervisor
+
+// The shell that the user started the job from.
+data Shell { has_job_control: Bool, reaper: Reaper }
+
+const shell_pid = 40
+const job_pid = 100
+
+fn Shell.reaper_pid(self) -> Int {
+  if @reaper is :init { 1 } else { 30 }
+}
+
+fn Shell.start(self, pid: Int, started: Int) -> FakeTask {
+  FakeTask {
+    pid,
+    parent: shell_pid,
+    started,
+    group: if @has_job_control { pid } else { shell_pid },
+  }
+}
+
+// Each number picks one of the job's living processes.
+type Move =
+  | forks(u8)
+  | backgrounds(u8)  // through a shell that exits at once
+  | exits(u8)
+  | shell_runs_another
+  | shell_ran_one_earlier  // whose own parent has exited
+  | daemon_starts
+
+fn Shell.play(self, move: Move, pid: Int, edit job: List<FakeTask>) {
+  match move {
+    :forks(n) | :backgrounds(n) => {
+      above = job[Int(n) % job.size]
+      parent = if move is :forks(_) { above.pid } else { @reaper_pid() }
+      job.push(FakeTask { ..above, pid, parent, started: pid })
+    }
+    :exits(n) => if job.size > 1 {
+      gone = job.remove(1 + Int(n) % (job.size - 1)).pid
+      end(gone)
+      for edit task in job {
+        if task.parent == gone { task.parent = @reaper_pid() }
+      }
+    }
+    :shell_runs_another => put(@start(pid, pid))
+    :shell_ran_one_earlier => put(FakeTask { ..@start(pid, 2), parent: @reaper_pid() })
+    :daemon_starts => put(FakeTask { pid, parent: @reaper_pid(), started: pid, session: pid })
+  }
+
+  for task in job { put(task) }
+}
+
+test "an attached job is all that came from it and nothing else, whenever its parents exit" (
+  shell: Shell,
+  before: List<Move>,
+  between_scans: List<List<Move>>,
+) {
+  put(FakeTask { pid: 1, parent: 0, session: 0 })
+  put(FakeTask { pid: 30, parent: 1, session: if shell.reaper is :supervisor { 1 } else { 30 } })
+  put(FakeTask { pid: shell_pid, parent: 30 })
+  var job: List<FakeTask> = [shell.start(job_pid, job_pid)], last_pid = job_pid
+  put(job[0])
+  for move in before.first_items(6) {
+    last_pid += 1
+    shell.play(move, last_pid, edit job)
+  }
+
+  var family = Family.of(job_pid, watcher)
+  for moves in [[]] + between_scans.first_items(6) {
+    for move in moves.first_items(4) {
+      last_pid += 1
+      shell.play(move, last_pid, edit job)
+    }
+
+    expect family.found().map(((pid, _)) => pid).sorted() == job.map(task => task.pid)
+  }
+}
