@@ -72,6 +72,7 @@
 - If sampling fails, `run` says so, waits for the job, and exits with the job's code and no report.
 - The job gets the watcher's environment, apart from variables that begin with STET_, which the runtime holds back. The runtime also unblocks the job's signals, stops ignoring SIGPIPE and SIGXFSZ, and opens a standard stream that was closed.
 - A script with no #! line isn't run, and gives 126.
+- Under `attach`, a process group is the job's if one of the job's processes is in it, or was at the sample before. The job goes on for as long as any of its background workers does.
 - `attach` reports early if the job ends, or at Ctrl-C or SIGTERM.
 - `try` leaves a placeholder in PROGRAM itself alone. It replaces one in an argument whatever is around it, so `${threads}` is one too.
 - The most workers and threads that were seen are those in the tables of the stages shown. A stage that had fewer than a setting is counted with as many as it had, so 4 x 4 fits four processors if one stage is 8 x 1 and the other 1 x 8.

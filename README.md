@@ -34,6 +34,12 @@ If a worker has loaded OpenMP, OpenBLAS, MKL, BLIS or Julia, "How" also gives th
 
 `run` exits with the job's own code, or with 126 or 127 if it can't start it. A wrong command line is 2, and any other failure is 125. It passes signals on to the job, and can't tell one that was sent to the whole process group, so the job gets that twice. This matters if a second SIGTERM cuts its cleanup short.
 
+## Workers in the background
+A worker whose shell exits at once, as with `(sim &)` or `os.system("sim &")`, no longer shows where it came from. `run` and `try` adopt those. `attach` has one rule: **a process that has lost its parent is the job's if it's in one of the job's process groups, and started after the process that you attached to.** Programs that your own shell is running still have their parent, so they don't count. That rule has limits:
+- It misses a worker that also leaves the job's groups before a sample sees it, as with `(setsid sim &)` or `(timeout 1h sim &)`.
+- A shell with no job control, such as a script, keeps all of its programs in one group. So what the others leave behind counts too, if it started after the job and two samples hadn't yet seen whose it was.
+- A process is taken to have lost its parent if it's now under process 1, or under one outside its group that isn't the job's own shell. So if your shell is process 1, as in some containers, the later programs that it runs in the job's group count. Workers that are adopted by another process in their own group are missed.
+
 ## Keeping threads
 Some programs refuse to start with one thread. With `--min-threads N`, which `run`, `attach` and `try` all take, each worker keeps at least N, and fewer workers run instead. With `--min-threads 2`, the job above gets:
 

@@ -11,6 +11,8 @@ pub fn Relative.id(self) -> ProcessId { ProcessId { pid: @pid, started: @stat.st
 pub type Family {
   watcher: Size,  // this program, which is never part of the job
   has_watchers_children: Bool,
+  origin: Relative? = none,  // the process that was attached to, as it was then
+  groups: Set<Int> = Set(),  // the process groups of the latest scan's members
   // When each member started. A member stays one even if its parent exits.
   members: Map<Size, Size> = Map(),
   // The same for the children that the watcher began with, and all that came from them.
@@ -38,7 +40,9 @@ pub fn Family.below(watcher: Size) -> Family {
 // The job is one process and all that it starts.
 pub fn Family.of(pid: Size, watcher: Size) -> Family {
   var family = Family { watcher, has_watchers_children: false }
-  if read_stat("/proc/{pid}") is some(stat) { family.members[pid] = stat.started }
+  stat = read_stat("/proc/{pid}") else return family
+  family.members[pid] = stat.started
+  family.origin = Relative { pid, parent: 0, stat }
   family
 }
 
@@ -57,14 +61,48 @@ pub fn Family.scan(edit self) -> List<Relative> {
 
   @inherited = starts_of(relatives_among(stats, @inherited, none))
   stats.retain((pid, _) => not @inherited.has(pid))
-  relatives = relatives_among(stats, @members, if @has_watchers_children { @watcher } else { none })
-  @members = starts_of(relatives)
+  relatives = @find_members(stats)
   for pid, _ in stats {
     if not @members.has(pid) { strangers[pid] = (@strangers.get(pid) else 0) + 1 }
   }
 
   @strangers = strangers
   relatives
+}
+
+// Each process that was left behind may lead to other groups, so the search is repeated.
+fn Family.find_members(edit self, stats: Map<Size, Stat>) -> List<Relative> {
+  adopter: Size? = if @has_watchers_children { @watcher } else { none }
+  earlier_groups = replace(edit @groups, Set())
+  loop {
+    relatives = relatives_among(stats, @members, adopter)
+    @members = starts_of(relatives)
+    @groups = Set.of(relatives.map(relative => relative.stat.group))
+    for pid, stat in stats {
+      is_in_group = @groups.has(stat.group) or earlier_groups.has(stat.group)
+      if is_in_group and not @members.has(pid) and @was_left_behind(pid, stat) {
+        @members[pid] = stat.started
+      }
+    }
+
+    if @members.size == relatives.size { return relatives }
+  }
+}
+
+// Whether a process in one of an attached job's groups started after the job, and lost its parent
+// before a scan saw whose it was. Under `run`, the watcher adopts those itself.
+fn Family.was_left_behind(self, pid: Size, stat: Stat) -> Bool {
+  origin = @origin else return false
+  is_younger = (stat.started, pid) > (origin.stat.started, origin.pid)
+  is_stranger = (@strangers.get(pid) else 0) >= scans_to_be_sure
+  if not is_younger or is_stranger or stat.group == pid { return false }
+
+  // Whatever adopts orphans is outside their group. So is a shell with job control, which may have
+  // put this in a pipeline with the job.
+  parent = read_stat("/proc/{stat.parent}") else return true
+  stat.parent == 1
+    or parent.session != stat.session
+    or (parent.group != stat.group and stat.parent != origin.stat.parent)
 }
 
 fn starts_of(relatives: [Relative]) -> Map<Size, Size> {

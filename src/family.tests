@@ -46,6 +46,34 @@ test "an orphan stays in the job" {
   expect family.found() == [(101, 0)]
 }
 
+test "workers are found if the job exits as it starts them, or gives them a group of their own" {
+  start(100, 1)
+  var family = Family.of(100, watcher)
+  _ = family.scan()
+  end(100)
+  put(FakeTask { pid: 102, parent: 1, group: 100 })
+  put(FakeTask { pid: 103, parent: 102 })
+  put(FakeTask { pid: 105, parent: 1, group: 103 })
+  expect family.found() == [(102, 0), (105, 0), (103, 1)]
+}
+
+test "a program that the user's shell piped the job into isn't in the job" {
+  start(40, 1)
+  start(100, 40)
+  put(FakeTask { pid: 101, parent: 40, group: 100 })
+  var family = Family.of(100, watcher)
+  expect family.found() == [(100, 0)]
+}
+
+test "a program that was seen to be the shell's doesn't join the job when it's orphaned" {
+  for (pid, parent) in [(40, 1), (100, 40), (101, 40)] { put(FakeTask { pid, parent, group: 40 }) }
+  var family = Family.of(100, watcher)
+  for _ in 0..2 { _ = family.scan() }
+  end(40)
+  for pid in [100, 101] { put(FakeTask { pid, parent: 1, group: 40 }) }
+  for _ in 0..20 { expect family.found() == [(100, 0)] }
+}
+
 test "a stranger that reuses a member's pid isn't in the job" {
   start(100, 1)
   var family = Family.of(100, watcher)

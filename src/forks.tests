@@ -15,6 +15,8 @@ fn settled(processes: [(Size, Kind, Footprint)]) -> List<Footprint> {
       is_forked: kind is not :program,
       is_starting: kind is :starting,
       parent,
+      group: 1,
+      session: 1,
       ticks: 1,
       thread_count: 1,
       started: 1,

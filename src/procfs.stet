@@ -10,6 +10,8 @@ pub data Stat {
   is_forked: Bool,    // It's a copy of its parent, and hasn't started another program.
   is_starting: Bool,  // It's forked, isn't asleep, and has run for under a hundredth of a second.
   parent: Size,
+  group: Int,  // its process group, or -1 if it's being reaped
+  session: Int,
   ticks: Size,  // of processor time, with that of the threads and the children that it has outlived
   thread_count: Size,
   started: Size,  // With the pid, this names one process even after the pid is reused.
@@ -37,6 +39,8 @@ pub fn parse_stat(text: [u8]) -> Stat? {
     is_forked,
     is_starting: is_forked and not has_run and (fields[0] == "R".bytes or fields[0] == "D".bytes),
     parent: try parse_size(fields[1]),
+    group: try fields[2].to_int(),
+    session: try fields[3].to_int(),
     ticks: try Size.of(own_ticks + try parse_sum(fields[13], fields[14])),
     thread_count: try parse_size(fields[17]),
     started: try parse_size(fields[19]),

@@ -9,6 +9,8 @@ test "a stat line" {
     is_forked: false,
     is_starting: false,
     parent: 2073,
+    group: 2073,
+    session: 1523,
     ticks: 0,
     thread_count: 3,
     started: 5844,
