@@ -1,5 +1,6 @@
 // Watches jobs on a pretend /proc whose threads and processes come and go between samples.
 import system { FakeDisk }
+import tasks
 import unix { FakeMachine, FakeProcess }
 import ./advice
 import ./division { Width, Widths }
@@ -79,53 +80,102 @@ fn is_close(a: Usage, b: Usage) -> Bool {
   max(a.ran - b.ran, b.ran - a.ran) < 1ms and max(a.queued - b.queued, b.queued - a.queued) < 1ms
 }
 
-// The right answer is all that the threads used, including those that no sample sees.
-test "a job's times are what its threads used, however long each of them lives" (
-  streams: List<Stream>,
-  lasting: Processors?,
-  rests: [Bool; 10],
-  processors: Processors,
-  cores: Processors?,
-) {
-  var survey = begin(1000, cores.map(count => Width(count))), used = Usage {}
-  var lasting_usage = Usage {}, usages = List.filled(streams.size, Usage {})
-  worker = FakeTask { pid: 20_000, parent: 10, name: "fare", cpus: "0-{processors - 1}" }
-  for n, is_resting in rests {
+// Some streams run beside a worker's lasting threads, for ten ticks. Some of those may be rests.
+data Job { streams: List<Stream>, lasting: Processors?, rests: [Bool; 10], processors: Processors }
+
+// What a job's processes are like after one more tick, and all that its threads have used by then.
+data State { tasks: List<FakeTask>, used: Usage }
+
+fn Job.states(self) -> List<State> {
+  var states = List<State>(), used = Usage {}
+  var lasting_usage = Usage {}, usages = List.filled(@streams.size, Usage {})
+  worker = FakeTask { pid: 20_000, parent: 10, name: "fare", cpus: "0-{@processors - 1}" }
+  for n, is_resting in @rests {
     competitors =
-      (lasting else 0) + streams.first_items(8).count(stream => stream.is_running(is_resting))
-    share = even_share(tick, max(competitors, 1), processors)
+      (@lasting else 0) + @streams.first_items(8).count(stream => stream.is_running(is_resting))
+    share = even_share(tick, max(competitors, 1), @processors)
     used = used.plus(Usage { ran: share.ran * competitors, queued: share.queued * competitors })
     lasting_usage = lasting_usage.plus(share)
     var tasks: List<FakeTask> = [worker]
-    tasks[0].threads.grow_by(lasting else 0, running(lasting_usage))
-    for i, stream in streams.first_items(8) {
+    tasks[0].ticks += (used.ran + 1ms).ms() / 10
+    tasks[0].threads.grow_by(@lasting else 0, running(lasting_usage))
+    for i, stream in @streams.first_items(8) {
       if not stream.is_running(is_resting) { continue }
       elapsed = (n + 1) * tick.ms() - 1
       age = (elapsed % stream.task_time + 1) * 1ms
       usages[i] = if age > tick {
         usages[i].plus(share)
       } else {
-        even_share(age, competitors, processors)
+        even_share(age, competitors, @processors)
       }
 
       id = 2_100_000 + 10_000 * i + elapsed / stream.task_time
       if stream.is_of_processes {
-        tasks.push(FakeTask { ..worker, pid: id, threads: [running(usages[i])] })
+        tasks.push(FakeTask { ..worker, pid: id, ticks: 0, threads: [running(usages[i])] })
       } else {
         tasks[0].threads.push(FakeThread { ..running(usages[i]), id })
       }
     }
 
-    show(edit survey, tasks)
+    states.push(State { tasks, used })
   }
 
+  states
+}
+
+// The right answer is all that the threads used, including those that no sample sees.
+test "a job's times are what its threads used, however long each of them lives" (
+  job: Job,
+  cores: Processors?,
+) {
+  var survey = begin(1000, cores.map(count => Width(count)))
+  states = job.states()
+  for state in states { show(edit survey, state.tasks) }
   show(edit survey, [])
   findings = survey.findings()
-  expect is_close(findings.used, used)
+  expect is_close(findings.used, states[9].used)
 
   var in_stages = Usage {}
   for stage in findings.stages { in_stages = in_stages.plus(stage.totals.used) }
   expect in_stages == findings.used
+}
+
+type Tenths = Int where 2 <= it <= 3000
+
+// The job is suspended just after a sample. Either the watcher is too, or a sample sees it stopped.
+data Pause { length: Tenths, is_seen: Bool }
+
+fn stopped(task: FakeTask) -> FakeTask {
+  FakeTask { ..task, threads: task.threads.map(thread => FakeThread { ..thread, state: "T" }) }
+}
+
+// Watches a job that's suspended after some of its ticks.
+fn watch_pausing(job: Job, pauses: [Pause?]) -> Findings {
+  var survey = begin(1000)
+  for n, state in job.states() {
+    show(edit survey, state.tasks)
+    some(some(pause)) = pauses.get(n) else continue
+    if pause.is_seen { show(edit survey, state.tasks.map(stopped)) }
+    _ = tasks.sleep(tick * pause.length)
+  }
+
+  show(edit survey, [])
+  survey.findings()
+}
+
+test "pauses add no time to a job or its stages, and don't change the advice" (
+  job: Job,
+  pauses: [Pause?; 10],
+) {
+  unbroken = watch_pausing(job, [])
+  paused = watch_pausing(job, pauses)
+  expect is_close(paused.used, unbroken.used)
+  expect paused.stages.size == unbroken.stages.size
+  for i, stage in paused.stages {
+    same = unbroken.stages[i]
+    expect is_close(stage.totals.used, same.totals.used)
+    expect advice.advise(paused.used, stage) == advice.advise(unbroken.used, same)
+  }
 }
 
 fn running(usage: Usage) -> FakeThread {
