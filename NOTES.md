@@ -22,6 +22,7 @@
 12. I'm only given a winner that was really run, succeeded and fitted, and only told that it's faster if it was.
 13. Every setting that's tried fits my processors and my memory by the first run's count, with pipelines whole.
 14. No proposal or trial cuts my workers to fewer threads than I asked to keep. A stage that no sample caught with that many keeps the most that one did. No library's variable is given or set below the number that I asked for.
+15. Suspending my job doesn't add to its running or queueing time, or change the advice. README.md says how short a pause can be missed.
 
 ## Other rules
 - A long start and a long tail are two steps if they meet the rule for two, as 8 workers of 1 thread and then 2 of 4 do. If the same workers were 8 of 4 in between, they're one step, by rule 8.
@@ -65,10 +66,11 @@
 - A script that hasn't started its workers is only charged for what the stage's shared pages don't cover, since it may be loading what they'll share. The same pages only cover that once, and the rest counts outside every layer.
 - If several layers have launchers, each size is shown with its layer's number, counting from the top of the table. A launcher's size of 0 isn't shown.
 - `--cores` and `--memory` never raise a limit, and don't bring a proposal for a job with little queueing.
+- A job is suspended at a sample if one of its processes is stopped and none of its threads is runnable. Such a sample is in no stage. A stage's length leaves out most of a pause, but its start, the time watched, `--for` and `try`'s times don't.
 - Samples are spaced out so that the watcher takes at most about a tenth of one processor.
 - `run` passes on to the command each signal that would have ended the watcher, such as SIGTERM, SIGHUP and SIGUSR1, if it can be caught. It leaves Ctrl-C and Ctrl-\ to the terminal, and ignores SIGXCPU. It reports when the command ends. A command that's killed gives 128 plus the signal's number.
 - Children that the watcher had before it started the command aren't in the job, and nor is what they start, unless that's orphaned before a sample sees it.
-- If the command leaves processes behind, `run` watches them until they've been quiet for a second and at the latest sample, or a signal comes. It never kills them.
+- If the command leaves processes behind, `run` watches them until they've been quiet for a second and at the latest sample, or a signal comes. Time for which the watcher is suspended isn't part of that second, but leftovers that are suspended without it are quiet. It never kills them.
 - If sampling fails, `run` says so, waits for the job, and exits with the job's code and no report.
 - The job gets the watcher's environment, apart from variables that begin with STET_, which the runtime holds back. The runtime also unblocks the job's signals, stops ignoring SIGPIPE and SIGXFSZ, and opens a standard stream that was closed.
 - A script with no #! line isn't run, and gives 126.

@@ -93,6 +93,8 @@ That's applied to the time between a sample and the start of a competitor that's
 
 An estimate can't see queueing behind other programs. It also rests on what the samples happened to catch, so it's rough if only a few of them caught the brief threads.
 
+A pause, as after Ctrl-Z, adds no running or queueing time. If a sample finds the job stopped, or two are over a quarter of a second apart, the estimate only covers as much of that time as Linux's count of the job's processor time accounts for, or one thread's own times do. So a shorter pause that no sample sees is still taken for work. That count leaves out processes that nothing in the job waits for, so with samples that far apart, the estimate for a stream of those is too low. Lengths by the clock, including `try`'s, may include a pause.
+
 ## Memory
 Narrowing a layer saves what its dropped members had to themselves. A member includes the scripts that wait for it alone, and the sleeping helpers that it started. So a proposal needs what's outside every layer, once, plus for each layer the number of members that would run in all, times the largest member's size apart from the layers below it. For two scripts that each run two solvers, the report might say:
 
@@ -194,8 +196,9 @@ Also only tested:
 - Each sample that's recorded is in exactly one stage. A stage's length, running time and queueing are the sums of its own samples'.
 - A stage's widths are those of one of its own samples, though with `--min-threads` its threads may be another's. So stages that never overlapped aren't added together.
 - An estimate of missed time adds no queueing if there was a processor for each competitor, and no more running time than the processors had. Nothing is estimated unless a competitor has exited.
+- After a pause that was seen, or over a quarter of a second between samples, an estimate adds no more running time than the job was read to have had, or than its processors had in the longest that one of its threads wanted one.
 
-Only tested: spotting a helper that wakes briefly, leaving out the programs that feed a pipeline, passing the remaining threads on to the sample, and adding up their times. So is what an estimate is given, that it comes to what was missed, and that it goes to the right stage.
+Only tested: spotting a helper that wakes briefly, leaving out the programs that feed a pipeline, passing the remaining threads on to the sample, and adding up their times. So is spotting a pause, that it adds no queueing and changes no advice, what an estimate is given, that it comes to what was missed, and that it goes to the right stage.
 
 **The report**
 - Nothing is proposed if the job or the stage queued for under 10% of the time, or if the stage has a processor for each competitor. Any other stage that's shown gets widths, unless no division fits.

@@ -1,5 +1,5 @@
 // Follows each thread from one sample to the next, and tells busy threads from sleeping helpers.
-import ./procfs { CpuRange, Usage }
+import ./procfs { CpuRange, Elapsed, Usage }
 
 // What one sample saw of a thread. `usage` is its total since it started, and so is `sleeps`.
 // That and `cpus` are only read if it's runnable.
@@ -116,6 +116,17 @@ pub fn Tracker.new(threads: [Reading]) -> Tracker {
   }
 
   Tracker { tracks: Map.of(threads, thread => (thread.id, Track.first(thread, Usage {}, 1s))) }
+}
+
+// The longest that one of a new sample's threads has wanted a processor for, since the last.
+pub fn Tracker.longest_demand(self, threads: [Reading]) -> Elapsed {
+  var longest: Elapsed = 0s
+  for thread in threads {
+    before = @tracks.get(thread.id)?.usage else Usage {}
+    longest = max(longest, thread.usage.demand() - before.demand())
+  }
+
+  longest
 }
 
 // Whether a track is true to a thread's reading, and to its track from the sample before.

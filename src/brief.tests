@@ -178,6 +178,23 @@ test "pauses add no time to a job or its stages, and don't change the advice" (
   }
 }
 
+test "a pause isn't a quiet second" {
+  var survey = begin(1000)
+  show(edit survey, [crowd(tick)])
+  _ = tasks.sleep(30s)
+  show(edit survey, [])
+  expect survey.quiet_for == tick
+}
+
+test "brief threads that work on while only the watcher is suspended keep their time" {
+  var survey = begin(1000)
+  _ = tasks.sleep(30s - tick)
+  show(edit survey, List.filled_by(4, worker => FakeTask { ..burst(worker, 0, 6ms), ticks: 3000 }))
+  show(edit survey, [])
+  expect survey.findings().used == Usage { ran: 2m, queued: 6m }
+  expect survey.findings().stages.map(stage => stage.totals.lasted) == [30s]
+}
+
 fn running(usage: Usage) -> FakeThread {
   FakeThread { state: "R", ran: usage.ran, queued: usage.queued }
 }

@@ -10,6 +10,7 @@ fn settled(processes: [(Size, Kind, Footprint)]) -> List<Footprint> {
     stat = Stat {
       name: "R",
       is_runnable: true,
+      is_stopped: false,
       is_exiting: false,
       has_exited: false,
       is_forked: kind is not :program,

@@ -215,11 +215,10 @@ fn Run.follow_leftovers(edit self, signals: sockets.SignalQueue) {
   command_ended = Clock.monotonic()
   while @stop is none {
     watching = @survey else return
-    quiet_for = Clock.monotonic() - max(watching.last_busy, command_ended)
 
-    // However long the latest sample took, it has to have found nothing busy.
-    is_quiet = quiet_for >= quiet_time and watching.busy_until > watching.last_busy
-    if watching.process_count == 0 or is_quiet { return }
+    // The clock alone would also count a slow sample, or a pause.
+    quiet_for = min(watching.quiet_for, Clock.monotonic() - command_ended)
+    if watching.process_count == 0 or quiet_for >= quiet_time { return }
     signal = signals.next(wait: watching.pause)
     @note(signal)
     @sample()

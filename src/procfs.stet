@@ -5,6 +5,7 @@
 pub data Stat {
   name: Text,
   is_runnable: Bool,  // It's on a processor, or queueing for one.
+  is_stopped: Bool,   // by a signal, as after Ctrl-Z
   is_exiting: Bool,   // It has begun to, and may have finished.
   has_exited: Bool,
   is_forked: Bool,    // It's a copy of its parent, and hasn't started another program.
@@ -34,6 +35,7 @@ pub fn parse_stat(text: [u8]) -> Stat? {
   Stat {
     name: name.utf8_lossy(),
     is_runnable: fields[0] == "R".bytes,
+    is_stopped: fields[0] == "T".bytes,
     is_exiting: (flags & exiting_flag) != 0,
     has_exited: fields[0] == "Z".bytes or fields[0] == "X".bytes,
     is_forked,

@@ -4,6 +4,7 @@ test "a stat line" {
   expect parse_stat("2077 (cat) R {stat_tail}") == Stat {
     name: "cat",
     is_runnable: true,
+    is_stopped: false,
     is_exiting: false,
     has_exited: false,
     is_forked: false,
@@ -18,6 +19,7 @@ test "a stat line" {
   }
 
   expect parse_stat("2077 (cat) Z {stat_tail}")?.has_exited == true
+  expect parse_stat("2077 (cat) T {stat_tail}")?.is_stopped == true
   expect parse_stat("2077 (cat) D {stat_tail}")?.is_runnable == false
   expect parse_stat("2077 (cat) R 1 2") is none
 }

@@ -16,8 +16,9 @@ import ./knobs
 import ./layers { Member, Tree }
 import ./mappings { RamDisks }
 import ./orphans { Orphans }
+import ./pauses { Stopwatch }
 import ./pipes { Joint, Pipelines }
-import ./procfs { CpuRange, Footprint, Usage }
+import ./procfs { CpuRange, Elapsed, Footprint, Usage }
 import ./report { Findings }
 import ./samples { Processors, Scene }
 import ./strain { Strain }
@@ -49,6 +50,7 @@ pub type Survey {
   mounts: Mounts,
   ram_disks: RamDisks,
   tracker: Tracker,
+  stopwatch: Stopwatch,
   orphans: Orphans = Orphans.new(),
   pipelines: Pipelines = Pipelines.new(),
   suspects: Suspects = Suspects.new(),
@@ -66,6 +68,7 @@ pub type Survey {
   pub readonly process_count: Size,
   pub readonly last_busy: MonotonicTime,
   pub readonly busy_until: MonotonicTime,  // the sample after that one, once there is one
+  pub readonly quiet_for: Elapsed = 0s,    // since that one, unless the watcher was suspended
   pub readonly pause: Duration,            // how long to wait for the next sample
 }
   claim every sample in @history.recorded { @options.allow(sample.scene, sample.memory.budget) }
@@ -92,6 +95,7 @@ pub fn Survey.begin(take job: Family, options: Options) -> Survey {
     mounts: Mounts.parse(mountinfo),
     ram_disks: RamDisks.parse(mountinfo),
     tracker,
+    stopwatch: Stopwatch.new(processes),
     history: History.new(),
     began: now,
     last_sample: now,
@@ -136,8 +140,20 @@ pub fn Survey.sample(edit self) {
   processes = @family.scan()
   threads = inspect.read_threads(processes)
   now = Clock.monotonic()
-  span = now - @last_sample
-  exited = @tracker.advance(flatten(threads), activity.Span.of(span) else return)
+  clock = activity.Span.of(now - @last_sample) else return
+  readings = flatten(threads)
+
+  // Its threads would all seem to be sleeping helpers. The next sample has what they've used.
+  if pauses.is_suspended(processes, readings) {
+    @stopwatch.note_pause()
+    @end_sample(now, min(clock, @pause), processes.size, is_busy: false)
+    @rest_after(work_began)
+    return
+  }
+
+  lap = @stopwatch.lap(processes, clock, @tracker.longest_demand(readings))
+  span = lap.span(readings, @pause)
+  exited = @tracker.advance(readings, span)
   @count_missed(exited)
   with_feeders = threads.map(of_process => @tracker.tally(of_process))
   may_be_piped = pipes.may_be_piped(processes, with_feeders.map(tally => tally.competing))
@@ -160,7 +176,7 @@ pub fn Survey.sample(edit self) {
     @libraries.extend(read_new_libraries(processes, with_feeders))
   }
 
-  @pause = max(@options.interval, (own_cpu_time() - work_began) * rest_ratio)
+  @rest_after(work_began)
 
   @latest_is_recorded = false
   if scene is some(seen) {
@@ -182,18 +198,28 @@ pub fn Survey.sample(edit self) {
   // A feeder takes its turn on the processors like any other thread.
   everything = add_up(with_feeders)
   @turnover = if given is some(processors) {
-    Turnover.of(everything, exited.size, processors.count, span)
+    Turnover.of(everything, exited.size, processors.count, lap)
   } else {
     Turnover.new()
   }
 
   @count_missed(Set())
-  if everything.competing > 0 or @last_busy == @last_sample { @busy_until = now }
-  if everything.competing > 0 { @last_busy = now }
   @used = @used.plus(total.used)
+  @end_sample(now, span, processes.size, is_busy: everything.competing > 0)
+}
+
+// `work_began` is the watcher's processor time at the start of the sample.
+fn Survey.rest_after(edit self, work_began: Duration) {
+  @pause = max(@options.interval, (own_cpu_time() - work_began) * rest_ratio)
+}
+
+fn Survey.end_sample(edit self, now: MonotonicTime, span: Elapsed, processes: Size, is_busy: Bool) {
+  if is_busy or @last_busy == @last_sample { @busy_until = now }
+  if is_busy { @last_busy = now }
+  @quiet_for = if is_busy { 0s } else { @quiet_for + span }
   @samples += 1
   @last_sample = now
-  @process_count = processes.size
+  @process_count = processes
 }
 
 // Adds what was missed in the time that led up to the latest sample. That's done at once, in case

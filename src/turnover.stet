@@ -1,7 +1,8 @@
 // Estimates the time that's missed when threads come and go between samples. A thread's times can
 // only be read while it lives, so whatever ran in a new one's place, before it, has left no record.
-import ./activity { Span, Tally }
+import ./activity { Tally }
 import ./division { Width }
+import ./pauses { Lap }
 import ./procfs { Elapsed, Usage }
 
 // What may have been missed in the time that led up to one sample.
@@ -17,14 +18,21 @@ pub type Turnover {
 pub fn Turnover.new() -> Turnover { Turnover {} }
 
 // `processors` are those that Linux gave the competitors, whatever the user is planning for.
-pub fn Turnover.of(total: Tally, vacancies: Size, processors: Width, span: Span) -> Turnover {
+pub fn Turnover.of(total: Tally, vacancies: Size, processors: Width, lap: Lap) -> Turnover {
   // No queueing is made up for competitors that fit, and no processor's time is counted twice.
   claim if total.competing <= processors { result.uncounted.queued == 0s }
   claim result.uncounted.ran == 0s
     or result.uncounted.ran.micros() + total.used_by_competitors.ran.micros()
-      <= processors * span.micros()
+      <= processors * lap.clock.micros()
+
+  // After a pause, it adds no more running time than Linux says that the job had, or than one of
+  // its threads shows it to have been awake for.
+  claim if lap.saw_a_pause or lap.clock > 250ms {
+    result.uncounted.ran.micros() <= max(lap.ran.micros(), processors * lap.longest.micros())
+  }
 
   running = min(total.competing, processors)
+  span = lap.awake(max(running, 1))
   counted = total.used_by_competitors
   uncounted = Usage {
     ran: max(span * running - counted.ran, 0s),
