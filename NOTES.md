@@ -81,6 +81,7 @@
 - `try` goes through N, 2N, 4N... threads, where N is `--min-threads` or 1. It ends with a round at today's threads, or the most that were seen if that's fewer. If N is above that number, it's the only round.
 - A trial may raise a variable that I've set lower, since a setting is one number for the whole job.
 - A report that says that no division fits means that no setting does. It only proposes nothing if it leaves every stage as it is.
+- A stage's libraries are those of the processes that competed in any of its samples, even if each had one thread. A launcher's only count at a sample in which it had several busy threads, or nothing busy below it.
 - The libraries that the first run loaded are those of any process that a sample saw, even one that has a single thread, sleeps, or is in no stage that's shown.
 - A trial's processors and memory are limited by `--cores` and `--memory`. Under `try`, memory is also measured while the whole job sleeps.
 - The first run was given more processors than `--cores` if that's what limits a stage that's shown.

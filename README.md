@@ -30,7 +30,7 @@ On four processors, that prints something like this:
 
       That needs about 800.0 KiB of the 22.8 GiB of memory that it may use, at 140.0 KiB for each worker.
 
-If a worker has loaded OpenMP, OpenBLAS, MKL, BLIS or Julia, "How" also gives the variable to set, such as `OPENBLAS_NUM_THREADS=1`.
+If any of a stage's workers was seen to have loaded OpenMP, OpenBLAS, MKL, BLIS or Julia, that stage's "How" also gives the variable to set, such as `OPENBLAS_NUM_THREADS=1`.
 
 `run` exits with the job's own code, or with 126 or 127 if it can't start it. A wrong command line is 2, and any other failure is 125. It passes signals on to the job, and can't tell one that was sent to the whole process group, so the job gets that twice. This matters if a second SIGTERM cuts its cleanup short.
 
@@ -204,9 +204,10 @@ Only tested: spotting a helper that wakes briefly, leaving out the programs that
 - Nothing is proposed if the job or the stage queued for under 10% of the time, or if the stage has a processor for each competitor. Any other stage that's shown gets widths, unless no division fits.
 - If the job was busy but hardly queued, the report ends by saying to leave it as it is.
 - The numbers in a stage's table are the widths that were seen and proposed for it, and their totals. A launcher's option has its proposed width, and the memory that a proposal is said to need is the count for those widths.
+- A stage's variables are worked out from the libraries of all of its own samples, and no others.
 - "How" gives no variable for a proposal that has fewer threads than `--min-threads`.
 
-Only tested: which libraries' variables are given, the other figures, how sizes are rounded, and laying out the text.
+Only tested: reading which libraries a worker has loaded, giving each one's variable once, the other figures, how sizes are rounded, and laying out the text.
 
 **Trying settings**
 - Every setting that's tried fits the processors and the memory of each stage shown for the first run, by a proposal's count, with pipelines whole. That count supposes that `{workers}` sets the outermost layer that isn't a pipeline, and that no stage gets wider than it was seen. A real trial may differ.

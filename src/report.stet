@@ -205,7 +205,7 @@ fn threads_row(stage: Stage, min_threads: Width, proposed: Widths?) -> List<Text
   place = "in {if shape.layers.is_empty() { "" } else { "each " }}{shape.worker}"
   var row: List<Text> = ["threads", place, "{shape.threads}"]
   if proposed is some(widths) {
-    how = knobs.for_threads(stage.scene.libraries, widths.threads, min_threads)
+    how = knobs.for_threads(stage.totals.libraries, widths.threads, min_threads)
     row.append(["{widths.threads}", how])
   }
 
@@ -241,7 +241,7 @@ spec fn shows_threads(row: [Text], stage: Stage, min_threads: Width, proposed: W
   row.size == 5
     and is_number(row[2], seen)
     and is_number(row[3], widths.threads)
-    and row[4] == knobs.for_threads(stage.scene.libraries, widths.threads, min_threads)
+    and row[4] == knobs.for_threads(stage.totals.libraries, widths.threads, min_threads)
 }
 
 spec fn shows_total(row: [Text], shape: Shape, widths: Widths) -> Bool {

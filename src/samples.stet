@@ -20,7 +20,7 @@ pub fn Processors.at_most(self, most: Width?, limit: ProcessorLimit) -> Processo
   if most is some(count) and count < @count { Processors { count, limit } } else { self }
 }
 
-// One moment at which something was competing. `libraries` are those of the shape's worker.
+// One moment at which something was competing. `libraries` are those of its busy workers.
 pub data Scene { shape: Shape, processors: Processors, asleep: Size, libraries: List<Library> = [] }
 
 pub fn Scene.is_crowded(self) -> Bool { @shape.competitors > @processors.count }
@@ -40,6 +40,7 @@ pub type Totals {
   pub readonly lasted: Elapsed,
   pub readonly used: Usage,
   pub readonly most_threads: Width,  // that competed in one worker
+  pub readonly libraries: List<Library>,
   pub readonly memory: Holdings,
   pub readonly memory_is_borrowed: Bool,
   pub readonly habits: Habits,
@@ -53,6 +54,14 @@ pub type Totals {
   claim any sample in @samples { @began == sample.began }
   claim every sample in @samples { @most_threads >= sample.scene.shape.threads }
   claim any sample in @samples { @most_threads == sample.scene.shape.threads }
+
+  // It has the libraries of all of its own samples, and no others.
+  claim every sample in @samples {
+    every library in sample.scene.libraries { @libraries.has(library) }
+  }
+  claim every library in @libraries {
+    any sample in @samples { sample.scene.libraries.has(library) }
+  }
 
   // The memory is never understated. Borrowed figures only count if there are no others.
   claim @memory_is_borrowed == @samples.all(sample => sample.memory_is_borrowed)
@@ -85,6 +94,7 @@ pub fn Totals.of(sample: Sample) -> Totals {
     lasted: sample.lasted,
     used: sample.used,
     most_threads: sample.scene.shape.threads,
+    libraries: sample.scene.libraries,
     memory: Holdings.of(sample.memory),
     memory_is_borrowed: sample.memory_is_borrowed,
     habits: Habits.of(sample.memory),
@@ -101,6 +111,8 @@ pub fn Totals.add(edit self, other: Totals) {
   @lasted += other.lasted
   @used = @used.plus(other.used)
   @most_threads = max(@most_threads, other.most_threads)
+  @libraries =
+    Library.all.filter(library => @libraries.has(library) or other.libraries.has(library))
   @habits.add(other.habits)
   @attendance.add(other.attendance)
 

@@ -340,16 +340,25 @@ fn Survey.scene_of(
   given: Processors,
 ) -> Scene? {
   shape = try layers.shape_of(tree)
-  worker = tree.find_where(member => member.competing == shape.threads)
-    else panic("the shape has its worker")
-  libraries: List<knobs.Library> = if shape.threads > 1 {
-    inspect.read_libraries(processes[worker - 1])
-  } else {
-    []
+  processors = given.at_most(@options.processors, :option)
+  Scene {
+    shape,
+    processors,
+    asleep: total.asleep,
+    libraries: read_workers_libraries(processes, tree),
+  }
+}
+
+// A launcher that has one busy thread may only be starting its workers, so it isn't one of them.
+fn read_workers_libraries(processes: [Relative], tree: Tree) -> List<knobs.Library> {
+  var loaded = Set<knobs.Library>()
+  for at, busy_children in layers.busy_children(tree) {
+    if tree[at].competing > Int(busy_children > 0) {
+      loaded.extend(inspect.read_libraries(processes[at - 1]))
+    }
   }
 
-  processors = given.at_most(@options.processors, :option)
-  Scene { shape, processors, asleep: total.asleep, libraries }
+  knobs.Library.all.filter(library => loaded.has(library))
 }
 
 // The control groups that all of the busy processes are in.

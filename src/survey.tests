@@ -284,14 +284,22 @@ test "the job's times are those of all its threads, and a stage's only of its co
   expect survey.findings().used == Usage { ran: 110ms, queued: 45ms }
 }
 
-test "the libraries are those of the worker with the most threads" {
+test "the libraries are those of every worker, whichever has the most threads" {
   var survey = begin_with([
     worker_at(100),
     FakeTask { ..worker_at(110), threads: [running, running, running] },
     worker_at(120),
   ])
   put("/proc/110/maps", "7f00-7f01 r-xp 0 fe:00 12 /usr/lib/libgomp.so.1\n")
-  expect survey.next_stages()[0].scene.libraries == [:gnu_openmp]
+  expect survey.next_stages()[0].totals.libraries == [:gnu_openmp, :openblas]
+}
+
+test "a busy launcher's libraries only count if it has several busy threads" {
+  threads = each(1, 2)
+  launcher = FakeTask { ..worker_at(100), threads: List.filled(threads, running) }
+  var survey = begin_with([launcher, FakeTask { ..worker_at(110), parent: 100 }])
+  put("/proc/100/maps", "7f00-7f01 r-xp 0 fe:00 12 /usr/lib/libgomp.so.1\n")
+  expect survey.next_stages()[0].totals.libraries.has(:gnu_openmp) == (threads > 1)
 }
 
 // Whether some busy workers, by their pids, are new.
