@@ -46,6 +46,7 @@
 - A step keeps its shape if the first, the last and two thirds of a second's samples are less than a factor of two from their median, in both workers and threads. A step that's up to two samples short of a second may count. Its workers are all of its busy processes, in however many layers.
 - What lies between two steps goes with the step whose workers they were. If the same workers run both, it's the first one's tail while it has that step's threads or about its number of workers, or workers are still leaving. After that it's the second one's start.
 - Memory is measured less often the more there is, but always when a new size of step is first seen. A stage that still has no measurement takes the latest from a sample of about its shape.
+- Up to 64 KiB that a forked process has written to mappings, as for a pool's locks, may be taken for its own pages in place of those that it shares.
 - A process that exits as it's measured counts as holding nothing. If all of the busy workers do, the measurement is dropped, and so is the sample if none of about its shape has been measured yet.
 - Stages with under 1% of the largest one's work are only counted, and get no proposal.
 - Outer layers are filled first, as long as three quarters of the processors stay busy. So 9 workers on 16 processors become 8 of 2 threads each.

@@ -139,8 +139,13 @@ pub fn parse_smaps_rollup(text: [u8], private: Size? = none) -> Footprint? {
 // nothing through a fork.
 pub fn needs_smaps(rollup: [u8]) -> Bool {
   anonymous = kilobytes(rollup, "Pss_Anon:") else return true
-  kilobytes(rollup, "Pss_Dirty:") != anonymous and kilobytes(rollup, "Anonymous:") != anonymous
+  if kilobytes(rollup, "Anonymous:") == anonymous { return false }
+  dirty = kilobytes(rollup, "Pss_Dirty:") else return true
+  (dirty - anonymous).abs() > few_pages
 }
+
+// Most pools have dirtied a few pages of shared memory, for their locks.
+const few_pages = 64 << 10
 
 // Returns the bytes that a process has to itself, and that aren't a file's or shared memory.
 pub fn parse_private(smaps: [u8]) -> Size? {

@@ -66,6 +66,13 @@ test "a footprint leaves out cached files" {
   expect parse_smaps_rollup(rollup + "Anonymous: 540 kB\n")?.inherited_in_full == 240 << 10
 }
 
+test "smaps is only needed for a fork that may have written more than a few mapped pages" {
+  rollup = "Pss_Dirty: 324 kB\nPss_Anon: 300 kB\nAnonymous: 900 kB\n"
+  expect not needs_smaps(rollup) and needs_smaps(rollup.replace("324", "400"))
+  expect needs_smaps(rollup.replace(each("Pss_Dirty", "Pss_Anon"), "Other"))
+  expect not needs_smaps(rollup.replace("324", "400").replace("900", "300"))
+}
+
 test "a pipe is told from a socket or a file" {
   info = "pos:\t0\nflags:\t00\nmnt_id:\t20\nino:\t1234\n"
   expect parse_pipe(info.replace("00", each("00", "01", "04001"))) == 1234
