@@ -52,7 +52,7 @@ Outer layers are still filled first, and spare processors still go to threads, s
 
 For this option, a stage was seen with the most busy threads that any of its samples caught in one worker, however briefly, and its table shows that number. If that's fewer than N, it keeps as many as it had.
 
-A report only counts busy threads, so if one of your program's sleeps while it hands out work, the report may show and propose fewer than N. But no library's variable is given under "How", or set in a trial, below N. Where it would be, it's left as you had it.
+A report only counts busy threads, so if one of your program's sleeps while it hands out work, the report may show and propose fewer than N. On a very crowded machine, one sample may still take it for busy as it starts. But no library's variable is given under "How", or set in a trial, below N. Where it would be, it's left as you had it.
 
 ## Trying settings
 A proposal fits, but it may not be faster, as when one task is long. `try [--workers N] [--threads N] PROGRAM [ARGUMENTS...]` finds out. **It runs the job several times,** each to its end, with an empty standard input.
@@ -178,7 +178,7 @@ Only tested: leaving out offline processors, finding which control groups apply,
 - With as many members in each layer as a measurement found, the count covers all that the job held then, including helpers, loading scripts and shared pages. That the layers nest is checked on every call.
 - Each layer's size covers every member that was measured, with all that's below it apart from the next layer's members. A script that's still loading may be covered in part by the shared pages. What's outside the layers is covered too, with all of the shared pages.
 - A worker's size is no more than one worker was measured to hold, so a helper doesn't set it.
-- Shared mappings are counted apart from the processes, and never lower another figure that was read. A measurement loses nothing else that was read, with two exceptions: what a process that was just forked showed as its own, and the pages shared by forking if a fork exited meanwhile.
+- Adding the shared mappings to a measurement changes no process's figures. A measurement loses nothing else that was read, with two exceptions: what a process that was just forked showed as its own, and the pages shared by forking if a fork exited meanwhile.
 - A stage counts all of its measurements, and may use the least memory that any of them allowed, which is never more than `--memory`. If it has no measurement, it borrows an earlier sample's.
 
 Which processes are helpers, and which are members of which layer, is only tested. If a helper is taken for a member, a narrower job can need more than its proposal says. The tests draw nested jobs, and compare each proposal with the total of the job at those widths.
@@ -229,7 +229,7 @@ Only tested: that the job gets the other signals, keeps its streams and outlives
 
 No proof rules out a panic. Indexes and arithmetic that the compiler can't prove safe are checked at run time.
 
-test/ runs real jobs on two processors: nested ones with up to 4,000 threads, and ones that start up, flicker, tail off or have two steps. On four, it runs ones whose scripts and helpers hold or share memory, pools with a store or idle workers, and pipelines, keeps threads and tries settings. slow/steps.sh runs larger jobs, slow/times.sh ones with brief threads, and slow/try.sh more trials. They check the times, so they're run by hand, on four quiet processors. Control group limits are only tested on a simulated disk.
+test/ runs real jobs on two processors: nested ones with up to 4,000 threads, and ones that start up, flicker, tail off or have two steps. On four, it runs ones whose scripts and helpers hold or share memory, pools with a store or idle workers, workers that write to mappings or start in the background, and pipelines. It also suspends a job, keeps threads, checks the variables and tries settings. slow/steps.sh runs larger jobs, slow/times.sh ones with brief threads or a long pause, and slow/try.sh more trials. They check the times, so they're run by hand, on four quiet processors. Control group limits are only tested on a simulated disk.
 
 ## What it can't see
 - A longer-lived thread's time after its last sample, if no other takes its place.

@@ -41,11 +41,13 @@ check 'seq 2000 | xargs -P 4 -I{} ./fare 0.005 1' 11 0
 has 'leave the job as it is'
 check './fare 3 4 & ./burst 3 4 5; wait' 12 10
 
-# A pause of half a minute changes nothing.
+# A pause changes nothing.
 cc -O2 -fopenmp "$here/../test/omp.c" -o omp
 line='seq 200 | OMP_NUM_THREADS=1 xargs -P 4 -I{} ./omp 10; seq 4 | xargs -P 4 -I{} ./fare 1 4'
-python3 "$here/../test/pause.py" SIGTSTP 1 30 "$PROGRAM" run taskset -c "$cpus" sh -c "$line" 2> report
-has 'ran for 1[34]\..s and queued for .*, which is 4[2-8]%'
-has 'workers +under xargs +4 +4'
-has 'threads +in each fare +4 +1'
+for pause in 'SIGTSTP 1 30' 'SIGSTOP 1 3'; do
+  python3 "$here/../test/pause.py" $pause "$PROGRAM" run taskset -c "$cpus" sh -c "$line" 2> report
+  has 'ran for 1[34]\..s and queued for .*, which is 4[2-8]%'
+  has 'workers +under xargs +4 +4'
+  has 'threads +in each fare +4 +1'
+done
 echo passed

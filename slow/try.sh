@@ -67,4 +67,11 @@ has 'xargs -P 2'
 has 'OMP_NUM_THREADS=2'
 "$PROGRAM" run --min-threads 2 sh -c 'seq 4 | xargs -P 4 -I{} ./fare 1 1' 2> report
 has 'leave the job as it is'
+
+# The dispatcher isn't counted, and no variable is given for the three threads that are.
+cc -O2 -fopenmp "$sources/boss.c" -o boss
+"$PROGRAM" run --min-threads 4 sh -c 'seq 4 | xargs -P 4 -I{} ./boss 2' 2> report
+proposed 1x3
+has 'xargs -P 1'
+lacks OMP_NUM_THREADS
 echo passed

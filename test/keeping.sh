@@ -49,9 +49,8 @@ ran 8x1 4x1
 printed OMP=2
 lacks 'failed|OMP_NUM_THREADS'
 keep 4 "$tasks ./boss 2"
-proposed 1x3
 has 'xargs -P 1'
-lacks OMP_NUM_THREADS
+lacks 'OMP_NUM_THREADS=[1-3]'
 
 # Nor does a trial cut a last step that's too short to be shown.
 try 0 --min-threads 2 --workers 8 sh -c \

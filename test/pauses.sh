@@ -1,5 +1,5 @@
 #!/bin/sh
-# Suspends a real job, on four processors. slow/times.sh has a longer pause, and checks the queueing.
+# Suspends a real job, on four processors. Nothing here depends on a quiet machine.
 set -eu
 
 # Takes turns with the other scripts that run real jobs.
@@ -10,10 +10,12 @@ flock 9
 . "$sources/tries.inc"
 cc -O2 -fopenmp "$sources/omp.c" -o omp
 
-# The job takes 14 seconds of processor time. A pause of 3 would add 12.
+# Four processors can't have run the job for more than the time outside its pause. slow/times.sh has
+# the exact figure, since other tests can make the job and its estimate longer.
 for signal in SIGTSTP SIGSTOP; do
   python3 "$sources/pause.py" $signal 1 3 "$PROGRAM" run sh -c \
     'seq 200 | OMP_NUM_THREADS=1 xargs -P 4 -I{} ./omp 10; seq 4 | xargs -P 4 -I{} ./fare 1 4' 2> report
-  has 'ran for 1[0-7]\..s'
+  awk '/^Watched for/ { awake = $3 - 3 } /threads ran for/ { ran = $6 + 0 }
+    END { exit !(10 <= ran && ran <= 4 * awake + 1) }' report || fail "its running time is wrong:"
   has 'threads +in each fare +4 +1'
 done
