@@ -64,7 +64,7 @@
 - A forked process that isn't asleep, and has run for under a hundredth of a second, holds nothing of its own.
 - If a script's forks have forks too, the script's own pages are the shared ones that it still has itself. If the script isn't in the job, or has exited, what its forks share counts once.
 - If a fork exits during a measurement, its part of the shared pages is left out, and its script counts for all of those that it has itself.
-- A script that hasn't started its workers is only charged for what the stage's shared pages don't cover, since it may be loading what they'll share. The same pages only cover that once, and the rest counts outside every layer.
+- A script that hasn't started its workers is only charged for what the stage's shared pages don't cover, since it may be loading what they'll share. Shared mappings cover none of it. The same pages only cover that once, and the rest counts outside every layer.
 - If several layers have launchers, each size is shown with its layer's number, counting from the top of the table. A launcher's size of 0 isn't shown.
 - `--cores` and `--memory` never raise a limit, and don't bring a proposal for a job with little queueing.
 - A job is suspended at a sample if one of its processes is stopped and none of its threads is runnable. Such a sample is in no stage. A stage's length leaves out most of a pause, but its start, the time watched, `--for` and `try`'s times don't.

@@ -88,7 +88,8 @@ fn smaps_rollup(task: FakeTask) -> Text {
 }
 
 fn FakeMapping.line(self) -> Text {
-  "{(1 << 40).hex(8)}-{((1 << 40) + (@mebibytes << 20)).hex(8)} rw-s {(@offset << 20).hex(8)} {@name}\n"
+  start = 1 << 40
+  "{start.hex(8)}-{(start + (@mebibytes << 20)).hex(8)} rw-s {(@offset << 20).hex(8)} {@name}\n"
 }
 
 fn maps(task: FakeTask) -> Text {

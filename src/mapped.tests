@@ -97,3 +97,41 @@ test "a narrower pool needs all that's shared, whoever wrote it and whatever els
   needed = stage.needed_by(Widths { processes: [workers], threads: 1 })
   expect (needed - (expected << 20)).abs() < 1 << 20
 }
+
+// What two of four scripts need. Each runs a solver, and one takes 100 MiB to load first. Then the
+// solvers fill an array.
+fn needed_beside(array_size: Int) -> Int {
+  var survey = begin(2000)
+  for n, written in [0, array_size] {
+    busy = FakeThread { state: "R", ran: 1s * (n + 1), queued: 2s * (n + 1) }
+    put([fake_proc.meminfo(1000, written)])
+    array = FakeMapping { name: Backing.posix.shown_as, is_in_ram: true, mebibytes: written }
+    for i in 0..4 {
+      script = FakeTask { pid: 20_000 + 100 * i, parent: 10, mebibytes: 1 }
+      if i == 0 and n == 0 {
+        put(fake_proc.files_of(FakeTask { ..script, mebibytes: 100, threads: [busy] }))
+        continue
+      }
+
+      solver = FakeTask {
+        pid: script.pid + 10,
+        parent: script.pid,
+        name: "fare",
+        mappings: [array],
+      }
+
+      put(fake_proc.files_of(script))
+      put(fake_proc.files_of(FakeTask { ..solver, threads: [busy, busy] }))
+    }
+
+    sample_after(edit survey, 3s)
+  }
+
+  [stage] = survey.findings().stages else panic("there's one stage")
+  stage.needed_by(Widths { processes: [2], threads: 1 }) >> 20
+}
+
+test "an array doesn't hide what a script takes to load" {
+  array_size = each(0, 50, 800)
+  expect needed_beside(array_size) == 200 + array_size
+}
