@@ -2,35 +2,16 @@
 # Watches real jobs that have several steps. It needs four quiet processors and over a minute, so
 # it isn't in test/. Run it as: PROGRAM=$PWD/threadfit slow/steps.sh
 set -eu
+. "$(dirname "$0")/../test/common.inc"
+enter_empty_folder
+choose_processors 4
+build fare barrier
 
-here=$(cd "$(dirname "$0")" && pwd)
-folder=$(mktemp -d)
-trap 'rm -r "$folder"' EXIT
-cd "$folder"
-cc -O2 -pthread "$here/../test/job.c" -o fare
-cc -O2 -pthread "$here/../test/barrier.c" -o barrier
-cpus=$(python3 -c 'import os; print(",".join(map(str, sorted(os.sched_getaffinity(0))[:4])))')
-
-# check SHELL_LINE STAGE...: each STAGE is a pattern, with times rounded to the second. Workers
-# are small if each holds under 5 MiB.
+# check SHELL_LINE STAGE...: there's a pattern for each stage, in stages.py's exact view.
 check() {
-  line=$1
+  watch 'step() { n=$1; shift; seq $n | xargs -P $n -I{} ./fare "$@"; }; '"$1" --memory 700M
   shift
-  "$PROGRAM" --memory 700M run taskset -c "$cpus" sh -c \
-    'step() { n=$1; shift; seq $n | xargs -P $n -I{} ./fare "$@"; }; '"$line" 2> report
-  found=$(awk '
-    /^Stage/ { printf "%s%.0fs from %.0fs:", separator, $(NF - 2), $NF; separator = ";" }
-    $1 == "workers" { sub(/.*under [^ ]+( [^ 0-9][^ ]*)?/, ""); seen = $1; proposed = $2 }
-    $1 == "threads" { printf " %s x %s as %s x %s", seen, $(NF - 1), proposed, $NF }
-    /for each worker/ {
-      if ($(NF - 3) ~ /^(B|KiB)$/ || $(NF - 3) == "MiB" && $(NF - 4) < 5) printf ", small"
-      else printf ", %.0f %s", $(NF - 4), $(NF - 3)
-    }' report)
-  expected=$(IFS=';'; echo "$*")
-  echo "$found" | grep -qxE -- "$expected" && return
-  printf '%s\nexpected: %s\nfound:    %s\n' "$line" "$expected" "$found"
-  cat report
-  exit 1
+  has_stages exact "$@"
 }
 
 check 'step 12 3 2 0 0 1; step 2 3 6 0 0 300' \

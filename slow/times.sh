@@ -2,23 +2,16 @@
 # Watches real jobs whose threads and processes are brief. It needs four quiet processors, so it
 # isn't in test/. Run it as: PROGRAM=$PWD/threadfit slow/times.sh
 set -eu
-
-here=$(cd "$(dirname "$0")" && pwd)
-folder=$(mktemp -d)
-trap 'rm -r "$folder"' EXIT
-cd "$folder"
-cc -O2 -pthread "$here/../test/job.c" -o fare
-cc -O2 -pthread "$here/../test/burst.c" -o burst
-cpus=$(python3 -c 'import os; print(",".join(map(str, sorted(os.sched_getaffinity(0))[:4])))')
-
-fail() { printf '%s\n%s\n' "$line" "$1"; cat report; exit 1; }
-has() { grep -qE -- "$1" report || fail "expected '$1' in:"; }
+. "$(dirname "$0")/../test/common.inc"
+enter_empty_folder
+choose_processors 4
+build fare burst omp
 
 # check SHELL_LINE RAN QUEUED [OPTIONS]: the times are right to within a third, or half a second.
 check() {
   line=$1 ran=$2 queued=$3
   shift 3
-  "$PROGRAM" "$@" run taskset -c "$cpus" sh -c "$line" 2> report
+  watch "$line" "$@"
   awk -v ran="$ran" -v queued="$queued" '
     function is_near(a, b) { return (a - b) ^ 2 <= (b / 3) ^ 2 || (a - b) ^ 2 <= 0.25 }
     /threads ran for/ { is_right = is_near($6 + 0, ran) && is_near($10 + 0, queued) }
@@ -42,10 +35,9 @@ has 'leave the job as it is'
 check './fare 3 4 & ./burst 3 4 5; wait' 12 10
 
 # A pause changes nothing.
-cc -O2 -fopenmp "$here/../test/omp.c" -o omp
 line='seq 200 | OMP_NUM_THREADS=1 xargs -P 4 -I{} ./omp 10; seq 4 | xargs -P 4 -I{} ./fare 1 4'
 for pause in 'SIGTSTP 1 30' 'SIGSTOP 1 3'; do
-  python3 "$here/../test/pause.py" $pause "$PROGRAM" run taskset -c "$cpus" sh -c "$line" 2> report
+  python3 "$sources/pause.py" $pause "$PROGRAM" run taskset -c "$cpus" sh -c "$line" 2> report
   has 'ran for 1[34]\..s and queued for .*, which is 4[2-8]%'
   has 'workers +under xargs +4 +4'
   has 'threads +in each fare +4 +1'

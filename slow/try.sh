@@ -2,13 +2,11 @@
 # Tries real jobs, and checks their times. It needs four quiet processors, so it isn't in test/.
 # Run it as: PROGRAM=$PWD/threadfit slow/try.sh
 set -eu
-
-sources=$(cd "$(dirname "$0")/../test" && pwd)
-folder=$(mktemp -d)
-trap 'rm -r "$folder"' EXIT
-cd "$folder"
+. "$(dirname "$0")/../test/common.inc"
 . "$sources/tries.inc"
-cc -O2 -fopenmp "$sources/omp.c" -o omp
+enter_empty_folder
+stay_on_processors 4
+build fare omp boss
 
 # One task is long.
 try 0 --workers 4 sh -c 'printf "%s\n" 100 100 100 800 | xargs -P {workers} -I{} ./omp {}'
@@ -69,7 +67,6 @@ has 'OMP_NUM_THREADS=2'
 has 'leave the job as it is'
 
 # The dispatcher isn't counted, and no variable is given for the three threads that are.
-cc -O2 -fopenmp "$sources/boss.c" -o boss
 "$PROGRAM" run --min-threads 4 sh -c 'seq 4 | xargs -P 4 -I{} ./boss 2' 2> report
 proposed 1x3
 has 'xargs -P 1'

@@ -1,14 +1,10 @@
 #!/bin/sh
 # Attaches to real jobs whose workers are started in the background, on four processors.
 set -eu
-
-# Takes turns with the other scripts that run real jobs.
-sources=$(dirname "$0")
-exec 9< "$sources"
-flock 9
-[ "$(nproc)" -ge 4 ] || { echo "it needs four processors" > "$SKIP_FILE"; exit 0; }
-. "$sources/tries.inc"
-cc -O2 -fopenmp "$sources/omp.c" -o omp
+. "$(dirname "$0")/common.inc"
+take_turn
+stay_on_processors 4
+build fare omp
 
 # Each worker's shell exits at once.
 start_job() {

@@ -1,28 +1,12 @@
 #!/bin/sh
-# Watches real jobs on two processors. They're in one script so that they run one at a time.
-# Other tests may add to the queueing, so nothing here depends on a quiet machine.
+# Watches real jobs on two processors. Other tests may add to the queueing, so nothing here depends
+# on a quiet machine.
 set -eu
-
-# Takes turns with steps.sh.
-exec 9< "$(dirname "$0")"
-flock 9
-
-cpus=$(python3 -c 'import os; print(",".join(map(str, sorted(os.sched_getaffinity(0))[:2])))')
-case $cpus in *,*) ;; *) echo "it needs two processors" > "$SKIP_FILE"; exit 0 ;; esac
-cc -O2 -pthread "$(dirname "$0")/job.c" -o fare
-cc -O2 -pthread "$(dirname "$0")/burst.c" -o burst
+. "$(dirname "$0")/common.inc"
+take_turn
+choose_processors 2
+build fare burst
 cp fare clean
-
-# watch SHELL_LINE [OPTIONS]
-watch() {
-  line=$1
-  shift
-  "$PROGRAM" run "$@" taskset -c "$cpus" sh -c "$line" 2> report
-}
-
-fail() { echo "$1"; cat report; exit 1; }
-has() { grep -qE -- "$1" report || fail "expected '$1' in:"; }
-lacks() { ! grep -qE -- "$1" report || fail "didn't expect '$1' in:"; }
 
 # Each worker has 4 busy threads, 3 that sleep and 2 that poll.
 watch 'seq 4 | xargs -P 4 -I{} ./fare 3 4 3 2'

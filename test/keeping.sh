@@ -2,13 +2,11 @@
 # Keeps some threads in each worker of real jobs, on four processors. slow/try.sh has the cases that
 # need a quiet machine.
 set -eu
-
-# Takes turns with the other scripts that run real jobs.
-sources=$(dirname "$0")
-exec 9< "$sources"
-flock 9
-[ "$(nproc)" -ge 4 ] || { echo "it needs four processors" > "$SKIP_FILE"; exit 0; }
+. "$(dirname "$0")/common.inc"
 . "$sources/tries.inc"
+take_turn
+stay_on_processors 4
+build fare boss omp
 
 # keep THREADS SHELL_LINE
 keep() { "$PROGRAM" run --min-threads "$1" sh -c "$2" 2> report; }
@@ -36,8 +34,6 @@ try 0 --cores 2 --min-threads 2 --workers 8 --threads 2 sh -c \
 ran 8x2 2x2
 has 'The winner is 2 x 2\.'
 
-cc -O2 -fopenmp "$sources/boss.c" -o boss
-cc -O2 -fopenmp "$sources/omp.c" -o omp
 printed() { [ "$(sort -u out)" = "$1" ] || fail "its output was $(cat out)"; }
 
 # No variable is set below the threads to keep, though fewer were seen to be busy.

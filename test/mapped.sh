@@ -1,13 +1,10 @@
 #!/bin/sh
 # Watches real jobs whose workers write to mapped memory, on four processors.
 set -eu
-
-# Takes turns with the other scripts that run real jobs.
-sources=$(dirname "$0")
-exec 9< "$sources"
-flock 9
-[ "$(nproc)" -ge 4 ] || { echo "it needs four processors" > "$SKIP_FILE"; exit 0; }
-. "$sources/tries.inc"
+. "$(dirname "$0")/common.inc"
+take_turn
+stay_on_processors 4
+build fare
 cp "$sources/slices.py" "$sources/table.py" .
 
 "$PROGRAM" run --memory 300M python3 slices.py 8 2> report

@@ -1,7 +1,11 @@
 #!/bin/sh
 # Watches real jobs whose scripts and helpers hold memory, on four processors.
 set -eu
-. "$(dirname "$0")/sizes.inc"
+. "$(dirname "$0")/common.inc"
+. "$sources/sizes.inc"
+take_turn
+choose_processors 4
+build fare
 
 check 400M "$tasks $hold 100 1 ./fare 3 4 0 0 50" '4 x 4' '2 x 2' 320 157
 check 560M "$tasks $hold 100 1 ./fare 3 4 0 0 50" '4 x 4' '3 x 1' 475 157

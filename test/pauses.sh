@@ -1,14 +1,10 @@
 #!/bin/sh
 # Suspends a real job, on four processors. Nothing here depends on a quiet machine.
 set -eu
-
-# Takes turns with the other scripts that run real jobs.
-sources=$(dirname "$0")
-exec 9< "$sources"
-flock 9
-[ "$(nproc)" -ge 4 ] || { echo "it needs four processors" > "$SKIP_FILE"; exit 0; }
-. "$sources/tries.inc"
-cc -O2 -fopenmp "$sources/omp.c" -o omp
+. "$(dirname "$0")/common.inc"
+take_turn
+stay_on_processors 4
+build fare omp
 
 # Four processors can't have run the job for more than the time outside its pause. slow/times.sh has
 # the exact figure, since other tests can make the job and its estimate longer.

@@ -1,9 +1,11 @@
 #!/bin/sh
 # Watches real pipelines, on four processors.
 set -eu
-. "$(dirname "$0")/sizes.inc"
-
-has() { grep -qE -- "$1" report || { echo "expected '$1' in:"; cat report; exit 1; }; }
+. "$(dirname "$0")/common.inc"
+. "$sources/sizes.inc"
+take_turn
+choose_processors 4
+build fare
 
 check 1G "$tasks sh -c './fare 3 4 0 0 20 | ./fare 3 4 0 0 20'" '4 x 2 x 4' '2 x 2 x 1' 80 40
 has 'xargs -P 2'
@@ -16,12 +18,11 @@ check 250M "$large | $large" '2 x 4' '2 x 2' 200
 check 150M "$large & $large & wait" '2 x 4' '1 x 4' 100 100
 check 150M "$large | ./fare 3 4 0 0 10" '2 x 4' '2 x 2' 110
 
-"$PROGRAM" --cores 2 run taskset -c "$cpus" sh -c './fare 3 2 | ./fare 3 2 | ./fare 3 2' 2> report
+watch './fare 3 2 | ./fare 3 2 | ./fare 3 2' --cores 2
 has 'No division fits.* needs 3 processors, and it may use 2\.'
 
 # gzip computes about a fifth as much as xz, so it only feeds it.
 seq 12000000 | gzip > numbers.gz
-"$PROGRAM" run taskset -c "$cpus" sh -c \
-  "$tasks sh -c 'gzip -dc numbers.gz | xz -T4 -1 > /dev/null'" 2> report
+watch "$tasks sh -c 'gzip -dc numbers.gz | xz -T4 -1 > /dev/null'"
 has 'workers +under xargs +4 +4 +xargs -P 4'
 has 'threads +in each xz +4 +1'

@@ -1,7 +1,11 @@
 #!/bin/sh
 # Watches real pools that have a sleeping store or idle workers, on four processors.
 set -eu
-. "$(dirname "$0")/sizes.inc"
+. "$(dirname "$0")/common.inc"
+. "$sources/sizes.inc"
+take_turn
+choose_processors 4
+build fare
 
 check 600M "$pool 300 8 50" '8 x 1' '4 x 1' 530 52
 check 200M "$pool 40 8 50" '8 x 1' '2 x 1' 170 52

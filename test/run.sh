@@ -1,27 +1,13 @@
 #!/bin/sh
-# Checks that a real job isn't changed by being watched.
+# Checks that a real job isn't changed by being watched. Its jobs are light, so it doesn't wait for
+# a turn.
 set -eu
-
-fail() { echo "$1"; cat err; exit 1; }
-
-# Runs a command, saves what it prints in the files out and err, and checks its exit code.
-expect_exit() {
-  expected=$1
-  shift
-  code=0
-  "$@" > out 2> err || code=$?
-  [ "$code" = "$expected" ] || fail "$*: expected exit code $expected, but got $code"
-}
-
-await_file() {
-  for _ in $(seq 300); do [ -e "$1" ] && return; sleep 0.1; done
-  fail "$1 never appeared"
-}
+. "$(dirname "$0")/common.inc"
 
 echo fares > in
 expect_exit 7 env RATE=3 "$PROGRAM" run sh -c 'cat; echo "$RATE $1"; echo extra >&3; exit 7' sh '-x y' < in 3> fd3
 [ "$(cat out fd3)" = "$(printf 'fares\n3 -x y\nextra')" ] || fail "the job's streams were changed"
-grep -q '^Watched for' err || fail "there's no report"
+grep -q '^Watched for' report || fail "there's no report"
 
 expect_exit 137 "$PROGRAM" run sh -c 'kill -KILL $$'
 expect_exit 127 "$PROGRAM" run ./missing
@@ -33,29 +19,25 @@ expect_exit 7 sh -c '"$PROGRAM" run sh -c "exit 7" 2>&-'
 expect_exit 7 sh -c '"$PROGRAM" run sh -c "exit 7" 2> /dev/full'
 
 # SIGTERM reaches the job, which chooses its own exit code.
-"$PROGRAM" run sh -c 'trap "exit 9" TERM; : > ready; for _ in $(seq 300); do sleep 0.1; done' 2> err &
+"$PROGRAM" run sh -c 'trap "exit 9" TERM; : > ready; for _ in $(seq 300); do sleep 0.1; done' 2> report &
 await_file ready
 kill -TERM $!
-code=0
-wait $! || code=$?
-[ "$code" = 9 ] || fail "after SIGTERM, expected exit code 9, but got $code"
+await_exit 9 $!
 
 # So does a scheduler's warning, which the job may use to save its work.
-"$PROGRAM" run sh -c 'trap "exit 8" USR1; : > saving; for _ in $(seq 50); do sleep 0.1; done' 2> err &
+"$PROGRAM" run sh -c 'trap "exit 8" USR1; : > saving; for _ in $(seq 50); do sleep 0.1; done' 2> report &
 await_file saving
 kill -USR1 $!
-code=0
-wait $! || code=$?
-[ "$code" = 8 ] || fail "after SIGUSR1, expected exit code 8, but got $code"
+await_exit 8 $!
 
 # Under nohup, a hangup doesn't end the job.
-nohup "$PROGRAM" run sh -c ': > immune; sleep 1' > out 2> err &
+nohup "$PROGRAM" run sh -c ': > immune; sleep 1' > out 2> report &
 await_file immune
 kill -HUP $!
 wait $! || fail "the job didn't outlast a hangup"
 
 # The job outlives a watcher that's killed.
-"$PROGRAM" run sh -c ': > started; sleep 1; : > survived' 2> err &
+"$PROGRAM" run sh -c ': > started; sleep 1; : > survived' 2> report &
 await_file started
 kill -KILL $!
 await_file survived
@@ -70,4 +52,4 @@ expect_exit 5 "$PROGRAM" run sh -c 'for _ in $(seq 50); do (exit 1 &); done; sle
 # A shell that execs its last command leaves it the children that it had. They aren't in the job.
 expect_exit 0 sh -c 'timeout 20 sh -c "while :; do :; done" & echo $! > earlier; exec "$PROGRAM" run sleep 0.5'
 kill "$(cat earlier)" || fail "it waited for a process that wasn't the job's"
-grep -q '^No sample caught a busy thread' err || fail "it counted a process that wasn't the job's"
+grep -q '^No sample caught a busy thread' report || fail "it counted a process that wasn't the job's"

@@ -2,35 +2,16 @@
 # Watches real jobs that start up, flicker or tail off, on two processors. slow/steps.sh has larger
 # ones, and checks their times. Nothing here depends on a quiet machine.
 set -eu
+. "$(dirname "$0")/common.inc"
+take_turn
+choose_processors 2
+build fare barrier
 
-# Takes turns with jobs.sh, whose largest job would otherwise be slow to start.
-exec 9< "$(dirname "$0")"
-flock 9
-
-cpus=$(python3 -c 'import os; print(",".join(map(str, sorted(os.sched_getaffinity(0))[:2])))')
-case $cpus in *,*) ;; *) echo "it needs two processors" > "$SKIP_FILE"; exit 0 ;; esac
-cc -O2 -pthread "$(dirname "$0")/job.c" -o fare
-cc -O2 -pthread "$(dirname "$0")/barrier.c" -o barrier
-
-# check SHELL_LINE STAGE...: there's a pattern for each stage, and no other stage may be shown.
-# Workers are small if each holds under 5 MiB, and otherwise are rounded down to 100 MiB.
+# check SHELL_LINE STAGE...: there's a pattern for each stage, in stages.py's rough view.
 check() {
-  line=$1
+  watch "$1" --memory 350M
   shift
-  "$PROGRAM" --memory 350M run taskset -c "$cpus" sh -c "$line" 2> report
-  found=$(awk '
-    /^Stage/ { printf "%s", separator; separator = ";" }
-    $1 == "workers" { seen = $4; proposed = $5 }
-    $1 == "threads" { printf "%s x %s as %s x %s", seen, $(NF - 1), proposed, $NF }
-    /for each worker/ {
-      if ($(NF - 3) ~ /^(B|KiB)$/ || $(NF - 3) == "MiB" && $(NF - 4) < 5) printf ", small"
-      else printf ", %d %s", int($(NF - 4) / 100) * 100, $(NF - 3)
-    }' report)
-  expected=$(IFS=';'; echo "$*")
-  echo "$found" | grep -qxE -- "$expected" && return
-  printf '%s\nexpected: %s\nfound:    %s\n' "$line" "$expected" "$found"
-  cat report
-  exit 1
+  has_stages rough "$@"
 }
 
 # Workers that have one thread for a while, before they start the others.

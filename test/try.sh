@@ -1,13 +1,11 @@
 #!/bin/sh
 # Tries real jobs whose times don't depend on a quiet machine. slow/try.sh has more.
 set -eu
-
-# Takes turns with the other scripts that run real jobs.
-sources=$(dirname "$0")
-exec 9< "$sources"
-flock 9
-[ "$(nproc)" -ge 4 ] || { echo "it needs four processors" > "$SKIP_FILE"; exit 0; }
+. "$(dirname "$0")/common.inc"
 . "$sources/tries.inc"
+take_turn
+stay_on_processors 4
+build fare
 
 echo hello > in
 greeting="echo \"it's {workers} {threads}\"; cat; $pool ./fare {threads} {threads}"
@@ -48,11 +46,9 @@ has 'leave the job as it is'
 # SIGTERM comes in the second run, and reaches it.
 "$PROGRAM" try --workers 4 --threads 2 sh -c \
   "test {threads} = 1 && { : > second; exec sleep 30; }; $pool ./fare 1 {threads}" 2> report &
-for _ in $(seq 300); do [ -e second ] && break; sleep 0.1; done
+await_file second
 kill -TERM $!
-code=0
-wait $! || code=$?
-[ "$code" = 143 ] || fail "after SIGTERM, expected exit code 143, but got $code"
+await_exit 143 $!
 ran 4x2 4x1
 has 'failed with 143'
 has 'no winner'

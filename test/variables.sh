@@ -1,16 +1,10 @@
 #!/bin/sh
 # Checks the variables under "How" for real jobs, on four processors.
 set -eu
-
-# Takes turns with the other scripts that run real jobs.
-sources=$(dirname "$0")
-exec 9< "$sources"
-flock 9
-[ "$(nproc)" -ge 4 ] || { echo "it needs four processors" > "$SKIP_FILE"; exit 0; }
-. "$sources/tries.inc"
-cc -O2 -fopenmp "$sources/omp.c" -o omp
-
-watch() { "$PROGRAM" run sh -c "$1" 2> report; }
+. "$(dirname "$0")/common.inc"
+take_turn
+stay_on_processors 4
+build fare omp
 
 # Only one of a stage's two programs has loaded OpenMP.
 for line in './fare 3 4 | ./omp 400' './omp 400 | ./fare 3 4'; do
