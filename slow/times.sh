@@ -3,6 +3,7 @@
 # isn't in test/. Run it as: PROGRAM=$PWD/threadfit slow/times.sh
 set -eu
 . "$(dirname "$0")/../test/common.inc"
+. "$sources/pauses.inc"
 enter_empty_folder
 choose_processors 4
 build fare burst omp
@@ -42,4 +43,9 @@ for pause in 'SIGTSTP 1 30' 'SIGSTOP 1 3'; do
   has 'workers +under xargs +4 +4'
   has 'threads +in each fare +4 +1'
 done
+
+attach_through_a_pause
+has 'Watched for (5\.[5-9]|6\.[0-4])s'
+has 'ran for 1[0-2]\..s and queued for .*, which is (4[6-9]|5[0-4])%'
+has_stages exact '3s from 0s: 8 x 1 as 4 x 1, small'
 echo passed

@@ -53,6 +53,13 @@ try 0 --min-threads 2 --workers 8 sh -c \
   'echo OMP=$OMP_NUM_THREADS; seq 8 | xargs -P {workers} -I{} ./fare 3 1; ./omp 30'
 ! grep -qx OMP=1 out || fail "a trial had one thread"
 
+# make is told its width too.
+printf 'all: a b c d\na b c d:\n\t@./omp 200\n' > Makefile
+"$PROGRAM" run --min-threads 2 make -j 4 2> report
+proposed 2x2
+has 'make -j 2$'
+has 'OMP_NUM_THREADS=2$'
+
 # Workers keep the most threads that they had, but not those that only slept.
 keep 4 "$tasks sh -c './fare 5 2; ./fare 0.7 4'"
 proposed 1x4

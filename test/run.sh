@@ -42,6 +42,13 @@ await_file started
 kill -KILL $!
 await_file survived
 
+# SIGABRT isn't passed on. It ends the watcher, and the job runs on.
+ulimit -c 0
+expect_exit 134 "$PROGRAM" run sh -c 'kill -ABRT $PPID; sleep .5; echo ran on; : > ran_on'
+lacks 'Watched for'
+await_file ran_on
+[ "$(cat out)" = 'ran on' ] || fail "its output was $(cat out)"
+
 # A sleeping process that the job leaves behind is neither waited for nor killed.
 expect_exit 0 "$PROGRAM" run sh -c 'sleep 60 & echo $! > leftover'
 kill "$(cat leftover)" || fail "the leftover process is gone"
