@@ -4,8 +4,8 @@ import tasks
 import unix { FakeMachine, FakeProcess }
 import ./advice
 import ./division { Width, Widths }
+import ./fake_job { begin, end_all_but_the_shell, limited_to, put, put_task, sample_after }
 import ./fake_proc { FakeTask, FakeThread }
-import ./narrowing { begin, put, sample_after }
 import ./procfs { Usage }
 import ./report { Findings }
 import ./survey { Survey }
@@ -18,8 +18,8 @@ const tick = 100ms
 
 // Replaces all that the job's shell has started, and takes a sample.
 fn show(edit survey: Survey, tasks: [FakeTask]) {
-  Fs.files.retain((path, _) => not path.starts_with("/proc/2"))
-  for task in tasks { put(fake_proc.files_of(task)) }
+  end_all_but_the_shell()
+  for task in tasks { put_task(task) }
   sample_after(edit survey, tick)
 }
 
@@ -34,7 +34,7 @@ fn burst(worker: Int, sample: Int, queued: Duration) -> FakeTask {
 }
 
 test "a calm first step doesn't hide the queueing of brief threads" {
-  var survey = begin(1000)
+  var survey = begin(limited_to(1000))
   for n in 1..=80 {
     threads = List.filled(4, FakeThread { state: "R", ran: tick * n })
     show(edit survey, [FakeTask { pid: 20_000, parent: 10, name: "fare", threads }])
@@ -54,7 +54,7 @@ test "a calm first step doesn't hide the queueing of brief threads" {
 }
 
 test "brief threads that each have a processor are left as they are, whatever --cores says" {
-  var survey = begin(1000, cores: each<Width?>(none, 2))
+  var survey = begin(limited_to(1000, cores: each<Width?>(none, 2)))
   for n in 0..40 { show(edit survey, [burst(0, n, 0s)]) }
   show(edit survey, [])
   expect survey.findings().used == Usage { ran: 16s }
@@ -128,7 +128,7 @@ test "a job's times are what its threads used, however long each of them lives" 
   job: Job,
   cores: Processors?,
 ) {
-  var survey = begin(1000, cores.map(count => Width(count)))
+  var survey = begin(limited_to(1000, cores.map(count => Width(count))))
   states = job.states()
   for state in states { show(edit survey, state.tasks) }
   show(edit survey, [])
@@ -151,7 +151,7 @@ fn stopped(task: FakeTask) -> FakeTask {
 
 // Watches a job that's suspended after some of its ticks.
 fn watch_pausing(job: Job, pauses: [Pause?]) -> Findings {
-  var survey = begin(1000)
+  var survey = begin(limited_to(1000))
   for n, state in job.states() {
     show(edit survey, state.tasks)
     some(some(pause)) = pauses.get(n) else continue
@@ -179,7 +179,7 @@ test "pauses add no time to a job or its stages, and don't change the advice" (
 }
 
 test "a pause isn't a quiet second" {
-  var survey = begin(1000)
+  var survey = begin(limited_to(1000))
   show(edit survey, [crowd(tick)])
   _ = tasks.sleep(30s)
   show(edit survey, [])
@@ -187,7 +187,7 @@ test "a pause isn't a quiet second" {
 }
 
 test "brief threads that work on while only the watcher is suspended keep their time" {
-  var survey = begin(1000)
+  var survey = begin(limited_to(1000))
   _ = tasks.sleep(30s - tick)
   show(edit survey, List.filled_by(4, worker => FakeTask { ..burst(worker, 0, 6ms), ticks: 3000 }))
   show(edit survey, [])
@@ -206,14 +206,14 @@ fn crowd(age: Duration) -> FakeTask {
 }
 
 test "threads that start and end between samples, but outlast one, keep Linux's own times" {
-  var survey = begin(1000)
+  var survey = begin(limited_to(1000))
   for age in [20ms, 120ms] { show(edit survey, [crowd(age)]) }
   show(edit survey, [])
   expect survey.findings().used == Usage { ran: 480ms, queued: 1440ms }
 }
 
 test "the last sample has its estimate too, if its threads took the place of others" {
-  var survey = begin(1000)
+  var survey = begin(limited_to(1000))
   for n in 0..2 {
     show(edit survey, List.filled_by(4, worker => burst(worker, n, 6ms)))
   }
@@ -222,7 +222,7 @@ test "the last sample has its estimate too, if its threads took the place of oth
 }
 
 test "a new script's own time isn't counted again for the brief solver that it waits for" {
-  var survey = begin(1000)
+  var survey = begin(limited_to(1000))
   script = FakeTask { pid: 20_000, parent: 10, threads: [FakeThread { ran: 70ms }] }
   solver = FakeTask { pid: 20_010, parent: 20_000, threads: [running(Usage { ran: 10ms })] }
   show(edit survey, [script, solver])
@@ -231,8 +231,8 @@ test "a new script's own time isn't counted again for the brief solver that it w
 }
 
 test "a quota lowers the processors that brief threads are taken to have run on" {
-  var survey = begin(1000)
-  put([("/sys/fs/cgroup/a/cpu.max", "100000 100000\n")])
+  var survey = begin(limited_to(1000))
+  put("/sys/fs/cgroup/a/cpu.max", "100000 100000\n")
   show(edit survey, [FakeTask { ..burst(0, 0, 6ms), cgroup: "/a" }])
   show(edit survey, [])
   expect survey.findings().used == Usage { ran: 100ms, queued: 300ms }

@@ -12,7 +12,7 @@ const hybrid = """
   40 36 0:36 /docker/a /sys/fs/cgroup/memory rw - cgroup cgroup rw,memory
   """
 
-fn put(name: Str, text: Str) { Fs.files["/sys/fs/cgroup/{name}"] = copy "{text}\n".bytes }
+fn put_in_group(name: Str, text: Str) { Fs.files["/sys/fs/cgroup/{name}"] = copy "{text}\n".bytes }
 
 test "a group and those above it, in version 2" {
   mounts = Mounts.parse(version_2)
@@ -36,42 +36,45 @@ test "a mount's root may have a space in it" {
 }
 
 test "the tightest quota counts, rounded down" {
-  put("a/cpu.max", "250000 100000")
-  put("a/b/cpu.max", "max 100000")
-  put("a/b/c/cpu.max", "400000 50000")
+  put_in_group("a/cpu.max", "250000 100000")
+  put_in_group("a/b/cpu.max", "max 100000")
+  put_in_group("a/b/c/cpu.max", "400000 50000")
   expect processor_quota(["", "a/", "a/b/", "a/b/c/"]) == 2
   expect processor_quota(["", "a/b/"]) is none
 }
 
 test "a version 1 quota, and one of under a processor" {
-  put("cpu/cpu.cfs_quota_us", "-1")
-  put("cpu/a/cpu.cfs_quota_us", "50000")
-  put("cpu/a/cpu.cfs_period_us", "100000")
+  put_in_group("cpu/cpu.cfs_quota_us", "-1")
+  put_in_group("cpu/a/cpu.cfs_quota_us", "50000")
+  put_in_group("cpu/a/cpu.cfs_period_us", "100000")
   expect processor_quota(["cpu/"]) is none
   expect processor_quota(["cpu/", "cpu/a/"]) == 1
 }
 
 test "the room under a memory limit includes cached files" {
-  put("a/memory.max", "1000")
-  put("a/memory.high", "max")
-  put("a/memory.current", "700")
-  put("a/memory.stat", "anon 5\ninactive_file 30\nactive_file 20")
+  put_in_group("a/memory.max", "1000")
+  put_in_group("a/memory.high", "max")
+  put_in_group("a/memory.current", "700")
+  put_in_group("a/memory.stat", "anon 5\ninactive_file 30\nactive_file 20")
   expect memory_room(["", "a/"]) == 350
-  put("a/memory.high", "600")
+  put_in_group("a/memory.high", "600")
   expect memory_room(["", "a/"]) == -50
 }
 
 test "a version 1 memory limit" {
-  put("memory/memory.limit_in_bytes", "9223372036854771712")
-  put("memory/a/memory.limit_in_bytes", "1000")
-  put("memory/a/memory.usage_in_bytes", "700")
-  put("memory/a/memory.stat", "active_file 1\ntotal_inactive_file 30\ntotal_active_file 20")
+  put_in_group("memory/memory.limit_in_bytes", "9223372036854771712")
+  put_in_group("memory/a/memory.limit_in_bytes", "1000")
+  put_in_group("memory/a/memory.usage_in_bytes", "700")
+  put_in_group(
+    "memory/a/memory.stat",
+    "active_file 1\ntotal_inactive_file 30\ntotal_active_file 20",
+  )
   expect memory_room(["memory/"]) is none
   expect memory_room(["memory/", "memory/a/"]) == 350
 }
 
 test "a limit that can't be read isn't taken for no limit" {
-  put("a/cpu.max", "100000 100000")
+  put_in_group("a/cpu.max", "100000 100000")
   Fs.denied = ["/sys/fs/cgroup/a/cpu.max"]
   expect processor_quota(["a/"]) fails io.Error { reason: :denied, .. }
 }

@@ -2,8 +2,8 @@
 import system { FakeDisk }
 import unix { FakeMachine, FakeProcess }
 import ./advice
+import ./fake_job { begin, end_all_but_the_shell, limited_to, put_task, sample_after }
 import ./fake_proc { FakeTask, FakeThread }
-import ./narrowing { begin, put, sample_after }
 import ./report
 
 with Fs, Disk, FileInfo, FileControl = FakeDisk.new(),
@@ -74,16 +74,16 @@ test "whatever a job's processes do, there's a report, and each proposal fits" (
   room: u8,
   forgets: Bool,
 ) {
-  var survey = begin(room), last_pid = 20_000, age = 0s
+  var survey = begin(limited_to(room)), last_pid = 20_000, age = 0s
   var tasks: List<FakeTask> = [FakeTask { pid: 10, parent: 1, mebibytes: 0 }]
   for change in changes.first_items(12) {
     apply(edit tasks, change, edit last_pid)
     for _ in 0..change.samples {
       age += 400ms
-      Fs.files.retain((path, _) => not path.starts_with("/proc/2"))
+      end_all_but_the_shell()
       for task in tasks[1..] {
         threads = task.threads.map(thread => FakeThread { ..thread, ran: age / 2, queued: age / 2 })
-        put(fake_proc.files_of(FakeTask { ..task, threads }))
+        put_task(FakeTask { ..task, threads })
       }
 
       sample_after(edit survey, 400ms)

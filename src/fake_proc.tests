@@ -159,17 +159,13 @@ pub fn machine_files() -> List<(Text, Text)> {
 
 // xargs, as process 10, and four copies of a worker that have run for `age` on four processors.
 // Each has four busy threads and a sleeping one.
-pub fn nested_job(
-  worker: FakeTask,
-  age: Duration,
-  launchers_parent: Int = 1,
-) -> List<(Text, Text)> {
+pub fn nested_job(worker: FakeTask, age: Duration) -> List<FakeTask> {
   busy = FakeThread { state: "R", ran: age / 4, queued: age * 3 / 4 }
   threads: List<FakeThread> = [busy, busy, busy, busy, FakeThread {}]
-  var files = files_of(FakeTask { pid: 10, parent: launchers_parent, name: "xargs" })
+  var job: List<FakeTask> = [FakeTask { pid: 10, parent: 1, name: "xargs" }]
   for n in 0..4 {
-    files.append(files_of(FakeTask { ..worker, pid: worker.pid + 10 * n, threads }))
+    job.push(FakeTask { ..worker, pid: worker.pid + 10 * n, threads })
   }
 
-  files
+  job
 }

@@ -5,11 +5,11 @@ with Fs, Disk, FileInfo, FileControl = FakeDisk.new()
 
 const watcher = 50
 
-fn put(task: FakeTask) {
+fn put_stat(task: FakeTask) {
   Fs.files["/proc/{task.pid}/stat"] = copy fake_proc.stat_line(task, task.threads[0]).bytes
 }
 
-fn start(pid: Int, parent: Int) { put(FakeTask { pid, parent }) }
+fn start(pid: Int, parent: Int) { put_stat(FakeTask { pid, parent }) }
 fn end(pid: Int) { _ = Fs.files.swap_remove("/proc/{pid}/stat") }
 
 // Each process's pid, and its parent's position.
@@ -51,33 +51,36 @@ test "workers are found if the job exits as it starts them, or gives them a grou
   var family = Family.of(100, watcher)
   _ = family.scan()
   end(100)
-  put(FakeTask { pid: 102, parent: 1, group: 100 })
-  put(FakeTask { pid: 103, parent: 102 })
-  put(FakeTask { pid: 105, parent: 1, group: 103 })
+  put_stat(FakeTask { pid: 102, parent: 1, group: 100 })
+  put_stat(FakeTask { pid: 103, parent: 102 })
+  put_stat(FakeTask { pid: 105, parent: 1, group: 103 })
   expect family.found() == [(102, 0), (105, 0), (103, 1)]
 }
 
 test "a program that the user's shell piped the job into isn't in the job" {
   start(40, 1)
   start(100, 40)
-  put(FakeTask { pid: 101, parent: 40, group: 100 })
+  put_stat(FakeTask { pid: 101, parent: 40, group: 100 })
   var family = Family.of(100, watcher)
   expect family.found() == [(100, 0)]
 }
 
 test "a program that was seen to be the shell's doesn't join the job when it's orphaned" {
-  for (pid, parent) in [(40, 1), (100, 40), (101, 40)] { put(FakeTask { pid, parent, group: 40 }) }
+  for (pid, parent) in [(40, 1), (100, 40), (101, 40)] {
+    put_stat(FakeTask { pid, parent, group: 40 })
+  }
+
   var family = Family.of(100, watcher)
   for _ in 0..2 { _ = family.scan() }
   end(40)
-  for pid in [100, 101] { put(FakeTask { pid, parent: 1, group: 40 }) }
+  for pid in [100, 101] { put_stat(FakeTask { pid, parent: 1, group: 40 }) }
   for _ in 0..20 { expect family.found() == [(100, 0)] }
 }
 
 test "a stranger that reuses a member's pid isn't in the job" {
   start(100, 1)
   var family = Family.of(100, watcher)
-  put(FakeTask { pid: 100, parent: 1, started: 900 })
+  put_stat(FakeTask { pid: 100, parent: 1, started: 900 })
   expect family.found().is_empty()
 }
 
@@ -85,7 +88,7 @@ test "a member that reuses a stranger's pid is found" {
   for (pid, parent) in [(100, 1), (200, 1)] { start(pid, parent) }
   var family = Family.of(100, watcher)
   for _ in 0..3 { _ = family.scan() }
-  put(FakeTask { pid: 200, parent: 100, started: 900 })
+  put_stat(FakeTask { pid: 200, parent: 100, started: 900 })
   for _ in 0..9 { _ = family.scan() }
   expect family.found() == [(100, 0), (200, 1)]
 }
@@ -101,8 +104,8 @@ test "a process that's seen just before the watcher adopts it isn't lost" {
 test "a zombie is gone, unless it still has threads" {
   zombie = FakeThread { state: "Z" }
   var family = Family.below(watcher)
-  put(FakeTask { pid: 60, parent: watcher, threads: [zombie] })
-  put(FakeTask { pid: 70, parent: watcher, threads: [zombie, FakeThread {}] })
+  put_stat(FakeTask { pid: 60, parent: watcher, threads: [zombie] })
+  put_stat(FakeTask { pid: 70, parent: watcher, threads: [zombie, FakeThread {}] })
   expect family.found() == [(70, 0)]
 }
 
@@ -156,15 +159,15 @@ fn take_turn(edit living: Map<Int, Truth>, turn: Turn, now: Int) {
     }
   }
 
-  for _, truth in living { put(truth.task) }
+  for _, truth in living { put_stat(truth.task) }
 }
 
 test "within ten scans, the job is just the command and all that came from it" (turns: List<Turn>) {
   earlier = FakeTask { pid: 100, parent: watcher }
-  put(earlier)
+  put_stat(earlier)
   var family = Family.below(watcher)
   command = FakeTask { pid: 101, parent: watcher }
-  put(command)
+  put_stat(command)
   var living = Map.of_pairs([
     (100, Truth { task: earlier, is_below_watcher: true, is_in_job: false }),
     (101, Truth { task: command, is_below_watcher: true, is_in_job: true }),
@@ -223,12 +226,12 @@ fn Shell.play(self, move: Move, pid: Int, edit job: List<FakeTask>) {
         if task.parent == gone { task.parent = @reaper_pid() }
       }
     }
-    :shell_runs_another => put(@start(pid, pid))
-    :shell_ran_one_earlier => put(FakeTask { ..@start(pid, 2), parent: @reaper_pid() })
-    :daemon_starts => put(FakeTask { pid, parent: @reaper_pid(), started: pid, session: pid })
+    :shell_runs_another => put_stat(@start(pid, pid))
+    :shell_ran_one_earlier => put_stat(FakeTask { ..@start(pid, 2), parent: @reaper_pid() })
+    :daemon_starts => put_stat(FakeTask { pid, parent: @reaper_pid(), started: pid, session: pid })
   }
 
-  for task in job { put(task) }
+  for task in job { put_stat(task) }
 }
 
 test "an attached job is all that came from it and nothing else, whenever its parents exit" (
@@ -236,11 +239,16 @@ test "an attached job is all that came from it and nothing else, whenever its pa
   before: List<Move>,
   between_scans: List<List<Move>>,
 ) {
-  put(FakeTask { pid: 1, parent: 0, session: 0 })
-  put(FakeTask { pid: 30, parent: 1, session: if shell.reaper is :supervisor { 1 } else { 30 } })
-  put(FakeTask { pid: shell_pid, parent: 30 })
+  put_stat(FakeTask { pid: 1, parent: 0, session: 0 })
+  put_stat(FakeTask {
+    pid: 30,
+    parent: 1,
+    session: if shell.reaper is :supervisor { 1 } else { 30 },
+  })
+
+  put_stat(FakeTask { pid: shell_pid, parent: 30 })
   var job: List<FakeTask> = [shell.start(job_pid, job_pid)], last_pid = job_pid
-  put(job[0])
+  put_stat(job[0])
   for move in before.first_items(6) {
     last_pid += 1
     shell.play(move, last_pid, edit job)

@@ -1,5 +1,6 @@
 import system { FakeDisk }
 import unix { FakeMachine, FakeProcess, Process, ProcessInfo }
+import ./fake_job { put, put_task }
 import ./fake_proc { FakeMapping, FakePages, FakeTask, FakeThread }
 import ./procfs { CpuRange, Usage }
 
@@ -7,10 +8,8 @@ with Fs, Disk, FileInfo, FileControl = FakeDisk.new(),
   Process = FakeProcess.new(),
   Machine = FakeMachine.new()
 
-fn put(path: Str, text: Str) { Fs.files[path] = copy text.bytes }
-
 fn start(task: FakeTask) -> Relative {
-  for (path, text) in fake_proc.files_of(task) { put(path, text) }
+  put_task(task)
   Relative { pid: task.pid, parent: 0, stat: read_stat("/proc/{task.pid}") else panic("it exists") }
 }
 

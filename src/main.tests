@@ -13,7 +13,9 @@ fn with_tool(scene: fn()) {
 
 fn write_job(age: Duration, cpus: Str = "0-3") {
   worker = FakeTask { pid: 100, parent: 10, name: "fare", cpus }
-  for (path, text) in fake_proc.nested_job(worker, age) { write_file(path, text) }
+  for (path, text) in fake_proc.nested_job(worker, age).flat_map(fake_proc.files_of) {
+    write_file(path, text)
+  }
 }
 
 fn without_times(text: Str) -> Text {

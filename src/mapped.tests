@@ -2,8 +2,8 @@
 import system { FakeDisk }
 import unix { FakeMachine, FakeProcess }
 import ./division { Widths }
+import ./fake_job { begin, limited_to, put_all, put_task, sample_after }
 import ./fake_proc { FakeMapping, FakePages, FakeTask, FakeThread }
-import ./narrowing { begin, put, sample_after }
 
 with Fs, Disk, FileInfo, FileControl = FakeDisk.new(),
   Process = FakeProcess.new(),
@@ -64,13 +64,13 @@ fn Job.array(self, worker: Int) -> FakeMapping {
 }
 
 fn Job.start(self) {
-  put([fake_proc.meminfo(1000, @written() + if @spare is :elsewhere(more) { more } else { 0 })])
+  put_all([fake_proc.meminfo(1000, @written() + if @spare is :elsewhere(more) { more } else { 0 })])
   pages: List<FakePages> = [FakePages { mebibytes: @table_size, sharers: @workers + 1 }]
-  put(fake_proc.files_of(FakeTask { pid: 20_000, parent: 10, mebibytes: 0, pages }))
+  put_task(FakeTask { pid: 20_000, parent: 10, mebibytes: 0, pages })
   for i in 0..@workers {
     name = "fe:00 {100 + i} /data/out{i}"
     file = FakeMapping { name, is_in_ram: false, mebibytes: @file, alone: @file }
-    put(fake_proc.files_of(FakeTask {
+    put_task(FakeTask {
       pid: 20_010 + 10 * i,
       parent: 20_000,
       is_forked: true,
@@ -78,7 +78,7 @@ fn Job.start(self) {
       pages,
       mappings: [@array(i), file],
       threads: [FakeThread { state: "R", ran: 1s, queued: 2s }],
-    }))
+    })
   }
 }
 
@@ -87,7 +87,7 @@ test "a narrower pool needs all that's shared, whoever wrote it and whatever els
   job: Job,
   narrower: Workers,
 ) {
-  var survey = begin(1000)
+  var survey = begin(limited_to(1000))
   job.start()
   sample_after(edit survey, 3s)
   [stage] = survey.findings().stages else panic("there's one stage")
@@ -101,15 +101,15 @@ test "a narrower pool needs all that's shared, whoever wrote it and whatever els
 // What two of four scripts need. Each runs a solver, and one takes 100 MiB to load first. Then the
 // solvers fill an array.
 fn needed_beside(array_size: Int) -> Int {
-  var survey = begin(2000)
+  var survey = begin(limited_to(2000))
   for n, written in [0, array_size] {
     busy = FakeThread { state: "R", ran: 1s * (n + 1), queued: 2s * (n + 1) }
-    put([fake_proc.meminfo(1000, written)])
+    put_all([fake_proc.meminfo(1000, written)])
     array = FakeMapping { name: Backing.posix.shown_as, is_in_ram: true, mebibytes: written }
     for i in 0..4 {
       script = FakeTask { pid: 20_000 + 100 * i, parent: 10, mebibytes: 1 }
       if i == 0 and n == 0 {
-        put(fake_proc.files_of(FakeTask { ..script, mebibytes: 100, threads: [busy] }))
+        put_task(FakeTask { ..script, mebibytes: 100, threads: [busy] })
         continue
       }
 
@@ -120,8 +120,8 @@ fn needed_beside(array_size: Int) -> Int {
         mappings: [array],
       }
 
-      put(fake_proc.files_of(script))
-      put(fake_proc.files_of(FakeTask { ..solver, threads: [busy, busy] }))
+      put_task(script)
+      put_task(FakeTask { ..solver, threads: [busy, busy] })
     }
 
     sample_after(edit survey, 3s)

@@ -3,8 +3,9 @@ import system { FakeDisk }
 import unix { FakeMachine, FakeProcess }
 import ./advice
 import ./division { Width }
-import ./fake_proc { FakeTask, FakeThread }
-import ./narrowing { answer_in, begin, put, sample_after }
+import ./fake_job {
+  FakeTree, answer_in, begin, end_process, limited_to, put_tree, sample_after, watch,
+}
 import ./pipes { Piping }
 import ./report { Findings }
 
@@ -12,70 +13,29 @@ with Fs, Disk, FileInfo, FileControl = FakeDisk.new(),
   Process = FakeProcess.new(),
   Machine = FakeMachine.new()
 
-// A process and all that it has started. Unless a pipe is named, it has its parent's streams.
-data Run {
-  name: Text,
-  mebibytes: Int = 0,
-  threads: Int = 0,  // that are busy
-  ticks: Int = 0,    // of processor time
-  reads: Int? = none,
-  writes: Int? = none,
-  is_starting: Bool = false,
-  children: List<Run> = [],
+fn fare(threads: Int, mebibytes: Int = 1) -> FakeTree {
+  FakeTree { name: "fare", mebibytes, threads, ticks: 100 }
 }
 
-fn fare(threads: Int, mebibytes: Int = 1) -> Run {
-  Run { name: "fare", mebibytes, threads, ticks: 100 }
+// It hasn't computed, so it adds nothing to its branch's time.
+fn idle(name: Str, children: List<FakeTree> = []) -> FakeTree {
+  FakeTree { name, ticks: 0, children }
 }
 
-fn sh(children: List<Run>) -> Run { Run { name: "sh", children } }
-fn xargs(count: Int, task: Run) -> Run { Run { name: "xargs", children: List.filled(count, task) } }
+fn sh(children: List<FakeTree>) -> FakeTree { idle("sh", children) }
+fn xargs(count: Int, task: FakeTree) -> FakeTree { idle("xargs", List.filled(count, task)) }
 
 // Joins each program to the next, by pipes that are numbered from `first`.
-fn piped(programs: List<Run>, first: Int = 0) -> List<Run> {
-  List.filled_by(programs.size, i => Run {
+fn piped(programs: List<FakeTree>, first: Int = 0) -> List<FakeTree> {
+  List.filled_by(programs.size, i => FakeTree {
     ..programs[i],
     reads: if i > 0 { first + i - 1 } else { none },
     writes: if i + 1 < programs.size { first + i } else { none },
   })
 }
 
-// Each busy thread has run for a quarter of `time`, and queued for the rest.
-fn put_run(run: Run, parent: FakeTask, edit last_pid: Int, time: Duration) {
-  last_pid += 10
-  busy = FakeThread { state: "R", ran: time / 4, queued: time * 3 / 4 }
-  task = FakeTask {
-    pid: last_pid,
-    parent: parent.pid,
-    name: run.name,
-    mebibytes: run.mebibytes,
-    ticks: run.ticks,
-    is_forked: run.is_starting,
-    input_pipe: run.reads.map(pipe => 100 * parent.pid + pipe) else parent.input_pipe,
-    output_pipe: run.writes.map(pipe => 100 * parent.pid + pipe) else parent.output_pipe,
-    threads: List.filled(max(run.threads, 1), if run.threads > 0 { busy } else { FakeThread {} }),
-  }
-
-  put(fake_proc.files_of(task))
-  for child in run.children { put_run(child, task, edit last_pid, time) }
-}
-
-const top = FakeTask { pid: 10, parent: 1 }
-
-// Takes one sample of each moment, which lasts for the given time.
-fn watch(moments: [(Run, Duration)], mebibytes: Int = 1000, cores: Width? = none) -> Findings {
-  var survey = begin(mebibytes, cores), last_pid = 20_000
-  for (run, time) in moments {
-    Fs.files.retain((path, _) => not path.starts_with("/proc/2"))
-    put_run(run, top, edit last_pid, time)
-    sample_after(edit survey, time)
-  }
-
-  survey.findings()
-}
-
-fn answer(job: Run, mebibytes: Int = 1000, cores: Width? = none) -> Text {
-  answer_in(watch([(job, 3s)], mebibytes, cores), mebibytes)
+fn answer(job: FakeTree, mebibytes: Int = 1000, cores: Width? = none) -> Text {
+  answer_in(watch([(job, 3s)], limited_to(mebibytes, cores)), mebibytes)
 }
 
 test "the tasks around a pipeline are narrowed, and it isn't" {
@@ -111,7 +71,7 @@ test "each of a pipeline's programs keeps its threads" {
     .contains("No division fits. With its pipeline whole it needs 6 processors, and it may use 4.")
 }
 
-const gzip = Run { name: "gzip", mebibytes: 2, threads: 1, ticks: 20 }
+const gzip = FakeTree { name: "gzip", mebibytes: 2, threads: 1, ticks: 20 }
 
 test "a program that only feeds a pipeline counts for memory, but doesn't compete" {
   expect answer(xargs(4, sh(piped([gzip, fare(4, 40)]))))
@@ -119,15 +79,16 @@ test "a program that only feeds a pipeline counts for memory, but doesn't compet
 }
 
 test "a feeder has one busy thread, and has computed under half as much as the busiest branch" {
-  expect pipings(sh(piped([Run { ..gzip, ticks: 49 }, fare(4)]))).is_empty()
-  expect pipings(sh(piped([Run { ..gzip, ticks: 50 }, fare(4)]))) == [:whole]
-  expect pipings(sh(piped([Run { ..gzip, threads: 2 }, fare(4)]))) == [:whole]
-  expect pipings(sh(piped([Run { ..gzip, ticks: 0 }, Run { ..fare(4), ticks: 1 }]))) == [:whole]
+  expect pipings(sh(piped([FakeTree { ..gzip, ticks: 49 }, fare(4)]))).is_empty()
+  expect pipings(sh(piped([FakeTree { ..gzip, ticks: 50 }, fare(4)]))) == [:whole]
+  expect pipings(sh(piped([FakeTree { ..gzip, threads: 2 }, fare(4)]))) == [:whole]
+  expect pipings(sh(piped([FakeTree { ..gzip, ticks: 0 }, FakeTree { ..fare(4), ticks: 1 }])))
+    == [:whole]
   expect pipings(sh([gzip, fare(4)])) == [:apart]
 }
 
 test "a feeder may come last or be in a script, and all of a pool's time counts for its branch" {
-  expect pipings(sh(piped([xargs(3, fare(2)), sh([Run { ..gzip, ticks: 140 }])]))) == [:apart]
+  expect pipings(sh(piped([xargs(3, fare(2)), sh([FakeTree { ..gzip, ticks: 140 }])]))) == [:apart]
 }
 
 test "a feeder's time is the job's, but not its stage's" {
@@ -138,24 +99,27 @@ test "a feeder's time is the job's, but not its stage's" {
 test "programs that aren't joined, or that only write to the same pipe, are workers" {
   expect answer(sh([fare(4, 100), fare(4, 100)]), 150)
     == "2 x 4 as 1 x 4. That needs about 100, at 100 for each worker."
-  expect answer(sh(piped([xargs(8, fare(2)), Run { name: "cat" }])))
+  expect answer(sh(piped([xargs(8, fare(2)), idle("cat")])))
     == "8 x 2 as 4 x 1. That needs about 4, at 1 for each worker."
 }
 
-fn pipings(job: Run) -> List<Piping> {
+fn pipings(job: FakeTree) -> List<Piping> {
   watch([(job, 3s)]).stages[0].scene.shape.layers.map(layer => layer.piping)
 }
 
 test "a pipeline runs through a sleeping program, in any order, and may be a ring" {
-  through = piped([fare(2), Run { name: "cat" }, fare(2)])
-  ring: List<Run> = [Run { ..fare(2), reads: 0, writes: 1 }, Run { ..fare(2), reads: 1, writes: 0 }]
+  through = piped([fare(2), idle("cat"), fare(2)])
+  ring: List<FakeTree> = [
+    FakeTree { ..fare(2), reads: 0, writes: 1 },
+    FakeTree { ..fare(2), reads: 1, writes: 0 },
+  ]
   expect pipings(sh(each(through, through.reversed(), ring))) == [:whole]
 }
 
 test "workers aren't joined by a sibling that reads from them all, or writes to them all" {
   (reads, writes) = each<(Int?, Int?)>((0, none), (none, 0))
-  workers = List.filled(3, Run { ..fare(2), reads, writes })
-  sibling = Run { name: "tee", threads: each(0, 2), reads: writes, writes: reads }
+  workers = List.filled(3, FakeTree { ..fare(2), reads, writes })
+  sibling = FakeTree { ..idle("tee"), threads: each(0, 2), reads: writes, writes: reads }
   expect pipings(sh(workers + [sibling])) == [:apart]
 }
 
@@ -163,13 +127,13 @@ test "a layer isn't a pipeline if only some of its members are joined" {
   pair = piped([fare(2), fare(2)])
   expect pipings(sh(pair + [fare(2)])) == [:partly]
   expect pipings(sh(pair + piped([fare(2), fare(2)], first: 1))) == [:partly]
-  expect pipings(Run { ..sh(pair), threads: 1 }) == [:partly]
+  expect pipings(FakeTree { ..sh(pair), threads: 1 }) == [:partly]
   expect pipings(sh([sh(pair), xargs(2, fare(2))])) == [:apart, :partly]
 }
 
 test "a pipeline that's being set up doesn't make a pool of those beside it" {
-  forked = Run { name: "sh", threads: 1, is_starting: true }
-  starting = sh([Run { ..fare(2), writes: 0 }, forked])
+  forked = FakeTree { ..idle("sh"), threads: 1, is_forked: true }
+  starting = sh([FakeTree { ..fare(2), writes: 0 }, forked])
   expect pipings(sh([sh(piped([fare(2), fare(2)])), starting])) == [:apart, :whole]
   expect pipings(starting) == [:apart]
 }
@@ -180,7 +144,7 @@ test "programs whose pipes can't be read are workers" {
 }
 
 // The layers of each stage.
-fn stage_pipings(moments: [(Run, Duration)]) -> List<List<Piping>> {
+fn stage_pipings(moments: [(FakeTree, Duration)]) -> List<List<Piping>> {
   watch(moments).stages.map(stage => stage.scene.shape.layers.map(layer => layer.piping))
 }
 
@@ -190,14 +154,11 @@ test "a pipeline stays one, though its last sample finds its pipes closed" {
 }
 
 test "a pipeline stays one after a program in its middle has exited" {
-  var survey = begin(1000)
+  var survey = begin(limited_to(1000))
   for (age, span) in [(1s, 1s), (30s, 29s)] {
     var last_pid = 20_000
-    put_run(sh(piped([fare(4), fare(4), fare(4)])), top, edit last_pid, age)
-    if age > 1s {
-      Fs.files.retain((path, _) => not path.starts_with("/proc/20030/"))
-    }
-
+    put_tree(sh(piped([fare(4), fare(4), fare(4)])), edit last_pid, age)
+    if age > 1s { end_process(20_030) }
     sample_after(edit survey, span)
   }
 
@@ -229,25 +190,25 @@ data Job { tasks: Count, script: Mebibytes, programs: [Program; 3], has_three: B
 fn Job.busy_programs(self) -> [Program] { @programs[..2 + Int(@has_three)] }
 
 // `width` is the most workers that a pool may have.
-fn Job.narrowed(self, tasks: Int, width: Int) -> Run {
-  var programs = List<Run>()
+fn Job.narrowed(self, tasks: Int, width: Int) -> FakeTree {
+  var programs = List<FakeTree>()
   for i, program in @busy_programs() {
     name = if program.is_alike { "fare" } else { "step{i}" }
     programs.push(match program.pool {
       some((has_three, mebibytes)) => {
         workers = List.filled(min(2 + Int(has_three), width), fare(3, mebibytes))
-        Run { name, mebibytes: program.mebibytes, children: workers }
+        FakeTree { ..idle(name, workers), mebibytes: program.mebibytes }
       }
-      none => Run { ..fare(3, program.mebibytes), name }
+      none => FakeTree { ..fare(3, program.mebibytes), name }
     })
 
-    if program.after is some(light) { programs.push(Run { ..gzip, threads: Int(light is :feeds) }) }
+    if program.after is some(light) {
+      programs.push(FakeTree { ..gzip, threads: Int(light is :feeds) })
+    }
   }
 
-  xargs(tasks, Run { ..sh(piped(programs)), mebibytes: @script })
+  xargs(tasks, FakeTree { ..sh(piped(programs)), mebibytes: @script })
 }
-
-fn Run.total(self) -> Int { @mebibytes + @children.sum(child => child.total()) }
 
 // Where a pipeline has one pool at most, there's no largest member to stand for the others.
 fn Job.is_counted_exactly(self) -> Bool {
@@ -263,7 +224,7 @@ test "a proposal leaves each pipeline whole, and the job then fits" (
   room: Mebibytes,
 ) {
   budget = 10 * room
-  findings = watch([(job.narrowed(job.tasks, 3), 3s)], budget, cores)
+  findings = watch([(job.narrowed(job.tasks, 3), 3s)], limited_to(budget, cores))
   text = report.render(findings)
   [stage] = findings.stages else panic("there's one stage")
   length = job.busy_programs().size

@@ -3,8 +3,8 @@ import system { FakeDisk }
 import unix { FakeMachine, FakeProcess }
 import ./advice
 import ./division { Memory, Width, Widths }
+import ./fake_job { answer_in, begin, end_all_but_the_shell, limited_to, put_task, sample_after }
 import ./fake_proc { FakeTask, FakeThread }
-import ./narrowing { answer_in, begin, put, sample_after }
 import ./report { Findings }
 
 with Fs, Disk, FileInfo, FileControl = FakeDisk.new(),
@@ -40,23 +40,23 @@ fn put_life(life: Life, parent: Int, edit last_pid: Int, now: Int, has_parent: B
     time = tick * life.busy_before(now + 1) / 2
     is_busy = life.busy_before(now + 1) > life.busy_before(now)
     thread = FakeThread { state: if is_busy { "R" } else { "S" }, ran: time, queued: time }
-    put(fake_proc.files_of(FakeTask {
+    put_task(FakeTask {
       pid,
       parent,
       name: life.name,
       started: life.born + 1,
       mebibytes: life.mebibytes,
       threads: List.filled(life.threads, thread),
-    }))
+    })
   }
 
   for child in life.children { put_life(child, pid, edit last_pid, now, is_there) }
 }
 
 fn follow(job: Life, samples: Int, mebibytes: Int, forgets: Bool = false) -> Findings {
-  var survey = begin(mebibytes)
+  var survey = begin(limited_to(mebibytes))
   for now in 0..samples {
-    Fs.files.retain((path, _) => not path.starts_with("/proc/2"))
+    end_all_but_the_shell()
     var last_pid = 20_000
     put_life(job, 10, edit last_pid, now)
     sample_after(edit survey, tick)

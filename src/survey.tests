@@ -1,7 +1,7 @@
-import sim
 import system { FakeDisk }
 import tasks
 import unix { FakeMachine, FakeProcess }
+import ./fake_job { begin, end_all_but_the_shell, put, put_task, sample_after, shell, usual }
 import ./fake_proc { FakeTask, FakeThread }
 import ./stages { Stage }
 
@@ -9,16 +9,12 @@ with Fs, Disk, FileInfo, FileControl = FakeDisk.new(),
   Process = FakeProcess.new(),
   Machine = FakeMachine.new()
 
-fn put(path: Str, text: Str) { Fs.files[path] = copy text.bytes }
-
 // Watches for a second while xargs runs four workers. Each has four busy threads and a helper.
-fn watch(worker: FakeTask, options: Options = Options { interval: 100ms }) -> Findings {
-  for (path, text) in fake_proc.machine_files() { put(path, text) }
-  for (path, text) in fake_proc.nested_job(worker, 0s) { put(path, text) }
-  var survey = Survey.begin(Family.of(10, 5), options)
+fn watch(worker: FakeTask, options: Options = usual) -> Findings {
+  var survey = begin(options, fake_proc.nested_job(worker, 0s), has_delays: true)
   for n in 1..=10 {
     _ = tasks.sleep(survey.pause)
-    for (path, text) in fake_proc.nested_job(worker, 100ms * n) { put(path, text) }
+    for task in fake_proc.nested_job(worker, 100ms * n) { put_task(task) }
     survey.sample()
   }
 
@@ -43,7 +39,7 @@ test "the layers, the queueing and the memory of a nested job" {
     == division.Memory { budget: 1050 << 20, fixed: 10 << 20, per_worker: 10 << 20 }
 }
 
-// Replaces the workers, whose pids are from 200 to 299, and watches them for two seconds.
+// Replaces the workers, and watches them for two seconds.
 fn watch_pool(
   edit survey: Survey,
   worker: FakeTask,
@@ -51,14 +47,13 @@ fn watch_pool(
   threads: Int,
   age: Duration = 0s,
 ) {
-  Fs.files.retain((path, _) => not path.starts_with("/proc/2"))
+  end_all_but_the_shell()
   for n in 1..=20 {
     _ = tasks.sleep(survey.pause)
     time = (age + 100ms * n) / 2
     busy = List.filled(threads, FakeThread { state: "R", ran: time, queued: time })
     for i in 0..workers {
-      task = FakeTask { ..worker, pid: worker.pid + 10 * i, threads: busy }
-      for (path, text) in fake_proc.files_of(task) { put(path, text) }
+      put_task(FakeTask { ..worker, pid: worker.pid + 10 * i, threads: busy })
     }
 
     survey.sample()
@@ -67,10 +62,7 @@ fn watch_pool(
 
 // The second pool begins with two workers of one thread, just as the first one's tail might.
 test "the memory of a pool that's starting up isn't charged to the one before it" {
-  sim.set_max_delay(0ms)  // Otherwise each read of the fake disk adds to the times.
-  for (path, text) in fake_proc.machine_files() { put(path, text) }
-  for (path, text) in fake_proc.files_of(FakeTask { pid: 10, parent: 1 }) { put(path, text) }
-  var survey = Survey.begin(Family.of(10, 5), Options { interval: 100ms })
+  var survey = begin()
   large = FakeTask { ..fare, pid: 260, started: 2, mebibytes: 300 }
   watch_pool(edit survey, FakeTask { ..fare, pid: 200, mebibytes: 1 }, 6, 1)
   watch_pool(edit survey, large, 2, 1)
@@ -95,13 +87,13 @@ test "the workers' control group limits processors and memory" {
 }
 
 test "the user's limits can lower the system's" {
-  stage = only_stage(watch(fare, Options { interval: 100ms, processors: 2, memory: 99 }))
+  stage = only_stage(watch(fare, Options { ..usual, processors: 2, memory: 99 }))
   expect stage.scene.processors == Processors { count: 2, limit: :option }
   expect stage.totals.memory.budget == 99
 }
 
 test "the user's limits can't raise the system's" {
-  stage = only_stage(watch(fare, Options { interval: 100ms, processors: 64, memory: 1 << 40 }))
+  stage = only_stage(watch(fare, Options { ..usual, processors: 64, memory: 1 << 40 }))
   expect stage.scene.processors.count == 4 and stage.totals.memory.budget == 1050 << 20
 }
 
@@ -114,21 +106,8 @@ const running = FakeThread { state: "R" }
 // A worker under process 10, with two busy threads.
 fn worker_at(pid: Int) -> FakeTask { FakeTask { ..fare, pid, threads: [running, running] } }
 
-fn put_task(task: FakeTask) {
-  for (path, text) in fake_proc.files_of(task) { put(path, text) }
-}
-
-fn begin_with(job: [FakeTask]) -> Survey {
-  sim.set_max_delay(0ms)
-  for (path, text) in fake_proc.machine_files() { put(path, text) }
-  put_task(FakeTask { pid: 10, parent: 1 })
-  for task in job { put_task(task) }
-  Survey.begin(Family.of(10, 5), Options { interval: 100ms })
-}
-
 fn Survey.next_stages(edit self) -> List<Stage> {
-  _ = tasks.sleep(@pause)
-  @sample()
+  sample_after(edit self, @pause)
   @findings().stages
 }
 
@@ -143,7 +122,8 @@ test "a group counts if it has all of the busy processes, wherever the idle ones
   put("/sys/fs/cgroup/a/x/cpu.max", "100000 100000\n")
   put_memory_limit("a", 500)
   put_memory_limit("a/x", 50)
-  var survey = begin_with([
+  var survey = begin(job: [
+    FakeTask { ..shell, mebibytes: 10 },
     FakeTask { ..worker_at(100), cgroup: "/a/x" },
     FakeTask { ..worker_at(110), cgroup: "/a/y" },
     FakeTask { pid: 120, parent: 10, name: "tee", cgroup: "/b" },
@@ -158,7 +138,7 @@ const version_1_mounts = """
   """
 
 test "in version 1, each limit is read from its own hierarchy" {
-  var survey = begin_with([worker_at(100)])
+  var survey = begin(job: [FakeTask { ..shell, mebibytes: 10 }, worker_at(100)])
   survey.mounts = Mounts.parse(version_1_mounts)
   put("/proc/100/cgroup", "4:memory:/m\n1:cpu:/c\n")
   put("/sys/fs/cgroup/cpu/c/cpu.cfs_quota_us", "200000\n")
@@ -172,7 +152,8 @@ test "in version 1, each limit is read from its own hierarchy" {
 
 // The job is in a group of version 1, which allows it two processors and 64 MiB.
 fn begin_in_version_1(job: [FakeTask]) -> Survey {
-  var survey = begin_with(job.map(task => FakeTask { ..task, cgroup: "/a", is_version_1: true }))
+  var survey = begin(job: job.map(task => FakeTask { ..task, cgroup: "/a", is_version_1: true }))
+  put_task(FakeTask { ..shell, mebibytes: 10 })
   survey.mounts = Mounts.parse(version_1_mounts)
   put("/sys/fs/cgroup/cpu/a/cpu.cfs_quota_us", "200000\n")
   put("/sys/fs/cgroup/cpu/a/cpu.cfs_period_us", "100000\n")
@@ -213,7 +194,7 @@ test "whichever workers are exiting, each stage has the job's limits" (workers: 
 }
 
 test "workers that are pinned apart have all of their processors between them" {
-  var survey = begin_with([
+  var survey = begin(job: [
     FakeTask { ..worker_at(100), cpus: "0-1" },
     FakeTask { ..worker_at(110), cpus: "1,5" },
   ])
@@ -233,7 +214,7 @@ test "a stage has just the processors that one of its workers could run on now" 
   online = others_online + [first.0, second.0]
   put("/sys/devices/system/cpu/online", "{cpu_list(online)}\n")
   last = max(second.0, second.1)
-  var survey = begin_with([
+  var survey = begin(job: [
     FakeTask { ..worker_at(100), cpus: cpu_list(first.1 + [first.0]) },
     FakeTask { ..worker_at(110), cpus: "{second.0}-{last}" },
   ])
@@ -242,7 +223,7 @@ test "a stage has just the processors that one of its workers could run on now" 
 }
 
 test "a worker that grows is measured again, and its peak is kept" {
-  var survey = begin_with([worker_at(100)])
+  var survey = begin(job: [worker_at(100)])
   for (mebibytes, peak) in [(10, 10), (300, 300), (20, 300)] {
     put_task(FakeTask { ..worker_at(100), mebibytes })
     expect survey.next_stages()[0].memory().per_worker == peak << 20
@@ -250,7 +231,7 @@ test "a worker that grows is measured again, and its peak is kept" {
 }
 
 test "a new program's memory is measured even when no check is due" {
-  var survey = begin_with([worker_at(100)])
+  var survey = begin(job: [worker_at(100)])
   _ = survey.next_stages()
   survey.next_memory_check += 1h
   put_task(FakeTask { ..worker_at(100), name: "solve", mebibytes: 300 })
@@ -264,7 +245,7 @@ fn put_exiting(pid: Int) {
 }
 
 test "a stage waits for a measurement that finds one of its workers still there" {
-  var survey = begin_with([])
+  var survey = begin()
   put_exiting(100)
   put_exiting(110)
   expect survey.next_stages().is_empty()
@@ -276,7 +257,7 @@ test "a stage waits for a measurement that finds one of its workers still there"
 }
 
 test "the job's times are those of all its threads, and a stage's only of its competitors" {
-  var survey = begin_with([worker_at(100)])
+  var survey = begin(job: [worker_at(100)])
   competing = FakeThread { state: "R", ran: 60ms, queued: 40ms }
   blocked = FakeThread { ran: 50ms, queued: 5ms }
   put_task(FakeTask { ..worker_at(100), threads: [competing, blocked] })
@@ -285,7 +266,7 @@ test "the job's times are those of all its threads, and a stage's only of its co
 }
 
 test "the libraries are those of every worker, whichever has the most threads" {
-  var survey = begin_with([
+  var survey = begin(job: [
     worker_at(100),
     FakeTask { ..worker_at(110), threads: [running, running, running] },
     worker_at(120),
@@ -297,7 +278,7 @@ test "the libraries are those of every worker, whichever has the most threads" {
 test "a busy launcher's libraries only count if it has several busy threads" {
   threads = each(1, 2)
   launcher = FakeTask { ..worker_at(100), threads: List.filled(threads, running) }
-  var survey = begin_with([launcher, FakeTask { ..worker_at(110), parent: 100 }])
+  var survey = begin(job: [launcher, FakeTask { ..worker_at(110), parent: 100 }])
   put("/proc/100/maps", "7f00-7f01 r-xp 0 fe:00 12 /usr/lib/libgomp.so.1\n")
   expect survey.next_stages()[0].totals.libraries.has(:gnu_openmp) == (threads > 1)
 }
@@ -311,14 +292,14 @@ fn Survey.meets(edit self, pids: [Int]) -> Bool {
 }
 
 test "workers aren't new while an earlier one is still among them" {
-  var survey = begin_with([])
+  var survey = begin()
   expect survey.meets([100, 110])
   expect not survey.meets([110, 120])
   expect survey.meets([130, 140])
 }
 
 test "the watcher rests for twenty times as long as a costly sample took" {
-  var survey = begin_with([])
+  var survey = begin()
   for (cost, pause) in [(30ms, 600ms), (1ms, 100ms)] {
     Process.read_clock.answer_next(0)
     Process.read_clock.answer_next(cost.micros() * 1000)

@@ -2,8 +2,8 @@
 import system { FakeDisk }
 import unix { FakeMachine, FakeProcess }
 import ./division { Memory, Width, Widths }
+import ./fake_job { begin, limited_to, put_task, sample_after }
 import ./fake_proc { FakePages, FakeTask, FakeThread }
-import ./narrowing { begin, put, sample_after }
 
 with Fs, Disk, FileInfo, FileControl = FakeDisk.new(),
   Process = FakeProcess.new(),
@@ -35,7 +35,7 @@ fn Job.put_from(self, at: Int, parent: Int, inherited: List<FakePages>, edit las
     last_pid += 10
     pid = last_pid
     busy = FakeThread { state: "R", ran: 1s, queued: 2s }
-    put(fake_proc.files_of(FakeTask {
+    put_task(FakeTask {
       pid,
       parent,
       name: "script",
@@ -43,7 +43,7 @@ fn Job.put_from(self, at: Int, parent: Int, inherited: List<FakePages>, edit las
       mebibytes: if @sharers(at) > 1 { 0 } else { generation.fills },
       pages: pages + [FakePages { mebibytes: @file, sharers: @processes(), is_mapped: true }],
       threads: [if at + 1 == @generations.size { busy } else { FakeThread {} }],
-    }))
+    })
 
     @put_from(at + 1, pid, pages, edit last_pid)
   }
@@ -67,7 +67,7 @@ test "a table goes away with the script that filled it, and other shared pages c
   var generations: List<Generation> = [Generation { ..layers.0, is_forked: false }, layers.1]
   if layers.2 is some(generation) { generations.push(generation) }
   job = Job { generations, file }
-  var survey = begin(1000), last_pid = 20_000
+  var survey = begin(limited_to(1000)), last_pid = 20_000
   job.put_from(0, 10, [], edit last_pid)
   sample_after(edit survey, 3s)
   [stage] = survey.findings().stages else panic("there's one stage")
@@ -87,18 +87,18 @@ test "a table goes away with the script that filled it, and other shared pages c
 // The script is read first. Then each worker exits as soon as it has been read.
 test "a table doesn't grow when the workers that share it exit as they're measured" {
   exiting = each(1..=3)
-  var survey = begin(1000)
+  var survey = begin(limited_to(1000))
   script = FakeTask { pid: 20_000, parent: 10, mebibytes: 0 }
-  put(fake_proc.files_of(FakeTask { ..script, pages: [FakePages { mebibytes: 60, sharers: 5 }] }))
+  put_task(FakeTask { ..script, pages: [FakePages { mebibytes: 60, sharers: 5 }] })
   for i in 0..4 {
-    put(fake_proc.files_of(FakeTask {
+    put_task(FakeTask {
       pid: 20_010 + 10 * i,
       parent: script.pid,
       is_forked: true,
       mebibytes: 5,
       pages: [FakePages { mebibytes: 60, sharers: 5 - min(i, exiting) }],
       threads: [FakeThread { state: "R", is_exiting: i < exiting }],
-    }))
+    })
   }
 
   sample_after(edit survey, 1s)

@@ -5,6 +5,7 @@ import sockets { FakeSignals, Signals }
 import system { FakeDisk, FakeLog }
 import tasks
 import unix { FakeMachine, FakeProcess, FakeStderr, SignalKind }
+import ./fake_job { end_all_but_the_shell, put, put_all, put_task, usual }
 import ./fake_proc { FakeTask, FakeThread }
 
 with Fs, Disk, FileInfo, FileControl = FakeDisk.new(),
@@ -29,15 +30,13 @@ data Act {
 }
 
 fn act(workers: Int, threads: Int, time: Duration) -> Act { Act { workers, threads, time } }
-fn put(path: Str, text: Str) { Fs.files[path] = copy text.bytes }
 
 fn put_workers(run: Act, age: Duration, first_pid: Int) {
   ran = age * 4 / max(run.workers * run.threads, 4)
   threads = List.filled(run.threads, FakeThread { state: "R", ran, queued: age - ran })
   for i in 0..run.workers {
     pid = first_pid + 10 * i
-    task = FakeTask { pid, parent: Process.own_pid, mebibytes: run.mebibytes, threads }
-    for (path, text) in fake_proc.files_of(task) { put(path, text) }
+    put_task(FakeTask { pid, parent: Process.own_pid, mebibytes: run.mebibytes, threads })
     put("/proc/{pid}/maps", "7f00-7f01 r-xp 0 fe:00 12 /usr/lib/{run.library}.so.1\n")
   }
 
@@ -53,20 +52,18 @@ fn play(acts: [Act]) {
     if Exec.calls.size > started { began = Clock.monotonic() - 50ms }
     age = Clock.monotonic() - began
     started = Exec.calls.size
-    Fs.files.retain((path, _) => not path.starts_with("/proc/2"))
+    end_all_but_the_shell()
     if acts.get(started - 1) is some(run) and age + 50ms < run.time + run.lingers {
       put_workers(run, age, 20_000 + 100 * started)
     }
   }
 }
 
-const usual = Options { interval: 100ms }
-
 // Tries a job whose runs go as in `acts`, and whose argument has a placeholder for each of today's
 // numbers. Returns the exit code.
 fn try_job(today: Setting, acts: [Act], options: Options = usual) -> u8 {
   sim.set_max_delay(0ms)
-  for (path, text) in fake_proc.machine_files() { put(path, text) }
+  put_all(fake_proc.machine_files())
   for run in acts {
     Exec.register_once("pool", Script { code: run.code, steps: [:sleep(run.time)] })
   }

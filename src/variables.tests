@@ -1,9 +1,9 @@
 // Watches jobs on a pretend /proc whose workers have loaded different libraries, and reads "How".
 import system { FakeDisk }
 import unix { FakeMachine, FakeProcess }
+import ./fake_job { begin, end_all_but_the_shell, limited_to, put, put_task, sample_after }
 import ./fake_proc { FakeTask, FakeThread }
 import ./knobs { Library }
-import ./narrowing { begin, put, sample_after }
 import ./report
 import ./survey { Survey }
 
@@ -18,13 +18,13 @@ type Few = Int where 1 <= it <= 3
 data Step { threads: [Few; 5], loaded: [[Library?; 5]; 3] }
 
 fn put_process(task: FakeTask, library: Library?) {
-  put(fake_proc.files_of(task))
+  put_task(task)
   maps = if library is some(one) { "7f00-7f01 r-xp 0 fe:00 12 /lib/{one.marker}.so\n" } else { "" }
-  put([("/proc/{task.pid}/maps", maps)])
+  put("/proc/{task.pid}/maps", maps)
 }
 
 fn Step.watch(self, edit survey: Survey, name: Str, first_pid: Int) {
-  Fs.files.retain((path, _) => not path.starts_with("/proc/2"))
+  end_all_but_the_shell()
   for n, libraries in @loaded {
     busy = FakeThread { state: "R", ran: 50ms * (n + 1), queued: 50ms * (n + 1) }
     for i, library in libraries {
@@ -47,7 +47,7 @@ test "each stage has the variable of every library that its own workers loaded, 
   second: Step,
   scripts: Library?,
 ) {
-  var survey = begin(1000)
+  var survey = begin(limited_to(1000))
   put_process(FakeTask { pid: 10, parent: 1 }, scripts)
   first.watch(edit survey, "clean", 20_000)
   second.watch(edit survey, "fare", 21_000)
