@@ -37,7 +37,7 @@ pub fn without_wakers(threads: [Reading]) -> List<Reading> {
 
 type Activity =
   | competing  // It's busy, and wants a processor right now.
-  | paused     // It's busy, but blocked right now, as at a barrier.
+  | blocked    // It's busy, but blocked right now, as at a barrier.
   | asleep     // It has slept, apart from brief wake-ups.
 
 data Track {
@@ -100,7 +100,7 @@ fn Track.activity(self, typical_share: F64) -> Activity {
   // On a crowded machine, a helper that wakes for microseconds can queue for most of its life. What
   // gives it away is that it runs far less than the threads beside it.
   is_helper = @has_slept and @share * 10.0 < typical_share
-  if is_helper or not @was_awake { :asleep } else if @is_runnable { :competing } else { :paused }
+  if is_helper or not @was_awake { :asleep } else if @is_runnable { :competing } else { :blocked }
 }
 
 // The threads of a job, as of the latest sample.
@@ -190,7 +190,7 @@ pub data Newcomer { id: Size, is_competing: Bool, demand: Duration }
 // What some threads were doing at one sample, and what they've used since the one before.
 pub data Tally {
   competing: Size = 0,
-  paused: Size = 0,
+  blocked: Size = 0,
   asleep: Size = 0,
   used: Usage = Usage {},
   used_by_competitors: Usage = Usage {},
@@ -236,7 +236,7 @@ pub fn Tracker.tally(self, threads: [Reading]) -> Tally {
         tally.cpus.extend(thread.cpus)
       }
       :asleep => tally.asleep += 1
-      :paused => tally.paused += 1
+      :blocked => tally.blocked += 1
     }
   }
 

@@ -18,7 +18,7 @@ pub fn watch(pid: Size, time: Duration, options: Options) -> Findings {
     deadline = Clock.monotonic() + time
     while watching.process_count > 0 {
       left = deadline - Clock.monotonic()
-      if signals.next(wait: left.clamp(0s, watching.pause)) is not none { break }
+      if signals.next(wait: left.clamp(0s, watching.rest)) is not none { break }
       watching.sample()
       if Clock.monotonic() >= deadline { break }
     }

@@ -29,7 +29,7 @@ pub fn scene(program: Str, workers: Width, threads: Width, processors: Width = 4
 pub fn tree_of(widths: [Int], memory: Memory) -> Tree {
   var members: List<Member> = [
     Member { parent: 0, name: "the job" },
-    Member { parent: 0, name: "xargs", footprint: Footprint { own: memory.fixed } },
+    Member { parent: 0, name: "xargs", footprint: Footprint { charged: memory.fixed } },
   ]
 
   var first_launcher = 1
@@ -40,7 +40,7 @@ pub fn tree_of(widths: [Int], memory: Memory) -> Tree {
       parent: 0,
       name: "p",
       competing: Int(are_workers),
-      footprint: Footprint { own },
+      footprint: Footprint { charged: own },
     }
 
     first = members.size

@@ -127,8 +127,6 @@ test "a member that's adopted by a newer one is only counted once" {
   expect family.found().map(((pid, _)) => pid).sorted() == [100, 101, 102]
 }
 
-test "a process that has exited has no threads" { expect list_ids("/proc/60/task").is_empty() }
-
 type Slot = Int where 0 <= it <= 5
 
 // The process that has some pid exits, if there is one. Another may then start with that pid, as

@@ -38,7 +38,7 @@ pub fn allow_for_exits(measured: Tree, processes: [Relative], gone: Set<Size>) -
 
 // Only the pages that a fork has shared may differ.
 spec fn is_kept(before: Footprint, after: Footprint) -> Bool {
-  (after.own, after.swapped) == (before.own, before.swapped)
+  (after.charged, after.swapped) == (before.charged, before.swapped)
     and after.shared - after.inherited == before.shared - before.inherited
 }
 
@@ -60,7 +60,7 @@ pub fn settle(measured: Tree, processes: [Relative]) -> Tree {
       == measured.sum(member => total(member.footprint)) - showed_as_own(measured, processes, i)
 
     if process.stat.is_starting {
-      members[i + 1].footprint.own = 0
+      members[i + 1].footprint.charged = 0
       members[i + 1].footprint.swapped = 0
     }
 
@@ -68,7 +68,7 @@ pub fn settle(measured: Tree, processes: [Relative]) -> Tree {
     bytes = min(members[i + 1].footprint.inherited, unclaimed[script])
     unclaimed[script] -= bytes
     members[i + 1].footprint.set_inherited(members[i + 1].footprint.inherited - bytes)
-    members[script].footprint.own += bytes
+    members[script].footprint.charged += bytes
   }
 
   members
@@ -105,13 +105,15 @@ fn tables_of(tree: Tree, processes: [Relative], scripts: [Size]) -> List<Size> {
   tables
 }
 
-spec fn total(footprint: Footprint) -> Int { footprint.own + footprint.shared + footprint.swapped }
+spec fn total(footprint: Footprint) -> Int {
+  footprint.charged + footprint.shared + footprint.swapped
+}
 
 spec fn showed_as_own(measured: Tree, processes: [Relative], end: Int) -> Int {
   decreases end
 
   if end < 1 or end > processes.size or end >= measured.size { return 0 }
-  own = measured[end].footprint.own + measured[end].footprint.swapped
+  own = measured[end].footprint.charged + measured[end].footprint.swapped
   showed_as_own(measured, processes, end - 1)
     + if processes[end - 1].stat.is_starting { own } else { 0 }
 }

@@ -31,17 +31,17 @@ fn settled(processes: [(Size, Kind, Footprint)]) -> List<Footprint> {
   settle(members, relatives)[1..].map(member => member.footprint)
 }
 
-const sharing = Footprint { own: 1, shared: 50, inherited: 50 }
+const sharing = Footprint { charged: 1, shared: 50, inherited: 50 }
 
 test "what a script shares with a child that's starting is the script's own" {
   expect settled([(0, :program, sharing), (1, :starting, sharing)])
-    == [Footprint { own: 101 }, Footprint {}]
+    == [Footprint { charged: 101 }, Footprint {}]
 }
 
 test "what a script shares with its workers is its own too" {
   script = Footprint { ..sharing, inherited_in_full: 150 }
   expect settled([(0, :program, script), (1, :forked, sharing), (each(1, 2), :starting, sharing)])
-      .map(footprint => (footprint.own, footprint.shared))
+      .map(footprint => (footprint.charged, footprint.shared))
     == [(151, 0), (1, 0), (0, 0)]
 }
 
@@ -51,10 +51,10 @@ test "pages stay shared among forks whose script isn't in the job" {
 
 test "a forked worker that has exited shares nothing" {
   expect settled([(0, :program, sharing), (1, :forked, Footprint {})])
-    == [Footprint { own: 51 }, Footprint {}]
+    == [Footprint { charged: 51 }, Footprint {}]
 }
 
 test "memory that programs share on purpose stays shared" {
-  mapped = Footprint { own: 1, shared: 50 }
+  mapped = Footprint { charged: 1, shared: 50 }
   expect settled([(0, :program, mapped), (0, :program, mapped)]) == [mapped, mapped]
 }

@@ -157,7 +157,7 @@ fn held_from_each(tree: Tree) -> List<Size> {
   claim result[0] == tree.sum(member => private(member))
   claim every at, bytes in result { bytes == held_from(tree, at) }
 
-  var held: List<Size> = tree.map(member => member.footprint.own + member.footprint.swapped)
+  var held: List<Size> = tree.map(member => member.footprint.charged + member.footprint.swapped)
   for i in reverse 1..tree.size {
     invariant held[..i].sum() == tree.sum(member => private(member))
     invariant every at, bytes in held {
@@ -269,7 +269,7 @@ pub spec fn in_lineage(
   later + own + in_lineage(tree, lineages, amounts, lineage, from, from + 1)
 }
 
-spec fn private(member: Member) -> Int { member.footprint.own + member.footprint.swapped }
+spec fn private(member: Member) -> Int { member.footprint.charged + member.footprint.swapped }
 
 // What a process and all that's below it have to themselves.
 spec fn held_from(tree: Tree, at: Int) -> Int {

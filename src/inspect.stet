@@ -2,9 +2,10 @@
 import system
 import unix { Machine }
 import ./activity { Reading }
-import ./family { Relative, list_ids, read_if_there, read_stat }
+import ./family { Relative }
 import ./knobs { Library }
 import ./pipes { Streams }
+import ./proc_files { list_ids, read_if_there, read_stat }
 import ./procfs { CpuRange, Footprint }
 
 // Returns each process's threads.
@@ -156,7 +157,7 @@ pub fn read_footprint(process: Relative, page_size: Int) -> Footprint? {
   mapped = procfs.parse_resident_shared(read_if_there("{folder}/status") else []) else 0
   stat = try read_stat(folder)
   if stat.resident_pages == 0 { return none }
-  Footprint { own: max(stat.resident_pages * page_size - mapped, 0), mapped }
+  Footprint { charged: max(stat.resident_pages * page_size - mapped, 0), mapped }
 }
 
 // `smaps` takes a second walk and is far longer, so it's only read if the rollup won't do.

@@ -59,18 +59,18 @@ test "only a script is taken from a command line" {
 
 test "the resident size stands in for a footprint that's hidden" {
   process = start(FakeTask { pid: 10, parent: 1, mebibytes: 3 })
-  expect read_footprint(process, 4096) == Footprint { own: 3 << 20 }
+  expect read_footprint(process, 4096) == Footprint { charged: 3 << 20 }
   Fs.denied = ["/proc/10/smaps_rollup"]
-  expect read_footprint(process, 4096) == Footprint { own: 1 << 20 }
+  expect read_footprint(process, 4096) == Footprint { charged: 1 << 20 }
   put("/proc/10/status", "RssShmem:\t  768 kB\n")
-  expect read_footprint(process, 4096) == Footprint { own: 256 << 10, mapped: 768 << 10 }
+  expect read_footprint(process, 4096) == Footprint { charged: 256 << 10, mapped: 768 << 10 }
 }
 
 test "a fork that exits before its mappings are read has no footprint" {
   file = FakeMapping { name: "fe:00 7 /data/out", is_in_ram: false, mebibytes: 9, alone: 9 }
   pages: List<FakePages> = [FakePages { mebibytes: 40, sharers: 2 }]
   process = start(FakeTask { pid: 10, parent: 1, resident_pages: 0, pages, mappings: [file] })
-  expect read_footprint(process, 4096)?.own == 10 << 20
+  expect read_footprint(process, 4096)?.charged == 10 << 20
   put("/proc/10/smaps", "")
   expect read_footprint(process, 4096) is none
 }
@@ -91,7 +91,7 @@ test "a process whose first thread has exited is measured through another" {
   put("/proc/10/task/11/smaps_rollup", "Pss: 7 kB\nPrivate_Dirty: 7 kB\nSwapPss: 0 kB\n")
   put("/proc/10/task/11/smaps", "Private_Dirty: 7 kB\nAnonymous: 7 kB\n")
   put("/proc/10/smaps_rollup", "")
-  expect read_footprint(process, 4096) == Footprint { own: 7 << 10 }
+  expect read_footprint(process, 4096) == Footprint { charged: 7 << 10 }
 
   put("/proc/10/task/11/maps", "7f00-7f01 r-xp 0 fe:00 12 /usr/lib/libgomp.so.1\n")
   put("/proc/10/maps", "")

@@ -74,10 +74,10 @@ pub fn watch(command: Command, options: Options) -> Outcome {
   }
 
   sockets.receive_signals(caught, signals => {
-    var run = Run.prepare(options)
-    ending = run.follow_command(start(command, :inherit, []), signals)
-    run.follow_leftovers(signals)
-    Outcome { ending, findings: run.survey.map(watching => watching.findings()) }
+    var follower = Follower.prepare(options)
+    ending = follower.follow_command(start(command, :inherit, []), signals)
+    follower.follow_leftovers(signals)
+    Outcome { ending, findings: follower.survey.map(watching => watching.findings()) }
   })
 }
 
@@ -121,20 +121,21 @@ pub fn time(
     }
   }
 
-  var run = Run.prepare(options)
+  var follower = Follower.prepare(options)
   if pending_stop(signals) is some(signal) { fail Stopped { signal } }
   began = Clock.monotonic()
-  ending = run.follow_command(start(command, :discard, variables), signals)
-  run.follow_leftovers(signals)
+  ending = follower.follow_command(start(command, :discard, variables), signals)
+  follower.follow_leftovers(signals)
 
-  (earliest, latest) = if run.survey is some(watching) and watching.last_busy > run.last_waited {
+  (earliest, latest) = if follower.survey is some(watching)
+      and watching.last_busy > follower.last_waited {
     (watching.last_busy, watching.busy_until)
   } else {
-    (run.last_waited, run.last_waited)
+    (follower.last_waited, follower.last_waited)
   }
 
-  outcome = Outcome { ending, findings: run.survey.map(watching => watching.findings()) }
-  stop = run.stop else pending_stop(signals)
+  outcome = Outcome { ending, findings: follower.survey.map(watching => watching.findings()) }
+  stop = follower.stop else pending_stop(signals)
   Timed { outcome, at_least: earliest - began, at_most: latest - began, stop }
 }
 
@@ -168,7 +169,8 @@ fn start(command: Command, input: exec.Stdio, env: List<exec.Variable>) -> exec.
   }
 }
 
-type Run {
+// Follows one run of the job: its command first, and then what that left behind.
+type Follower {
   survey: Survey?,
   options: Options,
   last_waited: MonotonicTime,  // for the command, so in the end it's when that ended
@@ -176,21 +178,21 @@ type Run {
 }
   claim if @survey is some(watching) { watching.options == @options }
 
-fn Run.prepare(options: Options) -> Run {
+fn Follower.prepare(options: Options) -> Follower {
   // Otherwise a worker would be lost if its launcher exited before the first sample saw it.
   if Exec.adopt_orphans() is :failed(cause) { fail error.other("can't adopt orphans: {cause}") }
   survey = Survey.begin(Family.below(Process.pid()), options)
-  Run { survey, options, last_waited: Clock.monotonic() }
+  Follower { survey, options, last_waited: Clock.monotonic() }
 }
 
-fn Run.note(edit self, signal: SignalKind?) {
+fn Follower.note(edit self, signal: SignalKind?) {
   if @stop is none and signal is some(kind) and asks_to_stop(kind) { @stop = kind }
 }
 
-fn Run.follow_command(edit self, child: exec.ChildId, signals: sockets.SignalQueue) -> Ending {
+fn Follower.follow_command(edit self, child: exec.ChildId, signals: sockets.SignalQueue) -> Ending {
   loop {
-    pause = @survey?.pause else @options.interval
-    (end, signal) = tasks.race(() => exec.wait_for_end(child), () => signals.next(wait: pause))
+    rest = @survey?.rest else @options.interval
+    (end, signal) = tasks.race(() => exec.wait_for_end(child), () => signals.next(wait: rest))
     @last_waited = Clock.monotonic()
     @note(signal)
 
@@ -211,7 +213,7 @@ fn Run.follow_command(edit self, child: exec.ChildId, signals: sockets.SignalQue
   }
 }
 
-fn Run.follow_leftovers(edit self, signals: sockets.SignalQueue) {
+fn Follower.follow_leftovers(edit self, signals: sockets.SignalQueue) {
   command_ended = Clock.monotonic()
   while @stop is none {
     watching = @survey else return
@@ -219,7 +221,7 @@ fn Run.follow_leftovers(edit self, signals: sockets.SignalQueue) {
     // The clock alone would also count a slow sample, or a pause.
     quiet_for = min(watching.quiet_for, Clock.monotonic() - command_ended)
     if watching.process_count == 0 or quiet_for >= quiet_time { return }
-    signal = signals.next(wait: watching.pause)
+    signal = signals.next(wait: watching.rest)
     @note(signal)
     @sample()
 
@@ -229,7 +231,7 @@ fn Run.follow_leftovers(edit self, signals: sockets.SignalQueue) {
 }
 
 // A failure ends the sampling, but the job goes on.
-fn Run.sample(edit self) {
+fn Follower.sample(edit self) {
   while Exec.reap() is :exited(_, _) | :killed(_, _) {}
   edit watching = @survey else return
   watching.sample() catch e {

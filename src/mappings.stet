@@ -62,7 +62,7 @@ const path_start = ascii_set("/[")
 fn parse_hex(digits: [u8]) -> Size? { Size.of(try digits.parse_digits(16)) }
 
 // Charges the whole job for its shared memory, since samples can't tell that any would go away with
-// a worker. It's the job's own, and not among the pages that a loading script may go on to share.
+// a worker. It isn't added to `shared`, since that may cover what a loading script holds.
 // `mappings` are each process's.
 //
 // A segment counts once, from its start to the furthest byte that's mapped. Much of that may never
@@ -72,7 +72,7 @@ pub fn charge_job(measured: Tree, mappings: [List<Mapping>], on_machine: Size) -
 
   // It never lowers the count of anything else.
   claim result.size == measured.size and every at in 1..result.size { result[at] == measured[at] }
-  claim result[0].footprint.own >= measured[0].footprint.own
+  claim result[0].footprint.charged >= measured[0].footprint.charged
   claim result[0].footprint.shared == measured[0].footprint.shared
 
   var ends = Map<Segment, Int>(), unlisted = 0
@@ -88,6 +88,6 @@ pub fn charge_job(measured: Tree, mappings: [List<Mapping>], on_machine: Size) -
   }
 
   var members = copy measured[..]
-  members[0].footprint.own += Size(min(ends.values().sum() + unlisted, on_machine))
+  members[0].footprint.charged += Size(min(ends.values().sum() + unlisted, on_machine))
   members
 }

@@ -16,7 +16,7 @@ fn charged(processes: [(Text, Size)], on_machine: Size = 1 << 30) -> Int {
   }
 
   mappings = processes.map(((maps, _)) => disks.mappings_in(maps))
-  charge_job(members, mappings, on_machine)[0].footprint.own
+  charge_job(members, mappings, on_machine)[0].footprint.charged
 }
 
 test "files on a disk, hardware and a process's own pages aren't shared memory" {

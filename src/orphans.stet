@@ -62,8 +62,8 @@ fn Orphans.trace(self, at: Size, orphan: Known, living: Map<ProcessId, Size>) ->
 // Takes a measurement of the latest sample. What each recent orphan and all below it have to
 // themselves is moved to a new member, under empty ones that stand for the ancestors that it lost.
 pub fn Orphans.put_back(self, measured: Tree) -> Tree {
-  claim result.sum(member => member.footprint.own + member.footprint.swapped)
-    == measured.sum(member => member.footprint.own + member.footprint.swapped)
+  claim result.sum(member => member.footprint.charged + member.footprint.swapped)
+    == measured.sum(member => member.footprint.charged + member.footprint.swapped)
   claim result.sum(member => member.footprint.shared)
     == measured.sum(member => member.footprint.shared)
 
@@ -90,9 +90,9 @@ pub fn Orphans.put_back(self, measured: Tree) -> Tree {
   for at in 1..measured.size {
     home = homes.get(at) else homes.get(measured[at].parent) else continue
     homes[at] = home
-    Footprint { own, swapped, .. } = members[at].footprint
-    members[at].footprint = Footprint { ..members[at].footprint, own: 0, swapped: 0 }
-    members[home].footprint.own += own + swapped
+    Footprint { charged, swapped, .. } = members[at].footprint
+    members[at].footprint = Footprint { ..members[at].footprint, charged: 0, swapped: 0 }
+    members[home].footprint.charged += charged + swapped
   }
 
   members

@@ -8,7 +8,7 @@ fn holders(samples: [List<(Size, Size, Text, Size)>]) -> List<Text> {
     for (pid, parent, name, competing) in sample {
       stat = procfs.parse_stat("{pid} ({name}) S {"1 ".repeat(21)}") else panic("it's valid")
       relatives.push(Relative { pid, parent, stat })
-      members.push(Member { parent, name, competing, footprint: Footprint { own: 10 } })
+      members.push(Member { parent, name, competing, footprint: Footprint { charged: 10 } })
     }
 
     orphans.advance(relatives, members, 100ms)
@@ -17,7 +17,7 @@ fn holders(samples: [List<(Size, Size, Text, Size)>]) -> List<Text> {
   var paths: List<Text> = [""], found = List<Text>()
   for member in orphans.put_back(members)[1..] {
     path = "{paths[member.parent]}/{member.name}"
-    if member.footprint.own > 0 { found.push("{path} {member.footprint.own}") }
+    if member.footprint.charged > 0 { found.push("{path} {member.footprint.charged}") }
     paths.push(path)
   }
 

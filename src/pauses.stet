@@ -1,5 +1,5 @@
-// Keeps the time for which a job was suspended out of its work. Linux's own times leave it out, but
-// the clock doesn't, and it's the clock that says how much a sample stands for.
+// Keeps a pause, which is a time for which a job was suspended, out of its work. Linux's own times
+// leave it out, but the clock doesn't, and it's the clock that says how much a sample stands for.
 import ./activity { Reading, Span }
 import ./division { Width }
 import ./family { Relative }

@@ -103,8 +103,12 @@ pub fn parse_cpus(text: [u8]) -> List<CpuRange>? {
 }
 
 // A process's memory, in bytes. It leaves out cached files, which the system can drop.
+//
+// As it's read, a process is `charged` for the pages that it shares with no other. Later, a script
+// is also charged for what it shares with its forks (forks.stet), and the whole job for its shared
+// mappings (mappings.stet).
 pub data Footprint {
-  own: Size = 0,  // in RAM, and shared with no other process
+  charged: Size = 0,  // in RAM, and counted for as long as this one stays
   shared: Size = 0,  // its part of what's in RAM and shared, such as a parent's data after a fork
   inherited: Size = 0,  // how much of `shared` only a fork could have shared
   inherited_in_full: Size = 0,  // the whole size of the pages that `inherited` is its part of
@@ -125,7 +129,7 @@ pub fn parse_smaps_rollup(text: [u8], private: Size? = none) -> Footprint? {
   own = min(private else try kilobytes(text, "Private_Dirty:"), resident)
   inherited = (kilobytes(text, "Pss_Anon:") else 0).clamp(own, resident) - own
   Footprint {
-    own,
+    charged: own,
     shared: resident - own,
     inherited,
     inherited_in_full: max((kilobytes(text, "Anonymous:") else 0) - own, 0),

@@ -59,9 +59,9 @@ test "a thread's state and processors" {
 test "a footprint leaves out cached files" {
   rollup = "Rss: 900 kB\nPss: 500 kB\nPss_File: 100 kB\nPrivate_Dirty: 300 kB\nSwapPss: 7 kB\n"
   expect parse_smaps_rollup(rollup)
-    == Footprint { own: 300 << 10, shared: 100 << 10, swapped: 7168 }
+    == Footprint { charged: 300 << 10, shared: 100 << 10, swapped: 7168 }
   expect parse_smaps_rollup(rollup.replace("Pss_File", "Other"))?.shared == 200 << 10
-  expect parse_smaps_rollup(rollup.replace("300", "450"))?.own == 400 << 10
+  expect parse_smaps_rollup(rollup.replace("300", "450"))?.charged == 400 << 10
   expect parse_smaps_rollup(rollup + "Pss_Anon: 360 kB\n")?.inherited == 60 << 10
   expect parse_smaps_rollup(rollup + "Anonymous: 540 kB\n")?.inherited_in_full == 240 << 10
 }

@@ -7,7 +7,7 @@ import ./procfs { Footprint }
 fn tree_of(processes: [(Size, Str, Size, Size)]) -> Tree {
   var members: List<Member> = [Member { parent: 0, name: "the job" }]
   for (parent, name, competing, own) in processes {
-    members.push(Member { parent, name, competing, footprint: Footprint { own } })
+    members.push(Member { parent, name, competing, footprint: Footprint { charged: own } })
   }
 
   members
@@ -38,9 +38,9 @@ test "shared memory and launchers are fixed, and the largest worker stands for e
     (1, "tee", 0, 1),
     (1, "R", 4, 9),
   ])[..]
-  members[1].footprint = Footprint { own: 1000, shared: 10 }
-  members[2].footprint = Footprint { own: 200, shared: 10 }
-  members[3].footprint = Footprint { own: 200, shared: 10, swapped: 50 }
+  members[1].footprint = Footprint { charged: 1000, shared: 10 }
+  members[2].footprint = Footprint { charged: 200, shared: 10 }
+  members[3].footprint = Footprint { charged: 200, shared: 10, swapped: 50 }
   expect sizes([members]) == [1031, 250]
 }
 
@@ -129,14 +129,20 @@ test "a pool that's wrapped in another script is in the same layers" {
 test "a launcher's data counts once, whether or not its workers still share it" {
   copied = tree_of([(0, "R", 0, 300), (1, "R", 4, 300), (1, "R", 4, 300)])
   var sharing = copy copied[..]
-  for edit member in sharing[1..] { member.footprint = Footprint { own: 1, shared: 99 } }
+  for edit member in sharing[1..] { member.footprint = Footprint { charged: 1, shared: 99 } }
   expect sizes([sharing, copied]) == [300, 300]
 }
 
 test "a launcher's helper isn't a worker for having loaded, even if it's gone by the end" {
   pool = tree_of([(0, "sh", 0, 1), (1, "fare", 4, 50), (1, "fare", 4, 50)])
   var loading = copy pool[..]
-  loading.push(Member { parent: 1, name: "cache", competing: 1, footprint: Footprint { own: 300 } })
+  loading.push(Member {
+    parent: 1,
+    name: "cache",
+    competing: 1,
+    footprint: Footprint { charged: 300 },
+  })
+
   var asleep = copy loading
   asleep[4].competing = 0
   expect sizes([pool, loading, asleep, asleep]) == [301, 50]
@@ -175,7 +181,7 @@ test "with as many members as were there, the count leaves nothing out" (
     sizes(glimpses.map(glimpse => glimpse.tree())) else panic("two layers")
   for glimpse in glimpses {
     workers = glimpse.scripts.sum(script => script.workers)
-    expect glimpse.tree().sum(member => member.footprint.own + member.footprint.shared)
+    expect glimpse.tree().sum(member => member.footprint.charged + member.footprint.shared)
       <= fixed + glimpse.scripts.size * launcher + workers * worker
   }
 }

@@ -1,5 +1,18 @@
 // Sorts samples into stages. Times are added up, but widths never are: a stage is described by one
 // of its samples, so what it shows was really competing at one moment.
+//
+// This is how a sample gets into a stage:
+// - Its Shape (layers.stet) is the layers and the threads that were competing.
+// - Its Scene (samples.stet) is that Shape, with the processors that it had.
+// - Its Form (forms.stet) is the Shape cut down to its programs, its workers and their threads. Two
+//   Forms are opposite if one has twice the workers, and the other twice the threads.
+// - A Passage (history.stet) is some samples in a row. It ends when other programs or workers take
+//   over, or an opposite Form does.
+// - A Step (steps.stet) gathers Passages, however far apart, so that opposite Forms never meet.
+// - A Pile (below) is how a Passage or a Step keeps its samples. It adds up those of each Kind,
+//   which are the Scenes that have the same programs, layers and processors, and are as crowded.
+// - A Stage is one Kind in a Step's Pile, with the lighter Kinds that were only its start, its tail
+//   or its flicker. So one Step may have several Stages.
 import ./division { Memory, Width, Widths }
 import ./layers { Role, Shape }
 import ./samples { Sample, Scene, Totals }

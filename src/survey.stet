@@ -24,6 +24,7 @@ import ./samples { Processors, Scene }
 import ./strain { Strain }
 import ./suspects { Suspects }
 import ./turnover { Turnover }
+import ./proc_files
 
 // What the user asked for. The two limits can only lower what the system allows.
 pub data Options {
@@ -69,7 +70,7 @@ pub type Survey {
   pub readonly last_busy: MonotonicTime,
   pub readonly busy_until: MonotonicTime,  // the sample after that one, once there is one
   pub readonly quiet_for: Elapsed = 0s,    // since that one, unless the watcher was suspended
-  pub readonly pause: Duration,            // how long to wait for the next sample
+  pub readonly rest: Duration,             // how long to wait for the next sample
 }
   claim every sample in @history.recorded { @options.allow(sample.scene, sample.memory.budget) }
 
@@ -81,7 +82,7 @@ const rest_ratio = 20
 pub fn Survey.begin(take job: Family, options: Options) -> Survey {
   claim if succeeds { result.options == options }
 
-  if family.read_if_there("/proc/self/schedstat") is none {
+  if proc_files.read_if_there("/proc/self/schedstat") is none {
     fail error.other("this kernel doesn't report queueing: there's no /proc/self/schedstat")
   }
 
@@ -103,7 +104,7 @@ pub fn Survey.begin(take job: Family, options: Options) -> Survey {
     process_count: processes.size,
     last_busy: now,
     busy_until: now,
-    pause: options.interval,
+    rest: options.interval,
   }
 }
 
@@ -146,13 +147,13 @@ pub fn Survey.sample(edit self) {
   // Its threads would all seem to be sleeping helpers. The next sample has what they've used.
   if pauses.is_suspended(processes, readings) {
     @stopwatch.note_pause()
-    @end_sample(now, min(clock, @pause), processes.size, is_busy: false)
+    @end_sample(now, min(clock, @rest), processes.size, is_busy: false)
     @rest_after(work_began)
     return
   }
 
   lap = @stopwatch.lap(processes, clock, @tracker.longest_demand(readings))
-  span = lap.span(readings, @pause)
+  span = lap.span(readings, @rest)
   exited = @tracker.advance(readings, span)
   @count_missed(exited)
   with_feeders = threads.map(of_process => @tracker.tally(of_process))
@@ -210,7 +211,7 @@ pub fn Survey.sample(edit self) {
 
 // `work_began` is the watcher's processor time at the start of the sample.
 fn Survey.rest_after(edit self, work_began: Duration) {
-  @pause = max(@options.interval, (own_cpu_time() - work_began) * rest_ratio)
+  @rest = max(@options.interval, (own_cpu_time() - work_began) * rest_ratio)
 }
 
 fn Survey.end_sample(edit self, now: MonotonicTime, span: Elapsed, processes: Size, is_busy: Bool) {
@@ -274,7 +275,7 @@ fn add_up(tallies: [Tally]) -> Tally {
   var total = Tally {}
   for tally in tallies {
     total.competing += tally.competing
-    total.paused += tally.paused
+    total.blocked += tally.blocked
     total.asleep += tally.asleep
     total.used = total.used.plus(tally.used)
     total.used_by_competitors = total.used_by_competitors.plus(tally.used_by_competitors)
@@ -286,7 +287,7 @@ fn add_up(tallies: [Tally]) -> Tally {
 }
 
 fn without_feeders(processes: [Relative], tallies: [Tally], joints: [Joint]) -> List<Tally> {
-  feeds = pipes.feeders(processes, joints, tallies.map(tally => tally.competing + tally.paused))
+  feeds = pipes.feeders(processes, joints, tallies.map(tally => tally.competing + tally.blocked))
   List.filled_by(tallies.size, i => if feeds[i] { tallies[i].set_aside() } else { tallies[i] })
 }
 
@@ -479,7 +480,7 @@ fn budget_of(tree: Tree, available: Size, room: Int?, asked: Size?) -> Size {
     or (room is some(left) and result == max(in_ram(tree) + left, 0))
     or asked == result
 
-  resident = tree.sum(member => member.footprint.own + member.footprint.shared)
+  resident = tree.sum(member => member.footprint.charged + member.footprint.shared)
   var budget = resident + available
   if room is some(bytes) { budget = min(budget, max(resident + bytes, 0)) }
   if asked is some(bytes) { budget = min(budget, bytes) }
@@ -487,5 +488,5 @@ fn budget_of(tree: Tree, available: Size, room: Int?, asked: Size?) -> Size {
 }
 
 spec fn in_ram(tree: Tree) -> Int {
-  tree.sum(member => member.footprint.own) + tree.sum(member => member.footprint.shared)
+  tree.sum(member => member.footprint.charged) + tree.sum(member => member.footprint.shared)
 }

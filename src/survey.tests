@@ -13,7 +13,7 @@ with Fs, Disk, FileInfo, FileControl = FakeDisk.new(),
 fn watch(worker: FakeTask, options: Options = usual) -> Findings {
   var survey = begin(options, fake_proc.nested_job(worker, 0s), has_delays: true)
   for n in 1..=10 {
-    _ = tasks.sleep(survey.pause)
+    _ = tasks.sleep(survey.rest)
     for task in fake_proc.nested_job(worker, 100ms * n) { put_task(task) }
     survey.sample()
   }
@@ -49,7 +49,7 @@ fn watch_pool(
 ) {
   end_all_but_the_shell()
   for n in 1..=20 {
-    _ = tasks.sleep(survey.pause)
+    _ = tasks.sleep(survey.rest)
     time = (age + 100ms * n) / 2
     busy = List.filled(threads, FakeThread { state: "R", ran: time, queued: time })
     for i in 0..workers {
@@ -107,7 +107,7 @@ const running = FakeThread { state: "R" }
 fn worker_at(pid: Int) -> FakeTask { FakeTask { ..fare, pid, threads: [running, running] } }
 
 fn Survey.next_stages(edit self) -> List<Stage> {
-  sample_after(edit self, @pause)
+  sample_after(edit self, @rest)
   @findings().stages
 }
 
@@ -300,10 +300,10 @@ test "workers aren't new while an earlier one is still among them" {
 
 test "the watcher rests for twenty times as long as a costly sample took" {
   var survey = begin()
-  for (cost, pause) in [(30ms, 600ms), (1ms, 100ms)] {
+  for (cost, rest) in [(30ms, 600ms), (1ms, 100ms)] {
     Process.read_clock.answer_next(0)
     Process.read_clock.answer_next(cost.micros() * 1000)
     _ = survey.next_stages()
-    expect survey.pause == pause
+    expect survey.rest == rest
   }
 }

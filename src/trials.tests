@@ -46,9 +46,9 @@ fn put_workers(run: Act, age: Duration, first_pid: Int) {
 // Keeps /proc up to date with the latest run that has started, halfway between the samples. Workers
 // are gone by the sample at their end, and outlive a command that's killed.
 fn play(acts: [Act]) {
-  var started = 0, began = Clock.monotonic(), pause = 50ms
-  while tasks.sleep(pause) is :woke {
-    pause = 100ms
+  var started = 0, began = Clock.monotonic(), wait = 50ms
+  while tasks.sleep(wait) is :woke {
+    wait = 100ms
     if Exec.calls.size > started { began = Clock.monotonic() - 50ms }
     age = Clock.monotonic() - began
     started = Exec.calls.size
