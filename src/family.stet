@@ -1,18 +1,13 @@
 // Finds the processes that belong to a job.
 import io
-import ./layers { ProcessId }
+import ./layers { Member, ProcessId, Tree, processes_in }
 import ./procfs { Stat }
 import ./proc_files { list_ids, read_stat }
-
-// `parent` is 0 at the top of the job, and otherwise the parent's position in the list, from 1.
-pub data Relative { pid: Size, parent: Size, stat: Stat }
-
-pub fn Relative.id(self) -> ProcessId { ProcessId { pid: @pid, started: @stat.started } }
 
 pub type Family {
   watcher: Size,  // this program, which is never part of the job
   has_watchers_children: Bool,
-  origin: Relative? = none,  // the process that was attached to, as it was then
+  origin: Member? = none,    // the process that was attached to, as it was then
   groups: Set<Int> = Set(),  // the process groups of the latest scan's members
   // When each member started. A member stays one even if its parent exits.
   members: Map<Size, Size> = Map(),
@@ -43,12 +38,12 @@ pub fn Family.of(pid: Size, watcher: Size) -> Family {
   var family = Family { watcher, has_watchers_children: false }
   stat = read_stat("/proc/{pid}") else return family
   family.members[pid] = stat.started
-  family.origin = Relative { pid, parent: 0, stat }
+  family.origin = member_of(pid, stat, parent: 0)
   family
 }
 
-// Returns the job's living processes, each after its parent.
-pub fn Family.scan(edit self) -> List<Relative> {
+// Returns the job's living processes.
+pub fn Family.scan(edit self) -> Tree {
   var stats = Map<Size, Stat>(), strangers = Map<Size, Size>()
   for pid in list_ids("/proc") {
     scans = @strangers.get(pid) else 0
@@ -62,23 +57,23 @@ pub fn Family.scan(edit self) -> List<Relative> {
 
   @inherited = starts_of(relatives_among(stats, @inherited, none))
   stats.retain((pid, _) => not @inherited.has(pid))
-  relatives = @find_members(stats)
+  tree = @find_members(stats)
   for pid, _ in stats {
     if not @members.has(pid) { strangers[pid] = (@strangers.get(pid) else 0) + 1 }
   }
 
   @strangers = strangers
-  relatives
+  tree
 }
 
 // Each process that was left behind may lead to other groups, so the search is repeated.
-fn Family.find_members(edit self, stats: Map<Size, Stat>) -> List<Relative> {
+fn Family.find_members(edit self, stats: Map<Size, Stat>) -> Tree {
   adopter: Size? = if @has_watchers_children { @watcher } else { none }
   earlier_groups = replace(edit @groups, Set())
   loop {
-    relatives = relatives_among(stats, @members, adopter)
-    @members = starts_of(relatives)
-    @groups = Set.of(relatives.map(relative => relative.stat.group))
+    tree = relatives_among(stats, @members, adopter)
+    @members = starts_of(tree)
+    @groups = Set.of(processes_in(tree).map(member => member.stat.group))
     for pid, stat in stats {
       is_in_group = @groups.has(stat.group) or earlier_groups.has(stat.group)
       if is_in_group and not @members.has(pid) and @was_left_behind(pid, stat) {
@@ -86,7 +81,7 @@ fn Family.find_members(edit self, stats: Map<Size, Stat>) -> List<Relative> {
       }
     }
 
-    if @members.size == relatives.size { return relatives }
+    if @members.size == processes_in(tree).size { return tree }
   }
 }
 
@@ -94,7 +89,7 @@ fn Family.find_members(edit self, stats: Map<Size, Stat>) -> List<Relative> {
 // before a scan saw whose it was. Under `run`, the watcher adopts those itself.
 fn Family.was_left_behind(self, pid: Size, stat: Stat) -> Bool {
   origin = @origin else return false
-  is_younger = (stat.started, pid) > (origin.stat.started, origin.pid)
+  is_younger = (stat.started, pid) > (origin.stat.started, origin.process.pid)
   is_stranger = (@strangers.get(pid) else 0) >= scans_to_be_sure
   if not is_younger or is_stranger or stat.group == pid { return false }
 
@@ -106,36 +101,37 @@ fn Family.was_left_behind(self, pid: Size, stat: Stat) -> Bool {
     or (parent.group != stat.group and stat.parent != origin.stat.parent)
 }
 
-fn starts_of(relatives: [Relative]) -> Map<Size, Size> {
-  Map.of(relatives, relative => (relative.pid, relative.stat.started))
+fn starts_of(tree: Tree) -> Map<Size, Size> {
+  Map.of(processes_in(tree), member => (member.process.pid, member.process.started))
+}
+
+fn member_of(pid: Size, stat: Stat, parent: Size) -> Member {
+  Member { parent, name: stat.name, process: ProcessId { pid, started: stat.started }, stat }
 }
 
 // Returns the living members, the children of `adopter`, and all that's below them.
-fn relatives_among(
-  stats: Map<Size, Stat>,
-  members: Map<Size, Size>,
-  adopter: Size?,
-) -> List<Relative> {
+fn relatives_among(stats: Map<Size, Stat>, members: Map<Size, Size>, adopter: Size?) -> Tree {
   var children = Map<Size, List<Size>>(), known = Set<Size>()
   for pid, stat in stats {
     children.get_or_insert(stat.parent, []).push(pid)
     if adopter == stat.parent or members.get(pid) == stat.started { known.add(pid) }
   }
 
-  var relatives = List<Relative>(), visited = 0
+  var tree: List<Member> = [layers.the_job], at = 1
   for pid in known {
     stat = stats[pid]
-    if not known.has(stat.parent) { relatives.push(Relative { pid, parent: 0, stat }) }
+    if not known.has(stat.parent) { tree.push(member_of(pid, stat, parent: 0)) }
   }
 
-  while visited < relatives.size {
-    pid = relatives[visited].pid
-    visited += 1
+  while at < tree.size {
+    pid = tree[at].process.pid
     for child in children.swap_remove(pid) else [] {
       if known.has(child) and not known.has(pid) { continue }  // It's at the top already.
-      relatives.push(Relative { pid: child, parent: visited, stat: stats[child] })
+      tree.push(member_of(child, stats[child], parent: at))
     }
+
+    at += 1
   }
 
-  relatives
+  tree
 }

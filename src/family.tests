@@ -14,7 +14,7 @@ fn end(pid: Int) { _ = Fs.files.swap_remove("/proc/{pid}/stat") }
 
 // Each process's pid, and its parent's position.
 fn Family.found(edit self) -> List<(Int, Int)> {
-  @scan().map(relative => (Int(relative.pid), Int(relative.parent)))
+  processes_in(@scan()).map(member => (Int(member.process.pid), Int(member.parent)))
 }
 
 test "a job is a process and its descendants, parents first" {

@@ -3,8 +3,7 @@
 //
 // That includes a child that's caught starting another program. From the fork until that program
 // starts, the child has its parent's memory, which would otherwise count a second time.
-import ./family { Relative }
-import ./layers { Tree }
+import ./layers { Member, Tree }
 import ./procfs { Footprint }
 
 // Processes are read one after another. When a fork exits meanwhile, its part of the shared pages
@@ -12,13 +11,12 @@ import ./procfs { Footprint }
 // the fork's script makes up the rest of the pages that it has itself.
 //
 // `gone` has the positions of the forks that had exited once all were read.
-pub fn allow_for_exits(measured: Tree, processes: [Relative], gone: Set<Size>) -> Tree {
-  require measured.size == processes.size + 1
+pub fn allow_for_exits(measured: Tree, gone: Set<Size>) -> Tree {
   claim result.size == measured.size
   claim if gone.is_empty() { result == measured }
   claim every at, member in result { is_kept(measured[at].footprint, member.footprint) }
 
-  scripts = scripts_of(measured, processes)
+  scripts = scripts_of(measured)
   var members = copy measured[..], parts = List<Size>.filled(measured.size, 0)
   for at, script in scripts {
     if script != 0 and gone.has(at) { members[at].footprint.set_inherited(0) }
@@ -42,32 +40,32 @@ spec fn is_kept(before: Footprint, after: Footprint) -> Bool {
     and after.shared - after.inherited == before.shared - before.inherited
 }
 
-pub fn settle(measured: Tree, processes: [Relative]) -> Tree {
-  require measured.size == processes.size + 1
-
+pub fn settle(measured: Tree) -> Tree {
   // All that's left out is what the processes that were starting showed as their own.
   claim result.size == measured.size
   claim result.sum(member => total(member.footprint))
-    == measured.sum(member => total(member.footprint))
-      - showed_as_own(measured, processes, processes.size)
+    == measured.sum(member => total(member.footprint)) - showed_as_own(measured)
 
-  scripts = scripts_of(measured, processes)
-  var unclaimed = tables_of(measured, processes, scripts), members = copy measured[..]
-  for i, process in processes {
+  scripts = scripts_of(measured)
+  var unclaimed = tables_of(measured, scripts), members = copy measured[..]
+  for at, member in measured {
     invariant members.size == measured.size
-    invariant every at in i + 1..members.size { members[at].footprint == measured[at].footprint }
-    invariant members.sum(member => total(member.footprint))
-      == measured.sum(member => total(member.footprint)) - showed_as_own(measured, processes, i)
-
-    if process.stat.is_starting {
-      members[i + 1].footprint.charged = 0
-      members[i + 1].footprint.swapped = 0
+    invariant every later in at..members.size {
+      members[later].footprint == measured[later].footprint
     }
 
-    script = scripts[i + 1]
-    bytes = min(members[i + 1].footprint.inherited, unclaimed[script])
+    invariant members.sum(each => total(each.footprint))
+      == measured.sum(each => total(each.footprint)) - showed_as_own(measured[..at])
+
+    if member.stat.is_starting {
+      members[at].footprint.charged = 0
+      members[at].footprint.swapped = 0
+    }
+
+    script = scripts[at]
+    bytes = min(members[at].footprint.inherited, unclaimed[script])
     unclaimed[script] -= bytes
-    members[i + 1].footprint.set_inherited(members[i + 1].footprint.inherited - bytes)
+    members[at].footprint.set_inherited(members[at].footprint.inherited - bytes)
     members[script].footprint.charged += bytes
   }
 
@@ -76,25 +74,24 @@ pub fn settle(measured: Tree, processes: [Relative]) -> Tree {
 
 // For each member, the position of the process that started the program that it runs. That's 0 for
 // a fork whose script isn't in the job.
-fn scripts_of(tree: Tree, processes: [Relative]) -> List<Size> {
-  require tree.size == processes.size + 1
+fn scripts_of(tree: Tree) -> List<Size> {
   claim result.size == tree.size and every at, script in result { script <= at }
 
   var scripts: List<Size> = [0]
-  for i, process in processes {
-    scripts.push(if process.stat.is_forked { scripts[tree[i + 1].parent] } else { i + 1 })
+  for at in 1..tree.size {
+    scripts.push(if tree[at].stat.is_forked { scripts[tree[at].parent] } else { at })
   }
 
   scripts
 }
 
 // For each script, how much it filled of the pages that it and its forks share.
-fn tables_of(tree: Tree, processes: [Relative], scripts: [Size]) -> List<Size> {
+fn tables_of(tree: Tree, scripts: [Size]) -> List<Size> {
   var tables = List<Size>.filled(tree.size, 0), has_forks_of_forks = Set<Size>()
-  for i, process in processes {
-    script = scripts[i + 1]
-    if script != 0 { tables[script] += tree[i + 1].footprint.inherited }
-    if process.stat.is_forked and tree[i + 1].parent != script { has_forks_of_forks.add(script) }
+  for at, member in tree {
+    script = scripts[at]
+    if script != 0 { tables[script] += member.footprint.inherited }
+    if member.stat.is_forked and member.parent != script { has_forks_of_forks.add(script) }
   }
 
   // A fork may have filled some of them, and samples can't tell which one. Those stay shared.
@@ -109,11 +106,8 @@ spec fn total(footprint: Footprint) -> Int {
   footprint.charged + footprint.shared + footprint.swapped
 }
 
-spec fn showed_as_own(measured: Tree, processes: [Relative], end: Int) -> Int {
-  decreases end
-
-  if end < 1 or end > processes.size or end >= measured.size { return 0 }
-  own = measured[end].footprint.charged + measured[end].footprint.swapped
-  showed_as_own(measured, processes, end - 1)
-    + if processes[end - 1].stat.is_starting { own } else { 0 }
+spec fn showed_as_own(members: [Member]) -> Int {
+  members.sum(member => {
+    if member.stat.is_starting { member.footprint.charged + member.footprint.swapped } else { 0 }
+  })
 }

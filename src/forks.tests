@@ -1,34 +1,16 @@
-import ./layers { Member }
 import ./procfs { Stat }
 
 type Kind = program | forked | starting
 
-// Each process is its parent's position, from 1, its kind and its footprint.
+// Each process is its parent's position in the tree, its kind and its footprint.
 fn settled(processes: [(Size, Kind, Footprint)]) -> List<Footprint> {
-  var members: List<Member> = [Member { parent: 0, name: "the job" }], relatives = List<Relative>()
+  var members: List<Member> = [layers.the_job]
   for (parent, kind, footprint) in processes {
-    stat = Stat {
-      name: "R",
-      is_runnable: true,
-      is_stopped: false,
-      is_exiting: false,
-      has_exited: false,
-      is_forked: kind is not :program,
-      is_starting: kind is :starting,
-      parent,
-      group: 1,
-      session: 1,
-      ticks: 1,
-      thread_count: 1,
-      started: 1,
-      resident_pages: 1,
-    }
-
-    relatives.push(Relative { pid: members.size, parent, stat })
-    members.push(Member { parent, name: "R", footprint })
+    stat = Stat { is_forked: kind is not :program, is_starting: kind is :starting }
+    members.push(Member { parent, name: "R", stat, footprint })
   }
 
-  settle(members, relatives)[1..].map(member => member.footprint)
+  layers.processes_in(settle(members)).map(member => member.footprint)
 }
 
 const sharing = Footprint { charged: 1, shared: 50, inherited: 50 }

@@ -2,23 +2,27 @@ import system { FakeDisk }
 import unix { FakeMachine, FakeProcess, Process, ProcessInfo }
 import ./fake_job { put, put_task }
 import ./fake_proc { FakeMapping, FakePages, FakeTask, FakeThread }
+import ./layers { ProcessId }
 import ./procfs { CpuRange, Usage }
 
 with Fs, Disk, FileInfo, FileControl = FakeDisk.new(),
   Process = FakeProcess.new(),
   Machine = FakeMachine.new()
 
-fn start(task: FakeTask) -> Relative {
+fn start(task: FakeTask) -> Member {
   put_task(task)
-  Relative { pid: task.pid, parent: 0, stat: read_stat("/proc/{task.pid}") else panic("it exists") }
+  stat = read_stat("/proc/{task.pid}") else panic("it exists")
+  Member { parent: 0, name: stat.name, process: ProcessId { pid: task.pid, started: 1 }, stat }
 }
+
+fn threads_of(process: Member) -> List<Reading> { read_threads([layers.the_job, process])[1] }
 
 const busy = FakeThread { state: "R", ran: 1s, queued: 3s }
 
 test "each thread's state, usage and processors" {
   process = start(FakeTask { pid: 10, parent: 1, cpus: "2-3", threads: [FakeThread {}, busy] })
   cpus: List<CpuRange> = [CpuRange { first: 2, last: 3 }]
-  expect read_threads([process])[0] == [
+  expect threads_of(process) == [
     Reading { id: 10, is_runnable: false, usage: Usage {} },
     Reading { id: 11, is_runnable: true, usage: Usage { ran: 1s, queued: 3s }, cpus },
   ]
@@ -27,7 +31,7 @@ test "each thread's state, usage and processors" {
 test "a thread keeps its affinity if none of it is said to be online" {
   put("/sys/devices/system/cpu/online", each("0-1\n", ""))
   process = start(FakeTask { pid: 10, parent: 1, cpus: "2-3", threads: [busy] })
-  expect read_threads([process])[0][0].cpus == [CpuRange { first: 2, last: 3 }]
+  expect threads_of(process)[0].cpus == [CpuRange { first: 2, last: 3 }]
 }
 
 test "a thread that stops or starts between the passes isn't runnable, and one that exits is gone" {
@@ -35,7 +39,7 @@ test "a thread that stops or starts between the passes isn't runnable, and one t
   put("/proc/10/task/10/status", "State:\tS\nCpus_allowed_list:\t0\n")
   put("/proc/10/task/11/status", "State:\tR\nCpus_allowed_list:\t0\n")
   _ = Fs.files.swap_remove("/proc/10/task/12/schedstat")
-  expect read_threads([process])[0].map(thread => thread.is_runnable) == [false, false]
+  expect threads_of(process).map(thread => thread.is_runnable) == [false, false]
 }
 
 test "a name is the program's file, with an interpreter's script" {

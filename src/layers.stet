@@ -2,26 +2,34 @@
 import fnv
 import ./division { Width, Widths, product }
 import ./pipes { Joint, Piping }
-import ./procfs { Footprint }
+import ./procfs { Footprint, Stat }
 
 part proofs/layers
 
 // Names one process, even after its pid is reused.
 pub data ProcessId { pid: Size, started: Size }
 
-// A process, with the number of its threads that were competing. `parent` is a position in the
-// Tree.
+// A process, as one sample saw it. `parent` is a position in the Tree. A scan finds its `stat`, and
+// the name that it gives itself. The rest is filled in as the sample goes on.
 pub data Member {
   parent: Size,
   name: Text,
   process: ProcessId = ProcessId { pid: 0, started: 0 },
-  competing: Size = 0,
+  stat: Stat = Stat {},
+  competing: Size = 0,  // of its threads
   joint: Joint = :apart,
   footprint: Footprint = Footprint {},
 }
 
-// The first member stands for the whole job. Each of the others comes after its parent.
+// A sample's processes. The first member stands for the whole job, and each of the others comes
+// after its parent. Any list that goes with a Tree has an item for each member, at the same
+// position.
 pub type Tree = List<Member> where it.size > 0 and every i in 1..it.size { it[i].parent < i }
+
+pub const the_job = Member { parent: 0, name: "the job" }
+
+// The members other than the one that stands for the whole job.
+pub fn processes_in(tree: Tree) -> [Member] { tree[1..] }
 
 // A place where the job fans out. If the launcher is busy too, it counts as one of its own
 // branches. `sized` is how many of a pipeline's programs are members for memory, by `places_of`.

@@ -63,12 +63,12 @@ fn parse_hex(digits: [u8]) -> Size? { Size.of(try digits.parse_digits(16)) }
 
 // Charges the whole job for its shared memory, since samples can't tell that any would go away with
 // a worker. It isn't added to `shared`, since that may cover what a loading script holds.
-// `mappings` are each process's.
+// `mappings` are each member's.
 //
 // A segment counts once, from its start to the furthest byte that's mapped. Much of that may never
 // have been written, so the total is no more than `on_machine`, which is all that there is.
 pub fn charge_job(measured: Tree, mappings: [List<Mapping>], on_machine: Size) -> Tree {
-  require measured.size == mappings.size + 1
+  require measured.size == mappings.size
 
   // It never lowers the count of anything else.
   claim result.size == measured.size and every at in 1..result.size { result[at] == measured[at] }
@@ -76,7 +76,7 @@ pub fn charge_job(measured: Tree, mappings: [List<Mapping>], on_machine: Size) -
   claim result[0].footprint.shared == measured[0].footprint.shared
 
   var ends = Map<Segment, Int>(), unlisted = 0
-  for i, of_process in mappings {
+  for at, of_process in mappings {
     for mapping in of_process {
       edit end = ends.get_or_insert(mapping.segment, 0)
       end = max(end, mapping.offset + mapping.size)
@@ -84,7 +84,7 @@ pub fn charge_job(measured: Tree, mappings: [List<Mapping>], on_machine: Size) -
 
     // Its mappings may be hidden, or be of a file system that this program can't see.
     listed = of_process.sum(mapping => mapping.size)
-    unlisted += max(measured[i + 1].footprint.mapped - listed, 0)
+    unlisted += max(measured[at].footprint.mapped - listed, 0)
   }
 
   var members = copy measured[..]

@@ -10,12 +10,12 @@ const mountinfo = """
 // Each process is its maps, and its part of the shared memory that it has touched.
 fn charged(processes: [(Text, Size)], on_machine: Size = 1 << 30) -> Int {
   disks = RamDisks.parse(mountinfo)
-  var members: List<Member> = [Member { parent: 0, name: "the job" }]
-  for (_, mapped) in processes {
+  var members: List<Member> = [layers.the_job], mappings: List<List<Mapping>> = [[]]
+  for (maps, mapped) in processes {
     members.push(Member { parent: 0, name: "fare", footprint: Footprint { mapped } })
+    mappings.push(disks.mappings_in(maps))
   }
 
-  mappings = processes.map(((maps, _)) => disks.mappings_in(maps))
   charge_job(members, mappings, on_machine)[0].footprint.charged
 }
 

@@ -1,7 +1,6 @@
 // When a worker exits just before its sleeping helper, Linux moves the helper to the top of the
 // job. This keeps the helper's memory with the worker for a moment, or it would seem to be needed
 // however narrow the layers.
-import ./family { Relative }
 import ./layers { Member, ProcessId, Tree }
 import ./procfs { Footprint }
 
@@ -20,26 +19,27 @@ pub type Orphans { known: Map<ProcessId, Known> = Map(), recent: List<Orphan> = 
 pub fn Orphans.new() -> Orphans { Orphans {} }
 
 // Moves on to a new sample, which came `span` after the one before.
-pub fn Orphans.advance(edit self, processes: [Relative], tree: Tree, span: Duration) {
+pub fn Orphans.advance(edit self, tree: Tree, span: Duration) {
   var positions = Map<ProcessId, Size>(), known = Map<ProcessId, Known>(), recent = List<Orphan>()
   children = layers.busy_children(tree)
-  for i, process in processes {
-    positions[process.id()] = i + 1
-    known[process.id()] = Known {
-      name: tree[i + 1].name,
-      parent: if process.parent == 0 { none } else { processes[process.parent - 1].id() },
-      is_busy: tree[i + 1].competing > 0 or children[i + 1] > 0,
+  for at in 1..tree.size {
+    member = tree[at]
+    positions[member.process] = at
+    known[member.process] = Known {
+      name: member.name,
+      parent: if member.parent == 0 { none } else { tree[member.parent].process },
+      is_busy: member.competing > 0 or children[at] > 0,
     }
   }
 
-  for i, process in processes {
-    if process.parent != 0 { continue }
-    before = @known.get(process.id()) else continue
+  for at, member in tree {
+    if member.parent != 0 { continue }
+    before = @known.get(member.process) else continue
     if before.orphaned is none and before.is_busy { continue }
     orphaned = if before.orphaned is some(time) { time + span } else { 0s }
     if orphaned >= grace { continue }
-    orphan = @trace(i + 1, before, positions) else continue
-    known[process.id()] = Known { ..before, orphaned }
+    orphan = @trace(at, before, positions) else continue
+    known[member.process] = Known { ..before, orphaned }
     for id in orphan.exited { known[id] = @known[id] }
     recent.push(orphan)
   }

@@ -1,17 +1,22 @@
-// Each process is its pid, its parent's position from 1, its name and its competing threads, and
-// holds 10 bytes. Returns the path of names to each member that holds any, after the last sample.
+// Each process is its pid, its parent's position in the tree, its name and its competing threads,
+// and holds 10 bytes. Returns the path of names to each member that holds any, after the last
+// sample.
 fn holders(samples: [List<(Size, Size, Text, Size)>]) -> List<Text> {
   var orphans = Orphans.new(), members = List<Member>()
   for sample in samples {
-    var relatives = List<Relative>()
     members = [Member { parent: 0, name: "" }]
     for (pid, parent, name, competing) in sample {
-      stat = procfs.parse_stat("{pid} ({name}) S {"1 ".repeat(21)}") else panic("it's valid")
-      relatives.push(Relative { pid, parent, stat })
-      members.push(Member { parent, name, competing, footprint: Footprint { charged: 10 } })
+      process = ProcessId { pid, started: 1 }
+      members.push(Member {
+        parent,
+        name,
+        process,
+        competing,
+        footprint: Footprint { charged: 10 },
+      })
     }
 
-    orphans.advance(relatives, members, 100ms)
+    orphans.advance(members, 100ms)
   }
 
   var paths: List<Text> = [""], found = List<Text>()

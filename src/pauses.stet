@@ -2,12 +2,11 @@
 // leave it out, but the clock doesn't, and it's the clock that says how much a sample stands for.
 import ./activity { Reading, Span }
 import ./division { Width }
-import ./family { Relative }
+import ./layers { Tree }
 import ./procfs { Elapsed }
 
-pub fn is_suspended(processes: [Relative], threads: [Reading]) -> Bool {
-  processes.any(process => process.stat.is_stopped)
-    and not threads.any(thread => thread.is_runnable)
+pub fn is_suspended(tree: Tree, threads: [Reading]) -> Bool {
+  tree.any(member => member.stat.is_stopped) and not threads.any(thread => thread.is_runnable)
 }
 
 // Samples that are further apart may have a pause between them that neither saw, as when the
@@ -41,18 +40,16 @@ pub fn Lap.span(self, threads: [Reading], planned: Duration) -> Span {
 
 pub type Stopwatch { ran: Elapsed, saw_a_pause: Bool = false }
 
-pub fn Stopwatch.new(processes: [Relative]) -> Stopwatch { Stopwatch { ran: time_run(processes) } }
+pub fn Stopwatch.new(tree: Tree) -> Stopwatch { Stopwatch { ran: time_run(tree) } }
 
 pub fn Stopwatch.note_pause(edit self) { @saw_a_pause = true }
 
 // Moves on to a new sample, which didn't find the job suspended.
-pub fn Stopwatch.lap(edit self, processes: [Relative], clock: Span, longest: Elapsed) -> Lap {
-  before = replace(edit self, Stopwatch.new(processes))
+pub fn Stopwatch.lap(edit self, tree: Tree, clock: Span, longest: Elapsed) -> Lap {
+  before = replace(edit self, Stopwatch.new(tree))
 
   // The total falls if a process exits and none of the job's waits for it.
   Lap { clock, saw_a_pause: before.saw_a_pause, longest, ran: max(@ran - before.ran, 0s) }
 }
 
-fn time_run(processes: [Relative]) -> Elapsed {
-  processes.sum(process => process.stat.ticks) * 10ms
-}
+fn time_run(tree: Tree) -> Elapsed { tree.sum(member => member.stat.ticks) * 10ms }

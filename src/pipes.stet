@@ -1,5 +1,4 @@
 // Finds the pipelines among a job's processes, and the layers that they make.
-import ./family { Relative }
 import ./layers { ProcessId, Tree }
 
 // The pipes that are a process's standard input and output, by their inodes.
@@ -11,27 +10,21 @@ pub type Joint =
   | piped(name: ProcessId)  // A pipeline is named after one of its programs.
   | unsettled               // It may have yet to be given its streams, or have given them up.
 
-// Returns whether each process has a sibling, and something competes in or below one of them.
-// `competing` has each process's threads that do.
-pub fn may_be_piped(processes: [Relative], competing: [Size]) -> List<Bool> {
-  below = branch_totals(processes, competing)
-  var children = List<Size>.filled(processes.size + 1, 0)
-  var is_busy = List.filled(children.size, false)
-  for i, process in processes {
-    children[process.parent] += 1
-    if below[i] > 0 { is_busy[process.parent] = true }
-  }
-
-  processes.map(process => children[process.parent] > 1 and is_busy[process.parent])
+// Returns whether each member has a sibling, and something competes in or below one of them.
+pub fn may_be_piped(tree: Tree) -> List<Bool> {
+  busy = layers.busy_children(tree)
+  var children = List<Size>.filled(tree.size, 0)
+  for member in layers.processes_in(tree) { children[member.parent] += 1 }
+  List.filled_by(
+    tree.size,
+    at => at > 0 and children[tree[at].parent] > 1 and busy[tree[at].parent] > 0,
+  )
 }
 
-// For each process, the total of `amounts` in it and below it.
-fn branch_totals(processes: [Relative], amounts: [Size]) -> List<Size> {
+// For each member, the total of `amounts` in it and below it.
+fn branch_totals(tree: Tree, amounts: [Size]) -> List<Size> {
   var totals = copy amounts
-  for i, process in reverse processes {
-    if process.parent > 0 { totals[process.parent - 1] += totals[i] }
-  }
-
+  for at in reverse 1..tree.size { totals[tree[at].parent] += totals[at] }
   totals
 }
 
@@ -41,19 +34,20 @@ pub type Pipelines { known: Map<ProcessId, ProcessId> = Map() }
 
 pub fn Pipelines.new() -> Pipelines { Pipelines {} }
 
-// Moves on to a new sample. `streams` has none for a process whose streams are closed or hidden.
-pub fn Pipelines.advance(edit self, processes: [Relative], streams: [Streams?]) -> List<Joint> {
-  for chain in chains_of(successors(processes, streams)) {
-    programs = chain.map(at => processes[at].id())
+// Moves on to a new sample, and returns each member's joint. `streams` has none for one whose
+// streams are closed or hidden.
+pub fn Pipelines.advance(edit self, tree: Tree, streams: [Streams?]) -> List<Joint> {
+  for chain in chains_of(successors(tree, streams)) {
+    programs = chain.map(at => tree[at].process)
     name = programs.filter_map(program => @known.get(program)).first() else programs[0]
     for program in programs { @known[program] = name }
   }
 
-  living = Set.of(processes.map(process => process.id()))
+  living = Set.of(tree.map(member => member.process))
   @known.retain((process, _) => living.has(process))
-  List<Joint>.filled_by(processes.size, at => {
-    stat = processes[at].stat
-    match @known.get(processes[at].id()) {
+  List<Joint>.filled_by(tree.size, at => {
+    stat = tree[at].stat
+    match @known.get(tree[at].process) {
       some(name) => :piped(name)
       none if stat.is_starting or stat.is_exiting or streams[at] is none => :unsettled
       none => :apart
@@ -82,12 +76,12 @@ fn chains_of(next: Map<Size, Size>) -> List<List<Size>> {
 
 // For each process, the sibling that reads what it writes. A pipe that several siblings write to,
 // or read from, joins none of them, since a pool's workers may share one.
-fn successors(processes: [Relative], streams: [Streams?]) -> Map<Size, Size> {
+fn successors(tree: Tree, streams: [Streams?]) -> Map<Size, Size> {
   var writers = Map<(Size, Size), List<Size>>(), readers = Map<(Size, Size), List<Size>>()
-  for at, process in processes {
+  for at, member in tree {
     own = streams[at] else continue
-    if own.output is some(pipe) { writers.get_or_insert((process.parent, pipe), []).push(at) }
-    if own.input is some(pipe) { readers.get_or_insert((process.parent, pipe), []).push(at) }
+    if own.output is some(pipe) { writers.get_or_insert((member.parent, pipe), []).push(at) }
+    if own.input is some(pipe) { readers.get_or_insert((member.parent, pipe), []).push(at) }
   }
 
   var next = Map<Size, Size>()
@@ -100,23 +94,21 @@ fn successors(processes: [Relative], streams: [Streams?]) -> Map<Size, Size> {
   next
 }
 
-// Returns whether each process only feeds a pipeline, or is below one that does. Such a program has
+// Returns whether each member only feeds a pipeline, or is below one that does. Such a program has
 // one busy thread, and has computed under half as much as the pipeline's busiest branch.
-pub fn feeders(processes: [Relative], joints: [Joint], busy_threads: [Size]) -> List<Bool> {
-  threads = branch_totals(processes, busy_threads)
-  ticks = branch_totals(processes, processes.map(process => process.stat.ticks))
+pub fn feeders(tree: Tree, busy_threads: [Size]) -> List<Bool> {
+  threads = branch_totals(tree, busy_threads)
+  ticks = branch_totals(tree, tree.map(member => member.stat.ticks))
   var busiest = Map<ProcessId, Size>()
-  for at, joint in joints {
-    if joint is :piped(name) { busiest[name] = max(busiest.get(name) else 0, ticks[at]) }
+  for at, member in tree {
+    if member.joint is :piped(name) { busiest[name] = max(busiest.get(name) else 0, ticks[at]) }
   }
 
-  var feeds = List<Bool>()
-  for at, process in processes {
+  var feeds = List.filled(tree.size, false)
+  for at, member in tree {
     // Linux rounds the time down, which would make a feeder of any program that has just started.
-    is_light = joints[at] is :piped(name) and (ticks[at] + 1) * 2 <= busiest[name]
-    feeds.push(
-      (is_light and threads[at] == 1) or (process.parent > 0 and feeds[process.parent - 1])
-    )
+    is_light = member.joint is :piped(name) and (ticks[at] + 1) * 2 <= busiest[name]
+    feeds[at] = (is_light and threads[at] == 1) or feeds[member.parent]
   }
 
   feeds

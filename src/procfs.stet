@@ -1,22 +1,25 @@
 // Parses the text of files in /proc. Each function returns none if the text isn't in the form that
 // proc(5) describes.
 
-// The fields that are used from a process's or a thread's `stat`.
+// The fields that are used from a process's or a thread's `stat`. The defaults are for a member of
+// a Tree that isn't a living process.
 pub data Stat {
-  name: Text,
-  is_runnable: Bool,  // It's on a processor, or queueing for one.
-  is_stopped: Bool,   // by a signal, as after Ctrl-Z
-  is_exiting: Bool,   // It has begun to, and may have finished.
-  has_exited: Bool,
-  is_forked: Bool,    // It's a copy of its parent, and hasn't started another program.
-  is_starting: Bool,  // It's forked, isn't asleep, and has run for under a hundredth of a second.
-  parent: Size,
-  group: Int,  // its process group, or -1 if it's being reaped
-  session: Int,
-  ticks: Size,  // of processor time, with that of the threads and the children that it has outlived
-  thread_count: Size,
-  started: Size,  // With the pid, this names one process even after the pid is reused.
-  resident_pages: Size,
+  name: Text = "",
+  is_runnable: Bool = false,  // It's on a processor, or queueing for one.
+  is_stopped: Bool = false,   // by a signal, as after Ctrl-Z
+  is_exiting: Bool = false,   // It has begun to, and may have finished.
+  has_exited: Bool = false,
+  is_forked: Bool = false,  // It's a copy of its parent, and hasn't started another program.
+  // It's forked, isn't asleep, and has run for under a hundredth of a second.
+  is_starting: Bool = false,
+  parent: Size = 0,
+  group: Int = 0,  // its process group, or -1 if it's being reaped
+  session: Int = 0,
+  // Its processor time, with that of the threads and the children that it has outlived.
+  ticks: Size = 0,
+  thread_count: Size = 0,
+  started: Size = 0,  // With the pid, this names one process even after the pid is reused.
+  resident_pages: Size = 0,
 }
 
 const exiting_flag = 0x4  // Linux's PF_EXITING

@@ -7,7 +7,7 @@ import ./activity { Reading, Tally, Tracker }
 import ./attendance
 import ./cgroups { Controller, Mounts }
 import ./division { Width }
-import ./family { Family, Relative }
+import ./family { Family }
 import ./forks
 import ./history { History }
 import ./holdings { Measurement }
@@ -17,7 +17,7 @@ import ./layers { Member, Tree }
 import ./mappings { RamDisks }
 import ./orphans { Orphans }
 import ./pauses { Stopwatch }
-import ./pipes { Joint, Pipelines }
+import ./pipes { Pipelines }
 import ./procfs { CpuRange, Elapsed, Footprint, Usage }
 import ./report { Findings }
 import ./samples { Processors, Scene }
@@ -87,8 +87,8 @@ pub fn Survey.begin(take job: Family, options: Options) -> Survey {
   }
 
   mountinfo = system.decode_file_name(io.read("/proc/self/mountinfo"))
-  processes = job.scan()
-  tracker = Tracker.new(flatten(inspect.read_threads(processes)))
+  tree = job.scan()
+  tracker = Tracker.new(flatten(inspect.read_threads(tree)))
   now = Clock.monotonic()
   Survey {
     options,
@@ -96,12 +96,12 @@ pub fn Survey.begin(take job: Family, options: Options) -> Survey {
     mounts: Mounts.parse(mountinfo),
     ram_disks: RamDisks.parse(mountinfo),
     tracker,
-    stopwatch: Stopwatch.new(processes),
+    stopwatch: Stopwatch.new(tree),
     history: History.new(),
     began: now,
     last_sample: now,
     next_memory_check: now,
-    process_count: processes.size,
+    process_count: layers.processes_in(tree).size,
     last_busy: now,
     busy_until: now,
     rest: options.interval,
@@ -138,44 +138,37 @@ pub fn Survey.sample(edit self) {
   }
 
   work_began = own_cpu_time()
-  processes = @family.scan()
-  threads = inspect.read_threads(processes)
+  scanned = @family.scan()
+  threads = inspect.read_threads(scanned)
   now = Clock.monotonic()
   clock = activity.Span.of(now - @last_sample) else return
   readings = flatten(threads)
 
   // Its threads would all seem to be sleeping helpers. The next sample has what they've used.
-  if pauses.is_suspended(processes, readings) {
+  if pauses.is_suspended(scanned, readings) {
     @stopwatch.note_pause()
-    @end_sample(now, min(clock, @rest), processes.size, is_busy: false)
+    @end_sample(now, min(clock, @rest), scanned, is_busy: false)
     @rest_after(work_began)
     return
   }
 
-  lap = @stopwatch.lap(processes, clock, @tracker.longest_demand(readings))
+  lap = @stopwatch.lap(scanned, clock, @tracker.longest_demand(readings))
   span = lap.span(readings, @rest)
   exited = @tracker.advance(readings, span)
   @count_missed(exited)
   with_feeders = threads.map(of_process => @tracker.tally(of_process))
-  may_be_piped = pipes.may_be_piped(processes, with_feeders.map(tally => tally.competing))
-  joints = @pipelines.advance(processes, inspect.read_streams(processes, may_be_piped))
-  tallies = without_feeders(processes, with_feeders, joints)
+  joined = with_joints(with_competitors(scanned, with_feeders), edit @pipelines)
+  tallies = without_feeders(joined, with_feeders)
   total = add_up(tallies)
-  tree = tree_of(processes, tallies, joints)
-  @orphans.advance(processes, tree, span)
+  tree = with_competitors(with_names(joined), tallies)
+  @orphans.advance(tree, span)
   rolls = attendance.rolls_of(tree)
   if @suspects.advance(tree, rolls, span) { @forget_exited() }
-  memberships = read_memberships(processes, tallies)
+  memberships = read_memberships(tree)
   given = @given_processors(total.cpus, memberships)
-  scene = if given is some(processors) {
-    @scene_of(processes, tree, total, processors)
-  } else {
-    none
-  }
+  scene = if given is some(processors) { @scene_of(tree, total, processors) } else { none }
 
-  if @options.is_for_try {
-    @libraries.extend(read_new_libraries(processes, with_feeders))
-  }
+  if @options.is_for_try { @libraries.extend(read_new_libraries(tree, with_feeders)) }
 
   @rest_after(work_began)
 
@@ -183,17 +176,17 @@ pub fn Survey.sample(edit self) {
   if scene is some(seen) {
     @strain.add_scene(seen, span)
     is_due = now >= @next_memory_check or @history.needs_memory(seen)
-    memory = if is_due { @measure_memory(processes, tree, memberships) } else { none }
+    memory = if is_due { @measure_memory(tree, memberships) } else { none }
     if memory is not none or not @history.needs_memory(seen) {
       prove if @options.processors is some(count) { seen.processors.count <= count }
-      has_new_workers = @meet_workers(processes, tree)
+      has_new_workers = @meet_workers(tree)
       began = @last_sample - @began
       @history.record(seen, began, span, total.used_by_competitors, memory, has_new_workers, rolls)
       @latest_is_recorded = true
     }
   } else if @options.is_for_try and now >= @next_memory_check {
-    of_sleepers = processes.filter_map(inspect.read_membership)
-    if not of_sleepers.is_empty() { _ = @measure_memory(processes, tree, of_sleepers) }
+    of_sleepers = tree.filter_map(inspect.read_membership)
+    if not of_sleepers.is_empty() { _ = @measure_memory(tree, of_sleepers) }
   }
 
   // A feeder takes its turn on the processors like any other thread.
@@ -206,7 +199,7 @@ pub fn Survey.sample(edit self) {
 
   @count_missed(Set())
   @used = @used.plus(total.used)
-  @end_sample(now, span, processes.size, is_busy: everything.competing > 0)
+  @end_sample(now, span, tree, is_busy: everything.competing > 0)
 }
 
 // `work_began` is the watcher's processor time at the start of the sample.
@@ -214,13 +207,13 @@ fn Survey.rest_after(edit self, work_began: Duration) {
   @rest = max(@options.interval, (own_cpu_time() - work_began) * rest_ratio)
 }
 
-fn Survey.end_sample(edit self, now: MonotonicTime, span: Elapsed, processes: Size, is_busy: Bool) {
+fn Survey.end_sample(edit self, now: MonotonicTime, span: Elapsed, tree: Tree, is_busy: Bool) {
   if is_busy or @last_busy == @last_sample { @busy_until = now }
   if is_busy { @last_busy = now }
   @quiet_for = if is_busy { 0s } else { @quiet_for + span }
   @samples += 1
   @last_sample = now
-  @process_count = processes
+  @process_count = layers.processes_in(tree).size
 }
 
 // Adds what was missed in the time that led up to the latest sample. That's done at once, in case
@@ -255,8 +248,8 @@ pub fn Survey.findings(self) -> Findings {
 
 // Returns whether all of the busy workers started after those of every earlier sample. Linux gives
 // a start in hundredths of a second, so the pid breaks ties.
-fn Survey.meet_workers(edit self, processes: [Relative], tree: Tree) -> Bool {
-  births = layers.busy_workers(tree).map(i => (processes[i - 1].stat.started, processes[i - 1].pid))
+fn Survey.meet_workers(edit self, tree: Tree) -> Bool {
+  births = layers.busy_workers(tree).map(at => (tree[at].process.started, tree[at].process.pid))
   are_new = births.all(birth => birth > @youngest_worker)
   for birth in births {
     if birth > @youngest_worker { @youngest_worker = birth }
@@ -286,76 +279,62 @@ fn add_up(tallies: [Tally]) -> Tally {
   total
 }
 
-fn without_feeders(processes: [Relative], tallies: [Tally], joints: [Joint]) -> List<Tally> {
-  feeds = pipes.feeders(processes, joints, tallies.map(tally => tally.competing + tally.blocked))
-  List.filled_by(tallies.size, i => if feeds[i] { tallies[i].set_aside() } else { tallies[i] })
+fn without_feeders(tree: Tree, tallies: [Tally]) -> List<Tally> {
+  feeds = pipes.feeders(tree, tallies.map(tally => tally.competing + tally.blocked))
+  List.filled_by(tallies.size, at => if feeds[at] { tallies[at].set_aside() } else { tallies[at] })
 }
 
-fn tree_of(processes: [Relative], tallies: [Tally], joints: [Joint]) -> Tree {
-  require tallies.size == processes.size
-  claim if succeeds {
-    result.sum(member => member.competing) == tallies.sum(tally => tally.competing)
-  }
+fn with_competitors(take tree: Tree, tallies: [Tally]) -> Tree {
+  require tallies.size == tree.size
+  claim result.sum(member => member.competing) == tallies.sum(tally => tally.competing)
 
-  var members: List<Member> = [Member { parent: 0, name: "the job" }]
-  for i, process in processes {
-    members.push(Member {
-      parent: process.parent,
-      name: inspect.read_name(process),
-      process: process.id(),
-      competing: tallies[i].competing,
-      joint: joints[i],
-    })
-  }
+  for at, edit member in tree { member.competing = tallies[at].competing }
+  tree
+}
 
-  members
+fn with_joints(take tree: Tree, edit pipelines: Pipelines) -> Tree {
+  joints = pipelines.advance(tree, inspect.read_streams(tree, pipes.may_be_piped(tree)))
+  for at, edit member in tree { member.joint = joints[at] }
+  tree
+}
+
+fn with_names(take tree: Tree) -> Tree {
+  for edit member in tree { member.name = inspect.read_name(member) }
+  tree
 }
 
 // A process can only have loaded a library since the sample before if it has run.
-fn read_new_libraries(processes: [Relative], tallies: [Tally]) -> List<knobs.Library> {
+fn read_new_libraries(tree: Tree, tallies: [Tally]) -> List<knobs.Library> {
   var libraries = List<knobs.Library>()
-  for i, process in processes {
-    if tallies[i].used.ran > 0s { libraries.append(inspect.read_libraries(process)) }
+  for at, member in tree {
+    if tallies[at].used.ran > 0s { libraries.append(inspect.read_libraries(member)) }
   }
 
   libraries
 }
 
 // Returns the /proc/PID/cgroup of each busy process that hasn't begun to exit.
-fn read_memberships(processes: [Relative], tallies: [Tally]) -> List<Text> {
-  var memberships = List<Text>()
-  for i, process in processes {
-    if tallies[i].competing == 0 { continue }
-    if inspect.read_membership(process) is some(text) { memberships.push(text) }
-  }
-
-  memberships
+fn read_memberships(tree: Tree) -> List<Text> {
+  tree.filter_map(member => if member.competing > 0 {
+    inspect.read_membership(member)
+  } else {
+    none
+  })
 }
 
 // Returns none if nothing was competing.
-fn Survey.scene_of(
-  self,
-  processes: [Relative],
-  tree: Tree,
-  total: Tally,
-  given: Processors,
-) -> Scene? {
+fn Survey.scene_of(self, tree: Tree, total: Tally, given: Processors) -> Scene? {
   shape = try layers.shape_of(tree)
   processors = given.at_most(@options.processors, :option)
-  Scene {
-    shape,
-    processors,
-    asleep: total.asleep,
-    libraries: read_workers_libraries(processes, tree),
-  }
+  Scene { shape, processors, asleep: total.asleep, libraries: read_workers_libraries(tree) }
 }
 
 // A launcher that has one busy thread may only be starting its workers, so it isn't one of them.
-fn read_workers_libraries(processes: [Relative], tree: Tree) -> List<knobs.Library> {
+fn read_workers_libraries(tree: Tree) -> List<knobs.Library> {
   var loaded = Set<knobs.Library>()
   for at, busy_children in layers.busy_children(tree) {
     if tree[at].competing > Int(busy_children > 0) {
-      loaded.extend(inspect.read_libraries(processes[at - 1]))
+      loaded.extend(inspect.read_libraries(tree[at]))
     }
   }
 
@@ -399,21 +378,15 @@ spec fn is_fewest(count: Int, affinity: Int, quota: Width?, asked: Width?) -> Bo
 // process's part of the shared memory changes whenever another forks or exits.
 //
 // Returns none if the busy workers have all exited, which leaves nothing to size a worker by.
-fn Survey.measure_memory(
-  edit self,
-  processes: [Relative],
-  tree: Tree,
-  memberships: [Text],
-) -> Measurement? {
-  require tree.size == processes.size + 1
+fn Survey.measure_memory(edit self, tree: Tree, memberships: [Text]) -> Measurement? {
   claim if succeeds and result is some(memory) {
-    last with_footprints(_, seen, _) returned some(members)
+    last with_footprints(seen, _) returned some(members)
       and seen == tree
       and last mappings.charge_job(read, _, _) returned charged
       and read == members
-      and last forks.allow_for_exits(uncorrected, _, _) returned corrected
+      and last forks.allow_for_exits(uncorrected, _) returned corrected
       and uncorrected == charged
-      and last forks.settle(unsettled, _) returned settled
+      and last forks.settle(unsettled) returned settled
       and unsettled == corrected
       and last Orphans.put_back(_, given) returned placed
       and given == settled
@@ -424,11 +397,11 @@ fn Survey.measure_memory(
 
   work_began = own_cpu_time()
   :ok(machine) = Machine.memory() else fail error.other("the size of a page isn't known")
-  mapped = processes.map(process => @ram_disks.mappings_in(inspect.read_maps(process)))
-  found = with_footprints(processes, tree, machine.page)
+  mapped = tree.map(member => @ram_disks.mappings_in(inspect.read_maps(member)))
+  found = with_footprints(tree, machine.page)
   var gone = Set<Size>()
-  for i, process in processes {
-    if inspect.has_left_its_script(process) { gone.add(i + 1) }
+  for at, member in tree {
+    if inspect.has_left_its_script(member) { gone.add(at) }
   }
 
   meminfo = io.read("/proc/meminfo")
@@ -438,8 +411,8 @@ fn Survey.measure_memory(
   room = cgroups.memory_room(@shared_groups(:memory, memberships))
   memory = found.map(members => {
     charged = mappings.charge_job(members, mapped, shared)
-    corrected = forks.allow_for_exits(charged, processes, gone)
-    placed = @orphans.put_back(forks.settle(corrected, processes))
+    corrected = forks.allow_for_exits(charged, gone)
+    placed = @orphans.put_back(forks.settle(corrected))
     Measurement.of(placed, budget_of(placed, available, room, @options.memory))
   })
 
@@ -449,22 +422,20 @@ fn Survey.measure_memory(
 }
 
 // Returns none if the busy workers have all exited.
-fn with_footprints(processes: [Relative], tree: Tree, page_size: Int) -> Tree? {
-  require tree.size == processes.size + 1
+fn with_footprints(tree: Tree, page_size: Int) -> Tree? {
   claim if succeeds and result is some(measured) {
-    measured.size == tree.size and every i, process in processes {
+    measured.size == tree.size and every at, member in tree {
       any inspect.read_footprint(asked, _) returned found {
-        asked == process
-          and measured[i + 1] == Member { ..tree[i + 1], footprint: found else Footprint {} }
+        asked == member and measured[at] == Member { ..member, footprint: found else Footprint {} }
       }
     }
   }
 
   var members = copy tree[..], exited = Set<Size>()
-  for i, process in processes {
-    footprint = inspect.read_footprint(process, page_size)
-    if footprint is none { exited.add(i + 1) }
-    members[i + 1].footprint = footprint else Footprint {}
+  for at, member in tree {
+    footprint = inspect.read_footprint(member, page_size)
+    if footprint is none { exited.add(at) }
+    members[at].footprint = footprint else Footprint {}
   }
 
   workers = layers.busy_workers(tree)

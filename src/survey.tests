@@ -286,9 +286,9 @@ test "a busy launcher's libraries only count if it has several busy threads" {
 // Whether some busy workers, by their pids, are new.
 fn Survey.meets(edit self, pids: [Int]) -> Bool {
   for pid in pids { put_task(worker_at(pid)) }
-  processes = @family.scan()
-  tallies = processes.map(process => Tally { competing: Int(pids.has(process.pid)) })
-  @meet_workers(processes, tree_of(processes, tallies, List<Joint>.filled(processes.size, :apart)))
+  scanned = @family.scan()
+  tallies = scanned.map(member => Tally { competing: Int(pids.has(member.process.pid)) })
+  @meet_workers(with_competitors(scanned, tallies))
 }
 
 test "workers aren't new while an earlier one is still among them" {
