@@ -53,6 +53,18 @@ pub fn Mounts.groups(self, controller: Controller, membership: Str) -> List<Text
   []
 }
 
+// The same for the groups that all of some processes are in. There has to be at least one.
+pub fn Mounts.shared_groups(self, controller: Controller, memberships: [Text]) -> List<Text> {
+  var groups = @groups(controller, memberships[0])
+  for membership in memberships {
+    if membership == memberships[0] { continue }
+    others = @groups(controller, membership)
+    groups.retain(group => others.has(group))
+  }
+
+  groups
+}
+
 // A controller is in version 2 unless a version 1 hierarchy has it.
 fn group_path(controller: Controller, membership: Str) -> (Text, Bool)? {
   var unified: (Text, Bool)? = none

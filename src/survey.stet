@@ -2,23 +2,22 @@
 import error
 import io
 import system
-import unix { Machine, Process }
 import ./activity { Reading, Tally, Tracker }
 import ./attendance
-import ./cgroups { Controller, Mounts }
+import ./cgroups { Mounts }
+import ./cpu_limits
 import ./division { Width }
+import ./effort { Effort }
 import ./family { Family }
-import ./forks
 import ./history { History }
 import ./holdings { Measurement }
 import ./inspect
 import ./knobs
-import ./layers { Member, Tree }
-import ./mappings { RamDisks }
-import ./orphans { Orphans }
+import ./layers { Tree }
+import ./meter { Meter }
 import ./pauses { Stopwatch }
 import ./pipes { Pipelines }
-import ./procfs { CpuRange, Elapsed, Footprint, Usage }
+import ./procfs { Elapsed, Usage }
 import ./report { Findings }
 import ./samples { Processors, Scene }
 import ./strain { Strain }
@@ -49,10 +48,9 @@ pub type Survey {
   pub readonly options: Options,
   family: Family,
   mounts: Mounts,
-  ram_disks: RamDisks,
+  meter: Meter,
   tracker: Tracker,
   stopwatch: Stopwatch,
-  orphans: Orphans = Orphans.new(),
   pipelines: Pipelines = Pipelines.new(),
   suspects: Suspects = Suspects.new(),
   history: History,
@@ -60,7 +58,6 @@ pub type Survey {
   latest_is_recorded: Bool = false,
   began: MonotonicTime,
   last_sample: MonotonicTime,
-  next_memory_check: MonotonicTime,
   youngest_worker: (Size, Size) = (0, 0),  // its start and its pid, of all that have competed
   samples: Size = 0,
   used: Usage = Usage {},
@@ -73,10 +70,6 @@ pub type Survey {
   pub readonly rest: Duration,             // how long to wait for the next sample
 }
   claim every sample in @history.recorded { @options.allow(sample.scene, sample.memory.budget) }
-
-// For each part of the time that it spends sampling, the watcher rests for this many, so that it
-// doesn't cause the queueing that it measures.
-const rest_ratio = 20
 
 // Takes the first look, which later samples are compared with.
 pub fn Survey.begin(take job: Family, options: Options) -> Survey {
@@ -94,13 +87,12 @@ pub fn Survey.begin(take job: Family, options: Options) -> Survey {
     options,
     family: job,
     mounts: Mounts.parse(mountinfo),
-    ram_disks: RamDisks.parse(mountinfo),
+    meter: Meter.new(mountinfo, now),
     tracker,
     stopwatch: Stopwatch.new(tree),
     history: History.new(),
     began: now,
     last_sample: now,
-    next_memory_check: now,
     process_count: layers.processes_in(tree).size,
     last_busy: now,
     busy_until: now,
@@ -116,7 +108,7 @@ pub fn Survey.sample(edit self) {
   claim before History.record(_, seen, _, _, _, _, _, _) {
     last add_up(_) returned total
       and last cgroups.processor_quota(_) returned quota
-      and is_fewest(
+      and cpu_limits.is_fewest(
         seen.processors.count,
         activity.cpus_below(total.cpus, activity.cpu_numbers),
         quota,
@@ -137,7 +129,7 @@ pub fn Survey.sample(edit self) {
       or (measured is none and not Survey.measure_memory called)
   }
 
-  work_began = own_cpu_time()
+  effort = Effort.begin()
   scanned = @family.scan()
   threads = inspect.read_threads(scanned)
   now = Clock.monotonic()
@@ -148,7 +140,7 @@ pub fn Survey.sample(edit self) {
   if pauses.is_suspended(scanned, readings) {
     @stopwatch.note_pause()
     @end_sample(now, min(clock, @rest), scanned, is_busy: false)
-    @rest_after(work_began)
+    @rest_after(effort)
     return
   }
 
@@ -161,21 +153,21 @@ pub fn Survey.sample(edit self) {
   tallies = without_feeders(joined, with_feeders)
   total = add_up(tallies)
   tree = with_competitors(with_names(joined), tallies)
-  @orphans.advance(tree, span)
+  @meter.advance(tree, span)
   rolls = attendance.rolls_of(tree)
   if @suspects.advance(tree, rolls, span) { @forget_exited() }
   memberships = read_memberships(tree)
-  given = @given_processors(total.cpus, memberships)
+  given = cpu_limits.given_processors(total.cpus, @mounts, memberships)
   scene = if given is some(processors) { @scene_of(tree, total, processors) } else { none }
 
   if @options.is_for_try { @libraries.extend(read_new_libraries(tree, with_feeders)) }
 
-  @rest_after(work_began)
+  @rest_after(effort)
 
   @latest_is_recorded = false
   if scene is some(seen) {
     @strain.add_scene(seen, span)
-    is_due = now >= @next_memory_check or @history.needs_memory(seen)
+    is_due = @meter.is_due(now) or @history.needs_memory(seen)
     memory = if is_due { @measure_memory(tree, memberships) } else { none }
     if memory is not none or not @history.needs_memory(seen) {
       prove if @options.processors is some(count) { seen.processors.count <= count }
@@ -184,7 +176,7 @@ pub fn Survey.sample(edit self) {
       @history.record(seen, began, span, total.used_by_competitors, memory, has_new_workers, rolls)
       @latest_is_recorded = true
     }
-  } else if @options.is_for_try and now >= @next_memory_check {
+  } else if @options.is_for_try and @meter.is_due(now) {
     of_sleepers = tree.filter_map(inspect.read_membership)
     if not of_sleepers.is_empty() { _ = @measure_memory(tree, of_sleepers) }
   }
@@ -202,10 +194,7 @@ pub fn Survey.sample(edit self) {
   @end_sample(now, span, tree, is_busy: everything.competing > 0)
 }
 
-// `work_began` is the watcher's processor time at the start of the sample.
-fn Survey.rest_after(edit self, work_began: Duration) {
-  @rest = max(@options.interval, (own_cpu_time() - work_began) * rest_ratio)
-}
+fn Survey.rest_after(edit self, effort: Effort) { @rest = max(@options.interval, effort.rest()) }
 
 fn Survey.end_sample(edit self, now: MonotonicTime, span: Elapsed, tree: Tree, is_busy: Bool) {
   if is_busy or @last_busy == @last_sample { @busy_until = now }
@@ -258,7 +247,6 @@ fn Survey.meet_workers(edit self, tree: Tree) -> Bool {
   are_new
 }
 
-fn own_cpu_time() -> Duration { Process.read_clock(:thread) / 1000 * 1us }
 fn flatten(threads: [List<Reading>]) -> List<Reading> { threads.flat_map(of_process => of_process) }
 
 fn add_up(tallies: [Tally]) -> Tally {
@@ -341,123 +329,11 @@ fn read_workers_libraries(tree: Tree) -> List<knobs.Library> {
   knobs.Library.all.filter(library => loaded.has(library))
 }
 
-// The control groups that all of the busy processes are in.
-fn Survey.shared_groups(self, controller: Controller, memberships: [Text]) -> List<Text> {
-  var groups = @mounts.groups(controller, memberships[0])
-  for membership in memberships {
-    if membership == memberships[0] { continue }
-    others = @mounts.groups(controller, membership)
-    groups.retain(group => others.has(group))
-  }
-
-  groups
-}
-
-// What Linux gives the competitors. Returns none if there aren't any, or if they're all exiting and
-// their limits can't be read.
-fn Survey.given_processors(self, cpus: [CpuRange], memberships: [Text]) -> Processors? {
-  claim if succeeds and result is some(given) {
-    last cgroups.processor_quota(_) returned quota
-      and is_fewest(given.count, activity.cpus_below(cpus, activity.cpu_numbers), quota, none)
-  }
-
-  if memberships.is_empty() { return none }
-  affinity = Width.of(activity.count_cpus(cpus)) else panic("a competitor may run somewhere")
-  quota = cgroups.processor_quota(@shared_groups(:cpu, memberships))
-  Processors { count: affinity, limit: :affinity }.at_most(quota, :quota)
-}
-
-spec fn is_fewest(count: Int, affinity: Int, quota: Width?, asked: Width?) -> Bool {
-  count <= affinity
-    and (if quota is some(limit) { count <= limit })
-    and (if asked is some(limit) { count <= limit })
-    and (count == affinity or (quota else 0) == count or (asked else 0) == count)
-}
-
-// The job may use what it holds now and what's still free. All of that is read together, since each
-// process's part of the shared memory changes whenever another forks or exits.
-//
-// Returns none if the busy workers have all exited, which leaves nothing to size a worker by.
+// `memberships` are those of the processes whose control groups limit the job.
 fn Survey.measure_memory(edit self, tree: Tree, memberships: [Text]) -> Measurement? {
-  claim if succeeds and result is some(memory) {
-    last with_footprints(seen, _) returned some(members)
-      and seen == tree
-      and last mappings.charge_job(read, _, _) returned charged
-      and read == members
-      and last forks.allow_for_exits(uncorrected, _) returned corrected
-      and uncorrected == charged
-      and last forks.settle(unsettled) returned settled
-      and unsettled == corrected
-      and last Orphans.put_back(_, given) returned placed
-      and given == settled
-      and last Measurement.of(measured, _) returned found
-      and measured == placed
-      and memory == found
-  }
+  claim if succeeds { last Meter.measure returned found and found == result }
 
-  work_began = own_cpu_time()
-  :ok(machine) = Machine.memory() else fail error.other("the size of a page isn't known")
-  mapped = tree.map(member => @ram_disks.mappings_in(inspect.read_maps(member)))
-  found = with_footprints(tree, machine.page)
-  var gone = Set<Size>()
-  for at, member in tree {
-    if inspect.has_left_its_script(member) { gone.add(at) }
-  }
-
-  meminfo = io.read("/proc/meminfo")
-  available = procfs.parse_available_memory(meminfo)
-    else fail error.other("/proc/meminfo has no MemAvailable")
-  shared = procfs.parse_shared_memory(meminfo) else fail error.other("/proc/meminfo has no Shmem")
-  room = cgroups.memory_room(@shared_groups(:memory, memberships))
-  memory = found.map(members => {
-    charged = mappings.charge_job(members, mapped, shared)
-    corrected = forks.allow_for_exits(charged, gone)
-    placed = @orphans.put_back(forks.settle(corrected))
-    Measurement.of(placed, budget_of(placed, available, room, @options.memory))
-  })
-
+  memory = @meter.measure(tree, @mounts.shared_groups(:memory, memberships), @options.memory)
   if memory is some(measured) { @strain.add_memory(measured) }
-  @next_memory_check = Clock.monotonic() + (own_cpu_time() - work_began) * rest_ratio
   memory
-}
-
-// Returns none if the busy workers have all exited.
-fn with_footprints(tree: Tree, page_size: Int) -> Tree? {
-  claim if succeeds and result is some(measured) {
-    measured.size == tree.size and every at, member in tree {
-      any inspect.read_footprint(asked, _) returned found {
-        asked == member and measured[at] == Member { ..member, footprint: found else Footprint {} }
-      }
-    }
-  }
-
-  var members = copy tree[..], exited = Set<Size>()
-  for at, member in tree {
-    footprint = inspect.read_footprint(member, page_size)
-    if footprint is none { exited.add(at) }
-    members[at].footprint = footprint else Footprint {}
-  }
-
-  workers = layers.busy_workers(tree)
-  if not workers.is_empty() and workers.all(at => exited.has(at)) { none } else { members }
-}
-
-// `available` is what's free on the machine, and `room` what's left under a control group's limit.
-fn budget_of(tree: Tree, available: Size, room: Int?, asked: Size?) -> Size {
-  claim result <= in_ram(tree) + available
-  claim if room is some(bytes) { result == 0 or result <= in_ram(tree) + bytes }
-  claim if asked is some(bytes) { result <= bytes }
-  claim result == in_ram(tree) + available
-    or (room is some(left) and result == max(in_ram(tree) + left, 0))
-    or asked == result
-
-  resident = tree.sum(member => member.footprint.charged + member.footprint.shared)
-  var budget = resident + available
-  if room is some(bytes) { budget = min(budget, max(resident + bytes, 0)) }
-  if asked is some(bytes) { budget = min(budget, bytes) }
-  budget
-}
-
-spec fn in_ram(tree: Tree) -> Int {
-  tree.sum(member => member.footprint.charged) + tree.sum(member => member.footprint.shared)
 }

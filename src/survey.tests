@@ -1,6 +1,6 @@
 import system { FakeDisk }
 import tasks
-import unix { FakeMachine, FakeProcess }
+import unix { FakeMachine, FakeProcess, Process }
 import ./fake_job { begin, end_all_but_the_shell, put, put_task, sample_after, shell, usual }
 import ./fake_proc { FakeTask, FakeThread }
 import ./stages { Stage }
@@ -233,7 +233,7 @@ test "a worker that grows is measured again, and its peak is kept" {
 test "a new program's memory is measured even when no check is due" {
   var survey = begin(job: [worker_at(100)])
   _ = survey.next_stages()
-  survey.next_memory_check += 1h
+  survey.meter = Meter.new("", Clock.monotonic() + 1h)
   put_task(FakeTask { ..worker_at(100), name: "solve", mebibytes: 300 })
   expect survey.next_stages().map(stage => (stage.totals.began, stage.memory().per_worker >> 20))
     == [(0s, 10), (100ms, 300)]
