@@ -7,7 +7,7 @@ import ./division { Width }
 import ./fake_proc { FakeTask, FakeThread }
 import ./family { Family }
 import ./report { Findings }
-import ./survey { Options, Survey }
+import ./survey { Options, Scope, Survey }
 
 with Fs, Disk, FileInfo, FileControl = FakeDisk.new(),
   Process = FakeProcess.new(),
@@ -46,6 +46,7 @@ pub fn limited_to(mebibytes: Int, cores: Width? = none) -> Options {
 pub fn begin(
   options: Options = usual,
   job: List<FakeTask> = [],
+  scope: Scope = :stages,
   has_delays: Bool = false,
 ) -> Survey {
   if not has_delays { sim.set_max_delay(0ms) }
@@ -53,7 +54,7 @@ pub fn begin(
   put_all(fake_proc.machine_files())
   put_task(shell)
   for task in job { put_task(task) }
-  Survey.begin(Family.of(shell.pid, 5), options)
+  Survey.begin(Family.of(shell.pid, 5), options, scope)
 }
 
 pub fn sample_after(edit survey: Survey, time: Duration) {

@@ -9,7 +9,7 @@ import unix { Process, SignalKind }
 import ./family { Family }
 import ./procfs { Elapsed }
 import ./report { Findings }
-import ./survey { Options, Survey }
+import ./survey { Options, Scope, Survey }
 
 pub type Ending = exited(u8) | killed(signal: Int)
 
@@ -74,9 +74,9 @@ pub fn watch(command: Command, options: Options) -> Outcome {
   }
 
   sockets.receive_signals(caught, signals => {
-    var follower = Follower.prepare(options)
+    var follower = Follower.prepare(options, :stages)
     ending = follower.follow_command(start(command, :inherit, []), signals)
-    follower.follow_leftovers(signals)
+    follower.follow_leftovers(signals, cut_short_by: caught)
     Outcome { ending, findings: follower.survey.map(watching => watching.findings()) }
   })
 }
@@ -121,11 +121,13 @@ pub fn time(
     }
   }
 
-  var follower = Follower.prepare(options)
+  var follower = Follower.prepare(options, :whole_run)
   if pending_stop(signals) is some(signal) { fail Stopped { signal } }
   began = Clock.monotonic()
   ending = follower.follow_command(start(command, :discard, variables), signals)
-  follower.follow_leftovers(signals)
+
+  // It waits on after any other signal, or the next run would start beside this one's work.
+  follower.follow_leftovers(signals, cut_short_by: stop_signals)
 
   (earliest, latest) = if follower.survey is some(watching)
       and watching.last_busy > follower.last_waited {
@@ -139,12 +141,13 @@ pub fn time(
   Timed { outcome, at_least: earliest - began, at_most: latest - began, stop }
 }
 
-fn asks_to_stop(signal: SignalKind) -> Bool { signal is :int | :quit | :term | :hup }
+// The signals that ask the watcher to stop.
+const stop_signals: List<SignalKind> = [:int, :quit, :term, :hup]
 
 // No command is running, so there's nothing to pass the other signals on to.
 fn pending_stop(signals: sockets.SignalQueue) -> SignalKind? {
   while signals.next(wait: 0s) is some(signal) {
-    if asks_to_stop(signal) { return signal }
+    if stop_signals.has(signal) { return signal }
   }
 
   none
@@ -178,15 +181,15 @@ type Follower {
 }
   claim if @survey is some(watching) { watching.options == @options }
 
-fn Follower.prepare(options: Options) -> Follower {
+fn Follower.prepare(options: Options, scope: Scope) -> Follower {
   // Otherwise a worker would be lost if its launcher exited before the first sample saw it.
   if Exec.adopt_orphans() is :failed(cause) { fail error.other("can't adopt orphans: {cause}") }
-  survey = Survey.begin(Family.below(Process.pid()), options)
+  survey = Survey.begin(Family.below(Process.pid()), options, scope)
   Follower { survey, options, last_waited: Clock.monotonic() }
 }
 
 fn Follower.note(edit self, signal: SignalKind?) {
-  if @stop is none and signal is some(kind) and asks_to_stop(kind) { @stop = kind }
+  if @stop is none and signal is some(kind) and stop_signals.has(kind) { @stop = kind }
 }
 
 fn Follower.follow_command(edit self, child: exec.ChildId, signals: sockets.SignalQueue) -> Ending {
@@ -213,7 +216,7 @@ fn Follower.follow_command(edit self, child: exec.ChildId, signals: sockets.Sign
   }
 }
 
-fn Follower.follow_leftovers(edit self, signals: sockets.SignalQueue) {
+fn Follower.follow_leftovers(edit self, signals: sockets.SignalQueue, cut_short_by: [SignalKind]) {
   command_ended = Clock.monotonic()
   while @stop is none {
     watching = @survey else return
@@ -224,9 +227,7 @@ fn Follower.follow_leftovers(edit self, signals: sockets.SignalQueue) {
     signal = signals.next(wait: watching.rest)
     @note(signal)
     @sample()
-
-    // `try` waits on, or its next run would start beside this one's work.
-    if signal is not none and not @options.is_for_try { return }
+    if signal is some(kind) and cut_short_by.has(kind) { return }
   }
 }
 

@@ -9,8 +9,6 @@ with Fs, Disk, FileInfo, FileControl = FakeDisk.new(),
   Process = FakeProcess.new(),
   Machine = FakeMachine.new()
 
-const for_try = Options { ..usual, is_for_try: true }
-
 // Starts a process, or brings it up to the time for which each of its threads has run.
 fn put_program(pid: Int, busy: Int, ran: Duration, mebibytes: Int = 1, library: Str = "libc") {
   threads = List.filled(max(busy, 1), FakeThread { state: if busy > 0 { "R" } else { "S" }, ran })
@@ -20,7 +18,7 @@ fn put_program(pid: Int, busy: Int, ran: Duration, mebibytes: Int = 1, library: 
 
 test "only the samples with more competitors than processors are crowded" {
   cores = each<Int>(4, 3)
-  var survey = begin(Options { ..for_try, processors: cores })
+  var survey = begin(Options { ..usual, processors: cores }, scope: :whole_run)
   for n, busy in [1, 3, 4, 4, 5] {
     put_program(100, busy, 100ms * (n + 1))
     sample_after(edit survey, 100ms)
@@ -32,7 +30,7 @@ test "only the samples with more competitors than processors are crowded" {
 test "a peak of memory counts, whether the job is busy or asleep" {
   busy = each(0, 1)
   limit = each(299, 300)
-  var survey = begin(Options { ..for_try, memory: limit << 20 })
+  var survey = begin(Options { ..usual, memory: limit << 20 }, scope: :whole_run)
   for n, mebibytes in [1, 300, 1] {
     put_program(100, busy, 100ms * (n + 1), mebibytes)
     sample_after(edit survey, 100ms)
@@ -42,7 +40,7 @@ test "a peak of memory counts, whether the job is busy or asleep" {
 }
 
 test "the libraries are those of every process, whenever it loaded them" {
-  var survey = begin(for_try)
+  var survey = begin(scope: :whole_run)
   put_program(100, 4, 100ms, library: "libgomp")
   put_program(200, 1, 100ms)
   put_program(300, 0, 1ms, library: "libblis")

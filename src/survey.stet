@@ -2,8 +2,8 @@
 import error
 import io
 import system
-import ./activity { Reading, Tally, Tracker }
-import ./attendance
+import ./activity { Reading, Span, Tracker }
+import ./attendance { Roll }
 import ./cgroups { Mounts }
 import ./cpu_limits
 import ./division { Width }
@@ -15,11 +15,12 @@ import ./inspect
 import ./knobs
 import ./layers { Tree }
 import ./meter { Meter }
-import ./pauses { Stopwatch }
+import ./pauses { Lap, Stopwatch }
 import ./pipes { Pipelines }
 import ./procfs { Elapsed, Usage }
 import ./report { Findings }
-import ./samples { Processors, Scene }
+import ./samples { Scene }
+import ./snapshot { Snapshot }
 import ./strain { Strain }
 import ./suspects { Suspects }
 import ./turnover { Turnover }
@@ -30,9 +31,13 @@ pub data Options {
   interval: Duration,
   processors: Width? = none,
   memory: Size? = none,
-  min_threads: Width = 1,    // to keep in each worker
-  is_for_try: Bool = false,  // which needs every process's libraries, and a sleeping job's memory
+  min_threads: Width = 1,  // to keep in each worker
 }
+
+// What a survey has to find out.
+pub type Scope =
+  | stages     // what the report needs
+  | whole_run  // every process's libraries too, and the job's memory even while it sleeps
 
 spec fn Options.allow(self, scene: Scene, budget: Int) -> Bool {
   (if @processors is some(count) { scene.processors.count <= count })
@@ -46,6 +51,7 @@ pub spec fn Options.are_kept_by(self, findings: Findings) -> Bool {
 
 pub type Survey {
   pub readonly options: Options,
+  scope: Scope,
   family: Family,
   mounts: Mounts,
   meter: Meter,
@@ -72,7 +78,7 @@ pub type Survey {
   claim every sample in @history.recorded { @options.allow(sample.scene, sample.memory.budget) }
 
 // Takes the first look, which later samples are compared with.
-pub fn Survey.begin(take job: Family, options: Options) -> Survey {
+pub fn Survey.begin(take job: Family, options: Options, scope: Scope = :stages) -> Survey {
   claim if succeeds { result.options == options }
 
   if proc_files.read_if_there("/proc/self/schedstat") is none {
@@ -85,6 +91,7 @@ pub fn Survey.begin(take job: Family, options: Options) -> Survey {
   now = Clock.monotonic()
   Survey {
     options,
+    scope,
     family: job,
     mounts: Mounts.parse(mountinfo),
     meter: Meter.new(mountinfo, now),
@@ -106,7 +113,7 @@ pub fn Survey.sample(edit self) {
   // A sample's processors are the fewest that its competitors' affinity, the quota that was just
   // read and `--cores` allow.
   claim before History.record(_, seen, _, _, _, _, _, _) {
-    last add_up(_) returned total
+    last snapshot.add_up(_) returned total
       and last cgroups.processor_quota(_) returned quota
       and cpu_limits.is_fewest(
         seen.processors.count,
@@ -118,7 +125,7 @@ pub fn Survey.sample(edit self) {
 
   // Its competitors and its times are those that the tracker counted, apart from any feeders'.
   claim before History.record(_, seen, _, _, used, _, _, _) {
-    last add_up(_) returned total
+    last snapshot.add_up(_) returned total
       and seen.shape.competitors == total.competing
       and used == total.used_by_competitors
   }
@@ -129,69 +136,114 @@ pub fn Survey.sample(edit self) {
       or (measured is none and not Survey.measure_memory called)
   }
 
+  // The threads are read first, so that they're as nearly of one moment as they can be.
   effort = Effort.begin()
   scanned = @family.scan()
   threads = inspect.read_threads(scanned)
   now = Clock.monotonic()
-  clock = activity.Span.of(now - @last_sample) else return
+  clock = Span.of(now - @last_sample) else return
   readings = flatten(threads)
-
-  // Its threads would all seem to be sleeping helpers. The next sample has what they've used.
   if pauses.is_suspended(scanned, readings) {
-    @stopwatch.note_pause()
-    @end_sample(now, min(clock, @rest), scanned, is_busy: false)
-    @rest_after(effort)
+    @skip_pause(scanned, now, clock, effort)
     return
   }
 
+  // The lap is timed against the sample before, so that comes before the tracker moves on. The
+  // threads that have exited since then complete that sample's estimate, while it's still the
+  // latest.
   lap = @stopwatch.lap(scanned, clock, @tracker.longest_demand(readings))
   span = lap.span(readings, @rest)
   exited = @tracker.advance(readings, span)
   @count_missed(exited)
-  with_feeders = threads.map(of_process => @tracker.tally(of_process))
-  joined = with_joints(with_competitors(scanned, with_feeders), edit @pipelines)
-  tallies = without_feeders(joined, with_feeders)
-  total = add_up(tallies)
-  tree = with_competitors(with_names(joined), tallies)
+
+  counted = threads.map(of_process => @tracker.tally(of_process))
+  seen = Snapshot.of(scanned, counted, edit @pipelines, @mounts, @options.processors)
+  rolls = @follow_helpers(seen.tree, span)
+
+  // The rest is set before any memory is measured, since the meter rests for its own work.
+  @rest_after(effort)
+  if @scope is :whole_run { @audit(seen, now, effort) }
+
+  // The sample is recorded before its estimate is made, so that its stage gets that too.
+  @latest_is_recorded = @record(seen, rolls, now, span)
+  @add_times(seen, exited.size, lap)
+  @end_sample(now, span, seen.tree, is_busy: seen.with_feeders.competing > 0)
+}
+
+// A suspended job's threads would all seem to be sleeping helpers, so they aren't counted. The next
+// sample has what they've used.
+fn Survey.skip_pause(edit self, tree: Tree, now: MonotonicTime, clock: Span, effort: Effort) {
+  @stopwatch.note_pause()
+  @end_sample(now, min(clock, @rest), tree, is_busy: false)
+  @rest_after(effort)
+}
+
+// Keeps track of which processes may be helpers, and whose. Returns who slept beside whom.
+fn Survey.follow_helpers(edit self, tree: Tree, span: Span) -> List<Roll> {
+  claim @options == old @options
+
   @meter.advance(tree, span)
   rolls = attendance.rolls_of(tree)
   if @suspects.advance(tree, rolls, span) { @forget_exited() }
-  memberships = read_memberships(tree)
-  given = cpu_limits.given_processors(total.cpus, @mounts, memberships)
-  scene = if given is some(processors) { @scene_of(tree, total, processors) } else { none }
+  rolls
+}
 
-  if @options.is_for_try { @libraries.extend(read_new_libraries(tree, with_feeders)) }
+// Reads what the stages leave out. The libraries are read at every sample, so they add to the rest.
+fn Survey.audit(edit self, seen: Snapshot, now: MonotonicTime, effort: Effort) {
+  claim @options == old @options
+  claim if seen.scene is not none { Survey.measure_memory never called }
 
+  @libraries.extend(seen.read_new_libraries())
   @rest_after(effort)
+  if seen.scene is not none or not @meter.is_due(now) { return }
+  of_sleepers = seen.tree.filter_map(inspect.read_membership)
+  if not of_sleepers.is_empty() { _ = @measure_memory(seen.tree, of_sleepers) }
+}
 
-  @latest_is_recorded = false
-  if scene is some(seen) {
-    @strain.add_scene(seen, span)
-    is_due = @meter.is_due(now) or @history.needs_memory(seen)
-    memory = if is_due { @measure_memory(tree, memberships) } else { none }
-    if memory is not none or not @history.needs_memory(seen) {
-      prove if @options.processors is some(count) { seen.processors.count <= count }
-      has_new_workers = @meet_workers(tree)
-      began = @last_sample - @began
-      @history.record(seen, began, span, total.used_by_competitors, memory, has_new_workers, rolls)
-      @latest_is_recorded = true
-    }
-  } else if @options.is_for_try and @meter.is_due(now) {
-    of_sleepers = tree.filter_map(inspect.read_membership)
-    if not of_sleepers.is_empty() { _ = @measure_memory(tree, of_sleepers) }
+// Adds a sample to the history. Returns false if nothing was competing, or if it has no memory to
+// go by, since its workers exited before the first of their kind were measured.
+fn Survey.record(
+  edit self,
+  seen: Snapshot,
+  rolls: List<Roll>,
+  now: MonotonicTime,
+  span: Span,
+) -> Bool {
+  claim @options == old @options
+
+  scene = seen.scene else return false
+  @strain.add_scene(scene, span)
+  is_needed = @history.needs_memory(scene)
+  memory = if is_needed or @meter.is_due(now) {
+    @measure_memory(seen.tree, seen.memberships)
+  } else {
+    none
   }
 
+  if is_needed and memory is none { return false }
+
+  has_new_workers = @meet_workers(seen.tree)
+  began = @last_sample - @began
+  @history.record(
+    scene, began, span, seen.total.used_by_competitors, memory, has_new_workers, rolls,
+  )
+  true
+}
+
+// Adds the times that were read, and an estimate of those that were missed. `exits` is how many of
+// the last sample's competitors have exited.
+fn Survey.add_times(edit self, seen: Snapshot, exits: Size, lap: Lap) {
+  claim @options == old @options
+
   // A feeder takes its turn on the processors like any other thread.
-  everything = add_up(with_feeders)
-  @turnover = if given is some(processors) {
-    Turnover.of(everything, exited.size, processors.count, lap)
+  @turnover = if seen.given is some(processors) {
+    Turnover.of(seen.with_feeders, exits, processors.count, lap)
   } else {
     Turnover.new()
   }
 
   @count_missed(Set())
-  @used = @used.plus(total.used)
-  @end_sample(now, span, tree, is_busy: everything.competing > 0)
+  @used = @used.plus(seen.total.used)
 }
 
 fn Survey.rest_after(edit self, effort: Effort) { @rest = max(@options.interval, effort.rest()) }
@@ -247,88 +299,6 @@ fn Survey.meet_workers(edit self, tree: Tree) -> Bool {
   are_new
 }
 
-fn flatten(threads: [List<Reading>]) -> List<Reading> { threads.flat_map(of_process => of_process) }
-
-fn add_up(tallies: [Tally]) -> Tally {
-  claim result.competing == tallies.sum(tally => tally.competing)
-  claim result.cpus == tallies.flat_map(tally => tally.cpus)
-
-  var total = Tally {}
-  for tally in tallies {
-    total.competing += tally.competing
-    total.blocked += tally.blocked
-    total.asleep += tally.asleep
-    total.used = total.used.plus(tally.used)
-    total.used_by_competitors = total.used_by_competitors.plus(tally.used_by_competitors)
-    total.cpus.extend(tally.cpus)
-    total.newcomers.extend(tally.newcomers)
-  }
-
-  total
-}
-
-fn without_feeders(tree: Tree, tallies: [Tally]) -> List<Tally> {
-  feeds = pipes.feeders(tree, tallies.map(tally => tally.competing + tally.blocked))
-  List.filled_by(tallies.size, at => if feeds[at] { tallies[at].set_aside() } else { tallies[at] })
-}
-
-fn with_competitors(take tree: Tree, tallies: [Tally]) -> Tree {
-  require tallies.size == tree.size
-  claim result.sum(member => member.competing) == tallies.sum(tally => tally.competing)
-
-  for at, edit member in tree { member.competing = tallies[at].competing }
-  tree
-}
-
-fn with_joints(take tree: Tree, edit pipelines: Pipelines) -> Tree {
-  joints = pipelines.advance(tree, inspect.read_streams(tree, pipes.may_be_piped(tree)))
-  for at, edit member in tree { member.joint = joints[at] }
-  tree
-}
-
-fn with_names(take tree: Tree) -> Tree {
-  for edit member in tree { member.name = inspect.read_name(member) }
-  tree
-}
-
-// A process can only have loaded a library since the sample before if it has run.
-fn read_new_libraries(tree: Tree, tallies: [Tally]) -> List<knobs.Library> {
-  var libraries = List<knobs.Library>()
-  for at, member in tree {
-    if tallies[at].used.ran > 0s { libraries.append(inspect.read_libraries(member)) }
-  }
-
-  libraries
-}
-
-// Returns the /proc/PID/cgroup of each busy process that hasn't begun to exit.
-fn read_memberships(tree: Tree) -> List<Text> {
-  tree.filter_map(member => if member.competing > 0 {
-    inspect.read_membership(member)
-  } else {
-    none
-  })
-}
-
-// Returns none if nothing was competing.
-fn Survey.scene_of(self, tree: Tree, total: Tally, given: Processors) -> Scene? {
-  shape = try layers.shape_of(tree)
-  processors = given.at_most(@options.processors, :option)
-  Scene { shape, processors, asleep: total.asleep, libraries: read_workers_libraries(tree) }
-}
-
-// A launcher that has one busy thread may only be starting its workers, so it isn't one of them.
-fn read_workers_libraries(tree: Tree) -> List<knobs.Library> {
-  var loaded = Set<knobs.Library>()
-  for at, busy_children in layers.busy_children(tree) {
-    if tree[at].competing > Int(busy_children > 0) {
-      loaded.extend(inspect.read_libraries(tree[at]))
-    }
-  }
-
-  knobs.Library.all.filter(library => loaded.has(library))
-}
-
 // `memberships` are those of the processes whose control groups limit the job.
 fn Survey.measure_memory(edit self, tree: Tree, memberships: [Text]) -> Measurement? {
   claim if succeeds { last Meter.measure returned found and found == result }
@@ -337,3 +307,5 @@ fn Survey.measure_memory(edit self, tree: Tree, memberships: [Text]) -> Measurem
   if memory is some(measured) { @strain.add_memory(measured) }
   memory
 }
+
+fn flatten(threads: [List<Reading>]) -> List<Reading> { threads.flat_map(of_process => of_process) }

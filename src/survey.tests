@@ -3,6 +3,8 @@ import tasks
 import unix { FakeMachine, FakeProcess, Process }
 import ./fake_job { begin, end_all_but_the_shell, put, put_task, sample_after, shell, usual }
 import ./fake_proc { FakeTask, FakeThread }
+import ./layers { Member }
+import ./samples { Processors }
 import ./stages { Stage }
 
 with Fs, Disk, FileInfo, FileControl = FakeDisk.new(),
@@ -286,9 +288,9 @@ test "a busy launcher's libraries only count if it has several busy threads" {
 // Whether some busy workers, by their pids, are new.
 fn Survey.meets(edit self, pids: [Int]) -> Bool {
   for pid in pids { put_task(worker_at(pid)) }
-  scanned = @family.scan()
-  tallies = scanned.map(member => Tally { competing: Int(pids.has(member.process.pid)) })
-  @meet_workers(with_competitors(scanned, tallies))
+  tree =
+    @family.scan().map(member => Member { ..member, competing: Int(pids.has(member.process.pid)) })
+  @meet_workers(tree)
 }
 
 test "workers aren't new while an earlier one is still among them" {

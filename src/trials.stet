@@ -23,7 +23,7 @@ pub fn compare(
   sockets.receive_signals(launch.caught, signals => {
     var series = Series {
       board: Scoreboard { recipe: Recipe { ..recipe, min_threads: options.min_threads } },
-      options: Options { ..options, is_for_try: true },
+      options,
     }
 
     conclusion = series.run_all(today, command_with, signals) catch e {
