@@ -26,23 +26,18 @@ spec fn hardly_queued(used: Usage) -> Bool {
   used.queued.micros() <= 0 or 10 * used.queued.micros() < used.queued.micros() + used.ran.micros()
 }
 
-// `job` is what all of the job's threads used, over all of its stages. `min_threads` is how many
-// the user asked to keep in each worker.
-pub fn advise(job: Usage, stage: Stage, min_threads: Width = 1) -> Advice {
+// `job` is what all of the job's threads used, over all of its stages.
+pub fn advise(job: Usage, stage: Stage) -> Advice {
   claim (result is :calm) == (hardly_queued(job) or hardly_queued(stage.totals.used))
 
   // A stage that has a processor for each competitor is never slowed down.
-  claim if stage.scene.shape.competitors <= stage.scene.processors.count {
-    result is :calm | :already_fits
-  }
+  claim if stage.shape.competitors <= stage.processors.count { result is :calm | :already_fits }
 
-  claim if result is :already_fits {
-    stage.scene.shape.competitors <= stage.scene.processors.count
-  }
+  claim if result is :already_fits { stage.shape.competitors <= stage.processors.count }
 
   claim if result is :short_of_processors {
-    product(stage.scene.shape.least_widths()) * min(min_threads, stage.shape(min_threads).threads)
-      > stage.scene.processors.count
+    product(stage.shape.least_widths()) * min(stage.min_threads, stage.shape.threads)
+      > stage.processors.count
   }
 
   claim if result is :short_of_memory {
@@ -50,49 +45,44 @@ pub fn advise(job: Usage, stage: Stage, min_threads: Width = 1) -> Advice {
   }
 
   claim if result is :narrow(widths) {
-    product(widths.processes) * widths.threads <= stage.scene.processors.count
+    product(widths.processes) * widths.threads <= stage.processors.count
   }
 
   claim if result is :narrow(widths) { stage.needed_by(widths) <= stage.totals.memory.budget }
 
-  // A worker keeps the threads that were asked for, or all that it had.
-  claim if result is :narrow(widths) {
-    widths.threads >= min_threads or widths.threads == stage.shape(min_threads).threads
-  }
-
-  // That goes for the workers in any of the stage's samples, and not just the one that's shown.
+  // A worker in any of the stage's samples keeps the threads that were asked for, or all that it
+  // had.
   claim if result is :narrow(widths) {
     every sample in stage.totals.samples {
-      widths.threads >= min(min_threads, sample.scene.shape.threads)
+      widths.threads >= min(stage.min_threads, sample.scene.shape.threads)
     }
   }
 
   // A pipeline is never narrowed.
   claim if result is :narrow(widths) {
-    every i, layer in stage.scene.shape.layers {
+    every i, layer in stage.shape.layers {
       if layer.piping is :whole { widths.processes[i] == layer.width }
     }
   }
 
   // No layer is widened, and threads are only taken away when one more in each wouldn't fit.
   claim if result is :narrow(widths) {
-    widths.threads <= stage.shape(min_threads).threads
-      and widths.processes.size == stage.scene.shape.layers.size
-      and every i, width in widths.processes { width <= stage.scene.shape.layers[i].width }
+    widths.threads <= stage.shape.threads
+      and widths.processes.size == stage.shape.layers.size
+      and every i, width in widths.processes { width <= stage.shape.layers[i].width }
   }
 
   claim if result is :narrow(widths) {
-    widths.threads == stage.shape(min_threads).threads
-      or product(widths.processes) * (widths.threads + 1) > stage.scene.processors.count
+    widths.threads == stage.shape.threads
+      or product(widths.processes) * (widths.threads + 1) > stage.processors.count
   }
 
   if has_little_queueing(job) or has_little_queueing(stage.totals.used) { return :calm }
-  if not stage.scene.is_crowded() { return :already_fits }
-  shape = stage.shape(min_threads)
-  processors = stage.scene.processors
-  kept = shape.kept_threads(min_threads)
-  if shape.least_processors(kept) > processors.count { return :short_of_processors }
-  match divide_around_pipelines(shape, processors.count, stage.planned_memory(), kept) {
+  if not stage.is_crowded() { return :already_fits }
+  processors = stage.processors.count
+  if stage.least_processors() > processors { return :short_of_processors }
+  kept = stage.kept_threads()
+  match divide_around_pipelines(stage.shape, processors, stage.planned_memory(), kept) {
     some(widths) => :narrow(widths)
     none => :short_of_memory
   }

@@ -2,7 +2,7 @@ import ./examples { scene, squeezed, stage }
 
 // The advice for a job that has only this stage.
 fn advise_alone(only: Stage, min_threads: Width = 1) -> Advice {
-  advise(only.totals.used, only, min_threads)
+  advise(only.totals.used, only.keeping(min_threads))
 }
 
 test "the economist's simulations get one thread each" {

@@ -97,7 +97,7 @@ test "whatever a job's processes do, there's a report, and each proposal fits" (
     widths = advice.advise(findings.used, stage).proposal() else continue
     expect widths.workers() * widths.threads <= 4
     expect stage.needed_by(widths) <= Int(room) << 20
-    for i, layer in stage.scene.shape.layers {
+    for i, layer in stage.shape.layers {
       if layer.is_pipeline() { expect widths.processes[i] == layer.width }
     }
   }

@@ -33,7 +33,7 @@ const least_saving = 500ms
 
 // If so, the job can't be left as it is, and its time is no measure of a trial's.
 pub fn is_over_limits(first: Findings, options: Options) -> Bool {
-  first.shown_stages().any(stage => stage.scene.processors.limit is :option)
+  first.shown_stages().any(stage => stage.processors.limit is :option)
     or (options.memory is some(bytes) and first.strain.most_held > bytes)
 }
 

@@ -19,11 +19,15 @@ fn stages_of(runs: [(Scene, Int)]) -> List<Stage> {
   history.stages()
 }
 
-fn scenes_of(runs: [(Scene, Int)]) -> List<Scene> { stages_of(runs).map(stage => stage.scene) }
+fn scene_of(stage: Stage) -> Scene {
+  Scene { shape: stage.shape, processors: stage.processors, asleep: stage.asleep }
+}
+
+fn scenes_of(runs: [(Scene, Int)]) -> List<Scene> { stages_of(runs).map(scene_of) }
 
 test "programs that ran one after the other are separate stages, in order" {
   stages = stages_of([(scene("clean", 2, 4), 3), (scene("fare", 4, 4), 5)])
-  expect stages.map(stage => stage.scene) == [scene("clean", 2, 4), scene("fare", 4, 4)]
+  expect stages.map(scene_of) == [scene("clean", 2, 4), scene("fare", 4, 4)]
   expect stages.map(stage => (stage.totals.began, stage.totals.lasted)) == [(0s, 3s), (3s, 5s)]
 }
 
@@ -35,7 +39,9 @@ test "many workers and then many threads don't make many workers with many threa
 test "a stage includes its start and its tail" {
   [stage] = stages_of([(scene("R", 4, 1), 3), (scene("R", 4, 4), 9), (scene("R", 1, 4), 5)])
     else panic("there's one stage")
-  expect stage.scene == scene("R", 4, 4) and stage.totals.began == 0s and stage.totals.lasted == 17s
+  expect scene_of(stage) == scene("R", 4, 4)
+    and stage.totals.began == 0s
+    and stage.totals.lasted == 17s
   expect stage.totals.used == Usage { ran: 68s, queued: 108s }
 }
 
@@ -163,7 +169,7 @@ fn watch(job: [List<Phase>], memory_is_costly: Bool = false) -> List<Stage> {
 }
 
 fn summary(stage: Stage) -> Text {
-  shape = stage.scene.shape
+  shape = stage.shape
   totals = stage.totals
   proposal = match advice.advise(totals.used, stage) {
     :narrow(widths) => "{widths.processes.first() else 1} x {widths.threads}"
@@ -387,7 +393,14 @@ data Figures {
 
 fn figures_of(stage: Stage) -> Figures {
   Totals { began, lasted, used, memory_is_borrowed, .. } = stage.totals
-  Figures { scene: stage.scene, began, lasted, used, memory: stage.memory(), memory_is_borrowed }
+  Figures {
+    scene: scene_of(stage),
+    began,
+    lasted,
+    used,
+    memory: stage.memory(),
+    memory_is_borrowed,
+  }
 }
 
 test "each step is one stage, with only its own widths, times and memory" (visits: List<Visit>) {

@@ -82,9 +82,6 @@ pub fn Shape.least_widths(self) -> List<Width> {
   @layers.map(layer => if layer.is_pipeline() { layer.width } else { Width(1) })
 }
 
-// The fewest threads that each worker can be left, if the user asked to keep `min_threads`.
-pub fn Shape.kept_threads(self, min_threads: Width) -> Width { min(min_threads, @threads) }
-
 // The processors that it needs at its narrowest, with `kept` threads in each worker.
 pub fn Shape.least_processors(self, kept: Width) -> Width {
   division.product_of(@least_widths()) * kept

@@ -63,7 +63,7 @@ fn main() -> u8 {
   claim before report.render(findings) {
     any cli.read<Threadfit>(_, _, _, _, _) returned given {
       every stage in findings.stages {
-        (if given.cores is some(count) { stage.scene.processors.count <= count })
+        (if given.cores is some(count) { stage.processors.count <= count })
           and (if given.memory is some(text) {
             parse_memory(text) is some(bytes) and stage.totals.memory.budget <= bytes
           })
@@ -74,7 +74,7 @@ fn main() -> u8 {
   // Each report is for the threads that `--min-threads` asks to keep.
   claim before report.render(findings) {
     any cli.read<Threadfit>(_, _, _, _, _) returned given {
-      findings.min_threads == given.min_threads
+      every stage in findings.stages { stage.min_threads == given.min_threads }
     }
   }
 

@@ -7,7 +7,8 @@ import ./fake_job {
   FakeTree, answer_in, begin, end_process, limited_to, put_tree, sample_after, watch,
 }
 import ./pipes { Piping }
-import ./report { Findings }
+import ./report
+import ./survey { Options }
 
 with Fs, Disk, FileInfo, FileControl = FakeDisk.new(),
   Process = FakeProcess.new(),
@@ -64,10 +65,10 @@ test "a pipeline needs a processor for each of its programs" {
 }
 
 test "each of a pipeline's programs keeps its threads" {
-  findings = watch([(xargs(4, sh(piped([fare(4), fare(4)]))), 3s)])
-  expect answer_in(Findings { ..findings, min_threads: 2 }, 1000)
+  job = [(xargs(4, sh(piped([fare(4), fare(4)]))), 3s)]
+  expect answer_in(watch(job, Options { ..limited_to(1000), min_threads: 2 }), 1000)
     == "4 x 2 x 4 as 1 x 2 x 2. That needs about 2, at 2 for each pipeline."
-  expect report.render(Findings { ..findings, min_threads: 3 })
+  expect report.render(watch(job, Options { ..limited_to(1000), min_threads: 3 }))
     .contains("No division fits. With its pipeline whole it needs 6 processors, and it may use 4.")
 }
 
@@ -104,7 +105,7 @@ test "programs that aren't joined, or that only write to the same pipe, are work
 }
 
 fn pipings(job: FakeTree) -> List<Piping> {
-  watch([(job, 3s)]).stages[0].scene.shape.layers.map(layer => layer.piping)
+  watch([(job, 3s)]).stages[0].shape.layers.map(layer => layer.piping)
 }
 
 test "a pipeline runs through a sleeping program, in any order, and may be a ring" {
@@ -145,7 +146,7 @@ test "programs whose pipes can't be read are workers" {
 
 // The layers of each stage.
 fn stage_pipings(moments: [(FakeTree, Duration)]) -> List<List<Piping>> {
-  watch(moments).stages.map(stage => stage.scene.shape.layers.map(layer => layer.piping))
+  watch(moments).stages.map(stage => stage.shape.layers.map(layer => layer.piping))
 }
 
 test "a pipeline stays one, though its last sample finds its pipes closed" {
@@ -162,7 +163,7 @@ test "a pipeline stays one after a program in its middle has exited" {
     sample_after(edit survey, span)
   }
 
-  expect survey.findings().stages.map(stage => stage.scene.shape.least_widths()) == [[2]]
+  expect survey.findings().stages.map(stage => stage.shape.least_widths()) == [[2]]
 }
 
 test "a pipeline isn't narrowed along with a longer pool of the same programs" {
@@ -229,7 +230,7 @@ test "a proposal leaves each pipeline whole, and the job then fits" (
   [stage] = findings.stages else panic("there's one stage")
   length = job.busy_programs().size
   row = Int(job.tasks > 1)
-  expect stage.scene.shape.layers[row].width == length
+  expect stage.shape.layers[row].width == length
 
   widths = advice.advise(findings.used, stage).proposal() else {
     least = job.narrowed(1, 1).total()

@@ -11,27 +11,30 @@ pub data Setting { workers: Width? = none, threads: Width? = none }
 
 pub type Plan = nothing_proposed | nothing_to_set | nothing_fits | trials(List<Setting>)
 
-// `today` has the user's numbers. A job that loaded a library can have its threads set without one.
-pub fn Plan.of(first: Findings, today: Setting, has_libraries: Bool) -> Plan {
+// `today` has the user's numbers, and no setting takes the threads below `min_threads`. A job that
+// loaded a library can have its threads set without one.
+pub fn Plan.of(first: Findings, today: Setting, has_libraries: Bool, min_threads: Width) -> Plan {
   claim if result is :trials(settings) {
     every setting in settings {
       is_within(setting.workers, today.workers)
         and is_within(setting.threads, today.threads)
-        and every stage in first.shown_stages() { has_room(stage, setting, first.min_threads) }
+        and every stage in first.shown_stages() { has_room(stage, setting) }
     }
   }
 
   claim if result is :trials(settings) {
-    every setting in settings { keeps_threads(setting, first, today, has_libraries) }
+    every setting in settings {
+      keeps_threads(setting, first, today, has_libraries, min_threads)
+    }
   }
 
   stages = first.shown_stages()
-  advised = stages.map(stage => advice.advise(first.used, stage, first.min_threads))
+  advised = stages.map(stage => advice.advise(first.used, stage))
   if advised.all(given => given is :calm | :already_fits) { return :nothing_proposed }
 
   // A thread that slept wasn't seen, so today's number says best how many there are to keep.
   seen = most_seen(first)
-  kept = at_most(first.min_threads, today.threads else seen.threads)
+  kept = at_most(min_threads, today.threads else seen.threads)
   most = Setting {
     workers: today.workers.map(workers => at_most(workers, seen.workers)),
     threads: match today.threads {
@@ -43,9 +46,9 @@ pub fn Plan.of(first: Findings, today: Setting, has_libraries: Bool) -> Plan {
   if most == Setting {} { return :nothing_to_set }
 
   // Today's number doesn't hold a library's threads, and no variable may be set that low.
-  would_cut = has_libraries and kept < at_most(first.min_threads, seen.threads)
+  would_cut = has_libraries and kept < at_most(min_threads, seen.threads)
   if would_cut or advised.has(:short_of_processors) { return :nothing_fits }
-  settings = settings_up_to(most, kept, stages, first.min_threads)
+  settings = settings_up_to(most, kept, stages)
   if settings.is_empty() { :nothing_fits } else { :trials(settings) }
 }
 
@@ -60,11 +63,12 @@ pub spec fn keeps_threads(
   first: Findings,
   today: Setting,
   has_libraries: Bool,
+  min_threads: Width,
 ) -> Bool {
-  if setting.threads is some(threads) and threads < first.min_threads {
+  if setting.threads is some(threads) and threads < min_threads {
     (if today.threads is some(had) { threads >= had })
       and if has_libraries {
-        every stage in first.shown_stages() { threads >= stage.shape(first.min_threads).threads }
+        every stage in first.shown_stages() { threads >= stage.shape.threads }
       }
   }
 }
@@ -73,8 +77,8 @@ pub spec fn keeps_threads(
 pub fn most_seen(first: Findings) -> Setting {
   stages = first.shown_stages()
   Setting {
-    workers: stages.map(stage => workers_in(stage.scene.shape)).max(),
-    threads: stages.map(stage => stage.shape(first.min_threads).threads).max(),
+    workers: stages.map(stage => workers_in(stage.shape)).max(),
+    threads: stages.map(stage => stage.shape.threads).max(),
   }
 }
 
@@ -87,17 +91,12 @@ fn workers_layer(shape: Shape) -> Size? {
 
 // There's a round for `kept` threads, twice that and so on, and one at the most threads. More
 // threads never leave room for more workers, so those with most workers come first.
-fn settings_up_to(
-  most: Setting,
-  kept: Width,
-  stages: [Stage],
-  min_threads: Width,
-) -> List<Setting> {
+fn settings_up_to(most: Setting, kept: Width, stages: [Stage]) -> List<Setting> {
   claim every setting in result {
     is_within(setting.workers, most.workers)
       and is_within(setting.threads, most.threads)
       and (if setting.threads is some(count) { count >= kept })
-      and every stage in stages { has_room(stage, setting, min_threads) }
+      and every stage in stages { has_room(stage, setting) }
   }
 
   var settings = List<Setting>()
@@ -109,13 +108,11 @@ fn settings_up_to(
     with_most_workers = first_that_fits(
       counting_down(most.workers).map(workers => Setting { workers, threads }),
       stages,
-      min_threads,
     ) else break
 
     filled = first_that_fits(
       counting_down(most.threads, kept).map(more => Setting { ..with_most_workers, threads: more }),
       stages,
-      min_threads,
     ) else panic("it fits with the threads that it has")
     settings.push_unique(filled)
   }
@@ -140,26 +137,26 @@ fn counting_down(most: Width?, least: Width = 1) -> List<Width?> {
   List<Width?>.filled_by(top - least + 1, i => top - i)
 }
 
-fn first_that_fits(settings: [Setting], stages: [Stage], min_threads: Width) -> Setting? {
+fn first_that_fits(settings: [Setting], stages: [Stage]) -> Setting? {
   claim if result is some(setting) {
-    settings.has(setting) and every stage in stages { has_room(stage, setting, min_threads) }
+    settings.has(setting) and every stage in stages { has_room(stage, setting) }
   }
 
-  settings.first_where(setting => stages.all(stage => fits(stage, setting, min_threads)))
+  settings.first_where(setting => stages.all(stage => fits(stage, setting)))
 }
 
-fn fits(stage: Stage, setting: Setting, min_threads: Width) -> Bool {
-  claim result == has_room(stage, setting, min_threads)
+fn fits(stage: Stage, setting: Setting) -> Bool {
+  claim result == has_room(stage, setting)
 
-  widths = widths_under(stage.shape(min_threads), setting)
-  widths.workers() * widths.threads <= stage.scene.processors.count
+  widths = widths_under(stage.shape, setting)
+  widths.workers() * widths.threads <= stage.processors.count
     and stage.needed_by(widths) <= stage.totals.memory.budget
 }
 
 // It's the count that a proposal has to meet.
-pub spec fn has_room(stage: Stage, setting: Setting, min_threads: Width) -> Bool {
-  widths = widths_under(stage.shape(min_threads), setting)
-  product(widths.processes) * widths.threads <= stage.scene.processors.count
+pub spec fn has_room(stage: Stage, setting: Setting) -> Bool {
+  widths = widths_under(stage.shape, setting)
+  product(widths.processes) * widths.threads <= stage.processors.count
     and stage.needed_by(widths) <= stage.totals.memory.budget
 }
 

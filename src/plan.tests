@@ -12,7 +12,13 @@ fn plan_for(
 ) -> Plan {
   var used = Usage {}
   for each_stage in stages { used = used.plus(each_stage.totals.used) }
-  Plan.of(Findings { watched: 10s, samples: 100, used, stages, min_threads }, today, has_libraries)
+  kept = stages.map(each_stage => each_stage.keeping(min_threads))
+  Plan.of(
+    Findings { watched: 10s, samples: 100, used, stages: kept },
+    today,
+    has_libraries,
+    min_threads,
+  )
 }
 
 fn both(workers: Width, threads: Width) -> Setting { Setting { workers, threads } }

@@ -2,7 +2,7 @@
 import printf
 import unicode
 import ./advice { Advice }
-import ./division { Memory, Width, Widths, product }
+import ./division { Memory, Widths, product }
 import ./knobs { Library }
 import ./layers { Layer, Shape }
 import ./procfs { Usage }
@@ -16,7 +16,6 @@ pub data Findings {
   stages: List<Stage>,
   strain: Strain = Strain {},
   libraries: List<Library> = [],  // of all of its processes, which are only read for `try`
-  min_threads: Width = 1,         // that the user asked to keep in each worker
 }
 
 // Leaves out those with under 1% of the largest one's work.
@@ -26,9 +25,7 @@ pub fn Findings.shown_stages(self) -> List<Stage> {
 }
 
 pub fn render(findings: Findings) -> Text {
-  claim before describe(_, job, stage, min_threads) {
-    job == findings.used and findings.stages.has(stage) and min_threads == findings.min_threads
-  }
+  claim before describe(_, job, stage) { job == findings.used and findings.stages.has(stage) }
 
   claim if not findings.stages.is_empty() and advice.has_little_queueing(findings.used) {
     result.ends_with("leave the job as it is.\n")
@@ -44,9 +41,7 @@ pub fn render(findings: Findings) -> Text {
   }
 
   shown = findings.shown_stages()
-  for i, stage in shown {
-    text.add("\n{describe(i + 1, used, stage, findings.min_threads)}")
-  }
+  for i, stage in shown { text.add("\n{describe(i + 1, used, stage)}") }
 
   if shown.size < findings.stages.size {
     left_out = (findings.stages.size - shown.size).with_noun("stage", "stages")
@@ -61,41 +56,38 @@ pub fn render(findings: Findings) -> Text {
 }
 
 // `job` is what all of the job's threads used.
-fn describe(number: Int, job: Usage, stage: Stage, min_threads: Width) -> Text {
+fn describe(number: Int, job: Usage, stage: Stage) -> Text {
   // The table and the conclusion give this stage's advice, and nothing else.
   claim before unicode.format_table(rows, _) {
-    shows(rows, stage, min_threads, advice.advise(job, stage, min_threads).proposal())
+    shows(rows, stage, advice.advise(job, stage).proposal())
   }
 
   // A library's variable reaches threads that weren't seen, so none is below those to keep.
   claim before unicode.format_table(rows, _) {
-    if advice.advise(job, stage, min_threads) is :narrow(widths) and widths.threads < min_threads {
-      rows.get(stage.scene.shape.layers.size + 1) is some([.., how]) and how.is_empty()
+    if advice.advise(job, stage) is :narrow(widths) and widths.threads < stage.min_threads {
+      rows.get(stage.shape.layers.size + 1) is some([.., how]) and how.is_empty()
     }
   }
 
-  claim before conclusion(given, about, _) {
-    given == advice.advise(job, stage, min_threads) and about == stage
-  }
+  claim before conclusion(given, about) { given == advice.advise(job, stage) and about == stage }
 
-  given = advice.advise(job, stage, min_threads)
-  scene = stage.scene
+  given = advice.advise(job, stage)
   totals = stage.totals
-  competitors = scene.shape.competitors.with_noun("busy thread", "busy threads")
-  processors = scene.processors.count.with_noun("processor", "processors")
+  competitors = stage.shape.competitors.with_noun("busy thread", "busy threads")
+  processors = stage.processors.count.with_noun("processor", "processors")
   lines: List<Text> = [
-    "{competitors} at once on {processors} ({scene.processors.limit.description}), queueing {queued_percent(totals.used)}% of the time.",
-    "Sleeping threads, which aren't counted: {scene.asleep}.",
+    "{competitors} at once on {processors} ({stage.processors.limit.description}), queueing {queued_percent(totals.used)}% of the time.",
+    "Sleeping threads, which aren't counted: {stage.asleep}.",
     "",
-    layer_table(stage, min_threads, given.proposal()),
-    conclusion(given, stage, min_threads),
+    layer_table(stage, given.proposal()),
+    conclusion(given, stage),
   ]
 
-  heading = "Stage {number}: {programs(scene.shape)}, for {seconds(totals.lasted)} from {seconds(totals.began)}"
+  heading = "Stage {number}: {programs(stage.shape)}, for {seconds(totals.lasted)} from {seconds(totals.began)}"
   "{printf.replace_control_chars(heading)}\n{indent(lines.join("\n"))}"
 }
 
-fn conclusion(given: Advice, stage: Stage, min_threads: Width) -> Text {
+fn conclusion(given: Advice, stage: Stage) -> Text {
   claim if given is :narrow(widths) {
     result.starts_with(
       "That needs about {size(stage.needed_by(widths))} of the {size(stage.totals.memory.budget)} "
@@ -113,23 +105,22 @@ fn conclusion(given: Advice, stage: Stage, min_threads: Width) -> Text {
     :already_fits =>
       "Leave this stage as it is: it fits. It queued behind other programs, or because of a\n"
         + "quota, or because some of its threads are pinned to the same processor."
-    :short_of_processors | :short_of_memory =>
-      "No division fits. {shortages(stage, min_threads).join("\n")}"
+    :short_of_processors | :short_of_memory => "No division fits. {shortages(stage).join("\n")}"
     :narrow(widths) =>
       "That needs about {size(stage.needed_by(widths))} of the {size(stage.totals.memory.budget)} "
-        + "of memory that it may use, {member_sizes(stage.scene.shape, stage.memory())}."
+        + "of memory that it may use, {member_sizes(stage.shape, stage.memory())}."
   }
 }
 
 // Returns a sentence for each thing that the stage has too little of, even at its narrowest.
-fn shortages(stage: Stage, min_threads: Width) -> List<Text> {
-  shape = stage.shape(min_threads)
-  processors = stage.scene.processors
+fn shortages(stage: Stage) -> List<Text> {
+  shape = stage.shape
+  processors = stage.processors
   has_pipeline = shape.layers.any(layer => layer.is_pipeline())
   narrowest = if has_pipeline { "With its pipeline whole" } else { "With one worker" }
   var sentences = List<Text>()
-  kept = shape.kept_threads(min_threads)
-  least = shape.least_processors(kept)
+  kept = stage.kept_threads()
+  least = stage.least_processors()
   if least > processors.count {
     sentences.push("{narrowest} it needs {least} processors, and it may use {processors.count}.")
     if kept > 1 {
@@ -166,8 +157,8 @@ fn launcher_sizes(sizes: [Size]) -> Text {
   if phrases.is_empty() { "" } else { "{phrases.join(", ")} and " }
 }
 
-fn layer_table(stage: Stage, min_threads: Width, proposed: Widths?) -> Text {
-  shape = stage.scene.shape
+fn layer_table(stage: Stage, proposed: Widths?) -> Text {
+  shape = stage.shape
   var rows: List<List<Text>> = [["Layer", "Where", "Seen"]]
   if proposed is not none { rows[0].append(["Proposed", "How"]) }
   for i in 0..shape.layers.size {
@@ -177,7 +168,7 @@ fn layer_table(stage: Stage, min_threads: Width, proposed: Widths?) -> Text {
     rows.push(layer_row(shape.layers, i, proposed))
   }
 
-  rows.push(threads_row(stage, min_threads, proposed))
+  rows.push(threads_row(stage, proposed))
   if proposed is some(widths) {
     rows.push(["in all", "", "{shape.competitors}", "{widths.workers() * widths.threads}"])
   }
@@ -198,14 +189,14 @@ fn layer_row(layers: [Layer], at: Size, proposed: Widths?) -> List<Text> {
   row
 }
 
-fn threads_row(stage: Stage, min_threads: Width, proposed: Widths?) -> List<Text> {
-  claim shows_threads(result, stage, min_threads, proposed)
+fn threads_row(stage: Stage, proposed: Widths?) -> List<Text> {
+  claim shows_threads(result, stage, proposed)
 
-  shape = stage.shape(min_threads)
+  shape = stage.shape
   place = "in {if shape.layers.is_empty() { "" } else { "each " }}{shape.worker}"
   var row: List<Text> = ["threads", place, "{shape.threads}"]
   if proposed is some(widths) {
-    how = knobs.for_threads(stage.totals.libraries, widths.threads, min_threads)
+    how = knobs.for_threads(stage.totals.libraries, widths.threads, stage.min_threads)
     row.append(["{widths.threads}", how])
   }
 
@@ -214,14 +205,12 @@ fn threads_row(stage: Stage, min_threads: Width, proposed: Widths?) -> List<Text
 
 // Below its heading, a table has a row for each layer, one for the threads, and any proposal's
 // total.
-spec fn shows(rows: [List<Text>], stage: Stage, min_threads: Width, proposed: Widths?) -> Bool {
-  layers = stage.scene.shape.layers
+spec fn shows(rows: [List<Text>], stage: Stage, proposed: Widths?) -> Bool {
+  layers = stage.shape.layers
   rows.size == layers.size + (if proposed is none { 2 } else { 3 })
     and (every at in 0..layers.size { shows_layer(rows[at + 1], layers, at, proposed) })
-    and shows_threads(rows[layers.size + 1], stage, min_threads, proposed)
-    and if proposed is some(widths) {
-      shows_total(rows[layers.size + 2], stage.scene.shape, widths)
-    }
+    and shows_threads(rows[layers.size + 1], stage, proposed)
+    and if proposed is some(widths) { shows_total(rows[layers.size + 2], stage.shape, widths) }
 }
 
 // A row's third cell is what was seen. With a proposal, its width and how to set that follow.
@@ -235,13 +224,13 @@ spec fn shows_layer(row: [Text], layers: [Layer], at: Int, proposed: Widths?) ->
     and row[4] == knobs.for_launcher(layer.launcher, width)
 }
 
-spec fn shows_threads(row: [Text], stage: Stage, min_threads: Width, proposed: Widths?) -> Bool {
-  seen = stage.shape(min_threads).threads
+spec fn shows_threads(row: [Text], stage: Stage, proposed: Widths?) -> Bool {
+  seen = stage.shape.threads
   widths = proposed else return row.size == 3 and is_number(row[2], seen)
   row.size == 5
     and is_number(row[2], seen)
     and is_number(row[3], widths.threads)
-    and row[4] == knobs.for_threads(stage.totals.libraries, widths.threads, min_threads)
+    and row[4] == knobs.for_threads(stage.totals.libraries, widths.threads, stage.min_threads)
 }
 
 spec fn shows_total(row: [Text], shape: Shape, widths: Widths) -> Bool {

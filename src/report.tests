@@ -1,3 +1,4 @@
+import ./division { Width }
 import ./examples { plenty, scene, squeezed, stage }
 import ./samples { Scene }
 
@@ -8,8 +9,7 @@ fn report_on(stages: List<Stage>, min_threads: Width = 1) -> Text {
     watched: 10s * stages.size,
     samples: 100 * stages.size,
     used,
-    stages,
-    min_threads,
+    stages: stages.map(each_stage => each_stage.keeping(min_threads)),
   })
 }
 

@@ -1,5 +1,5 @@
 // Sorts samples into stages. Times are added up, but widths never are: a stage is described by one
-// of its samples, so what it shows was really competing at one moment.
+// of its samples. Only its threads may be another's, when the user asks to keep some.
 //
 // This is how a sample gets into a stage:
 // - Its Shape (layers.stet) is the layers and the threads that were competing.
@@ -15,46 +15,67 @@
 //   or its flicker. So one Step may have several Stages.
 import ./division { Memory, Width, Widths }
 import ./layers { Role, Shape }
-import ./samples { Sample, Scene, Totals }
+import ./samples { Processors, Sample, Scene, Totals }
 import ./sizing { Layout }
 import ./suspects { Suspects }
 
-pub type Stage { pub readonly scene: Scene, pub readonly totals: Totals }
+// It's shown and planned with `shape`, and the user asked to keep `min_threads` in each worker.
+pub type Stage {
+  pub readonly shape: Shape,
+  pub readonly processors: Processors,
+  pub readonly asleep: Size,
+  pub readonly totals: Totals,
+  pub readonly min_threads: Width = 1,
+}
   // Its widths and its processors are those of one of its own samples.
-  claim any sample in @totals.samples { sample.scene == @scene }
-
-  // A sample that was short of processors isn't left as it is for fitting, and isn't given widths
-  // that were made for more processors than it had.
-  claim every sample in @totals.samples {
-    processors = sample.scene.processors.count
-    sample.scene.shape.competitors <= processors
-      or (@scene.processors.count <= processors
-        and @scene.processors.count < @scene.shape.competitors)
+  claim any sample in @totals.samples {
+    (sample.scene.processors, sample.scene.asleep) == (@processors, @asleep)
+      and Shape { ..sample.scene.shape, threads: @shape.threads } == @shape
+      and (@min_threads > 1 or sample.scene.shape.threads == @shape.threads)
   }
+
+  // With threads to keep, it has the most that any of them had.
+  claim any sample in @totals.samples { sample.scene.shape.threads == @shape.threads }
+  claim @min_threads == 1
+    or every sample in @totals.samples { sample.scene.shape.threads <= @shape.threads }
+
+  claim fits_no_better(@shape.competitors, @processors.count, @totals.samples)
+
+// A sample that was short of processors isn't left as it is for fitting, and isn't given widths
+// that were made for more processors than it had.
+spec fn fits_no_better(competitors: Int, processors: Int, samples: [Sample]) -> Bool {
+  every sample in samples {
+    had = sample.scene.processors.count
+    sample.scene.shape.competitors <= had or (processors <= had and processors < competitors)
+  }
+}
 
 pub fn Stage.of(sample: Sample) -> Stage {
-  Stage { scene: sample.scene, totals: Totals.of(sample) }
+  Draft { scene: sample.scene, totals: Totals.of(sample) }.finish()
 }
 
-// The shape that it's shown and planned with. If threads are to be kept, its workers count as
-// having the most that any sample caught, however briefly.
-pub fn Stage.shape(self, min_threads: Width) -> Shape {
-  claim result == Shape { ..@scene.shape, threads: result.threads }
-  claim any sample in @totals.samples { sample.scene.shape.threads == result.threads }
-  claim if min_threads == 1 {
-    result.threads == @scene.shape.threads
-  } else {
-    every sample in @totals.samples { sample.scene.shape.threads <= result.threads }
-  }
+// The same stage, for a user who asks to keep some threads in each worker. Its workers then count
+// as having the most that any sample caught, however briefly.
+pub fn Stage.keeping(take self, min_threads: Width) -> Stage {
+  require @min_threads == 1
+  claim result.min_threads == min_threads
+  claim result.processors == @processors and identical(result.totals, @totals)
+  claim result.shape == Shape { ..@shape, threads: result.shape.threads }
 
-  if min_threads == 1 {
-    @scene.shape
-  } else {
-    Shape { ..@scene.shape, threads: @totals.most_threads }
-  }
+  if min_threads == 1 { return self }
+  shape = Shape { ..@shape, threads: @totals.most_threads }
+  Stage { ..self, shape, min_threads }
 }
 
-fn Stage.layout(self) -> Layout { Layout.of(@scene.shape, @totals.habits, @totals.attendance) }
+pub fn Stage.is_crowded(self) -> Bool { @shape.competitors > @processors.count }
+
+// The fewest threads that each worker can be left.
+pub fn Stage.kept_threads(self) -> Width { min(@min_threads, @shape.threads) }
+
+// The processors that it needs at its narrowest.
+pub fn Stage.least_processors(self) -> Width { @shape.least_processors(@kept_threads()) }
+
+fn Stage.layout(self) -> Layout { Layout.of(@shape, @totals.habits, @totals.attendance) }
 
 pub fn Stage.memory(self) -> Memory {
   // The count covers all that each of its samples found, with as many members as were there.
@@ -69,23 +90,17 @@ pub fn Stage.memory(self) -> Memory {
 }
 
 // The sizes to plan by, in which a pipeline is one member that has all of its programs.
-pub fn Stage.planned_memory(self) -> Memory { @memory().with_copies(@scene.shape.copies()) }
+pub fn Stage.planned_memory(self) -> Memory { @memory().with_copies(@shape.copies()) }
 
 // The bytes that the job would hold with these widths.
 pub fn Stage.needed_by(self, widths: Widths) -> Int {
-  spec others = @scene.shape.without_pipelines(widths).processes
-  spec members = division.times(others, @scene.shape.copies())
+  spec others = @shape.without_pipelines(widths).processes
+  spec members = division.times(others, @shape.copies())
   claim result == @memory().need(members) by {
-    division.copies_are_counted(
-      @memory(),
-      @scene.shape.copies(),
-      @planned_memory(),
-      others,
-      members,
-    )
+    division.copies_are_counted(@memory(), @shape.copies(), @planned_memory(), others, members)
   }
 
-  @planned_memory().needed_by(@scene.shape.without_pipelines(widths))
+  @planned_memory().needed_by(@shape.without_pipelines(widths))
 }
 
 // How many times a sample is counted, in all of the stages.
@@ -237,35 +252,56 @@ pub fn Pile.main_scenes(self) -> List<Scene> {
 pub fn Pile.stages(self) -> List<Stage> {
   claim every sample: Sample { count_in(result, sample) == @count_of(sample) }
 
-  var candidates = List<Stage>()
+  var candidates = List<Draft>()
   for _, group in @groups {
     invariant every sample: Sample {
-      count_in(candidates, sample)
+      count_in_drafts(candidates, sample)
           + _rest.entry_list().sum(left => left.value.totals.samples.count_of(sample))
         == @count_of(sample)
     }
 
-    candidates.push(Stage { scene: group.typical_scene(), totals: group.totals })
+    candidates.push(Draft { scene: group.typical_scene(), totals: group.totals })
   }
 
-  candidates.sort_by(stage => (-stage.totals.used.demand().micros(), stage.totals.began))
-  var stages = List<Stage>()
+  candidates.sort_by(draft => (-draft.totals.used.demand().micros(), draft.totals.began))
+  var drafts = List<Draft>()
   for i, candidate in candidates {
     invariant every sample: Sample {
-      count_in(stages, sample) == count_in(candidates[..i], sample)
+      count_in_drafts(drafts, sample) == count_in_drafts(candidates[..i], sample)
     }
 
-    match stages.find_where(stage => is_part_of(candidate, stage)) {
-      some(at) => stages[at].absorb(candidate)
-      none => stages.push(candidate)
+    match drafts.find_where(draft => is_part_of(candidate, draft)) {
+      some(at) => drafts[at].absorb(candidate)
+      none => drafts.push(candidate)
     }
   }
 
-  stages.sorted_by(stage => stage.totals.began)
+  drafts.sort_by(draft => draft.totals.began)
+  var stages = List<Stage>()
+  for draft in take drafts { stages.push(draft.finish()) }
+  stages
+}
+
+// A stage that's still taking in lighter ones. `scene` is the one that shows it so far.
+type Draft { scene: Scene, totals: Totals }
+  claim any sample in @totals.samples { sample.scene == @scene }
+  claim fits_no_better(@scene.shape.competitors, @scene.processors.count, @totals.samples)
+
+spec fn count_in_drafts(drafts: [Draft], sample: Sample) -> Int {
+  drafts.sum(draft => draft.totals.samples.count_of(sample))
+}
+
+fn Draft.finish(take self) -> Stage {
+  Stage {
+    shape: @scene.shape,
+    processors: @scene.processors,
+    asleep: @scene.asleep,
+    totals: @totals,
+  }
 }
 
 // Whether the lighter stage is only the heavier one starting up, tailing off or flickering.
-fn is_part_of(lighter: Stage, heavier: Stage) -> Bool {
+fn is_part_of(lighter: Draft, heavier: Draft) -> Bool {
   small = lighter.scene
   large = heavier.scene
 
@@ -293,7 +329,7 @@ fn is_piped_unlike(small: Shape, large: Shape) -> Bool {
   ) and large.layers.all(layer => layer.piping is :apart)
 }
 
-fn is_blip(lighter: Stage, heavier: Stage) -> Bool {
+fn is_blip(lighter: Draft, heavier: Draft) -> Bool {
   lighter.totals.used.demand() * 10 < heavier.totals.used.demand()
 }
 
@@ -302,7 +338,7 @@ fn slack(scene: Scene) -> Int { 1 + scene.shape.busy_processes / 4 }
 
 // A proposal only narrows the layers that are shown. So if a lighter part has one more, as a pool
 // does beside a long tail of one worker, it shows the stage.
-fn Stage.absorb(edit self, lighter: Stage) {
+fn Draft.absorb(edit self, lighter: Draft) {
   require is_part_of(lighter, self)
   claim @totals.samples == old @totals.samples + lighter.totals.samples
 
@@ -312,7 +348,7 @@ fn Stage.absorb(edit self, lighter: Stage) {
 }
 
 // A few more processes of one thread each, such as a launcher at work, don't make a layer.
-fn adds_a_layer(lighter: Stage, heavier: Stage) -> Bool {
+fn adds_a_layer(lighter: Draft, heavier: Draft) -> Bool {
   small = lighter.scene
   large = heavier.scene
   not is_blip(lighter, heavier)

@@ -19,8 +19,9 @@ import ./pauses { Lap, Stopwatch }
 import ./pipes { Pipelines }
 import ./procfs { Elapsed, Usage }
 import ./report { Findings }
-import ./samples { Scene }
+import ./samples { Processors }
 import ./snapshot { Snapshot }
+import ./stages { Stage }
 import ./strain { Strain }
 import ./suspects { Suspects }
 import ./turnover { Turnover }
@@ -39,14 +40,15 @@ pub type Scope =
   | stages     // what the report needs
   | whole_run  // every process's libraries too, and the job's memory even while it sleeps
 
-spec fn Options.allow(self, scene: Scene, budget: Int) -> Bool {
-  (if @processors is some(count) { scene.processors.count <= count })
+spec fn Options.allow(self, processors: Processors, budget: Int) -> Bool {
+  (if @processors is some(count) { processors.count <= count })
     and (if @memory is some(bytes) { budget <= bytes })
 }
 
 pub spec fn Options.are_kept_by(self, findings: Findings) -> Bool {
-  findings.min_threads == @min_threads
-    and every stage in findings.stages { @allow(stage.scene, stage.totals.memory.budget) }
+  every stage in findings.stages {
+    @allow(stage.processors, stage.totals.memory.budget) and stage.min_threads == @min_threads
+  }
 }
 
 pub type Survey {
@@ -75,7 +77,9 @@ pub type Survey {
   pub readonly quiet_for: Elapsed = 0s,    // since that one, unless the watcher was suspended
   pub readonly rest: Duration,             // how long to wait for the next sample
 }
-  claim every sample in @history.recorded { @options.allow(sample.scene, sample.memory.budget) }
+  claim every sample in @history.recorded {
+    @options.allow(sample.scene.processors, sample.memory.budget)
+  }
 
 // Takes the first look, which later samples are compared with.
 pub fn Survey.begin(take job: Family, options: Options, scope: Scope = :stages) -> Survey {
@@ -276,14 +280,15 @@ pub fn Survey.forget_exited(edit self) {
 pub fn Survey.findings(self) -> Findings {
   claim @options.are_kept_by(result)
 
+  var stages = List<Stage>()
+  for stage in take @history.stages() { stages.push(stage.keeping(@options.min_threads)) }
   Findings {
     watched: @last_sample - @began,
     samples: @samples,
     used: @used,
-    stages: @history.stages(),
+    stages,
     strain: @strain,
     libraries: knobs.Library.all.filter(library => @libraries.has(library)),
-    min_threads: @options.min_threads,
   }
 }
 

@@ -4,8 +4,6 @@ import unix { FakeMachine, FakeProcess, Process }
 import ./fake_job { begin, end_all_but_the_shell, put, put_task, sample_after, shell, usual }
 import ./fake_proc { FakeTask, FakeThread }
 import ./layers { Member }
-import ./samples { Processors }
-import ./stages { Stage }
 
 with Fs, Disk, FileInfo, FileControl = FakeDisk.new(),
   Process = FakeProcess.new(),
@@ -34,9 +32,9 @@ test "the layers, the queueing and the memory of a nested job" {
   findings = watch(fare)
   expect findings.samples == 10 and findings.used == Usage { ran: 4s, queued: 12s }
   stage = only_stage(findings)
-  expect stage.scene.shape.widths() == division.Widths { processes: [4], threads: 4 }
-  expect stage.scene.asleep == 5
-  expect stage.scene.processors == Processors { count: 4, limit: :affinity }
+  expect stage.shape.widths() == division.Widths { processes: [4], threads: 4 }
+  expect stage.asleep == 5
+  expect stage.processors == Processors { count: 4, limit: :affinity }
   expect stage.memory()
     == division.Memory { budget: 1050 << 20, fixed: 10 << 20, per_worker: 10 << 20 }
 }
@@ -70,12 +68,12 @@ test "the memory of a pool that's starting up isn't charged to the one before it
   watch_pool(edit survey, large, 2, 1)
   watch_pool(edit survey, large, 2, 6, age: 2s)
   expect survey.findings().stages.map(stage => {
-    (stage.scene.shape.competitors, stage.totals.lasted, stage.memory().per_worker >> 20)
+    (stage.shape.competitors, stage.totals.lasted, stage.memory().per_worker >> 20)
   }) == [(6, 2s, 1), (12, 4s, 300)]
 }
 
 test "the workers' affinity counts, and not their launcher's" {
-  expect only_stage(watch(FakeTask { ..fare, cpus: "1,3" })).scene.processors.count == 2
+  expect only_stage(watch(FakeTask { ..fare, cpus: "1,3" })).processors.count == 2
 }
 
 test "the workers' control group limits processors and memory" {
@@ -84,19 +82,19 @@ test "the workers' control group limits processors and memory" {
   put("/sys/fs/cgroup/a/memory.current", "{60 << 20}\n")
   put("/sys/fs/cgroup/a/memory.stat", "active_file 0\ninactive_file 0\n")
   stage = only_stage(watch(FakeTask { ..fare, cgroup: "/a/b" }))
-  expect stage.scene.processors == Processors { count: 3, limit: :quota }
+  expect stage.processors == Processors { count: 3, limit: :quota }
   expect stage.totals.memory.budget == 54 << 20
 }
 
 test "the user's limits can lower the system's" {
   stage = only_stage(watch(fare, Options { ..usual, processors: 2, memory: 99 }))
-  expect stage.scene.processors == Processors { count: 2, limit: :option }
+  expect stage.processors == Processors { count: 2, limit: :option }
   expect stage.totals.memory.budget == 99
 }
 
 test "the user's limits can't raise the system's" {
   stage = only_stage(watch(fare, Options { ..usual, processors: 64, memory: 1 << 40 }))
-  expect stage.scene.processors.count == 4 and stage.totals.memory.budget == 1050 << 20
+  expect stage.processors.count == 4 and stage.totals.memory.budget == 1050 << 20
 }
 
 test "a kernel that doesn't report queueing is refused" {
@@ -131,7 +129,7 @@ test "a group counts if it has all of the busy processes, wherever the idle ones
     FakeTask { pid: 120, parent: 10, name: "tee", cgroup: "/b" },
   ])
   [stage] = survey.next_stages() else panic("there's one stage")
-  expect stage.scene.processors.count == 3 and stage.totals.memory.budget == 500 << 20
+  expect stage.processors.count == 3 and stage.totals.memory.budget == 500 << 20
 }
 
 const version_1_mounts = """
@@ -149,7 +147,7 @@ test "in version 1, each limit is read from its own hierarchy" {
   put("/sys/fs/cgroup/memory/m/memory.usage_in_bytes", "{20 << 20}\n")
   put("/sys/fs/cgroup/memory/m/memory.stat", "total_active_file 0\ntotal_inactive_file 0\n")
   [stage] = survey.next_stages() else panic("there's one stage")
-  expect stage.scene.processors.count == 2 and stage.totals.memory.budget == 64 << 20
+  expect stage.processors.count == 2 and stage.totals.memory.budget == 64 << 20
 }
 
 // The job is in a group of version 1, which allows it two processors and 64 MiB.
@@ -171,7 +169,7 @@ test "a worker that's exiting doesn't lift the job's limits" {
   var survey =
     begin_in_version_1([worker_at(100), FakeTask { ..worker_at(110), threads: [exiting] }])
   [stage] = survey.next_stages() else panic("there's one stage")
-  expect stage.scene.processors.count == 2 and stage.totals.memory.budget == 64 << 20
+  expect stage.processors.count == 2 and stage.totals.memory.budget == 64 << 20
 }
 
 type Health = well | first_thread_exited | exiting
@@ -190,8 +188,7 @@ test "whichever workers are exiting, each stage has the job's limits" (workers: 
 
   var survey = begin_in_version_1(job)
   is_working = workers.first_items(5).any(health => health is not :exiting)
-  expect survey.next_stages()
-      .map(stage => (stage.scene.processors.count, stage.totals.memory.budget))
+  expect survey.next_stages().map(stage => (stage.processors.count, stage.totals.memory.budget))
     == List.filled(Int(is_working), (2, 64 << 20))
 }
 
@@ -200,7 +197,7 @@ test "workers that are pinned apart have all of their processors between them" {
     FakeTask { ..worker_at(100), cpus: "0-1" },
     FakeTask { ..worker_at(110), cpus: "1,5" },
   ])
-  expect survey.next_stages()[0].scene.processors.count == 3
+  expect survey.next_stages()[0].processors.count == 3
 }
 
 type Cpu = Int where 0 <= it <= 9
@@ -221,7 +218,7 @@ test "a stage has just the processors that one of its workers could run on now" 
     FakeTask { ..worker_at(110), cpus: "{second.0}-{last}" },
   ])
   usable = online.filter(cpu => cpu == first.0 or first.1.has(cpu) or second.0 <= cpu <= last)
-  expect survey.next_stages()[0].scene.processors.count == Set.of(usable).size
+  expect survey.next_stages()[0].processors.count == Set.of(usable).size
 }
 
 test "a worker that grows is measured again, and its peak is kept" {

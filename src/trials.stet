@@ -60,9 +60,7 @@ fn Series.run_all(
   claim before Series.run(_, setting, is_trial, _, _) {
     if is_trial {
       any Series.run(_, _, was_trial, _, _) returned found {
-        not was_trial and every stage in found.1.shown_stages() {
-          plan.has_room(stage, setting, found.1.min_threads)
-        }
+        not was_trial and every stage in found.1.shown_stages() { plan.has_room(stage, setting) }
       }
     } else {
       setting == today
@@ -74,8 +72,14 @@ fn Series.run_all(
     if is_trial {
       any Series.run(_, _, was_trial, _, _) returned found {
         not was_trial
-          and found.1.min_threads == old @options.min_threads
-          and plan.keeps_threads(setting, found.1, today, not found.1.libraries.is_empty())
+          and (old @options).are_kept_by(found.1)
+          and plan.keeps_threads(
+            setting,
+            found.1,
+            today,
+            not found.1.libraries.is_empty(),
+            old @options.min_threads,
+          )
       }
     }
   }
@@ -88,7 +92,12 @@ fn Series.run_all(
   (first, findings) = @run(today, false, command_with, signals)
   if first.code != 0 { return :first_failed(first.code) }
   @board.recipe.libraries = findings.libraries
-  settings = match Plan.of(findings, today, not findings.libraries.is_empty()) {
+  settings = match Plan.of(
+    findings,
+    today,
+    not findings.libraries.is_empty(),
+    @options.min_threads,
+  ) {
     :nothing_proposed => return :nothing_proposed
     :nothing_to_set => return :nothing_to_set
     :nothing_fits => return :nothing_fits
@@ -147,7 +156,7 @@ fn Series.run(
       and result.0.setting == setting
   }
 
-  claim if succeeds { result.1.min_threads == old @options.min_threads }
+  claim if succeeds { (old @options).are_kept_by(result.1) }
 
   // A library's variable reaches the whole job, so none is set below the threads to keep.
   claim before launch.time(_, variables, _, _) {
