@@ -1,4 +1,5 @@
 // Decides which trial wins, if any.
+import exec
 import ./plan { Setting }
 import ./procfs { Elapsed, Usage }
 import ./report { Findings }
@@ -9,7 +10,8 @@ import ./survey { Options }
 pub data Run {
   setting: Setting,
   is_trial: Bool,
-  code: u8,  // as a shell would give it
+  variables: List<exec.Variable> = [],  // that were set for it
+  code: u8,                             // as a shell would give it
   time: Elapsed,
   used: Usage = Usage {},
   strain: Strain = Strain {},

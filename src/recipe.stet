@@ -1,20 +1,12 @@
-// Puts a setting into the job's arguments and variables.
+// Puts a setting into the job's arguments, and words the line that runs it.
 import exec
 import printf
 import shlex
 import system
-import ./division { Width }
-import ./knobs { Library }
 import ./plan { Setting }
 
-// The user's command, with its placeholders. `libraries` are those whose variables are set, though
-// never below `min_threads`.
-pub data Recipe {
-  program: Text,
-  arguments: List<Text>,
-  libraries: List<Library> = [],
-  min_threads: Width = 1,
-}
+// The user's command, with its placeholders.
+pub data Recipe { program: Text, arguments: List<Text> }
 
 pub table Mismatch | message: LogLine {
   workers          | "--workers and a \{workers} in the arguments need each other"
@@ -42,14 +34,9 @@ pub fn Recipe.arguments_for(self, setting: Setting) -> List<Text> {
   arguments
 }
 
-pub fn Recipe.variables_for(self, setting: Setting) -> List<exec.Variable> {
-  threads = setting.threads else return []
-  knobs.variables(@libraries, threads, @min_threads)
-}
-
 // Returns what to paste into a shell to run the job with a setting.
-pub fn Recipe.shell_line(self, setting: Setting) -> Text {
-  var words = @variables_for(setting).map(variable => "{variable.name}={variable.value}")
+pub fn Recipe.shell_line(self, setting: Setting, variables: List<exec.Variable> = []) -> Text {
+  var words = variables.map(variable => "{variable.name}={variable.value}")
   words.push(quote_program(@program))
   for argument in @arguments_for(setting) { words.push(quote(argument)) }
   words.join(" ")

@@ -1,5 +1,6 @@
 import io
 import unix { FakeStderr, Stderr }
+import ./knobs
 
 const pool = Recipe {
   program: "sh",
@@ -26,7 +27,7 @@ test "a placeholder and its option need each other" {
 }
 
 test "the line sets each library's variable once" {
-  expect Recipe { ..pool, libraries: [:gnu_openmp, :llvm_openmp, :mkl] }.shell_line(two_by_one)
+  expect pool.shell_line(two_by_one, knobs.variables([:gnu_openmp, :llvm_openmp, :mkl], 1, 1))
     == `OMP_NUM_THREADS=1 MKL_NUM_THREADS=1 sh -c 'xargs -P 2 -I{} ./fare 1 1'`
 }
 

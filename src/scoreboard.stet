@@ -73,7 +73,7 @@ fn Scoreboard.explain(self, conclusion: Conclusion) -> Text {
 fn Scoreboard.announce(self, winner: Winner) -> Text {
   (workers, threads) = @numbers_of(winner.run.setting)
   "The winner is {workers} x {threads}. It {difference(winner)} against the unchanged job's"
-    + " {seconds(winner.unchanged)}. To run it:\n\n{@recipe.shell_line(winner.run.setting)}"
+    + " {seconds(winner.unchanged)}. To run it:\n\n{@recipe.shell_line(winner.run.setting, winner.run.variables)}"
 }
 
 fn difference(winner: Winner) -> Text {

@@ -1,10 +1,12 @@
+import ./knobs
 import ./procfs { Elapsed, Usage }
 import ./strain { Strain }
 
-const job = Recipe { program: "pool", arguments: ["-P", `{workers}`], libraries: [:gnu_openmp] }
+const job = Recipe { program: "pool", arguments: ["-P", `{workers}`] }
 
 fn trial(workers: Width, threads: Width, time: Elapsed, code: u8 = 0) -> Run {
-  Run { setting: Setting { workers, threads }, is_trial: true, code, time }
+  variables = knobs.variables([:gnu_openmp], threads, 1)
+  Run { setting: Setting { workers, threads }, is_trial: true, variables, code, time }
 }
 
 const crowded = Strain { crowded: 3s }

@@ -3,6 +3,7 @@ import exec
 import io
 import sockets { SignalQueue }
 import ./contest { Run }
+import ./knobs { Library }
 import ./launch { Ending, NotStarted, Stopped }
 import ./plan { Plan, Setting }
 import ./recipe { Recipe }
@@ -21,11 +22,7 @@ pub fn compare(
   command_with: pure fn([Text]) -> Command,
 ) -> u8 {
   sockets.receive_signals(launch.caught, signals => {
-    var series = Series {
-      board: Scoreboard { recipe: Recipe { ..recipe, min_threads: options.min_threads } },
-      options,
-    }
-
+    var series = Series { board: Scoreboard { recipe }, options }
     conclusion = series.run_all(today, command_with, signals) catch e {
       match e {
         Stopped { signal } => Conclusion.interrupted(signal)
@@ -47,8 +44,8 @@ fn exit_code(conclusion: Conclusion) -> u8 {
   }
 }
 
-type Series { board: Scoreboard, options: Options }
-  claim @board.recipe.min_threads == @options.min_threads
+// `libraries` are those that the first run loaded.
+type Series { board: Scoreboard, options: Options, libraries: List<Library> = [] }
 
 fn Series.run_all(
   edit self,
@@ -91,7 +88,7 @@ fn Series.run_all(
 
   (first, findings) = @run(today, false, command_with, signals)
   if first.code != 0 { return :first_failed(first.code) }
-  @board.recipe.libraries = findings.libraries
+  @libraries = findings.libraries
   settings = match Plan.of(
     findings,
     today,
@@ -167,7 +164,12 @@ fn Series.run(
     }
   }
 
-  variables: List<exec.Variable> = if is_trial { @board.recipe.variables_for(setting) } else { [] }
+  variables: List<exec.Variable> = if is_trial and setting.threads is some(threads) {
+    knobs.variables(@libraries, threads, @options.min_threads)
+  } else {
+    []
+  }
+
   command = command_with(@board.recipe.arguments_for(setting))
   timed = launch.time(command, variables, @options, signals)
   findings = timed.outcome.findings else {
@@ -183,7 +185,16 @@ fn Series.run(
   // Any doubt goes against the trial, so that it's only called faster if it was.
   time = if is_trial { timed.at_most } else { timed.at_least }
   code = timed.outcome.ending.code()
-  run = Run { setting, is_trial, code, time, used: findings.used, strain: findings.strain }
+  run = Run {
+    setting,
+    is_trial,
+    variables,
+    code,
+    time,
+    used: findings.used,
+    strain: findings.strain,
+  }
+
   @board.runs.push(run)
   if timed.stop is some(signal) { fail Stopped { signal } }
   (run, findings)
