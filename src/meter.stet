@@ -31,6 +31,7 @@ pub fn Meter.is_due(self, now: MonotonicTime) -> Bool { now >= @next_check }
 // `groups` are the job's control groups, and `asked` is the user's limit.
 // Returns none if the busy workers have all exited, which leaves nothing to size a worker by.
 pub fn Meter.measure(edit self, tree: Tree, groups: [Text], asked: Size?) -> Measurement? {
+  claim if succeeds and result is some(memory) and asked is some(bytes) { memory.budget <= bytes }
   claim if succeeds and result is some(memory) {
     last with_footprints(seen, _) returned some(members)
       and seen == tree

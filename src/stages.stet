@@ -278,7 +278,15 @@ pub fn Pile.stages(self) -> List<Stage> {
 
   drafts.sort_by(draft => draft.totals.began)
   var stages = List<Stage>()
-  for draft in take drafts { stages.push(draft.finish()) }
+  spec merged = drafts
+  for i, draft in take drafts {
+    invariant every sample: Sample {
+      count_in(stages, sample) == count_in_drafts(merged[..i], sample)
+    }
+
+    stages.push(draft.finish())
+  }
+
   stages
 }
 

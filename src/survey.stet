@@ -213,6 +213,10 @@ fn Survey.record(
   now: MonotonicTime,
   span: Span,
 ) -> Bool {
+  proved require if seen.scene is some(own) and @options.processors is some(count) {
+    own.processors.count <= count
+  }
+
   claim @options == old @options
 
   scene = seen.scene else return false
@@ -307,6 +311,9 @@ fn Survey.meet_workers(edit self, tree: Tree) -> Bool {
 // `memberships` are those of the processes whose control groups limit the job.
 fn Survey.measure_memory(edit self, tree: Tree, memberships: [Text]) -> Measurement? {
   claim if succeeds { last Meter.measure returned found and found == result }
+  claim if succeeds and result is some(memory) and @options.memory is some(bytes) {
+    memory.budget <= bytes
+  }
 
   memory = @meter.measure(tree, @mounts.shared_groups(:memory, memberships), @options.memory)
   if memory is some(measured) { @strain.add_memory(measured) }
