@@ -17,6 +17,7 @@ import ./layers { Tree }
 import ./meter { Meter }
 import ./pauses { Lap, Stopwatch }
 import ./pipes { Pipelines }
+import ./proc_files
 import ./procfs { Elapsed, Usage }
 import ./report { Findings }
 import ./samples { Processors }
@@ -25,7 +26,6 @@ import ./stages { Stage }
 import ./strain { Strain }
 import ./suspects { Suspects }
 import ./turnover { Turnover }
-import ./proc_files
 
 // What the user asked for. The two limits can only lower what the system allows.
 pub data Options {
@@ -310,7 +310,10 @@ fn Survey.meet_workers(edit self, tree: Tree) -> Bool {
 
 // `memberships` are those of the processes whose control groups limit the job.
 fn Survey.measure_memory(edit self, tree: Tree, memberships: [Text]) -> Measurement? {
-  claim if succeeds { last Meter.measure returned found and found == result }
+  claim if succeeds {
+    last Meter.measure(_, seen, _, _) returned found and seen == tree and found == result
+  }
+
   claim if succeeds and result is some(memory) and @options.memory is some(bytes) {
     memory.budget <= bytes
   }
