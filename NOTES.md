@@ -40,7 +40,6 @@ README.md describes each exception.
 - A step keeps its shape if the first, the last and two thirds of a second's samples are less than a factor of two from their median, in both workers and threads. A step that's up to two samples short of a second may count. Its workers are all of its busy processes, in however many layers.
 - A long start and a long tail are two steps if they meet the rule for two, as 8 workers of 1 thread and then 2 of 4 do.
 - What lies between two steps goes with the step whose workers they were. If the same workers run both, it's the first one's tail while it has that step's threads or about its number of workers, or workers are still leaving. After that it's the second one's start.
-- Stages with under 1% of the largest one's work are only counted, and get no proposal.
 - A stage's libraries are those of the processes that competed in any of its samples, even if each had one thread. A launcher's only count at a sample in which it had several busy threads, or nothing busy below it.
 - A job is suspended at a sample if one of its processes is stopped and none of its threads is runnable. Such a sample is in no stage. A stage's length leaves out most of a pause, but its start, the time watched, `--for` and `try`'s times don't.
 

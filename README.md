@@ -1,16 +1,14 @@
 # threadfit
-Finds nested parallelism in a Linux job, where every worker starts its own full set of threads, and proposes a width for each layer that fits the processors and the memory. It only reads /proc, /sys/fs/cgroup and the list of processors that are online, and doesn't need root.
+threadfit finds nested parallelism in a Linux job, and tells you how to make the job fit its machine.
+
+Suppose that you start sixteen simulations on sixteen processors, and each one's math library quietly starts sixteen threads. Now 256 threads take turns on those processors, and spend most of their time in a queue. threadfit watches the job, finds its layers of launchers, workers and threads, and measures how long they queue. It then proposes a width for each layer that fits your processors and your memory. If the job hardly queued, it tells you to leave it as it is.
+
+It doesn't need root. It only reads /proc, /sys/fs/cgroup and the list of processors that are online.
+
+## Watching a job
+Put `threadfit run` in front of your command. The job runs as usual, and the report comes on standard error when it ends. From this folder, these lines build the program and a pretend simulation, and then watch four simulations of four threads each:
 
     stet build -o threadfit
-
-    ./threadfit run PROGRAM [ARGUMENTS...]   # starts a job, and reports on standard error when it ends
-    ./threadfit attach PID [--for 10s]       # watches a running job, and reports on standard output
-    ./threadfit try PROGRAM [ARGUMENTS...]   # runs a job with each setting that fits, and times it
-
-`--cores N` and `--memory SIZE` make it plan for less than the system allows, and `--interval` sets the least time between samples, which is 100ms. `--min-threads N` keeps at least N threads in each worker. They go before PROGRAM.
-
-To try it, run four pretend simulations of four threads each:
-
     cc -O2 -pthread test/job.c -o /tmp/fare
     ./threadfit run sh -c 'seq 4 | xargs -P 4 -I{} /tmp/fare 3 4'
 
@@ -30,29 +28,43 @@ On four processors, that prints something like this:
 
       That needs about 800.0 KiB of the 22.8 GiB of memory that it may use, at 140.0 KiB for each worker.
 
-If any of a stage's workers was seen to have loaded OpenMP, OpenBLAS, MKL, BLIS or Julia, that stage's "How" also gives the variable to set, such as `OPENBLAS_NUM_THREADS=1`.
+A stage is a part of the job in which the same programs were busy, and each gets its own table. Here, four workers of four threads competed for four processors, so they queued for three quarters of the time. The proposal is to keep the four workers, and give each one thread. "How" gives the option or the variable that sets a width, if threadfit knows it.
 
-`run` exits with the job's own code, or with 126 or 127 if it can't start it. A wrong command line is 2, and any other failure is 125. It passes signals on to the job, and can't tell one that was sent to the whole process group, so the job gets that twice. This matters if a second SIGTERM cuts its cleanup short.
+There are two other ways to use it:
+- `./threadfit attach PID` watches a job that's already running, for ten seconds.
+- `./threadfit try PROGRAM` runs a job several times, once with each setting that fits, and tells you which was fastest. "Trying settings", below, has an example.
 
-## Workers in the background
-A worker whose shell exits at once, as with `(sim &)` or `os.system("sim &")`, no longer shows where it came from. `run` and `try` adopt those. `attach` has one rule: **a process that has lost its parent is the job's if it's in one of the job's process groups, and started after the process that you attached to.** Programs that your own shell is running still have their parent, so they don't count. That rule has limits:
-- It misses a worker that also leaves the job's groups before a sample sees it, as with `(setsid sim &)` or `(timeout 1h sim &)`.
-- A shell with no job control, such as a script, keeps all of its programs in one group. So what the others leave behind counts too, if it started after the job and two samples hadn't yet seen whose it was.
-- A process is taken to have lost its parent if it's now under process 1, or under one outside its group that isn't the job's own shell. So if your shell is process 1, as in some containers, the later programs that it runs in the job's group count. Workers that are adopted by another process in their own group are missed.
+## What's proved, and what's only tested
+The program is written in Stet, whose compiler proves claims about the code. Given what was read of a job, these are proved:
+- The widths that are proposed for a stage never multiply to more than its processors, and they fit in its memory by the program's count.
+- A thread that stayed asleep isn't counted as a competitor.
+- Each stage's widths come from its own samples, so stages that never overlapped aren't added together.
+- A job that queued for under 10% of the time gets no proposal.
+- A proposal never narrows a layer that was found to be a pipeline. It leaves each worker the threads that you asked to keep, if it was seen to have that many.
+- `attach` never starts or signals a process. `run` starts your job at most once, and works out its exit code from the job's.
+- `try` only names a winner that it really ran, and that succeeded and fitted by what was recorded of it.
 
-## Keeping threads
-Some programs refuse to start with one thread. With `--min-threads N`, which `run`, `attach` and `try` all take, each worker keeps at least N, and fewer workers run instead. With `--min-threads 2`, the job above gets:
+Reading the job is only tested. That includes finding its processes and its limits, passing the count of its threads on to a sample, telling helpers from workers and pipelines from pools, deciding which samples share a stage, and how close the estimates of time are. The tests use both a pretend /proc and real jobs.
 
-    Layer    Where         Seen  Proposed  How
-    workers  under xargs      4         2  xargs -P 2
-    threads  in each fare     4         2
-    in all                   16         4
+So a proposal fits the job as the samples saw it, and they can miss things. "Limits" lists what they miss, and "The proofs in full" says exactly where each proof stops.
 
-Outer layers are still filled first, and spare processors still go to threads, so `--min-threads 3` gives 1 x 4. If the threads don't fit the processors even with one worker, or one whole pipeline, no division fits. A job or a stage that would be left as it is still is.
+# Reference
+The rest of this page gives the detailed rules and limits. NOTES.md has the finer ones.
 
-For this option, a stage was seen with the most busy threads that any of its samples caught in one worker, however briefly, and its table shows that number. If that's fewer than N, it keeps as many as it had.
+## Commands and options
 
-A report only counts busy threads, so if one of your program's sleeps while it hands out work, the report may show and propose fewer than N. On a very crowded machine, one sample may still take it for busy as it starts. But no library's variable is given under "How", or set in a trial, below N. Where it would be, it's left as you had it.
+    threadfit run PROGRAM [ARGUMENTS...]   # starts a job, and reports on standard error when it ends
+    threadfit attach PID [--for 10s]       # watches a running job, and reports on standard output
+    threadfit try PROGRAM [ARGUMENTS...]   # runs a job with each setting that fits, and times it
+
+All three take these options, which go before PROGRAM:
+- `--cores N` and `--memory SIZE` make it plan for less than the system allows. They never raise a limit.
+- `--min-threads N` keeps at least N threads in each worker. It's 1 by default.
+- `--interval DURATION` sets the least time between samples, which is 100ms by default.
+
+If any of a stage's workers was seen to have loaded OpenMP, OpenBLAS, MKL, BLIS or Julia, that stage's "How" gives the variable to set, such as `OPENBLAS_NUM_THREADS=1`.
+
+`run` exits with the job's own code, or with 128 plus the number of a signal that killed the job. It exits with 126 or 127 if it can't start the job, with 2 for a wrong command line, and with 125 for any other failure. It passes signals on to the job.
 
 ## Trying settings
 A proposal fits, but it may not be faster, as when one task is long. `try [--workers N] [--threads N] PROGRAM [ARGUMENTS...]` finds out. **It runs the job several times,** each to its end, with an empty standard input.
@@ -86,6 +98,26 @@ If the first run had more processors than `--cores`, or held more than `--memory
 
 `try` exits with 0 whether or not there's a winner, and with the job's code if the first run fails or the sampling does. Signals reach the job as under `run`. After SIGINT, SIGQUIT, SIGTERM or SIGHUP, it starts no other run, gives the table so far, and exits with 128 plus the signal's number.
 
+## Keeping threads
+Some programs refuse to start with one thread. With `--min-threads N`, which `run`, `attach` and `try` all take, each worker keeps at least N, and fewer workers run instead. With `--min-threads 2`, the first example's job gets:
+
+    Layer    Where         Seen  Proposed  How
+    workers  under xargs      4         2  xargs -P 2
+    threads  in each fare     4         2
+    in all                   16         4
+
+Outer layers are still filled first, and spare processors still go to threads, so `--min-threads 3` gives 1 x 4. If the threads don't fit the processors even with one worker, or one whole pipeline, no division fits. A job or a stage that would be left as it is still is.
+
+For this option, a stage was seen with the most busy threads that any of its samples caught in one worker, however briefly, and its table shows that number. If that's fewer than N, it keeps as many as it had.
+
+A report only counts busy threads, so if one of your program's sleeps while it hands out work, the report may show and propose fewer than N. It may also do that if the threads are so brief that no sample catches them all. On a very crowded machine, one sample may still take a sleeper for busy as it starts. But no library's variable is given under "How", or set in a trial, below N. Where it would be, it's left as you had it.
+
+## Workers in the background
+A worker whose shell exits at once, as with `(sim &)` or `os.system("sim &")`, no longer shows where it came from. `run` and `try` adopt those. `attach` has one rule: **a process that has lost its parent is the job's if it's in one of the job's process groups, and started after the process that you attached to.** Programs that your own shell is running still have their parent, so they don't count. That rule has limits:
+- It misses a worker that also leaves the job's groups before a sample sees it, as with `(setsid sim &)` or `(timeout 1h sim &)`.
+- A shell with no job control, such as a script, keeps all of its programs in one group. So what the others leave behind counts too, if it started after the job and two samples hadn't yet seen whose it was.
+- A process is taken to have lost its parent if it's now under process 1, or under one outside its group that isn't the job's own shell. So if your shell is process 1, as in some containers, the later programs that it runs in the job's group count. Workers that are adopted by another process in their own group are missed.
+
 ## Times
 Linux counts how long each thread has run and queued, and those are the times for any thread that two or more samples see. But they can only be read while the thread lives. So where threads or processes come and go between samples, **the time that's missed is an estimate,** by one rule: between two samples, as many competitors run as Linux gave processors for, and the rest queue. Those processors are the CPU affinity and the quota, and `--cores` plays no part.
 
@@ -107,8 +139,6 @@ So a pool's worker that never gets a task is charged as a helper, and so is one 
 Loading counts as being busy, except in two cases:
 - The launcher has no other child yet. Otherwise a store that's loading would be half of a pool of two.
 - The layer's members are scripts that wait for their workers, and this one has no children. It still has to sleep for 0.75 seconds.
-
-The watcher keeps about 3 KiB for each process that has slept beside a busy one for three quarters of a second, even after it exits. For a long stream of such tasks, use `attach --for`.
 
 Two kinds of job are counted on the high side, and may be told that nothing fits when something would:
 - A launcher that computes is charged beside as many workers as the width. So two processes of 100 MiB are refused 150 MiB, though the launcher alone would fit.
@@ -155,11 +185,43 @@ Such steps are usually shown as one stage, with their times and queueing added u
 One step may be shown as several stages, each with its own proposal:
 - A tail that's more work than its pool may be its own stage, as when three tasks take 1 second and a fourth takes 7.
 - Tasks that are different programs may be different stages. 1,200 differently named programs under one xargs gave 264.
+- Workers that are each pinned to a processor give another stage whenever one ends, since the rest have fewer processors.
+- Tasks that take a few hundredths of a second or less may be split by whether their launcher was busy too. Some of those stages may get no proposal.
 
-## What's proved
+## Limits
+### Where the advice can be wrong
+- **A stage with under 1% of the largest one's work isn't shown.** It's only counted, and no proposal allows for it. So a last step that does little work but holds much memory may not fit at the proposed widths. And if all of a job's queueing is in such stages, the ones that are shown are left as they are.
+- **`OMP_PROC_BIND=true` can defeat a proposal of one thread each,** since OpenMP then pins every worker to the same processor. `run` gives no warning, though `try` finds the better setting.
+- **Pinned workers are counted as having all of their processors between them.** If the proposal has fewer workers, those have fewer processors than it counts on, and may still queue.
+- **Workers with a low priority can be taken for sleeping helpers,** if they once slept and then hardly run beside the others. Their stage may be left as it is.
+- **A job's own queueing can be blamed on other programs.** That happens if a pipeline's later program starts late and is taken for a feeder, or if threads live for well under a millisecond.
+- **A launcher that computes counts in its layer's width.** So "How" may give one worker more than the job had, as with `xargs -P 4` for very short tasks under `xargs -P 3`. `try` may run a setting that's one worker too wide, and miss the one that fits.
+
+### What it can't see
+- A longer-lived thread's time after its last sample, if no other takes its place.
+- A thread or process that exits while a sample is being read. So the estimates are too low for those that live a millisecond or so.
+- Layers inside one process, such as a thread pool whose threads each call OpenMP. They show as one layer of threads.
+- A helper that runs the members' program and doesn't meet the rule above, as when it starts late, leaves early or the pool is busy for under a second. It's taken for an idle member, which narrowing would drop, so the memory figure may be too low. If it's larger than the workers, it sets their size, and you may be given too few. That can also happen to a worker that never gets a task, if a sample catches its pool half forked or half gone.
+- The first ten samples of a process that takes the pid of one outside the job, just as that one exits.
+- Under `try`, what happens between samples. A run that no sample caught counts as having fitted, a brief peak of memory may be missed, and so may a library that's linked statically or only loaded briefly. A run that ends during a sample is timed to the end of that sample.
+- Under `try`, something that a run left behind and that wakes after a quiet second. It isn't timed, and it may slow a later run.
+- A file in /dev/shm or another tmpfs that none of the job's processes has mapped. Its memory isn't counted.
+- Work that the job hands to a daemon or to another machine.
+- All of a job with hundreds of busy threads for each processor. The watcher queues too, so it takes few samples and may see fewer workers than there are.
+
+### What watching does to a job
+- A signal to the whole process group reaches the job twice, since the watcher can't tell it from one of its own. `timeout` sends such a signal. This matters if a second SIGTERM cuts the job's cleanup short.
+- SIGABRT, SIGSTKFLT and the signals for faults, such as SIGSEGV, aren't passed on. They end the watcher with no report, and the job runs on.
+- The watcher only reaps the job's orphans at a sample. So a job that waits for one to go is held up until the next, which matters with a long `--interval`.
+
+### What watching costs
+- Large forks that write to mappings are slow to measure, so such a job gets few samples. With 64 forks of a 2 GiB table, `attach --for 5s` got one.
+- The watcher keeps about 3 KiB for each process that has slept beside a busy one for three quarters of a second, even after it exits. A stream of differently named tasks makes both the watcher and the report grow without end, by about 9 MiB a minute in one test. For a long stream of either kind, use `attach --for`.
+
+## The proofs in full
 Two limits apply to all of it:
 - **The proofs start from what was read.** Finding the job's processes, and reading /proc and the control groups, is only tested.
-- **A proposal is proved for one stage, as its table shows it.** The table comes from one sample, and which sample that is, which samples share a stage and which stages are shown are only tested. So without `--min-threads`, workers may at times have had more threads than the table says, and a stage that isn't shown may need more threads or memory than any proposal allows for.
+- **A proposal is proved for one stage, as its table shows it.** The table comes from one sample, apart from its threads under `--min-threads`, and which sample that is, which samples share a stage and which stages are shown are only tested. So without `--min-threads`, workers may at times have had more threads than the table says, and a stage that isn't shown may need more threads or memory than any proposal allows for.
 
 **Processors**
 - The proposed widths never multiply to more than the stage's processors.
@@ -169,7 +231,7 @@ Two limits apply to all of it:
 - A layer that's found to be a pipeline keeps its seen width.
 - A proposal leaves each worker at least `--min-threads` threads, or the most that any of the stage's samples caught in one worker if that's fewer.
 - A stage is said to be short of processors only if its pipelines' widths and the threads to keep multiply to more than it has.
-- No layer is widened, and threads are only taken away when one more in each worker wouldn't fit.
+- No layer is proposed wider than its table says that it was seen, and threads are only taken away when one more in each worker wouldn't fit.
 
 Only tested: leaving out offline processors, finding which control groups apply, which launcher a layer is named after, that no layer is seen wider than it was, which layers are pipelines, and keeping three quarters of the processors busy.
 
@@ -225,20 +287,15 @@ Only tested: that the options reach `try`, which settings are tried and in what 
 - `run` and `try` only send the job a signal that they have just received, and never SIGINT, SIGQUIT or SIGXCPU.
 - Once `run` has seen the job end, the exit code that it works out is the job's, or 128 plus its signal.
 
-Only tested: that the job gets the other signals, keeps its streams and outlives a watcher that fails, and what `try` does after a signal. SIGABRT, SIGSTKFLT and the signals for faults, such as SIGSEGV, aren't passed on: they end the watcher, and the job runs on.
+Only tested: that the job gets the other signals, keeps its streams and outlives a watcher that fails, and what `try` does after a signal.
 
 No proof rules out a panic. Indexes and arithmetic that the compiler can't prove safe are checked at run time.
 
-test/ runs real jobs on two processors: nested ones with up to 4,000 threads, and ones that start up, flicker, tail off or have two steps. On four, it runs ones whose scripts and helpers hold or share memory, pools with a store or idle workers, workers that write to mappings or start in the background, and pipelines. It also suspends a job, keeps threads, checks the variables and tries settings. slow/steps.sh runs larger jobs, slow/times.sh ones with brief threads or a long pause, and slow/try.sh more trials. They check the times, so they're run by hand, on four quiet processors. Control group limits are only tested on a simulated disk.
+## The code and its tests
+Start with src/survey.stet, which takes each sample. The opening comment of src/stages.stet says how samples become stages. src/advice.stet decides what to propose, and src/trials.stet runs `try`.
 
-## What it can't see
-- A longer-lived thread's time after its last sample, if no other takes its place.
-- A thread or process that exits while a sample is being read. So the estimates are too low for those that live a millisecond or so.
-- Layers inside one process, such as a thread pool whose threads each call OpenMP. They show as one layer of threads.
-- A helper that runs the members' program and doesn't meet the rule above, as when it starts late, leaves early or the pool is busy for under a second. It's taken for an idle member, which narrowing would drop. That can also happen to a worker that never gets a task, if a sample catches its pool half forked or half gone.
-- The first ten samples of a process that takes the pid of one outside the job, just as that one exits.
-- Under `try`, what happens between samples. A run that no sample caught counts as having fitted, a brief peak of memory may be missed, and so may a library that's linked statically or only loaded briefly. A run that ends during a sample is timed to the end of that sample.
-- Under `try`, something that a run left behind and that wakes after a quiet second. It isn't timed, and it may slow a later run.
-- A file in /dev/shm or another tmpfs that none of the job's processes has mapped.
-- Work that the job hands to a daemon or to another machine.
-- All of a job with hundreds of busy threads for each processor. The watcher queues too, so it takes few samples and may see fewer workers than there are.
+`stet test` runs the tests beside the code. Those on a pretend /proc share src/fake_job.tests, and control group limits are only tested there.
+
+`stet test --scripts` also runs the scripts in test/, which watch real jobs and share test/common.inc. On two processors, they run nested jobs with up to 4,000 threads, and ones that start up, flicker, tail off or have two steps. On four, they run jobs whose scripts and helpers hold or share memory, pools with a store or idle workers, workers that write to mappings or start in the background, and pipelines. They also suspend and signal jobs, keep threads, check the variables and try settings.
+
+slow/steps.sh runs larger jobs, slow/times.sh ones with brief threads or a pause, and slow/try.sh more trials. They check the times, so they're run by hand, on four quiet processors.
